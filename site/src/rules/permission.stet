@@ -1,0 +1,25 @@
+// The things that a supporter can agree to or refuse: a topic, by a channel.
+import json { Json }
+
+pub table Topic | label: Str     | noun: Str {
+  newsletters   | "Newsletters"  | "newsletters"
+  appeals       | "Appeals"      | "appeals"
+  events        | "Events"       | "events"
+  volunteering  | "Volunteering" | "volunteering"
+}
+
+pub table Channel | label: Str | detail: Str {
+  email           | "Email"    | "email address"
+  post            | "Post"     | "postal address"
+  text            | "Text"     | "phone number"
+  phone           | "Phone"    | "phone number"
+}
+
+pub data Permission is Json { topic: Topic, channel: Channel }
+
+// Every pairing of one of these topics with one of these channels.
+pub fn pairings(topics: [Topic], channels: [Channel]) -> List<Permission> {
+  topics.flat_map(topic => channels.map(channel => Permission { topic, channel }))
+}
+
+pub const all_permissions = pairings(Topic.all, Channel.all)

@@ -1,0 +1,59 @@
+// What a supporter told the charity, on one day and in one way.
+import json { Json }
+import time { Date }
+import ./permission { Permission }
+
+pub table Source | label: Str {
+  phone_call     | "Phone call"
+  email          | "Email"
+  letter         | "Letter"
+  in_person      | "In person"
+  web_form       | "Web form"
+  sign_up_list   | "Sign-up list"
+}
+
+// How often someone is willing to hear from the charity.
+pub table Pace | label: Str               | days: Int {
+  usual        | "As often as usual"      | 0
+  monthly      | "At most once a month"   | 30
+  quarterly    | "At most once a quarter" | 91
+  twice_a_year | "At most twice a year"   | 182
+  yearly       | "At most once a year"    | 365
+}
+
+// Whether someone's name may share a letter with the others at their address.
+pub table Envelope | label: Str {
+  shared           | "Happy to share a letter"
+  separate         | "Wants a letter of their own"
+}
+
+// Whatever a statement doesn't mention stays as it was.
+pub data Wishes is Json {
+  granted: List<Permission> = [],
+  refused: List<Permission> = [],
+  // The first day on which they may be contacted again. The statement's own day ends a pause.
+  quiet_until: Date? = none,
+  pace: Pace? = none,
+  envelope: Envelope? = none,
+}
+
+pub data Statement is Json {
+  on: Date,
+  source: Source,
+  words: Text = "",
+  wishes: Wishes,
+  // A statement that was entered by mistake stays in the book, but counts for nothing.
+  is_struck_out: Bool = false,
+}
+
+pub fn Statement.grants(self, permission: Permission) -> Bool {
+  not @is_struck_out and @wishes.granted.has(permission)
+}
+
+pub fn Statement.refuses(self, permission: Permission) -> Bool {
+  not @is_struck_out and @wishes.refused.has(permission)
+}
+
+pub fn Statement.asks_for(self, envelope: Envelope) -> Bool {
+  not @is_struck_out and @wishes.envelope == envelope
+}
