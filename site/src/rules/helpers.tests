@@ -1,6 +1,8 @@
 // Short ways to write the values that the rules' tests need.
 import time { Date }
-import ./permission { Permission }
+import ./campaign { Campaign }
+import ./permission { Channel, Permission }
+import ./person { Details }
 import ./statement { Statement, Wishes }
 
 pub const news_by_email = Permission { topic: :newsletters, channel: :email }
@@ -14,3 +16,11 @@ pub fn said(on: Str, wishes: Wishes) -> Statement {
 
 pub fn yes(on: Str, granted: List<Permission>) -> Statement { said(on, Wishes { granted }) }
 pub fn no(on: Str, refused: List<Permission>) -> Statement { said(on, Wishes { refused }) }
+
+pub fn details(name: Str, email: Str = "", phone: Str = "", address: Str = "") -> Details {
+  Details.read(name, email, phone, address) catch _ { panic("those details are mistyped") }
+}
+
+pub fn newsletter(channels: List<Channel>, on: Str = "2026-06-01") -> Campaign {
+  Campaign { id: 0, name: "Newsletter", topic: :newsletters, channels, planned_for: date(on) }
+}

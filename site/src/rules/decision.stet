@@ -1,0 +1,124 @@
+// Whether one person gets one campaign: by which channel if they do, and why not if they don't.
+import time { Date, days_between }
+import ./campaign { Campaign, Delivery, Outcome, Reason }
+import ./permission { Channel }
+import ./person { Person }
+import ./standing { has_agreed }
+
+// The charity's own least gap between two mailings to anyone, in days.
+pub type RestDays = Int where 0 <= it <= 365, "Enter a number from 0 to 365."
+
+// The facts about timing that a decision needs.
+pub data Timing { day: Date, last_contact: Date?, rest_days: RestDays }
+
+pub spec fn can_use(person: Person, campaign: Campaign, channel: Channel) -> Bool {
+  has_agreed(person.statements, campaign.by(channel))
+    and person.details.destination(channel) is not none
+}
+
+pub spec fn is_paused(person: Person, day: Date) -> Bool {
+  standing.quiet_until(person.statements) is some(until) and day < until
+}
+
+pub spec fn has_rested(person: Person, timing: Timing) -> Bool {
+  if timing.last_contact is some(last) {
+    days_between(last, timing.day) >= timing.rest_days
+      and days_between(last, timing.day) >= standing.pace(person.statements).days
+  }
+}
+
+// What has to be so for a reason to be given.
+pub spec fn is_true_of(reason: Reason, person: Person, campaign: Campaign, timing: Timing) -> Bool {
+  said = person.statements
+  match reason {
+    :closed(closure) => person.closure == closure
+    :refused(evidence) => any channel in campaign.channels {
+      standing.standing(said, campaign.by(channel)) == :refused(evidence)
+    }
+    :never_agreed => every channel in campaign.channels {
+      standing.standing(said, campaign.by(channel)) == :unasked
+    }
+    :other_channel(channel) =>
+      has_agreed(said, campaign.by(channel)) and not campaign.channels.has(channel)
+    :no_details(channel) =>
+      has_agreed(said, campaign.by(channel)) and person.details.destination(channel) is none
+    :paused(until) => standing.quiet_until(said) == until and timing.day < until
+    :too_soon(last, _) => timing.last_contact == last and not has_rested(person, timing)
+  }
+}
+
+pub fn decide(person: Person, campaign: Campaign, timing: Timing) -> Outcome {
+  claim (result is :included(_))
+    == (person.closure is none
+      and not is_paused(person, timing.day)
+      and has_rested(person, timing)
+      and any channel in campaign.channels { can_use(person, campaign, channel) })
+  claim if result is :included(delivery) {
+    campaign.channels.has(delivery.channel)
+      and has_agreed(person.statements, campaign.by(delivery.channel))
+      and person.details.destination(delivery.channel) == delivery.to
+      and delivery.envelope == standing.envelope(person.statements)
+  }
+
+  // No channel that the campaign prefers would have done.
+  claim if result is :included(delivery) {
+    any at in 0..campaign.channels.size {
+      campaign.channels[at] == delivery.channel
+        and every earlier in 0..at { not can_use(person, campaign, campaign.channels[earlier]) }
+    }
+  }
+
+  claim if result is :excluded(reason) { is_true_of(reason, person, campaign, timing) }
+
+  if person.closure is some(closure) { return :excluded(:closed(closure)) }
+  for channel in campaign.channels {
+    delivery = delivery_by(channel, person, campaign) else continue
+    if reason_to_wait(person, timing) is some(reason) { return :excluded(reason) }
+    return :included(delivery)
+  }
+
+  :excluded(why_no_channel(person, campaign))
+}
+
+fn delivery_by(channel: Channel, person: Person, campaign: Campaign) -> Delivery? {
+  :granted(basis) = standing.standing(person.statements, campaign.by(channel)) else return none
+  to = try person.details.destination(channel)
+  Delivery { channel, to, basis, envelope: standing.envelope(person.statements) }
+}
+
+// Why someone can't be sent anything at all on this day, whatever they have agreed to.
+pub fn reason_to_wait(person: Person, timing: Timing) -> Reason? {
+  if standing.quiet_until(person.statements) is some(until) and timing.day < until {
+    return :paused(until)
+  }
+
+  last = try timing.last_contact
+  gap_days = max(Int(timing.rest_days), standing.pace(person.statements).days)
+  if days_between(last, timing.day) < gap_days { :too_soon(last, gap_days) } else { none }
+}
+
+// The reasons that the charity could do something about come first.
+fn why_no_channel(person: Person, campaign: Campaign) -> Reason {
+  proved require every channel in campaign.channels { not can_use(person, campaign, channel) }
+  claim every timing: Timing { is_true_of(result, person, campaign, timing) }
+
+  for channel in campaign.channels {
+    if allows(person, campaign, channel) { return :no_details(channel) }
+  }
+
+  for channel in Channel.all {
+    if allows(person, campaign, channel) { return :other_channel(channel) }
+  }
+
+  for channel in campaign.channels {
+    if standing.standing(person.statements, campaign.by(channel)) is :refused(evidence) {
+      return :refused(evidence)
+    }
+  }
+
+  :never_agreed
+}
+
+fn allows(person: Person, campaign: Campaign, channel: Channel) -> Bool {
+  standing.standing(person.statements, campaign.by(channel)) is :granted(_)
+}
