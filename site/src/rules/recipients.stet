@@ -1,0 +1,102 @@
+// Building a campaign's list, which has one entry for each person that it considers.
+import time { Date, days_between }
+import ./campaign { Campaign, Entry, Mailing }
+import ./decision { RestDays, Timing, decide }
+import ./person { Person, PersonId }
+import ./standing { has_agreed }
+
+pub spec fn has_reached(mailing: Mailing, id: PersonId) -> Bool {
+  any entry in mailing.entries { entry.person == id and entry.is_included() }
+}
+
+// The day of the latest mailing that each person was included in. Being left out isn't contact.
+pub fn last_contacts(sent: [Mailing]) -> Map<PersonId, Date> {
+  claim every mailing in sent {
+    every entry in mailing.entries {
+      if entry.is_included() { result.get(entry.person) is some(day) and day >= mailing.on }
+    }
+  }
+
+  claim every id, day in result {
+    any mailing in sent { mailing.on == day and has_reached(mailing, id) }
+  }
+
+  var days = Map<PersonId, Date>()
+  for mailing in sent { note_contacts(edit days, mailing) }
+  days
+}
+
+fn note_contacts(edit days: Map<PersonId, Date>, mailing: Mailing) {
+  claim every id, day in old days { days.get(id) is some(now) and now >= day }
+  claim every entry in mailing.entries {
+    if entry.is_included() { days.get(entry.person) is some(day) and day >= mailing.on }
+  }
+
+  claim every id, day in days {
+    (old days).get(id) == day or (day == mailing.on and has_reached(mailing, id))
+  }
+
+  for entry in mailing.entries {
+    if not entry.is_included() { continue }
+    if days.get(entry.person) is some(day) and day >= mailing.on { continue }
+    days[entry.person] = mailing.on
+  }
+}
+
+pub fn build_list(
+  people: [Person],
+  campaign: Campaign,
+  day: Date,
+  sent: [Mailing],
+  rest_days: RestDays,
+) -> List<Entry> {
+  proved require every at, person in people { person.id == at }
+
+  // Everyone who's considered appears exactly once, and nobody else appears.
+  claim every person in people {
+    result.count(entry => entry.person == person.id)
+      == if campaign.considers(person) { 1 } else { 0 }
+  }
+
+  claim every entry in result {
+    0 <= entry.person < people.size
+      and entry.name == people[entry.person].details.name
+      and entry.outcome == decide(people[entry.person], campaign, Timing {
+        day,
+        last_contact: last_contacts(sent).get(entry.person),
+        rest_days,
+      })
+  }
+
+  // Nobody is contacted without their agreement, or sooner than they or the charity would like.
+  claim every entry in result {
+    if entry.outcome is :included(delivery) {
+      has_agreed(people[entry.person].statements, campaign.by(delivery.channel))
+    }
+  }
+
+  claim every entry in result {
+    every mailing in sent {
+      if entry.is_included() and has_reached(mailing, entry.person) {
+        days_between(mailing.on, day) >= rest_days
+          and days_between(mailing.on, day) >= standing.pace(people[entry.person].statements).days
+      }
+    }
+  }
+
+  contacts = last_contacts(sent)
+  var entries = List<Entry>()
+  for at, person in people {
+    invariant every other in people {
+      entries.count(entry => entry.person == other.id)
+        == if other.id < at and campaign.considers(other) { 1 } else { 0 }
+    }
+
+    if not campaign.considers(person) { continue }
+    timing = Timing { day, last_contact: contacts.get(person.id), rest_days }
+    outcome = decide(person, campaign, timing)
+    entries.push(Entry { person: person.id, name: person.details.name, outcome })
+  }
+
+  entries
+}
