@@ -1,0 +1,61 @@
+// Combining a list's letters, so that a household gets one envelope.
+import ./campaign { Entry }
+import ./person { PersonId }
+import ./spelling
+
+// The people who have the same key go in one envelope. `owner` is someone who wants their own.
+pub data EnvelopeKey { address: Text, owner: PersonId? }
+
+pub data Letter { address: Text, named: List<Entry> }
+
+// This is none unless the person is included by post.
+pub fn envelope_key(entry: Entry) -> EnvelopeKey? {
+  :included(delivery) = entry.outcome else return none
+  if delivery.channel != :post { return none }
+  owner = if delivery.envelope == :separate { some(entry.person) } else { none }
+  EnvelopeKey { address: spelling.key(delivery.to), owner }
+}
+
+pub fn combine(entries: [Entry]) -> Map<EnvelopeKey, Letter> {
+  // Everyone who's included by post is named once, on the letter for their address.
+  claim every entry in entries {
+    if envelope_key(entry) is some(key) { result.has(key) }
+  }
+
+  claim every key, letter in result {
+    letter.named == entries.filter(entry => envelope_key(entry) == key)
+  }
+
+  claim every key, letter in result {
+    not letter.named.is_empty() and spelling.key(letter.address) == key.address
+  }
+
+  // A letter never names someone who was left out, or who's being reached in another way. Nor does
+  // it put a second name beside that of someone who wants their own.
+  claim every _, letter in result {
+    every entry in letter.named {
+      entries.has(entry)
+        and entry.outcome is :included(delivery)
+        and delivery.channel == :post
+        and (delivery.envelope == :shared
+          or letter.named.all(other => other.person == entry.person))
+    }
+  }
+
+  var letters = Map<EnvelopeKey, Letter>()
+  for entry in entries {
+    :included(delivery) = entry.outcome else continue
+    key = envelope_key(entry) else continue
+    letters.get_or_insert(key, Letter { address: delivery.to, named: [] }).named.push(entry)
+  }
+
+  letters
+}
+
+// The names as they're written on the envelope. Each is in full, since a shared surname can't be
+// picked out reliably.
+pub fn Letter.addressee(self) -> Text {
+  names = @named.map(entry => entry.name)
+  if names.size <= 2 { return names.join(" & ") }
+  "{names[..names.size - 1].join(", ")} & {names[names.size - 1]}"
+}
