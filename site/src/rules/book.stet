@@ -1,0 +1,154 @@
+// The whole register. Its fields can only be changed by the methods here, so the claims below the
+// type hold whatever the page does.
+import json { Json }
+import time { Date }
+import ./address { Address }
+import ./campaign { Campaign, CampaignId, Entry, Mailing }
+import ./decision { RestDays }
+import ./person { Closure, Details, Person, PersonId }
+import ./recipients { build_list }
+import ./statement { Statement }
+
+pub type Book {
+  pub charity: Text,
+  pub rest_days: RestDays,
+  pub readonly people: List<Person>,
+  pub readonly drafts: List<Campaign>,
+  pub readonly sent: List<Mailing>,
+  next_campaign: CampaignId,
+}
+  claim every at, person in @people { person.id == at }
+  // A sent mailing is never changed or removed.
+  claim every method {
+    @sent.size >= old @sent.size
+      and every at, mailing in old @sent { identical(@sent[at], mailing) }
+  }
+  // Nobody is removed, and nothing that they said is lost or reworded.
+  claim every method {
+    @people.size >= old @people.size
+      and every at, person in old @people { keeps_statements(person, @people[at]) }
+  }
+
+pub Book is Json { is_saved = true }
+
+spec fn keeps_statements(was: Person, now: Person) -> Bool {
+  now.statements.size >= was.statements.size and every at, said in was.statements {
+    identical(said, Statement { ..now.statements[at], is_struck_out: said.is_struck_out })
+  }
+}
+
+pub type Problem =
+  | email_taken(by: Text)
+  | dated_in_future
+  | no_such_person
+  | no_such_draft
+  | not_due
+  | list_changed
+  | nobody_included
+
+pub fn Book.new(charity: Str) -> Book {
+  Book { charity, rest_days: 14, people: [], drafts: [], sent: [], next_campaign: 1 }
+}
+
+pub fn Book.add(edit self, take details: Details) -> PersonId {
+  claim if fails {
+    identical(self, old self)
+  } else {
+    result == old @people.size
+      and identical(@people, old @people + [Person { id: result, details }])
+  }
+
+  id = @people.size
+  @check_email_is_free(details, id)
+  @people.push(Person { id, details })
+  id
+}
+
+pub fn Book.update(edit self, id: PersonId, take details: Details) {
+  @check_has(id)
+  @check_email_is_free(details, id)
+  @people[id].details = details
+}
+
+pub fn Book.set_closure(edit self, id: PersonId, closure: Closure?) {
+  @check_has(id)
+  @people[id].closure = closure
+}
+
+pub fn Book.move_household(edit self, from: Address, to: Address) {
+  for edit person in @people {
+    if person.details.lives_at(from) { person.details.address = to }
+  }
+}
+
+// A date in the future is refused, since a yes with that date would outrank every no until then.
+pub fn Book.record(edit self, id: PersonId, take statement: Statement, today: Date) {
+  claim succeeds == (0 <= id < old @people.size and statement.on <= today)
+  claim if succeeds {
+    @people[id].statements == old @people[id].statements + [statement]
+  }
+
+  @check_has(id)
+  if statement.on > today { fail Problem.dated_in_future }
+  @people[id].statements.push(statement)
+}
+
+pub fn Book.set_struck_out(edit self, id: PersonId, position: Int, is_struck_out: Bool) {
+  @check_has(id)
+  if edit @people[id].statements.get(position) is some(said) { said.is_struck_out = is_struck_out }
+}
+
+fn Book.check_has(self, id: PersonId) {
+  if not 0 <= id < @people.size { fail Problem.no_such_person }
+}
+
+// A second record with the same email address would be a way round the first one's refusals.
+fn Book.check_email_is_free(self, details: Details, id: PersonId) {
+  if details.email is none { return }
+  if @people.first_where(other => other.id != id and other.details.email == details.email)
+      is some(owner) {
+    fail Problem.email_taken(owner.details.name)
+  }
+}
+
+// The book gives the campaign its id.
+pub fn Book.add_draft(edit self, take campaign: Campaign) -> CampaignId {
+  id = @next_campaign
+  @drafts.push(Campaign { ..campaign, id })
+  @next_campaign += 1
+  id
+}
+
+pub fn Book.update_draft(edit self, take campaign: Campaign) {
+  at = @drafts.find_where(draft => draft.id == campaign.id) else fail Problem.no_such_draft
+  @drafts[at] = campaign
+}
+
+pub fn Book.discard_draft(edit self, id: CampaignId) { @drafts.retain(draft => draft.id != id) }
+
+pub fn Book.list_for(self, campaign: Campaign, day: Date) -> List<Entry> {
+  build_list(@people, campaign, day, @sent, @rest_days)
+}
+
+// Fixes a draft's list for good. `reviewed` is the list that the officer was looking at, which is
+// out of date if another tab has changed the book since, or if midnight has passed.
+pub fn Book.send(edit self, id: CampaignId, reviewed: [Entry], today: Date) {
+  claim if fails { identical(self, old self) }
+  claim if succeeds {
+    @sent.size == old @sent.size + 1
+      and @sent.last() is some(mailing)
+      and mailing.campaign.id == id
+      and mailing.on == today
+      and mailing.entries == reviewed
+      and mailing.entries == (old self).list_for(mailing.campaign, today)
+      and every draft in @drafts { draft.id != id }
+  }
+
+  campaign = copy (@drafts.first_where(draft => draft.id == id) else fail Problem.no_such_draft)
+  if campaign.planned_for > today { fail Problem.not_due }
+  entries = @list_for(campaign, today)
+  if entries != reviewed { fail Problem.list_changed }
+  if not entries.any(entry => entry.is_included()) { fail Problem.nobody_included }
+  @sent.push(Mailing { campaign, on: today, entries })
+  @discard_draft(id)
+}

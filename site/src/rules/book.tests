@@ -1,0 +1,67 @@
+import ./helpers { date, details, news_by_email, newsletter, no, yes }
+
+const today = date("2026-06-01")
+
+// Ann has agreed to newsletters by email, Bo hasn't, and newsletter 1 is due today.
+fn small_book() -> Book {
+  var book = Book("Friends of the Wren")
+  ann = book.add(details("Ann", "ann@example.org", address: "4 Mill Lane"))
+  _ = book.add(details("Bo", "bo@example.org", address: "4 mill lane"))
+  book.record(ann, yes("2026-01-01", [news_by_email]), today)
+  _ = book.add_draft(newsletter([:email]))
+  book
+}
+
+fn first_list(book: Book) -> List<Entry> { book.list_for(book.drafts[0], today) }
+
+test "an email address belongs to one supporter" {
+  var book = small_book()
+  expect book.add(details("Annie", "ANN@example.org")) fails :email_taken("Ann")
+  expect book.update(1, details("Bo", "ann@example.org")) fails :email_taken("Ann")
+  book.update(0, details("Ann Lee", "ann@example.org"))
+  expect book.add(details("Cy")) == 2 and book.add(details("Di")) == 3
+}
+
+test "a statement can't be dated tomorrow" {
+  var book = small_book()
+  expect book.record(1, yes("2026-06-02", [news_by_email]), today) fails :dated_in_future
+  book.record(1, yes("2026-06-01", [news_by_email]), today)
+}
+
+test "a household moves together, and leaves the neighbours behind" {
+  var book = small_book()
+  _ = book.add(details("Cy", address: "5 Mill Lane"))
+  (some(from), some(to)) =
+    (Address.read("4 Mill Lane"), Address.read("The Barn")) else panic("blank")
+  book.move_household(from, to)
+  expect book.people.map(p => p.details.address?.line else "")
+    == ["The Barn", "The Barn", "5 Mill Lane"]
+}
+
+test "a sent list stays as it was, and can't be sent again" {
+  var book = small_book()
+  list = first_list(book)
+  book.send(1, list, today)
+  book.update(0, details("Ann Lee", "lee@example.org"))
+  book.record(0, no("2026-06-01", [news_by_email]), today)
+  book.set_closure(1, :died)
+  expect book.sent[0].entries == list
+  expect book.send(1, list, today) fails :no_such_draft
+}
+
+test "a list isn't sent early, out of date or empty" {
+  var book = small_book()
+  list = first_list(book)
+  expect book.send(1, list, date("2026-05-31")) fails :not_due
+  book.record(0, no("2026-06-01", [news_by_email]), today)
+  expect book.send(1, list, today) fails :list_changed
+  expect book.send(1, first_list(book), today) fails :nobody_included
+}
+
+test "a book reads back as it was saved, and one with muddled ids isn't read" {
+  var book = small_book()
+  book.send(1, first_list(book), today)
+  saved = json.encode(book)
+  expect json.try_decode<Book>(saved) == book
+  expect json.try_decode<Book>(saved.replace(`"id":0`, `"id":7`)) is none
+}
