@@ -37,6 +37,19 @@ pub data Wishes is Json {
   envelope: Envelope? = none,
 }
 
+// True is a yes, false is a no, and none leaves the permission unmentioned.
+pub fn Wishes.answer(edit self, permission: Permission, is_yes: Bool?) {
+  @granted.retain(other => other != permission)
+  @refused.retain(other => other != permission)
+  if is_yes == true { @granted.push(permission) }
+  if is_yes == false { @refused.push(permission) }
+}
+
+pub fn Wishes.answer_to(self, permission: Permission) -> Bool? {
+  if @refused.has(permission) { return false }
+  if @granted.has(permission) { true } else { none }
+}
+
 pub data Statement is Json {
   on: Date,
   source: Source,

@@ -1,0 +1,141 @@
+// Reads a sentence such as "newsletters by email, no appeals, nothing until spring". The reading
+// only fills in a form for the officer to check. It doesn't guess: a clause that has an unknown
+// word in it, or that could mean two things, is handed back as unclear.
+import time { Date }
+import ./dates
+import ./permission { Channel, Permission, Topic, pairings }
+import ./spelling
+import ./statement { Wishes }
+import ./vocabulary { Word }
+
+pub data Reading { wishes: Wishes = Wishes {}, unclear: List<Text> = [] }
+
+// A yes or a no to some permissions. It's exact if it names both its topics and its channels.
+data Answer { is_yes: Bool, is_exact: Bool, permissions: List<Permission> }
+
+// `on` is the day that it was said, from which "until spring" is counted.
+pub fn read(sentence: Str, on: Date) -> Reading {
+  var reading = Reading {}, answers = List<Answer>()
+  for clause in clauses(sentence) {
+    plain = plain_form(clause)
+    if plain.is_empty() or plain == "yes" { continue }
+    if pause_in(plain, on) is some(until) {
+      reading.wishes.quiet_until = until
+    } else if vocabulary.pace_in(plain) is some(pace) {
+      reading.wishes.pace = pace
+    } else if vocabulary.envelope_in(plain) is some(envelope) {
+      reading.wishes.envelope = envelope
+    } else if answers_in(plain) is some(found) {
+      answers.extend(found)
+    } else {
+      reading.unclear.push(clause)
+    }
+  }
+
+  // An exact answer outranks a sweeping one, as in "nothing but newsletters by email". Otherwise
+  // a no outranks a yes.
+  for answer in answers.sorted_by(answer => (answer.is_exact, not answer.is_yes)) {
+    for permission in answer.permissions { reading.wishes.answer(permission, answer.is_yes) }
+  }
+
+  reading
+}
+
+fn clauses(sentence: Str) -> List<Text> {
+  var text = Text(sentence)
+  for gap in [";", ". ", "!", "\n", " but ", " But "] { text = text.replace(gap, ",") }
+  text.split(',').map(clause => Text(clause.trim()))
+}
+
+fn plain_form(clause: Str) -> Text {
+  var text = " {spelling.key(clause)} "
+  for (said, meant) in vocabulary.paraphrases { text = text.replace(" {said} ", " {meant} ") }
+  plain = text.words().list().filter(word => not vocabulary.fillers.has(word)).join(" ")
+  plain.strip_prefix("yes ") else plain
+}
+
+fn pause_in(clause: Str, on: Date) -> Date? {
+  words = (try clause.strip_prefix("no anything ")).words().list()
+  match words {
+    ["until", ..] => dates.read_upcoming(words[1..], on)
+    ["month"] => on.plus_months(1)
+    ["year"] => on.plus_months(12)
+    [count, "months"] => on.plus_months(try vocabulary.number_in(count))
+    [count, "weeks"] => on.plus_days(7 * try vocabulary.number_in(count))
+    else => none
+  }
+}
+
+// A clause may hold several phrases, as in "newsletters by email and no appeals".
+fn answers_in(clause: Str) -> List<Answer>? {
+  words = clause.words().list().filter_map(vocabulary.meaning)
+  if words.size < clause.words().list().size { return none }
+
+  var answers = List<Answer>(), start = 0
+  for end in 1..=words.size {
+    if end < words.size and not begins_phrase(words[end], words[start..end]) { continue }
+    answers.extend(try answers_in_phrase(words[start..end]))
+    start = end
+  }
+
+  answers
+}
+
+// After a no, it's unclear whether "and" carries the no along, so only another no begins a phrase.
+fn begins_phrase(word: Word, before: [Word]) -> Bool {
+  if word == :no { return true }
+  found = subjects(before)
+  before[0] != :no and before.last() == :both and found.size == 2 and subject(word) == found[0]
+}
+
+fn answers_in_phrase(phrase: [Word]) -> List<Answer>? {
+  words = if phrase.last() == :both { phrase[..phrase.size - 1] } else { phrase }
+  topics = Topic.all.filter(topic => words.has(:topic(topic)))
+  channels = Channel.all.filter(channel => words.has(:channel(channel)))
+  is_exact = not topics.is_empty() and not channels.is_empty()
+  about: [Topic] = if topics.is_empty() { Topic.all } else { topics }
+  found = subjects(words)
+  if found.is_empty() or found.size > 2 { return none }
+  if words.has(:everything) and not topics.is_empty() { return none }
+
+  if words[0] == :no {
+    if words.has(:only) or (is_exact and words.has(:both)) { return none }
+    ways: [Channel] = if channels.is_empty() { Channel.all } else { channels }
+    return [Answer { is_yes: false, is_exact, permissions: pairings(about, ways) }]
+  }
+
+  // "Events or newsletters by post" is likely to be the end of a list that began with a no.
+  if words.find(:either) is some(at) and subjects(words[at..]).first() == :topics { return none }
+  var answers = List<Answer>()
+  if found.size == 2 {
+    answers.push(Answer { is_yes: true, is_exact, permissions: pairings(about, channels) })
+  }
+
+  if words.has(:only) {
+    if words.find(:only) != words.size - 1 or found.last() != :channels { return none }
+    others = Channel.all.filter(channel => not channels.has(channel))
+    answers.push(Answer { is_yes: false, is_exact: false, permissions: pairings(about, others) })
+  }
+
+  if answers.is_empty() { none } else { answers }
+}
+
+type Subject = topics | channels
+
+fn subject(word: Word) -> Subject? {
+  match word {
+    :topic(_) | :everything => :topics
+    :channel(_) => :channels
+    else => none
+  }
+}
+
+// What the words are about, in order. "News and events by post" is about topics and then channels.
+fn subjects(words: [Word]) -> List<Subject> {
+  var found = List<Subject>()
+  for next in words.filter_map(subject) {
+    if found.last() != next { found.push(next) }
+  }
+
+  found
+}

@@ -1,0 +1,81 @@
+import ./helpers { date }
+
+const november = date("2026-11-10")
+
+// Draws the answers with a group for each topic: newsletters, appeals, events and volunteering.
+// Each group has a mark for email, post, text and phone.
+fn marks(sentence: Str) -> Text {
+  reading = read(sentence, november)
+  expect reading.unclear.is_empty()
+  Topic.all
+    .map(
+      topic => Channel.all
+        .map(channel => {
+          match reading.wishes.answer_to(Permission { topic, channel }) {
+            some(true) => "y"
+            some(false) => "n"
+            none => "."
+          }
+        })
+        .join("")
+    )
+    .join(" ")
+}
+
+test "the brief's own example" {
+  sentence = "Newsletters by email, no appeals, nothing until spring."
+  expect marks(sentence) == "y... nnnn .... ...."
+  expect read(sentence, november).wishes.quiet_until == date("2027-03-01")
+}
+
+test "lists of topics and channels" {
+  expect marks("News and events by post or e-mail please") == "yy.. .... yy.. ...."
+  expect marks("newsletters by email and appeals by post") == "y... .y.. .... ...."
+  expect marks("Text me about volunteering and no appeals") == ".... nnnn .... ..y."
+  expect marks("Don’t call or text me") == "..nn ..nn ..nn ..nn"
+  expect marks("no appeals by phone") == ".... ...n .... ...."
+  expect marks("Yes to events by text") == ".... .... ..y. ...."
+}
+
+test "an exception holds, whichever side of the rule it's on" {
+  expect marks("everything by email but no appeals") == "y... nnnn y... y..."
+  expect marks("no appeals; everything by email") == "y... nnnn y... y..."
+  expect marks("nothing but newsletters by post") == "nynn nnnn nnnn nnnn"
+  expect marks("no events by post, events by post") == ".... .... .n.. ...."
+}
+
+test "only one channel is a no to the others, and isn't itself a yes" {
+  expect marks("email only") == ".nnn .nnn .nnn .nnn"
+  expect marks("appeals by post only") == ".... nynn .... ...."
+}
+
+test "a pause isn't a refusal" {
+  expect marks("Please don't contact me until June") == ".... .... .... ...."
+  expect marks("Please do not contact me") == "nnnn nnnn nnnn nnnn"
+  expect read("nothing for six months", november).wishes.quiet_until == date("2027-05-10")
+  expect read("pause for 2 weeks", november).wishes.quiet_until == date("2026-11-24")
+}
+
+test "how often, and whose envelope" {
+  wishes = read("No more than twice a year, a letter of my own", november).wishes
+  expect wishes == Wishes { pace: :twice_a_year, envelope: :separate }
+}
+
+test "a clause that could mean two things is handed back, and changes nothing" {
+  for clause in [
+    "newsletters", "email is fine", "no", "no appeals until spring", "nothing until later",
+    "no appeals and newsletters by email", "events or newsletters by post",
+    "only newsletters by email", "appeals by post once a year", "don't stop the newsletter",
+    "everything except appeals by post", "news by post events by email", "and",
+  ] {
+    expect read(clause, november) == Reading { unclear: [clause] }
+  }
+}
+
+test "a clause that begins with a no never gives a permission" (picks: List<u8>) {
+  words = ["news", "appeals", "everything", "email", "post", "and", "or", "only", "no", "by"]
+  sentence = picks.map(pick => words[pick % words.size]).join(" ")
+  expect read("no {sentence}", november).wishes.granted.is_empty()
+  wishes = read(sentence, november).wishes
+  expect wishes.granted.all(permission => not wishes.refused.has(permission))
+}
