@@ -1,0 +1,29 @@
+// Whether a supporter could be contacted about anything at all.
+import ./decision { Timing, reason_to_wait }
+import ./permission { Permission, all_permissions }
+import ./person { Person }
+import ./standing
+
+pub table Status | label: Str {
+  reachable      | "Reachable"
+  resting        | "Resting"
+  paused         | "Paused"
+  unreachable    | "No way to reach"
+  closed         | "Closed"
+}
+
+pub fn status(person: Person, timing: Timing) -> Status {
+  if person.closure is not none { return :closed }
+  if not all_permissions.any(permission => is_usable(person, permission)) { return :unreachable }
+  match reason_to_wait(person, timing) {
+    some(:paused(_)) => :paused
+    some(_) => :resting
+    none => :reachable
+  }
+}
+
+// They have agreed to it, and the book has the details that it needs.
+pub fn is_usable(person: Person, permission: Permission) -> Bool {
+  standing.standing(person.statements, permission) is :granted(_)
+    and person.details.destination(permission.channel) is not none
+}

@@ -1,0 +1,27 @@
+// The frame round every screen.
+import icons { Icon }
+import router
+import widgets/dialog
+import widgets/toasts
+import ../store
+
+pub view Layout(children: view()) {
+  <div class="shell side">
+    <header>
+      <a class="brand" href="/"><Icon name={icons.book_open_check}/>"Permission Book"</a>
+      <nav aria-label="Sections">
+        <a href="/supporters" aria-current={if is_in("supporters") { "page" }}>
+          <Icon name={icons.users}/>"Supporters"
+        </a>
+      </nav>
+      <small class="muted wide-only">{store.book.charity}</small>
+    </header>
+    <main class="flow">
+      if not store.is_loading { children() }
+    </main>
+  </div>
+  <dialog.ConfirmDialog/>
+  <toasts.ToastList/>
+}
+
+fn is_in(section: Str) -> Bool { (router.segments().first() else "") == section }
