@@ -21,3 +21,24 @@ main.flow { max-width: 74rem }
 .by-phone { --channel: light-dark(#0b6f6f, #73d3cf); --channel-tint: light-dark(#d6f0ee, #143d3c) }
 
 .below { display: block; font-weight: normal }
+
+.two-columns { display: grid; grid-template-columns: minmax(0, 1fr) 19rem; gap: 1.25rem; align-items: start }
+.two-columns > .stack { gap: 1.25rem }
+@media (max-width: 1100px) { .two-columns { grid-template-columns: minmax(0, 1fr) } }
+
+/* A cell of a matrix. */
+.tile {
+  display: grid;
+  place-content: center;
+  width: 100%;
+  min-height: 3rem;
+  padding: 0;
+  border: 1px solid transparent;
+  border-radius: 8px;
+  text-align: center;
+  line-height: 1.25;
+}
+.tile small { font-size: 0.72rem }
+.tile.yes { background: var(--success-soft); color: var(--success) }
+.tile.no { background: var(--destructive-soft); color: var(--destructive) }
+.tile.unasked { background: none; border: 1px dashed var(--border); color: var(--muted-foreground) }

@@ -2,15 +2,10 @@
 // screen has a file in screens/.
 import calls { CallError }
 import site
-import ./screens/layout { Layout }
+import ./screens/layout { Layout, NotFound }
+import ./screens/supporter
 import ./screens/supporters
 
 const config = site.Config { language: "en-GB" }
 
-view Missing(error: CallError) at else in Layout {
-  <title>"Not found"</title>
-  <div class="empty">
-    <h1>{error.message}</h1>
-    <a href="/">"Go to the overview"</a>
-  </div>
-}
+view Missing(error: CallError) at else in Layout { <NotFound>{error.message}</NotFound> }

@@ -35,3 +35,11 @@ task follow_the_calendar {
     @today = read_today()
   }
 }
+
+// If the change fails partway, none of it is kept.
+pub fn change<R: Owned, E>(make_change: fn(edit Book) -> R fails E) -> R fails E {
+  var next = copy @saved
+  answer = make_change(edit next.book)
+  @shelf.set(key, next)
+  answer
+}

@@ -1,11 +1,11 @@
 // The things that a supporter can agree to or refuse: a topic, by a channel.
 import json { Json }
 
-pub table Topic | label: Str     | noun: Str {
-  newsletters   | "Newsletters"  | "newsletters"
-  appeals       | "Appeals"      | "appeals"
-  events        | "Events"       | "events"
-  volunteering  | "Volunteering" | "volunteering"
+pub table Topic | label: Str {
+  newsletters   | "Newsletters"
+  appeals       | "Appeals"
+  events        | "Events"
+  volunteering  | "Volunteering"
 }
 
 pub table Channel | label: Str | detail: Str {

@@ -2,7 +2,7 @@
 // the order in which they were entered never does. On a tie, the more cautious one stands.
 import json { Json }
 import time { Date }
-import ./permission { Permission }
+import ./permission { Permission, all_permissions }
 import ./statement { Envelope, Pace, Source, Statement }
 
 // When and how something was said.
@@ -102,4 +102,13 @@ pub fn envelope(statements: [Statement]) -> Envelope {
       .filter(said => not said.is_struck_out and said.wishes.envelope is not none)
       .max_by(said => (said.on, said.asks_for(:separate)))?.wishes.envelope
     else :shared
+}
+
+// The answers in a statement that don't stand, because another statement outranks them.
+pub fn overruled(said: Statement, statements: [Statement]) -> List<Permission> {
+  all_permissions.filter(permission => match standing(statements, permission) {
+    :granted(_) => said.refuses(permission)
+    :refused(_) => said.grants(permission)
+    :unasked => false
+  })
 }

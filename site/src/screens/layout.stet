@@ -25,3 +25,11 @@ pub view Layout(children: view()) {
 }
 
 fn is_in(section: Str) -> Bool { (router.segments().first() else "") == section }
+
+pub view NotFound(children: view()) {
+  <title>"Not found"</title>
+  <div class="empty">
+    <h1>children()</h1>
+    <a href="/">"Go to the overview"</a>
+  </div>
+}

@@ -1,0 +1,55 @@
+import test_tabs { css, open_tab, role }
+
+with test_tabs
+
+const tom = "/supporters/1"
+
+test "the grid shows the answer that stands, and when it was given" {
+  tab = open_tab(tom)
+  expect tab.texts(css(".matrix tbody tr:nth-child(1) td")) == List.filled(4, "No 19 Jan 2027")
+  expect tab.texts(css(".matrix tbody tr:nth-child(2) td"))
+    == ["Not asked", "Yes 19 Jan 2027", "Not asked", "Not asked"]
+  expect tab.texts(css(".facts dd")) == [
+    "None", "07700 900101", "4 Mill Lane, Ashcombe, AS1 2DW", "Margaret Hale", "Members",
+    "As often as usual", "Happy to share a letter",
+  ]
+}
+
+test "the history has statements and mailings, newest first" {
+  tab = open_tab(tom)
+  expect tab.texts(css(".timeline time"))
+    == ["19 Jan 2027", "29 Dec 2026", "22 Oct 2026", "30 May 2025"]
+  expect tab.texts(css(".timeline p")) == [
+    "Yes to appeals by post",
+    "No to newsletters",
+    "Sent by post to 4 Mill Lane, Ashcombe, AS1 2DW",
+    "Sent by post to 4 Mill Lane, Ashcombe, AS1 2DW",
+    "Yes to newsletters and appeals by post",
+    "Since overruled for newsletters by post",
+  ]
+}
+
+test "the heading says why someone can't be contacted today" {
+  tab = open_tab("/supporters/10")
+  expect tab.texts(css(".today span")) == ["Paused", "Asked for nothing until 20 May 2027"]
+  tab.visit("/supporters/2")
+  expect tab.texts(css(".today span"))
+    == ["Resting", "Contacted on 23 Feb 2027, so resting until 9 Mar 2027"]
+  tab.visit("/supporters/99")
+  expect tab.is_visible("There’s no such supporter")
+}
+
+test "a statement can be struck out, after a question, and reinstated after a reload" {
+  tab = open_tab(tom)
+  newsletter_by_post = css(".matrix tbody tr:nth-child(1) .by-post")
+  tab.click("Strike out the phone call of 19 Jan 2027")
+  tab.click("Cancel")
+  expect tab.texts(newsletter_by_post) == ["No 19 Jan 2027"]
+
+  tab.click("Strike out the phone call of 19 Jan 2027")
+  tab.click(css("dialog .danger"))
+  tab.reload()
+  expect tab.texts(newsletter_by_post) == ["Yes 30 May 2025"]
+  tab.click("Reinstate the phone call of 19 Jan 2027")
+  expect tab.texts(newsletter_by_post) == ["No 19 Jan 2027"]
+}
