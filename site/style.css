@@ -11,7 +11,7 @@
 }
 
 h1 { font-size: 2.1rem; letter-spacing: -0.01em }
-h2 { font-size: 1.3rem }
+h2 { font-size: 1.35rem; font-family: var(--font-heading) }
 main.flow { max-width: 74rem }
 
 /* Each channel has the same colour wherever it appears. */
@@ -42,3 +42,8 @@ main.flow { max-width: 74rem }
 .tile.yes { background: var(--success-soft); color: var(--success) }
 .tile.no { background: var(--destructive-soft); color: var(--destructive) }
 .tile.unasked { background: none; border: 1px dashed var(--border); color: var(--muted-foreground) }
+
+dialog.wide-dialog { width: 46rem; max-width: calc(100vw - 1.5rem) }
+dialog form { max-width: none }
+.fields { display: grid; grid-template-columns: repeat(auto-fit, minmax(11rem, 1fr)); gap: 0.75rem; align-items: start }
+.fields :is(input, select) { width: 100% }

@@ -1,4 +1,4 @@
-.portrait { width: 3.6rem; height: 3.6rem; font-size: 1.3rem }
+.portrait { width: 3.6rem; height: 3.6rem; font-size: 1.3rem; margin-inline-end: 0.5rem }
 header hgroup { flex: 1 }
 
 .facts { display: grid; gap: 0.85rem; margin: 0 }

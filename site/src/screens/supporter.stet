@@ -1,5 +1,6 @@
 // One supporter's page: where they stand, how to reach them and their history.
 import avatar { Avatar }
+import icons { Icon }
 import locale
 import ../parts/marks { StatusBadge }
 import ../parts/matrix { Matrix }
@@ -12,6 +13,7 @@ import ../store
 import ../wording
 import ./history { History }
 import ./layout { Layout, NotFound }
+import ./statement_form { StatementForm }
 
 view Supporter(id: PersonId) at "/supporters/{id}" in Layout {
   if store.book.people.get(id) is some(person) {
@@ -22,6 +24,8 @@ view Supporter(id: PersonId) at "/supporters/{id}" in Layout {
 }
 
 view Profile(person: Person) {
+  var is_recording = false
+
   <title>{person.details.name}</title>
   <header>
     <Avatar name={person.details.name} class="portrait"/>
@@ -29,7 +33,13 @@ view Profile(person: Person) {
       <h1>{person.details.name}</h1>
       <Today person={person}/>
     </hgroup>
+    <button class="primary" on.click={@is_recording = true}>
+      <Icon name={icons.quote}/>"Record a statement"
+    </button>
   </header>
+  if @is_recording {
+    <StatementForm person={person} on.close={@is_recording = false}/>
+  }
   <div class="two-columns">
     <div class="stack">
       <section class="card stack">

@@ -1,0 +1,24 @@
+// A form in a dialog. A stray click outside it doesn't throw away what has been typed.
+import widgets/dialog
+
+pub view FormDialog(
+  title: Str,
+  accept: Str,
+  problem: Str?,
+  on.submit,
+  on.close,
+  children: view(),
+  is_wide: Bool = false,
+) {
+  <dialog.AlertDialog aria-label={title} class.wide-dialog={is_wide} on.close={on.close()}>
+    <form on.submit={on.submit()}>
+      <h2>{title}</h2>
+      children()
+      if problem is some(message) { <p class="alert danger" role="alert">{message}</p> }
+      <footer>
+        <button type="button" class="ghost" on.click={on.close()}>"Cancel"</button>
+        <button class="primary">{accept}</button>
+      </footer>
+    </form>
+  </dialog.AlertDialog>
+}
