@@ -43,7 +43,8 @@ main.flow { max-width: 74rem }
 .tile.no { background: var(--destructive-soft); color: var(--destructive) }
 .tile.unasked { background: none; border: 1px dashed var(--border); color: var(--muted-foreground) }
 
-dialog.wide-dialog { width: 46rem; max-width: calc(100vw - 1.5rem) }
+/* It hangs from the top, so that its fields stay still while notes come and go below them. */
+dialog.wide-dialog { margin-top: 1.25rem; width: 46rem; max-width: calc(100vw - 1.5rem) }
 dialog form { max-width: none }
 .fields { display: grid; grid-template-columns: repeat(auto-fit, minmax(11rem, 1fr)); gap: 0.75rem; align-items: start }
 .fields :is(input, select) { width: 100% }

@@ -83,8 +83,10 @@ pub view StatementForm(person: Person, on.close) {
         value={edit @words}
       ></textarea>
     </label>
-    if not @reading.unclear.is_empty() {
-      <p class="unclear warning">
+    if @reading.unclear.is_empty() {
+      <p class="hint muted">"The squares fill in as you type. Click one to change it."</p>
+    } else {
+      <p class="hint unclear warning">
         "Not understood: {@reading.unclear.map(clause => "“{clause}”").join(", ")}. Reword it, or set it below."
       </p>
     }
