@@ -48,3 +48,4 @@ dialog.wide-dialog { margin-top: 1.25rem; width: 46rem; max-width: calc(100vw - 
 dialog form { max-width: none }
 .fields { display: grid; grid-template-columns: repeat(auto-fit, minmax(11rem, 1fr)); gap: 0.75rem; align-items: start }
 .fields :is(input, select) { width: 100% }
+.field { display: grid; gap: 0.35rem }

@@ -13,11 +13,12 @@ import ../store
 import ../wording
 import ./history { History }
 import ./layout { Layout, NotFound }
+import ./person_form { PersonForm }
 import ./statement_form { StatementForm }
 
 view Supporter(id: PersonId) at "/supporters/{id}" in Layout {
   if store.book.people.get(id) is some(person) {
-    <Profile person={person}/>
+    <Profile key={id} person={person}/>
   } else {
     <NotFound>"There’s no such supporter"</NotFound>
   }
@@ -25,6 +26,7 @@ view Supporter(id: PersonId) at "/supporters/{id}" in Layout {
 
 view Profile(person: Person) {
   var is_recording = false
+  var is_editing = false
 
   <title>{person.details.name}</title>
   <header>
@@ -33,10 +35,14 @@ view Profile(person: Person) {
       <h1>{person.details.name}</h1>
       <Today person={person}/>
     </hgroup>
+    <button on.click={@is_editing = true}>"Edit details"</button>
     <button class="primary" on.click={@is_recording = true}>
       <Icon name={icons.quote}/>"Record a statement"
     </button>
   </header>
+  if @is_editing {
+    <PersonForm person={person} on.close={@is_editing = false}/>
+  }
   if @is_recording {
     <StatementForm person={person} on.close={@is_recording = false}/>
   }

@@ -1,5 +1,6 @@
 // Everyone in the book, and what each has agreed to.
 import fields
+import icons { Icon }
 import locale
 import time { Date }
 import extra/data_table { DataTable, FilterOption, Query }
@@ -12,6 +13,7 @@ import ../rules/recipients { last_contacts }
 import ../rules/status { Status }
 import ../store
 import ./layout { Layout }
+import ./person_form { PersonForm }
 
 data Row { id: PersonId, name: Text, groups: Text, details: Text, status: Status, last: Date? }
 pub Row is fields.Fields
@@ -52,6 +54,7 @@ view Supporters(
   edit page: Int = 1,
   edit page_size: Int = 50,
 ) at "/supporters" in Layout {
+  var is_adding = false
   live query = Query {
     search: @search,
     filter: @filter,
@@ -76,7 +79,13 @@ view Supporters(
       <h1>"Supporters"</h1>
       <p>"{@rows.size.with_noun("person", "people")} in the book"</p>
     </hgroup>
+    <button class="primary" on.click={@is_adding = true}>
+      <Icon name={icons.user_plus}/>"Add a supporter"
+    </button>
   </header>
+  if @is_adding {
+    <PersonForm key="new" person={none} on.close={@is_adding = false}/>
+  }
   <MarksKey/>
   <DataTable
     table={@table}

@@ -1,0 +1,44 @@
+// Fields that suggest what's already in the book.
+import text_search
+import widgets/combobox { Combobox, MultiSelect, Option }
+import ../rules/households
+import ../store
+
+pub view AddressField(label: Str, edit address: Text) {
+  live known = households.households(store.book.people).map(home => home.address.line)
+  live matches = @known.filter(line => line != @address and text_search.contains(line, @address))
+
+  <div class="field">
+    <label for="address">{label}</label>
+    <Combobox
+      id="address"
+      text={@address}
+      options={@matches[..min(6, @matches.size)]}
+      on.input={@address = value}
+      on.pick={@address = value}
+    >
+      view row(line) { {line} }
+    </Combobox>
+    <small class="muted">"People at the same address are one household."</small>
+  </div>
+}
+
+pub view GroupsField(label: Str, hint: Str, allows_new: Bool, edit groups: List<Text>) {
+  var search = ""
+  live known = households.group_names(store.book.people)
+
+  <div class="field">
+    <label for="groups">{label}</label>
+    <MultiSelect
+      id="groups"
+      chosen={@groups.map(option)}
+      options={@known.filter(name => text_search.contains(name, @search)).map(option)}
+      allows_custom={allows_new}
+      on.search={@search = value}
+      on.change={@groups = households.respell_groups(value.map(chosen => chosen.value), @known)}
+    />
+    <small class="muted">{hint}</small>
+  </div>
+}
+
+fn option(name: Text) -> Option { Option { value: name, label: name } }

@@ -1,0 +1,83 @@
+// Adding a supporter, or changing their details.
+import router
+import ../parts/form_dialog { FormDialog }
+import ../parts/pickers { AddressField, GroupsField }
+import ../rules/book { Problem }
+import ../rules/person { Closure, Details, DetailsProblem, Person }
+import ../rules/spelling
+import ../store
+import ../wording
+
+// With no person, it adds one.
+pub view PersonForm(person: Person?, on.close) {
+  var name = person?.details.name else ""
+  var email = person?.details.destination(:email) else ""
+  var phone = person?.details.phone else ""
+  var address = person?.details.address?.line else ""
+  var groups: List<Text> = person?.details.groups else []
+  var closure: Closure? = person?.closure
+  var first_closure: Closure? = person?.closure
+  var problem: Text? = none
+
+  live name_key = spelling.key(@name)
+  live is_name_taken =
+    person is none and store.book.people.any(other => spelling.key(other.details.name) == @name_key)
+
+  fn save() {
+    details = Details { ..Details.read(@name, @email, @phone, @address), groups: @groups }
+    if person?.id is some(id) {
+      store.change(book => {
+        book.update(id, details)
+
+        // Correcting a phone number mustn't reopen a record that another tab has just closed.
+        if @closure != @first_closure { book.set_closure(id, @closure) }
+      })
+
+      on.close()
+    } else {
+      router.push("/supporters/{store.change(book => book.add(details))}")
+    }
+  }
+
+  <FormDialog
+    title={if person is none { "Add a supporter" } else { "Edit details" }}
+    accept="Save"
+    problem={@problem}
+    on.close={on.close()}
+    on.submit={save() catch error {
+      @problem = match error {
+        DetailsProblem(what) => "{what}"
+        Problem(what) => wording.problem(what)
+      }
+    }}
+  >
+    <label>"Name" <input autofocus autocomplete="off" value={edit @name}/></label>
+    if @is_name_taken {
+      <p class="alert warning">
+        "Someone with this name is already in the book. A second record wouldn’t have their refusals."
+      </p>
+    }
+    <div class="fields">
+      <label>"Email" <input inputmode="email" autocomplete="off" value={edit @email}/></label>
+      <label>"Phone" <input type="tel" autocomplete="off" value={edit @phone}/></label>
+    </div>
+    <AddressField label="Address" address={edit @address}/>
+    <GroupsField
+      label="Groups"
+      hint="Pick one, or type a new one. A campaign can be aimed at groups."
+      allows_new={true}
+      groups={edit @groups}
+    />
+    if person is not none {
+      <label>
+        "Record"
+        <select value={edit @closure}>
+          <option value="">"Open"</option>
+          for reason in Closure.all {
+            <option value={reason.name}>"Closed: {reason.label}"</option>
+          }
+        </select>
+      </label>
+    }
+  </FormDialog>
+}

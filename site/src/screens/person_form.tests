@@ -1,0 +1,71 @@
+import test_tabs { BrowserTab, css, open_tab, role }
+
+with test_tabs
+
+fn begin_adding(name: Str) -> BrowserTab {
+  tab = open_tab("/supporters")
+  tab.click("Add a supporter")
+  tab.type(role(:field, "Name"), name)
+  tab
+}
+
+test "a new supporter joins a household and a group, and starts with no permissions" {
+  tab = begin_adding("Ivy Hale")
+  tab.type("Address", "mill")
+  tab.click(role(:option, "4 Mill Lane, Ashcombe, AS1 2DW"))
+  tab.type("Groups", "donors")
+  tab.press("enter")
+  tab.click("Save")
+  expect tab.address() == "/supporters/26"
+  expect tab.texts(css(".facts dd"))[2..6]
+    == ["4 Mill Lane, Ashcombe, AS1 2DW", "Margaret Hale", "Tom Hale", "Donors"]
+  expect tab.texts(css(".today span")) == ["No way to reach"]
+}
+
+test "mistakes are explained, and what was typed stays" {
+  tab = begin_adding(" ")
+  tab.click("Save")
+  expect tab.is_visible("A supporter needs a name.")
+  tab.type(role(:field, "Name"), "rosa marin")
+  expect tab.has_text(css("dialog .warning"), "already in the book")
+  tab.type("Email", "rosa at example.org")
+  tab.click("Save")
+  expect tab.is_visible("That isn’t an email address.")
+  tab.type("Email", "Rosa@example.org")
+  tab.click("Save")
+  expect tab.is_visible("Rosa Marín already has that email address.")
+  expect tab.value(role(:field, "Name")) == "rosa marin"
+  tab.click("Cancel")
+  expect tab.is_visible("26 people in the book")
+}
+
+test "a record can be changed, closed and opened again" {
+  tab = open_tab("/supporters/0")
+  tab.click("Edit details")
+  tab.type("Phone", "01632 960999")
+  tab.type("Record", "Closed: Gone away")
+  tab.click("Save")
+  expect tab.texts(css(".facts dd"))[..5] == [
+    "m.hale@example.org",
+    "01632 960999",
+    "4 Mill Lane, Ashcombe, AS1 2DW",
+    "Tom Hale",
+    "Members, Donors",
+  ]
+  expect tab.texts(css(".today span")) == ["Closed", "Gone away"]
+
+  tab.click("Edit details")
+  tab.type("Record", "Open")
+  tab.click("Save")
+  expect tab.texts(css(".today span")) == ["Reachable"]
+}
+
+test "a form that was left open doesn't reopen a record that another tab has closed" {
+  (first, second) = (open_tab("/supporters/0"), open_tab("/supporters/0"))
+  first.click("Edit details")
+  second.click("Edit details")
+  second.type("Record", "Closed: Has died")
+  second.click("Save")
+  first.click("Save")
+  expect first.texts(css(".today span")) == ["Closed", "Has died"]
+}
