@@ -49,3 +49,4 @@ dialog form { max-width: none }
 .fields { display: grid; grid-template-columns: repeat(auto-fit, minmax(11rem, 1fr)); gap: 0.75rem; align-items: start }
 .fields :is(input, select) { width: 100% }
 .field { display: grid; gap: 0.35rem }
+.channel { display: inline-flex; align-items: center; gap: 0.35rem; color: var(--channel); font-weight: 600 }

@@ -2,6 +2,7 @@
 // screen has a file in screens/.
 import calls { CallError }
 import site
+import ./screens/campaign
 import ./screens/layout { Layout, NotFound }
 import ./screens/supporter
 import ./screens/supporters

@@ -2,7 +2,7 @@
 import locale
 import time { Date }
 import ./rules/book { Problem }
-import ./rules/campaign { Reason }
+import ./rules/campaign { Campaign, Reason }
 import ./rules/permission { Channel, Permission, Topic }
 import ./rules/statement { Statement }
 
@@ -72,4 +72,11 @@ pub fn problem(what: Problem) -> Text {
     :list_changed => "The list changed while you were deciding. Please look it over again."
     :nobody_included => "Nobody is on the list."
   }
+}
+
+// Such as "Appeals for Members and Donors, by post, or else email".
+pub fn plan(campaign: Campaign) -> Text {
+  channels = campaign.channels.map(channel => channel.name).join(", or else ")
+  audience = if campaign.groups.is_empty() { "everyone" } else { series(campaign.groups) }
+  "{campaign.topic.label} for {audience}, by {channels}"
 }

@@ -152,3 +152,9 @@ pub fn Book.send(edit self, id: CampaignId, reviewed: [Entry], today: Date) {
   @sent.push(Mailing { campaign, on: today, entries })
   @discard_draft(id)
 }
+
+// What a draft would be if it were sent on its planned day, or today if that has passed.
+pub fn Book.forecast(self, campaign: Campaign, today: Date) -> Mailing {
+  on = if campaign.planned_for > today { campaign.planned_for } else { today }
+  Mailing { campaign, on, entries: @list_for(campaign, on) }
+}

@@ -1,0 +1,68 @@
+// A picture of a list, with a token for each person, sorted by what happens to them.
+import unicode
+import ../rules/campaign { Entry }
+import ../rules/permission { Channel }
+import ../rules/tally { Cause }
+import ./marks { ChannelIcon }
+
+// A longer row is cut short, and the tables below the picture have the rest.
+const most_tokens = 40
+
+pub view Crowd(entries: List<Entry>, channels: List<Channel>) {
+  live sums = tally.tally(entries)
+
+  <div class="crowd">
+    <section class="card included">
+      <h2><b>{@sums.included.with_commas()}</b>" included"</h2>
+      for channel in channels key channel {
+        <div class="heap by-{channel.name}">
+          reached = tally.reached_by(entries, channel)
+          <h3>
+            <ChannelIcon channel={channel}/>
+            "{channel.label}: {reached.size.with_commas()}"
+            if channel == :post and @sums.letters > 0 {
+              ", in {@sums.letters.with_noun("letter", "letters")}"
+            }
+          </h3>
+          <Tokens entries={reached}/>
+        </div>
+      }
+    </section>
+    <section class="card left-out">
+      <h2><b>{@sums.left_out.with_commas()}</b>" left out"</h2>
+      <div class="causes">
+        for cause in Cause.all {
+          left_out = tally.left_out_for(entries, cause)
+          if left_out.is_empty() { continue }
+          <div class="heap">
+            <h3>"{cause.label}: {left_out.size.with_commas()}"</h3>
+            <Tokens entries={left_out}/>
+          </div>
+        }
+      </div>
+    </section>
+  </div>
+}
+
+view Tokens(entries: List<Entry>) {
+  <div class="tokens">
+    for entry in entries[..min(entries.size, most_tokens)] {
+      <a href="/supporters/{entry.person}" title={entry.name} aria-label={entry.name}>
+        {initials(entry.name)}
+      </a>
+    }
+    if entries.size > most_tokens {
+      <span>"and {(entries.size - most_tokens).with_commas()} more"</span>
+    }
+  </div>
+}
+
+fn initials(name: Str) -> Text {
+  letters = name.words()
+    .list()
+    .filter_map(word => unicode.graphemes(word).list().first().map(letter => Text(letter)))
+  match letters {
+    [first, .., last] => first + last
+    else => letters.join("")
+  }
+}

@@ -1,0 +1,72 @@
+import test_tabs { BrowserTab, css, open_tab, role }
+
+with test_tabs
+
+const issue_41 = "/campaigns/2"
+const issue_42 = "/campaigns/4"
+const owl_appeal = "/campaigns/5"
+
+fn column(tab: BrowserTab, number: Int) -> List<Text> {
+  tab.texts(css("tbody td:nth-child({number})"))
+}
+
+test "a draft sorts everyone it considers into channels and reasons" {
+  tab = open_tab(issue_42)
+  expect tab.has_text(css(".stage"), "26 people considered for 1 Mar 2027.")
+  expect tab.texts(css(".crowd h2")) == ["15 included", "11 left out"]
+  expect tab.texts(css(".crowd h3")) == [
+    "Email: 6",
+    "Post: 9, in 6 letters",
+    "Contacted too recently: 3",
+    "Asked for a pause: 1",
+    "Said no: 2",
+    "Never agreed: 2",
+    "Wants another channel: 1",
+    "Missing details: 1",
+    "Record closed: 1",
+  ]
+}
+
+test "everyone who's left out has a reason" {
+  tab = open_tab(issue_42)
+  tab.click(role(:tab, "Left out"))
+  (names, reasons) = (column(tab, 1), column(tab, 3))
+  expect List.filled_by(names.size, row => "{names[row]}: {reasons[row]}") == [
+    "Chloe Bennett: Contacted on 23 Feb 2027, so resting until 9 Mar 2027",
+    "Mei Lin Chan: Contacted on 23 Feb 2027, so resting until 9 Mar 2027",
+    "Priya Nair: Contacted on 23 Feb 2027, so resting until 9 Mar 2027",
+    "Rosa Marín: Asked for nothing until 20 May 2027",
+    "Peter Novak: Said no on 26 Nov 2026 (email)",
+    "Tom Hale: Said no on 19 Jan 2027 (phone call)",
+    "Niamh Doyle: Has never agreed to this",
+    "Owen Pritchard: Has never agreed to this",
+    "Kofi Mensah: Agreed by text, which this campaign doesn’t use",
+    "George Ellery: Agreed by post, but there’s no postal address",
+    "Walter Finch: Record closed: has died",
+  ]
+}
+
+test "everyone who's included has a channel, a destination and the yes that allows it" {
+  tab = open_tab(issue_42)
+  expect tab.texts(css("tbody tr:nth-child(2) td"))
+    == ["Arun Nair", "Email", "arun@example.org", "Web form, 16 Nov 2025"]
+  tab.visit(owl_appeal)
+  expect tab.texts(css("tbody tr:nth-child(1) td"))
+    == ["Arun Nair", "Post", "18 Orchard Row, Wrenbury, WR4 7QT", "Web form, 16 Nov 2025"]
+}
+
+test "a later campaign is worked out for its own day, and only for its groups" {
+  tab = open_tab(owl_appeal)
+  expect tab.texts(css("hgroup p")) == ["Appeals for Members and Donors, by post, or else email"]
+  expect tab.has_text(css(".stage"), "22 people considered for 22 Mar 2027.")
+  expect column(tab, 1).has("Priya Nair")
+}
+
+test "a sent list has the people who had agreed at the time" {
+  tab = open_tab(issue_41)
+  expect column(tab, 1).has("Tom Hale")
+  tab.click(role(:tab, "Left out"))
+  expect column(tab, 3)[0] == "Contacted on 22 Oct 2026, so resting until 21 Jan 2027"
+  tab.visit("/campaigns/99")
+  expect tab.is_visible("There’s no such campaign")
+}
