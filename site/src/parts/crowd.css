@@ -1,8 +1,10 @@
-.crowd { display: grid; grid-template-columns: repeat(auto-fit, minmax(min(20rem, 100%), 1fr)); gap: 1.25rem }
-.card, .causes { display: flex; flex-direction: column; gap: 0.9rem }
-.causes { flex-flow: row wrap; column-gap: 2rem }
+.crowd { display: grid; grid-template-columns: 2fr 3fr; gap: 1.25rem }
+@media (max-width: 1100px) { .crowd { grid-template-columns: 1fr } }
+.card { display: flex; flex-direction: column; gap: 0.9rem }
+.card > * { margin: 0 }
+.causes { display: flex; flex-wrap: wrap; gap: 0.9rem 0.75rem }
 .left-out { background: none }
-.causes .heap { min-width: 11.5rem }
+.causes .heap { min-width: 11.3rem }
 
 h2 { margin: 0; font-weight: normal }
 h2 b { font-size: 2.4rem; line-height: 1 }
@@ -25,3 +27,4 @@ h3 { display: flex; align-items: center; gap: 0.4rem; margin: 0 0 0.4rem; font-s
 .left-out .tokens a { border: 1px dashed var(--input); color: var(--muted-foreground) }
 .tokens a:hover { outline: 2px solid currentColor }
 .tokens span { color: var(--muted-foreground); font-size: 0.85rem }
+.letter { display: flex; flex-wrap: wrap; border: 1px solid var(--channel); border-radius: 6px; background: var(--channel-tint) }

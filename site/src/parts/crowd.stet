@@ -1,6 +1,7 @@
 // A picture of a list, with a token for each person, sorted by what happens to them.
 import unicode
 import ../rules/campaign { Entry }
+import ../rules/letters { Letter }
 import ../rules/permission { Channel }
 import ../rules/tally { Cause }
 import ./marks { ChannelIcon }
@@ -24,7 +25,11 @@ pub view Crowd(entries: List<Entry>, channels: List<Channel>) {
               ", in {@sums.letters.with_noun("letter", "letters")}"
             }
           </h3>
-          <Tokens entries={reached}/>
+          if channel == :post {
+            <Households entries={reached}/>
+          } else {
+            <Tokens entries={reached}/>
+          }
         </div>
       }
     </section>
@@ -46,23 +51,42 @@ pub view Crowd(entries: List<Entry>, channels: List<Channel>) {
 
 view Tokens(entries: List<Entry>) {
   <div class="tokens">
-    for entry in entries[..min(entries.size, most_tokens)] {
-      <a href="/supporters/{entry.person}" title={entry.name} aria-label={entry.name}>
-        {initials(entry.name)}
-      </a>
-    }
-    if entries.size > most_tokens {
-      <span>"and {(entries.size - most_tokens).with_commas()} more"</span>
-    }
+    for entry in entries[..min(entries.size, most_tokens)] { <Token entry={entry}/> }
+    <More count={entries.size - most_tokens}/>
   </div>
 }
 
+// The people who share a letter are boxed together.
+view Households(entries: List<Entry>) {
+  live all = letters.combine(entries).values()
+  live shown: List<Letter> = @all[..min(@all.size, most_tokens / 2)]
+
+  <div class="tokens">
+    for i, letter in @shown key i {
+      <div class="letter">
+        for entry in letter.named { <Token entry={entry}/> }
+      </div>
+    }
+    <More count={entries.size - @shown.sum(letter => letter.named.size)}/>
+  </div>
+}
+
+view Token(entry: Entry) {
+  <a href="/supporters/{entry.person}" title={entry.name} aria-label={entry.name}>
+    {initials(entry.name)}
+  </a>
+}
+
+view More(count: Int) {
+  if count > 0 { <span>"and {count.with_commas()} more"</span> }
+}
+
 fn initials(name: Str) -> Text {
-  letters = name.words()
+  firsts = name.words()
     .list()
     .filter_map(word => unicode.graphemes(word).list().first().map(letter => Text(letter)))
-  match letters {
+  match firsts {
     [first, .., last] => first + last
-    else => letters.join("")
+    else => firsts.join("")
   }
 }

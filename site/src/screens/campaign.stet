@@ -6,11 +6,13 @@ import ../rules/campaign { CampaignId, Mailing }
 import ../store
 import ../wording
 import ./entry_tables { IncludedTable, LeftOutTable }
+import ./envelopes { Envelopes }
 import ./layout { Layout, NotFound }
 
 table Part | label: Str {
   included | "Included"
   left_out | "Left out"
+  letters  | "Letters"
 }
 
 view CampaignPage(id: CampaignId, edit show: Part = :included) at "/campaigns/{id}" in Layout {
@@ -36,6 +38,11 @@ view CampaignPage(id: CampaignId, edit show: Part = :included) at "/campaigns/{i
         match @show {
           :included => <IncludedTable entries={mailing.entries}/>
           :left_out => <LeftOutTable entries={mailing.entries}/>
+          // People may have moved since a list was sent, so its envelopes have no notes.
+          :letters => <Envelopes
+            entries={mailing.entries}
+            neighbours={if @sent is none { store.book.people } else { [] }}
+          />
         }
       </tabs.Panel>
     </div>

@@ -70,3 +70,33 @@ test "a sent list has the people who had agreed at the time" {
   tab.visit("/campaigns/99")
   expect tab.is_visible("There’s no such campaign")
 }
+
+test "a household's letter names only those who agreed to it" {
+  tab = open_tab(issue_42)
+  tab.click(role(:tab, "Letters"))
+  expect tab.texts(css(".envelope b")) == [
+    "Margaret Hale",
+    "Edith Okafor, Samuel Okafor & Grace Okafor",
+    "Hannah Weiss",
+    "Jamal Carter",
+    "Iain MacLeod & Morag MacLeod",
+    "Joan Finch",
+  ]
+  expect tab.texts(css("li:nth-child(1) address span")) == ["4 Mill Lane", "Ashcombe", "AS1 2DW"]
+  expect tab.texts(css(".unnamed")) == [
+    "Not Tom Hale: said no",
+    "Not Owen Pritchard: never agreed",
+    "Not Jamal Carter: gets a separate letter",
+    "Not Owen Pritchard: never agreed",
+    "Not Hannah Weiss: gets a separate letter",
+    "Not Walter Finch: record closed",
+  ]
+  expect tab.texts(css(".letter")) == ["MH", "EO SO GO", "HW", "JC", "IM MM", "JF"]
+
+  tab.visit("{owl_appeal}?show=letters")
+  expect tab.is_visible("Margaret Hale & Tom Hale")
+    and tab.is_visible("Edith Okafor & Samuel Okafor")
+  expect tab.is_visible("Not Priya Nair: gets it by email")
+  tab.visit("/campaigns/3?show=letters")
+  expect tab.is_visible("Nothing is going by post.")
+}
