@@ -7,6 +7,7 @@
   --radius: 10px;
   --background: light-dark(#fcfaf4, #1a1916);
   --sidebar: light-dark(#f4f0e5, #141311);
+  --manila: light-dark(#f3e3c1, #3b3220);
   --font-size: 15px;
 }
 

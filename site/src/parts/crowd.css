@@ -4,12 +4,12 @@
 .card > * { margin: 0 }
 .causes { display: flex; flex-wrap: wrap; gap: 0.9rem 0.75rem }
 .left-out { background: none }
-.causes .heap { min-width: 11.3rem }
+.causes .heap { min-width: 10.8rem }
 
 h2 { margin: 0; font-weight: normal }
 h2 b { font-size: 2.4rem; line-height: 1 }
 .included h2 b { color: var(--primary-text) }
-h3 { display: flex; align-items: center; gap: 0.4rem; margin: 0 0 0.4rem; font-size: 0.9rem; color: var(--channel, var(--foreground)) }
+h3 { display: flex; align-items: center; gap: 0.4rem; margin: 0 0 0.4rem; font-size: 0.85rem; color: var(--channel, var(--foreground)) }
 
 .tokens { display: flex; flex-wrap: wrap; align-items: center; gap: 5px }
 .tokens a {

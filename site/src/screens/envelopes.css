@@ -15,7 +15,7 @@ li { margin: 0; break-inside: avoid }
   min-height: 10.5rem;
   padding: 2.4rem 1.2rem 1.1rem 1.8rem;
   border-radius: 4px;
-  background: light-dark(#f3e3c1, #3b3220);
+  background: var(--manila);
   box-shadow: 0 1px 2px #0003, 0 6px 14px -8px #0005;
 }
 address { display: grid; font: 1rem/1.35 var(--font-heading); overflow-wrap: anywhere }
