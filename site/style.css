@@ -51,3 +51,15 @@ dialog form { max-width: none }
 .fields :is(input, select) { width: 100% }
 .field { display: grid; gap: 0.35rem }
 .channel { display: inline-flex; align-items: center; gap: 0.35rem; color: var(--channel); font-weight: 600 }
+
+/* What a form is about to do. */
+.effect { margin: 0; padding: 0.6rem 0.8rem; border-radius: 8px; background: var(--secondary); max-width: none }
+
+.cards {
+  display: grid;
+  grid-template-columns: repeat(auto-fill, minmax(min(17rem, 100%), 1fr));
+  gap: 1rem;
+  list-style: none;
+  margin: 0;
+  padding: 0;
+}

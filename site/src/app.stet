@@ -3,6 +3,7 @@
 import calls { CallError }
 import site
 import ./screens/campaign
+import ./screens/campaigns
 import ./screens/layout { Layout, NotFound }
 import ./screens/supporter
 import ./screens/supporters

@@ -1,11 +1,3 @@
-.envelopes {
-  display: grid;
-  grid-template-columns: repeat(auto-fill, minmax(min(17rem, 100%), 1fr));
-  gap: 1.25rem;
-  list-style: none;
-  margin: 0;
-  padding: 0;
-}
 li { margin: 0; break-inside: avoid }
 
 .envelope {

@@ -13,7 +13,7 @@ pub view Envelopes(entries: List<Entry>, neighbours: List<Person>) {
   live entry_of = Map.of(entries, entry => (entry.person, entry))
 
   if @combined.is_empty() { <p class="empty">"Nothing is going by post."</p> }
-  <ul class="envelopes">
+  <ul class="cards">
     for key, letter in @combined {
       <li>
         <Envelope letter={letter}/>

@@ -10,9 +10,8 @@ pub view Layout(children: view()) {
     <header>
       <a class="brand" href="/"><Icon name={icons.book_open_check}/>"Permission Book"</a>
       <nav aria-label="Sections">
-        <a href="/supporters" aria-current={if is_in("supporters") { "page" }}>
-          <Icon name={icons.users}/>"Supporters"
-        </a>
+        <NavLink section="supporters" icon={icons.users}>"Supporters"</NavLink>
+        <NavLink section="campaigns" icon={icons.send}>"Campaigns"</NavLink>
       </nav>
       <small class="muted wide-only">{store.book.charity}</small>
     </header>
@@ -24,7 +23,13 @@ pub view Layout(children: view()) {
   <toasts.ToastList/>
 }
 
-fn is_in(section: Str) -> Bool { (router.segments().first() else "") == section }
+view NavLink(section: Str, icon: icons.Drawing, children: view()) {
+  live is_current = (router.segments().first() else "") == section
+
+  <a href="/{section}" aria-current={if @is_current { "page" }}>
+    <Icon name={icon}/>children()
+  </a>
+}
 
 pub view NotFound(children: view()) {
   <title>"Not found"</title>

@@ -2,4 +2,3 @@
 .hint { margin: -0.6rem 0 0; max-width: none; font-size: 0.9rem }
 button.tile { min-height: 2.3rem; cursor: pointer }
 button.tile:hover { border: 1px solid var(--input) }
-.effect { margin: 0; padding: 0.6rem 0.8rem; border-radius: 8px; background: var(--secondary); max-width: none }
