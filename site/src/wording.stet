@@ -4,6 +4,7 @@ import time { Date }
 import ./rules/book { Problem }
 import ./rules/campaign { Campaign, Reason }
 import ./rules/permission { Channel, Permission, Topic }
+import ./rules/standing { Evidence }
 import ./rules/statement { Statement }
 
 // Such as "a, b and c".
@@ -47,8 +48,7 @@ pub fn wishes(said: Statement) -> List<Text> {
 pub fn reason(why: Reason) -> Text {
   match why {
     :closed(closure) => "Record closed: {closure.label.lower_ascii()}"
-    :refused(evidence) =>
-      "Said no on {locale.date(evidence.on)} ({evidence.source.label.lower_ascii()})"
+    :refused(refusal) => "Said no on {evidence(refusal)}"
     :never_agreed => "Has never agreed to this"
     :other_channel(channel) => "Agreed by {channel.name}, which this campaign doesn’t use"
     :no_details(channel) => "Agreed by {channel.name}, but there’s no {channel.detail}"
@@ -57,6 +57,9 @@ pub fn reason(why: Reason) -> Text {
       "Contacted on {locale.date(last)}, so resting until {days_after(last, gap_days)}"
   }
 }
+
+// Such as "4 Mar 2026 (phone call)".
+pub fn evidence(of: Evidence) -> Text { "{locale.date(of.on)} ({of.source.label.lower_ascii()})" }
 
 fn days_after(day: Date, days: Int) -> Text {
   if day.plus_days(days) is some(later) { locale.date(later) } else { "further notice" }

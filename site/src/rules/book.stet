@@ -4,7 +4,7 @@ import json { Json }
 import time { Date }
 import ./address { Address }
 import ./campaign { Campaign, CampaignId, Entry, Mailing }
-import ./decision { RestDays }
+import ./decision { RestDays, Timing, decide }
 import ./person { Closure, Details, Person, PersonId }
 import ./recipients { build_list }
 import ./statement { Statement }
@@ -157,4 +157,16 @@ pub fn Book.send(edit self, id: CampaignId, reviewed: [Entry], today: Date) {
 pub fn Book.forecast(self, campaign: Campaign, today: Date) -> Mailing {
   on = if campaign.planned_for > today { campaign.planned_for } else { today }
   Mailing { campaign, on, entries: @list_for(campaign, on) }
+}
+
+// The people on a sent list who couldn't be sent the same thing today, leaving aside how recently
+// they were contacted.
+pub fn Book.since_withdrawn(self, mailing: Mailing, today: Date) -> List<Entry> {
+  timing = Timing { day: today, last_contact: none, rest_days: 0 }
+  mailing.entries.filter(entry => {
+    :included(delivery) = entry.outcome else return false
+    person = @people.get(entry.person) else return false
+    same_again = Campaign { ..mailing.campaign, channels: [delivery.channel] }
+    decide(person, same_again, timing) is :excluded(_)
+  })
 }

@@ -5,6 +5,7 @@ import ../parts/crowd { Crowd }
 import ../rules/campaign { CampaignId, Mailing }
 import ../store
 import ../wording
+import ./campaign_actions { Downloads, DraftActions, Withdrawals }
 import ./entry_tables { IncludedTable, LeftOutTable }
 import ./envelopes { Envelopes }
 import ./layout { Layout, NotFound }
@@ -59,6 +60,7 @@ view Heading(mailing: Mailing, is_sent: Bool) {
       <h1>{mailing.campaign.name}</h1>
       <p>{wording.plan(mailing.campaign)}</p>
     </hgroup>
+    if is_sent { <Downloads mailing={mailing}/> } else { <DraftActions forecast={mailing}/> }
   </header>
   <p class="stage">
     if is_sent {
@@ -69,4 +71,5 @@ view Heading(mailing: Mailing, is_sent: Bool) {
       "{@considered} considered for {locale.date(mailing.on)}. This list follows the book until it’s sent."
     }
   </p>
+  if is_sent { <Withdrawals mailing={mailing}/> }
 }

@@ -1,0 +1,119 @@
+import csv
+import test_tabs { BrowserTab, css, open_blank_tab, open_tab, role, wait }
+
+with test_tabs
+
+const issue_42 = "/campaigns/4"
+const owl_appeal = "/campaigns/5"
+
+fn mark_as_sent(tab: BrowserTab) {
+  tab.click("Mark as sent")
+  tab.click("Fix the list")
+}
+
+fn record(tab: BrowserTab, person: Int, words: Str) {
+  tab.visit("/supporters/{person}")
+  tab.click("Record a statement")
+  tab.type("In their words", words)
+  tab.click("Record it")
+}
+
+// Gives each row's cells with bars between them.
+fn download(tab: BrowserTab, item: Str) -> List<Text> {
+  tab.click("Download")
+  tab.click(item)
+  files = tab.downloads()
+  csv.rows(files[files.size - 1].text(), ',').map(cells => cells.join("|"))
+}
+
+test "a sent list stays as it was when someone later refuses, and says not to reuse it" {
+  tab = open_tab(issue_42)
+  rows = tab.texts(css("tbody td"))
+  mark_as_sent(tab)
+  expect tab.texts(css(".stage .badge")) == ["Sent"] and not tab.is_visible(css(".withdrawals"))
+
+  record(tab, 3, "no email")
+  tab.click("Edit details")
+  tab.type("Name", "Arun Nair-Lee")
+  tab.type("Email", "lee@example.org")
+  tab.click("Save")
+  tab.visit(issue_42)
+  expect tab.texts(css("tbody td")) == rows
+  expect tab.has_text(css(".withdrawals"), "in this way: Arun Nair.")
+  expect not tab.is_visible("Mark as sent") and not tab.is_visible("Edit")
+}
+
+test "those who were just contacted are left out of the next campaign until they have rested" {
+  tab = open_tab(issue_42)
+  mark_as_sent(tab)
+  tab.visit(owl_appeal)
+  expect tab.texts(css(".crowd h2")) == ["11 included", "11 left out"]
+  expect not tab.is_visible("Mark as sent")
+  tab.click("Bring forward to today")
+  expect tab.texts(css(".included h3")) == ["Post: 1, in 1 letter", "Email: 1"]
+  expect tab.texts(css("tbody td:first-child")) == ["Kofi Mensah", "Tom Hale"]
+}
+
+test "a refusal that's recorded in another tab stops a list that was about to be fixed" {
+  tab = open_tab(issue_42)
+  tab.click("Mark as sent")
+  record(open_tab("/"), 0, "no newsletters")
+  tab.click("Fix the list")
+  expect tab.has_text(css(".toast"), "The list changed")
+  expect tab.texts(css(".stage .badge")) == ["Draft"]
+  expect tab.texts(css(".crowd h2")) == ["14 included", "12 left out"]
+}
+
+test "two tabs can't both send one campaign" {
+  (first, second) = (open_tab(issue_42), open_tab(issue_42))
+  first.click("Mark as sent")
+  mark_as_sent(second)
+  first.click("Fix the list")
+  expect first.has_text(css(".toast"), "already been sent")
+  first.visit("/campaigns")
+  expect first.count(css(".sent li")) == 4
+}
+
+test "the downloads have a row for each letter, each email and each person considered" {
+  tab = open_tab(issue_42)
+  mark_as_sent(tab)
+  post = download(tab, "Post list")
+  expect post.size == 7 and post[1] == "Margaret Hale|4 Mill Lane, Ashcombe, AS1 2DW"
+  expect post[5] == "Iain MacLeod & Morag MacLeod|3 Church Walk, Little Hythe, LH6 3RP"
+  emails = download(tab, "Email list")
+  expect emails.size == 7 and emails[1] == "Arun Nair|arun@example.org"
+  everyone = download(tab, "Full record, with reasons")
+  expect everyone.size == 27
+  expect everyone[2] == "Tom Hale|Left out|||Said no on 19 Jan 2027 (phone call)"
+  expect everyone[4] == "Arun Nair|Included|Email|arun@example.org|Agreed on 16 Nov 2025 (web form)"
+  expect tab.downloads()[0].name == "2027-03-01-the-wren-issue-42-post.csv"
+}
+
+test "putting post first moves those who allow both" {
+  tab = open_tab(issue_42)
+  tab.click("Edit")
+  tab.focus(css("dialog li:first-child button"))
+  for key in ["space", "down", "space"] { tab.press(key) }
+  tab.click("Save")
+  expect tab.texts(css(".included h3")) == ["Post: 10, in 7 letters", "Email: 5"]
+}
+
+test "a draft with nobody on it can't be sent, and can be discarded" {
+  tab = open_tab(issue_42)
+  tab.click("Edit")
+  for channel in ["Email", "Post", "Phone"] { tab.click(role(:checkbox, channel)) }
+  tab.click("Save")
+  expect tab.is_disabled("Mark as sent") and tab.is_visible("Nobody can be included.")
+  tab.click("Discard")
+  tab.click("Discard it")
+  expect tab.texts(css(".drafts h3")) == ["Barn owl appeal", "Dawn chorus walk"]
+}
+
+test "a page that's left open overnight moves on to the next day" {
+  tab = open_blank_tab()
+  tab.set_time_zone("Pacific/Auckland")  // It's ten at night there.
+  tab.visit(issue_42)
+  expect tab.has_text(css(".stage"), "considered for 1 Mar 2027")
+  wait(2h + 1m)
+  expect tab.has_text(css(".stage"), "considered for 2 Mar 2027")
+}
