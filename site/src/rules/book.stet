@@ -166,7 +166,7 @@ pub fn Book.since_withdrawn(self, mailing: Mailing, today: Date) -> List<Entry> 
   mailing.entries.filter(entry => {
     :included(delivery) = entry.outcome else return false
     person = @people.get(entry.person) else return false
-    same_again = Campaign { ..mailing.campaign, channels: [delivery.channel] }
+    same_again = Campaign { ..mailing.campaign, channels: [delivery.channel], groups: [] }
     decide(person, same_again, timing) is :excluded(_)
   })
 }

@@ -53,6 +53,7 @@ pub fn Wishes.answer_to(self, permission: Permission) -> Bool? {
 pub data Statement is Json {
   on: Date,
   source: Source,
+  reference: Text = "",  // Which sign-up list it was.
   words: Text = "",
   wishes: Wishes,
   // A statement that was entered by mistake stays in the book, but counts for nothing.

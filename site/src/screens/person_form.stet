@@ -9,7 +9,7 @@ import ../store
 import ../wording
 
 // With no person, it adds one.
-pub view PersonForm(person: Person?, on.close) {
+pub view PersonForm(person: read Person?, on.close) {
   var name = person?.details.name else ""
   var email = person?.details.destination(:email) else ""
   var phone = person?.details.phone else ""

@@ -1,0 +1,83 @@
+// Splitting a pasted list into rows, and working out what each column holds.
+import csv
+import ./dates
+import ./person
+import ./spelling
+
+pub type Column = name | email | phone | address | date | wishes | consent
+
+// A column's cells are joined, as when there's one for the first name and one for the surname.
+pub data Row { number: Int, cells: Map<Column, Text>, has_extra_cells: Bool }
+
+pub fn Row.cell(self, column: Column) -> Str { @cells.get(column) else "" }
+
+pub data Pasted { rows: List<Row>, ignored_columns: List<Text> }
+
+table column_headed(heading: Str) -> Column? {
+  "name" or "full name" or "first name" or "forename" or "last name" or "surname" => :name
+  "email" or "e mail" or "email address"     => :email
+  "phone" or "phone number" or "telephone" or "tel" or "mobile" => :phone
+  "address" or "address 1" or "address 2" or "street" => :address
+  "town" or "city" or "county" or "postcode" or "post code" or "zip" => :address
+  "date" or "signed" or "signed on" or "signed up" or "timestamp" => :date
+  "wishes" or "preferences" or "permissions" => :wishes
+  "consent" or "opt in" or "agreed"          => :consent
+  else                                       => none
+}
+
+// Takes cells that are separated by tabs, commas or semicolons, with or without a row of headings.
+pub fn read(text: Str) -> Pasted fails csv.ParseError {
+  separator: csv.Separator = if text.has('\t') { '\t' } else { csv.guess_separator(text) }
+  repaired = csv.repair(text, separator, csv.Leniency { quotes: :allow_bare })
+  var lines = csv.rows(repaired, separator).filter(cells => cells.any(cell => not cell.is_blank()))
+  first = copy (lines.first() else return Pasted { rows: [], ignored_columns: [] })
+  headed = first.map(heading => column_headed(spelling.key(heading)))
+  has_headings = headed.has(:name)
+  if has_headings { _ = lines.remove(0) }
+
+  var found = Pasted { rows: [], ignored_columns: [] }
+  for at, cells in lines {
+    columns = if has_headings { headed } else { guess_columns(cells) }
+    found.rows.push(row_of(at + 1, cells, columns, has_headings))
+  }
+
+  for at, heading in first {
+    if has_headings and headed[at] is none { found.ignored_columns.push(spelling.tidy(heading)) }
+  }
+
+  found
+}
+
+// Without headings, the name comes first, and the other cells are known by their look.
+fn guess_columns(cells: [Text]) -> List<Column?> {
+  List.filled_by(cells.size, at => {
+    cell = cells[at].trim()
+    if cell.has('@') { return some(Column.email) }
+    if dates.read(cell, :day_first) is not none or dates.read(cell, :month_first) is not none {
+      return :date
+    }
+
+    if person.is_phone_number(cell) { return :phone }
+    if at == 0 { :name } else { none }
+  })
+}
+
+fn row_of(number: Int, cells: [Text], columns: [Column?], has_headings: Bool) -> Row {
+  var row = Row { number, cells: Map(), has_extra_cells: false }
+  for column in columns.filter_map(column => column) { row.cells[column] = "" }
+  for at, cell in cells {
+    if cell.is_blank() { continue }
+    if at < columns.size and columns[at] is some(column) {
+      edit joined = row.cells.get_or_insert(column, "")
+      if not joined.is_empty() {
+        joined.add(if column == :name { " " } else { ", " })
+      }
+
+      joined.add(cell.trim())
+    } else if at >= columns.size or not has_headings {
+      row.has_extra_cells = true
+    }
+  }
+
+  row
+}

@@ -1,0 +1,32 @@
+fn cells(row: Row) -> List<Text> {
+  [Column.name, :email, :phone, :address, :date].map(column => Text(row.cell(column)))
+}
+
+test "columns are found by their headings, and split ones are joined" {
+  list = read(
+    "First name\tSurname\tShoe size\tE-mail\tStreet\tPostcode\nAnn\tLee\t5\ta@b.org\t4 Mill Lane, Ashby\tAS1 2DW\n"
+  )
+  expect list.rows.map(cells) == [["Ann Lee", "a@b.org", "", "4 Mill Lane, Ashby, AS1 2DW", ""]]
+  expect list.ignored_columns == ["Shoe size"] and not list.rows[0].has_extra_cells
+}
+
+test "without headings, cells are known by their look" {
+  list = read("Ann Lee, 07700 900123, a@b.org\n\n , \nBo, 2026-03-04, bo@b.org")
+  expect list.rows.map(cells)
+    == [["Ann Lee", "a@b.org", "07700 900123", "", ""], ["Bo", "bo@b.org", "", "", "2026-03-04"]]
+}
+
+test "a cell that belongs to no column is noticed" {
+  expect read("Ann, a@b.org, no appeals").rows[0].has_extra_cells
+  expect read("Name,Address\nAnn,4 Mill Lane, Ashby").rows[0].has_extra_cells
+  expect not read("Name,Address\nAnn,\"4 Mill Lane, Ashby\",").rows[0].has_extra_cells
+}
+
+test "an empty list has no rows, and an unclosed quote is an error" {
+  expect read(" \n").rows.is_empty() and read("Name,Email").rows.is_empty()
+  expect read("Name,Email\n\"Ann,a@b.org") fails csv.ParseError { line: 2, .. }
+}
+
+test "no text makes the reader panic" (text: Text) {
+  _ = read(text) catch _ { return }
+}

@@ -1,0 +1,77 @@
+// Turning a pasted row into a person and a dated statement. A row that's in any doubt is held back.
+import time { Date }
+import ./dates { DateOrder }
+import ./pasted { Row }
+import ./permission { Channel, Topic, pairings }
+import ./person { Details, DetailsProblem }
+import ./plain_words
+import ./spelling
+import ./statement { Statement, Wishes }
+
+// What the officer says about the list as a whole. `signed_on` is for rows that have no date. It's
+// never assumed to be today, which would make an old yes look newer than a refusal.
+pub data Terms {
+  title: Text,
+  signed_on: Date?,
+  topics: List<Topic>,
+  channels: List<Channel>,
+  date_order: DateOrder = :day_first,
+}
+
+pub data Signup { details: Details, statement: Statement }
+
+pub type Fault =
+  | extra_cells
+  | bad_details(DetailsProblem)
+  | no_date
+  | bad_date(Text)
+  | future_date(Date)
+  | no_consent
+  | unclear_wishes(Text)
+  | nothing_to_record
+
+const ticks: List<Text> = ["yes", "y", "true", "1", "✓", "✔"]
+
+pub fn read(row: Row, terms: Terms, today: Date) -> Signup fails Fault {
+  if row.has_extra_cells { fail Fault.extra_cells }
+  details = Details.read(
+    row.cell(:name),
+    row.cell(:email),
+    row.cell(:phone),
+    row.cell(:address),
+  ) catch problem {
+    fail Fault.bad_details(problem)
+  }
+
+  if row.cells.get(:consent) is some(mark) and not ticks.has(mark.lower_ascii()) {
+    fail Fault.no_consent
+  }
+
+  on = date_of(row, terms)
+  if on > today { fail Fault.future_date(on) }
+  wishes = wishes_of(row, terms, details, on)
+  if wishes == Wishes {} { fail Fault.nothing_to_record }
+  reference = spelling.tidy(terms.title)
+  Signup {
+    details,
+    statement: Statement { on, source: :sign_up_list, reference, words: row.cell(:wishes), wishes },
+  }
+}
+
+fn date_of(row: Row, terms: Terms) -> Date {
+  written = row.cell(:date)
+  if written.is_empty() { return terms.signed_on else fail Fault.no_date }
+  dates.read(written, terms.date_order) else fail Fault.bad_date(written)
+}
+
+// A row that says yes in its own words has agreed to just that. Any other has agreed to the list's
+// terms, by the channels that it gives details for, and apart from what it refuses.
+fn wishes_of(row: Row, terms: Terms, details: Details, on: Date) -> Wishes {
+  reading = plain_words.read(row.cell(:wishes), on)
+  if reading.unclear.first() is some(clause) { fail Fault.unclear_wishes(clause) }
+  if not reading.wishes.granted.is_empty() { return reading.wishes }
+
+  channels = terms.channels.filter(channel => details.destination(channel) is not none)
+  granted = pairings(terms.topics, channels).filter(offer => not reading.wishes.refused.has(offer))
+  Wishes { ..reading.wishes, granted }
+}

@@ -1,0 +1,46 @@
+import ./helpers { date, news_by_email, news_by_post }
+
+const today = date("2026-06-01")
+
+const undated = Terms {
+  title: "Fair",
+  signed_on: none,
+  topics: [:newsletters],
+  channels: [:email, :post],
+}
+
+const dated = Terms { ..undated, signed_on: date("2026-05-01") }
+
+fn signup(line: Str, terms: Terms = dated) -> Statement {
+  read(pasted.read("Name;Email;Address;Date;Wishes\n{line}").rows[0], terms, today).statement
+}
+
+test "a row agrees only to the channels that it gives details for" {
+  expect signup("Ann;a@b.org").wishes.granted == [news_by_email]
+  expect signup("Ann;a@b.org;4 Mill Lane").wishes.granted == [news_by_email, news_by_post]
+  expect signup("Ann") fails Fault.nothing_to_record
+}
+
+test "a row's own date comes before the list's, and one with neither is held back" {
+  expect signup("Ann;a@b.org;;3/4/2025").on == date("2025-04-03")
+  expect signup("Ann;a@b.org;;3/4/2025", Terms { ..dated, date_order: :month_first }).on
+    == date("2025-03-04")
+  expect signup("Ann;a@b.org").on == date("2026-05-01")
+  expect signup("Ann;a@b.org", undated) fails Fault.no_date
+  expect signup("Ann;a@b.org;;last year") fails Fault.bad_date("last year")
+  expect signup("Ann;a@b.org;;2/6/2026") fails Fault.future_date(_)
+  expect signup("Ann;a@b.org;;1/6/2026").on == today
+}
+
+test "a row's own words narrow or replace the list's terms" {
+  expect signup("Ann;a@b.org;4 Mill Lane;;no post").wishes.granted == [news_by_email]
+  expect signup("Ann;a@b.org;4 Mill Lane;;no post").wishes.refused.has(news_by_post)
+  expect signup("Ann;a@b.org;4 Mill Lane;;news by post").wishes.granted == [news_by_post]
+  expect signup("Ann;a@b.org;;;ask my wife") fails Fault.unclear_wishes("ask my wife")
+}
+
+test "where there's a consent column, only a tick in it counts" {
+  rows = pasted.read("Name,Email,Consent\nAnn,a@b.org,Yes\nBo,b@b.org,no\nCy,c@b.org").rows
+  expect read(rows[0], dated, today).details.name == "Ann"
+  for row in rows[1..] { expect read(row, dated, today) fails Fault.no_consent }
+}
