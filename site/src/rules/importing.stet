@@ -1,0 +1,113 @@
+// Adding a list of sign-ups to the book. A preview is the same work, done on a copy.
+import time { Date }
+import ./book { Book, Problem }
+import ./matching { Doubt, Keys, keys_of }
+import ./permission { Permission }
+import ./person { Details, Person, PersonId }
+import ./signups { Signup }
+import ./standing { has_agreed }
+import ./statement { Statement }
+
+// The officer's answer to a doubtful match.
+pub type Choice = someone_new | same_as(PersonId)
+
+pub type Effect = added(PersonId) | recorded(PersonId) | already_recorded(PersonId) | held_back
+
+pub data Step { effect: Effect, doubt: Doubt? }
+
+// Everyone has all the statements that they had, and any others are from the sign-ups.
+spec fn only_gains(was: [Person], now: [Person], signups: [Signup]) -> Bool {
+  now.size >= was.size and every id, person in was {
+    (every said in person.statements { now[id].statements.has(said) })
+      and every said in now[id].statements {
+        person.statements.has(said) or any signup in signups { signup.statement == said }
+      }
+  }
+}
+
+// Gives a step for each sign-up. `choices` is keyed by a sign-up's position.
+pub fn run(
+  edit book: Book,
+  signups: [Signup],
+  choices: Map<Int, Choice>,
+  today: Date,
+) -> List<Step> {
+  claim if succeeds { result.size == signups.size }
+  claim only_gains(old book.people, book.people, signups)
+
+  // An import only gives a permission by a yes that's newer than each of that person's refusals.
+  claim every id, person in old book.people {
+    every permission: Permission {
+      if has_agreed(book.people[id].statements, permission)
+          and not has_agreed(person.statements, permission) {
+        any signup in signups {
+          signup.statement.grants(permission) and every no in person.statements {
+            if no.refuses(permission) { no.on < signup.statement.on }
+          }
+        }
+      }
+    }
+  }
+
+  first_new = book.people.size
+  var known = book.people.map(person => keys_of(person.details)), steps = List<Step>()
+  for at, signup in signups {
+    invariant only_gains(old book.people, book.people, signups)
+
+    found = matching.find(keys_of(signup.details), known, first_new)
+    effect = match settle(found, choices.get(at)) {
+      some(:someone_new) => add(edit book, signup, today)
+      some(:same_as(id)) => update(edit book, id, signup, today)
+      none => Effect.held_back
+    }
+
+    if effect is :added(id) { known.push(keys_of(book.people[id].details)) }
+    if effect is :recorded(id) { known[id] = keys_of(book.people[id].details) }
+    steps.push(Step { effect, doubt: if found is :doubtful(doubt) { doubt } else { none } })
+  }
+
+  steps
+}
+
+// A choice that no longer fits its doubt is ignored.
+fn settle(found: matching.Match, choice: Choice?) -> Choice? {
+  match (found, choice) {
+    (:stranger, _) => :someone_new
+    (:certain(id), _) => :same_as(id)
+    (:doubtful(doubt), some(:someone_new)) if doubt.may_be_new => choice
+    (:doubtful(doubt), some(:same_as(id))) if doubt.candidates.has(id) => choice
+    else => none
+  }
+}
+
+fn add(edit book: Book, signup: Signup, today: Date) -> Effect {
+  id = book.add(signup.details)
+  book.record(id, signup.statement, today)
+  :added(id)
+}
+
+fn update(edit book: Book, id: PersonId, signup: Signup, today: Date) -> Effect {
+  if book.people[id].statements.any(said => is_repeat(said, signup.statement)) {
+    return :already_recorded(id)
+  }
+
+  book.update(id, fill_blanks(book.people[id].details, signup.details, book.people))
+  book.record(id, signup.statement, today)
+  :recorded(id)
+}
+
+// One that has been struck out counts too, so that pasting a list again doesn't bring it back.
+fn is_repeat(said: Statement, pasted: Statement) -> Bool {
+  said.on == pasted.on and said.source == pasted.source and said.wishes == pasted.wishes
+}
+
+// A list may be years old, so it never replaces a detail that the book has.
+fn fill_blanks(take held: Details, pasted: Details, people: [Person]) -> Details {
+  if held.email is none and not people.any(other => other.details.email == pasted.email) {
+    held.email = pasted.email
+  }
+
+  if held.phone is none { held.phone = pasted.phone }
+  if held.address is none { held.address = pasted.address }
+  held
+}
