@@ -4,6 +4,7 @@ import time { Date }
 import ./rules/book { Problem }
 import ./rules/campaign { Campaign, Reason }
 import ./rules/permission { Channel, Permission, Topic }
+import ./rules/person { Details }
 import ./rules/standing { Evidence }
 import ./rules/statement { Statement }
 
@@ -43,6 +44,10 @@ pub fn wishes(said: Statement) -> List<Text> {
   if asked.pace is some(pace) { lines.push(pace.label) }
   if asked.envelope is some(envelope) { lines.push(envelope.label) }
   lines
+}
+
+pub fn contact_details(details: Details) -> Text {
+  [Channel.email, :phone, :post].filter_map(channel => details.destination(channel)).join(" · ")
 }
 
 pub fn reason(why: Reason) -> Text {

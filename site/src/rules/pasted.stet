@@ -37,8 +37,13 @@ pub fn read(text: Str) -> Pasted fails csv.ParseError {
 
   var found = Pasted { rows: [], ignored_columns: [] }
   for at, cells in lines {
-    columns = if has_headings { headed } else { guess_columns(cells) }
-    found.rows.push(row_of(at + 1, cells, columns, has_headings))
+    row = if has_headings {
+      row_of(at + 1, cells, headed, true)
+    } else {
+      row_of(at + 1, cells, guess_columns(cells), false)
+    }
+
+    found.rows.push(row)
   }
 
   for at, heading in first {

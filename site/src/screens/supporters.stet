@@ -7,11 +7,12 @@ import extra/data_table { DataTable, FilterOption, Query }
 import ../parts/marks { MarksKey, StatusBadge, TopicMarks }
 import ../rules/book { Book }
 import ../rules/decision { Timing }
-import ../rules/permission { Channel, Topic }
+import ../rules/permission { Topic }
 import ../rules/person { PersonId }
 import ../rules/recipients { last_contacts }
 import ../rules/status { Status }
 import ../store
+import ../wording
 import ./layout { Layout }
 import ./person_form { PersonForm }
 
@@ -26,7 +27,7 @@ fn rows_of(book: Book, today: Date) -> List<Row> {
       id: person.id,
       name: details.name,
       groups: details.groups.join(", "),
-      details: Channel.all.filter_map(channel => details.destination(channel)).join(" "),
+      details: wording.contact_details(details),
       status: status.status(person, Timing {
         day: today,
         last_contact: last,

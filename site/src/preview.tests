@@ -1,0 +1,43 @@
+import messages
+import ./rules/helpers { date }
+import ./sample
+
+with Intl = messages.English {}
+
+const today = date("2027-03-01")
+
+fn lines(text: Str) -> List<Line> {
+  terms = Terms {
+    title: "",
+    signed_on: date("2026-08-01"),
+    topics: [:newsletters, :appeals],
+    channels: [:email],
+  }
+
+  preview(sample.book(today), pasted.read(text).rows, terms, Map(), today).lines
+}
+
+test "rows keep their order, whether or not they can be read" {
+  found =
+    lines("Ivy, ivy@@example.org\nJo, jo@example.org\nDev K, dev@example.org\nJo, jo@example.org")
+  expect found.map(line => (line.number, line.verdict, line.position))
+    == [(1, :unreadable, none), (2, :added, 0), (3, :undecided, 1), (4, :already_recorded, 2)]
+}
+
+test "a row says which of its permissions a newer refusal blocks" {
+  [line] = lines("Dev Kapoor, dev@example.org") else { panic("there's one row") }
+  expect line.verdict == :refusal_stands
+  expect line.notes == [
+    "Aug 1, 2026: Yes to newsletters and appeals by email",
+    "Said no on Feb 12, 2027 (email), which stands for appeals by email",
+  ]
+}
+
+test "a row says what happens to its details" {
+  found = lines(
+    "Name;Email;Address\nWalter Finch;w@example.org;9 Glebe Close, Fenny Cross, FC2 4TU\nRosa Marin;rosa@example.org;The Barn"
+  )
+  expect found[0].notes[1..] == ["Adds their email address", "Their record stays closed"]
+  expect found[1].notes[1..]
+    == ["This row’s postal address differs from the book’s, and won’t be used"]
+}
