@@ -4,6 +4,7 @@ import calls { CallError }
 import site
 import ./screens/campaign
 import ./screens/campaigns
+import ./screens/import_list
 import ./screens/layout { Layout, NotFound }
 import ./screens/supporter
 import ./screens/supporters

@@ -6,6 +6,7 @@ import ./rules/campaign { Campaign }
 import ./rules/permission { Channel, Topic }
 import ./rules/person { Details }
 import ./rules/plain_words
+import ./rules/signups { Terms }
 import ./rules/statement { Source, Statement }
 
 // Each line has a name, an email address, a phone number, an address and some groups.
@@ -85,6 +86,29 @@ table Plan | days_ago: Int | title: Str               | topic: Topic  | channels
 
 pub fn book(today: Date) -> Book {
   play_history(today) catch _ { panic("the sample breaks a rule") }
+}
+
+// An old list that has turned up in a drawer, with one of each kind of row.
+pub fn sign_up_list(today: Date) -> (Text, Terms) {
+  rows = """
+    Name, Email, Address, Wishes
+    Ivy Sandhu, ivy@example.org, ,
+    Peter Novak, novak@example.org, ,
+    Kofi Mensah, kofi@example.org, ,
+    Dev Kapoor, dev@example.org, ,
+    T. Hale, , 4 Mill Lane Ashcombe AS1 2DW,
+    Noah Adeyemi, noah@example.org, , no appeals
+    Carys Bell, carys.example.org, ,
+    """
+
+  terms = Terms {
+    title: "County show",
+    signed_on: days_before(today, 200),
+    topics: [:newsletters, :appeals],
+    channels: [:email, :post],
+  }
+
+  (rows, terms)
 }
 
 fn play_history(today: Date) -> Book {

@@ -71,7 +71,9 @@ view Said(person: Person, position: Int, said: Statement) {
 
   <span class="bullet spoken"><Icon name={icons.quote}/></span>
   <div class="said" class.struck={said.is_struck_out}>
-    <b>{said.source.label}</b>
+    <b>
+      {said.source.label} if not said.reference.is_empty() { ": {said.reference}" }
+    </b>
     if not said.words.is_empty() { <q>{said.words}</q> }
     for line in wording.wishes(said) { <p>{line}</p> }
     if not @overruled.is_empty() {

@@ -12,6 +12,7 @@ pub view Layout(children: view()) {
       <nav aria-label="Sections">
         <NavLink section="supporters" icon={icons.users}>"Supporters"</NavLink>
         <NavLink section="campaigns" icon={icons.send}>"Campaigns"</NavLink>
+        <NavLink section="import" icon={icons.clipboard_paste}>"Import"</NavLink>
       </nav>
       <small class="muted wide-only">{store.book.charity}</small>
     </header>

@@ -1,0 +1,85 @@
+import test_tabs { BrowserTab, css, open_tab, role }
+
+with test_tabs
+
+fn preview_example(tab: BrowserTab) {
+  tab.visit("/import")
+  tab.click("Try an example")
+  tab.click("Preview")
+}
+
+fn outcomes(tab: BrowserTab) -> List<Text> { tab.texts(css("tbody .badge")) }
+
+test "a preview says what each row would do, and changes nothing" {
+  tab = open_tab("/")
+  preview_example(tab)
+  expect outcomes(tab) == [
+    "New supporter", "Refusal stands", "Already a supporter", "Refusal stands",
+    "Needs your decision", "New supporter", "Can’t be imported",
+  ]
+  expect tab.texts(css(".summary dd")) == ["2", "1", "2", "1", "1"]
+  expect tab.is_visible("Import 5 rows")
+  tab.click(role(:link, "Supporters"))
+  expect tab.is_visible("26 people in the book")
+  tab.click(role(:link, "Import"))
+  expect tab.is_visible("Import 5 rows")
+}
+
+test "an imported yes is kept in the history, but a newer refusal still keeps them off the list" {
+  tab = open_tab("/")
+  preview_example(tab)
+  tab.click("Import 5 rows")
+  expect tab.is_visible("Imported 5 of 7 rows.") and tab.is_visible("28 people in the book")
+  tab.visit("/supporters/19")
+  expect tab.is_visible("Sign-up list: County show")
+  expect tab.texts(css(".today span")) == ["No way to reach"]
+  tab.visit("/campaigns/4")
+  names = tab.texts(css("tbody td:first-child"))
+  expect names.has("Ivy Sandhu") and names.has("Kofi Mensah") and not names.has("Peter Novak")
+}
+
+test "a doubtful row is only imported once the officer has said who it is" {
+  tab = open_tab("/")
+  preview_example(tab)
+  question = "Who is T. Hale, in row 5?"
+  tab.type(question, "Someone new")
+  expect outcomes(tab)[4] == "New supporter"
+  tab.type(question, "Same as Tom Hale (07700 900101 · 4 Mill Lane, Ashcombe, AS1 2DW)")
+  expect outcomes(tab)[4] == "Refusal stands"
+  tab.click("Import 6 rows")
+  expect tab.is_visible("28 people in the book")
+}
+
+test "the same list can't be imported twice" {
+  tab = open_tab("/")
+  preview_example(tab)
+  tab.click("Import 5 rows")
+  tab.click(role(:link, "Import"))
+  expect tab.value("The list") == ""
+  preview_example(tab)
+  expect outcomes(tab).count(outcome => outcome == "Already imported") == 5
+  expect tab.is_disabled("Import 0 rows")
+}
+
+test "a list needs rows, a date and terms, and going back keeps them" {
+  tab = open_tab("/import")
+  tab.click("Preview")
+  expect tab.is_visible("Paste a list first.")
+  tab.type("The list", "Name,Email\n\"Jo,jo@example.org")
+  tab.click("Preview")
+  expect tab.has_text(role(:alert), "The list can’t be read")
+  tab.add_file("fair.csv", "text/csv", "\u{feff}Name,Email,Notes\r\nJo,jo@example.org,hi\r\n".bytes)
+  tab.drop_files("The list", ["fair.csv"])
+  tab.click("Preview")
+  expect tab.has_text(role(:alert), "Give the day")
+  tab.type("Signed on", "2027-02-01")
+  tab.click("Events")
+  tab.click("Preview")
+  expect tab.has_text(role(:alert), "Tick at least one")
+  tab.click("Email")
+  tab.click("Preview")
+  expect tab.texts(css(".notes p")) == ["1 Feb 2027: Yes to events by email"]
+  expect tab.has_text(css(".alert"), "will be ignored: “Notes”.")
+  tab.click("Back")
+  expect tab.is_checked("Events") and tab.value("The list").contains("jo@example.org")
+}

@@ -1,0 +1,125 @@
+// The preview of a pasted list, where doubtful rows are settled before anything is saved.
+import fields
+import router
+import extra/data_table { DataTable, FilterOption }
+import widgets/toasts
+import ../preview { Line, Verdict }
+import ../rules/importing { Choice }
+import ../rules/matching { Doubt }
+import ../rules/pasted { Pasted }
+import ../rules/person { Person }
+import ../rules/signups { Terms }
+import ../store
+import ../wording
+
+data Row { number: Int, name: Text, verdict: Verdict }
+pub Row is fields.Fields
+
+fn columns() -> List<data_table.Column> {
+  verdicts = Verdict.all.map(verdict => FilterOption { value: verdict.name, label: verdict.label })
+  [
+    data_table.column("name", "Name", cell_class: "wrap"),
+    data_table.column("verdict", "Outcome", options: verdicts, cell_class: "card-top"),
+    data_table.column("notes", "What happens", cell_class: "wrap", has_data: false),
+  ]
+}
+
+pub view ImportPreview(list: Pasted, terms: Terms, on.back, on.done) {
+  var choices = Map<Int, Choice>()
+  live found = preview.preview(store.book, list.rows, terms, @choices, store.today)
+  live ready = @found.lines.count(line => line.verdict.changes_book())
+  live rows =
+    @found.lines.map(line => Row { number: line.number, name: line.name, verdict: line.verdict })
+  live table = data_table.table(@rows, row => "{row.number}", columns())
+
+  fn choose(position: Int, choice: Choice?) {
+    if choice is some(made) {
+      @choices[position] = made
+    } else {
+      _ = @choices.swap_remove(position)
+    }
+  }
+
+  fn import_rows() {
+    message = "Imported {@ready.with_commas()} of {list.rows.size.with_noun("row", "rows")}."
+    _ = store.change(book => importing.run(edit book, @found.signups, @choices, store.today))
+    toasts.show(message, kind: :success)
+    on.done()
+    router.push("/supporters")
+  }
+
+  <div class="card row summary">
+    <dl class="row">
+      for verdict in Verdict.all {
+        count = @found.lines.count(line => line.verdict == verdict)
+        if count > 0 {
+          <div><dd>{count.with_commas()}</dd><dt>{verdict.label}</dt></div>
+        }
+      }
+    </dl>
+    <button class="ghost end" on.click={on.back()}>"Back"</button>
+    <button class="primary" disabled={@ready == 0} on.click={import_rows()}>
+      "Import {@ready.with_noun("row", "rows")}"
+    </button>
+  </div>
+  if not list.ignored_columns.is_empty() {
+    <p class="alert warning">
+      "These columns will be ignored: {wording.series(list.ignored_columns.map(name => "“{name}”"))}. Check that they don’t hold a refusal."
+    </p>
+  }
+  <DataTable table={@table} label="Preview">
+    view cell(row, field) {
+      line = @found.lines.get(row.number - 1) else return
+      match field {
+        "name" => <div>{line.name}<small class="below muted">{line.details}</small></div>
+        "verdict" => <VerdictBadge verdict={line.verdict}/>
+        else => <div class="notes">
+          for i, note in line.notes key i { <p>{note}</p> }
+          if line.doubt is some(doubt) and line.position is some(position) {
+            <WhoIsIt
+              label="Who is {line.name}, in row {line.number}?"
+              doubt={doubt}
+              people={@found.after.people}
+              choice={@choices.get(position)}
+              on.choose={choose(position, value)}
+            />
+          }
+        </div>
+      }
+    }
+  </DataTable>
+}
+
+view VerdictBadge(verdict: Verdict) {
+  <span
+    class="badge"
+    class.success={verdict is :added | :recorded}
+    class.danger={verdict is :refusal_stands | :unreadable}
+    class.warning={verdict == :undecided}
+  >
+    {verdict.label}
+  </span>
+}
+
+view WhoIsIt(label: Str, doubt: Doubt, people: List<Person>, choice: Choice?, on.choose: Choice?) {
+  live chosen: Text = match choice {
+    some(:same_as(id)) => "{id}"
+    some(:someone_new) => "new"
+    none => ""
+  }
+
+  <select
+    aria-label={label}
+    value={@chosen}
+    on.change={on.choose(
+      if value == "new" { :someone_new } else { value.to_int().map(id => Choice.same_as(id)) }
+    )}
+  >
+    <option value="">"Looks familiar. Leave it out, or choose…"</option>
+    for id in doubt.candidates {
+      details = people[id].details
+      <option value="{id}">"Same as {details.name} ({wording.contact_details(details)})"</option>
+    }
+    if doubt.may_be_new { <option value="new">"Someone new"</option> }
+  </select>
+}
