@@ -2,6 +2,7 @@
 import icons { Icon }
 import uploads
 import ../rules/dates { DateOrder }
+import ../rules/importing { Choice }
 import ../rules/pasted
 import ../rules/permission { Channel, Topic }
 import ../rules/signups { Terms }
@@ -16,6 +17,7 @@ const blank_terms = Terms { title: "", signed_on: none, topics: [], channels: []
 var text = ""
 var terms = blank_terms
 var previewed: pasted.Pasted? = none
+var choices = Map<Int, Choice>()
 var problem: Text? = none
 
 fn start_over() {
@@ -29,7 +31,7 @@ fn show_preview() {
   }
 
   @problem = problem_with(list, @terms)
-  if @problem is none { @previewed = list }
+  if @problem is none { (@previewed, @choices) = (list, Map()) }
 }
 
 fn problem_with(list: pasted.Pasted, given: Terms) -> Text? {
@@ -65,7 +67,13 @@ view ImportList() at "/import" in Layout {
     </hgroup>
   </header>
   if @previewed is some(list) {
-    <ImportPreview list={list} terms={@terms} on.back={@previewed = none} on.done={start_over()}/>
+    <ImportPreview
+      list={list}
+      terms={@terms}
+      choices={edit @choices}
+      on.back={@previewed = none}
+      on.done={start_over()}
+    />
   } else {
     <form class="two-columns" on.submit={show_preview()}>
       <ListCard/>

@@ -29,7 +29,9 @@ test "an imported yes is kept in the history, but a newer refusal still keeps th
   tab = open_tab("/")
   preview_example(tab)
   tab.click("Import 5 rows")
-  expect tab.is_visible("Imported 5 of 7 rows.") and tab.is_visible("28 people in the book")
+  expect tab.is_visible("Imported 5 of 7 rows.")
+  tab.click(role(:link, "Supporters"))
+  expect tab.is_visible("28 people in the book")
   tab.visit("/supporters/19")
   expect tab.is_visible("Sign-up list: County show")
   expect tab.texts(css(".today span")) == ["No way to reach"]
@@ -46,7 +48,11 @@ test "a doubtful row is only imported once the officer has said who it is" {
   expect outcomes(tab)[4] == "New supporter"
   tab.type(question, "Same as Tom Hale (07700 900101 · 4 Mill Lane, Ashcombe, AS1 2DW)")
   expect outcomes(tab)[4] == "Refusal stands"
+  tab.click(role(:link, "Supporters"))
+  tab.back()
   tab.click("Import 6 rows")
+  expect outcomes(tab) == List<Text>.filled(6, "Already imported") + ["Can’t be imported"]
+  tab.click(role(:link, "Supporters"))
   expect tab.is_visible("28 people in the book")
 }
 
@@ -54,7 +60,7 @@ test "the same list can't be imported twice" {
   tab = open_tab("/")
   preview_example(tab)
   tab.click("Import 5 rows")
-  tab.click(role(:link, "Import"))
+  tab.click("Start over")
   expect tab.value("The list") == ""
   preview_example(tab)
   expect outcomes(tab).count(outcome => outcome == "Already imported") == 5
@@ -82,4 +88,10 @@ test "a list needs rows, a date and terms, and going back keeps them" {
   expect tab.has_text(css(".alert"), "will be ignored: “Notes”.")
   tab.click("Back")
   expect tab.is_checked("Events") and tab.value("The list").contains("jo@example.org")
+
+  tab.click("Preview")
+  tab.click("Import 1 row")
+  expect tab.is_visible("27 people in the book")
+  tab.click(role(:link, "Import"))
+  expect tab.value("The list") == ""
 }

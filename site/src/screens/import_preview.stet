@@ -24,8 +24,13 @@ fn columns() -> List<data_table.Column> {
   ]
 }
 
-pub view ImportPreview(list: Pasted, terms: Terms, on.back, on.done) {
-  var choices = Map<Int, Choice>()
+pub view ImportPreview(
+  list: Pasted,
+  terms: Terms,
+  edit choices: Map<Int, Choice>,
+  on.back,
+  on.done,
+) {
   live found = preview.preview(store.book, list.rows, terms, @choices, store.today)
   live ready = @found.lines.count(line => line.verdict.changes_book())
   live rows =
@@ -42,10 +47,16 @@ pub view ImportPreview(list: Pasted, terms: Terms, on.back, on.done) {
 
   fn import_rows() {
     message = "Imported {@ready.with_commas()} of {list.rows.size.with_noun("row", "rows")}."
+    has_leftovers = @found.lines.any(line => line.verdict is :undecided | :unreadable)
     _ = store.change(book => importing.run(edit book, @found.signups, @choices, store.today))
     toasts.show(message, kind: :success)
-    on.done()
-    router.push("/supporters")
+
+    // Rows that weren't imported stay in sight. Whoever was new a moment ago is now in the book.
+    @choices.retain((_, choice) => choice != :someone_new)
+    if not has_leftovers {
+      on.done()
+      router.push("/supporters")
+    }
   }
 
   <div class="card row summary">
@@ -57,7 +68,8 @@ pub view ImportPreview(list: Pasted, terms: Terms, on.back, on.done) {
         }
       }
     </dl>
-    <button class="ghost end" on.click={on.back()}>"Back"</button>
+    <button class="ghost end" on.click={on.done()}>"Start over"</button>
+    <button on.click={on.back()}>"Back"</button>
     <button class="primary" disabled={@ready == 0} on.click={import_rows()}>
       "Import {@ready.with_noun("row", "rows")}"
     </button>
