@@ -28,7 +28,8 @@ table column_headed(heading: Str) -> Column? {
 // Takes cells that are separated by tabs, commas or semicolons, with or without a row of headings.
 pub fn read(text: Str) -> Pasted fails csv.ParseError {
   separator: csv.Separator = if text.has('\t') { '\t' } else { csv.guess_separator(text) }
-  repaired = csv.repair(text, separator, csv.Leniency { quotes: :allow_bare })
+  repaired =
+    csv.repair(text, separator, csv.Leniency { quotes: :allow_bare, trim_around_quotes: true })
   var lines = csv.rows(repaired, separator).filter(cells => cells.any(cell => not cell.is_blank()))
   first = copy (lines.first() else return Pasted { rows: [], ignored_columns: [] })
   headed = first.map(heading => column_headed(spelling.key(heading)))

@@ -22,6 +22,11 @@ test "a cell that belongs to no column is noticed" {
   expect not read("Name,Address\nAnn,\"4 Mill Lane, Ashby\",").rows[0].has_extra_cells
 }
 
+test "a quoted cell may have a space before it, as it does when it's typed" {
+  expect read("Name, Address\nAnn, \"4 Mill Lane, Ashby\"").rows[0].cell(:address)
+    == "4 Mill Lane, Ashby"
+}
+
 test "an empty list has no rows, and an unclosed quote is an error" {
   expect read(" \n").rows.is_empty() and read("Name,Email").rows.is_empty()
   expect read("Name,Email\n\"Ann,a@b.org") fails csv.ParseError { line: 2, .. }
