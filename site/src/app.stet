@@ -2,6 +2,7 @@
 // screen has a file in screens/.
 import calls { CallError }
 import site
+import ./screens/addresses
 import ./screens/campaign
 import ./screens/campaigns
 import ./screens/import_list

@@ -2,11 +2,17 @@
 import text_search
 import widgets/combobox { Combobox, MultiSelect, Option }
 import ../rules/households
+import ../rules/spelling
 import ../store
 
 pub view AddressField(label: Str, edit address: Text) {
-  live known = households.households(store.book.people).map(home => home.address.line)
-  live matches = @known.filter(line => line != @address and text_search.contains(line, @address))
+  live known = households.households(store.book.people).map(home => home.address)
+  live typed = spelling.key(@address)
+
+  // The list covers the form's buttons, so it only shows while it has something to add.
+  live matches = @known
+    .filter(other => not @typed.is_empty() and other.key != @typed and other.key.contains(@typed))
+    .map(other => other.line)
 
   <div class="field">
     <label for="address">{label}</label>

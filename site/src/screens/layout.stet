@@ -11,6 +11,7 @@ pub view Layout(children: view()) {
       <a class="brand" href="/"><Icon name={icons.book_open_check}/>"Permission Book"</a>
       <nav aria-label="Sections">
         <NavLink section="supporters" icon={icons.users}>"Supporters"</NavLink>
+        <NavLink section="households" icon={icons.house}>"Households"</NavLink>
         <NavLink section="campaigns" icon={icons.send}>"Campaigns"</NavLink>
         <NavLink section="import" icon={icons.clipboard_paste}>"Import"</NavLink>
       </nav>
