@@ -7,6 +7,7 @@ import ./screens/campaign
 import ./screens/campaigns
 import ./screens/import_list
 import ./screens/layout { Layout, NotFound }
+import ./screens/overview
 import ./screens/supporter
 import ./screens/supporters
 

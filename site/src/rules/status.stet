@@ -1,7 +1,10 @@
 // Whether a supporter could be contacted about anything at all.
+import time { Date }
+import ./book { Book }
 import ./decision { Timing, reason_to_wait }
 import ./permission { Permission, all_permissions }
 import ./person { Person }
+import ./recipients { last_contacts }
 import ./standing
 
 pub table Status | label: Str {
@@ -26,4 +29,19 @@ pub fn status(person: Person, timing: Timing) -> Status {
 pub fn is_usable(person: Person, permission: Permission) -> Bool {
   standing.standing(person.statements, permission) is :granted(_)
     and person.details.destination(permission.channel) is not none
+}
+
+// How many people could be contacted on a day, for each topic and channel that anyone could.
+pub fn reach(book: Book, day: Date) -> Map<Permission, Int> {
+  contacts = last_contacts(book.sent)
+  var counts = Map<Permission, Int>()
+  for person in book.people {
+    timing = Timing { day, last_contact: contacts.get(person.id), rest_days: book.rest_days }
+    if status(person, timing) != :reachable { continue }
+    for permission in all_permissions {
+      if is_usable(person, permission) { counts.get_or_insert(permission, 0) += 1 }
+    }
+  }
+
+  counts
 }

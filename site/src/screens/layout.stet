@@ -10,6 +10,7 @@ pub view Layout(children: view()) {
     <header>
       <a class="brand" href="/"><Icon name={icons.book_open_check}/>"Permission Book"</a>
       <nav aria-label="Sections">
+        <NavLink section="" icon={icons.layout_dashboard}>"Overview"</NavLink>
         <NavLink section="supporters" icon={icons.users}>"Supporters"</NavLink>
         <NavLink section="households" icon={icons.house}>"Households"</NavLink>
         <NavLink section="campaigns" icon={icons.send}>"Campaigns"</NavLink>

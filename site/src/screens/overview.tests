@@ -1,0 +1,26 @@
+import test_tabs { BrowserTab, css, open_tab, role }
+
+with test_tabs
+
+// The counts for one topic, by email, post, text and phone.
+fn reach(tab: BrowserTab, row: Int) -> Text {
+  tab.texts(css("main tr:nth-child({row}) .reach")).join(" ")
+}
+
+test "the grid counts only those who could be contacted today" {
+  tab = open_tab("/")
+  expect [1, 2, 3, 4].map(row => reach(tab, row)) == ["6 10 1 0", "3 8 0 0", "4 5 0 2", "2 3 0 0"]
+  expect tab.texts(css(".quotes a")) == ["Alice Thornton", "Rosa Marín", "Dev Kapoor"]
+}
+
+test "a statement is taken down from the first screen, and the figures follow" {
+  tab = open_tab("/")
+  tab.type("Has someone been in touch?", "arun@")
+  tab.press("enter")
+  expect tab.is_visible("What did Arun Nair say?")
+  tab.type("In their words", "no post")
+  tab.click("Record it")
+  expect reach(tab, 1) == "6 9 1 0"
+  expect tab.texts(css(".quotes q"))[0] == "no post"
+  expect tab.value("Has someone been in touch?") == ""
+}
