@@ -9,11 +9,12 @@ import ./sample
 pub data Saved { book: Book, is_sample: Bool = false }
 pub Saved is Json
 
+const shelf_name = "books"
 const key = "current"
 
 // The book is one record, so that a change is saved whole or not at all. Unlike a slot, a record
 // may grow past 5 MB.
-live shelf = storage.records<Saved>("books")
+live shelf = storage.records<Saved>(shelf_name, shows_notice: false)
 
 pub var today = read_today()
 
@@ -23,6 +24,8 @@ live saved = @shelf.all.get(key) else Saved { book: sample.book(@today), is_samp
 pub live book = @saved.book
 pub live is_sample = @saved.is_sample
 pub live is_loading = @shelf.is_loading
+pub live is_unreadable = @shelf.unreadable.has(key)
+pub live cannot_save = @shelf.has_failed or @shelf.is_unavailable
 
 fn read_today() -> Date {
   locale.local_date(Clock.now()) else panic("the clock is far out of range")
@@ -42,4 +45,14 @@ pub fn change<R: Owned, E>(make_change: fn(edit Book) -> R fails E) -> R fails E
   answer = make_change(edit next.book)
   @shelf.set(key, next)
   answer
+}
+
+// The one way in which a book's past can be lost, so app.stet claims that it's always confirmed.
+pub fn replace_with(next: Saved) { @shelf.set(key, next) }
+
+pub fn backup() -> Text { json.encode(@saved) }
+
+// What was saved, for someone to rescue if it can't be read.
+pub fn raw_copy() -> File? {
+  if await Storage.get_file("{shelf_name}/{key}") is :found(file) { file } else { none }
 }

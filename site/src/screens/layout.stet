@@ -4,6 +4,7 @@ import router
 import widgets/dialog
 import widgets/toasts
 import ../store
+import ./backups { BackupButton, Unreadable }
 
 pub view Layout(children: view()) {
   <div class="shell side">
@@ -15,15 +16,36 @@ pub view Layout(children: view()) {
         <NavLink section="households" icon={icons.house}>"Households"</NavLink>
         <NavLink section="campaigns" icon={icons.send}>"Campaigns"</NavLink>
         <NavLink section="import" icon={icons.clipboard_paste}>"Import"</NavLink>
+        <NavLink section="settings" icon={icons.settings}>"Settings"</NavLink>
       </nav>
       <small class="muted wide-only">{store.book.charity}</small>
     </header>
     <main class="flow">
-      if not store.is_loading { children() }
+      if store.is_unreadable {
+        <Unreadable/>
+      } else if not store.is_loading {
+        <Banners/>
+        children()
+      }
     </main>
   </div>
   <dialog.ConfirmDialog/>
   <toasts.ToastList/>
+}
+
+view Banners() {
+  if store.cannot_save {
+    <div class="alert danger row" role="alert">
+      "This browser couldn’t save the book, so your changes will be lost when the page closes."
+      <BackupButton/>
+    </div>
+  }
+  if store.is_sample {
+    <div class="sample-note">
+      "This is a made-up charity, so try anything."
+      <button class="link" on.click={backups.start_empty_book()}>"Start your own book"</button>
+    </div>
+  }
 }
 
 view NavLink(section: Str, icon: icons.Drawing, children: view()) {

@@ -1,0 +1,102 @@
+// Taking a copy of the book, and replacing it with a copy, an empty book or the sample.
+import browser
+import icons { Icon }
+import json
+import router
+import uploads
+import widgets/dialog
+import widgets/toasts
+import ../rules/book { Book }
+import ../sample
+import ../store { Saved }
+
+pub view BackupButton() {
+  <button on.click={Files.download(File([store.backup()], "permission-book-{store.today}.json"))}>
+    <Icon name={icons.download}/>"Download a backup"
+  </button>
+}
+
+pub view RestoreButton() {
+  <uploads.FileButton
+    accept=".json"
+    multiple={false}
+    on.files={for file in value { restore(file) }}
+  >
+    <Icon name={icons.file_up}/>"Restore a backup"
+  </uploads.FileButton>
+}
+
+action restore(file: File) {
+  skip if running
+
+  saved = json.try_decode<Saved>(await Files.read_text(file) else "")
+    else return toasts.show("That file isn’t a backup of a permission book.", kind: :error)
+  if await confirm_and_replace("Restore “{saved.book.charity}”?", saved) {
+    toasts.show("The backup has been restored.", kind: :success)
+  }
+}
+
+pub action start_empty_book() {
+  skip if running
+
+  if await confirm_and_replace("Start an empty book?", Saved { book: Book("Our charity") }) {
+    router.push("/settings")
+  }
+}
+
+pub action load_sample() {
+  skip if running
+
+  saved = Saved { book: sample.book(store.today), is_sample: true }
+  if await confirm_and_replace("Load the sample charity?", saved) { router.push("/") }
+}
+
+fn confirm_and_replace(question: Str, next: Saved) -> Bool {
+  detail = warning(next.book)
+  is_sure =
+    await dialog.confirm(question, detail: detail, accept: "Replace the book", is_destructive: true)
+  if is_sure { store.replace_with(next) }
+  is_sure
+}
+
+// An old backup lacks the refusals that have come in since, so the question counts what would go.
+fn warning(next: Book) -> Text {
+  if store.is_unreadable { return "This replaces the saved book that can’t be read." }
+  if store.is_sample {
+    return "This replaces the sample, and anything that you have added to it."
+  }
+
+  statements = store.book.people.sum(person => {
+    person.statements.count(
+      said => not (next.people.get(person.id) is some(kept) and kept.statements.has(said))
+    )
+  })
+
+  mailings = store.book.sent.count(mailing => not next.sent.has(mailing))
+  if statements + mailings == 0 { return "This replaces the whole book." }
+  lost = "{statements.with_noun("statement", "statements")} and {mailings.with_noun("sent mailing", "sent mailings")}"
+  "This replaces the whole book. You’ll lose {lost}, along with any refusals among them."
+}
+
+// This takes the place of every screen, so that nothing is saved over a book that might be rescued.
+pub view Unreadable() {
+  <title>"The book can’t be read"</title>
+  <div class="card empty">
+    <h1>"The saved book can’t be read"</h1>
+    <p>"It may be damaged, or from a newer version of this page. Nothing has been changed."</p>
+    <div class="row">
+      <button class="primary" on.click={download_raw_copy()}>"Download what was saved"</button>
+      <RestoreButton/>
+      <button on.click={start_empty_book()}>"Start an empty book"</button>
+    </div>
+  </div>
+}
+
+action download_raw_copy() {
+  skip if running
+
+  file = await store.raw_copy() else return toasts.show("It couldn’t be fetched.", kind: :error)
+  bytes =
+    await Files.read_bytes(file) else return toasts.show("It couldn’t be fetched.", kind: :error)
+  Files.download(Files.from_bytes("permission-book-unreadable.json", "application/json", bytes))
+}

@@ -1,0 +1,3 @@
+.settings { max-width: 40rem }
+form { max-width: none }
+p { margin: 0 }

@@ -1,0 +1,101 @@
+import test_tabs { BrowserTab, css, open_tab, role }
+
+with test_tabs
+
+fn start_empty(tab: BrowserTab) {
+  tab.click("Start an empty book")
+  tab.click("Replace the book")
+}
+
+fn choose_backup(tab: BrowserTab, contents: [u8]) {
+  tab.visit("/settings")
+  tab.click("Restore a backup")
+  tab.add_file("backup.json", "application/json", contents)
+  tab.type(css("input[type=file]"), "backup.json")
+}
+
+test "a shorter rest brings back those who were contacted six days ago" {
+  tab = open_tab("/settings")
+  for days in ["", "-1", "366"] {
+    tab.type("Days of rest between mailings", days)
+    tab.click("Save")
+    expect tab.is_visible("The rest has to be from 0 to 365 days.")
+  }
+
+  tab.type("Days of rest between mailings", "6")
+  tab.click("Save")
+  tab.visit("/campaigns/4")
+  expect tab.texts(css(".crowd h2")) == ["18 included", "8 left out"]
+}
+
+test "an empty book can be named, and each of its screens says what's missing" {
+  tab = open_tab("/")
+  tab.click("Start your own book")
+  tab.click("Replace the book")
+  tab.type("Name", "Friends of the Library")
+  tab.click("Save")
+  tab.visit("/")
+  expect tab.texts(css("h1")) == ["Friends of the Library"] and tab.is_visible("The book is empty")
+  expect not tab.is_visible("Start your own book")
+  for (address, sentence) in [
+    ("/supporters", "Nobody yet. Add a supporter, or import a sign-up list."),
+    ("/households", "No supporter has an address yet."),
+    ("/campaigns", "No campaigns are planned."),
+  ] {
+    tab.visit(address)
+    expect tab.is_visible(sentence)
+  }
+}
+
+test "a backup brings the book back, and an older one says what it would lose" {
+  tab = open_tab("/settings")
+  tab.click("Download a backup")
+  backup = tab.downloads()[0].text().replace(`"is_sample":true`, `"is_sample":false`)
+  start_empty(tab)
+  choose_backup(tab, backup)
+  tab.click("Replace the book")
+
+  tab.visit("/campaigns/4")
+  expect tab.texts(css(".crowd h2")) == ["15 included", "11 left out"]
+  tab.click("Mark as sent")
+  tab.click("Fix the list")
+  for person in [0, 3] {
+    tab.visit("/supporters/{person}")
+    tab.click("Record a statement")
+    tab.type("In their words", "no appeals")
+    tab.click("Record it")
+  }
+
+  choose_backup(tab, backup)
+  expect tab.has_text(css("dialog"), "You’ll lose 2 statements and 1 sent mailing,")
+  tab.click("Cancel")
+  tab.visit("/campaigns")
+  expect tab.count(css(".sent li")) == 4
+}
+
+test "a file that isn't a backup is refused" {
+  tab = open_tab("/settings")
+  choose_backup(tab, `{"book": 3}`)
+  expect tab.is_visible("That file isn’t a backup of a permission book.")
+}
+
+test "a damaged book is offered as a download, and isn't saved over unasked" {
+  tab = open_tab("/")
+  tab.store_file("books/current", "\{ damaged".bytes)
+  tab.visit("/supporters")
+  expect tab.is_visible("The saved book can’t be read") and not tab.is_visible("Add a supporter")
+  tab.click("Download what was saved")
+  expect tab.downloads()[0].text() == "\{ damaged"
+  start_empty(tab)
+  expect tab.value("Name") == "Our charity"
+}
+
+test "a change that couldn't be saved is reported until one is" {
+  tab = open_tab("/settings")
+  tab.set_storage_full(true)
+  tab.click("Save")
+  expect tab.has_text(role(:alert), "couldn’t save")
+  tab.set_storage_full(false)
+  tab.click("Save")
+  expect not tab.is_visible(css("main [role=alert]"))
+}
