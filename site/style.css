@@ -14,6 +14,9 @@
 h1 { font-size: 2.1rem; letter-spacing: -0.01em }
 h2 { font-size: 1.35rem; font-family: var(--font-heading) }
 main.flow { max-width: 74rem }
+main.flow > .stack:has(> h2) { margin-top: 1.75rem; gap: 0.5rem }
+main.flow > .alert { max-width: none }
+.card.empty { padding: 3.5rem 1.5rem; gap: 0.9rem }
 
 /* Each channel has the same colour wherever it appears. */
 .by-email { --channel: light-dark(#1d5fae, #8fbdf5); --channel-tint: light-dark(#dfebfa, #1d3350) }
@@ -33,7 +36,7 @@ main.flow { max-width: 74rem }
   place-content: center;
   width: 100%;
   min-height: 3rem;
-  padding: 0;
+  padding: 0.15rem 0.25rem;
   border: 1px solid transparent;
   border-radius: 8px;
   text-align: center;

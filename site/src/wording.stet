@@ -14,6 +14,12 @@ pub fn series(items: [Text], joiner: Str = "and") -> Text {
   "{items[..items.size - 1].join(", ")} {joiner} {items[items.size - 1]}"
 }
 
+// Such as "a, b, c, d and 20 others".
+pub fn first_few(names: [Text]) -> Text {
+  if names.size <= 5 { return series(names) }
+  "{names[..4].join(", ")} and {(names.size - 4).with_commas()} others"
+}
+
 // Such as "newsletters and events by email; appeals by post".
 pub fn permissions(listed: [Permission]) -> Text {
   var topics_by = Map<List<Channel>, List<Text>>()

@@ -7,3 +7,8 @@ test "topics that have the same channels are said together" {
   expect permissions(pairings([:appeals], Channel.all)) == "appeals"
   expect permissions(all_permissions) == "everything"
 }
+
+test "a long list of names is cut short" {
+  expect first_few(["A", "B", "C", "D", "E"]) == "A, B, C, D and E"
+  expect first_few(["A", "B", "C", "D", "E", "F"]) == "A, B, C, D and 2 others"
+}

@@ -12,3 +12,5 @@ p.muted { flex: 1; padding-bottom: 0.5rem }
 
 .bar { display: flex; gap: 2px; height: 0.6rem }
 .bar span { border-radius: 3px; background: var(--channel, var(--accent)) }
+.row { gap: 0.35rem; font-size: 0.85rem }
+.figures { margin: 0 }

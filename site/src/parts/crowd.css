@@ -1,10 +1,9 @@
-.crowd { display: grid; grid-template-columns: 2fr 3fr; gap: 1.25rem }
+.crowd { display: grid; grid-template-columns: 3fr 5fr; gap: 1.25rem }
 @media (max-width: 1100px) { .crowd { grid-template-columns: 1fr } }
 .card { display: flex; flex-direction: column; gap: 0.9rem }
 .card > * { margin: 0 }
-.causes { display: flex; flex-wrap: wrap; gap: 0.9rem 0.75rem }
+.causes { display: grid; grid-template-columns: repeat(auto-fill, minmax(10.4rem, 1fr)); gap: 0.9rem 0.5rem }
 .left-out { background: none }
-.causes .heap { min-width: 10.8rem }
 
 h2 { margin: 0; font-weight: normal }
 h2 b { font-size: 2.4rem; line-height: 1 }

@@ -23,7 +23,7 @@ pub table Pace | label: Str               | days: Int {
 
 // Whether someone's name may share a letter with the others at their address.
 pub table Envelope | label: Str {
-  shared           | "Happy to share a letter"
+  shared           | "Shares a household letter"
   separate         | "Wants a letter of their own"
 }
 

@@ -42,8 +42,8 @@ action send(reviewed: Mailing) {
   included = tally.tally(reviewed.entries).included.with_noun("person", "people")
   is_sure = await dialog.confirm(
     "Mark “{reviewed.campaign.name}” as sent?",
-    detail: "This fixes the list for good, and counts as contacting {included} on {locale.date(reviewed.on)}. The page sends nothing itself, so download the list afterwards for your mailer or printer.",
-    accept: "Fix the list",
+    detail: "This locks the list for good, and counts as contacting {included} on {locale.date(reviewed.on)}. The page sends nothing itself, so download the list afterwards for your mailer or printer.",
+    accept: "Lock the list",
   )
 
   if not is_sure { return }
@@ -51,7 +51,7 @@ action send(reviewed: Mailing) {
     return toasts.show(wording.problem(error), kind: :error, duration: 15s)
   }
 
-  toasts.show("The list is fixed, and ready to download.", kind: :success)
+  toasts.show("The list is locked, and ready to download.", kind: :success)
 }
 
 action discard(draft: Campaign) {
@@ -97,7 +97,7 @@ pub view Withdrawals(mailing: Mailing) {
 
   if not @names.is_empty() {
     <p class="alert warning withdrawals">
-      "Don’t reuse this list. Since it was sent, these can no longer be contacted in this way: {wording.series(@names)}."
+      "Don’t reuse this list. {wording.first_few(@names)} couldn’t be sent the same thing today."
     </p>
   }
 }

@@ -8,7 +8,7 @@ const owl_appeal = "/campaigns/5"
 
 fn mark_as_sent(tab: BrowserTab) {
   tab.click("Mark as sent")
-  tab.click("Fix the list")
+  tab.click("Lock the list")
 }
 
 fn record(tab: BrowserTab, person: Int, words: Str) {
@@ -39,7 +39,7 @@ test "a sent list stays as it was when someone later refuses, and says not to re
   tab.click("Save")
   tab.visit(issue_42)
   expect tab.texts(css("tbody td")) == rows
-  expect tab.has_text(css(".withdrawals"), "in this way: Arun Nair.")
+  expect tab.is_visible("Don’t reuse this list. Arun Nair couldn’t be sent the same thing today.")
   expect not tab.is_visible("Mark as sent") and not tab.is_visible("Edit")
 }
 
@@ -54,11 +54,11 @@ test "those who were just contacted are left out of the next campaign until they
   expect tab.texts(css("tbody td:first-child")) == ["Kofi Mensah", "Tom Hale"]
 }
 
-test "a refusal that's recorded in another tab stops a list that was about to be fixed" {
+test "a refusal that's recorded in another tab stops a list that was about to be locked" {
   tab = open_tab(issue_42)
   tab.click("Mark as sent")
   record(open_tab("/"), 0, "no newsletters")
-  tab.click("Fix the list")
+  tab.click("Lock the list")
   expect tab.has_text(css(".toast"), "The list changed")
   expect tab.texts(css(".stage .badge")) == ["Draft"]
   expect tab.texts(css(".crowd h2")) == ["14 included", "12 left out"]
@@ -68,7 +68,7 @@ test "two tabs can't both send one campaign" {
   (first, second) = (open_tab(issue_42), open_tab(issue_42))
   first.click("Mark as sent")
   mark_as_sent(second)
-  first.click("Fix the list")
+  first.click("Lock the list")
   expect first.has_text(css(".toast"), "already been sent")
   first.visit("/campaigns")
   expect first.count(css(".sent li")) == 4

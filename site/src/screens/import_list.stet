@@ -31,7 +31,9 @@ fn show_preview() {
   }
 
   @problem = problem_with(list, @terms)
-  if @problem is none { (@previewed, @choices) = (list, Map()) }
+  if @problem is not none { return }
+  (@previewed, @choices) = (list, Map())
+  Window.scroll_into_view("import-heading")
 }
 
 fn problem_with(list: pasted.Pasted, given: Terms) -> Text? {
@@ -60,7 +62,7 @@ action open_file(file: File) {
 
 view ImportList() at "/import" in Layout {
   <title>"Import a sign-up list"</title>
-  <header>
+  <header id="import-heading">
     <hgroup>
       <h1>"Import a sign-up list"</h1>
       <p>"You’ll see a preview first. An older yes never overrides a newer no."</p>

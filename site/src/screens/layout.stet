@@ -11,12 +11,12 @@ pub view Layout(children: view()) {
     <header>
       <a class="brand" href="/"><Icon name={icons.book_open_check}/>"Permission Book"</a>
       <nav aria-label="Sections">
-        <NavLink section="" icon={icons.layout_dashboard}>"Overview"</NavLink>
-        <NavLink section="supporters" icon={icons.users}>"Supporters"</NavLink>
-        <NavLink section="households" icon={icons.house}>"Households"</NavLink>
-        <NavLink section="campaigns" icon={icons.send}>"Campaigns"</NavLink>
-        <NavLink section="import" icon={icons.clipboard_paste}>"Import"</NavLink>
-        <NavLink section="settings" icon={icons.settings}>"Settings"</NavLink>
+        <NavLink to="/" icon={icons.layout_dashboard}>"Overview"</NavLink>
+        <NavLink to="/supporters" icon={icons.users}>"Supporters"</NavLink>
+        <NavLink to="/households" icon={icons.house}>"Households"</NavLink>
+        <NavLink to="/campaigns" icon={icons.send}>"Campaigns"</NavLink>
+        <NavLink to="/import" icon={icons.clipboard_paste}>"Import"</NavLink>
+        <NavLink to="/settings" icon={icons.settings}>"Settings"</NavLink>
       </nav>
       <small class="muted wide-only">{store.book.charity}</small>
     </header>
@@ -48,10 +48,10 @@ view Banners() {
   }
 }
 
-view NavLink(section: Str, icon: icons.Drawing, children: view()) {
-  live is_current = (router.segments().first() else "") == section
+view NavLink(to: Href, icon: icons.Drawing, children: view()) {
+  live is_current = "/{router.segments().first() else ""}" == "{to}"
 
-  <a href="/{section}" aria-current={if @is_current { "page" }}>
+  <a href={to} aria-current={if @is_current { "page" }}>
     <Icon name={icon}/>children()
   </a>
 }

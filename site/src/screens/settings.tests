@@ -58,7 +58,7 @@ test "a backup brings the book back, and an older one says what it would lose" {
   tab.visit("/campaigns/4")
   expect tab.texts(css(".crowd h2")) == ["15 included", "11 left out"]
   tab.click("Mark as sent")
-  tab.click("Fix the list")
+  tab.click("Lock the list")
   for person in [0, 3] {
     tab.visit("/supporters/{person}")
     tab.click("Record a statement")

@@ -11,7 +11,7 @@ test "the grid shows the answer that stands, and when it was given" {
     == ["Not asked", "Yes 19 Jan 2027", "Not asked", "Not asked"]
   expect tab.texts(css(".facts dd")) == [
     "None", "07700 900101", "4 Mill Lane, Ashcombe, AS1 2DW", "Margaret Hale", "Members",
-    "As often as usual", "Happy to share a letter",
+    "As often as usual", "Shares a household letter",
   ]
 }
 

@@ -43,7 +43,7 @@ fn columns() -> List<data_table.Column> {
   [data_table.column("name", "Name", also_shows: ["groups", "details"])]
     + Topic.all.map(topic => data_table.column(topic.name, topic.label, has_data: false))
     + [
-      data_table.column("status", "Today", options: statuses, cell_class: "card-top"),
+      data_table.column("status", "Status", options: statuses, cell_class: "card-top"),
       data_table.column("last", "Last contact"),
     ]
 }
