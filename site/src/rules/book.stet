@@ -5,8 +5,11 @@ import time { Date }
 import ./address { Address }
 import ./campaign { Campaign, CampaignId, Entry, Mailing }
 import ./decision { RestDays, Timing, decide }
+import ./letters
+import ./permission { Permission }
 import ./person { Closure, Details, Person, PersonId }
 import ./recipients { build_list }
+import ./standing { has_agreed }
 import ./statement { Statement }
 
 pub type Book {
@@ -169,4 +172,15 @@ pub fn Book.since_withdrawn(self, mailing: Mailing, today: Date) -> List<Entry> 
     same_again = Campaign { ..mailing.campaign, channels: [delivery.channel], groups: [] }
     decide(person, same_again, timing) is :excluded(_)
   })
+}
+
+// This follows a letter all the way back to what the people on it said.
+pub proof fn letters_name_only_those_who_agreed(book: Book, campaign: Campaign, day: Date) {
+  claim every _, letter in letters.combine(book.list_for(campaign, day)) {
+    every entry in letter.named {
+      person = book.people[entry.person]
+      person.closure is none
+        and has_agreed(person.statements, Permission { topic: campaign.topic, channel: :post })
+    }
+  }
 }

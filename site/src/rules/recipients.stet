@@ -71,7 +71,10 @@ pub fn build_list(
   // Nobody is contacted without their agreement, or sooner than they or the charity would like.
   claim every entry in result {
     if entry.outcome is :included(delivery) {
-      has_agreed(people[entry.person].statements, campaign.by(delivery.channel))
+      person = people[entry.person]
+      has_agreed(person.statements, campaign.by(delivery.channel))
+        and person.closure is none
+        and not decision.is_paused(person, day)
     }
   }
 

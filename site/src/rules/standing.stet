@@ -60,6 +60,14 @@ pub proof fn older_yes_changes_nothing(
 
 // The first day after their pause, if they have ever asked for one.
 pub fn quiet_until(statements: [Statement]) -> Date? {
+  claim if result is some(day) {
+    any said in statements {
+      not said.is_struck_out and said.wishes.quiet_until == day and every other in statements {
+        if not other.is_struck_out and other.wishes.quiet_until is not none { other.on <= said.on }
+      }
+    }
+  }
+
   // A pause is only ever cut short by a newer statement about pausing.
   claim every said in statements {
     if not said.is_struck_out and said.wishes.quiet_until is some(asked) {
@@ -75,6 +83,12 @@ pub fn quiet_until(statements: [Statement]) -> Date? {
 }
 
 pub fn pace(statements: [Statement]) -> Pace {
+  claim result == :usual or any said in statements {
+    not said.is_struck_out and said.wishes.pace == result and every other in statements {
+      if not other.is_struck_out and other.wishes.pace is not none { other.on <= said.on }
+    }
+  }
+
   // A limit is only ever loosened by a newer statement about how often.
   claim every said in statements {
     if not said.is_struck_out and said.wishes.pace is some(asked) {
