@@ -2,6 +2,7 @@
 // only fills in a form for the officer to check. It doesn't guess: a clause that has an unknown
 // word in it, or that could mean two things, is handed back as unclear.
 import time { Date }
+import unicode
 import ./dates
 import ./permission { Channel, Permission, Topic, pairings }
 import ./spelling
@@ -18,8 +19,11 @@ pub fn read(sentence: Str, on: Date) -> Reading {
   var reading = Reading {}, answers = List<Answer>()
   for clause in clauses(sentence) {
     plain = plain_form(clause)
-    if plain.is_empty() or plain == "yes" { continue }
-    if pause_in(plain, on) is some(until) {
+    if has_symbol(clause) {
+      reading.unclear.push(clause)
+    } else if plain.is_empty() or plain == "yes" {
+      continue
+    } else if pause_in(plain, on) is some(until) {
       reading.wishes.quiet_until = until
     } else if vocabulary.pace_in(plain) is some(pace) {
       reading.wishes.pace = pace
@@ -42,9 +46,20 @@ pub fn read(sentence: Str, on: Date) -> Reading {
 }
 
 fn clauses(sentence: Str) -> List<Text> {
-  var text = Text(sentence)
+  var text = sentence.replace("&", " and ")
   for gap in [";", ". ", "!", "\n", " but ", " But "] { text = text.replace(gap, ",") }
   text.split(',').map(clause => Text(clause.trim()))
+}
+
+// A cross or a question mark may reverse the words beside it, so it isn't dropped as punctuation.
+fn has_symbol(clause: Str) -> Bool {
+  for letter in clause.chars {
+    is_harmless = letter is ' ' | '\t' | '\r' | '\u{a0}' | '.' | ':' | '-' | '–' | '/' | '\'' | '‘'
+      | '’' | '"' | '“' | '”'
+    if not is_harmless and not unicode.is_word_char(letter) { return true }
+  }
+
+  false
 }
 
 fn plain_form(clause: Str) -> Text {

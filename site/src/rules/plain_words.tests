@@ -33,6 +33,7 @@ test "lists of topics and channels" {
   expect marks("newsletters by email and appeals by post") == "y... .y.. .... ...."
   expect marks("Text me about volunteering and no appeals") == ".... nnnn .... ..y."
   expect marks("Don’t call or text me") == "..nn ..nn ..nn ..nn"
+  expect marks("‘news by post & appeals by text’") == ".y.. ..y. .... ...."
   expect marks("no appeals by phone") == ".... ...n .... ...."
   expect marks("Yes to events by text") == ".... .... ..y. ...."
 }
@@ -63,10 +64,22 @@ test "how often, and whose envelope" {
 
 test "a clause that could mean two things is handed back, and changes nothing" {
   for clause in [
-    "newsletters", "email is fine", "no", "no appeals until spring", "nothing until later",
-    "no appeals and newsletters by email", "events or newsletters by post",
-    "only newsletters by email", "appeals by post once a year", "don't stop the newsletter",
-    "everything except appeals by post", "news by post events by email", "and",
+    "newsletters",
+    "email is fine",
+    "no",
+    "no appeals until spring",
+    "nothing until later",
+    "no appeals and newsletters by email",
+    "events or newsletters by post",
+    "only newsletters by email",
+    "appeals by post once a year",
+    "don't stop the newsletter",
+    "everything except appeals by post",
+    "news by post events by email",
+    "and",
+    "✗",
+    "appeals by post ❌",
+    "appeals by post?",
   ] {
     expect read(clause, november) == Reading { unclear: [clause] }
   }
