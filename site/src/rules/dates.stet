@@ -47,6 +47,7 @@ pub fn read_upcoming(words: [Str], from: Date) -> Date? {
 
 fn without_time(text: Str) -> Str {
   colon = text.find(':') else return text
+  if text.bytes[colon..].has(',') { return text }  // It's two dates, from two columns.
   gap = text[..colon].bytes.find_last_where(byte => byte is ' ' | 'T') else return text
   text[..gap]
 }

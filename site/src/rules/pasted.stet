@@ -20,6 +20,7 @@ table column_headed(heading: Str) -> Column? {
   "address" or "address 1" or "address 2" or "street" => :address
   "town" or "city" or "county" or "postcode" or "post code" or "zip" => :address
   "date" or "signed" or "signed on" or "signed up" or "timestamp" => :date
+  "date signed" or "sign up date" or "signup date" or "consent date" => :date
   "wishes" or "preferences" or "permissions" => :wishes
   "consent" or "opt in" or "agreed"          => :consent
   else                                       => none

@@ -32,6 +32,11 @@ test "a row's own date comes before the list's, and one with neither is held bac
   expect signup("Ann;a@b.org;;1/6/2026").on == today
 }
 
+test "a row with two dates is held back, since the later may only be when it was typed up" {
+  list = pasted.read("Name,Email,Timestamp,Date signed\nAnn,a@b.org,2026-05-01 10:00,2020-01-01")
+  expect read(list.rows[0], dated, today) fails Fault.bad_date(_)
+}
+
 test "a row's own words narrow or replace the list's terms" {
   expect signup("Ann;a@b.org;4 Mill Lane;;no post").wishes.granted == [news_by_email]
   expect signup("Ann;a@b.org;4 Mill Lane;;no post").wishes.refused.has(news_by_post)

@@ -76,7 +76,7 @@ pub view ImportPreview(
   </div>
   if not list.ignored_columns.is_empty() {
     <p class="alert warning">
-      "These columns will be ignored: {wording.series(list.ignored_columns.map(name => "“{name}”"))}. Check that they don’t hold a refusal."
+      "These columns will be ignored: {wording.series(list.ignored_columns.map(name => "“{name}”"))}. Check that they don’t hold a refusal, or the date of signing."
     </p>
   }
   <DataTable table={@table} label="Preview">
