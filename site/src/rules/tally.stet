@@ -24,7 +24,7 @@ pub table cause_of(reason: Reason) -> Cause {
   :closed(_)        => :closed
 }
 
-pub data Tally { considered: Int, included: Int, left_out: Int, by_post: Int, letters: Int }
+pub data Tally { considered: Int, included: Int, left_out: Int, letters: Int }
 
 pub fn tally(entries: [Entry]) -> Tally {
   claim result.included + result.left_out == result.considered == entries.size
@@ -33,7 +33,6 @@ pub fn tally(entries: [Entry]) -> Tally {
     considered: entries.size,
     included: entries.count(entry => entry.is_included()),
     left_out: entries.count(entry => not entry.is_included()),
-    by_post: reached_by(entries, :post).size,
     letters: letters.combine(entries).size,
   }
 }
