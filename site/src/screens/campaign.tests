@@ -100,3 +100,28 @@ test "a household's letter names only those who agreed to it" {
   tab.visit("/campaigns/3?show=letters")
   expect tab.is_visible("Nothing is going by post.")
 }
+
+test "the picture has one token for each person, under their channel or reason" {
+  tab = open_tab(issue_42)
+  expect tab.texts(css(".by-email .tokens")) == ["AN DK AT FR BS LA"]
+  expect tab.texts(css(".left-out .tokens"))
+    == ["PN CB MC", "RM", "TH PN", "OP ND", "KM", "GE", "WF"]
+}
+
+test "a long list is cut short in the picture, which says by how many" {
+  tab = open_tab("/import")
+  rows = List.filled_by(70, n => if n < 40 {
+    "Emailed {n},e{n}@example.org,"
+  } else {
+    "Posted {n},,{n} Long Road"
+  })
+
+  tab.type("The list", "Name,Email,Address\n{rows.join("\n")}")
+  tab.type("Signed on", "2027-02-01")
+  for target in ["Newsletters", "Email", "Post", "Preview", "Import 70 rows"] { tab.click(target) }
+  tab.visit(issue_42)
+  expect tab.texts(css(".included h3")) == ["Email: 46", "Post: 39, in 36 letters"]
+
+  // It draws 40 people by email, and 20 letters, which name 23 people.
+  expect tab.texts(css(".tokens > span")) == ["and 6 more", "and 16 more"]
+}

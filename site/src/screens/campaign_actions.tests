@@ -117,3 +117,22 @@ test "a page that's left open overnight moves on to the next day" {
   wait(2h + 1m)
   expect tab.has_text(css(".stage"), "considered for 2 Mar 2027")
 }
+
+test "a draft whose day has passed is worked out for today, and can be sent" {
+  tab = open_tab(issue_42)
+  tab.click("Edit")
+  tab.type("Goes out on", "2027-01-01")
+  tab.click("Save")
+  mark_as_sent(tab)
+  expect tab.has_text(css(".stage"), "considered on 1 Mar 2027")
+}
+
+test "a name can't run as a formula in a download" {
+  tab = open_tab("/supporters/3")
+  tab.click("Edit details")
+  tab.type("Name", "=SUM(A1)")
+  tab.click("Save")
+  tab.visit(issue_42)
+  mark_as_sent(tab)
+  expect download(tab, "Email list")[1] == "'=SUM(A1)|arun@example.org"
+}

@@ -24,3 +24,17 @@ test "a statement is taken down from the first screen, and the figures follow" {
   expect tab.texts(css(".quotes q"))[0] == "no post"
   expect tab.value("Has someone been in touch?") == ""
 }
+
+test "a tile is filled by its share of all the supporters" {
+  tab = open_tab("/")
+  ten_of_26 = css("main tr:first-child .by-post .level")
+  expect tab.attribute(ten_of_26, "style") == "height: 38%;"
+}
+
+test "a statement that's struck out isn't among the latest" {
+  tab = open_tab("/supporters/15")
+  tab.click("Strike out the phone call of 26 Feb 2027")
+  tab.click(css("dialog .danger"))
+  tab.click("Overview")
+  expect tab.texts(css(".quotes a")) == ["Rosa Marín", "Dev Kapoor", "Ben Sutherland"]
+}

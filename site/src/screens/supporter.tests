@@ -53,3 +53,12 @@ test "a statement can be struck out, after a question, and reinstated after a re
   tab.click("Reinstate the phone call of 19 Jan 2027")
   expect tab.texts(newsletter_by_post) == ["No 19 Jan 2027"]
 }
+
+test "a page shows someone's own limits, and the mailings that they were left out of" {
+  tab = open_tab("/supporters/24")
+  expect tab.texts(css(".facts dd")).has("At most once a quarter")
+  expect tab.texts(css(".timeline p"))[0]
+    == "Left out. Contacted on 22 Oct 2026, so resting until 21 Jan 2027"
+  tab.visit("/supporters/8")
+  expect tab.texts(css(".facts dd")).last() == "Wants a letter of their own"
+}
