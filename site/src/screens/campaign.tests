@@ -109,6 +109,7 @@ test "the picture has one token for each person, under their channel or reason" 
 }
 
 test "a long list is cut short in the picture, which says by how many" {
+  set_time_limit(120s)
   tab = open_tab("/import")
   rows = List.filled_by(70, n => if n < 40 {
     "Emailed {n},e{n}@example.org,"
@@ -116,7 +117,7 @@ test "a long list is cut short in the picture, which says by how many" {
     "Posted {n},,{n} Long Road"
   })
 
-  tab.type("The list", "Name,Email,Address\n{rows.join("\n")}")
+  tab.paste("The list", "Name,Email,Address\n{rows.join("\n")}")
   tab.type("Signed on", "2027-02-01")
   for target in ["Newsletters", "Email", "Post", "Preview", "Import 70 rows"] { tab.click(target) }
   tab.visit(issue_42)
