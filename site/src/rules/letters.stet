@@ -8,8 +8,15 @@ pub data EnvelopeKey { address: Text, owner: PersonId? }
 
 pub data Letter { address: Text, named: List<Entry> }
 
-// This is none unless the person is included by post.
 pub fn envelope_key(entry: Entry) -> EnvelopeKey? {
+  // Everyone who's included by post has a key, and only a wish for their own letter sets it apart
+  // from a housemate's.
+  claim (result is not none) == (entry.outcome is :included(delivery) and delivery.channel == :post)
+  claim if result is some(key) and entry.outcome is :included(delivery) {
+    key.address == spelling.key(delivery.to)
+      and (key.owner is none) == (delivery.envelope == :shared)
+  }
+
   :included(delivery) = entry.outcome else return none
   if delivery.channel != :post { return none }
   owner = if delivery.envelope == :separate { some(entry.person) } else { none }
