@@ -47,8 +47,15 @@ pub fn read(sentence: Str, on: Date) -> Reading {
 
 fn clauses(sentence: Str) -> List<Text> {
   var text = sentence.replace("&", " and ")
-  for gap in [";", ". ", "!", "\n", " but ", " But "] { text = text.replace(gap, ",") }
-  text.split(',').map(clause => Text(clause.trim()))
+  for gap in [";", ". ", "!", "\n"] { text = text.replace(gap, ",") }
+  text.split(',').list().flat_map(part => split_at_but(part.trim()))
+}
+
+// "Everything but appeals by post" stays whole, since its second half would read as a yes.
+fn split_at_but(text: Str) -> List<Text> {
+  (before, some(after)) = text.cut_text(" but ") else return [text]
+  last_word = spelling.key(before).words().list().last().map(word => Text(word)) else ""
+  if last_word is "everything" | "anything" | "all" { [text] } else { [before, after] }
 }
 
 // A cross or a question mark may reverse the words beside it, so it isn't dropped as punctuation.

@@ -40,6 +40,7 @@ test "lists of topics and channels" {
 
 test "an exception holds, whichever side of the rule it's on" {
   expect marks("everything by email but no appeals") == "y... nnnn y... y..."
+  expect marks("everything by email, but no appeals") == "y... nnnn y... y..."
   expect marks("no appeals; everything by email") == "y... nnnn y... y..."
   expect marks("nothing but newsletters by post") == "nynn nnnn nnnn nnnn"
   expect marks("no events by post, events by post") == ".... .... .n.. ...."
@@ -80,6 +81,7 @@ test "a clause that could mean two things is handed back, and changes nothing" {
     "✗",
     "appeals by post ❌",
     "appeals by post?",
+    "Everything but appeals by post",
   ] {
     expect read(clause, november) == Reading { unclear: [clause] }
   }

@@ -33,6 +33,7 @@ pub const paraphrases: List<(Text, Text)> = [
   ("e mail", "email"),
   ("no more than", "at most"),
   ("do not", "dont"),
+  ("but no", "no"),
   ("dont contact", "nothing"),
   ("no contact", "nothing"),
   ("pause", "nothing"),
