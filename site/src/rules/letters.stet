@@ -50,7 +50,15 @@ pub fn combine(entries: [Entry]) -> Map<EnvelopeKey, Letter> {
   }
 
   var letters = Map<EnvelopeKey, Letter>()
-  for entry in entries {
+  for at, entry in entries {
+    invariant every done in entries[..at] {
+      if envelope_key(done) is some(key) { letters.has(key) }
+    }
+
+    invariant every key, letter in letters {
+      letter.named == entries[..at].filter(done => envelope_key(done) == key)
+    }
+
     :included(delivery) = entry.outcome else continue
     key = envelope_key(entry) else continue
     letters.get_or_insert(key, Letter { address: delivery.to, named: [] }).named.push(entry)
