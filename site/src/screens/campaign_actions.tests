@@ -1,29 +1,16 @@
-import csv
 import test_tabs { BrowserTab, css, open_blank_tab, open_tab, role, wait }
+import ./helpers { download, mark_as_sent }
 
 with test_tabs
 
 const issue_42 = "/campaigns/4"
 const owl_appeal = "/campaigns/5"
 
-fn mark_as_sent(tab: BrowserTab) {
-  tab.click("Mark as sent")
-  tab.click("Lock the list")
-}
-
 fn record(tab: BrowserTab, person: Int, words: Str) {
   tab.visit("/supporters/{person}")
   tab.click("Record a statement")
   tab.type("In their words", words)
   tab.click("Record it")
-}
-
-// Gives each row's cells with bars between them.
-fn download(tab: BrowserTab, item: Str) -> List<Text> {
-  tab.click("Download")
-  tab.click(item)
-  files = tab.downloads()
-  csv.rows(files[files.size - 1].text(), ',').map(cells => cells.join("|"))
 }
 
 test "a sent list stays as it was when someone later refuses, and says not to reuse it" {

@@ -1,17 +1,11 @@
 import test_tabs { BrowserTab, css, open_tab, role }
+import ./helpers { choose_backup }
 
 with test_tabs
 
 fn start_empty(tab: BrowserTab) {
   tab.click("Start an empty book")
   tab.click("Replace the book")
-}
-
-fn choose_backup(tab: BrowserTab, contents: [u8]) {
-  tab.visit("/settings")
-  tab.click("Restore a backup")
-  tab.add_file("backup.json", "application/json", contents)
-  tab.type(css("input[type=file]"), "backup.json")
 }
 
 test "a shorter rest brings back those who were contacted six days ago" {

@@ -1,0 +1,23 @@
+// Steps that the tests of several screens take.
+import csv
+import test_tabs { BrowserTab, css }
+
+pub fn mark_as_sent(tab: BrowserTab) {
+  tab.click("Mark as sent")
+  tab.click("Lock the list")
+}
+
+// Gives each row's cells with bars between them.
+pub fn download(tab: BrowserTab, item: Str) -> List<Text> {
+  tab.click("Download")
+  tab.click(item)
+  files = tab.downloads()
+  csv.rows(files[files.size - 1].text(), ',').map(cells => cells.join("|"))
+}
+
+pub fn choose_backup(tab: BrowserTab, contents: [u8]) {
+  tab.visit("/settings")
+  tab.click("Restore a backup")
+  tab.add_file("backup.json", "application/json", contents)
+  tab.type(css("input[type=file]"), "backup.json")
+}

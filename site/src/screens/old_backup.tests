@@ -1,0 +1,43 @@
+// old_backup.json was downloaded from the page's first version, and mustn't be made again. It's the
+// sample, with Jo Kay at "AB1 2CD" and Al Kay at "ab12cd", after issue 42 went to them separately.
+import test_tabs { BrowserTab, css, open_tab }
+import ./helpers { choose_backup, download }
+
+with test_tabs
+
+const old_backup: [u8] = embed "old_backup.json"
+
+fn restored() -> BrowserTab {
+  tab = open_tab("/")
+  choose_backup(tab, old_backup)
+  tab.click("Replace the book")
+  tab
+}
+
+fn expect_issue_42_as_it_went_out(tab: BrowserTab) {
+  tab.visit("/campaigns/4?show=letters")
+  expect tab.texts(css(".included h3")) == ["Email: 6", "Post: 11, in 8 letters"]
+  expect tab.texts(css(".letter")) == ["MH", "EO SO GO", "HW", "JC", "IM MM", "JF", "JK", "AK"]
+  expect tab.texts(css(".envelope b"))[6..] == ["Jo Kay", "Al Kay"]
+  expect download(tab, "Post list") == [
+    "Name|Post",
+    "Margaret Hale|4 Mill Lane, Ashcombe, AS1 2DW",
+    "Edith Okafor, Samuel Okafor & Grace Okafor|The Old Forge, Fenny Cross, FC2 9LB",
+    "Hannah Weiss|7 Weir Cottages, Ashcombe, AS1 5HN",
+    "Jamal Carter|7 Weir Cottages, Ashcombe, AS1 5HN",
+    "Iain MacLeod & Morag MacLeod|3 Church Walk, Little Hythe, LH6 3RP",
+    "Joan Finch|9 Glebe Close, Fenny Cross, FC2 4TU",
+    "Jo Kay|1 Elm Street, AB1 2CD",
+    "Al Kay|1 Elm Street, ab12cd",
+  ]
+}
+
+test "a mailing in an old backup keeps the envelopes that it went out with" {
+  expect_issue_42_as_it_went_out(restored())
+}
+
+test "so does one in a book that the old page left in the browser" {
+  tab = open_tab("/")
+  tab.store_file("books/current", old_backup)
+  expect_issue_42_as_it_went_out(tab)
+}
