@@ -21,3 +21,13 @@ pub fn choose_backup(tab: BrowserTab, contents: [u8]) {
   tab.add_file("backup.json", "application/json", contents)
   tab.type(css("input[type=file]"), "backup.json")
 }
+
+// Previews a list that was signed on 1 June 2026, for newsletters by post.
+pub fn preview_old_list(tab: BrowserTab, lines: [Str]) {
+  tab.visit("/import")
+  tab.paste("The list", lines.join("\n"))
+  tab.type("Signed on", "2026-06-01")
+  for target in ["Newsletters", "Post", "Preview"] { tab.click(target) }
+}
+
+pub fn outcomes(tab: BrowserTab) -> List<Text> { tab.texts(css("tbody .badge")) }

@@ -1,4 +1,5 @@
 import test_tabs { BrowserTab, css, open_tab, role }
+import ./helpers { outcomes }
 
 with test_tabs
 
@@ -7,8 +8,6 @@ fn preview_example(tab: BrowserTab) {
   tab.click("Try an example")
   tab.click("Preview")
 }
-
-fn outcomes(tab: BrowserTab) -> List<Text> { tab.texts(css("tbody .badge")) }
 
 test "a preview says what each row would do, and changes nothing" {
   tab = open_tab("/")

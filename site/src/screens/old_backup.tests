@@ -1,6 +1,6 @@
 // old_backup.json was downloaded from the page's first version, and mustn't be made again. It's the
 // sample, with Jo Kay at "AB1 2CD" and Al Kay at "ab12cd", after issue 42 went to them separately.
-import test_tabs { BrowserTab, css, open_tab }
+import test_tabs { BrowserTab, css, open_tab, role }
 import ./helpers { choose_backup, download }
 
 with test_tabs
@@ -39,5 +39,25 @@ test "a mailing in an old backup keeps the envelopes that it went out with" {
 test "so does one in a book that the old page left in the browser" {
   tab = open_tab("/")
   tab.store_file("books/current", old_backup)
+  expect_issue_42_as_it_went_out(tab)
+}
+
+test "those whom a postcode's space kept apart are one household from now on" {
+  tab = restored()
+  tab.visit("/households")
+  expect tab.texts(css("tbody .member a")).count(name => name.ends_with("Kay")) == 2
+  expect tab.texts(css("tbody td:first-child")).filter(address => address.contains("Elm"))
+    == ["1 Elm Street, AB1 2CD"]
+
+  tab.visit("/campaigns")
+  tab.click("New campaign")
+  tab.type("Campaign name", "The Wren, issue 43")
+  tab.click(role(:checkbox, "Email"))
+  tab.type("Goes out on", "2027-04-01")
+  tab.click("Save")
+  tab.click(role(:tab, "Letters"))
+  expect tab.texts(css(".envelope b")).filter(names => names.contains("Kay")) == ["Jo Kay & Al Kay"]
+
+  // The book has been saved again since it was restored.
   expect_issue_42_as_it_went_out(tab)
 }

@@ -1,0 +1,59 @@
+// In the sample, Tom Hale said no to newsletters after each of these lists was signed.
+import test_tabs { BrowserTab, css, open_tab, role }
+import ./helpers { outcomes, preview_old_list }
+
+with test_tabs
+
+const issue_42 = "/campaigns/4"
+
+const same_as_margaret =
+  "Same as Margaret Hale (m.hale@example.org · 4 Mill Lane, Ashcombe, AS1 2DW)"
+
+const same_as_tom = "Same as Tom Hale (07700 900101 · 4 Mill Lane, Ashcombe, AS1 2DW)"
+
+fn previewed(lines: [Str]) -> BrowserTab {
+  tab = open_tab("/")
+  preview_old_list(tab, lines)
+  tab
+}
+
+// The supporters that a row is offered as.
+fn offered(tab: BrowserTab, row: Int) -> List<Text> {
+  tab.texts(css("tbody tr:nth-child({row}) option")).filter(text => text.starts_with("Same as"))
+}
+
+test "a row at a known address waits, though its postcode has no space" {
+  tab = previewed(["Name,Address,Postcode", `Thomas Hale,"4 Mill Lane, Ashcombe",AS12DW`])
+  expect outcomes(tab) == ["Needs your decision"]
+  expect offered(tab, 1) == [same_as_margaret, same_as_tom]
+  tab.type("Who is Thomas Hale, in row 1?", same_as_tom)
+  expect outcomes(tab) == ["Refusal stands"]
+  tab.click("Import 1 row")
+  expect tab.is_visible("26 people in the book")
+  tab.visit(issue_42)
+  expect tab.texts(css(".crowd h2")) == ["15 included", "11 left out"]
+}
+
+test "a supporter is known without her postcode's space, and her address stays as it was written" {
+  tab = previewed(["Name,Address", `Margaret Hale,"4 Mill Lane, Ashcombe, AS12DW"`])
+  expect outcomes(tab) == ["Already a supporter"] and offered(tab, 1).is_empty()
+  expect tab.texts(css(".notes p")) == ["1 Jun 2026: Yes to newsletters by post"]
+  tab.click("Import 1 row")
+  tab.visit("/supporters/0")
+  expect tab.texts(css(".facts dd"))[2] == "4 Mill Lane, Ashcombe, AS1 2DW"
+}
+
+test "other gaps keep addresses apart, and a neighbour with the same surname is new" {
+  tab = previewed([
+    "Name,Address",
+    `Ian Roe,"Flat 1, 23 High St, AB1 2CD"`,
+    `Una Fox,"Flat 12, 3 High St, AB12CD"`,
+    `Sue Hale,"6 Mill Lane, Ashcombe, AS1 2DW"`,
+  ])
+
+  expect outcomes(tab) == List<Text>.filled(3, "New supporter")
+  expect not tab.is_visible(css(".notes select"))
+  tab.click("Import 3 rows")
+  tab.visit(issue_42)
+  expect tab.texts(css(".included h3")) == ["Email: 6", "Post: 12, in 9 letters"]
+}
