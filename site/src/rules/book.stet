@@ -184,3 +184,15 @@ pub proof fn letters_name_only_those_who_agreed(book: Book, campaign: Campaign, 
     }
   }
 }
+
+// There's one letter for each key, and the key is the household in the book. So housemates share a
+// letter, unless one wants their own, and nobody is named on another household's.
+pub proof fn letters_follow_households(book: Book, campaign: Campaign, day: Date) {
+  claim every key, letter in letters.combine(book.list_for(campaign, day)) {
+    every entry in letter.named {
+      person = book.people[entry.person]
+      person.details.address?.key == key.address
+        and (key.owner is none) == (standing.envelope(person.statements) == :shared)
+    }
+  }
+}

@@ -3,6 +3,7 @@ import json { Json }
 import time { Date }
 import ./permission { Channel, Permission, Topic }
 import ./person { Closure, Person, PersonId }
+import ./spelling
 import ./standing { Evidence }
 import ./statement { Envelope }
 
@@ -25,8 +26,19 @@ pub fn Campaign.considers(self, person: Person) -> Bool {
 
 pub fn Campaign.by(self, channel: Channel) -> Permission { Permission { topic: @topic, channel } }
 
-// `basis` is the yes that allowed it.
-pub data Delivery is Json { channel: Channel, to: Text, basis: Evidence, envelope: Envelope }
+pub data Delivery is Json {
+  channel: Channel,
+  to: Text,
+  // The yes that allowed it.
+  basis: Evidence,
+  envelope: Envelope,
+  // For post, the address's key when the list was built. It's saved so that a sent mailing keeps
+  // its envelopes, even if what counts as one address changes.
+  household: Text? = none,
+}
+
+// A mailing that was saved with no households went out in envelopes by each address's spelling.
+pub fn Delivery.household_key(self) -> Text { @household else spelling.key(@to) }
 
 pub type Reason =
   | closed(Closure)

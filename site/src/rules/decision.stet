@@ -58,6 +58,7 @@ pub fn decide(person: Person, campaign: Campaign, timing: Timing) -> Outcome {
       and has_agreed(person.statements, campaign.by(delivery.channel))
       and person.details.destination(delivery.channel) == delivery.to
       and delivery.envelope == standing.envelope(person.statements)
+      and if delivery.channel == :post { delivery.household == person.details.address?.key }
   }
 
   // No channel that the campaign prefers would have done.
@@ -83,7 +84,8 @@ pub fn decide(person: Person, campaign: Campaign, timing: Timing) -> Outcome {
 fn delivery_by(channel: Channel, person: Person, campaign: Campaign) -> Delivery? {
   :granted(basis) = standing.standing(person.statements, campaign.by(channel)) else return none
   to = try person.details.destination(channel)
-  Delivery { channel, to, basis, envelope: standing.envelope(person.statements) }
+  household = if channel == :post { person.details.address?.key } else { none }
+  Delivery { channel, to, basis, envelope: standing.envelope(person.statements), household }
 }
 
 // Why someone can't be sent anything at all on this day, whatever they have agreed to.

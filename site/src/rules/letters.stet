@@ -1,7 +1,6 @@
 // Combining a list's letters, so that a household gets one envelope.
 import ./campaign { Entry }
 import ./person { PersonId }
-import ./spelling
 
 // The people who have the same key go in one envelope. `owner` is someone who wants their own.
 pub data EnvelopeKey { address: Text, owner: PersonId? }
@@ -13,14 +12,14 @@ pub fn envelope_key(entry: Entry) -> EnvelopeKey? {
   // from a housemate's.
   claim (result is not none) == (entry.outcome is :included(delivery) and delivery.channel == :post)
   claim if result is some(key) and entry.outcome is :included(delivery) {
-    key.address == spelling.key(delivery.to)
+    key.address == delivery.household_key()
       and (key.owner is none) == (delivery.envelope == :shared)
   }
 
   :included(delivery) = entry.outcome else return none
   if delivery.channel != :post { return none }
   owner = if delivery.envelope == :separate { some(entry.person) } else { none }
-  EnvelopeKey { address: spelling.key(delivery.to), owner }
+  EnvelopeKey { address: delivery.household_key(), owner }
 }
 
 pub fn combine(entries: [Entry]) -> Map<EnvelopeKey, Letter> {
@@ -34,7 +33,9 @@ pub fn combine(entries: [Entry]) -> Map<EnvelopeKey, Letter> {
   }
 
   claim every key, letter in result {
-    not letter.named.is_empty() and spelling.key(letter.address) == key.address
+    letter.named.first()?.outcome is some(:included(delivery))
+      and delivery.to == letter.address
+      and delivery.household_key() == key.address
   }
 
   // A letter never names someone who was left out, or who's being reached in another way. Nor does

@@ -10,9 +10,10 @@ fn reached(
   to: Str,
   channel: Channel = :post,
   envelope: Envelope = :shared,
+  household: Text? = none,
 ) -> Entry {
   basis = Evidence { on: date("2026-01-01"), source: :letter }
-  Entry { person, name, outcome: :included(Delivery { channel, to, basis, envelope }) }
+  Entry { person, name, outcome: :included(Delivery { channel, to, basis, envelope, household }) }
 }
 
 fn envelopes(entries: [Entry]) -> List<Text> {
@@ -28,6 +29,16 @@ test "people at one address share a letter, however it's spelled" {
   ]
 
   expect envelopes(entries) == ["Ann, Bo & Cy at 4 Mill Lane", "Di at 5 Mill Lane"]
+}
+
+test "the household that a list was built with outranks how its addresses are spelled" {
+  entries = [
+    reached(0, "Ann", "4 Mill Lane", household: "mill"),
+    reached(1, "Bo", "The Mill", household: "mill"),
+    reached(2, "Cy", "4 Mill Lane", household: "annexe"),
+  ]
+
+  expect envelopes(entries) == ["Ann & Bo at 4 Mill Lane", "Cy at 4 Mill Lane"]
 }
 
 test "a letter doesn't name someone who was left out or emailed" {

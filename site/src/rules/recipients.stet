@@ -68,6 +68,15 @@ pub fn build_list(
       })
   }
 
+  // A letter is for the household that the book has them in.
+  claim every entry in result {
+    if entry.outcome is :included(delivery) and delivery.channel == :post {
+      person = people[entry.person]
+      person.details.address?.key == delivery.household_key()
+        and delivery.envelope == standing.envelope(person.statements)
+    }
+  }
+
   // Nobody is contacted without their agreement, or sooner than they or the charity would like.
   claim every entry in result {
     if entry.outcome is :included(delivery) {
