@@ -1,18 +1,26 @@
 // Fields that suggest what's already in the book.
 import text_search
 import widgets/combobox { Combobox, MultiSelect, Option }
+import ../rules/address { Address }
 import ../rules/households
 import ../rules/spelling
 import ../store
 
 pub view AddressField(label: Str, edit address: Text) {
   live known = households.households(store.book.people).map(home => home.address)
+  live spellings = @known.map(other => (other, spelling.key(other.line)))
   live typed = spelling.key(@address)
+  live typed_key = Address.read(@address)?.key else ""
 
   // The list covers the form's buttons, so it only shows while it has something to add.
-  live matches = @known
-    .filter(other => not @typed.is_empty() and other.key != @typed and other.key.contains(@typed))
-    .map(other => other.line)
+  // A postcode that's half typed is only found in the spelling, which keeps its space.
+  live matches = @spellings
+    .filter(((other, spelled)) => {
+      not @typed.is_empty()
+        and other.key != @typed_key
+        and (spelled.contains(@typed) or other.key.contains(@typed_key))
+    })
+    .map(((other, _)) => other.line)
 
   <div class="field">
     <label for="address">{label}</label>

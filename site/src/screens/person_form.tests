@@ -69,3 +69,18 @@ test "a form that was left open doesn't reopen a record that another tab has clo
   first.click("Save")
   expect first.texts(css(".today span")) == ["Closed", "Has died"]
 }
+
+test "an address is suggested from its postcode, whole or in part, with or without its space" {
+  tab = begin_adding("Ivy Hale")
+  for typed in ["AS1 2", "as12", "AS1 2DW", "AS12DW"] {
+    tab.type("Address", typed)
+    expect tab.texts(role(:option)).filter(line => line.contains("AS1"))
+      == ["4 Mill Lane, Ashcombe, AS1 2DW"]
+  }
+
+  tab.type("Address", "4 Mill Lane, Ashcombe, AS12DW")
+  expect not tab.is_visible(role(:option, "4 Mill Lane, Ashcombe, AS1 2DW"))
+  tab.click("Save")
+  expect tab.texts(css(".facts dd"))[2..5]
+    == ["4 Mill Lane, Ashcombe, AS12DW", "Margaret Hale", "Tom Hale"]
+}
