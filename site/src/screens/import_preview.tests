@@ -57,3 +57,43 @@ test "other gaps keep addresses apart, and a neighbour with the same surname is 
   tab.visit(issue_42)
   expect tab.texts(css(".included h3")) == ["Email: 6", "Post: 12, in 9 letters"]
 }
+
+test "a list with the surname first finds a supporter, and makes one household of a couple" {
+  tab = previewed([
+    "Surname,First name,Address,Postcode",
+    `Hale,Tom,"4 Mill Lane, Ashcombe",AS1 2DW`,
+    "Kay,Jo,1 Elm Street,AB1 2CD",
+    "Kay,Al,1 Elm Street,ab12cd",
+  ])
+
+  expect outcomes(tab) == ["Refusal stands", "New supporter", "New supporter"]
+  expect not tab.is_visible(css(".notes select"))
+  tab.click("Import 3 rows")
+  tab.visit("{issue_42}?show=letters")
+  expect tab.texts(css(".included h3")) == ["Email: 6", "Post: 11, in 7 letters"]
+  expect tab.texts(css(".envelope b")).last() == "Jo Kay & Al Kay"
+
+  tab.visit("/households")
+  tab.click("Move 1 Elm Street, AB1 2CD")
+  tab.type("New address", "The Barn")
+  tab.click("Save")
+  for (person, housemate) in [(26, "Al Kay"), (27, "Jo Kay")] {
+    tab.visit("/supporters/{person}")
+    expect tab.texts(css(".facts dd"))[2..4] == ["The Barn", housemate]
+  }
+}
+
+test "a full name is used alone, and its parts when it's blank" {
+  tab = previewed([
+    "Full name,Last name,Forename,Address",
+    "Jo Kay,Kay,Jo,1 Elm Street",
+    ",Fox,Una,2 Elm Street",
+  ])
+
+  expect outcomes(tab) == ["New supporter", "New supporter"]
+  tab.click("Import 2 rows")
+  for (person, name) in [(26, "Jo Kay"), (27, "Una Fox")] {
+    tab.visit("/supporters/{person}")
+    expect tab.texts(css("h1")) == [name]
+  }
+}
