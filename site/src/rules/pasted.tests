@@ -35,3 +35,36 @@ test "an empty list has no rows, and an unclosed quote is an error" {
 test "no text makes the reader panic" (text: Text) {
   _ = read(text) catch _ { return }
 }
+
+table Heading | text: Str {
+  full_name   | "Full name"
+  name        | "NAME"
+  first_name  | "First name"
+  forename    | "Forename"
+  last_name   | "Last name"
+  surname     | "Surname"
+  email       | "Email"
+}
+
+// Mary Jo van Dyke fills in a form that has these boxes. Once she has given her name in parts, she
+// may skip the boxes that ask for all of it.
+test "someone's name is read the same from any columns, in any order" (
+  headings: List<Heading>,
+  skips_whole_name: Bool,
+) {
+  asks_first = headings.any(heading => heading is :first_name | :forename)
+  asks_surname = headings.any(heading => heading is :last_name | :surname)
+  name_is_first = headings.has(:name) and asks_surname and not asks_first
+  has_parts = name_is_first or (asks_first and asks_surname)
+  boxes = if has_parts or headings.has(:name) { headings } else { headings + [Heading.full_name] }
+  answers = boxes.map(heading => match heading {
+    :name if name_is_first => "Mary Jo"
+    :name | :full_name => if has_parts and skips_whole_name { "" } else { "Mary Jo van Dyke" }
+    :first_name | :forename => "Mary Jo"
+    :last_name | :surname => "van Dyke"
+    :email => "mj@example.org"
+  })
+
+  list = read("{boxes.map(heading => heading.text).join(",")}\n{answers.join(",")}")
+  expect list.rows.map(row => Text(row.cell(:name))) == ["Mary Jo van Dyke"]
+}
