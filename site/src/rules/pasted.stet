@@ -4,9 +4,22 @@ import ./dates
 import ./person
 import ./spelling
 
-pub type Column = name | email | phone | address | date | wishes | consent
+pub type Column =
+  | name
+  | full_name
+  | first_name
+  | surname
+  | email
+  | phone
+  | address
+  | date
+  | wishes
+  | consent
 
-// A column's cells are joined, as when there's one for the first name and one for the surname.
+fn Column.is_for_name(self) -> Bool { self is :name | :full_name | :first_name | :surname }
+
+// A column's cells are joined, as when there's one for the street and one for the town. The cell
+// for `:name` has the whole name, whichever columns it came from.
 pub data Row { number: Int, cells: Map<Column, Text>, has_extra_cells: Bool }
 
 pub fn Row.cell(self, column: Column) -> Str { @cells.get(column) else "" }
@@ -14,7 +27,10 @@ pub fn Row.cell(self, column: Column) -> Str { @cells.get(column) else "" }
 pub data Pasted { rows: List<Row>, ignored_columns: List<Text> }
 
 table column_headed(heading: Str) -> Column? {
-  "name" or "full name" or "first name" or "forename" or "last name" or "surname" => :name
+  "name"                                     => :name
+  "full name"                                => :full_name
+  "first name" or "forename"                 => :first_name
+  "last name" or "surname"                   => :surname
   "email" or "e mail" or "email address"     => :email
   "phone" or "phone number" or "telephone" or "tel" or "mobile" => :phone
   "address" or "address 1" or "address 2" or "street" => :address
@@ -34,7 +50,7 @@ pub fn read(text: Str) -> Pasted fails csv.ParseError {
   var lines = csv.rows(repaired, separator).filter(cells => cells.any(cell => not cell.is_blank()))
   first = copy (lines.first() else return Pasted { rows: [], ignored_columns: [] })
   headed = first.map(heading => column_headed(spelling.key(heading)))
-  has_headings = headed.has(:name)
+  has_headings = headed.any(column => column?.is_for_name() == true)
   if has_headings { _ = lines.remove(0) }
 
   var found = Pasted { rows: [], ignored_columns: [] }
@@ -77,7 +93,8 @@ fn row_of(number: Int, cells: [Text], columns: [Column?], has_headings: Bool) ->
     if at < columns.size and columns[at] is some(column) {
       edit joined = row.cells.get_or_insert(column, "")
       if not joined.is_empty() {
-        joined.add(if column == :name { " " } else { ", " })
+        if column.is_for_name() and spelling.key(cell) == spelling.key(joined) { continue }
+        joined.add(if column.is_for_name() { " " } else { ", " })
       }
 
       joined.add(cell.trim())
@@ -86,5 +103,18 @@ fn row_of(number: Int, cells: [Text], columns: [Column?], has_headings: Bool) ->
     }
   }
 
+  row.cells[:name] = whole_name(row)
   row
 }
+
+// "Name" is the whole name beside a column for the first name, and otherwise stands in for that.
+fn whole_name(row: Row) -> Text {
+  if is_filled_in(row.cell(:full_name)) { return row.cell(:full_name) }
+  has_first_names = row.cells.has(:first_name)
+  if has_first_names and is_filled_in(row.cell(:name)) { return row.cell(:name) }
+  first = row.cell(if has_first_names { :first_name } else { :name })
+  "{first} {row.cell(:surname)}".trim()
+}
+
+// A dash is as good as a blank.
+fn is_filled_in(name: Str) -> Bool { not spelling.key(name).is_empty() }

@@ -36,6 +36,16 @@ test "no text makes the reader panic" (text: Text) {
   _ = read(text) catch _ { return }
 }
 
+test "where a row's names disagree, Full name comes first, then Name, and then the parts" {
+  list = read(
+    "Surname,Name,First name,Full name\nKay,Josie K,Jo,Dr J Kay\nKay,Josie K,Jo,\nKay, ,Jo,-\nKay\n,,Jo"
+  )
+  expect list.rows.map(row => Text(row.cell(:name)))
+    == ["Dr J Kay", "Josie K", "Jo Kay", "Kay", "Jo"]
+  expect read("Surname,Name\nLee,Lee").rows[0].cell(:name) == "Lee Lee"
+  expect read("Name,Name\nJo,Kay").rows[0].cell(:name) == "Jo Kay"
+}
+
 table Heading | text: Str {
   full_name   | "Full name"
   name        | "NAME"
