@@ -97,3 +97,25 @@ test "a full name is used alone, and its parts when it's blank" {
     expect tab.texts(css("h1")) == [name]
   }
 }
+
+test "a name with a title, an initial or its words turned round waits for a decision" {
+  tab = previewed([
+    "Name,Address",
+    `Mr Tom Hale,"4 Mill Lane, Ashcombe"`,
+    `"HALE, Tom",8 Pond Road`,
+    "Tom J. Hale,9 Pond Road",
+  ])
+
+  expect outcomes(tab) == List<Text>.filled(3, "Needs your decision")
+  for row in 1..=3 { expect offered(tab, row) == [same_as_tom] }
+  expect tab.is_disabled("Import 0 rows")
+}
+
+test "a name like an earlier row's waits too, and can be settled as that person" {
+  tab = previewed(["Name,Address", "Jo Kay,1 Elm Street", "Mrs Jo Kay,1 Elm Street"])
+  expect outcomes(tab) == ["New supporter", "Needs your decision"]
+  expect offered(tab, 2) == ["Same as Jo Kay (1 Elm Street)"]
+  tab.type("Who is Mrs Jo Kay, in row 2?", "Same as Jo Kay (1 Elm Street)")
+  tab.click("Import 1 row")
+  expect tab.is_visible("27 people in the book")
+}
