@@ -25,6 +25,19 @@ spec fn only_gains(was: [Person], now: [Person], signups: [Signup]) -> Bool {
   }
 }
 
+spec fn is_unlike(pasted: Details, people: [Person]) -> Bool {
+  every person in people {
+    (given, held) = (keys_of(pasted), keys_of(person.details))
+    given.name != held.name and not matching.are_alike(held.name_words, given.name_words)
+  }
+}
+
+spec fn has_no_housemate(pasted: Details, people: [Person]) -> Bool {
+  if pasted.address is some(address) {
+    every person in people { not person.details.lives_at(address) }
+  }
+}
+
 // Gives a step for each sign-up. `choices` is keyed by a sign-up's position.
 pub fn run(
   edit book: Book,
@@ -45,6 +58,17 @@ pub fn run(
             if no.refuses(permission) { no.on < signup.statement.on }
           }
         }
+      }
+    }
+  }
+
+  // Unless the officer chooses it, a row never becomes a second record for someone who may be in
+  // the book: one who lived at its address before the import, or whose name is like it.
+  claim if succeeds {
+    every at, step in result {
+      if step.effect is :added(id) and choices.get(at) != :someone_new {
+        is_unlike(signups[at].details, book.people[..id])
+          and has_no_housemate(signups[at].details, old book.people)
       }
     }
   }
