@@ -2,6 +2,7 @@
 import time { Date }
 import ./book { Book, Problem }
 import ./matching { Doubt, Keys, keys_of }
+import ./names { Name }
 import ./permission { Permission }
 import ./person { Details, Person, PersonId }
 import ./signups { Signup }
@@ -25,16 +26,27 @@ spec fn only_gains(was: [Person], now: [Person], signups: [Signup]) -> Bool {
   }
 }
 
-spec fn is_unlike(pasted: Details, people: [Person]) -> Bool {
-  every person in people {
-    (given, held) = (keys_of(pasted), keys_of(person.details))
-    given.name != held.name and not matching.are_alike(held.name_words, given.name_words)
-  }
+spec fn is_unlike(pasted: Details, people: [Person], added: PersonId) -> Bool {
+  every id in 0..added { not Name(people[id].details.name).is_like(Name(pasted.name)) }
 }
 
 spec fn has_no_housemate(pasted: Details, people: [Person]) -> Bool {
   if pasted.address is some(address) {
     every person in people { not person.details.lives_at(address) }
+  }
+}
+
+spec fn are_keys_of(known: [Keys], people: [Person]) -> Bool {
+  known.size == people.size and every id, person in people {
+    known[id].name == Name(person.details.name) and known[id].address == person.details.address?.key
+  }
+}
+
+// Everyone has the name that they had, and any address.
+spec fn keeps_identities(was: [Person], now: [Person]) -> Bool {
+  now.size >= was.size and every id, person in was {
+    now[id].details.name == person.details.name
+      and (person.details.address is none or now[id].details.address == person.details.address)
   }
 }
 
@@ -67,7 +79,7 @@ pub fn run(
   claim if succeeds {
     every at, step in result {
       if step.effect is :added(id) and choices.get(at) != :someone_new {
-        is_unlike(signups[at].details, book.people[..id])
+        is_unlike(signups[at].details, book.people, id)
           and has_no_housemate(signups[at].details, old book.people)
       }
     }
@@ -77,6 +89,15 @@ pub fn run(
   var known = book.people.map(person => keys_of(person.details)), steps = List<Step>()
   for at, signup in signups {
     invariant only_gains(old book.people, book.people, signups)
+    invariant steps.size == at and are_keys_of(known, book.people)
+    invariant keeps_identities(old book.people, book.people)
+    invariant every done, step in steps {
+      if step.effect is :added(id) and choices.get(done) != :someone_new {
+        0 <= id < book.people.size
+          and is_unlike(signups[done].details, book.people, id)
+          and has_no_housemate(signups[done].details, old book.people)
+      }
+    }
 
     found = matching.find(keys_of(signup.details), known, first_new)
     effect = match settle(found, choices.get(at)) {
@@ -105,12 +126,28 @@ fn settle(found: matching.Match, choice: Choice?) -> Choice? {
 }
 
 fn add(edit book: Book, signup: Signup, today: Date) -> Effect {
+  claim only_gains(old book.people, book.people, [signup])
+  claim every id, person in old book.people { identical(book.people[id], person) }
+  claim if succeeds {
+    result == :added(old book.people.size) and book.people.size == old book.people.size + 1
+  }
+
   id = book.add(signup.details)
   book.record(id, signup.statement, today)
   :added(id)
 }
 
 fn update(edit book: Book, id: PersonId, signup: Signup, today: Date) -> Effect {
+  claim only_gains(old book.people, book.people, [signup])
+  claim keeps_identities(old book.people, book.people) and book.people.size == old book.people.size
+  claim every other, person in old book.people {
+    other == id or identical(book.people[other], person)
+  }
+
+  claim if succeeds {
+    result == :recorded(id) or (result == :already_recorded(id) and identical(book, old book))
+  }
+
   if book.people[id].statements.any(said => is_repeat(said, signup.statement)) {
     return :already_recorded(id)
   }
