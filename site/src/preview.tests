@@ -41,3 +41,21 @@ test "a row says what happens to its details" {
   expect found[1].notes[1..]
     == ["This row’s postal address differs from the book’s, and won’t be used"]
 }
+
+test "a row at a supporter's address waits, whatever the order of its columns" (places: [u8; 4]) {
+  number = each(4, 6)
+  columns = [
+    (places[0], "Name", "Thomas Hale"),
+    (places[1], "Street", "{number} Mill Lane"),
+    (places[2], "Town", "Ashcombe"),
+    (places[3], "Postcode", "AS12DW"),
+  ].sorted()
+  headings = columns.map(column => column.1).join(",")
+  [line] = lines(
+    "{headings},Email\n{columns.map(column => column.2).join(",")},th@example.org"
+  ) else {
+    panic("there's one row")
+  }
+
+  expect line.doubt?.candidates == if number == 4 { some([0, 1]) } else { none }
+}
