@@ -11,9 +11,12 @@ pub fn Address.read(text: Str) -> Address? {
   Address { line: spelling.tidy(text), key }
 }
 
+// This is the same for two lines that have the same parts between their commas, in any order.
+pub fn Address.parts_key(self) -> Text { @line.split(',').map(key_of).sorted().join(",") }
+
 // The spelling's key, with any UK postcode as one word. A postcode's usual space is closed wherever
 // it comes, but other spaces only at the end, since "Flat B1, 23 St Ann's Road" has no B12 3ST.
-pub fn key_of(text: Str) -> Text {
+fn key_of(text: Str) -> Text {
   var words = List<Text>()
   for word in spelling.key(text).words() {
     if word.size == 3 and edit words.last() is some(last) and is_postcode("{last}{word}") {

@@ -5,7 +5,7 @@ import ./names { Name }
 import ./person { Details, PersonId, phone_key }
 
 // The parts of someone's details that are compared.
-pub data Keys { name: Name, email: Email?, phone: List<u8>?, address: Text? }
+pub data Keys { name: Name, email: Email?, phone: List<u8>?, address: Text?, address_parts: Text? }
 
 pub fn keys_of(details: Details) -> Keys {
   Keys {
@@ -13,6 +13,7 @@ pub fn keys_of(details: Details) -> Keys {
     email: details.email,
     phone: details.phone.map(phone => phone_key(phone)),
     address: details.address?.key,
+    address_parts: details.address?.parts_key(),
   }
 }
 
@@ -55,7 +56,11 @@ pub fn find(wanted: Keys, known: [Keys], first_new: PersonId) -> Match {
     if same_name and same_email { return :certain(id) }
     if same_name and same_home { certain.push(id) }
     like_name = keys.name.is_like(wanted.name)
-    if like_name or same_email or (same_home and id < first_new) { doubt.candidates.push(id) }
+
+    // A list may have its columns in another order, such as the postcode before the street.
+    like_home =
+      same_home or (wanted.address_parts is not none and keys.address_parts == wanted.address_parts)
+    if like_name or same_email or (like_home and id < first_new) { doubt.candidates.push(id) }
     if same_email { doubt.may_be_new = false }
   }
 
