@@ -125,3 +125,19 @@ test "a row at a known address waits, though its postcode's column comes first" 
   expect outcomes(tab) == ["Needs your decision"]
   expect offered(tab, 1) == [same_as_margaret, same_as_tom]
 }
+
+const three_jo_kays: List<Str> = [
+  "Name,Address",
+  `Jo Kay,"4 Mill Lane, Ashcombe, AS1 2DW"`,
+  "Jo Kay,1 Elm Street",
+  "Mrs Jo Kay,8 Pond Road",
+]
+
+test "a row that was settled as an earlier row's person is asked again if that row changes" {
+  tab = previewed(three_jo_kays)
+  tab.type("Who is Mrs Jo Kay, in row 3?", "Same as Jo Kay (1 Elm Street)")
+  tab.type("Who is Jo Kay, in row 1?", same_as_margaret)
+  expect outcomes(tab) == ["Already a supporter", "New supporter", "Already imported"]
+  tab.type("Who is Jo Kay, in row 1?", "Someone new")
+  expect outcomes(tab) == ["New supporter", "Needs your decision", "Needs your decision"]
+}
