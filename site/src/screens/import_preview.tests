@@ -141,3 +141,20 @@ test "a row that was settled as an earlier row's person is asked again if that r
   tab.type("Who is Jo Kay, in row 1?", "Someone new")
   expect outcomes(tab) == ["New supporter", "Needs your decision", "Needs your decision"]
 }
+
+const answers: List<Str> = ["Looks familiar. Leave it out, or choose…", "Someone new", same_as_tom]
+
+test "however an earlier answer changes, a later one means the same person or is asked again" {
+  set_time_limit(120s)
+  (first, second) = (each(answers), each(answers))
+  (row_1, row_3) = ("Who is Jo Kay, in row 1?", "Who is Mrs Jo Kay, in row 3?")
+  tab = previewed(three_jo_kays)
+  tab.type(row_1, first)
+  meant = offered(tab, 3)[0]
+  tab.type(row_3, meant)
+  chosen = tab.value(row_3)
+  tab.type(row_1, second)
+  is_same_person = offered(tab, 3)[0] == meant
+  expect tab.value(row_3) == if is_same_person { chosen } else { "" }
+  expect (outcomes(tab)[2] == "Needs your decision") == not is_same_person
+}
