@@ -6,7 +6,7 @@ import ./rules/importing { Choice, Effect }
 import ./rules/matching { Doubt }
 import ./rules/pasted
 import ./rules/permission { Channel, Permission }
-import ./rules/person { Details, Person }
+import ./rules/person { Details, Person, PersonId }
 import ./rules/signups { Fault, Signup, Terms }
 import ./rules/standing
 import ./wording
@@ -33,7 +33,8 @@ pub data Line {
   doubt: Doubt? = none,
 }
 
-pub data Preview { lines: List<Line>, signups: List<Signup>, after: Book }
+// `added_by` has the position of the row that adds each new person.
+pub data Preview { lines: List<Line>, signups: List<Signup>, after: Book, added_by: Map<PersonId, Int> }
 
 pub fn preview(
   book: Book,
@@ -58,7 +59,9 @@ pub fn preview(
     panic("the book refused a row that had been checked")
   }
 
+  var added_by = Map<PersonId, Int>()
   for position, step in steps {
+    if step.effect is :added(id) { added_by[id] = position }
     signup = readable[position]
     (verdict, notes) = explain(step.effect, signup, book, after)
     (name, details) = (signup.details.name, wording.contact_details(signup.details))
@@ -73,7 +76,7 @@ pub fn preview(
     })
   }
 
-  Preview { lines: lines.sorted_by(line => line.number), signups: readable, after }
+  Preview { lines: lines.sorted_by(line => line.number), signups: readable, after, added_by }
 }
 
 fn explain(effect: Effect, signup: Signup, before: Book, after: Book) -> (Verdict, List<Text>) {

@@ -38,11 +38,16 @@ pub view ImportPreview(
   live table = data_table.table(@rows, row => "{row.number}", columns())
 
   fn choose(position: Int, choice: Choice?) {
+    before = copy @found.added_by
     if choice is some(made) {
       @choices[position] = made
     } else {
       _ = @choices.swap_remove(position)
     }
+
+    // This may have given a new person's id to someone else, so a row that chose it is asked again.
+    now = copy @found.added_by
+    @choices.retain((_, other) => not (other is :same_as(id) and before.get(id) != now.get(id)))
   }
 
   fn import_rows() {
