@@ -79,8 +79,8 @@ fn statement(wish: Wish, on: Int) -> Statement {
 // Everyone begins by agreeing to everything, so that a short history has something to take away.
 fn willing_book() -> Book {
   var book = Book("Friends of the Wren")
-  _ = book.add(details("Ann", "ann@example.org", address: "4 Mill Lane"))
-  _ = book.add(details("Bo", address: "4 MILL LANE"))
+  _ = book.add(details("Ann", "ann@example.org", address: "4 Mill Lane, AS1 2DW"))
+  _ = book.add(details("Bo", address: "4 MILL LANE as12dw"))
   _ = book.add(details("Cy", "cy@example.org", address: "The Barn"))
   wishes = Wishes { granted: all_permissions }
   for who in 0..3 {

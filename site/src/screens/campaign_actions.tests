@@ -1,5 +1,5 @@
 import test_tabs { BrowserTab, css, open_blank_tab, open_tab, role, wait }
-import ./helpers { download, mark_as_sent }
+import ./helpers { download, mark_as_sent, preview_old_list }
 
 with test_tabs
 
@@ -74,6 +74,22 @@ test "the downloads have a row for each letter, each email and each person consi
   expect everyone[2] == "Tom Hale|Left out|||Said no on 19 Jan 2027 (phone call)"
   expect everyone[4] == "Arun Nair|Included|Email|arun@example.org|Agreed on 16 Nov 2025 (web form)"
   expect tab.downloads()[0].name == "2027-03-01-the-wren-issue-42-post.csv"
+}
+
+test "a letter to two spellings of a postcode is still one after a reload, and after one moves" {
+  tab = open_tab("/")
+  preview_old_list(tab, ["Name,Address", "Jo Kay,1 Elm St AB1 2CD", "Al Kay,1 Elm St ab12cd"])
+  tab.click("Import 2 rows")
+  tab.visit(issue_42)
+  mark_as_sent(tab)
+  tab.visit("/supporters/27")
+  tab.click("Edit details")
+  tab.type("Address", "The Barn")
+  tab.click("Save")
+  tab.visit(issue_42)
+  tab.reload()
+  expect tab.texts(css(".included h3")) == ["Email: 6", "Post: 11, in 7 letters"]
+  expect download(tab, "Post list")[7..] == ["Jo Kay & Al Kay|1 Elm St AB1 2CD"]
 }
 
 test "putting post first moves those who allow both" {
