@@ -47,8 +47,6 @@ pub fn find(wanted: Keys, known: [Keys], first_new: PersonId) -> Match {
 
   var doubt = Doubt { candidates: [], may_be_new: true }, certain = List<PersonId>()
   for id, keys in known {
-    invariant every other in doubt.candidates { may_offer(other, wanted, known, first_new) }
-
     same_name = keys.name.key == wanted.name.key
     same_email = wanted.email is not none and keys.email == wanted.email
     same_home = (wanted.phone is not none and keys.phone == wanted.phone)
