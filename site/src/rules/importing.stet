@@ -26,6 +26,7 @@ spec fn only_gains(was: [Person], now: [Person], signups: [Signup]) -> Bool {
   }
 }
 
+// Nobody before the person who was added has a name like theirs.
 spec fn is_unlike(pasted: Details, people: [Person], added: PersonId) -> Bool {
   every id in 0..added { not Name(people[id].details.name).is_like(Name(pasted.name)) }
 }
