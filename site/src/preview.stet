@@ -34,7 +34,12 @@ pub data Line {
 }
 
 // `added_by` has the position of the row that adds each new person.
-pub data Preview { lines: List<Line>, signups: List<Signup>, after: Book, added_by: Map<PersonId, Int> }
+pub data Preview {
+  lines: List<Line>,
+  signups: List<Signup>,
+  after: Book,
+  added_by: Map<PersonId, Int>,
+}
 
 pub fn preview(
   book: Book,
