@@ -6,6 +6,7 @@ import ./address { Address }
 import ./campaign { Campaign, CampaignId, Entry, Mailing }
 import ./decision { RestDays, Timing, decide }
 import ./letters
+import ./past
 import ./permission { Permission }
 import ./person { Closure, Details, Person, PersonId }
 import ./recipients { build_list }
@@ -22,22 +23,44 @@ pub type Book {
 }
   claim every at, person in @people { person.id == at }
   // A sent mailing is never changed or removed.
-  claim every method {
-    @sent.size >= old @sent.size
-      and every at, mailing in old @sent { identical(@sent[at], mailing) }
-  }
+  claim every method { past.keeps_mailings(old @sent, @sent) }
   // Nobody is removed, and nothing that they said is lost or reworded.
+  claim every method { past.keeps_statements(old @people, @people) }
+  // Only one method can strike out a refusal, and only one can reopen a record.
+  claim every method except [set_struck_out] { past.keeps_strike_outs(old @people, @people) }
+  claim every method except [set_closure] { past.keeps_closures(old @people, @people) }
+  // No other method can put words in someone's mouth, or a mailing in the past.
+  claim every method except [record] {
+    every id, person in @people {
+      person.statements.size == ((old @people).get(id)?.statements.size else 0)
+    }
+  }
+  claim every method except [send] { @sent.size == old @sent.size }
+  // An email address is never given to a second supporter. As a claim on the value, this would be
+  // tested for every pair of people each time that a book was loaded.
   claim every method {
-    @people.size >= old @people.size
-      and every at, person in old @people { keeps_statements(person, @people[at]) }
+    if has_unique_emails(old @people) { has_unique_emails(@people) }
   }
 
 pub Book is Json { is_saved = true }
 
-spec fn keeps_statements(was: Person, now: Person) -> Bool {
-  now.statements.size >= was.statements.size and every at, said in was.statements {
-    identical(said, Statement { ..now.statements[at], is_struck_out: said.is_struck_out })
-  }
+pub spec fn has_unique_emails(people: [Person]) -> Bool {
+  every id, person in people { is_email_free(person.details, id, people) }
+}
+
+// Nobody has the email address in these details, unless it's the person with this id.
+pub spec fn is_email_free(details: Details, id: PersonId, people: [Person]) -> Bool {
+  details.email is none
+    or every other, person in people { other == id or person.details.email != details.email }
+}
+
+// This person is as given, and everything else in the book is as it was.
+spec fn only_changes(was: Book, now: Book, person: Person) -> Bool {
+  identical(now, Book { ..was, people: now.people })
+    and now.people.size == was.people.size
+    and every id, other in was.people {
+      identical(now.people[id], if id == person.id { person } else { other })
+    }
 }
 
 pub type Problem =
@@ -54,6 +77,7 @@ pub fn Book.new(charity: Str) -> Book {
 }
 
 pub fn Book.add(edit self, take details: Details) -> PersonId {
+  claim succeeds == is_email_free(details, old @people.size, old @people)
   claim if fails {
     identical(self, old self)
   } else {
@@ -68,17 +92,37 @@ pub fn Book.add(edit self, take details: Details) -> PersonId {
 }
 
 pub fn Book.update(edit self, id: PersonId, take details: Details) {
+  claim succeeds == (0 <= id < old @people.size and is_email_free(details, id, old @people))
+  claim if fails {
+    identical(self, old self)
+  } else {
+    only_changes(old self, self, Person { ..old @people[id], details })
+  }
+
   @check_has(id)
   @check_email_is_free(details, id)
   @people[id].details = details
 }
 
 pub fn Book.set_closure(edit self, id: PersonId, closure: Closure?) {
+  claim succeeds == (0 <= id < old @people.size)
+  claim if fails {
+    identical(self, old self)
+  } else {
+    only_changes(old self, self, Person { ..old @people[id], closure })
+  }
+
   @check_has(id)
   @people[id].closure = closure
 }
 
 pub fn Book.move_household(edit self, from: Address, to: Address) {
+  // Everyone at the old address moves, and nobody else does.
+  claim @people.size == old @people.size and every id, was in old @people {
+    address = if was.details.address?.key == from.key { some(to) } else { was.details.address }
+    identical(@people[id].details, Details { ..was.details, address })
+  }
+
   for edit person in @people {
     if person.details.lives_at(from) { person.details.address = to }
   }
@@ -87,8 +131,14 @@ pub fn Book.move_household(edit self, from: Address, to: Address) {
 // A date in the future is refused, since a yes with that date would outrank every no until then.
 pub fn Book.record(edit self, id: PersonId, take statement: Statement, today: Date) {
   claim succeeds == (0 <= id < old @people.size and statement.on <= today)
-  claim if succeeds {
+  claim if fails {
+    identical(self, old self)
+  } else {
     @people[id].statements == old @people[id].statements + [statement]
+      and only_changes(old self, self, Person {
+        ..old @people[id],
+        statements: @people[id].statements,
+      })
   }
 
   @check_has(id)
@@ -97,6 +147,14 @@ pub fn Book.record(edit self, id: PersonId, take statement: Statement, today: Da
 }
 
 pub fn Book.set_struck_out(edit self, id: PersonId, position: Int, is_struck_out: Bool) {
+  claim succeeds == (0 <= id < old @people.size)
+  claim every who, person in old @people {
+    identical(@people[who].details, person.details) and every at, said in person.statements {
+      @people[who].statements[at].is_struck_out
+        == if who == id and at == position { is_struck_out } else { said.is_struck_out }
+    }
+  }
+
   @check_has(id)
   if edit @people[id].statements.get(position) is some(said) { said.is_struck_out = is_struck_out }
 }
@@ -136,11 +194,17 @@ pub fn Book.list_for(self, campaign: Campaign, day: Date) -> List<Entry> {
 // Fixes a draft's list for good. `reviewed` is the list that the officer was looking at, which is
 // out of date if another tab has changed the book since, or if midnight has passed.
 pub fn Book.send(edit self, id: CampaignId, reviewed: [Entry], today: Date) {
+  claim succeeds
+    == ((old @drafts).first_where(draft => draft.id == id) is some(draft)
+      and draft.planned_for <= today
+      and reviewed == (old self).list_for(draft, today)
+      and any entry in reviewed { entry.outcome is :included(_) })
   claim if fails { identical(self, old self) }
   claim if succeeds {
     @sent.size == old @sent.size + 1
       and @sent.last() is some(mailing)
       and mailing.campaign.id == id
+      and (old @drafts).has(mailing.campaign)
       and mailing.on == today
       and mailing.entries == reviewed
       and mailing.entries == (old self).list_for(mailing.campaign, today)
