@@ -3,7 +3,7 @@ import json { Json }
 import locale
 import storage
 import time { Date }
-import ./rules/book { Book }
+import ./rules/book { Book, Problem }
 import ./sample
 
 pub data Saved { book: Book, is_sample: Bool = false }
@@ -24,7 +24,11 @@ live saved = @shelf.all.get(key) else Saved { book: sample.book(@today), is_samp
 pub live book = @saved.book
 pub live is_sample = @saved.is_sample
 pub live is_loading = @shelf.is_loading
-pub live is_unreadable = @shelf.unreadable.has(key)
+
+// A browser that has refused to open its storage may have a book in it all the same.
+pub live is_unreadable =
+  @shelf.unreadable.has(key) or (@shelf.is_unavailable and not @shelf.all.has(key))
+
 pub live cannot_save = @shelf.has_failed or @shelf.is_unavailable
 
 fn read_today() -> Date {
@@ -40,7 +44,10 @@ task follow_the_calendar {
 }
 
 // If the change fails partway, none of it is kept.
-pub fn change<R: Owned, E>(make_change: fn(edit Book) -> R fails E) -> R fails E {
+pub fn change<R: Owned>(make_change: fn(edit Book) -> R fails Problem) -> R fails Problem {
+  // The sample is standing in, and would be saved over the real book.
+  if @is_loading or @is_unreadable { fail Problem.book_unread }
+
   var next = copy @saved
   answer = make_change(edit next.book)
   @shelf.set(key, next)

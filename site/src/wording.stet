@@ -85,6 +85,7 @@ pub fn problem(what: Problem) -> Text {
     :not_due => "That campaign isn’t due yet."
     :list_changed => "The list changed while you were deciding. Please look it over again."
     :nobody_included => "Nobody is on the list."
+    :book_unread => "The saved book can’t be read, so nothing was changed."
   }
 }
 

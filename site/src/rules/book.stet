@@ -71,6 +71,7 @@ pub type Problem =
   | not_due
   | list_changed
   | nobody_included
+  | book_unread
 
 pub fn Book.new(charity: Str) -> Book {
   Book { charity, rest_days: 14, people: [], drafts: [], sent: [], next_campaign: 1 }

@@ -83,7 +83,9 @@ pub view Unreadable() {
   <title>"The book can’t be read"</title>
   <div class="card empty">
     <h1>"The saved book can’t be read"</h1>
-    <p>"It may be damaged, or from a newer version of this page. Nothing has been changed."</p>
+    <p>
+      "It may be damaged, or from a newer version of this page, or the browser may have refused to open it. Nothing has been changed, so try reloading first."
+    </p>
     <div class="row">
       <button class="primary" on.click={download_raw_copy()}>"Download what was saved"</button>
       <RestoreButton/>

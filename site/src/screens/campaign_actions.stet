@@ -58,7 +58,10 @@ action discard(draft: Campaign) {
   skip if running
 
   if await dialog.confirm("Discard “{draft.name}”?", accept: "Discard it", is_destructive: true) {
-    store.change(book => book.discard_draft(draft.id))
+    store.change(book => book.discard_draft(draft.id)) catch error {
+      return toasts.show(wording.problem(error), kind: :error)
+    }
+
     router.replace("/campaigns")
   }
 }
