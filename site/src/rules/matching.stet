@@ -25,28 +25,44 @@ pub type Match = stranger | certain(PersonId) | doubtful(Doubt)
 // `known` has each person's keys, by id. Those from `first_new` on came from the same list, where
 // two unlike names at one address or number are a household and not a likely misspelling.
 pub fn find(wanted: Keys, known: [Keys], first_new: PersonId) -> Match {
-  // A row isn't taken to be new if its name is like anyone's, or it's at a supporter's address.
-  // Unless it's surely someone, each of those people is offered.
-  claim every id, keys in known {
-    if keys.name.is_like(wanted.name)
-        or (id < first_new and wanted.address is not none and keys.address == wanted.address) {
-      result is :certain(_) or (result is :doubtful(doubt) and doubt.candidates.has(id))
-    }
-  }
+  // Neither a name nor a detail makes a match sure by itself, and being alike never does.
+  claim if result is :certain(id) { 0 <= id < known.size and is_surely(id, wanted, known) }
+  claim (result is :certain(_)) == any id in 0..known.size { is_surely(id, wanted, known) }
 
-  // Nobody from the same list is offered just for sharing an address or a number.
+  // A row is only new if it resembles nobody. Unless it's surely someone, all those whom it
+  // resembles are offered, and nobody else is.
+  claim (result is :stranger)
+    == every id, keys in known { not resembles(wanted, keys, id < first_new) }
   claim if result is :doubtful(doubt) {
     not doubt.candidates.is_empty()
-      and every id in doubt.candidates { may_offer(id, wanted, known, first_new) }
-  }
-
-  // Being alike never makes a match sure.
-  claim if result is :certain(id) {
-    0 <= id < known.size and known[id].name.key == wanted.name.key
+      and (every id in doubt.candidates { 0 <= id < known.size })
+      and (every id, keys in known {
+        doubt.candidates.has(id) == resembles(wanted, keys, id < first_new)
+      })
+      and doubt.may_be_new == every keys in known { not shares_email(wanted, keys) }
   }
 
   var doubt = Doubt { candidates: [], may_be_new: true }, certain = List<PersonId>()
   for id, keys in known {
+    invariant doubt.may_be_new == every other in 0..id { not shares_email(wanted, known[other]) }
+    invariant every other in 0..id {
+      not (shares_name(wanted, known[other]) and shares_email(wanted, known[other]))
+    }
+
+    invariant every other: PersonId {
+      doubt.candidates.has(other)
+        == (0 <= other < id and resembles(wanted, known[other], other < first_new))
+    }
+
+    invariant every other: PersonId {
+      certain.has(other)
+        == (0 <= other < id
+          and shares_name(wanted, known[other])
+          and shares_home(wanted, known[other]))
+    }
+
+    invariant if certain.size >= 2 { certain[0] < certain[1] }
+
     same_name = keys.name.key == wanted.name.key
     same_email = wanted.email is not none and keys.email == wanted.email
     same_home = (wanted.phone is not none and keys.phone == wanted.phone)
@@ -62,13 +78,38 @@ pub fn find(wanted: Keys, known: [Keys], first_new: PersonId) -> Match {
     if same_email { doubt.may_be_new = false }
   }
 
+  prove if certain.size >= 2 { certain.has(certain[0]) and certain.has(certain[1]) }
   if certain is [id] and doubt.may_be_new { return :certain(id) }
   if doubt.candidates.is_empty() { :stranger } else { :doubtful(doubt) }
 }
 
-spec fn may_offer(id: PersonId, wanted: Keys, known: [Keys], first_new: PersonId) -> Bool {
-  known.get(id) is some(keys)
-    and (id < first_new
-      or keys.name.is_like(wanted.name)
-      or (wanted.email is not none and keys.email == wanted.email))
+spec fn shares_name(wanted: Keys, keys: Keys) -> Bool { keys.name.key == wanted.name.key }
+
+spec fn shares_email(wanted: Keys, keys: Keys) -> Bool {
+  wanted.email is not none and keys.email == wanted.email
+}
+
+spec fn shares_home(wanted: Keys, keys: Keys) -> Bool {
+  (wanted.phone is not none and keys.phone == wanted.phone)
+    or (wanted.address is not none and keys.address == wanted.address)
+}
+
+// The row has their name and their email address. Or it has their name and their number or address,
+// and nothing that points to someone else: a namesake's number or address, or anyone's email.
+spec fn is_surely(id: PersonId, wanted: Keys, known: [Keys]) -> Bool {
+  shares_name(wanted, known[id])
+    and (shares_email(wanted, known[id])
+      or (shares_home(wanted, known[id]) and every other, keys in known {
+        not shares_email(wanted, keys)
+          and (other == id or not (shares_name(wanted, keys) and shares_home(wanted, keys)))
+      }))
+}
+
+spec fn resembles(wanted: Keys, keys: Keys, was_in_book: Bool) -> Bool {
+  keys.name.is_like(wanted.name)
+    or shares_email(wanted, keys)
+    or (was_in_book and shares_home(wanted, keys))
+    or (was_in_book
+      and wanted.address_parts is not none
+      and keys.address_parts == wanted.address_parts)
 }

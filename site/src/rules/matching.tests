@@ -53,3 +53,27 @@ test "being alike never makes a match sure, and doesn't unsettle one that is" {
   expect find(keys_of(details("Tom Hale", address: "4 Mill Lane")), known, 2) == :certain(1)
   expect find(keys_of(details("Tom Hale", "tom@example.org")), known, 2) == :certain(1)
 }
+
+test "a namesake who shares no detail is never surely a supporter" {
+  tom = details("Tom Hale", "tom@example.org", "07700 900101", "4 Mill Lane")
+  other = details("Tom Hale", "th@example.org", "07700 900202", "The Barn")
+  for (row, held) in [
+    (other, tom),
+    (details("Tom Hale"), tom),
+    (details("Tom Hale"), details("Tom Hale")),
+  ] {
+    expect find(keys_of(row), [keys_of(held)], 1) == the_first
+  }
+}
+
+test "a supporter's number is known with or without its country's code, and a neighbour's isn't" {
+  known = [keys_of(details("Tom Hale", phone: "07700 900101"))]
+  for phone in ["07700900101", "+44 (0)7700 900-101", "0044 7700 900101"] {
+    expect find(keys_of(details("Thomas Hale", phone: phone)), known, 1) == the_first
+    expect find(keys_of(details("Tom Hale", phone: phone)), known, 1) == :certain(0)
+  }
+
+  for phone in ["07700 900102", "07800 900101"] {
+    expect find(keys_of(details("Thomas Hale", phone: phone)), known, 1) == :stranger
+  }
+}
