@@ -1,8 +1,10 @@
 // Adding a list of sign-ups to the book. A preview is the same work, done on a copy.
 import time { Date }
 import ./book { Book, Problem }
+import ./import_promises { keeps_details, only_newer_loosens }
 import ./matching { Doubt, Keys, keys_of }
 import ./names { Name }
+import ./past
 import ./permission { Permission }
 import ./person { Details, Person, PersonId }
 import ./signups { Signup }
@@ -43,12 +45,15 @@ spec fn are_keys_of(known: [Keys], people: [Person]) -> Bool {
   }
 }
 
-// Everyone has the name that they had, and any address.
-spec fn keeps_identities(was: [Person], now: [Person]) -> Bool {
-  now.size >= was.size and every id, person in was {
-    now[id].details.name == person.details.name
-      and (person.details.address is none or now[id].details.address == person.details.address)
-  }
+// It adds people and statements, and fills in blanks. All that was there stays as it was.
+spec fn only_adds(was: Book, now: Book) -> Bool {
+  identical(now.sent, was.sent)
+    and identical(now.drafts, was.drafts)
+    and now.rest_days == was.rest_days
+    and past.keeps_statements(was.people, now.people)
+    and past.keeps_strike_outs(was.people, now.people)
+    and past.keeps_closures(was.people, now.people)
+    and keeps_details(was.people, now.people)
 }
 
 // Gives a step for each sign-up. `choices` is keyed by a sign-up's position.
@@ -60,6 +65,12 @@ pub fn run(
 ) -> List<Step> {
   claim if succeeds { result.size == signups.size }
   claim only_gains(old book.people, book.people, signups)
+  claim only_adds(old book, book)
+  claim every id, person in old book.people {
+    only_newer_loosens(person.statements, book.people[id].statements)
+  } by {
+    import_promises.adding_only_loosens_by_newer(person.statements, book.people[id].statements)
+  }
 
   // An import only gives a permission by a yes that's newer than each of that person's refusals.
   claim every id, person in old book.people {
@@ -91,7 +102,7 @@ pub fn run(
   for at, signup in signups {
     invariant only_gains(old book.people, book.people, signups)
     invariant steps.size == at and are_keys_of(known, book.people)
-    invariant keeps_identities(old book.people, book.people)
+    invariant only_adds(old book, book)
     invariant every done, step in steps {
       if step.effect is :added(id) and choices.get(done) != :someone_new {
         0 <= id < book.people.size
@@ -128,6 +139,7 @@ fn settle(found: matching.Match, choice: Choice?) -> Choice? {
 
 fn add(edit book: Book, signup: Signup, today: Date) -> Effect {
   claim only_gains(old book.people, book.people, [signup])
+  claim only_adds(old book, book)
   claim every id, person in old book.people { identical(book.people[id], person) }
   claim if succeeds {
     result == :added(old book.people.size) and book.people.size == old book.people.size + 1
@@ -140,7 +152,7 @@ fn add(edit book: Book, signup: Signup, today: Date) -> Effect {
 
 fn update(edit book: Book, id: PersonId, signup: Signup, today: Date) -> Effect {
   claim only_gains(old book.people, book.people, [signup])
-  claim keeps_identities(old book.people, book.people) and book.people.size == old book.people.size
+  claim only_adds(old book, book) and book.people.size == old book.people.size
   claim every other, person in old book.people {
     other == id or identical(book.people[other], person)
   }

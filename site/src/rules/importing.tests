@@ -1,4 +1,5 @@
-import ./helpers { newsletter, date, details, news_by_email, news_by_post, no, yes }
+import ./helpers { newsletter, date, details, news_by_email, news_by_post, no, said, yes }
+import ./statement { Wishes }
 
 const today = date("2026-06-01")
 
@@ -77,6 +78,27 @@ test "a repeated row or a repeated list adds nothing, and a couple on one list a
   expect effects(edit book, list)
     == [:already_recorded(2), :already_recorded(3), :already_recorded(2)]
   expect book == before
+}
+
+test "only a row from a later day shortens a pause, quickens a pace or shares a letter" {
+  on = each("2026-02-28", "2026-03-01", "2026-03-02")
+  var book = small_book()
+  strict = Wishes { quiet_until: date("2026-12-01"), pace: :yearly, envelope: :separate }
+  loose = Wishes { quiet_until: date("2026-04-01"), pace: :usual, envelope: :shared }
+  book.record(0, said("2026-03-01", strict), today)
+  book.set_closure(0, :left)
+  row = Signup { details: details("Ann Lee", "ann@example.org"), statement: said(on, loose) }
+  expect effects(edit book, [row]) == [:recorded(0)]
+
+  all = book.people[0].statements
+  stands = Wishes {
+    quiet_until: standing.quiet_until(all),
+    pace: standing.pace(all),
+    envelope: standing.envelope(all),
+  }
+
+  expect stands == if on == "2026-03-02" { loose } else { strict }
+  expect book.people[0].closure == :left
 }
 
 type Few = Int where 0 <= it <= 2

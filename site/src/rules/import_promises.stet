@@ -1,0 +1,81 @@
+// The terms in which importing.stet says what an import does. They're only used by proofs.
+import ./permission { Permission }
+import ./person { Details, Person }
+import ./standing { has_agreed, pace, quiet_until, envelope }
+import ./statement { Statement }
+
+// Everyone has the name and groups that they had, and each detail that the book held.
+pub spec fn keeps_details(was: [Person], now: [Person]) -> Bool {
+  now.size >= was.size and every id, person in was {
+    (held, details) = (person.details, now[id].details)
+    details.name == held.name
+      and details.groups == held.groups
+      and (held.email is none or details.email == held.email)
+      and (held.phone is none or details.phone == held.phone)
+      and (held.address is none or details.address == held.address)
+  }
+}
+
+// What `was` asks for still holds in `now`: its refusals, pause, pace and wish for their own
+// letter. The exception is one that a statement loosens, and is dated after all of those in `was`
+// about it.
+pub spec fn only_newer_loosens(was: [Statement], now: [Statement]) -> Bool {
+  keeps_refusals(was, now)
+    and keeps_pause(was, now)
+    and keeps_pace(was, now)
+    and keeps_own_letter(was, now)
+}
+
+spec fn keeps_refusals(was: [Statement], now: [Statement]) -> Bool {
+  every permission: Permission {
+    not has_agreed(now, permission) or any newer in now {
+      newer.grants(permission) and every said in was {
+        if said.refuses(permission) { said.on < newer.on }
+      }
+    }
+  }
+}
+
+spec fn keeps_pause(was: [Statement], now: [Statement]) -> Bool {
+  if quiet_until(was) is some(until) {
+    (quiet_until(now) is some(day) and day >= until) or any newer in now {
+      is_about_pausing(newer) and every said in was {
+        if is_about_pausing(said) { said.on < newer.on }
+      }
+    }
+  }
+}
+
+spec fn keeps_pace(was: [Statement], now: [Statement]) -> Bool {
+  pace(now).days >= pace(was).days or any newer in now {
+    is_about_pace(newer) and every said in was {
+      if is_about_pace(said) { said.on < newer.on }
+    }
+  }
+}
+
+spec fn keeps_own_letter(was: [Statement], now: [Statement]) -> Bool {
+  envelope(was) == :shared or envelope(now) == :separate or any newer in now {
+    newer.asks_for(:shared) and every said in was {
+      if said.asks_for(:separate) { said.on < newer.on }
+    }
+  }
+}
+
+spec fn is_about_pausing(said: Statement) -> Bool {
+  not said.is_struck_out and said.wishes.quiet_until is not none
+}
+
+spec fn is_about_pace(said: Statement) -> Bool {
+  not said.is_struck_out and said.wishes.pace is not none
+}
+
+pub proof fn adding_only_loosens_by_newer(was: [Statement], now: [Statement]) {
+  require every said in was { now.has(said) }
+  claim only_newer_loosens(was, now)
+
+  prove keeps_refusals(was, now)
+  prove keeps_pause(was, now)
+  prove keeps_pace(was, now)
+  prove keeps_own_letter(was, now)
+}
