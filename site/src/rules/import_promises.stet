@@ -1,6 +1,8 @@
 // The terms in which importing.stet says what an import does. They're only used by proofs.
+import ./importing { Step }
 import ./permission { Permission }
-import ./person { Details, Person }
+import ./person { Details, Person, PersonId }
+import ./signups { Signup }
 import ./standing { has_agreed, pace, quiet_until, envelope }
 import ./statement { Statement }
 
@@ -71,11 +73,53 @@ spec fn is_about_pace(said: Statement) -> Bool {
 }
 
 pub proof fn adding_only_loosens_by_newer(was: [Statement], now: [Statement]) {
+  about only_newer_loosens(was, now)
+
   require every said in was { now.has(said) }
+
   claim only_newer_loosens(was, now)
 
   prove keeps_refusals(was, now)
   prove keeps_pause(was, now)
   prove keeps_pace(was, now)
   prove keeps_own_letter(was, now)
+}
+
+// One of the rows that have been dealt with was taken to be from this person, and passes the test.
+pub spec fn has_row_for(
+  id: PersonId,
+  steps: [Step],
+  signups: [Signup],
+  is_wanted: fn(Signup) -> Bool,
+) -> Bool {
+  any at in 0..steps.size { steps[at].effect.person() == id and is_wanted(signups[at]) }
+}
+
+// Each of someone's statements is one that they had, or comes from a row that was taken for them.
+pub spec fn only_gains_own_rows(
+  was: [Person],
+  now: [Person],
+  steps: [Step],
+  signups: [Signup],
+) -> Bool {
+  every id, person in now {
+    every said in person.statements {
+      (id < was.size and was[id].statements.has(said))
+        or has_row_for(id, steps, signups, row => row.statement == said)
+    }
+  }
+}
+
+// A row that wasn't held back is among its person's statements.
+pub spec fn has_each_row(people: [Person], steps: [Step], signups: [Signup]) -> Bool {
+  every at, step in steps {
+    if step.effect.person() is some(id) {
+      0 <= id < people.size
+        and any said in people[id].statements { says_the_same(said, signups[at].statement) }
+    }
+  }
+}
+
+pub spec fn says_the_same(one: Statement, other: Statement) -> Bool {
+  one.on == other.on and one.source == other.source and one.wishes == other.wishes
 }

@@ -1,7 +1,9 @@
 // Adding a list of sign-ups to the book. A preview is the same work, done on a copy.
 import time { Date }
 import ./book { Book, Problem }
-import ./import_promises { keeps_details, only_newer_loosens }
+import ./import_promises {
+  has_each_row, has_row_for, keeps_details, only_gains_own_rows, only_newer_loosens, says_the_same,
+}
 import ./matching { Doubt, Keys, keys_of }
 import ./names { Name }
 import ./past
@@ -15,6 +17,13 @@ import ./statement { Statement }
 pub type Choice = someone_new | same_as(PersonId)
 
 pub type Effect = added(PersonId) | recorded(PersonId) | already_recorded(PersonId) | held_back
+
+pub spec fn Effect.person(self) -> PersonId? {
+  match self {
+    :added(id) | :recorded(id) | :already_recorded(id) => id
+    :held_back => none
+  }
+}
 
 pub data Step { effect: Effect, doubt: Doubt? }
 
@@ -86,6 +95,48 @@ pub fn run(
     }
   }
 
+  // The rest are about everyone, including those whom this list adds.
+  claim if succeeds {
+    only_gains_own_rows(old book.people, book.people, result, signups)
+  }
+
+  claim if succeeds { has_each_row(book.people, result, signups) }
+
+  // Whoever has a permission that they didn't have gave it in a row of their own, after each of
+  // their refusals.
+  claim if succeeds {
+    every id, person in book.people {
+      every permission: Permission {
+        if has_agreed(person.statements, permission)
+            and not (id < old book.people.size
+              and has_agreed(old book.people[id].statements, permission)) {
+          has_row_for(
+            id,
+            result,
+            signups,
+            row => row.statement.grants(permission)
+              and person.statements.all(
+                no => not no.refuses(permission) or no.on < row.statement.on
+              ),
+          )
+        }
+      }
+    }
+  }
+
+  // What a row refuses or limits isn't undone by an older row, whichever comes first in the list.
+  // It only goes unheeded if it repeats a statement that the officer has struck out.
+  claim if succeeds {
+    every at, step in result {
+      if step.effect.person() is some(id) {
+        any said in book.people[id].statements {
+          says_the_same(said, signups[at].statement)
+            and only_newer_loosens([said], book.people[id].statements)
+        }
+      }
+    }
+  }
+
   // Unless the officer chooses it, a row never becomes a second record for someone who may be in
   // the book: one who lived at its address before the import, or whose name is like it.
   claim if succeeds {
@@ -103,6 +154,8 @@ pub fn run(
     invariant only_gains(old book.people, book.people, signups)
     invariant steps.size == at and are_keys_of(known, book.people)
     invariant only_adds(old book, book)
+    invariant only_gains_own_rows(old book.people, book.people, steps, signups)
+    invariant has_each_row(book.people, steps, signups)
     invariant every done, step in steps {
       if step.effect is :added(id) and choices.get(done) != :someone_new {
         0 <= id < book.people.size
@@ -142,7 +195,11 @@ fn add(edit book: Book, signup: Signup, today: Date) -> Effect {
   claim only_adds(old book, book)
   claim every id, person in old book.people { identical(book.people[id], person) }
   claim if succeeds {
-    result == :added(old book.people.size) and book.people.size == old book.people.size + 1
+    id = old book.people.size
+    result == :added(id)
+      and book.people.size == id + 1
+      and book.people[id].details == signup.details
+      and book.people[id].statements == [signup.statement]
   }
 
   id = book.add(signup.details)
@@ -158,7 +215,12 @@ fn update(edit book: Book, id: PersonId, signup: Signup, today: Date) -> Effect 
   }
 
   claim if succeeds {
-    result == :recorded(id) or (result == :already_recorded(id) and identical(book, old book))
+    was = old book.people[id].statements
+    if any said in was { says_the_same(said, signup.statement) } {
+      result == :already_recorded(id) and identical(book, old book)
+    } else {
+      result == :recorded(id) and book.people[id].statements == was + [signup.statement]
+    }
   }
 
   if book.people[id].statements.any(said => is_repeat(said, signup.statement)) {

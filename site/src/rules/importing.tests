@@ -101,6 +101,18 @@ test "only a row from a later day shortens a pause, quickens a pace or shares a 
   expect book.people[0].closure == :left
 }
 
+test "a newcomer's refusal outranks their older yes, whichever row comes first" {
+  cy = details("Cy", "cy@example.org")
+  rows: List<Signup> = [
+    Signup { details: cy, statement: no("2026-03-01", [news_by_email]) },
+    signup(cy, "2026-03-01"),
+  ]
+  var book = small_book()
+  expect effects(edit book, each(rows, rows.reversed())) == [:added(2), :recorded(2)]
+  expect standing.standing(book.people[2].statements, news_by_email) is :refused(_)
+  expect standing.standing(book.people[2].statements, news_by_post) is :granted(_)
+}
+
 type Few = Int where 0 <= it <= 2
 
 test "no list of older sign-ups gets an email to Ann's address" (
