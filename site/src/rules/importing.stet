@@ -4,8 +4,8 @@ import ./book { Book, Problem }
 import ./import_promises {
   has_each_row, has_row_for, keeps_details, only_gains_own_rows, only_newer_loosens, says_the_same,
 }
+import ./match_promises { is_index_of, matches_safely, only_gains_own_details }
 import ./matching { Doubt, Keys, keys_of }
-import ./names { Name }
 import ./past
 import ./permission { Permission }
 import ./person { Details, Person, PersonId }
@@ -34,23 +34,6 @@ spec fn only_gains(was: [Person], now: [Person], signups: [Signup]) -> Bool {
       and every said in now[id].statements {
         person.statements.has(said) or any signup in signups { signup.statement == said }
       }
-  }
-}
-
-// Nobody before the person who was added has a name like theirs.
-spec fn is_unlike(pasted: Details, people: [Person], added: PersonId) -> Bool {
-  every id in 0..added { not Name(people[id].details.name).is_like(Name(pasted.name)) }
-}
-
-spec fn has_no_housemate(pasted: Details, people: [Person]) -> Bool {
-  if pasted.address is some(address) {
-    every person in people { not person.details.lives_at(address) }
-  }
-}
-
-spec fn are_keys_of(known: [Keys], people: [Person]) -> Bool {
-  known.size == people.size and every id, person in people {
-    known[id].name == Name(person.details.name) and known[id].address == person.details.address?.key
   }
 }
 
@@ -137,34 +120,29 @@ pub fn run(
     }
   }
 
-  // Unless the officer chooses it, a row never becomes a second record for someone who may be in
-  // the book: one who lived at its address before the import, or whose name is like it.
   claim if succeeds {
-    every at, step in result {
-      if step.effect is :added(id) and choices.get(at) != :someone_new {
-        is_unlike(signups[at].details, book.people, id)
-          and has_no_housemate(signups[at].details, old book.people)
-      }
-    }
+    only_gains_own_details(old book.people, book.people, result, signups)
+  }
+
+  claim if succeeds {
+    matches_safely(old book.people, book.people, result, signups, choices)
   }
 
   first_new = book.people.size
   var known = book.people.map(person => keys_of(person.details)), steps = List<Step>()
   for at, signup in signups {
     invariant only_gains(old book.people, book.people, signups)
-    invariant steps.size == at and are_keys_of(known, book.people)
+    invariant steps.size == at and is_index_of(known, book.people)
     invariant only_adds(old book, book)
     invariant only_gains_own_rows(old book.people, book.people, steps, signups)
     invariant has_each_row(book.people, steps, signups)
-    invariant every done, step in steps {
-      if step.effect is :added(id) and choices.get(done) != :someone_new {
-        0 <= id < book.people.size
-          and is_unlike(signups[done].details, book.people, id)
-          and has_no_housemate(signups[done].details, old book.people)
-      }
-    }
+    invariant only_gains_own_details(old book.people, book.people, steps, signups)
+    invariant matches_safely(old book.people, book.people, steps, signups, choices)
 
-    found = matching.find(keys_of(signup.details), known, first_new)
+    spec before = book.people
+    wanted = keys_of(signup.details)
+    found = matching.find(wanted, known, first_new)
+    proof match_promises.keys_tell_the_truth(wanted, known, old book.people, before, steps, signups)
     effect = match settle(found, choices.get(at)) {
       some(:someone_new) => add(edit book, signup, today)
       some(:same_as(id)) => update(edit book, id, signup, today)
@@ -173,7 +151,17 @@ pub fn run(
 
     if effect is :added(id) { known.push(keys_of(book.people[id].details)) }
     if effect is :recorded(id) { known[id] = keys_of(book.people[id].details) }
-    steps.push(Step { effect, doubt: if found is :doubtful(doubt) { doubt } else { none } })
+    step = Step { effect, doubt: if found is :doubtful(doubt) { doubt } else { none } }
+    proof match_promises.next_row_matches_safely(
+      old book.people,
+      before,
+      book.people,
+      steps,
+      step,
+      signups,
+      choices,
+    )
+    steps.push(step)
   }
 
   steps
@@ -221,6 +209,13 @@ fn update(edit book: Book, id: PersonId, signup: Signup, today: Date) -> Effect 
     } else {
       result == :recorded(id) and book.people[id].statements == was + [signup.statement]
     }
+  }
+
+  claim if succeeds {
+    (was, now) = (old book.people[id].details, book.people[id].details)
+    (now.email == was.email or now.email == signup.details.email)
+      and (now.phone == was.phone or now.phone == signup.details.phone)
+      and (now.address == was.address or now.address == signup.details.address)
   }
 
   if book.people[id].statements.any(said => is_repeat(said, signup.statement)) {

@@ -57,6 +57,11 @@ test "any other likeness is held back until the officer chooses" {
   }
 }
 
+test "a row with only a supporter's phone number in common is held back too" {
+  var book = small_book()
+  expect effects(edit book, [signup(details("Robert", phone: "+44 7700 900123"))]) == [:held_back]
+}
+
 test "a namesake can be added, but not with someone else's email address" {
   var book = small_book()
   expect effects(edit book, [signup(details("Annie", "ann@example.org"))], :someone_new)

@@ -7,7 +7,21 @@ import ./person { Details, PersonId, phone_key }
 // The parts of someone's details that are compared.
 pub data Keys { name: Name, email: Email?, phone: List<u8>?, address: Text?, address_parts: Text? }
 
+pub spec fn are_keys_of(keys: Keys, details: Details) -> Bool {
+  keys.name == Name(details.name)
+    and keys.email == details.email
+    and (if details.phone is some(number) {
+      keys.phone == phone_key(number)
+    } else {
+      keys.phone is none
+    })
+    and keys.address == details.address?.key
+    and keys.address_parts == details.address?.parts_key()
+}
+
 pub fn keys_of(details: Details) -> Keys {
+  claim are_keys_of(result, details)
+
   Keys {
     name: Name(details.name),
     email: details.email,
@@ -96,7 +110,7 @@ spec fn shares_home(wanted: Keys, keys: Keys) -> Bool {
 
 // The row has their name and their email address. Or it has their name and their number or address,
 // and nothing that points to someone else: a namesake's number or address, or anyone's email.
-spec fn is_surely(id: PersonId, wanted: Keys, known: [Keys]) -> Bool {
+pub spec fn is_surely(id: PersonId, wanted: Keys, known: [Keys]) -> Bool {
   shares_name(wanted, known[id])
     and (shares_email(wanted, known[id])
       or (shares_home(wanted, known[id]) and every other, keys in known {
@@ -105,7 +119,7 @@ spec fn is_surely(id: PersonId, wanted: Keys, known: [Keys]) -> Bool {
       }))
 }
 
-spec fn resembles(wanted: Keys, keys: Keys, was_in_book: Bool) -> Bool {
+pub spec fn resembles(wanted: Keys, keys: Keys, was_in_book: Bool) -> Bool {
   keys.name.is_like(wanted.name)
     or shares_email(wanted, keys)
     or (was_in_book and shares_home(wanted, keys))

@@ -1,0 +1,152 @@
+// The terms in which importing.stet says whom a row is taken to be from. They're only used by
+// proofs. `was` has the people from before the import, and `now` has them after the `steps` so far.
+import ./import_promises { has_row_for, keeps_details }
+import ./importing { Choice, Step }
+import ./matching { Keys, are_keys_of }
+import ./names { Name }
+import ./person { Details, Person, PersonId, phone_key }
+import ./signups { Signup }
+
+// Unless the officer chose it, no row became a second record for someone who may be in the book,
+// and none was taken for a supporter on the strength of a name or a detail alone.
+pub spec fn matches_safely(
+  was: [Person],
+  now: [Person],
+  steps: [Step],
+  signups: [Signup],
+  choices: Map<Int, Choice>,
+) -> Bool {
+  opaque
+
+  every at, step in steps {
+    pasted = signups[at].details
+    match step.effect {
+      :added(id) => choices.get(at) == :someone_new or is_no_second_record(pasted, id, was, now)
+      :recorded(id) | :already_recorded(id) => choices.get(at) == :same_as(id)
+        or is_surely_from(pasted, id, was, now, steps[..at], signups)
+      :held_back => true
+    }
+  }
+}
+
+// Its name is like nobody's before it, and it has no detail of anyone who was in the book.
+pub spec fn is_no_second_record(
+  pasted: Details,
+  added: PersonId,
+  was: [Person],
+  now: [Person],
+) -> Bool {
+  0 <= added <= now.size
+    and (every id in 0..added { not Name(now[id].details.name).is_like(Name(pasted.name)) })
+    and every person in was { not has_a_like_detail(pasted, person.details) }
+}
+
+// It has their name, and a detail that they had in the book or gave in one of the earlier rows.
+pub spec fn is_surely_from(
+  pasted: Details,
+  id: PersonId,
+  was: [Person],
+  now: [Person],
+  earlier: [Step],
+  signups: [Signup],
+) -> Bool {
+  0 <= id < now.size
+    and Name(now[id].details.name).key == Name(pasted.name).key
+    and ((id < was.size and shares_a_detail(pasted, was[id].details))
+      or has_row_for(id, earlier, signups, row => shares_a_detail(pasted, row.details)))
+}
+
+spec fn shares_a_detail(one: Details, other: Details) -> Bool {
+  (one.email is not none and one.email == other.email)
+    or (one.phone is some(number)
+      and other.phone is some(held)
+      and phone_key(number) == phone_key(held))
+    or (one.address is some(address) and other.address?.key == address.key)
+}
+
+// This takes in an address that has its parts in another order.
+spec fn has_a_like_detail(one: Details, other: Details) -> Bool {
+  shares_a_detail(one, other)
+    or (one.address is some(address)
+      and other.address is some(held)
+      and address.parts_key() == held.parts_key())
+}
+
+// Each of someone's details is one that they had, or comes from a row that was taken for them.
+pub spec fn only_gains_own_details(
+  was: [Person],
+  now: [Person],
+  steps: [Step],
+  signups: [Signup],
+) -> Bool {
+  opaque
+
+  every id, person in now {
+    held = person.details
+    (held.email is none
+        or (id < was.size and was[id].details.email == held.email)
+        or has_row_for(id, steps, signups, row => row.details.email == held.email))
+      and (held.phone is none
+        or (id < was.size and was[id].details.phone == held.phone)
+        or has_row_for(id, steps, signups, row => row.details.phone == held.phone))
+      and (held.address is none
+        or (id < was.size and was[id].details.address == held.address)
+        or has_row_for(id, steps, signups, row => row.details.address == held.address))
+  }
+}
+
+pub spec fn is_index_of(known: [Keys], people: [Person]) -> Bool {
+  known.size == people.size
+    and every id, person in people { are_keys_of(known[id], person.details) }
+}
+
+// What matching.find says about keys is true of the details that they came from.
+pub proof fn keys_tell_the_truth(
+  wanted: Keys,
+  known: [Keys],
+  was: [Person],
+  now: [Person],
+  steps: [Step],
+  signups: [Signup],
+) {
+  require steps.size < signups.size
+    and are_keys_of(wanted, signups[steps.size].details)
+    and is_index_of(known, now)
+  require keeps_details(was, now) and only_gains_own_details(was, now, steps, signups)
+
+  spec pasted = signups[steps.size].details
+  claim if every id, keys in known { not matching.resembles(wanted, keys, id < was.size) } {
+    is_no_second_record(pasted, now.size, was, now)
+  }
+
+  claim every id in 0..known.size {
+    if matching.is_surely(id, wanted, known) {
+      is_surely_from(pasted, id, was, now, steps, signups)
+    }
+  }
+}
+
+pub proof fn next_row_matches_safely(
+  was: [Person],
+  before: [Person],
+  now: [Person],
+  steps: [Step],
+  step: Step,
+  signups: [Signup],
+  choices: Map<Int, Choice>,
+) {
+  require steps.size < signups.size
+    and keeps_details(before, now)
+    and matches_safely(was, before, steps, signups, choices)
+  require match step.effect {
+    :added(id) => choices.get(steps.size) == :someone_new
+      or is_no_second_record(signups[steps.size].details, id, was, before)
+    :recorded(id) | :already_recorded(id) => choices.get(steps.size) == :same_as(id)
+      or is_surely_from(signups[steps.size].details, id, was, before, steps, signups)
+    :held_back => true
+  }
+
+  claim matches_safely(was, now, steps + [step], signups, choices)
+
+  prove every at in 0..=steps.size { (steps + [step])[..at] == steps[..at] }
+}
