@@ -45,6 +45,8 @@ pub type Book {
 pub Book is Json { is_saved = true }
 
 pub spec fn has_unique_emails(people: [Person]) -> Bool {
+  opaque
+
   every id, person in people { is_email_free(person.details, id, people) }
 }
 

@@ -1,10 +1,86 @@
-// The terms in which importing.stet says what an import does. They're only used by proofs.
+// The terms in which importing.stet says what an import does. They're only used by proofs. `was` is
+// from before the import, and `now` is from after the `steps` so far.
 import ./importing { Step }
 import ./permission { Permission }
 import ./person { Details, Person, PersonId }
 import ./signups { Signup }
 import ./standing { has_agreed, pace, quiet_until, envelope }
 import ./statement { Statement }
+
+// An import only gives a supporter a permission by a yes that's newer than each of their refusals,
+// and only loosens their limits by a statement that's newer than those.
+pub spec fn heeds_the_book(was: [Person], now: [Person], signups: [Signup]) -> Bool {
+  opaque
+
+  now.size >= was.size and every id, person in was {
+    only_newer_loosens(person.statements, now[id].statements) and every permission: Permission {
+      if has_agreed(now[id].statements, permission)
+          and not has_agreed(person.statements, permission) {
+        any signup in signups {
+          is_newest_yes(signup.statement, permission, person.statements)
+        }
+      }
+    }
+  }
+}
+
+pub spec fn heeds_the_list(was: [Person], now: [Person], steps: [Step], signups: [Signup]) -> Bool {
+  opaque
+
+  gives_only_by_own_rows(was, now, steps, signups) and heeds_each_row(now, steps, signups)
+}
+
+// Whoever has a permission that they didn't have gave it in a row of their own, after each of their
+// refusals, whether that was in the book or is in the list.
+spec fn gives_only_by_own_rows(
+  was: [Person],
+  now: [Person],
+  steps: [Step],
+  signups: [Signup],
+) -> Bool {
+  every id, person in now {
+    every permission: Permission {
+      if has_agreed(person.statements, permission)
+          and not (id < was.size and has_agreed(was[id].statements, permission)) {
+        has_row_for(
+          id,
+          steps,
+          signups,
+          row => is_newest_yes(row.statement, permission, person.statements),
+        )
+      }
+    }
+  }
+}
+
+// What a row refuses or limits isn't undone by an older row, whichever comes first in the list.
+// It only goes unheeded if it repeats a statement that the officer has struck out.
+spec fn heeds_each_row(now: [Person], steps: [Step], signups: [Signup]) -> Bool {
+  every at, step in steps {
+    if step.effect.person() is some(id) {
+      0 <= id < now.size and any said in now[id].statements {
+        says_the_same(said, signups[at].statement)
+          and only_newer_loosens([said], now[id].statements)
+      }
+    }
+  }
+}
+
+spec fn is_newest_yes(yes: Statement, permission: Permission, statements: [Statement]) -> Bool {
+  yes.grants(permission) and every no in statements {
+    if no.refuses(permission) { no.on < yes.on }
+  }
+}
+
+// Everyone has all the statements that they had, and any others are from the sign-ups.
+pub spec fn only_gains(was: [Person], now: [Person], signups: [Signup]) -> Bool {
+  now.size >= was.size and every id, person in was {
+    (every said in person.statements { now[id].statements.has(said) })
+      and every said in now[id].statements {
+        person.statements.has(said) or any signup in signups { signup.statement == said }
+      }
+  }
+}
 
 // Everyone has the name and groups that they had, and each detail that the book held.
 pub spec fn keeps_details(was: [Person], now: [Person]) -> Bool {
@@ -21,7 +97,7 @@ pub spec fn keeps_details(was: [Person], now: [Person]) -> Bool {
 // What `was` asks for still holds in `now`: its refusals, pause, pace and wish for their own
 // letter. The exception is one that a statement loosens, and is dated after all of those in `was`
 // about it.
-pub spec fn only_newer_loosens(was: [Statement], now: [Statement]) -> Bool {
+spec fn only_newer_loosens(was: [Statement], now: [Statement]) -> Bool {
   keeps_refusals(was, now)
     and keeps_pause(was, now)
     and keeps_pace(was, now)
@@ -72,19 +148,6 @@ spec fn is_about_pace(said: Statement) -> Bool {
   not said.is_struck_out and said.wishes.pace is not none
 }
 
-pub proof fn adding_only_loosens_by_newer(was: [Statement], now: [Statement]) {
-  about only_newer_loosens(was, now)
-
-  require every said in was { now.has(said) }
-
-  claim only_newer_loosens(was, now)
-
-  prove keeps_refusals(was, now)
-  prove keeps_pause(was, now)
-  prove keeps_pace(was, now)
-  prove keeps_own_letter(was, now)
-}
-
 // One of the rows that have been dealt with was taken to be from this person, and passes the test.
 pub spec fn has_row_for(
   id: PersonId,
@@ -122,4 +185,42 @@ pub spec fn has_each_row(people: [Person], steps: [Step], signups: [Signup]) -> 
 
 pub spec fn says_the_same(one: Statement, other: Statement) -> Bool {
   one.on == other.on and one.source == other.source and one.wishes == other.wishes
+}
+
+proof fn adding_only_loosens_by_newer(was: [Statement], now: [Statement]) {
+  require every said in was { now.has(said) }
+
+  claim only_newer_loosens(was, now)
+
+  prove keeps_refusals(was, now)
+  prove keeps_pause(was, now)
+  prove keeps_pace(was, now)
+  prove keeps_own_letter(was, now)
+}
+
+pub proof fn gains_heed_the_book(was: [Person], now: [Person], signups: [Signup]) {
+  require only_gains(was, now, signups)
+  claim heeds_the_book(was, now, signups)
+
+  prove every id, person in was { only_newer_loosens(person.statements, now[id].statements) } by {
+    adding_only_loosens_by_newer(person.statements, now[id].statements)
+  }
+}
+
+pub proof fn own_rows_heed_the_list(
+  was: [Person],
+  now: [Person],
+  steps: [Step],
+  signups: [Signup],
+) {
+  require steps.size == signups.size and only_gains(was, now, signups)
+  require only_gains_own_rows(was, now, steps, signups) and has_each_row(now, steps, signups)
+  claim heeds_the_list(was, now, steps, signups)
+
+  prove gives_only_by_own_rows(was, now, steps, signups)
+  prove every person in now {
+    every said in person.statements { only_newer_loosens([said], person.statements) }
+  } by {
+    adding_only_loosens_by_newer([said], person.statements)
+  }
 }

@@ -1,16 +1,15 @@
 // Adding a list of sign-ups to the book. A preview is the same work, done on a copy.
 import time { Date }
-import ./book { Book, Problem }
+import ./book { Book, Problem, has_unique_emails, is_email_free }
 import ./import_promises {
-  has_each_row, has_row_for, keeps_details, only_gains_own_rows, only_newer_loosens, says_the_same,
+  has_each_row, heeds_the_book, heeds_the_list, keeps_details, only_gains, only_gains_own_rows,
+  says_the_same,
 }
 import ./match_promises { is_index_of, matches_safely, only_gains_own_details }
 import ./matching { Doubt, Keys, keys_of }
 import ./past
-import ./permission { Permission }
 import ./person { Details, Person, PersonId }
 import ./signups { Signup }
-import ./standing { has_agreed }
 import ./statement { Statement }
 
 // The officer's answer to a doubtful match.
@@ -26,16 +25,6 @@ pub spec fn Effect.person(self) -> PersonId? {
 }
 
 pub data Step { effect: Effect, doubt: Doubt? }
-
-// Everyone has all the statements that they had, and any others are from the sign-ups.
-spec fn only_gains(was: [Person], now: [Person], signups: [Signup]) -> Bool {
-  now.size >= was.size and every id, person in was {
-    (every said in person.statements { now[id].statements.has(said) })
-      and every said in now[id].statements {
-        person.statements.has(said) or any signup in signups { signup.statement == said }
-      }
-  }
-}
 
 // It adds people and statements, and fills in blanks. All that was there stays as it was.
 spec fn only_adds(was: Book, now: Book) -> Bool {
@@ -55,77 +44,36 @@ pub fn run(
   choices: Map<Int, Choice>,
   today: Date,
 ) -> List<Step> {
+  // The book refuses no row that signups.read lets through, and no email address gets a second
+  // owner.
+  claim if has_unique_emails(old book.people)
+      and every signup in signups { signup.statement.on <= today } {
+    succeeds and has_unique_emails(book.people)
+  }
+
   claim if succeeds { result.size == signups.size }
-  claim only_gains(old book.people, book.people, signups)
-  claim only_adds(old book, book)
-  claim every id, person in old book.people {
-    only_newer_loosens(person.statements, book.people[id].statements)
-  } by {
-    import_promises.adding_only_loosens_by_newer(person.statements, book.people[id].statements)
+
+  // What was in the book survives, even if the import fails partway.
+  claim only_adds(old book, book) and only_gains(old book.people, book.people, signups)
+  claim heeds_the_book(old book.people, book.people, signups) by {
+    import_promises.gains_heed_the_book(old book.people, book.people, signups)
   }
 
-  // An import only gives a permission by a yes that's newer than each of that person's refusals.
-  claim every id, person in old book.people {
-    every permission: Permission {
-      if has_agreed(book.people[id].statements, permission)
-          and not has_agreed(person.statements, permission) {
-        any signup in signups {
-          signup.statement.grants(permission) and every no in person.statements {
-            if no.refuses(permission) { no.on < signup.statement.on }
-          }
-        }
-      }
-    }
-  }
-
-  // The rest are about everyone, including those whom this list adds.
+  // These are about everyone, including those whom this list adds.
   claim if succeeds {
     only_gains_own_rows(old book.people, book.people, result, signups)
+      and has_each_row(book.people, result, signups)
   }
 
-  claim if succeeds { has_each_row(book.people, result, signups) }
-
-  // Whoever has a permission that they didn't have gave it in a row of their own, after each of
-  // their refusals.
   claim if succeeds {
-    every id, person in book.people {
-      every permission: Permission {
-        if has_agreed(person.statements, permission)
-            and not (id < old book.people.size
-              and has_agreed(old book.people[id].statements, permission)) {
-          has_row_for(
-            id,
-            result,
-            signups,
-            row => row.statement.grants(permission)
-              and person.statements.all(
-                no => not no.refuses(permission) or no.on < row.statement.on
-              ),
-          )
-        }
-      }
-    }
-  }
-
-  // What a row refuses or limits isn't undone by an older row, whichever comes first in the list.
-  // It only goes unheeded if it repeats a statement that the officer has struck out.
-  claim if succeeds {
-    every at, step in result {
-      if step.effect.person() is some(id) {
-        any said in book.people[id].statements {
-          says_the_same(said, signups[at].statement)
-            and only_newer_loosens([said], book.people[id].statements)
-        }
-      }
-    }
+    heeds_the_list(old book.people, book.people, result, signups)
+  } by {
+    import_promises.own_rows_heed_the_list(old book.people, book.people, result, signups)
   }
 
   claim if succeeds {
     only_gains_own_details(old book.people, book.people, result, signups)
-  }
-
-  claim if succeeds {
-    matches_safely(old book.people, book.people, result, signups, choices)
+      and matches_safely(old book.people, book.people, result, signups, choices)
   }
 
   first_new = book.people.size
@@ -134,12 +82,14 @@ pub fn run(
     invariant only_gains(old book.people, book.people, signups)
     invariant steps.size == at and is_index_of(known, book.people)
     invariant only_adds(old book, book)
+    invariant if has_unique_emails(old book.people) { has_unique_emails(book.people) }
     invariant only_gains_own_rows(old book.people, book.people, steps, signups)
     invariant has_each_row(book.people, steps, signups)
     invariant only_gains_own_details(old book.people, book.people, steps, signups)
     invariant matches_safely(old book.people, book.people, steps, signups, choices)
 
     spec before = book.people
+    spec earlier = steps
     wanted = keys_of(signup.details)
     found = matching.find(wanted, known, first_new)
     proof match_promises.keys_tell_the_truth(wanted, known, old book.people, before, steps, signups)
@@ -151,17 +101,16 @@ pub fn run(
 
     if effect is :added(id) { known.push(keys_of(book.people[id].details)) }
     if effect is :recorded(id) { known[id] = keys_of(book.people[id].details) }
-    step = Step { effect, doubt: if found is :doubtful(doubt) { doubt } else { none } }
+    steps.push(Step { effect, doubt: if found is :doubtful(doubt) { doubt } else { none } })
     proof match_promises.next_row_matches_safely(
       old book.people,
       before,
       book.people,
+      earlier,
       steps,
-      step,
       signups,
       choices,
     )
-    steps.push(step)
   }
 
   steps
@@ -179,6 +128,10 @@ fn settle(found: matching.Match, choice: Choice?) -> Choice? {
 }
 
 fn add(edit book: Book, signup: Signup, today: Date) -> Effect {
+  claim succeeds
+    == (is_email_free(signup.details, old book.people.size, old book.people)
+      and signup.statement.on <= today)
+  claim if has_unique_emails(old book.people) { has_unique_emails(book.people) }
   claim only_gains(old book.people, book.people, [signup])
   claim only_adds(old book, book)
   claim every id, person in old book.people { identical(book.people[id], person) }
@@ -196,6 +149,10 @@ fn add(edit book: Book, signup: Signup, today: Date) -> Effect {
 }
 
 fn update(edit book: Book, id: PersonId, signup: Signup, today: Date) -> Effect {
+  claim if has_unique_emails(old book.people) {
+    has_unique_emails(book.people) and (succeeds or signup.statement.on > today)
+  }
+
   claim only_gains(old book.people, book.people, [signup])
   claim only_adds(old book, book) and book.people.size == old book.people.size
   claim every other, person in old book.people {

@@ -1,14 +1,15 @@
 // The terms in which importing.stet says whom a row is taken to be from. They're only used by
 // proofs. `was` has the people from before the import, and `now` has them after the `steps` so far.
 import ./import_promises { has_row_for, keeps_details }
-import ./importing { Choice, Step }
+import ./importing { Choice, Effect, Step }
 import ./matching { Keys, are_keys_of }
 import ./names { Name }
 import ./person { Details, Person, PersonId, phone_key }
 import ./signups { Signup }
 
 // Unless the officer chose it, no row became a second record for someone who may be in the book,
-// and none was taken for a supporter on the strength of a name or a detail alone.
+// and none was taken for a supporter on the strength of a name or a detail alone. And none was held
+// back without cause.
 pub spec fn matches_safely(
   was: [Person],
   now: [Person],
@@ -19,18 +20,29 @@ pub spec fn matches_safely(
   opaque
 
   every at, step in steps {
-    pasted = signups[at].details
-    match step.effect {
-      :added(id) => choices.get(at) == :someone_new or is_no_second_record(pasted, id, was, now)
-      :recorded(id) | :already_recorded(id) => choices.get(at) == :same_as(id)
-        or is_surely_from(pasted, id, was, now, steps[..at], signups)
-      :held_back => true
-    }
+    is_safe(step.effect, signups[at].details, choices.get(at), was, now, steps[..at], signups)
+  }
+}
+
+spec fn is_safe(
+  effect: Effect,
+  pasted: Details,
+  choice: Choice?,
+  was: [Person],
+  now: [Person],
+  earlier: [Step],
+  signups: [Signup],
+) -> Bool {
+  match effect {
+    :added(id) => choice == :someone_new or is_no_second_record(pasted, id, was, now)
+    :recorded(id) | :already_recorded(id) =>
+      choice == :same_as(id) or is_surely_from(pasted, id, was, now, earlier, signups)
+    :held_back => resembles_someone(pasted, now)
   }
 }
 
 // Its name is like nobody's before it, and it has no detail of anyone who was in the book.
-pub spec fn is_no_second_record(
+spec fn is_no_second_record(
   pasted: Details,
   added: PersonId,
   was: [Person],
@@ -42,7 +54,7 @@ pub spec fn is_no_second_record(
 }
 
 // It has their name, and a detail that they had in the book or gave in one of the earlier rows.
-pub spec fn is_surely_from(
+spec fn is_surely_from(
   pasted: Details,
   id: PersonId,
   was: [Person],
@@ -54,6 +66,13 @@ pub spec fn is_surely_from(
     and Name(now[id].details.name).key == Name(pasted.name).key
     and ((id < was.size and shares_a_detail(pasted, was[id].details))
       or has_row_for(id, earlier, signups, row => shares_a_detail(pasted, row.details)))
+}
+
+spec fn resembles_someone(pasted: Details, people: [Person]) -> Bool {
+  any person in people {
+    Name(person.details.name).is_like(Name(pasted.name))
+      or has_a_like_detail(pasted, person.details)
+  }
 }
 
 spec fn shares_a_detail(one: Details, other: Details) -> Bool {
@@ -119,6 +138,10 @@ pub proof fn keys_tell_the_truth(
     is_no_second_record(pasted, now.size, was, now)
   }
 
+  claim if any id, keys in known { matching.resembles(wanted, keys, id < was.size) } {
+    resembles_someone(pasted, now)
+  }
+
   claim every id in 0..known.size {
     if matching.is_surely(id, wanted, known) {
       is_surely_from(pasted, id, was, now, steps, signups)
@@ -130,23 +153,36 @@ pub proof fn next_row_matches_safely(
   was: [Person],
   before: [Person],
   now: [Person],
+  earlier: [Step],
   steps: [Step],
-  step: Step,
   signups: [Signup],
   choices: Map<Int, Choice>,
 ) {
-  require steps.size < signups.size
-    and keeps_details(before, now)
-    and matches_safely(was, before, steps, signups, choices)
-  require match step.effect {
-    :added(id) => choices.get(steps.size) == :someone_new
-      or is_no_second_record(signups[steps.size].details, id, was, before)
-    :recorded(id) | :already_recorded(id) => choices.get(steps.size) == :same_as(id)
-      or is_surely_from(signups[steps.size].details, id, was, before, steps, signups)
-    :held_back => true
+  require earlier.size < signups.size
+    and steps.size == earlier.size + 1
+    and every at, step in earlier { steps[at].effect == step.effect }
+  require keeps_details(before, now) and matches_safely(was, before, earlier, signups, choices)
+  require is_safe(
+    steps[earlier.size].effect,
+    signups[earlier.size].details,
+    choices.get(earlier.size),
+    was,
+    before,
+    earlier,
+    signups,
+  )
+
+  claim matches_safely(was, now, steps, signups, choices)
+
+  prove every at in 0..=earlier.size {
+    is_safe(
+      steps[at].effect,
+      signups[at].details,
+      choices.get(at),
+      was,
+      before,
+      steps[..at],
+      signups,
+    )
   }
-
-  claim matches_safely(was, now, steps + [step], signups, choices)
-
-  prove every at in 0..=steps.size { (steps + [step])[..at] == steps[..at] }
 }

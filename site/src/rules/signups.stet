@@ -33,6 +33,17 @@ pub type Fault =
 const ticks: List<Text> = ["yes", "y", "true", "1", "✓", "✔"]
 
 pub fn read(row: Row, terms: Terms, today: Date) -> Signup fails Fault {
+  // A sign-up has its row's date, or else the list's. It's never today's by default, nor in the
+  // future.
+  claim if succeeds {
+    written = row.cell(:date)
+    result.statement.on <= today
+      and result.statement.on
+        == if written.is_empty() { terms.signed_on } else { dates.read(written, terms.date_order) }
+  }
+
+  claim if succeeds { not result.statement.is_struck_out }
+
   if row.has_extra_cells { fail Fault.extra_cells }
   details = Details.read(
     row.cell(:name),
