@@ -3,6 +3,8 @@
 import calls { CallError }
 import site
 import widgets/dialog
+import ./rules/book { Book }
+import ./rules/past
 import ./screens/addresses
 import ./screens/campaign
 import ./screens/campaigns
@@ -16,6 +18,35 @@ import ./store
 
 // The book is only ever replaced after the officer has said yes to a question.
 claim before store.replace_with(_) { dialog.confirm returned true }
+
+// Whatever function a screen passes to store.change, the book that's saved has the old one's past.
+claim before store.save(was, now) {
+  past.keeps_mailings(was.sent, now.book.sent)
+    and past.keeps_statements(was.people, now.book.people)
+}
+
+// Nor can it strike out or reinstate a statement, or close or reopen a record, without naming it to
+// the book's method for that.
+claim before store.save(was, now) {
+  every id, person in was.people {
+    now.book.people.get(id) is some(kept) and every at, said in person.statements {
+      kept.statements.get(at)?.is_struck_out == said.is_struck_out
+        or Book.set_struck_out(id: id, position: at) called
+    }
+  }
+}
+
+claim before store.save(was, now) {
+  every id, person in was.people {
+    now.book.people.get(id) is some(kept)
+      and (kept.closure == person.closure or Book.set_closure(id: id) called)
+  }
+}
+
+// Striking out may lift a refusal, so it's only done after a yes to a question.
+claim before Book.set_struck_out(_, _, _, is_struck_out) {
+  if is_struck_out { dialog.confirm returned true }
+}
 
 const config = site.Config { language: "en-GB" }
 

@@ -50,9 +50,12 @@ pub fn change<R: Owned>(make_change: fn(edit Book) -> R fails Problem) -> R fail
 
   var next = copy @saved
   answer = make_change(edit next.book)
-  @shelf.set(key, next)
+  save(@saved.book, next)
   answer
 }
+
+// The claims in app.stet compare each book that's saved with the one that it takes the place of.
+fn save(_was: Book, take next: Saved) { @shelf.set(key, next) }
 
 // The one way in which a book's past can be lost, so app.stet claims that it's always confirmed.
 pub fn replace_with(next: Saved) { @shelf.set(key, next) }
