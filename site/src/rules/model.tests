@@ -1,139 +1,146 @@
-// Plays random histories through a book and through a plain model of the brief, and compares the
-// list of each mailing. The model counts days as numbers, and shares no code with the rules.
-import time { Date }
-import ./book { Book }
-import ./campaign { Campaign }
-import ./helpers { date, details }
-import ./letters
-import ./permission { Permission, all_permissions }
-import ./statement { Statement, Wishes }
+// A plain model of the brief and README.md, which histories.tests compares with the real book. It
+// shares no code with the rules: days and details are numbers, so there's nothing to spell or
+// parse.
 
-type Who = Int where 0 <= it <= 2
-type Days = Int where 0 <= it <= 35
+pub type Days = Int where 0 <= it <= 35
+pub type Few = Int where 0 <= it <= 3
 
-type Wish =
+pub type Wish =
   | yes(is_appeal: Bool, by_post: Bool)
   | no(is_appeal: Bool, by_post: Bool)
+  | everything
   | pause(Days)
   | monthly
   | usual
+  | own_letter
+  | shared_letter
 
-type Step = say(Who, Wish, days_ago: Days) | pass(Days) | send(is_appeal: Bool, prefers_post: Bool)
+pub data Groups { members: Bool = false, donors: Bool = false }
 
-data Said { who: Who, wish: Wish, day: Int }
-data Model { today: Int = 100, said: List<Said> = [], contacts: List<(Who, Int)> = [] }
+pub data Card {
+  name: Few,
+  has_title: Bool = false,
+  email: Few? = none,
+  phone: Few? = none,
+  home: Few? = none,
+}
 
-// Ann and Bo live together, and Bo has no email address.
-const names: List<Text> = ["Ann", "Bo", "Cy"]
+pub data Member {
+  card: Card,
+  groups: Groups = Groups {},
+  is_closed: Bool = false,
+  said: List<Said> = [],
+}
+
+pub data Said { wish: Wish, day: Int, is_struck_out: Bool = false }
+
+pub data Plan { is_appeal: Bool, prefers_post: Bool, groups: Groups }
+pub type Fate = emailed(email: Few) | posted(home: Few) | left_out
+
+pub data Model {
+  today: Int = 100,
+  rest_days: Int = 14,
+  members: List<Member> = [],
+  contacts: List<(Int, Int)> = [],
+}
+
+data Stance {
+  has_agreed: Bool = false,
+  quiet_until: Int = 0,
+  gap: Int = 0,
+  wants_own_letter: Bool = false,
+}
 
 // Goes through what they said in order of date, with each day's most cautious wish last.
-fn Model.would_get(self, who: Who, is_appeal: Bool, by_post: Bool) -> Bool {
-  var has_agreed = true, quiet_until = 0, gap = 14
+fn Member.stance(self, is_appeal: Bool, by_post: Bool) -> Stance {
+  var stance = Stance {}
   for said in @said
-      .filter(said => said.who == who)
+      .filter(said => not said.is_struck_out)
       .sorted_by(said => (said.day, caution(said.wish))) {
     match said.wish {
-      :yes(appeal, post) => if (appeal, post) == (is_appeal, by_post) { has_agreed = true }
-      :no(appeal, post) => if (appeal, post) == (is_appeal, by_post) { has_agreed = false }
-      :pause(days) => quiet_until = said.day + days
-      :monthly => gap = 30
-      :usual => gap = 14
+      :yes(appeal, post) => if (appeal, post) == (is_appeal, by_post) { stance.has_agreed = true }
+      :no(appeal, post) => if (appeal, post) == (is_appeal, by_post) { stance.has_agreed = false }
+      :everything => stance.has_agreed = true
+      :pause(days) => stance.quiet_until = said.day + days
+      :monthly => stance.gap = 30
+      :usual => stance.gap = 0
+      :own_letter => stance.wants_own_letter = true
+      :shared_letter => stance.wants_own_letter = false
     }
   }
 
-  has_rested = @contacts.all(((other, day)) => other != who or @today - day >= gap)
-  has_agreed and has_rested and @today >= quiet_until and (by_post or names[who] != "Bo")
+  stance
 }
 
 fn caution(wish: Wish) -> Int {
   match wish {
-    :yes(_, _) | :usual => 0
-    :no(_, _) | :monthly => 1
+    :yes(_, _) | :everything | :usual | :shared_letter => 0
+    :no(_, _) | :monthly | :own_letter => 1
     :pause(days) => days
   }
 }
 
-fn day(number: Int) -> Date {
-  date("2026-01-01").plus_days(number) else panic("that's too far off")
-}
+fn Model.fate(self, who: Int, plan: Plan) -> Fate {
+  member = @members[who]
+  for by_post in [plan.prefers_post, not plan.prefers_post] {
+    stance = member.stance(plan.is_appeal, by_post)
+    has_rested =
+      @contacts.all(((other, day)) => other != who or @today - day >= max(@rest_days, stance.gap))
+    if member.is_closed or not stance.has_agreed or not has_rested or @today < stance.quiet_until {
+      continue
+    }
 
-fn permission(is_appeal: Bool, by_post: Bool) -> Permission {
-  Permission {
-    topic: if is_appeal { :appeals } else { :events },
-    channel: if by_post { :post } else { :email },
-  }
-}
-
-fn statement(wish: Wish, on: Int) -> Statement {
-  wishes = match wish {
-    :yes(appeal, post) => Wishes { granted: [permission(appeal, post)] }
-    :no(appeal, post) => Wishes { refused: [permission(appeal, post)] }
-    :pause(days) => Wishes { quiet_until: day(on + days) }
-    :monthly => Wishes { pace: :monthly }
-    :usual => Wishes { pace: :usual }
+    if by_post and member.card.home is some(home) { return :posted(home) }
+    if not by_post and member.card.email is some(email) { return :emailed(email) }
   }
 
-  Statement { on: day(on), source: :letter, wishes }
+  :left_out
 }
 
-// Everyone begins by agreeing to everything, so that a short history has something to take away.
-fn willing_book() -> Book {
-  var book = Book("Friends of the Wren")
-  _ = book.add(details("Ann", "ann@example.org", address: "4 Mill Lane, AS1 2DW"))
-  _ = book.add(details("Bo", address: "4 MILL LANE as12dw"))
-  _ = book.add(details("Cy", "cy@example.org", address: "The Barn"))
-  wishes = Wishes { granted: all_permissions }
-  for who in 0..3 {
-    book.record(who, Statement { on: day(0), source: :letter, wishes }, day(0))
+// Everyone whom a campaign considers, and what becomes of them.
+pub fn Model.list(self, plan: Plan) -> List<(Int, Fate)> {
+  var list = List<(Int, Fate)>()
+  for who, member in @members {
+    is_in_group = (plan.groups.members and member.groups.members)
+      or (plan.groups.donors and member.groups.donors)
+    if is_in_group or plan.groups == Groups {} { list.push((who, @fate(who, plan))) }
   }
 
-  book
+  list
 }
 
-fn send_and_compare(edit book: Book, edit model: Model, is_appeal: Bool, prefers_post: Bool) {
-  choices = [prefers_post, not prefers_post]
-  expected =
-    [0, 1, 2].map(who => choices.first_where(by_post => model.would_get(who, is_appeal, by_post)))
-  campaign = Campaign {
-    id: 0,
-    name: "Test",
-    topic: permission(is_appeal, true).topic,
-    channels: choices.map(by_post => permission(is_appeal, by_post).channel),
-    planned_for: day(model.today),
-  }
-
-  list = book.list_for(campaign, day(model.today))
-  expect list.map(entry => if entry.outcome is :included(way) {
-    some(way.channel == :post)
-  } else {
-    none
-  }) == expected
-
-  households: List<List<Int>> = [[0, 1], [2]]
-  envelopes = households.map(
-    home => home.filter(who => expected[who] == true).map(who => names[who]).join(" & ")
-  )
-  expect letters.combine(list).values().map(letter => letter.addressee())
-    == envelopes.filter(named => named != "")
-
-  if expected.all(way => way is none) { return }
-  book.send(book.add_draft(campaign), list, day(model.today))
-  for who in 0..3 {
-    if expected[who] is not none { model.contacts.push((who, model.today)) }
-  }
-}
-
-test "every mailing agrees with the model" (steps: List<Step>) {
-  var book = willing_book(), model = Model {}
-  for step in steps {
-    match step {
-      :say(who, wish, days_ago) => {
-        book.record(who, statement(wish, model.today - days_ago), day(model.today))
-        model.said.push(Said { who, wish, day: model.today - days_ago })
-      }
-      :pass(days) => model.today += days
-      :send(is_appeal, prefers_post) =>
-        send_and_compare(edit book, edit model, is_appeal, prefers_post)
+// Who's named on each envelope.
+pub fn Model.envelopes(self, plan: Plan) -> List<List<Int>> {
+  var envelopes = List<List<Int>>()
+  for (who, fate) in @list(plan) {
+    if fate is not :posted(_) { continue }
+    if envelopes.find_where(named => @share_a_letter(named[0], who)) is some(at) {
+      envelopes[at].push(who)
+    } else {
+      envelopes.push([who])
     }
   }
+
+  envelopes
+}
+
+fn Model.share_a_letter(self, one: Int, other: Int) -> Bool {
+  @members[one].card.home == @members[other].card.home
+    and [one, other].all(who => not @members[who].stance(false, true).wants_own_letter)
+}
+
+pub fn Model.send(edit self, plan: Plan) {
+  for (who, fate) in @list(plan) {
+    if fate != :left_out { @contacts.push((who, @today)) }
+  }
+}
+
+pub fn Model.move(edit self, from: Few, to: Few) {
+  for edit member in @members {
+    if member.card.home == from { member.card.home = to }
+  }
+}
+
+pub fn Model.owner_of(self, email: Few?) -> Int? {
+  @members.find_where(member => email is not none and member.card.email == email)
 }

@@ -1,0 +1,228 @@
+// Plays random histories through a book and through the plain model, and compares their lists after
+// every step.
+import json
+import time { Date }
+import ./address { Address }
+import ./book { Book }
+import ./campaign { Campaign, Entry, Mailing }
+import ./helpers { date, details }
+import ./letters
+import ./model { Card, Days, Fate, Few, Groups, Member, Model, Plan, Said, Wish }
+import ./permission { Permission, all_permissions }
+import ./person { Closure, Details }
+import ./statement { Statement, Wishes }
+
+// This counts round however many people there are.
+type Who = Int where 0 <= it <= 5
+
+type Step =
+  | say(Who, Wish, days_ago: Days)
+  | strike_out(Who, nth_latest: Few, is_struck_out: Bool)
+  | close(Who, Closure?)
+  | change_details(Who, Card, Groups)
+  | move(from: Few, to: Few)
+  | set_rest(Days)
+  | pass(Days)
+  | send(Plan)
+  | reload
+
+const names: List<Text> = ["Ann Lee", "Bo Lee", "Cy Fox", "Di Fox"]
+
+// A detail has two spellings, of which the second is `is_odd`.
+fn home_line(home: Few, is_odd: Bool) -> Text {
+  if is_odd { "{home + 1} MILL LANE as12dw" } else { "{home + 1} Mill Lane, AS1 2DW" }
+}
+
+// The name, the email address, the phone number and the address.
+fn cells_of(card: Card, is_odd: Bool) -> List<Text> {
+  name = "{if card.has_title { "Dr " } else { "" }}{names[card.name]}"
+  [
+    if is_odd { name.upper_ascii() } else { name },
+    card.email.map(email => "{if is_odd { "BOX" } else { "box" }}{email}@example.org") else "",
+    card.phone.map(phone => "{if is_odd { "+44 7700" } else { "07700" }} 90010{phone}") else "",
+    card.home.map(home => home_line(home, is_odd)) else "",
+  ]
+}
+
+fn details_of(card: Card, groups: Groups, is_odd: Bool) -> Details {
+  cells = cells_of(card, is_odd)
+  Details { ..details(cells[0], cells[1], cells[2], cells[3]), groups: group_names(groups) }
+}
+
+fn address(home: Few, is_odd: Bool) -> Address {
+  Address.read(home_line(home, is_odd)) else panic("that's blank")
+}
+
+fn group_names(groups: Groups) -> List<Text> {
+  var found = List<Text>()
+  if groups.members { found.push("Members") }
+  if groups.donors { found.push("Donors") }
+  found
+}
+
+fn day(number: Int) -> Date {
+  date("2026-01-01").plus_days(number) else panic("that's too far off")
+}
+
+fn permission(is_appeal: Bool, by_post: Bool) -> Permission {
+  Permission {
+    topic: if is_appeal { :appeals } else { :events },
+    channel: if by_post { :post } else { :email },
+  }
+}
+
+fn statement(wish: Wish, on: Int) -> Statement {
+  wishes = match wish {
+    :yes(appeal, post) => Wishes { granted: [permission(appeal, post)] }
+    :no(appeal, post) => Wishes { refused: [permission(appeal, post)] }
+    :everything => Wishes { granted: all_permissions }
+    :pause(days) => Wishes { quiet_until: day(on + days) }
+    :monthly => Wishes { pace: :monthly }
+    :usual => Wishes { pace: :usual }
+    :own_letter => Wishes { envelope: :separate }
+    :shared_letter => Wishes { envelope: :shared }
+  }
+
+  Statement { on: day(on), source: :letter, wishes }
+}
+
+fn campaign_of(plan: Plan, today: Date) -> Campaign {
+  Campaign {
+    id: 0,
+    name: "Test",
+    topic: permission(plan.is_appeal, true).topic,
+    channels: [plan.prefers_post, not plan.prefers_post].map(
+      by_post => permission(plan.is_appeal, by_post).channel
+    ),
+    groups: group_names(plan.groups),
+    planned_for: today,
+  }
+}
+
+// `sent` has what the model expected of each mailing, on the day that it went.
+data Pair { book: Book, model: Model = Model {}, sent: List<Expected> = [] }
+data Expected { list: List<(Int, Fate)>, envelopes: List<List<Int>> }
+
+// Ann and Bo live together, and Bo has no email address. Everyone begins by agreeing to everything,
+// so that a short history has something to take away.
+fn willing_pair() -> Pair {
+  var pair = Pair { book: Book("Friends of the Wren") }
+  for who, (card, groups) in [
+    (Card { name: 0, email: 0, home: 0 }, Groups { members: true, donors: true }),
+    (Card { name: 1, phone: 1, home: 0 }, Groups { members: true }),
+    (Card { name: 2, email: 2, home: 2 }, Groups {}),
+  ] {
+    _ = pair.book.add(details_of(card, groups, who % 2 == 1))
+    pair.model.members.push(Member { card, groups })
+    pair.say(who, :everything, 0)
+  }
+
+  pair
+}
+
+fn Pair.say(edit self, who: Int, wish: Wish, on: Int) {
+  @book.record(who, statement(wish, on), day(@model.today))
+  @model.members[who].said.push(Said { wish, day: on })
+}
+
+fn Pair.change_details(edit self, who: Int, card: Card, groups: Groups) {
+  changed = details_of(card, groups, who % 2 == 1)
+  if @model.owner_of(card.email) is some(owner) and owner != who {
+    expect @book.update(who, changed) fails :email_taken(_)
+    return
+  }
+
+  @book.update(who, changed)
+  @model.members[who].card = card
+  @model.members[who].groups = groups
+}
+
+fn Pair.send(edit self, plan: Plan) {
+  today = day(@model.today)
+  expected = Expected { list: @model.list(plan), envelopes: @model.envelopes(plan) }
+  list = @book.list_for(campaign_of(plan, today), today)
+  id = @book.add_draft(campaign_of(plan, today))
+  if expected.list.all(((_, fate)) => fate == :left_out) {
+    expect @book.send(id, list, today) fails :nobody_included
+    return
+  }
+
+  @book.send(id, list, today)
+  @model.send(plan)
+  @sent.push(expected)
+}
+
+fn Pair.play(edit self, step: Step) {
+  count = @model.members.size
+  match step {
+    :say(who, wish, days_ago) => @say(who % count, wish, @model.today - days_ago)
+    :strike_out(who, nth_latest, is_struck_out) => {
+      edit said = @model.members[who % count].said
+      position = said.size - 1 - nth_latest % said.size
+      said[position].is_struck_out = is_struck_out
+      @book.set_struck_out(who % count, position, is_struck_out)
+    }
+    :close(who, closure) => {
+      @book.set_closure(who % count, closure)
+      @model.members[who % count].is_closed = closure is not none
+    }
+    :change_details(who, card, groups) => @change_details(who % count, card, groups)
+    :move(from, to) => {
+      @book.move_household(address(from, false), address(to, true))
+      @model.move(from, to)
+    }
+    :set_rest(days) => (@book.rest_days, @model.rest_days) = (days, days)
+    :pass(days) => @model.today += days
+    :send(plan) => @send(plan)
+    :reload => @book = json.decode<Book>(json.encode(@book))
+  }
+}
+
+// Reads an entry back into the model's numbers, from where it would really be sent.
+fn fate_of(entry: Entry) -> Fate {
+  :included(delivery) = entry.outcome else return :left_out
+  for n in 0..=3 {
+    if delivery.channel == :email and delivery.to.lower_ascii() == "box{n}@example.org" {
+      return :emailed(n)
+    }
+
+    if delivery.channel == :post
+        and [false, true].any(is_odd => delivery.to == home_line(n, is_odd)) {
+      return :posted(n)
+    }
+  }
+
+  panic("nobody gave that destination")
+}
+
+fn read_back(entries: [Entry]) -> Expected {
+  Expected {
+    list: entries.map(entry => (entry.person, fate_of(entry))),
+    envelopes: letters.combine(entries)
+      .values()
+      .map(letter => letter.named.map(entry => entry.person)),
+  }
+}
+
+fn Pair.compare(self, groups: Groups) {
+  today = day(@model.today)
+  for (is_appeal, prefers_post) in [(false, false), (false, true), (true, false), (true, true)] {
+    for plan in [Groups {}, groups].map(aim => Plan { is_appeal, prefers_post, groups: aim }) {
+      expect read_back(@book.list_for(campaign_of(plan, today), today))
+        == Expected { list: @model.list(plan), envelopes: @model.envelopes(plan) }
+    }
+  }
+
+  expect @book.sent.map(mailing => read_back(mailing.entries)) == @sent
+}
+
+test "every list agrees with the model, and a sent one stays as it went" (
+  steps: List<Step>,
+  groups: Groups,
+) {
+  var pair = willing_pair()
+  for step in steps {
+    pair.play(step)
+    pair.compare(groups)
+  }
+}
