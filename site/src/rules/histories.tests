@@ -6,14 +6,19 @@ import ./address { Address }
 import ./book { Book }
 import ./campaign { Campaign, Entry, Mailing }
 import ./helpers { date, details }
+import ./importing { Choice }
 import ./letters
-import ./model { Card, Days, Fate, Few, Groups, Member, Model, Plan, Said, Wish }
+import ./model { Card, Days, Fate, Few, Groups, Member, Model, Plan, Row, Said, Wish }
+import ./pasted
 import ./permission { Permission, all_permissions }
 import ./person { Closure, Details }
+import ./signups { Signup, Terms }
 import ./statement { Statement, Wishes }
 
 // This counts round however many people there are.
 type Who = Int where 0 <= it <= 5
+
+type Rows = List<Row> where it.size <= 6
 
 type Step =
   | say(Who, Wish, days_ago: Days)
@@ -21,6 +26,8 @@ type Step =
   | close(Who, Closure?)
   | change_details(Who, Card, Groups)
   | move(from: Few, to: Few)
+  | paste(Rows)
+  | paste_again
   | set_rest(Days)
   | pass(Days)
   | send(Plan)
@@ -86,6 +93,21 @@ fn statement(wish: Wish, on: Int) -> Statement {
   Statement { on: day(on), source: :letter, wishes }
 }
 
+fn words_for(wish: Wish, on: Int) -> Text {
+  match wish {
+    :yes(appeal, post) => phrase(permission(appeal, post))
+    :no(appeal, post) => "no {phrase(permission(appeal, post))}"
+    :everything => "everything by email or post"
+    :pause(days) => "nothing until {day(on + days)}"
+    :monthly => "at most once a month"
+    :usual => "as often as usual"
+    :own_letter => "a letter of my own"
+    :shared_letter => "a joint letter"
+  }
+}
+
+fn phrase(asked: Permission) -> Text { "{asked.topic.name} by {asked.channel.name}" }
+
 fn campaign_of(plan: Plan, today: Date) -> Campaign {
   Campaign {
     id: 0,
@@ -100,7 +122,13 @@ fn campaign_of(plan: Plan, today: Date) -> Campaign {
 }
 
 // `sent` has what the model expected of each mailing, on the day that it went.
-data Pair { book: Book, model: Model = Model {}, sent: List<Expected> = [] }
+data Pair {
+  book: Book,
+  model: Model = Model {},
+  sent: List<Expected> = [],
+  last_list: List<Row> = [],
+}
+
 data Expected { list: List<(Int, Fate)>, envelopes: List<List<Int>> }
 
 // Ann and Bo live together, and Bo has no email address. Everyone begins by agreeing to everything,
@@ -137,6 +165,38 @@ fn Pair.change_details(edit self, who: Int, card: Card, groups: Groups) {
   @model.members[who].groups = groups
 }
 
+// The rows go in as text, so that reading them is compared too.
+fn Pair.paste(edit self, rows: [Row]) {
+  var text = "Name\tEmail\tPhone\tAddress\tDate\tWishes"
+  for at, row in rows {
+    on = @model.today - row.days_ago
+    cells = cells_of(row.card, at % 2 == 1) + ["{day(on)}", words_for(row.wish, on)]
+    text.add("\n{cells.join("\t")}")
+  }
+
+  today = day(@model.today)
+  terms = Terms { title: "Fair", signed_on: today, topics: [], channels: [] }
+  var list = List<Signup>(), choices = Map<Int, Choice>()
+  for at, line in pasted.read(text).rows {
+    if not rows[at].is_readable() {
+      expect signups.read(line, terms, today) fails :unclear_wishes(_)
+      continue
+    }
+
+    if rows[at].answer == :someone_new { choices[list.size] = :someone_new }
+    if rows[at].answer is :same_as(who) { choices[list.size] = :same_as(who) }
+    list.push(signups.read(line, terms, today))
+  }
+
+  owners = importing.run(edit @book, list, choices, today).map(step => match step.effect {
+    :added(id) | :recorded(id) | :already_recorded(id) => some(id)
+    :held_back => none
+  })
+
+  expect owners == @model.import_list(rows)
+  @last_list = rows
+}
+
 fn Pair.send(edit self, plan: Plan) {
   today = day(@model.today)
   expected = Expected { list: @model.list(plan), envelopes: @model.envelopes(plan) }
@@ -171,6 +231,8 @@ fn Pair.play(edit self, step: Step) {
       @book.move_household(address(from, false), address(to, true))
       @model.move(from, to)
     }
+    :paste(rows) => @paste(rows)
+    :paste_again => @paste(copy @last_list)
     :set_rest(days) => (@book.rest_days, @model.rest_days) = (days, days)
     :pass(days) => @model.today += days
     :send(plan) => @send(plan)
@@ -195,6 +257,17 @@ fn fate_of(entry: Entry) -> Fate {
   panic("nobody gave that destination")
 }
 
+fn is_spelling_of(held: Details, card: Card) -> Bool {
+  cells = [
+    held.name,
+    held.destination(:email) else "",
+    held.phone else "",
+    held.address?.line else "",
+  ]
+  (usual, odd) = (cells_of(card, false), cells_of(card, true))
+  [0, 1, 2, 3].all(at => cells[at] == usual[at] or cells[at] == odd[at])
+}
+
 fn read_back(entries: [Entry]) -> Expected {
   Expected {
     list: entries.map(entry => (entry.person, fate_of(entry))),
@@ -211,6 +284,13 @@ fn Pair.compare(self, groups: Groups) {
       expect read_back(@book.list_for(campaign_of(plan, today), today))
         == Expected { list: @model.list(plan), envelopes: @model.envelopes(plan) }
     }
+  }
+
+  expect @book.people.size == @model.members.size
+  for who, member in @model.members {
+    person = @book.people[who]
+    expect is_spelling_of(person.details, member.card)
+      and person.statements.size == member.said.size
   }
 
   expect @book.sent.map(mailing => read_back(mailing.entries)) == @sent

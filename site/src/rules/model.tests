@@ -32,7 +32,7 @@ pub data Member {
   said: List<Said> = [],
 }
 
-pub data Said { wish: Wish, day: Int, is_struck_out: Bool = false }
+pub data Said { wish: Wish, day: Int, is_struck_out: Bool = false, is_from_list: Bool = false }
 
 pub data Plan { is_appeal: Bool, prefers_post: Bool, groups: Groups }
 pub type Fate = emailed(email: Few) | posted(home: Few) | left_out
@@ -143,4 +143,59 @@ pub fn Model.move(edit self, from: Few, to: Few) {
 
 pub fn Model.owner_of(self, email: Few?) -> Int? {
   @members.find_where(member => email is not none and member.card.email == email)
+}
+
+// What the officer says, if a row asks who it's from.
+pub type Answer = leave_out | someone_new | same_as(Few)
+pub data Row { card: Card, wish: Wish, days_ago: Days, answer: Answer }
+
+// A pause has to end after the day on which it was asked for.
+pub fn Row.is_readable(self) -> Bool { @wish != :pause(0) }
+
+// Gives the person whom each readable row was taken to be from, or none if it was held back.
+pub fn Model.import_list(edit self, rows: [Row]) -> List<Int?> {
+  var owners = List<Int?>()
+  first_new = @members.size
+  for row in rows.filter(row => row.is_readable()) {
+    owner = @whose(row, first_new)
+    if owner is some(who) { @take_row(who, row) }
+    owners.push(owner)
+  }
+
+  owners
+}
+
+// For someone new, this is the place after the last member.
+fn Model.whose(self, row: Row, first_new: Int) -> Int? {
+  email_owner = @owner_of(row.card.email)
+  var namesakes_at_home = List<Int>(), offered = List<Int>()
+  for who, member in @members {
+    is_alike = member.card.name == row.card.name
+    is_namesake = is_alike and member.card.has_title == row.card.has_title
+    is_at_home = (row.card.phone is not none and member.card.phone == row.card.phone)
+      or (row.card.home is not none and member.card.home == row.card.home)
+    if is_namesake and email_owner == who { return who }
+    if is_namesake and is_at_home { namesakes_at_home.push(who) }
+    if is_alike or email_owner == who or (is_at_home and who < first_new) { offered.push(who) }
+  }
+
+  if namesakes_at_home.size == 1 and email_owner is none { return namesakes_at_home[0] }
+  if offered.is_empty() { return @members.size }
+  match row.answer {
+    :someone_new if email_owner is none => @members.size
+    :same_as(who) if offered.has(who) => who
+    else => none
+  }
+}
+
+fn Model.take_row(edit self, who: Int, row: Row) {
+  if who == @members.size { @members.push(Member { card: row.card }) }
+  said = Said { wish: row.wish, day: @today - row.days_ago, is_from_list: true }
+  is_email_free = @owner_of(row.card.email) is none
+  edit member = @members[who]
+  if member.said.any(other => Said { ..other, is_struck_out: false } == said) { return }
+  member.said.push(said)
+  if member.card.email is none and is_email_free { member.card.email = row.card.email }
+  if member.card.phone is none { member.card.phone = row.card.phone }
+  if member.card.home is none { member.card.home = row.card.home }
 }
