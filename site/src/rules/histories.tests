@@ -1,16 +1,18 @@
 // Plays random histories through a book and through the plain model, and compares their lists after
 // every step.
+import csv
 import json
 import time { Date }
+import ../exports
 import ./address { Address }
 import ./book { Book }
-import ./campaign { Campaign, Entry, Mailing }
+import ./campaign { Campaign, Mailing }
 import ./helpers { date, details }
 import ./importing { Choice }
 import ./letters
 import ./model { Card, Days, Fate, Few, Groups, Member, Model, Plan, Row, Said, Wish }
 import ./pasted
-import ./permission { Permission, all_permissions }
+import ./permission { Channel, Permission, all_permissions }
 import ./person { Closure, Details }
 import ./signups { Signup, Terms }
 import ./statement { Statement, Wishes }
@@ -129,7 +131,8 @@ data Pair {
   last_list: List<Row> = [],
 }
 
-data Expected { list: List<(Int, Fate)>, envelopes: List<List<Int>> }
+// `downloads` has the rows for the printer and then for the mailer: who's named, and where it goes.
+data Expected { list: List<(Int, Fate)>, envelopes: List<List<Int>>, downloads: List<(Text, Fate)> }
 
 // Ann and Bo live together, and Bo has no email address. Everyone begins by agreeing to everything,
 // so that a short history has something to take away.
@@ -199,7 +202,7 @@ fn Pair.paste(edit self, rows: [Row]) {
 
 fn Pair.send(edit self, plan: Plan) {
   today = day(@model.today)
-  expected = Expected { list: @model.list(plan), envelopes: @model.envelopes(plan) }
+  expected = expected_of(@model, plan)
   list = @book.list_for(campaign_of(plan, today), today)
   id = @book.add_draft(campaign_of(plan, today))
   if expected.list.all(((_, fate)) => fate == :left_out) {
@@ -240,16 +243,39 @@ fn Pair.play(edit self, step: Step) {
   }
 }
 
-// Reads an entry back into the model's numbers, from where it would really be sent.
-fn fate_of(entry: Entry) -> Fate {
-  :included(delivery) = entry.outcome else return :left_out
-  for n in 0..=3 {
-    if delivery.channel == :email and delivery.to.lower_ascii() == "box{n}@example.org" {
-      return :emailed(n)
+fn expected_of(model: Model, plan: Plan) -> Expected {
+  (list, envelopes) = (model.list(plan), model.envelopes(plan))
+  var downloads = List<(Text, Fate)>()
+  for named in envelopes {
+    home = model.members[named[0]].card.home else panic("a letter has an address")
+    downloads.push((addressee(model, named), :posted(home)))
+  }
+
+  for (who, fate) in list {
+    if fate is :emailed(_) { downloads.push((addressee(model, [who]), fate)) }
+  }
+
+  Expected { list, envelopes, downloads }
+}
+
+fn addressee(model: Model, named: [Int]) -> Text {
+  var line = ""
+  for at, who in named {
+    if at > 0 {
+      line.add(if at == named.size - 1 { " & " } else { ", " })
     }
 
-    if delivery.channel == :post
-        and [false, true].any(is_odd => delivery.to == home_line(n, is_odd)) {
+    line.add(cells_of(model.members[who].card, true)[0])
+  }
+
+  line
+}
+
+// Reads a destination back into the model's numbers.
+fn fate_of(channel: Channel, to: Str) -> Fate {
+  for n in 0..=3 {
+    if channel == :email and to.lower_ascii() == "box{n}@example.org" { return :emailed(n) }
+    if channel == :post and [false, true].any(is_odd => to == home_line(n, is_odd)) {
       return :posted(n)
     }
   }
@@ -268,12 +294,23 @@ fn is_spelling_of(held: Details, card: Card) -> Bool {
   [0, 1, 2, 3].all(at => cells[at] == usual[at] or cells[at] == odd[at])
 }
 
-fn read_back(entries: [Entry]) -> Expected {
+fn read_back(mailing: Mailing) -> Expected {
+  var downloads = List<(Text, Fate)>()
+  for channel in [Channel.post, :email] {
+    for cells in csv.rows(exports.channel_sheet(mailing, channel), ',')[1..] {
+      downloads.push((cells[0].upper_ascii(), fate_of(channel, cells[1])))
+    }
+  }
+
   Expected {
-    list: entries.map(entry => (entry.person, fate_of(entry))),
-    envelopes: letters.combine(entries)
+    list: mailing.entries.map(entry => match entry.outcome {
+      :included(delivery) => (entry.person, fate_of(delivery.channel, delivery.to))
+      :excluded(_) => (entry.person, Fate.left_out)
+    }),
+    envelopes: letters.combine(mailing.entries)
       .values()
       .map(letter => letter.named.map(entry => entry.person)),
+    downloads,
   }
 }
 
@@ -281,8 +318,7 @@ fn Pair.compare(self, groups: Groups) {
   today = day(@model.today)
   for (is_appeal, prefers_post) in [(false, false), (false, true), (true, false), (true, true)] {
     for plan in [Groups {}, groups].map(aim => Plan { is_appeal, prefers_post, groups: aim }) {
-      expect read_back(@book.list_for(campaign_of(plan, today), today))
-        == Expected { list: @model.list(plan), envelopes: @model.envelopes(plan) }
+      expect read_back(@book.forecast(campaign_of(plan, today), today)) == expected_of(@model, plan)
     }
   }
 
@@ -293,7 +329,7 @@ fn Pair.compare(self, groups: Groups) {
       and person.statements.size == member.said.size
   }
 
-  expect @book.sent.map(mailing => read_back(mailing.entries)) == @sent
+  expect @book.sent.map(mailing => read_back(mailing)) == @sent
 }
 
 test "every list agrees with the model, and a sent one stays as it went" (
