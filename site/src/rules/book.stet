@@ -232,6 +232,16 @@ pub fn Book.forecast(self, campaign: Campaign, today: Date) -> Mailing {
 // The people on a sent list who couldn't be sent the same thing today, leaving aside how recently
 // they were contacted.
 pub fn Book.since_withdrawn(self, mailing: Mailing, today: Date) -> List<Entry> {
+  claim every entry in result { mailing.entries.has(entry) and entry.is_included() }
+  claim every entry in mailing.entries {
+    if entry.outcome is :included(delivery) and @people.get(entry.person) is some(person) {
+      result.has(entry)
+        == (person.closure is not none
+          or decision.is_paused(person, today)
+          or not decision.can_use(person, mailing.campaign, delivery.channel))
+    }
+  }
+
   timing = Timing { day: today, last_contact: none, rest_days: 0 }
   mailing.entries.filter(entry => {
     :included(delivery) = entry.outcome else return false

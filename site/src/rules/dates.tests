@@ -9,6 +9,21 @@ test "a date is read in any of its usual forms" {
   }
 }
 
+// A date that's misread as a later one would let an old yes outrank a newer refusal.
+test "every day of a leap year reads back from each form" {
+  months = ["Jan", "Feb", "Mar", "Apr", "May", "Jun", "Jul", "Aug", "Sept", "Oct", "Nov", "Dec"]
+  for number in 0..366 {
+    on = date("2024-01-01").plus_days(number) else panic("that's in 2024")
+    month = months[on.month - 1]
+    for text in ["{on}", "{on} 23:59", "{on.day} {month} 2024", "{month} {on.day}, 24"] {
+      expect read(text, :day_first) == on and read(text, :month_first) == on
+    }
+
+    expect read("{on.day}/{on.month}/24", :day_first) == on
+    expect read("{on.month}/{on.day}/2024", :month_first) == on
+  }
+}
+
 test "the order only matters for a date that's all numbers" {
   expect read("04/03/2026", :month_first) == date("2026-04-03")
   expect read("4 March 2026", :month_first) == date("2026-03-04")
