@@ -220,7 +220,5 @@ pub proof fn own_rows_heed_the_list(
   prove gives_only_by_own_rows(was, now, steps, signups)
   prove every person in now {
     every said in person.statements { only_newer_loosens([said], person.statements) }
-  } by {
-    adding_only_loosens_by_newer([said], person.statements)
   }
 }

@@ -92,7 +92,6 @@ pub fn find(wanted: Keys, known: [Keys], first_new: PersonId) -> Match {
     if same_email { doubt.may_be_new = false }
   }
 
-  prove if certain.size >= 2 { certain.has(certain[0]) and certain.has(certain[1]) }
   if certain is [id] and doubt.may_be_new { return :certain(id) }
   if doubt.candidates.is_empty() { :stranger } else { :doubtful(doubt) }
 }

@@ -53,7 +53,5 @@ fn Name.has_every_word_of(self, other: Name) -> Bool {
   claim result == every word in other.words { @words.has(word) }
 
   prove has_bits(@word_bits, @word_bits)
-  prove every word in @words { has_bits(@word_bits, bit_of(word)) }
-  prove if every word in other.words { @words.has(word) } { has_bits(@word_bits, other.word_bits) }
   (@word_bits & other.word_bits) == other.word_bits and other.words.all(word => @words.has(word))
 }
