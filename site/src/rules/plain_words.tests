@@ -94,3 +94,17 @@ test "a clause that begins with a no never gives a permission" (picks: List<u8>)
   wishes = read(sentence, november).wishes
   expect wishes.granted.all(permission => not wishes.refused.has(permission))
 }
+
+test "the rest of a refusal isn't read as a yes" {
+  for (sentence, clause) in [
+    ("No calls, texts or emails about appeals", "texts or emails about appeals"),
+    ("Please stop the appeals, news and events by post", "news and events by post"),
+    ("No appeals. Nor calls about events", "Nor calls about events"),
+    ("Everything by email and post but appeals by post", "appeals by post"),
+    ("I get appeals by post, no more appeals please", "I get appeals by post"),
+  ] {
+    reading = read(sentence, november)
+    expect reading.unclear.any(unclear => unclear.ends_with(clause))
+    expect reading.wishes.granted.is_empty()
+  }
+}
