@@ -108,3 +108,24 @@ test "the rest of a refusal isn't read as a yes" {
     expect reading.wishes.granted.is_empty()
   }
 }
+
+const subject_words: List<Text> = [
+  "news", "appeals", "events", "volunteering", "emails", "letters", "texts", "calls",
+]
+
+type Pick = Int where 0 <= it < subject_words.size
+
+test "a refusal of a list gives no permission, however the list is written" (
+  first: Pick,
+  middle: List<Pick>,
+  last: (Pick, Pick),
+  about: Pick,
+) {
+  items = ([first] + middle + [last.0]).map(pick => subject_words[pick]).join(", ")
+  for opening in ["No", "Don't send", "Please stop", "Never send me"] {
+    for joint in [" or ", " and ", " nor ", " & ", "/", ", or ", ", and ", ", nor ", ". Nor "] {
+      sentence = "{opening} {items}{joint}{subject_words[last.1]} about {subject_words[about]}"
+      expect read(sentence, november).wishes.granted.is_empty()
+    }
+  }
+}
