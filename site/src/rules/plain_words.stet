@@ -14,13 +14,16 @@ pub data Reading { wishes: Wishes = Wishes {}, unclear: List<Text> = [] }
 // A yes or a no to some permissions. It's exact if it names both its topics and its channels.
 data Answer { is_yes: Bool, is_exact: Bool, permissions: List<Permission> }
 
+// A clause follows a no if only commas have come between them.
+data Clause { text: Text, follows_a_no: Bool }
+
 // `on` is the day that it was said, from which "until spring" is counted.
 pub fn read(sentence: Str, on: Date) -> Reading {
   var reading = Reading {}, answers = List<Answer>()
   for clause in clauses(sentence) {
-    plain = plain_form(clause)
-    if has_symbol(clause) {
-      reading.unclear.push(clause)
+    plain = plain_form(clause.text)
+    if has_symbol(clause.text) {
+      reading.unclear.push(clause.text)
     } else if plain.is_empty() or plain == "yes" {
       continue
     } else if pause_in(plain, on) is some(until) {
@@ -29,10 +32,10 @@ pub fn read(sentence: Str, on: Date) -> Reading {
       reading.wishes.pace = pace
     } else if vocabulary.envelope_in(plain) is some(envelope) {
       reading.wishes.envelope = envelope
-    } else if answers_in(plain) is some(found) {
+    } else if answers_in(plain) is some(found) and not may_be_refused(clause, found) {
       answers.extend(found)
     } else {
-      reading.unclear.push(clause)
+      reading.unclear.push(clause.text)
     }
   }
 
@@ -45,17 +48,47 @@ pub fn read(sentence: Str, on: Date) -> Reading {
   reading
 }
 
-fn clauses(sentence: Str) -> List<Text> {
-  var text = sentence.replace("&", " and ")
-  for gap in [";", ". ", "!", "\n"] { text = text.replace(gap, ",") }
-  text.split(',').list().flat_map(part => split_at_but(part.trim()))
+fn clauses(sentence: Str) -> List<Clause> {
+  var text = sentence.lines().map(line => line.trim()).join("\n").replace(",\n", ",")
+  for stop in [". ", "!", "\n"] { text = text.replace(stop, ";") }
+  var found = List<Clause>()
+  for run in text.replace("&", " and ").split(';') {
+    var follows_a_no = false
+    for part in run.split(',') {
+      for at, half in split_at_but(part.trim()) {
+        if at > 0 or spelling.key(half).starts_with("yes") { follows_a_no = false }
+        found.push(Clause { text: half, follows_a_no })
+        if says_no(half) { follows_a_no = true }
+      }
+    }
+  }
+
+  found
+}
+
+fn says_no(clause: Str) -> Bool {
+  plain = plain_form(clause)
+  is_pause = plain.starts_with(pause_opening) and words_in(plain) is none
+  not is_pause and plain.words().list().filter_map(vocabulary.meaning).has(:no)
+}
+
+// In "no calls, texts or emails about appeals", the second clause would read as a yes by itself.
+fn may_be_refused(clause: Clause, answers: [Answer]) -> Bool {
+  yeses = answers.count(answer => answer.is_yes)
+  if not clause.follows_a_no or yeses == 0 { return false }
+  words = words_in(plain_form(clause.text.replace("/", " or "))) else return true
+  yeses > 1 or words is [:both | :either, ..] | [_, :both | :either, ..]
 }
 
 // "Everything but appeals by post" stays whole, since its second half would read as a yes.
 fn split_at_but(text: Str) -> List<Text> {
   (before, some(after)) = text.cut_text(" but ") else return [text]
-  last_word = spelling.key(before).words().list().last().map(word => Text(word)) else ""
-  if last_word is "everything" | "anything" | "all" { [text] } else { [before, after] }
+  words = spelling.key(before).words().map(word => Text(word))
+  sweeping = words.find_last_where(word => word is "everything" | "anything" | "all")
+    else return [before, after]
+  ends_in_yes = answers_in(plain_form(after))?.any(answer => answer.is_yes) == true
+  is_exception = sweeping == words.size - 1 or (ends_in_yes and not says_no(before))
+  if is_exception { [text] } else { [before, after] }
 }
 
 // A cross or a question mark may reverse the words beside it, so it isn't dropped as punctuation.
@@ -76,8 +109,10 @@ fn plain_form(clause: Str) -> Text {
   plain.strip_prefix("yes ") else plain
 }
 
+const pause_opening = "no anything "
+
 fn pause_in(clause: Str, on: Date) -> Date? {
-  words = (try clause.strip_prefix("no anything ")).words().list()
+  words = (try clause.strip_prefix(pause_opening)).words().list()
   match words {
     ["until", ..] => dates.read_upcoming(words[1..], on)
     ["month"] => on.plus_months(1)
@@ -88,11 +123,15 @@ fn pause_in(clause: Str, on: Date) -> Date? {
   }
 }
 
+// Gives none if any of them is unknown.
+fn words_in(clause: Str) -> List<Word>? {
+  words = clause.words().list().filter_map(vocabulary.meaning)
+  if words.size == clause.words().list().size { words } else { none }
+}
+
 // A clause may hold several phrases, as in "newsletters by email and no appeals".
 fn answers_in(clause: Str) -> List<Answer>? {
-  words = clause.words().list().filter_map(vocabulary.meaning)
-  if words.size < clause.words().list().size { return none }
-
+  words = try words_in(clause)
   var answers = List<Answer>(), start = 0
   for end in 1..=words.size {
     if end < words.size and not begins_phrase(words[end], words[start..end]) { continue }
@@ -126,7 +165,8 @@ fn answers_in_phrase(phrase: [Word]) -> List<Answer>? {
     return [Answer { is_yes: false, is_exact, permissions: pairings(about, ways) }]
   }
 
-  // "Events or newsletters by post" is likely to be the end of a list that began with a no.
+  // "Nor calls about events" and "events or newsletters by post" are likely to carry on from a no.
+  if words[0] == :either { return none }
   if words.find(:either) is some(at) and subjects(words[at..]).first() == :topics { return none }
   var answers = List<Answer>()
   if found.size == 2 {

@@ -99,6 +99,7 @@ test "the rest of a refusal isn't read as a yes" {
   for (sentence, clause) in [
     ("No calls, texts or emails about appeals", "texts or emails about appeals"),
     ("Please stop the appeals, news and events by post", "news and events by post"),
+    ("No raffles,\ncalls or texts about appeals", "calls or texts about appeals"),
     ("No appeals. Nor calls about events", "Nor calls about events"),
     ("Everything by email and post but appeals by post", "appeals by post"),
     ("I get appeals by post, no more appeals please", "I get appeals by post"),
@@ -128,4 +129,14 @@ test "a refusal of a list gives no permission, however the list is written" (
       expect read(sentence, november).wishes.granted.is_empty()
     }
   }
+}
+
+test "a yes after a no is read if it can't be the rest of a list" {
+  for gap in [". ", "; ", "\n", " but ", ", yes to "] {
+    expect marks("No appeals{gap}news and events by post") == ".y.. nnnn .y.. ...."
+  }
+
+  expect marks("no appeals, news by email or post") == "yy.. nnnn .... ...."
+  expect marks("nothing until June, news and events by post") == ".y.. .... .y.. ...."
+  expect marks("Stop all appeals but I'd like to get news by post") == ".y.. nnnn .... ...."
 }

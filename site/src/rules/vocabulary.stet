@@ -23,7 +23,7 @@ pub table meaning(word: Str) -> Word? {
 
 // These can be dropped without changing what a clause asks for.
 pub const fillers: List<Text> = [
-  "a", "about", "all", "an", "any", "are", "at", "by", "do", "fine", "for", "get", "happy", "i",
+  "a", "about", "all", "an", "any", "are", "at", "by", "do", "fine", "for", "happy", "i",
   "id", "is", "like", "me", "messages", "more", "most", "my", "of", "ok", "please", "send",
   "thanks", "the", "to", "us", "via", "want", "we", "would",
 ]
@@ -39,6 +39,7 @@ pub const paraphrases: List<(Text, Text)> = [
   ("pause", "nothing"),
   ("nothing", "no anything"),
   ("till", "until"),
+  ("to get", "want"),  // "I get appeals by post" isn't a wish for them.
 ]
 
 // These two take a whole clause, without its fillers.
