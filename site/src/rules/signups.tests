@@ -49,3 +49,11 @@ test "where there's a consent column, only a tick in it counts" {
   expect read(rows[0], dated, today).details.name == "Ann"
   for row in rows[1..] { expect read(row, dated, today) fails Fault.no_consent }
 }
+
+test "a pause's date is read in the list's order, and the longer of two pauses stands" {
+  american = Terms { ..dated, date_order: :month_first }
+  expect signup("Ann;a@b.org;;;nothing until 09/06/2026", american).wishes.quiet_until
+    == date("2026-09-06")
+  expect signup("Ann;a@b.org;;;nothing until July, pause for 2 weeks").wishes.quiet_until
+    == date("2026-07-01")
+}
