@@ -57,3 +57,28 @@ test "a pause's date is read in the list's order, and the longer of two pauses s
   expect signup("Ann;a@b.org;;;nothing until July, pause for 2 weeks").wishes.quiet_until
     == date("2026-07-01")
 }
+
+type DaysAhead = Int where 1 <= it <= 500
+
+const paces: List<(Text, Int)> = [
+  ("as often as usual", 0), ("monthly", 30), ("quarterly", 91), ("yearly", 365),
+]
+
+test "no limit in a row is read as looser than it was written" (
+  limits: List<(DaysAhead, u8, Bool)>,
+  date_order: DateOrder,
+) {
+  var clauses = List<Text>(), ends = List<Date>()
+  for (days, pace, wants_own) in limits {
+    end = date("2026-05-01").plus_days(days) else panic("that's in range")
+    start = if date_order == :day_first { "{end.day}/{end.month}" } else { "{end.month}/{end.day}" }
+    letter = if wants_own { "my own letter" } else { "a joint letter" }
+    clauses.push("nothing until {start}/{end.year}, {paces[pace % paces.size].0}, {letter}")
+    ends.push(end)
+  }
+
+  wishes = signup("Ann;a@b.org;;;\"{clauses.join(", ")}\"", Terms { ..dated, date_order }).wishes
+  expect wishes.quiet_until == ends.max()
+  expect wishes.pace?.days == limits.map(limit => paces[limit.1 % paces.size].1).max()
+  expect (wishes.envelope == :separate) == limits.any(limit => limit.2)
+}
