@@ -31,12 +31,12 @@ pub fn read(text: Str, order: DateOrder) -> Date? {
 
 // Reads what follows "until": a season, a month, a day and a month, or a whole date. Without a
 // year, it's the first such day after `from`.
-pub fn read_upcoming(words: [Str], from: Date) -> Date? {
+pub fn read_upcoming(words: [Str], from: Date, order: DateOrder = :day_first) -> Date? {
   (month, day) = match words {
     [name] => (try (season_start(name) else month_of(name)), 1)
     [number, name] => (try month_of(name), try day_of(number))
     else => {
-      date = try read(words.join(" "), :day_first)
+      date = try read(words.join(" "), order)
       return if date > from { date } else { none }
     }
   }

@@ -3,7 +3,7 @@
 // word in it, or that could mean two things, is handed back as unclear.
 import time { Date }
 import unicode
-import ./dates
+import ./dates { DateOrder }
 import ./permission { Channel, Permission, Topic, pairings }
 import ./spelling
 import ./statement { Wishes }
@@ -17,8 +17,9 @@ data Answer { is_yes: Bool, is_exact: Bool, permissions: List<Permission> }
 // A clause follows a no if only commas have come between them.
 data Clause { text: Text, follows_a_no: Bool }
 
-// `on` is the day that it was said, from which "until spring" is counted.
-pub fn read(sentence: Str, on: Date) -> Reading {
+// `on` is the day that it was said, from which "until spring" is counted. Of two limits of one kind,
+// the more cautious stands, as it does between two statements from one day.
+pub fn read(sentence: Str, on: Date, order: DateOrder = :day_first) -> Reading {
   var reading = Reading {}, answers = List<Answer>()
   for clause in clauses(sentence) {
     plain = plain_form(clause.text)
@@ -26,12 +27,12 @@ pub fn read(sentence: Str, on: Date) -> Reading {
       reading.unclear.push(clause.text)
     } else if plain.is_empty() or plain == "yes" {
       continue
-    } else if pause_in(plain, on) is some(until) {
-      reading.wishes.quiet_until = until
+    } else if pause_in(plain, on, order) is some(until) {
+      if until >= (reading.wishes.quiet_until else until) { reading.wishes.quiet_until = until }
     } else if vocabulary.pace_in(plain) is some(pace) {
-      reading.wishes.pace = pace
+      if pace.days >= (reading.wishes.pace else pace).days { reading.wishes.pace = pace }
     } else if vocabulary.envelope_in(plain) is some(envelope) {
-      reading.wishes.envelope = envelope
+      if reading.wishes.envelope != :separate { reading.wishes.envelope = envelope }
     } else if answers_in(plain) is some(found) and not may_be_refused(clause, found) {
       answers.extend(found)
     } else {
@@ -111,10 +112,10 @@ fn plain_form(clause: Str) -> Text {
 
 const pause_opening = "no anything "
 
-fn pause_in(clause: Str, on: Date) -> Date? {
+fn pause_in(clause: Str, on: Date, order: DateOrder) -> Date? {
   words = (try clause.strip_prefix(pause_opening)).words().list()
   match words {
-    ["until", ..] => dates.read_upcoming(words[1..], on)
+    ["until", ..] => dates.read_upcoming(words[1..], on, order: order)
     ["month"] => on.plus_months(1)
     ["year"] => on.plus_months(12)
     [count, "months"] => on.plus_months(try vocabulary.number_in(count))

@@ -78,7 +78,7 @@ fn date_of(row: Row, terms: Terms) -> Date {
 // A row that says yes in its own words has agreed to just that. Any other has agreed to the list's
 // terms, by the channels that it gives details for, and apart from what it refuses.
 fn wishes_of(row: Row, terms: Terms, details: Details, on: Date) -> Wishes {
-  reading = plain_words.read(row.cell(:wishes), on)
+  reading = plain_words.read(row.cell(:wishes), on, order: terms.date_order)
   if reading.unclear.first() is some(clause) { fail Fault.unclear_wishes(clause) }
   if not reading.wishes.granted.is_empty() { return reading.wishes }
 
