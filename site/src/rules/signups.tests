@@ -82,3 +82,8 @@ test "no limit in a row is read as looser than it was written" (
   expect wishes.pace?.days == limits.map(limit => paces[limit.1 % paces.size].1).max()
   expect (wishes.envelope == :separate) == limits.any(limit => limit.2)
 }
+
+test "a blank consent isn't a yes, though the name's heading is unknown" {
+  rows = pasted.read("Your name,Email,Consent\nAnn,a@b.org,Yes\nBo,b@b.org,").rows
+  expect read(rows[rows.size - 1], dated, today) fails _
+}
