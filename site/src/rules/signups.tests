@@ -87,3 +87,27 @@ test "a blank consent isn't a yes, though the name's heading is unknown" {
   rows = pasted.read("Your name,Email,Consent\nAnn,a@b.org,Yes\nBo,b@b.org,").rows
   expect read(rows[rows.size - 1], dated, today) fails _
 }
+
+test "only those who ticked the consent column are read, whatever is above or beside it" (
+  titles: List<Bool>,
+  has_known_heading: Bool,
+  ticked: List<Bool>,
+) {
+  var lines = titles.map(is_blank => Text(if is_blank { ",," } else { "Summer fair,," }))
+  lines.push("{if has_known_heading { "Name" } else { "Who are you?" }},Email,Opt in")
+  for at, is_ticked in ticked {
+    lines.push("Ann,{at}@b.org,{if is_ticked { "Y" } else { "" }}")
+  }
+
+  var agreed = List<Text>(), expected = List<Text>()
+  for row in pasted.read(lines.join("\n")).rows {
+    _ = read(row, dated, today) catch _ { continue }
+    agreed.push(row.cell(:email))
+  }
+
+  for at, is_ticked in ticked {
+    if is_ticked and has_known_heading { expected.push("{at}@b.org") }
+  }
+
+  expect agreed == expected
+}
