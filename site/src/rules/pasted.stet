@@ -48,14 +48,13 @@ pub fn read(text: Str) -> Pasted fails csv.ParseError {
   repaired =
     csv.repair(text, separator, csv.Leniency { quotes: :allow_bare, trim_around_quotes: true })
   var lines = csv.rows(repaired, separator).filter(cells => cells.any(cell => not cell.is_blank()))
-  first = copy (lines.first() else return Pasted { rows: [], ignored_columns: [] })
-  headed = first.map(heading => column_headed(spelling.key(heading)))
-  has_headings = headed.any(column => column?.is_for_name() == true)
-  if has_headings { _ = lines.remove(0) }
+  headings_at = find_headings(lines)
+  headings: List<Text> = if headings_at is some(at) { lines.remove(at) } else { [] }
+  headed = headings.map(heading => column_headed(spelling.key(heading)))
 
   var found = Pasted { rows: [], ignored_columns: [] }
   for at, cells in lines {
-    row = if has_headings {
+    row = if headings_at is some(from) and at >= from {
       row_of(at + 1, cells, headed, true)
     } else {
       row_of(at + 1, cells, guess_columns(cells), false)
@@ -64,11 +63,23 @@ pub fn read(text: Str) -> Pasted fails csv.ParseError {
     found.rows.push(row)
   }
 
-  for at, heading in first {
-    if has_headings and headed[at] is none { found.ignored_columns.push(spelling.tidy(heading)) }
+  for at, heading in headings {
+    if headed[at] is none { found.ignored_columns.push(spelling.tidy(heading)) }
   }
 
   found
+}
+
+// There may be a title above the headings. A column for consent is enough to tell them by, since
+// its blanks would otherwise be taken for yeses.
+fn find_headings(lines: [List<Text>]) -> Int? {
+  for at, cells in lines {
+    if guess_columns(cells).any(column => column is some(:email | :phone)) { continue }
+    columns = cells.filter_map(cell => column_headed(spelling.key(cell)))
+    if columns.any(column => column.is_for_name() or column == :consent) { return at }
+  }
+
+  none
 }
 
 // Without headings, the name comes first, and the other cells are known by their look.

@@ -78,3 +78,7 @@ test "someone's name is read the same from any columns, in any order" (
   list = read("{boxes.map(heading => heading.text).join(",")}\n{answers.join(",")}")
   expect list.rows.map(row => Text(row.cell(:name))) == ["Mary Jo van Dyke"]
 }
+
+test "someone's row isn't taken for the headings" {
+  expect read("Ann, a@b.org, agreed\nBo, b@b.org").rows.map(row => cells(row)[0]) == ["Ann", "Bo"]
+}
