@@ -158,3 +158,16 @@ test "however an earlier answer changes, a later one means the same person or is
   expect tab.value(row_3) == if is_same_person { chosen } else { "" }
   expect (outcomes(tab)[2] == "Needs your decision") == not is_same_person
 }
+
+test "strangers who gave only the same postcode don't share a letter" {
+  tab = open_tab("/import")
+  tab.type("The list", "Name,Email,Postcode\nJo Kay,jo@b.org,AB1 2CD\nUna Fox,una@b.org,AB1 2CD")
+  tab.type("Signed on", "2026-06-01")
+  for target in ["Events", "Email", "Post", "Preview", "Import 2 rows"] { tab.click(target) }
+  tab.visit("/campaigns/6?show=letters")
+  tab.click("Edit")
+  tab.click(role(:checkbox, "Email"))
+  tab.click("Save")
+  expect tab.is_visible(css(".envelope b"))
+  expect tab.texts(css(".envelope b")).filter(names => names.contains("Jo Kay")) == []
+}
