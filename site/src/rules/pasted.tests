@@ -82,3 +82,16 @@ test "someone's name is read the same from any columns, in any order" (
 test "someone's row isn't taken for the headings" {
   expect read("Ann, a@b.org, agreed\nBo, b@b.org").rows.map(row => cells(row)[0]) == ["Ann", "Bo"]
 }
+
+type Locality = town | city | county | postcode | zip
+
+test "a row has an address only if it has a street" (localities: List<Locality>) {
+  headings = localities.map(locality => "{locality.name},").join("")
+  places = localities.map(locality => if locality == :postcode { "AS1 2DW," } else { "Ashby," })
+  expect read("{headings}Name\n{places.join("")}Ann").rows[0].cell(:address) == ""
+  for street in ["", "-", "N/A", "none", "Not given", "ditto", "as above", "as12dw", "The Barn"] {
+    row = read("{headings}Address,Name\n{places.join("")}{street},Ann").rows[0]
+    whole = (places + [street]).join(" ")
+    expect row.cell(:address) == if street == "The Barn" { whole } else { "" }
+  }
+}
