@@ -14,6 +14,17 @@ pub fn Address.read(text: Str) -> Address? {
 // This is the same for two lines that have the same parts between their commas, in any order.
 pub fn Address.parts_key(self) -> Text { @line.split(',').map(key_of).sorted().join(",") }
 
+// What people write in place of an address.
+const placeholders: List<Text> = [
+  "", "n a", "na", "no", "none", "unknown", "not given", "not known", "tbc", "ditto", "same",
+  "as above", "same as above",
+]
+
+pub fn may_be_a_street(text: Str) -> Bool {
+  key = key_of(text)
+  not placeholders.has(key) and not is_postcode(key)
+}
+
 // The spelling's key, with any UK postcode as one word. A postcode's usual space is closed wherever
 // it comes, but other spaces only at the end, since "Flat B1, 23 St Ann's Road" has no B12 3ST.
 fn key_of(text: Str) -> Text {

@@ -1,5 +1,6 @@
 // Splitting a pasted list into rows, and working out what each column holds.
 import csv
+import ./address
 import ./dates
 import ./person
 import ./spelling
@@ -12,6 +13,7 @@ pub type Column =
   | email
   | phone
   | address
+  | locality
   | date
   | wishes
   | consent
@@ -19,7 +21,9 @@ pub type Column =
 fn Column.is_for_name(self) -> Bool { self is :name | :full_name | :first_name | :surname }
 
 // A column's cells are joined, as when there's one for the street and one for the town. The cell
-// for `:name` has the whole name, whichever columns it came from.
+// for `:name` has the whole name, whichever columns it came from. A `:locality` is part of
+// `:address`, which is blank if there's no street, since a whole town would otherwise be one
+// household.
 pub data Row { number: Int, cells: Map<Column, Text>, has_extra_cells: Bool }
 
 pub fn Row.cell(self, column: Column) -> Str { @cells.get(column) else "" }
@@ -34,7 +38,8 @@ table column_headed(heading: Str) -> Column? {
   "email" or "e mail" or "email address"     => :email
   "phone" or "phone number" or "telephone" or "tel" or "mobile" => :phone
   "address" or "address 1" or "address 2" or "street" => :address
-  "town" or "city" or "county" or "postcode" or "post code" or "zip" => :address
+  "address line 1" or "address line 2"       => :address
+  "town" or "city" or "county" or "postcode" or "post code" or "zip" => :locality
   "date" or "signed" or "signed on" or "signed up" or "timestamp" => :date
   "date signed" or "sign up date" or "signup date" or "consent date" => :date
   "wishes" or "preferences" or "permissions" => :wishes
@@ -99,10 +104,12 @@ fn guess_columns(cells: [Text]) -> List<Column?> {
 fn row_of(number: Int, cells: [Text], columns: [Column?], has_headings: Bool) -> Row {
   var row = Row { number, cells: Map(), has_extra_cells: false }
   for column in columns.filter_map(column => column) { row.cells[column] = "" }
+  var has_street = false
   for at, cell in cells {
     if cell.is_blank() { continue }
     if at < columns.size and columns[at] is some(column) {
-      edit joined = row.cells.get_or_insert(column, "")
+      if column == :address and address.may_be_a_street(cell) { has_street = true }
+      edit joined = row.cells.get_or_insert(if column == :locality { :address } else { column }, "")
       if not joined.is_empty() {
         if column.is_for_name() and spelling.key(cell) == spelling.key(joined) { continue }
         joined.add(if column.is_for_name() { " " } else { ", " })
@@ -114,6 +121,7 @@ fn row_of(number: Int, cells: [Text], columns: [Column?], has_headings: Bool) ->
     }
   }
 
+  if not has_street { row.cells[:address] = "" }
   row.cells[:name] = whole_name(row)
   row
 }
