@@ -171,3 +171,29 @@ test "strangers who gave only the same postcode don't share a letter" {
   expect tab.is_visible(css(".envelope b"))
   expect tab.texts(css(".envelope b")).filter(names => names.contains("Jo Kay")) == []
 }
+
+// Previews a list for newsletters by email.
+fn previewed_with_dates(rows: [Text]) -> BrowserTab {
+  tab = open_tab("/import")
+  tab.paste("The list", "Name,Email,Phone,Date,Consent,Wishes\n{rows.join("\n")}")
+  for target in ["Newsletters", "Email", "Preview"] { tab.click(target) }
+  tab
+}
+
+// Imports what it can, and gives the names on the next newsletter.
+fn import_and_mail(tab: BrowserTab) -> List<Text> {
+  if not tab.is_disabled(css(".summary .primary")) { tab.click(css(".summary .primary")) }
+  tab.visit(issue_42)
+  tab.texts(css("tbody td:first-child"))
+}
+
+test "someone who said yes and later no on one list isn't mailed" {
+  tab = previewed_with_dates([
+    "Jo Kay,jo@b.org,,1/1/2027,Yes",
+    "Jo Kay,jo@b.org,,1/2/2027,No",
+    "Una Fox,una@b.org,,1/1/2027,Yes",
+  ])
+
+  names = import_and_mail(tab)
+  expect names.has("Una Fox") and not names.has("Jo Kay")
+}
