@@ -197,3 +197,27 @@ test "someone who said yes and later no on one list isn't mailed" {
   names = import_and_mail(tab)
   expect names.has("Una Fox") and not names.has("Jo Kay")
 }
+
+// Jo is new, and Peter refused everything before either row.
+test "however a newer refusal comes to be set aside, the older yes gets nobody mailed" {
+  set_time_limit(120s)
+  (name, email) = each(("Jo Kay", "jo@b.org"), ("Peter Novak", "novak@example.org"))
+  refusals: List<Text> = [
+    "{name},{email},,1/1/2027,No,",
+    "{name},{email},,1/2/2027,,no newsletters",
+    "{name},{email},,1/2/2027,Yes,unsubscribe",
+    "{name},mistyped,,1/2/2027,Yes,no newsletters",
+    "{name},{email},,last week,Yes,nothing until June",
+    "{name},{email},,,Yes,no newsletters",
+    "{name},{email},,1/2/2028,Yes,no newsletters",
+    "{name},{email},,1/2/2027,Yes,,no newsletters",
+    ",{email},,1/2/2027,Yes,no newsletters",
+    "Me,,+44 7700 900999,1/2/2027,No,",
+    "Dr {name},,,1/2/2027,Yes,no newsletters",
+    "Me,{email},01632 960103,1/2/2027,Yes,no newsletters",
+  ]
+
+  rows: List<Text> = ["{name},{email},07700 900999,1/1/2027,Yes,", each(refusals)]
+  names = import_and_mail(previewed_with_dates(each(rows, rows.reversed())))
+  expect names.has("Arun Nair") and not names.has(name)
+}
