@@ -2,13 +2,15 @@
 import locale
 import time { Date }
 import ./rules/book { Book }
-import ./rules/importing { Choice, Effect }
+import ./rules/importing { Choice, Effect, Step }
 import ./rules/matching { Doubt }
+import ./rules/objections { Objection, objection_in }
 import ./rules/pasted
 import ./rules/permission { Channel, Permission }
 import ./rules/person { Details, Person, PersonId }
 import ./rules/signups { Fault, Signup, Terms }
 import ./rules/standing
+import ./rules/statement { Wishes }
 import ./wording
 
 pub table Verdict  | label: Str {
@@ -33,13 +35,17 @@ pub data Line {
   doubt: Doubt? = none,
 }
 
-// `added_by` has the position of the row that adds each new person.
+// `added_by` has the position of the row that adds each new person. Nothing may be imported while
+// `must_decide` has a row's number in it.
 pub data Preview {
   lines: List<Line>,
   signups: List<Signup>,
   after: Book,
   added_by: Map<PersonId, Int>,
+  must_decide: List<Int>,
 }
+
+data Readable { row: pasted.Row, signup: Signup, notes: List<Text> = [] }
 
 pub fn preview(
   book: Book,
@@ -48,40 +54,93 @@ pub fn preview(
   choices: Map<Int, Choice>,
   today: Date,
 ) -> Preview {
-  var lines = List<Line>(), readable = List<Signup>(), numbers = List<Int>()
-  for row in rows {
-    signup = signups.read(row, terms, today) catch fault {
-      lines.push(faulty_line(row, fault))
-      continue
-    }
-
-    readable.push(signup)
-    numbers.push(row.number)
-  }
-
-  var after = copy book
-  steps = importing.run(edit after, readable, choices, today) catch _ {
+  (readable, set_aside) = read_rows(rows, terms, today)
+  list = readable.map(found => found.signup)
+  var after = copy book, lines = set_aside
+  steps = importing.run(edit after, list, choices, today) catch _ {
     panic("the book refused a row that had been checked")
   }
 
   var added_by = Map<PersonId, Int>()
   for position, step in steps {
     if step.effect is :added(id) { added_by[id] = position }
-    signup = readable[position]
+    signup = list[position]
     (verdict, notes) = explain(step.effect, signup, book, after)
     (name, details) = (signup.details.name, wording.contact_details(signup.details))
     lines.push(Line {
-      number: numbers[position],
+      number: readable[position].row.number,
       name,
       details,
       verdict,
-      notes,
+      notes: notes + readable[position].notes,
       position,
       doubt: step.doubt,
     })
   }
 
-  Preview { lines: lines.sorted_by(line => line.number), signups: readable, after, added_by }
+  lines.sort_by(line => line.number)
+  must_decide = undecided_objections(readable, steps, terms, today)
+  Preview { lines, signups: list, after, added_by, must_decide }
+}
+
+// Gives the rows that can be imported, and a line for each that can't. A row loses its yes if one
+// of those may withdraw it, but keeps its own refusals.
+fn read_rows(rows: [pasted.Row], terms: Terms, today: Date) -> (List<Readable>, List<Line>) {
+  var all = List<Readable>(), lines = List<Line>(), unread = List<Objection>()
+  for row in rows {
+    signup = signups.read(row, terms, today) catch fault {
+      lines.push(set_aside_line(row, fault_note(fault)))
+      if objection_in(row, terms, today) is some(objection) { unread.push(objection) }
+      continue
+    }
+
+    all.push(Readable { row, signup })
+  }
+
+  for edit found in all {
+    keys = matching.keys_of(found.signup.details)
+    objection = unread.first_where(
+      other => other.may_outrank(found.signup.statement) and other.may_be_from(keys)
+    ) else continue
+
+    note = "Its yes is left out, since row {objection.number} may be a newer refusal from them."
+    found.notes.push(note)
+    found.signup.statement.wishes.granted.clear()
+    if found.is_empty() { lines.push(set_aside_line(found.row, note)) }
+  }
+
+  all.retain(found => not found.is_empty())
+  (all, lines)
+}
+
+fn Readable.is_empty(self) -> Bool { @signup.statement.wishes == Wishes {} }
+
+// The rows that are held back, and may withdraw a yes that would be imported without them.
+fn undecided_objections(
+  readable: [Readable],
+  steps: [Step],
+  terms: Terms,
+  today: Date,
+) -> List<Int> {
+  var held = List<(Objection, Doubt)>()
+  for position, step in steps {
+    if step.effect != :held_back { continue }
+    objection = objection_in(readable[position].row, terms, today) else continue
+    held.push((objection, step.doubt else panic("only a doubtful row is held back")))
+  }
+
+  var numbers = Set<Int>()
+  for position, step in steps {
+    (:added(id) | :recorded(id)) = step.effect else continue
+    signup = readable[position].signup
+    keys = matching.keys_of(signup.details)
+    for (objection, doubt) in held {
+      may_be_theirs = doubt.candidates.has(id) or objection.may_be_from(keys)
+      if may_be_theirs and objection.may_outrank(signup.statement) { numbers.add(objection.number) }
+    }
+  }
+
+  numbers.keys().sorted()
 }
 
 fn explain(effect: Effect, signup: Signup, before: Book, after: Book) -> (Verdict, List<Text>) {
@@ -138,18 +197,21 @@ fn detail_notes(pasted: Details, was: Person, now: Person) -> List<Text> {
   notes
 }
 
-fn faulty_line(row: pasted.Row, fault: Fault) -> Line {
-  note: Text = match fault {
+fn fault_note(fault: Fault) -> Text {
+  match fault {
     :extra_cells => "It has a cell that belongs to no column. Add headings, or put quotes round text that has commas."
     :bad_details(problem) => "{problem}"
     :no_date => "It has no date. Go back and give the day on which the list was signed."
     :bad_date(text) => "“{text}” can’t be read as a date."
     :future_date(day) => "{locale.date(day)} is in the future."
-    :no_consent => "Its consent column doesn’t say yes."
+    :no_consent =>
+      "Its consent column doesn’t say yes. If a supporter has said no, record that by hand."
     :unclear_wishes(clause) => "“{clause}” wasn’t understood. Record this one by hand."
     :nothing_to_record => "It has no details for the channels that were ticked."
   }
+}
 
+fn set_aside_line(row: pasted.Row, note: Str) -> Line {
   Line {
     number: row.number,
     name: row.cell(:name),

@@ -59,3 +59,22 @@ test "a row at a supporter's address waits, whatever the order of its columns" (
 
   expect line.doubt?.candidates == if number == 4 { some([0, 1]) } else { none }
 }
+
+test "a row that can't be read only takes the yes from its own person's rows, up to its day" {
+  found = lines("""
+    Name,Email,Address,Date,Consent,Wishes
+    Jo Kay,jo@b.org,The Barn,1/2/2027,No
+    Jo Kay,jo@b.org,The Barn,1/1/2027,Yes,no events
+    Jo Kay,jo@b.org,The Barn,1/2/2027,Yes
+    Jo Kay,jo@b.org,The Barn,2/2/2027,Yes
+    Al Kay,al@b.org,The Barn,1/1/2027,Yes
+    Al Kay,al@b.org,The Barn,1/2/2027,
+    Al Kay,mistyped,The Barn,1/2/2027,Yes,news by email
+    """)
+
+  left_out = "Its yes is left out, since row 1 may be a newer refusal from them."
+  expect found[1].notes == ["Jan 1, 2027: No to events", left_out]
+  expect found[2].notes == [left_out] and found[2].verdict == :unreadable
+  expect found[3].notes == ["Feb 2, 2027: Yes to newsletters and appeals by email"]
+  expect found[4].notes == ["Jan 1, 2027: Yes to newsletters and appeals by email"]
+}

@@ -32,6 +32,8 @@ pub type Fault =
 
 const ticks: List<Text> = ["yes", "y", "true", "1", "✓", "✔"]
 
+pub fn is_tick(mark: Str) -> Bool { ticks.has(mark.lower_ascii()) }
+
 pub fn read(row: Row, terms: Terms, today: Date) -> Signup fails Fault {
   // A sign-up has its row's date, or else the list's. It's never today's by default, nor in the
   // future.
@@ -54,11 +56,15 @@ pub fn read(row: Row, terms: Terms, today: Date) -> Signup fails Fault {
     fail Fault.bad_details(problem)
   }
 
-  if row.cells.get(:consent) is some(mark) and not ticks.has(mark.lower_ascii()) {
+  if row.cells.get(:consent) is some(mark) and not is_tick(mark) {
     fail Fault.no_consent
   }
 
-  on = date_of(row, terms)
+  on = date_of(row, terms) else {
+    if row.cell(:date).is_empty() { fail Fault.no_date }
+    fail Fault.bad_date(row.cell(:date))
+  }
+
   if on > today { fail Fault.future_date(on) }
   wishes = wishes_of(row, terms, details, on)
   if wishes == Wishes {} { fail Fault.nothing_to_record }
@@ -69,10 +75,9 @@ pub fn read(row: Row, terms: Terms, today: Date) -> Signup fails Fault {
   }
 }
 
-fn date_of(row: Row, terms: Terms) -> Date {
+pub fn date_of(row: Row, terms: Terms) -> Date? {
   written = row.cell(:date)
-  if written.is_empty() { return terms.signed_on else fail Fault.no_date }
-  dates.read(written, terms.date_order) else fail Fault.bad_date(written)
+  if written.is_empty() { terms.signed_on } else { dates.read(written, terms.date_order) }
 }
 
 // A row that says yes in its own words has agreed to just that. Any other has agreed to the list's

@@ -75,10 +75,20 @@ pub view ImportPreview(
     </dl>
     <button class="ghost end" on.click={on.done()}>"Start over"</button>
     <button on.click={on.back()}>"Back"</button>
-    <button class="primary" disabled={@ready == 0} on.click={import_rows()}>
+    <button
+      class="primary"
+      disabled={@ready == 0 or not @found.must_decide.is_empty()}
+      on.click={import_rows()}
+    >
       "Import {@ready.with_noun("row", "rows")}"
     </button>
   </div>
+  if not @found.must_decide.is_empty() {
+    undecided = @found.must_decide.map(number => "{@found.lines[number - 1].name} (row {number})")
+    <p class="alert danger" role="alert">
+      "First decide about {wording.first_few(undecided)}, who may have withdrawn a yes in this list."
+    </p>
+  }
   if not list.ignored_columns.is_empty() {
     <p class="alert warning">
       "These columns will be ignored: {wording.series(list.ignored_columns.map(name => "“{name}”"))}. Check that they don’t hold a refusal, or the date of signing."

@@ -221,3 +221,17 @@ test "however a newer refusal comes to be set aside, the older yes gets nobody m
   names = import_and_mail(previewed_with_dates(each(rows, rows.reversed())))
   expect names.has("Arun Nair") and not names.has(name)
 }
+
+test "a doubtful row that may withdraw a yes has to be decided before the import" {
+  tab = previewed_with_dates([
+    "Jo Kay,jo@b.org,,1/1/2027,Yes",
+    "Mrs Jo Kay,,,1/2/2027,Yes,no newsletters",
+  ])
+
+  expect tab.has_text(role(:alert), "First decide about Mrs Jo Kay (row 2),")
+  expect tab.is_disabled("Import 1 row")
+  tab.type("Who is Mrs Jo Kay, in row 2?", "Same as Jo Kay (jo@b.org)")
+  expect outcomes(tab) == ["Refusal stands", "Already a supporter"]
+  tab.click("Import 2 rows")
+  expect tab.is_visible("27 people in the book")
+}
