@@ -31,3 +31,26 @@ test "a form that was open while another tab restored a backup doesn't rename so
   second.visit("/supporters/1")
   expect second.texts(css("h1")) == ["Tom Moss"]
 }
+
+test "nothing that was begun in one book is saved in the one that takes its place" {
+  set_time_limit(120s)
+  beginnings: List<(Text, List<Text>, Text)> = [
+    ("/supporters/1", ["Edit details"], "Save"),
+    ("/supporters/1", ["Record a statement", "Events by post: Not asked"], "Record it"),
+    ("/supporters/1", ["Strike out the phone call of 19 Jan 2027"], "Strike out"),
+    ("/campaigns/4", ["Edit"], "Save"),
+    ("/campaigns/4", ["Discard"], "Discard it"),
+    ("/campaigns/4", ["Mark as sent"], "Lock the list"),
+    ("/import", ["Try an example", "Preview"], "Import 5 rows"),
+  ]
+
+  (address, clicks, finish) = each(beginnings)
+  tab = open_tab("/")
+  tab.visit(address)
+  for target in clicks { tab.click(target) }
+  expect tab.is_visible(finish)
+  restore_another_book(open_tab("/"))
+  restored = tab.stored_file("books/current")?.text()
+  if tab.is_visible(finish) { tab.click(finish) }
+  expect restored is not none and tab.stored_file("books/current")?.text() == restored
+}
