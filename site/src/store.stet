@@ -1,12 +1,14 @@
 // The book that's open, which is saved in the browser, and today's date.
 import json { Json }
 import locale
+import page
 import storage
 import time { Date }
 import ./rules/book { Book, Problem }
 import ./sample
 
-pub data Saved { book: Book, is_sample: Bool = false }
+// A book gets a new `edition` whenever it takes the place of another.
+pub data Saved { book: Book, is_sample: Bool = false, edition: Text = "" }
 pub Saved is Json
 
 const shelf_name = "books"
@@ -31,6 +33,18 @@ pub live is_unreadable =
 
 pub live cannot_save = @shelf.has_failed or @shelf.is_unavailable
 
+// The edition that this tab is working in. In any other, an id may mean someone else.
+pub var edition: Text? = none
+pub live is_replaced = @edition is some(opened) and opened != @saved.edition
+
+task open_the_book {
+  run while not @is_loading and not @is_unreadable
+
+  if @edition is none { open_new_edition() }
+}
+
+pub fn open_new_edition() { @edition = @saved.edition }
+
 fn read_today() -> Date {
   locale.local_date(Clock.now()) else panic("the clock is far out of range")
 }
@@ -47,6 +61,7 @@ task follow_the_calendar {
 pub fn change<R: Owned>(make_change: fn(edit Book) -> R fails Problem) -> R fails Problem {
   // The sample is standing in, and would be saved over the real book.
   if @is_loading or @is_unreadable { fail Problem.book_unread }
+  if @is_replaced { fail Problem.book_replaced }
 
   var next = copy @saved
   answer = make_change(edit next.book)
@@ -58,7 +73,10 @@ pub fn change<R: Owned>(make_change: fn(edit Book) -> R fails Problem) -> R fail
 fn save(_was: Book, take next: Saved) { @shelf.set(key, next) }
 
 // The one way in which a book's past can be lost, so app.stet claims that it's always confirmed.
-pub fn replace_with(next: Saved) { @shelf.set(key, next) }
+pub fn replace_with(next: Saved) {
+  @shelf.set(key, Saved { ..next, edition: page.uuid() })
+  open_new_edition()
+}
 
 pub fn backup() -> Text { json.encode(@saved) }
 

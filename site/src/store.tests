@@ -54,3 +54,11 @@ test "nothing that was begun in one book is saved in the one that takes its plac
   if tab.is_visible(finish) { tab.click(finish) }
   expect restored is not none and tab.stored_file("books/current")?.text() == restored
 }
+
+test "a tab says that the book was replaced, and can then work in the new one" {
+  tab = open_tab("/supporters/1")
+  restore_another_book(open_tab("/"))
+  expect tab.texts(css("h1")) == ["The book was replaced in another tab"]
+  for target in ["Open the new book", "Settings", "Save"] { tab.click(target) }
+  expect tab.is_visible("Settings saved.")
+}

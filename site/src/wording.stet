@@ -86,6 +86,7 @@ pub fn problem(what: Problem) -> Text {
     :list_changed => "The list changed while you were deciding. Please look it over again."
     :nobody_included => "Nobody is on the list."
     :book_unread => "The saved book can’t be read, so nothing was changed."
+    :book_replaced => "The book was replaced in another tab, so nothing was changed."
   }
 }
 

@@ -74,6 +74,7 @@ pub type Problem =
   | list_changed
   | nobody_included
   | book_unread
+  | book_replaced
 
 pub fn Book.new(charity: Str) -> Book {
   Book { charity, rest_days: 14, people: [], drafts: [], sent: [], next_campaign: 1 }

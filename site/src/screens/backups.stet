@@ -78,6 +78,21 @@ fn warning(next: Book) -> Text {
   "This replaces the whole book. You’ll lose {lost}, along with any refusals among them."
 }
 
+// This takes the place of every screen, which closes any form that was about the old book.
+pub view Replaced() {
+  <title>"The book was replaced"</title>
+  <div class="card empty">
+    <h1>"The book was replaced in another tab"</h1>
+    <p>"Anything that you hadn’t saved here was about the old book, and wasn’t put in the new one."</p>
+    <button class="primary" on.click={open_new_book()}>"Open the new book"</button>
+  </div>
+}
+
+fn open_new_book() {
+  store.open_new_edition()
+  router.replace("/")
+}
+
 // This takes the place of every screen, so that nothing is saved over a book that might be rescued.
 pub view Unreadable() {
   <title>"The book can’t be read"</title>

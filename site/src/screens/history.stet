@@ -3,6 +3,7 @@ import icons { Icon }
 import locale
 import time { Date }
 import widgets/dialog
+import widgets/toasts
 import ../parts/marks { ChannelIcon }
 import ../rules/campaign { CampaignId, Mailing, Outcome }
 import ../rules/person { Person }
@@ -66,7 +67,9 @@ view Said(person: Person, position: Int, said: Statement) {
       return
     }
 
-    store.change(book => book.set_struck_out(id, at, is_struck_out))
+    store.change(book => book.set_struck_out(id, at, is_struck_out)) catch error {
+      toasts.show(wording.problem(error), kind: :error)
+    }
   }
 
   <span class="bullet spoken"><Icon name={icons.quote}/></span>

@@ -4,7 +4,7 @@ import router
 import widgets/dialog
 import widgets/toasts
 import ../store
-import ./backups { BackupButton, Unreadable }
+import ./backups { BackupButton, Replaced, Unreadable }
 
 pub view Layout(children: view()) {
   <div class="shell side">
@@ -23,6 +23,8 @@ pub view Layout(children: view()) {
     <main class="flow">
       if store.is_unreadable {
         <Unreadable/>
+      } else if store.is_replaced {
+        <Replaced/>
       } else if not store.is_loading {
         <Banners/>
         children()
