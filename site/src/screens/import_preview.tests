@@ -235,3 +235,19 @@ test "a doubtful row that may withdraw a yes has to be decided before the import
   tab.click("Import 2 rows")
   expect tab.is_visible("27 people in the book")
 }
+
+test "an answer doesn't pass to a namesake when someone is added by hand meanwhile" {
+  tab = previewed(["Name,Address", "Jo Kay,1 Elm St", "Jo Kay,2 Oak St", "Mrs Jo Kay,8 Pond Road"])
+  tab.type("Who is Jo Kay, in row 2?", "Someone new")
+  tab.type("Who is Mrs Jo Kay, in row 3?", "Same as Jo Kay (2 Oak St)")
+  add_by_hand(tab, "Una Fox")
+  tab.click(role(:link, "Import"))
+  expect outcomes(tab)[2] == "Needs your decision"
+}
+
+fn add_by_hand(tab: BrowserTab, name: Str) {
+  tab.click(role(:link, "Supporters"))
+  tab.click("Add a supporter")
+  tab.type(role(:field, "Name"), name)
+  tab.click("Save")
+}
