@@ -251,3 +251,27 @@ fn add_by_hand(tab: BrowserTab, name: Str) {
   tab.type(role(:field, "Name"), name)
   tab.click("Save")
 }
+
+test "an answer is asked again exactly when the book has changed under it" {
+  set_time_limit(120s)
+  (change, in_another_tab) = (each("Una Fox", "Sue Hale", "replace"), each(false, true))
+  mill_lane = `"4 Mill Lane, Ashcombe, AS1 2DW"`
+  tab = previewed(["Name,Address", "Sue Hale,{mill_lane}", "Thomas Hale,{mill_lane}"])
+  tab.type("Who is Sue Hale, in row 1?", "Someone new")
+  tab.type("Who is Thomas Hale, in row 2?", same_as_tom)
+
+  other = if in_another_tab { open_tab("/") } else { tab }
+  if change == "replace" {
+    for target in ["Settings", "Load the sample charity", "Replace the book"] {
+      other.click(target)
+    }
+
+    if in_another_tab { tab.click("Open the new book") }
+  } else {
+    add_by_hand(other, change)
+  }
+
+  tab.click(role(:link, "Import"))
+  expect outcomes(tab).map(outcome => outcome == "Needs your decision")
+    == [change != "Una Fox", change == "replace"]
+}
