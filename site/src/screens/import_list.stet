@@ -8,7 +8,7 @@ import ../rules/permission { Channel, Topic }
 import ../rules/signups { Terms }
 import ../sample
 import ../store
-import ./import_preview { ImportPreview }
+import ./import_preview { Basis, ImportPreview }
 import ./layout { Layout }
 
 const blank_terms = Terms { title: "", signed_on: none, topics: [], channels: [] }
@@ -18,6 +18,7 @@ var text = ""
 var terms = blank_terms
 var previewed: pasted.Pasted? = none
 var choices = Map<Int, Choice>()
+var basis = Basis {}
 var problem: Text? = none
 
 fn start_over() {
@@ -73,6 +74,7 @@ view ImportList() at "/import" in Layout {
       list={list}
       terms={@terms}
       choices={edit @choices}
+      basis={edit @basis}
       on.back={@previewed = none}
       on.done={start_over()}
     />

@@ -24,10 +24,18 @@ fn columns() -> List<data_table.Column> {
   ]
 }
 
+// The book in which some choices were made. Those whom the list adds have the ids after its people.
+pub data Basis { edition: Text? = none, people: Int = 0 }
+
+fn current_basis() -> Basis {
+  Basis { edition: store.edition, people: store.book.people.size }
+}
+
 pub view ImportPreview(
   list: Pasted,
   terms: Terms,
   edit choices: Map<Int, Choice>,
+  edit basis: Basis,
   on.back,
   on.done,
 ) {
@@ -36,6 +44,25 @@ pub view ImportPreview(
   live rows =
     @found.lines.map(line => Row { number: line.number, name: line.name, verdict: line.verdict })
   live table = data_table.table(@rows, row => "{row.number}", columns())
+
+  // The officer may add someone by hand, or restore a backup, and then come back to the list.
+  task forget_stale_choices {
+    restart on current_basis()
+
+    (was, now, lines) = (copy @basis, current_basis(), copy @found.lines)
+    for line in lines {
+      position = line.position else continue
+      choice = @choices.get(position) else continue
+      is_stale = match choice {
+        :same_as(id) => id >= was.people and now.people != was.people
+        :someone_new => line.doubt?.candidates.any(id => was.people <= id < now.people) == true
+      }
+
+      if is_stale or now.edition != was.edition { _ = @choices.swap_remove(position) }
+    }
+
+    @basis = now
+  }
 
   fn choose(position: Int, choice: Choice?) {
     before = copy @found.added_by
@@ -58,6 +85,7 @@ pub view ImportPreview(
 
     // Rows that weren't imported stay in sight. Whoever was new a moment ago is now in the book.
     @choices.retain((_, choice) => choice != :someone_new)
+    @basis = current_basis()
     if not has_leftovers {
       on.done()
       router.push("/supporters")
