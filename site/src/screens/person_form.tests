@@ -84,3 +84,14 @@ test "an address is suggested from its postcode, whole or in part, with or witho
   expect tab.texts(css(".facts dd"))[2..5]
     == ["4 Mill Lane, Ashcombe, AS12DW", "Margaret Hale", "Tom Hale"]
 }
+
+test "a form that was left open doesn't undo a move that another tab has saved" {
+  (first, second) = (open_tab("/supporters/0"), open_tab("/households"))
+  first.click("Edit details")
+  second.click("Move 4 Mill Lane, Ashcombe, AS1 2DW")
+  second.type("New address", "The Barn")
+  second.click("Save")
+  first.type("Phone", "01632 960999")
+  first.click("Save")
+  expect first.texts(css(".facts dd"))[1..3] == ["01632 960999", "The Barn"]
+}
