@@ -41,3 +41,53 @@ test "clicking and typing at random breaks nothing" {
   set_time_limit(120s)
   open_tab(each("/supporters/15", "/campaigns/4", "/import")).run_random_steps(40)
 }
+
+data Edit { field: Text, text: Text }
+
+fn edit_in_two_tabs(address: Str, button: Str, one: Edit, other: Edit) {
+  if one == other { return }
+  (first, second) = (open_tab(address), open_tab(address))
+  first.click(button)
+  second.click(button)
+  first.type(one.field, one.text)
+  second.type(other.field, other.text)
+  typed = (first.value(one.field), second.value(other.field))
+  second.click("Save")
+  first.click("Save")
+  first.click(button)
+  expect (first.value(one.field), first.value(other.field)) == typed
+}
+
+test "two tabs that change different details of a supporter keep both" {
+  set_time_limit(120s)
+  edits: List<Edit> = [
+    Edit { field: "Name", text: "Meg Hale" },
+    Edit { field: "Email", text: "meg@example.org" },
+    Edit { field: "Phone", text: "01632 960999" },
+    Edit { field: "Address", text: "The Barn" },
+    Edit { field: "Record", text: "Closed: Gone away" },
+  ]
+  edit_in_two_tabs("/supporters/0", "Edit details", each(edits), each(edits))
+}
+
+test "two tabs that change different parts of a campaign keep both" {
+  set_time_limit(120s)
+  edits: List<Edit> = [
+    Edit { field: "Campaign name", text: "Spring news" },
+    Edit { field: "Topic", text: "Events" },
+    Edit { field: "Goes out on", text: "2027-04-01" },
+  ]
+  edit_in_two_tabs("/campaigns/4", "Edit", each(edits), each(edits))
+}
+
+test "the second of two tabs to move a household is told that it has gone" {
+  (first, second) = (open_tab("/households"), open_tab("/households"))
+  for (tab, address) in [(first, "The Barn"), (second, "The Lodge")] {
+    tab.click("Move 4 Mill Lane, Ashcombe, AS1 2DW")
+    tab.type("New address", address)
+  }
+
+  first.click("Save")
+  second.click("Save")
+  expect second.is_visible("This household was changed in another tab. Cancel, and look again.")
+}
