@@ -22,3 +22,8 @@ pub view FormDialog(
     </form>
   </dialog.AlertDialog>
 }
+
+// What to save for one field. If it wasn't changed, whatever another tab has saved since stands.
+pub fn merge<T: Equal + Copy + Owned>(opened: T, typed: T, saved: T) -> T {
+  if typed == opened { saved } else { typed }
+}

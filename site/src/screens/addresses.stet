@@ -89,6 +89,12 @@ view MoveForm(home: Household, on.close) {
       return
     }
 
+    living_there = store.book.people.filter(person => person.details.lives_at(home.address))
+    if living_there.map(person => person.id) != home.members.map(person => person.id) {
+      @problem = "This household was changed in another tab. Cancel, and look again."
+      return
+    }
+
     store.change(book => book.move_household(home.address, to))
     toasts.show("Moved to {to.line}.", kind: :success)
     on.close()

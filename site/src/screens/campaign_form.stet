@@ -2,7 +2,7 @@
 import router
 import time { Date }
 import extra/sortable { Sortable }
-import ../parts/form_dialog { FormDialog }
+import ../parts/form_dialog { FormDialog, merge }
 import ../parts/marks { ChannelIcon }
 import ../parts/pickers { GroupsField }
 import ../rules/campaign { Campaign }
@@ -13,6 +13,17 @@ import ../wording
 
 const usual_channels: List<Channel> = [:email, :post]
 
+fn merge_drafts(opened: Campaign, typed: Campaign, saved: Campaign) -> Campaign {
+  Campaign {
+    id: saved.id,
+    name: merge(opened.name, typed.name, saved.name),
+    topic: merge(opened.topic, typed.topic, saved.topic),
+    channels: merge(opened.channels, typed.channels, saved.channels),
+    groups: merge(opened.groups, typed.groups, saved.groups),
+    planned_for: merge(opened.planned_for, typed.planned_for, saved.planned_for),
+  }
+}
+
 // With no draft, it adds one.
 pub view CampaignForm(draft: Campaign?, on.close) {
   var name = draft?.name else ""
@@ -21,6 +32,7 @@ pub view CampaignForm(draft: Campaign?, on.close) {
   var groups: List<Text> = draft?.groups else []
   var ticked: List<Channel> = draft?.channels else usual_channels
   var order: List<Channel> = @ticked + Channel.all.filter(channel => not @ticked.has(channel))
+  var first_draft: Campaign? = draft
   var problem: Text? = none
 
   live campaign = Campaign {
@@ -46,11 +58,11 @@ pub view CampaignForm(draft: Campaign?, on.close) {
       @problem = "Tick at least one channel."
     } else if @planned_for is none {
       @problem = "Choose the day on which it will go out."
-    } else if draft is none {
-      router.push("/campaigns/{store.change(book => book.add_draft(@campaign))}")
-    } else {
-      store.change(book => book.update_draft(@campaign))
+    } else if @first_draft is some(opened) and draft is some(saved) {
+      store.change(book => book.update_draft(merge_drafts(opened, @campaign, saved)))
       on.close()
+    } else {
+      router.push("/campaigns/{store.change(book => book.add_draft(@campaign))}")
     }
   }
 

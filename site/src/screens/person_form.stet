@@ -1,12 +1,22 @@
 // Adding a supporter, or changing their details.
 import router
-import ../parts/form_dialog { FormDialog }
+import ../parts/form_dialog { FormDialog, merge }
 import ../parts/pickers { AddressField, GroupsField }
 import ../rules/book { Problem }
 import ../rules/person { Closure, Details, DetailsProblem, Person }
 import ../rules/spelling
 import ../store
 import ../wording
+
+fn merge_details(opened: Details, typed: Details, saved: Details) -> Details {
+  Details {
+    name: merge(opened.name, typed.name, saved.name),
+    email: merge(opened.email, typed.email, saved.email),
+    phone: merge(opened.phone, typed.phone, saved.phone),
+    address: merge(opened.address, typed.address, saved.address),
+    groups: merge(opened.groups, typed.groups, saved.groups),
+  }
+}
 
 // With no person, it adds one.
 pub view PersonForm(person: read Person?, on.close) {
@@ -17,6 +27,7 @@ pub view PersonForm(person: read Person?, on.close) {
   var groups: List<Text> = person?.details.groups else []
   var closure: Closure? = person?.closure
   var first_closure: Closure? = person?.closure
+  var first_details: Details? = person?.details
   var problem: Text? = none
 
   live name_key = spelling.key(@name)
@@ -25,9 +36,9 @@ pub view PersonForm(person: read Person?, on.close) {
 
   fn save() {
     details = Details { ..Details.read(@name, @email, @phone, @address), groups: @groups }
-    if person?.id is some(id) {
+    if person?.id is some(id) and @first_details is some(opened) {
       store.change(book => {
-        book.update(id, details)
+        book.update(id, merge_details(opened, details, book.people[id].details))
 
         // Correcting a phone number mustn't reopen a record that another tab has just closed.
         if @closure != @first_closure { book.set_closure(id, @closure) }
