@@ -93,3 +93,27 @@ test "a change that couldn't be saved is reported until one is" {
   tab.click("Save")
   expect not tab.is_visible(css("main [role=alert]"))
 }
+
+// Makes the sample the charity's own book, and gives a backup of it.
+fn adopt_sample(tab: BrowserTab) -> Text {
+  tab.click("Download a backup")
+  backup = tab.downloads()[0].text().replace(`"is_sample":true`, `"is_sample":false`)
+  choose_backup(tab, backup)
+  tab.click("Replace the book")
+  backup
+}
+
+fn close_record(tab: BrowserTab) {
+  tab.visit("/supporters/0")
+  tab.click("Edit details")
+  tab.type("Record", "Closed: Asked to leave")
+  tab.click("Save")
+}
+
+test "a backup that would reopen someone's record says so" {
+  tab = open_tab("/settings")
+  backup = adopt_sample(tab)
+  close_record(tab)
+  choose_backup(tab, backup)
+  expect tab.has_text(css("dialog"), "You’ll lose 1 closure of a record,")
+}
