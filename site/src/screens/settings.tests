@@ -1,5 +1,5 @@
 import test_tabs { BrowserTab, css, open_tab, role }
-import ./helpers { choose_backup }
+import ./helpers { choose_backup, mark_as_sent }
 
 with test_tabs
 
@@ -116,4 +116,49 @@ test "a backup that would reopen someone's record says so" {
   close_record(tab)
   choose_backup(tab, backup)
   expect tab.has_text(css("dialog"), "You’ll lose 1 closure of a record,")
+}
+
+type Loss = supporter | statement | strike_out | closure | mailing
+
+test "nothing is lost to a backup unmentioned, even if it was saved while the question was open" {
+  set_time_limit(120s)
+  (loss, is_meanwhile) = (each(Loss.all), each(false, true))
+  tab = open_tab("/settings")
+  backup = adopt_sample(tab)
+  if is_meanwhile { choose_backup(tab, backup) }
+  words = make_something_to_lose(open_tab("/supporters/1"), loss)
+  if is_meanwhile { tab.click("Replace the book") } else { choose_backup(tab, backup) }
+  expect tab.is_visible(css("dialog")) and tab.has_text(css("dialog"), "You’ll lose 1 {words},")
+}
+
+fn make_something_to_lose(tab: BrowserTab, loss: Loss) -> Text {
+  match loss {
+    :supporter => {
+      for target in ["Supporters", "Add a supporter"] { tab.click(target) }
+      tab.type(role(:field, "Name"), "Una Fox")
+      tab.click("Save")
+      "supporter"
+    }
+    :statement => {
+      for target in ["Record a statement", "Events by post: Not asked", "Record it"] {
+        tab.click(target)
+      }
+
+      "statement"
+    }
+    :strike_out => {
+      tab.click("Strike out the letter of 30 May 2025")
+      tab.click(css("dialog .danger"))
+      "statement"
+    }
+    :closure => {
+      close_record(tab)
+      "closure of a record"
+    }
+    :mailing => {
+      tab.visit("/campaigns/4")
+      mark_as_sent(tab)
+      "sent mailing"
+    }
+  }
 }
