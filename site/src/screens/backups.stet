@@ -9,6 +9,7 @@ import widgets/toasts
 import ../rules/book { Book }
 import ../sample
 import ../store { Saved }
+import ../wording
 
 pub view BackupButton() {
   <button on.click={Files.download(File([store.backup()], "permission-book-{store.today}.json"))}>
@@ -52,11 +53,17 @@ pub action load_sample() {
 }
 
 fn confirm_and_replace(question: Str, next: Saved) -> Bool {
-  detail = warning(next.book)
-  is_sure =
-    await dialog.confirm(question, detail: detail, accept: "Replace the book", is_destructive: true)
-  if is_sure { store.replace_with(next) }
-  is_sure
+  loop {
+    detail = warning(next.book)
+    is_sure =
+      await dialog.confirm(question, detail: detail, accept: "Replace the book", is_destructive: true)
+    if not is_sure { return false }
+
+    // If another tab has saved something meanwhile, there's more to lose than they agreed to.
+    if warning(next.book) != detail { continue }
+    store.replace_with(next)
+    return true
+  }
 }
 
 // An old backup lacks the refusals that have come in since, so the question counts what would go.
@@ -72,10 +79,19 @@ fn warning(next: Book) -> Text {
     )
   })
 
+  closures = store.book.people.count(
+    person => person.closure is not none and next.people.get(person.id)?.closure is none
+  )
+
+  people = store.book.people.size - next.people.size
   mailings = store.book.sent.count(mailing => not next.sent.has(mailing))
-  if statements + mailings == 0 { return "This replaces the whole book." }
-  lost = "{statements.with_noun("statement", "statements")} and {mailings.with_noun("sent mailing", "sent mailings")}"
-  "This replaces the whole book. You’ll lose {lost}, along with any refusals among them."
+  var lost = List<Text>()
+  if people > 0 { lost.push(people.with_noun("supporter", "supporters")) }
+  if statements > 0 { lost.push(statements.with_noun("statement", "statements")) }
+  if closures > 0 { lost.push(closures.with_noun("closure of a record", "closures of records")) }
+  if mailings > 0 { lost.push(mailings.with_noun("sent mailing", "sent mailings")) }
+  if lost.is_empty() { return "This replaces the whole book." }
+  "This replaces the whole book. You’ll lose {wording.series(lost)}, along with any refusals among them."
 }
 
 // This takes the place of every screen, which closes any form that was about the old book.
