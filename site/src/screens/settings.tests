@@ -162,3 +162,11 @@ fn make_something_to_lose(tab: BrowserTab, loss: Loss) -> Text {
     }
   }
 }
+
+test "a backup that gives two people one email address is refused" {
+  tab = open_tab("/settings")
+  tab.click("Download a backup")
+  choose_backup(tab, tab.downloads()[0].text().replace("arun@example.org", "novak@example.org"))
+  expect tab.is_visible("Two supporters in that backup have the email address novak@example.org.")
+  expect not tab.is_visible("Replace the book")
+}
