@@ -3,7 +3,7 @@
 import calls { CallError }
 import site
 import widgets/dialog
-import ./rules/book { Book }
+import ./rules/book { Book, has_unique_emails }
 import ./rules/past
 import ./screens/addresses
 import ./screens/campaign
@@ -18,6 +18,9 @@ import ./store
 
 // The book is only ever replaced after the officer has said yes to a question.
 claim before store.replace_with(_) { dialog.confirm returned true }
+
+// No operation gives an email address a second owner, and nor does the book that they begin with.
+claim before store.replace_with(next) { has_unique_emails(next.book.people) }
 
 // Whatever function a screen passes to store.change, the book that's saved has the old one's past.
 claim before store.save(was, now) {
