@@ -1,5 +1,6 @@
 // The whole register. Its fields can only be changed by the methods here, so the claims below the
 // type hold whatever the page does.
+import email { Email }
 import json { Json }
 import time { Date }
 import ./address { Address }
@@ -174,6 +175,24 @@ fn Book.check_email_is_free(self, details: Details, id: PersonId) {
       is some(owner) {
     fail Problem.email_taken(owner.details.name)
   }
+}
+
+// Only a backup that was edited by hand can have one.
+pub fn Book.shared_email(self) -> Email? {
+  claim if result is none { has_unique_emails(@people) }
+
+  var owners = Map<Email, PersonId>()
+  for id, person in @people {
+    invariant every earlier in 0..id {
+      if @people[earlier].details.email is some(held) { owners.get(held) == earlier }
+    }
+
+    address = person.details.email else continue
+    if owners.has(address) { return address }
+    owners[address] = id
+  }
+
+  none
 }
 
 // The book gives the campaign its id.

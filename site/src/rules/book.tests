@@ -65,3 +65,23 @@ test "a book reads back as it was saved, and one with muddled ids isn't read" {
   expect json.try_decode<Book>(saved) == book
   expect json.try_decode<Book>(saved.replace(`"id":0`, `"id":7`)) is none
 }
+
+type Mailbox = Int where 0 <= it <= 5
+
+test "a shared email address is found, wherever it is and however it's spelled" (
+  boxes: List<(Mailbox?, Bool)>,
+) {
+  var book = Book("Friends of the Wren")
+  for at, (box, _) in boxes {
+    _ = book.add(details("Ann", if box is none { "" } else { "{at}@b.org" }))
+  }
+
+  var backup = json.encode(book)
+  for at, (box, is_loud) in boxes {
+    number = box else continue
+    backup = backup.replace("\"{at}@b.org", "\"box{number}@{if is_loud { "B" } else { "b" }}.org")
+  }
+
+  given = boxes.filter_map(pair => pair.0)
+  expect (json.decode<Book>(backup).shared_email() is none) == (Set.of(given).size == given.size)
+}

@@ -53,6 +53,11 @@ pub action load_sample() {
 }
 
 fn confirm_and_replace(question: Str, next: Saved) -> Bool {
+  if next.book.shared_email() is some(email) {
+    toasts.show("Two supporters in that backup have the email address {email}.", kind: :error)
+    return false
+  }
+
   loop {
     detail = warning(next.book)
     is_sure =
