@@ -102,3 +102,11 @@ test "statements from two tabs are both kept" {
   first.reload()
   expect first.texts(css("q")) == ["no events", "no appeals", "Newsletters and events by email"]
 }
+
+test "going back by mistake doesn't lose what someone said" {
+  tab = open_tab("/supporters")
+  for target in ["Tom Hale", "Record a statement"] { tab.click(target) }
+  tab.type("In their words", "no appeals")
+  tab.back()
+  expect tab.address() == tom and tab.value("In their words") == "no appeals"
+}
