@@ -91,3 +91,24 @@ test "the second of two tabs to move a household is told that it has gone" {
   second.click("Save")
   expect second.is_visible("This household was changed in another tab. Cancel, and look again.")
 }
+
+test "every form asks before it's left, until it's closed" {
+  set_time_limit(120s)
+  ways_in: List<List<Text>> = [
+    ["Supporters", "Add a supporter"],
+    ["Supporters", "Tom Hale", "Edit details"],
+    ["Supporters", "Tom Hale", "Record a statement"],
+    ["Households", "Move 4 Mill Lane, Ashcombe, AS1 2DW"],
+    ["Campaigns", "New campaign"],
+    ["Campaigns", "Barn owl appeal", "Edit"],
+  ]
+
+  tab = open_tab("/")
+  for target in each(ways_in) { tab.click(target) }
+  address = tab.address()
+  tab.back()
+  expect tab.address() == address
+  tab.click("Cancel")
+  tab.back()
+  expect tab.address() != address
+}
