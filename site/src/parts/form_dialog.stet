@@ -1,4 +1,5 @@
-// A form in a dialog. A stray click outside it doesn't throw away what has been typed.
+// A form in a dialog. Neither a stray click outside it nor Back throws away what has been typed.
+import router
 import widgets/dialog
 
 pub view FormDialog(
@@ -10,6 +11,8 @@ pub view FormDialog(
   children: view(),
   is_wide: Bool = false,
 ) {
+  task guard_what_was_typed { await router.ask_before_leaving("Leave this form without saving it?") }
+
   <dialog.AlertDialog aria-label={title} class.wide-dialog={is_wide} on.close={on.close()}>
     <form on.submit={on.submit()}>
       <h2>{title}</h2>
