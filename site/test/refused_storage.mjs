@@ -54,6 +54,7 @@ async function open_settings(prelude = "") {
   }
 
   return {
+    run: code => until(`(${code}), true`),
     shows: text => until(`document.body?.innerText.includes("${text}")`),
     click: label => until(`[...document.querySelectorAll("button")]
       .some(button => button.innerText.trim() == "${label}" && (button.click(), true))`),
@@ -73,6 +74,22 @@ try {
   )
   await refused.shows("The saved book can’t be read")
   await (await open_settings()).shows("Our charity")
+
+  // A tab that couldn't read another's save has an old book, which it mustn't save over the new.
+  const stale = await open_settings(`
+    const begin = IDBDatabase.prototype.transaction
+    IDBDatabase.prototype.transaction = function (...parts) {
+      if (window.refuses) throw new DOMException("refused", "UnknownError")
+      return begin.apply(this, parts)
+    }`)
+  await stale.shows("Our charity")
+  await stale.run("window.refuses = true")
+  const writer = await open_settings()
+  await writer.shows("Your charity")
+  await writer.run(`document.querySelector("input").select(), document.execCommand("insertText", false, "Renamed")`)
+  await writer.click("Save")
+  await (await open_settings()).shows("Renamed")
+  await stale.shows("The saved book can’t be read")
 } finally {
   call("Browser.close")
   await has_closed
