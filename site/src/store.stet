@@ -27,9 +27,13 @@ pub live book = @saved.book
 pub live is_sample = @saved.is_sample
 pub live is_loading = @shelf.is_loading
 
-// A browser that has refused to open its storage may have a book in it all the same.
-pub live is_unreadable =
-  @shelf.unreadable.has(key) or (@shelf.is_unavailable and not @shelf.all.has(key))
+// The officer has chosen another book, in place of one that the browser wouldn't read.
+var has_given_up_reading = false
+
+// A browser that has refused to read its storage may have a book in it all the same, or a newer
+// one. Unsaved changes stay in sight, so that they can be downloaded.
+pub live is_unreadable = @shelf.unreadable.has(key)
+  or (@shelf.is_unavailable and @shelf.is_saved and not @has_given_up_reading)
 
 pub live cannot_save = @shelf.has_failed or @shelf.is_unavailable
 
@@ -74,6 +78,7 @@ fn save(_was: Book, take next: Saved) { @shelf.set(key, next) }
 
 // The one way in which a book's past can be lost, so app.stet claims that it's always confirmed.
 pub fn replace_with(next: Saved) {
+  @has_given_up_reading = @shelf.is_unavailable
   @shelf.set(key, Saved { ..next, edition: page.uuid() })
   open_new_edition()
 }

@@ -73,6 +73,9 @@ try {
     `IDBFactory.prototype.open = () => { throw new DOMException("refused", "UnknownError") }`,
   )
   await refused.shows("The saved book can’t be read")
+  await refused.click("Start an empty book")
+  await refused.click("Replace the book")
+  await refused.shows("This browser couldn’t save the book")
   await (await open_settings()).shows("Our charity")
 
   // A tab that couldn't read another's save has an old book, which it mustn't save over the new.

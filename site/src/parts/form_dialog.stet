@@ -11,7 +11,9 @@ pub view FormDialog(
   children: view(),
   is_wide: Bool = false,
 ) {
-  task guard_what_was_typed { await router.ask_before_leaving("Leave this form without saving it?") }
+  task guard_what_was_typed {
+    await router.ask_before_leaving("Leave this form without saving it?")
+  }
 
   <dialog.AlertDialog aria-label={title} class.wide-dialog={is_wide} on.close={on.close()}>
     <form on.submit={on.submit()}>

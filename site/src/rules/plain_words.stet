@@ -17,8 +17,8 @@ data Answer { is_yes: Bool, is_exact: Bool, permissions: List<Permission> }
 // A clause follows a no if only commas have come between them.
 data Clause { text: Text, follows_a_no: Bool }
 
-// `on` is the day that it was said, from which "until spring" is counted. Of two limits of one kind,
-// the more cautious stands, as it does between two statements from one day.
+// `on` is the day that it was said, from which "until spring" is counted. Of two limits of one
+// kind, the more cautious stands, as it does between two statements from one day.
 pub fn read(sentence: Str, on: Date, order: DateOrder = :day_first) -> Reading {
   var reading = Reading {}, answers = List<Answer>()
   for clause in clauses(sentence) {

@@ -56,9 +56,7 @@ pub fn read(row: Row, terms: Terms, today: Date) -> Signup fails Fault {
     fail Fault.bad_details(problem)
   }
 
-  if row.cells.get(:consent) is some(mark) and not is_tick(mark) {
-    fail Fault.no_consent
-  }
+  if row.cells.get(:consent) is some(mark) and not is_tick(mark) { fail Fault.no_consent }
 
   on = date_of(row, terms) else {
     if row.cell(:date).is_empty() { fail Fault.no_date }

@@ -60,8 +60,12 @@ fn confirm_and_replace(question: Str, next: Saved) -> Bool {
 
   loop {
     detail = warning(next.book)
-    is_sure =
-      await dialog.confirm(question, detail: detail, accept: "Replace the book", is_destructive: true)
+    is_sure = await dialog.confirm(
+      question,
+      detail: detail,
+      accept: "Replace the book",
+      is_destructive: true,
+    )
     if not is_sure { return false }
 
     // If another tab has saved something meanwhile, there's more to lose than they agreed to.
@@ -93,8 +97,14 @@ fn warning(next: Book) -> Text {
   var lost = List<Text>()
   if people > 0 { lost.push(people.with_noun("supporter", "supporters")) }
   if statements > 0 { lost.push(statements.with_noun("statement", "statements")) }
-  if closures > 0 { lost.push(closures.with_noun("closure of a record", "closures of records")) }
-  if mailings > 0 { lost.push(mailings.with_noun("sent mailing", "sent mailings")) }
+  if closures > 0 {
+    lost.push(closures.with_noun("closure of a record", "closures of records"))
+  }
+
+  if mailings > 0 {
+    lost.push(mailings.with_noun("sent mailing", "sent mailings"))
+  }
+
   if lost.is_empty() { return "This replaces the whole book." }
   "This replaces the whole book. You’ll lose {wording.series(lost)}, along with any refusals among them."
 }
@@ -104,7 +114,9 @@ pub view Replaced() {
   <title>"The book was replaced"</title>
   <div class="card empty">
     <h1>"The book was replaced in another tab"</h1>
-    <p>"Anything that you hadn’t saved here was about the old book, and wasn’t put in the new one."</p>
+    <p>
+      "Anything that you hadn’t saved here was about the old book, and wasn’t put in the new one."
+    </p>
     <button class="primary" on.click={open_new_book()}>"Open the new book"</button>
   </div>
 }
