@@ -211,6 +211,19 @@ pub fn Book.update_draft(edit self, take campaign: Campaign) {
 pub fn Book.discard_draft(edit self, id: CampaignId) { @drafts.retain(draft => draft.id != id) }
 
 pub fn Book.list_for(self, campaign: Campaign, day: Date) -> List<Entry> {
+  claim every person in @people {
+    result.count(entry => entry.person == person.id)
+      == if campaign.considers(person) { 1 } else { 0 }
+  }
+
+  // Each decision takes account of this book's mailings, and of its rest between them.
+  claim every entry in result {
+    last_contact = recipients.last_contacts(@sent).get(entry.person)
+    timing = Timing { day, last_contact, rest_days: @rest_days }
+    0 <= entry.person < @people.size
+      and entry.outcome == decide(@people[entry.person], campaign, timing)
+  }
+
   build_list(@people, campaign, day, @sent, @rest_days)
 }
 
