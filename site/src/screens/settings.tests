@@ -170,3 +170,13 @@ test "a backup that gives two people one email address is refused" {
   expect tab.is_visible("Two supporters in that backup have the email address novak@example.org.")
   expect not tab.is_visible("Replace the book")
 }
+
+// The claim in app.stet would be met by the first yes.
+test "a no to the second question keeps the book" {
+  tab = open_tab("/settings")
+  choose_backup(tab, adopt_sample(tab))
+  close_record(open_tab("/"))
+  for target in ["Replace the book", "Cancel"] { tab.click(target) }
+  tab.visit("/supporters/0")
+  expect tab.texts(css(".today span")) == ["Closed", "Asked to leave"]
+}
