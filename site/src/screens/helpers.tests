@@ -31,3 +31,21 @@ pub fn preview_old_list(tab: BrowserTab, lines: [Str]) {
 }
 
 pub fn outcomes(tab: BrowserTab) -> List<Text> { tab.texts(css("tbody .badge")) }
+
+// Previews a list for newsletters by email and post.
+pub fn preview_newsletter_list(tab: BrowserTab, text: Str, signed_on: Str = "") {
+  tab.visit("/import")
+  tab.paste("The list", text)
+  if not signed_on.is_empty() { tab.type("Signed on", signed_on) }
+  for target in ["Newsletters", "Email", "Post", "Preview"] { tab.click(target) }
+}
+
+// What a preview says will happen to a row.
+pub fn notes(tab: BrowserTab, row: Int) -> List<Text> {
+  tab.texts(css("tbody tr:nth-child({row}) .notes p"))
+}
+
+pub fn included_in_issue_42(tab: BrowserTab) -> List<Text> {
+  tab.visit("/campaigns/4")
+  tab.texts(css("tbody td:first-child"))
+}

@@ -1,0 +1,68 @@
+// Importing lists in which people say no.
+import test_tabs { BrowserTab, css, open_tab }
+import ./helpers { included_in_issue_42, notes, outcomes, preview_newsletter_list }
+
+with test_tabs
+
+// Those whom a list's no of 1 February keeps off issue 42.
+fn refused_in_february(tab: BrowserTab) -> List<Text> {
+  tab.visit("/campaigns/4?show=left_out")
+  reasons = tab.texts(css("tbody td:last-child"))
+  var names = List<Text>()
+  for at, name in tab.texts(css("tbody td:first-child")) {
+    if reasons[at] == "Said no on 1 Feb 2027 (sign-up list)" { names.push(name) }
+  }
+
+  names
+}
+
+test "a No under Consent is recorded, and an older list doesn't undo it" {
+  tab = open_tab("/")
+  preview_newsletter_list(tab, """
+    Name,Email,Date,Consent
+    Margaret Hale,m.hale@example.org,01/02/2027,No
+    Ben Sutherland,ben@example.org,01/01/2027,FALSE
+    Dev Kapoor,dev@example.org,01/02/2027,
+    Aaron Abbs,aa@example.org,01/02/2027,n
+    """)
+  expect outcomes(tab)
+    == ["Already a supporter", "Already a supporter", "Can’t be imported", "New supporter"]
+  expect notes(tab, 4) == ["1 Feb 2027: No to newsletters by email or post"]
+  tab.click("Import 3 rows")
+  tab.visit("/supporters")
+  expect tab.is_visible("27 people in the book")
+  names = included_in_issue_42(tab)
+  expect tab.texts(css(".crowd h2")) == ["14 included", "13 left out"]
+  expect names.has("Ben Sutherland") and names.has("Dev Kapoor")
+  expect refused_in_february(tab) == ["Aaron Abbs", "Margaret Hale"]
+  tab.visit("/campaigns/5")
+  expect tab.texts(css("tbody td:first-child")).has("Margaret Hale")
+
+  preview_newsletter_list(tab, "Name,Email\nAaron Abbs,aa@example.org", signed_on: "2026-06-01")
+  expect outcomes(tab) == ["Refusal stands"]
+  tab.click("Import 1 row")
+  expect refused_in_february(tab) == ["Aaron Abbs", "Margaret Hale"]
+}
+
+test "a No grants nothing, and outranks an older yes whichever row comes first" {
+  rows: List<Text> = [
+    "Aaron Abbs,aa@example.org,01/01/2027,Yes,",
+    "Aaron Abbs,aa@example.org,01/02/2027,No,events by email",
+  ]
+  tab = open_tab("/")
+  lines = each(rows, rows.reversed()).join("\n")
+  preview_newsletter_list(tab, "Name,Email,Date,Consent,Wishes\n{lines}")
+  tab.click("Import 2 rows")
+  expect tab.is_visible("27 people in the book")
+  expect refused_in_february(tab) == ["Aaron Abbs"]
+  tab.visit("/supporters/26")
+  expect tab.texts(css(".timeline time")) == ["1 Feb 2027", "1 Jan 2027"]
+  expect tab.texts(css(".matrix tbody tr:nth-child(3) td")) == List.filled(4, "Not asked")
+}
+
+test "a No needs no ticks, and is then a no to everything" {
+  tab = open_tab("/import")
+  tab.paste("The list", "Name,Email,Date,Consent\nMargaret Hale,m.hale@example.org,01/02/2027,0")
+  tab.click("Preview")
+  expect notes(tab, 1) == ["1 Feb 2027: No to everything"]
+}
