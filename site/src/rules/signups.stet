@@ -2,7 +2,7 @@
 import time { Date }
 import ./dates { DateOrder }
 import ./pasted { Row }
-import ./permission { Channel, Topic, pairings }
+import ./permission { Channel, Permission, Topic, pairings }
 import ./person { Details, DetailsProblem }
 import ./plain_words
 import ./spelling
@@ -34,6 +34,16 @@ const ticks: List<Text> = ["yes", "y", "true", "1", "✓", "✔"]
 
 pub fn is_tick(mark: Str) -> Bool { ticks.has(mark.lower_ascii()) }
 
+const crosses: List<Text> = ["no", "n", "false", "0"]
+
+pub fn is_cross(mark: Str) -> Bool { crosses.has(mark.lower_ascii()) }
+
+// No ticked topic means every topic, and likewise for channels.
+spec fn asks_about(terms: Terms, permission: Permission) -> Bool {
+  (terms.topics.is_empty() or terms.topics.has(permission.topic))
+    and (terms.channels.is_empty() or terms.channels.has(permission.channel))
+}
+
 pub fn read(row: Row, terms: Terms, today: Date) -> Signup fails Fault {
   // A sign-up has its row's date, or else the list's. It's never today's by default, nor in the
   // future.
@@ -45,6 +55,19 @@ pub fn read(row: Row, terms: Terms, today: Date) -> Signup fails Fault {
   }
 
   claim if succeeds { not result.statement.is_struck_out }
+
+  // A no under Consent refuses all that the list asked about, and grants nothing. Only its cells,
+  // its details or its date can keep it from being read.
+  claim if is_cross(row.cell(:consent)) {
+    if succeeds {
+      every permission: Permission {
+        not result.statement.grants(permission)
+          and if asks_about(terms, permission) { result.statement.refuses(permission) }
+      }
+    } else {
+      fails :extra_cells | :bad_details(_) | :no_date | :bad_date(_) | :future_date(_)
+    }
+  }
 
   if row.has_extra_cells { fail Fault.extra_cells }
   details = Details.read(

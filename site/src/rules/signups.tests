@@ -1,4 +1,5 @@
 import ./helpers { date, news_by_email, news_by_post }
+import ./permission { all_permissions }
 
 const today = date("2026-06-01")
 
@@ -110,4 +111,25 @@ test "only those who ticked the consent column are read, whatever is above or be
   }
 
   expect agreed == expected
+}
+
+test "a no under Consent refuses what was ticked and what its words refuse, and no more" (
+  topics: List<Topic>,
+  channels: List<Channel>,
+  has_email: Bool,
+) {
+  for mark in ["no", "No", "NO", "n", "N", "false", "FALSE", " False ", "0"] {
+    for words in ["", "everything by post", "events by email. No calls", "no calls, ask my wife"] {
+      line = "Ann\t{if has_email { "a@b.org" } else { "" }}\t{mark}\t{words}"
+      row = pasted.read("Name\tEmail\tConsent\tWishes\n{line}").rows[0]
+      wishes = read(row, Terms { ..dated, topics, channels }, today).statement.wishes
+      expect wishes.granted.is_empty()
+      for permission in all_permissions {
+        is_ticked = (topics.is_empty() or topics.has(permission.topic))
+          and (channels.is_empty() or channels.has(permission.channel))
+        is_in_words = words.contains("calls") and permission.channel == :phone
+        expect wishes.refused.has(permission) == (is_ticked or is_in_words)
+      }
+    }
+  }
 }
