@@ -84,7 +84,7 @@ pub fn preview(
 }
 
 // Gives the rows that can be imported, and a line for each that can't. A row loses its yes if one
-// of those may withdraw it, but keeps its own refusals.
+// of those may withdraw it, or if another row's doubtful words may, but keeps its own refusals.
 fn read_rows(rows: [pasted.Row], terms: Terms, today: Date) -> (List<Readable>, List<Line>) {
   var all = List<Readable>(), lines = List<Line>(), unread = List<Objection>()
   for row in rows {
@@ -94,7 +94,11 @@ fn read_rows(rows: [pasted.Row], terms: Terms, today: Date) -> (List<Readable>, 
       continue
     }
 
-    all.push(Readable { row, signup })
+    if not signup.doubtful.is_empty() and objection_in(row, terms, today) is some(objection) {
+      unread.push(objection)
+    }
+
+    all.push(Readable { row, signup, notes: signup.doubtful.map(doubtful_note) })
   }
 
   for edit found in all {
@@ -197,6 +201,10 @@ fn detail_notes(pasted: Details, was: Person, now: Person) -> List<Text> {
   notes
 }
 
+fn doubtful_note(clause: Text) -> Text {
+  "“{clause}” is doubtful, so this row gives no yes. Record what they meant by hand."
+}
+
 fn fault_note(fault: Fault) -> Text {
   match fault {
     :extra_cells => "It has a cell that belongs to no column. Add headings, or put quotes round text that has commas."
@@ -205,7 +213,7 @@ fn fault_note(fault: Fault) -> Text {
     :bad_date(text) => "“{text}” can’t be read as a date."
     :future_date(day) => "{locale.date(day)} is in the future."
     :no_consent =>
-      "Its consent column doesn’t say yes. If a supporter has said no, record that by hand."
+      "Its consent column doesn’t say yes or no. If they meant no, record that by hand."
     :unclear_wishes(clause) => "“{clause}” wasn’t understood. Record this one by hand."
     :nothing_to_record => "It has no details for the channels that were ticked."
   }

@@ -63,7 +63,7 @@ test "a row at a supporter's address waits, whatever the order of its columns" (
 test "a row that can't be read only takes the yes from its own person's rows, up to its day" {
   found = lines("""
     Name,Email,Address,Date,Consent,Wishes
-    Jo Kay,jo@b.org,The Barn,1/2/2027,No
+    Jo Kay,jo@b.org,The Barn,1/2/2027,Nope
     Jo Kay,jo@b.org,The Barn,1/1/2027,Yes,no events
     Jo Kay,jo@b.org,The Barn,1/2/2027,Yes
     Jo Kay,jo@b.org,The Barn,2/2/2027,Yes
@@ -77,4 +77,30 @@ test "a row that can't be read only takes the yes from its own person's rows, up
   expect found[2].notes == [left_out] and found[2].verdict == :unreadable
   expect found[3].notes == ["Feb 2, 2027: Yes to newsletters and appeals by email"]
   expect found[4].notes == ["Jan 1, 2027: Yes to newsletters and appeals by email"]
+}
+
+test "a No is recorded though its words are unclear, and those stop an older yes" {
+  found = lines("""
+    Name,Email,Date,Consent,Wishes
+    Jo Kay,jo@b.org,1/1/2027,Yes,events by email
+    Jo Kay,jo@b.org,1/2/2027,No,unsubscribe
+    """)
+
+  expect found.map(line => line.verdict) == [:unreadable, :added]
+  expect found[1].notes == [
+    "Feb 1, 2027: No to newsletters and appeals by email",
+    "“unsubscribe” is doubtful, so this row gives no yes. Record what they meant by hand.",
+  ]
+}
+
+test "a No is matched like any other row, so it isn't a housemate's" {
+  found = lines("""
+    Name,Email,Phone,Consent
+    Jo Kay,jo@b.org,01632 960999,Yes
+    Al Kay,,01632 960999,No
+    Margaret Hale,,,No
+    """)
+
+  expect found.map(line => line.verdict) == [:added, :added, :undecided]
+  expect found[0].notes == ["Aug 1, 2026: Yes to newsletters and appeals by email"]
 }

@@ -85,6 +85,7 @@ fn statement(wish: Wish, on: Int) -> Statement {
     :yes(appeal, post) => Wishes { granted: [permission(appeal, post)] }
     :no(appeal, post) => Wishes { refused: [permission(appeal, post)] }
     :everything => Wishes { granted: all_permissions }
+    :nothing => Wishes { refused: all_permissions }
     :pause(days) => Wishes { quiet_until: day(on + days) }
     :monthly => Wishes { pace: :monthly }
     :usual => Wishes { pace: :usual }
@@ -95,11 +96,12 @@ fn statement(wish: Wish, on: Int) -> Statement {
   Statement { on: day(on), source: :letter, wishes }
 }
 
+// A row says `:nothing` by a No under Consent, which outranks its words.
 fn words_for(wish: Wish, on: Int) -> Text {
   match wish {
     :yes(appeal, post) => phrase(permission(appeal, post))
     :no(appeal, post) => "no {phrase(permission(appeal, post))}"
-    :everything => "everything by email or post"
+    :everything | :nothing => "everything by email or post"
     :pause(days) => "nothing until {day(on + days)}"
     :monthly => "at most once a month"
     :usual => "as often as usual"
@@ -170,10 +172,11 @@ fn Pair.change_details(edit self, who: Int, card: Card, groups: Groups) {
 
 // The rows go in as text, so that reading them is compared too.
 fn Pair.paste(edit self, rows: [Row]) {
-  var text = "Name\tEmail\tPhone\tAddress\tDate\tWishes"
+  var text = "Name\tEmail\tPhone\tAddress\tDate\tConsent\tWishes"
   for at, row in rows {
     on = @model.today - row.days_ago
-    cells = cells_of(row.card, at % 2 == 1) + ["{day(on)}", words_for(row.wish, on)]
+    consent = if row.wish == :nothing { "No" } else { "Yes" }
+    cells = cells_of(row.card, at % 2 == 1) + ["{day(on)}", consent, words_for(row.wish, on)]
     text.add("\n{cells.join("\t")}")
   }
 

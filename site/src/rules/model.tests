@@ -9,6 +9,7 @@ pub type Wish =
   | yes(is_appeal: Bool, by_post: Bool)
   | no(is_appeal: Bool, by_post: Bool)
   | everything
+  | nothing
   | pause(Days)
   | monthly
   | usual
@@ -61,6 +62,7 @@ fn Member.stance(self, is_appeal: Bool, by_post: Bool) -> Stance {
       :yes(appeal, post) => if (appeal, post) == (is_appeal, by_post) { stance.has_agreed = true }
       :no(appeal, post) => if (appeal, post) == (is_appeal, by_post) { stance.has_agreed = false }
       :everything => stance.has_agreed = true
+      :nothing => stance.has_agreed = false
       :pause(days) => stance.quiet_until = said.day + days
       :monthly => stance.gap = 30
       :usual => stance.gap = 0
@@ -75,7 +77,7 @@ fn Member.stance(self, is_appeal: Bool, by_post: Bool) -> Stance {
 fn caution(wish: Wish) -> Int {
   match wish {
     :yes(_, _) | :everything | :usual | :shared_letter => 0
-    :no(_, _) | :monthly | :own_letter => 1
+    :no(_, _) | :nothing | :monthly | :own_letter => 1
     :pause(days) => days
   }
 }

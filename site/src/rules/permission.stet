@@ -19,6 +19,10 @@ pub data Permission is Json { topic: Topic, channel: Channel }
 
 // Every pairing of one of these topics with one of these channels.
 pub fn pairings(topics: [Topic], channels: [Channel]) -> List<Permission> {
+  claim every pair: Permission {
+    result.has(pair) == (topics.has(pair.topic) and channels.has(pair.channel))
+  }
+
   topics.flat_map(topic => channels.map(channel => Permission { topic, channel }))
 }
 

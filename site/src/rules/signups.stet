@@ -4,7 +4,7 @@ import ./dates { DateOrder }
 import ./pasted { Row }
 import ./permission { Channel, Permission, Topic, pairings }
 import ./person { Details, DetailsProblem }
-import ./plain_words
+import ./plain_words { Reading }
 import ./spelling
 import ./statement { Statement, Wishes }
 
@@ -18,7 +18,8 @@ pub data Terms {
   date_order: DateOrder = :day_first,
 }
 
-pub data Signup { details: Details, statement: Statement }
+// `doubtful` has any clauses that are left for the officer to record by hand.
+pub data Signup { details: Details, statement: Statement, doubtful: List<Text> = [] }
 
 pub type Fault =
   | extra_cells
@@ -79,7 +80,9 @@ pub fn read(row: Row, terms: Terms, today: Date) -> Signup fails Fault {
     fail Fault.bad_details(problem)
   }
 
-  if row.cells.get(:consent) is some(mark) and not is_tick(mark) { fail Fault.no_consent }
+  if row.cells.get(:consent) is some(mark) and not is_tick(mark) and not is_cross(mark) {
+    fail Fault.no_consent
+  }
 
   on = date_of(row, terms) else {
     if row.cell(:date).is_empty() { fail Fault.no_date }
@@ -87,12 +90,19 @@ pub fn read(row: Row, terms: Terms, today: Date) -> Signup fails Fault {
   }
 
   if on > today { fail Fault.future_date(on) }
-  wishes = wishes_of(row, terms, details, on)
+  reading = plain_words.read(row.cell(:wishes), on, order: terms.date_order)
+  wishes = if is_cross(row.cell(:consent)) {
+    refusal_of(terms, reading.wishes)
+  } else {
+    wishes_of(reading, terms, details)
+  }
+
   if wishes == Wishes {} { fail Fault.nothing_to_record }
   reference = spelling.tidy(terms.title)
   Signup {
     details,
     statement: Statement { on, source: :sign_up_list, reference, words: row.cell(:wishes), wishes },
+    doubtful: reading.unclear,
   }
 }
 
@@ -103,12 +113,34 @@ pub fn date_of(row: Row, terms: Terms) -> Date? {
 
 // A row that says yes in its own words has agreed to just that. Any other has agreed to the list's
 // terms, by the channels that it gives details for, and apart from what it refuses.
-fn wishes_of(row: Row, terms: Terms, details: Details, on: Date) -> Wishes {
-  reading = plain_words.read(row.cell(:wishes), on, order: terms.date_order)
+fn wishes_of(reading: Reading, terms: Terms, details: Details) -> Wishes {
   if reading.unclear.first() is some(clause) { fail Fault.unclear_wishes(clause) }
   if not reading.wishes.granted.is_empty() { return reading.wishes }
 
   channels = terms.channels.filter(channel => details.destination(channel) is not none)
   granted = pairings(terms.topics, channels).filter(offer => not reading.wishes.refused.has(offer))
   Wishes { ..reading.wishes, granted }
+}
+
+// A no covers each ticked channel, even one that the row gives no details for.
+fn refusal_of(terms: Terms, said: Wishes) -> Wishes {
+  claim result.granted.is_empty() and every permission: Permission {
+    result.refused.has(permission)
+      == (asks_about(terms, permission) or said.refused.has(permission))
+  }
+
+  topics: [Topic] = if terms.topics.is_empty() { Topic.all } else { terms.topics }
+  channels: [Channel] = if terms.channels.is_empty() { Channel.all } else { terms.channels }
+  ticked = pairings(topics, channels).filter(asked => not said.refused.has(asked))
+  Wishes { ..refusals_and_limits(said), refused: said.refused + ticked }
+}
+
+// "As often as usual" and "a joint letter" go with the yeses, since they only ever lift a limit.
+fn refusals_and_limits(said: Wishes) -> Wishes {
+  Wishes {
+    refused: said.refused,
+    quiet_until: said.quiet_until,
+    pace: if said.pace == :usual { none } else { said.pace },
+    envelope: if said.envelope == :shared { none } else { said.envelope },
+  }
 }

@@ -45,8 +45,8 @@ test "a row's own words narrow or replace the list's terms" {
   expect signup("Ann;a@b.org;;;ask my wife") fails Fault.unclear_wishes("ask my wife")
 }
 
-test "where there's a consent column, only a tick in it counts" {
-  rows = pasted.read("Name,Email,Consent\nAnn,a@b.org,Yes\nBo,b@b.org,no\nCy,c@b.org").rows
+test "where there's a consent column, a blank or an unknown mark in it isn't read" {
+  rows = pasted.read("Name,Email,Consent\nAnn,a@b.org,Yes\nBo,b@b.org,nope\nCy,c@b.org").rows
   expect read(rows[0], dated, today).details.name == "Ann"
   for row in rows[1..] { expect read(row, dated, today) fails Fault.no_consent }
 }
@@ -132,4 +132,16 @@ test "a no under Consent refuses what was ticked and what its words refuse, and 
       }
     }
   }
+}
+
+test "beside a no under Consent, words can set a limit but can't lift one" {
+  rows = pasted.read("""
+    Name;Consent;Wishes
+    Ann;No;nothing until July, monthly, my own letter
+    Ann;No;as often as usual, a joint letter
+    """).rows
+  refused: List<Permission> = [news_by_email, news_by_post]
+  expect read(rows[0], dated, today).statement.wishes
+    == Wishes { refused, quiet_until: date("2026-07-01"), pace: :monthly, envelope: :separate }
+  expect read(rows[1], dated, today).statement.wishes == Wishes { refused }
 }

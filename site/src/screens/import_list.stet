@@ -43,8 +43,9 @@ fn problem_with(list: pasted.Pasted, given: Terms) -> Text? {
     return "Give the day on which the list was signed, since its rows have no dates."
   }
 
-  has_own_words = list.rows.any(row => not row.cell(:wishes).is_empty())
-  if not has_own_words and (given.topics.is_empty() or given.channels.is_empty()) {
+  needs_ticks =
+    list.rows.all(row => row.cell(:wishes).is_empty() and not signups.is_cross(row.cell(:consent)))
+  if needs_ticks and (given.topics.is_empty() or given.channels.is_empty()) {
     return "Tick at least one topic and one channel that people signed up for."
   }
 

@@ -204,6 +204,8 @@ test "however a newer refusal comes to be set aside, the older yes gets nobody m
   (name, email) = each(("Jo Kay", "jo@b.org"), ("Peter Novak", "novak@example.org"))
   refusals: List<Text> = [
     "{name},{email},,1/1/2027,No,",
+    "{name},mistyped,,1/2/2027,No,",
+    "Dr {name},,,1/2/2027,No,",
     "{name},{email},,1/2/2027,,no newsletters",
     "{name},{email},,1/2/2027,Yes,unsubscribe",
     "{name},mistyped,,1/2/2027,Yes,no newsletters",
@@ -212,7 +214,7 @@ test "however a newer refusal comes to be set aside, the older yes gets nobody m
     "{name},{email},,1/2/2028,Yes,no newsletters",
     "{name},{email},,1/2/2027,Yes,,no newsletters",
     ",{email},,1/2/2027,Yes,no newsletters",
-    "Me,,+44 7700 900999,1/2/2027,No,",
+    "Me,,+44 7700 900999,1/2/2027,Nope,",
     "Dr {name},,,1/2/2027,Yes,no newsletters",
     "Me,{email},01632 960103,1/2/2027,Yes,no newsletters",
   ]
