@@ -66,3 +66,52 @@ test "a No needs no ticks, and is then a no to everything" {
   tab.click("Preview")
   expect notes(tab, 1) == ["1 Feb 2027: No to everything"]
 }
+
+test "a yes that follows a no and a comma is quoted, and its row gives no yes at all" {
+  tab = open_tab("/")
+  preview_newsletter_list(tab, """
+    Name,Email,Date,Wishes
+    Arun Nair,arun@example.org,01/02/2027,"Stop appeals by post, events by email"
+    Aaron Abbs,aa@example.org,01/01/2027,
+    Aaron Abbs,aa@example.org,01/02/2027,"No calls, emails about newsletters"
+    Bea Cole,bea@example.org,01/02/2027,No appeals. Newsletters by email
+    """)
+  by_hand = "is doubtful, so this row gives no yes. Record what they meant by hand."
+  expect notes(tab, 1) == ["1 Feb 2027: No to appeals by post", "“events by email” {by_hand}"]
+  expect notes(tab, 2) == ["Its yes is left out, since row 3 may be a newer refusal from them."]
+  expect notes(tab, 3)
+    == ["1 Feb 2027: No to everything by phone", "“emails about newsletters” {by_hand}"]
+  expect notes(tab, 4) == ["1 Feb 2027: Yes to newsletters by email. No to appeals"]
+  tab.click("Import 3 rows")
+  expect tab.is_disabled("Import 0 rows")
+  names = included_in_issue_42(tab)
+  expect names.size == 16 and names.has("Arun Nair") and names.has("Bea Cole")
+  expect not names.has("Aaron Abbs")
+}
+
+test "the statement form still reads such a yes, since its squares are checked" {
+  tab = open_tab("/supporters/3")
+  tab.click("Record a statement")
+  tab.type("In their words", "Stop appeals by post, events by email")
+  tab.click("Record it")
+  expect tab.texts(css(".timeline p"))[..2] == ["Yes to events by email", "No to appeals by post"]
+}
+
+test "doubtful words stop the older yes of whoever their row is settled as, and nobody else's" {
+  tab = open_tab("/")
+  preview_newsletter_list(tab, """
+    Name,Address,Date,Wishes
+    Tom Hale,"4 Mill Lane, Ashcombe, AS1 2DW",01/02/2027,
+    T. Hale,"4 Mill Lane, Ashcombe, AS1 2DW",02/02/2027,"No calls, letters about newsletters"
+    """)
+  (question, mill_lane) = ("Who is T. Hale, in row 2?", "4 Mill Lane, Ashcombe, AS1 2DW")
+  expect tab.is_disabled("Import 1 row")
+  tab.type(question, "Same as Margaret Hale (m.hale@example.org · {mill_lane})")
+  expect notes(tab, 1) == ["1 Feb 2027: Yes to newsletters by post"]
+  tab.type(question, "Same as Tom Hale (07700 900101 · {mill_lane})")
+  expect notes(tab, 1) == ["Its yes is left out, since row 2 may be a newer refusal from them."]
+  tab.click("Import 1 row")
+  tab.visit("/supporters/1")
+  expect tab.texts(css(".timeline time"))[..2] == ["2 Feb 2027", "19 Jan 2027"]
+  expect not included_in_issue_42(tab).has("Tom Hale")
+}
