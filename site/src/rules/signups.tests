@@ -145,3 +145,60 @@ test "beside a no under Consent, words can set a limit but can't lift one" {
     == Wishes { refused, quiet_until: date("2026-07-01"), pace: :monthly, envelope: :separate }
   expect read(rows[1], dated, today).statement.wishes == Wishes { refused }
 }
+
+const noes: List<Text> = [
+  "no calls",
+  "Stop appeals by post",
+  "don't email me",
+  "please pause",
+  "news by text and no events",
+]
+
+const yeses: List<Text> = [
+  "emails about newsletters",
+  "appeals by post",
+  "everything by email",
+  "news and events by post",
+  "texts or emails about appeals",
+]
+
+const asides: List<Text> = ["monthly", "nothing until July", "my own letter", "no texts"]
+
+type Asides = List<u8> where it.size <= 3
+
+fn wishes_in(words: Str) -> Wishes { signup("Ann;a@b.org;4 Mill Lane;;\"{words}\"").wishes }
+
+test "after any no and any commas, a yes changes nothing but to take away the row's other yeses" (
+  between: Asides,
+  begins_with_yes: Bool,
+) {
+  for no in noes {
+    opening = if begins_with_yes { "Volunteering by post. {no}" } else { no }
+    rest = ([opening] + between.map(pick => asides[pick % asides.size])).join(", ")
+    for yes in yeses {
+      for comma in [", ", ",", ",\n", ", , "] {
+        expect wishes_in("{rest}{comma}{yes}") == Wishes { ..wishes_in(rest), granted: [] }
+      }
+    }
+  }
+}
+
+test "a yes is read once the refusal has ended, or if it comes first" {
+  for gap in [". ", "; ", "! ", "\n", " but ", ", but ", ", yes to "] {
+    expect wishes_in("No appeals{gap}news by email").granted == [news_by_email]
+  }
+
+  expect wishes_in("news by email, no appeals").granted == [news_by_email]
+  expect wishes_in("nothing until July, news by email").granted == [news_by_email]
+}
+
+test "a refusal in a doubtful clause still counts" {
+  for (words, refusals) in [
+    ("no calls, news by email and no appeals", "no calls, no appeals"),
+    ("no calls, news by email only", "no calls, no news by post, no news by text"),
+  ] {
+    wishes = wishes_in(words)
+    expect wishes.granted.is_empty()
+    expect Set.of(wishes.refused) == Set.of(wishes_in(refusals).refused)
+  }
+}
