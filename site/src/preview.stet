@@ -10,7 +10,6 @@ import ./rules/permission { Channel, Permission }
 import ./rules/person { Details, Person, PersonId }
 import ./rules/signups { Fault, Signup, Terms }
 import ./rules/standing
-import ./rules/statement { Wishes }
 import ./wording
 
 pub table Verdict  | label: Str {
@@ -45,7 +44,8 @@ pub data Preview {
   must_decide: List<Int>,
 }
 
-data Readable { row: pasted.Row, signup: Signup, notes: List<Text> = [] }
+// It has an `objection` if its words are doubtful.
+data Readable { row: pasted.Row, signup: Signup, notes: List<Text>, objection: Objection? }
 
 pub fn preview(
   book: Book,
@@ -54,13 +54,10 @@ pub fn preview(
   choices: Map<Int, Choice>,
   today: Date,
 ) -> Preview {
-  (readable, set_aside) = read_rows(rows, terms, today)
+  (read, set_aside) = read_rows(rows, terms, today)
+  var readable = read, lines = set_aside
+  (after, steps) = try_import(book, edit readable, choices, today)
   list = readable.map(found => found.signup)
-  var after = copy book, lines = set_aside
-  steps = importing.run(edit after, list, choices, today) catch _ {
-    panic("the book refused a row that had been checked")
-  }
-
   var added_by = Map<PersonId, Int>()
   for position, step in steps {
     if step.effect is :added(id) { added_by[id] = position }
@@ -83,22 +80,58 @@ pub fn preview(
   Preview { lines, signups: list, after, added_by, must_decide }
 }
 
+// Only the import can tell whom the officer's answers make a row from. If that gives doubtful words
+// and an older yes to one person, it's tried again without the yes.
+fn try_import(
+  book: Book,
+  edit readable: List<Readable>,
+  choices: Map<Int, Choice>,
+  today: Date,
+) -> (Book, List<Step>) {
+  loop {
+    var after = copy book
+    steps = importing.run(edit after, readable.map(found => found.signup), choices, today) catch _ {
+      panic("the book refused a row that had been checked")
+    }
+
+    if not withhold_by_person(edit readable, steps) { return (after, steps) }
+  }
+}
+
+// Returns whether any row lost its yes.
+fn withhold_by_person(edit readable: List<Readable>, steps: [Step]) -> Bool {
+  var objections = Map<PersonId, List<Objection>>(), has_withheld = false
+  for position, step in steps {
+    if step.effect.person() is some(id) and readable[position].objection is some(objection) {
+      objections.get_or_insert(id, []).push(objection)
+    }
+  }
+
+  for position, step in steps {
+    theirs = objections.get(step.effect.person() else continue) else continue
+    edit found = readable[position]
+    objection = theirs.first_where(other => other.may_outrank(found.signup.statement)) else continue
+    found.withhold_yes(objection)
+    has_withheld = true
+  }
+
+  has_withheld
+}
+
 // Gives the rows that can be imported, and a line for each that can't. A row loses its yes if one
 // of those may withdraw it, or if another row's doubtful words may, but keeps its own refusals.
 fn read_rows(rows: [pasted.Row], terms: Terms, today: Date) -> (List<Readable>, List<Line>) {
   var all = List<Readable>(), lines = List<Line>(), unread = List<Objection>()
   for row in rows {
     signup = signups.read(row, terms, today) catch fault {
-      lines.push(set_aside_line(row, fault_note(fault)))
+      lines.push(set_aside_line(row, [fault_note(fault)]))
       if objection_in(row, terms, today) is some(objection) { unread.push(objection) }
       continue
     }
 
-    if not signup.doubtful.is_empty() and objection_in(row, terms, today) is some(objection) {
-      unread.push(objection)
-    }
-
-    all.push(Readable { row, signup, notes: signup.doubtful.map(doubtful_note) })
+    objection = if signup.doubtful.is_empty() { none } else { objection_in(row, terms, today) }
+    if objection is some(doubted) { unread.push(doubted) }
+    all.push(Readable { row, signup, notes: signup.doubtful.map(doubtful_note), objection })
   }
 
   for edit found in all {
@@ -107,17 +140,18 @@ fn read_rows(rows: [pasted.Row], terms: Terms, today: Date) -> (List<Readable>, 
       other => other.may_outrank(found.signup.statement) and other.may_be_from(keys)
     ) else continue
 
-    note = "Its yes is left out, since row {objection.number} may be a newer refusal from them."
-    found.notes.push(note)
-    found.signup.statement.wishes.granted.clear()
-    if found.is_empty() { lines.push(set_aside_line(found.row, note)) }
+    found.withhold_yes(objection)
+    if found.signup.is_empty() { lines.push(set_aside_line(found.row, found.notes)) }
   }
 
-  all.retain(found => not found.is_empty())
+  all.retain(found => not found.signup.is_empty())
   (all, lines)
 }
 
-fn Readable.is_empty(self) -> Bool { @signup.statement.wishes == Wishes {} }
+fn Readable.withhold_yes(edit self, objection: Objection) {
+  @notes.push("Its yes is left out, since row {objection.number} may be a newer refusal from them.")
+  @signup.statement.wishes.granted.clear()
+}
 
 // The rows that are held back, and may withdraw a yes that would be imported without them.
 fn undecided_objections(
@@ -151,6 +185,7 @@ fn explain(effect: Effect, signup: Signup, before: Book, after: Book) -> (Verdic
   said = signup.statement
   var notes: List<Text> = ["{locale.date(said.on)}: {wording.wishes(said).join(". ")}"]
   match effect {
+    :held_back if signup.is_empty() => (:unreadable, [])
     :held_back => (:undecided, notes)
     :already_recorded(_) => (:already_recorded, notes)
     :added(id) | :recorded(id) => {
@@ -219,12 +254,12 @@ fn fault_note(fault: Fault) -> Text {
   }
 }
 
-fn set_aside_line(row: pasted.Row, note: Str) -> Line {
+fn set_aside_line(row: pasted.Row, notes: [Text]) -> Line {
   Line {
     number: row.number,
     name: row.cell(:name),
     details: row.cell(:email),
     verdict: :unreadable,
-    notes: [note],
+    notes,
   }
 }

@@ -104,3 +104,19 @@ test "a No is matched like any other row, so it isn't a housemate's" {
   expect found.map(line => line.verdict) == [:added, :added, :undecided]
   expect found[0].notes == ["Aug 1, 2026: Yes to newsletters and appeals by email"]
 }
+
+test "a yes that's settled as the author of doubtful words is left out, and can be settled again" {
+  terms = Terms { title: "", signed_on: none, topics: [:newsletters], channels: [:post] }
+  rows = pasted.read("""
+    Name;Address;Date;Wishes
+    T. Hale;4 Mill Lane, Ashcombe, AS1 2DW;1/2/2027;
+    Tom Hale;4 Mill Lane, Ashcombe, AS1 2DW;1/2/2027;no calls, letters about news
+    T. Hale;4 Mill Lane, Ashcombe, AS1 2DW;2/2/2027;events by post
+    """).rows
+  choices = Map.of([0, 2], position => (position, Choice.same_as(1)))
+  found = preview(sample.book(today), rows, terms, choices, today)
+  expect found.lines.map(line => line.verdict) == [:unreadable, :recorded, :recorded]
+  expect found.lines[0].position == 0 and found.lines[0].doubt?.candidates == some([0, 1])
+  expect found.after.people[1].statements[2..].map(said => wording.wishes(said))
+    == [["No to everything by phone"], ["Yes to events by post"]]
+}

@@ -178,6 +178,7 @@ fn Pair.paste(edit self, rows: [Row]) {
     consent = if row.wish == :nothing { "No" } else { "Yes" }
     cells = cells_of(row.card, at % 2 == 1) + ["{day(on)}", consent, words_for(row.wish, on)]
     text.add("\n{cells.join("\t")}")
+    if row.runs_on and row.wish is :no(_, _) { text.add(", everything by email or post") }
   }
 
   today = day(@model.today)

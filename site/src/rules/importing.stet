@@ -17,7 +17,7 @@ pub type Choice = someone_new | same_as(PersonId)
 
 pub type Effect = added(PersonId) | recorded(PersonId) | already_recorded(PersonId) | held_back
 
-pub spec fn Effect.person(self) -> PersonId? {
+pub fn Effect.person(self) -> PersonId? {
   match self {
     :added(id) | :recorded(id) | :already_recorded(id) => id
     :held_back => none
@@ -95,8 +95,8 @@ pub fn run(
     proof match_promises.keys_tell_the_truth(wanted, known, old book.people, before, steps, signups)
     effect = match settle(found, choices.get(at)) {
       some(:someone_new) => add(edit book, signup, today)
-      some(:same_as(id)) => update(edit book, id, signup, today)
-      none => Effect.held_back
+      some(:same_as(id)) if not signup.is_empty() => update(edit book, id, signup, today)
+      else => Effect.held_back
     }
 
     if effect is :added(id) { known.push(keys_of(book.people[id].details)) }

@@ -149,7 +149,9 @@ pub fn Model.owner_of(self, email: Few?) -> Int? {
 
 // What the officer says, if a row asks who it's from.
 pub type Answer = leave_out | someone_new | same_as(Few)
-pub data Row { card: Card, wish: Wish, days_ago: Days, answer: Answer }
+
+// If it `runs_on`, a no is followed by a comma and a yes, which counts for nothing.
+pub data Row { card: Card, wish: Wish, runs_on: Bool, days_ago: Days, answer: Answer }
 
 // A pause has to end after the day on which it was asked for.
 pub fn Row.is_readable(self) -> Bool { @wish != :pause(0) }

@@ -1,12 +1,11 @@
-// A row that isn't imported may still hold a refusal, which an older yes in the same list mustn't
-// get round.
+// A row that isn't imported, or whose words are doubtful, may hold a refusal that isn't recorded. An
+// older yes in the same list mustn't get round it.
 import email { Email }
 import time { Date }
 import ./matching { Keys }
 import ./names { Name }
 import ./pasted { Row }
 import ./person { is_phone_number, phone_key }
-import ./plain_words
 import ./signups { Terms }
 import ./statement { Statement, Wishes }
 
@@ -23,11 +22,12 @@ pub type Objection {
 pub fn objection_in(row: Row, terms: Terms, today: Date) -> Objection? {
   // With a cell too many, its date and its words may be in any column.
   on = if row.has_extra_cells { none } else { signups.date_of(row, terms) }
-  reading = plain_words.read(row.cell(:wishes), on else today, order: terms.date_order)
+  reading = signups.read_words(row, terms, on else today)
   mark = row.cell(:consent)
   may_object = row.has_extra_cells
     or not (mark.is_empty() or signups.is_tick(mark))
     or not reading.unclear.is_empty()
+    or not reading.doubtful.is_empty()
     or Wishes { ..reading.wishes, granted: [] } != Wishes {}
   if not may_object { return none }
 

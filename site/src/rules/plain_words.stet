@@ -1,6 +1,6 @@
-// Reads a sentence such as "newsletters by email, no appeals, nothing until spring". The reading
-// only fills in a form for the officer to check. It doesn't guess: a clause that has an unknown
-// word in it, or that could mean two things, is handed back as unclear.
+// Reads a sentence such as "newsletters by email, no appeals, nothing until spring". It doesn't
+// guess: a clause that has an unknown word in it, or that could mean two things, is handed back as
+// unclear.
 import time { Date }
 import unicode
 import ./dates { DateOrder }
@@ -9,7 +9,8 @@ import ./spelling
 import ./statement { Wishes }
 import ./vocabulary { Word }
 
-pub data Reading { wishes: Wishes = Wishes {}, unclear: List<Text> = [] }
+// `doubtful` has the clauses whose yes was left out of `wishes`, for following a no.
+pub data Reading { wishes: Wishes = Wishes {}, unclear: List<Text> = [], doubtful: List<Text> = [] }
 
 // A yes or a no to some permissions. It's exact if it names both its topics and its channels.
 data Answer { is_yes: Bool, is_exact: Bool, permissions: List<Permission> }
@@ -18,8 +19,15 @@ data Answer { is_yes: Bool, is_exact: Bool, permissions: List<Permission> }
 data Clause { text: Text, follows_a_no: Bool }
 
 // `on` is the day that it was said, from which "until spring" is counted. Of two limits of one
-// kind, the more cautious stands, as it does between two statements from one day.
-pub fn read(sentence: Str, on: Date, order: DateOrder = :day_first) -> Reading {
+// kind, the more cautious stands, as it does between two statements from one day. The officer
+// checks what a form reads, but not what a list does, so there any yes that follows a no is
+// doubtful.
+pub fn read(
+  sentence: Str,
+  on: Date,
+  order: DateOrder = :day_first,
+  is_from_list: Bool = false,
+) -> Reading {
   var reading = Reading {}, answers = List<Answer>()
   for clause in clauses(sentence) {
     plain = plain_form(clause.text)
@@ -33,8 +41,15 @@ pub fn read(sentence: Str, on: Date, order: DateOrder = :day_first) -> Reading {
       if pace.days >= (reading.wishes.pace else pace).days { reading.wishes.pace = pace }
     } else if vocabulary.envelope_in(plain) is some(envelope) {
       if reading.wishes.envelope != :separate { reading.wishes.envelope = envelope }
-    } else if answers_in(plain) is some(found) and not may_be_refused(clause, found) {
-      answers.extend(found)
+    } else if answers_in(plain) is some(found) {
+      if is_from_list and clause.follows_a_no and found.any(answer => answer.is_yes) {
+        reading.doubtful.push(clause.text)
+        answers.extend(found.filter(answer => not answer.is_yes))
+      } else if may_be_refused(clause, found) {
+        reading.unclear.push(clause.text)
+      } else {
+        answers.extend(found)
+      }
     } else {
       reading.unclear.push(clause.text)
     }

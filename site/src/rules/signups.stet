@@ -21,6 +21,9 @@ pub data Terms {
 // `doubtful` has any clauses that are left for the officer to record by hand.
 pub data Signup { details: Details, statement: Statement, doubtful: List<Text> = [] }
 
+// It's left with nothing to record if all that it said was a yes, and that has been withheld.
+pub fn Signup.is_empty(self) -> Bool { @statement.wishes == Wishes {} }
+
 pub type Fault =
   | extra_cells
   | bad_details(DetailsProblem)
@@ -57,6 +60,11 @@ pub fn read(row: Row, terms: Terms, today: Date) -> Signup fails Fault {
 
   claim if succeeds { not result.statement.is_struck_out }
 
+  // A row that has any doubtful words gives no yes at all.
+  claim if succeeds {
+    result.doubtful.is_empty() or result.statement.wishes.granted.is_empty()
+  }
+
   // A no under Consent refuses all that the list asked about, and grants nothing. Only its cells,
   // its details or its date can keep it from being read.
   claim if is_cross(row.cell(:consent)) {
@@ -90,7 +98,7 @@ pub fn read(row: Row, terms: Terms, today: Date) -> Signup fails Fault {
   }
 
   if on > today { fail Fault.future_date(on) }
-  reading = plain_words.read(row.cell(:wishes), on, order: terms.date_order)
+  reading = read_words(row, terms, on)
   wishes = if is_cross(row.cell(:consent)) {
     refusal_of(terms, reading.wishes)
   } else {
@@ -102,7 +110,7 @@ pub fn read(row: Row, terms: Terms, today: Date) -> Signup fails Fault {
   Signup {
     details,
     statement: Statement { on, source: :sign_up_list, reference, words: row.cell(:wishes), wishes },
-    doubtful: reading.unclear,
+    doubtful: reading.doubtful + reading.unclear,
   }
 }
 
@@ -111,10 +119,16 @@ pub fn date_of(row: Row, terms: Terms) -> Date? {
   if written.is_empty() { terms.signed_on } else { dates.read(written, terms.date_order) }
 }
 
-// A row that says yes in its own words has agreed to just that. Any other has agreed to the list's
-// terms, by the channels that it gives details for, and apart from what it refuses.
+pub fn read_words(row: Row, terms: Terms, on: Date) -> Reading {
+  plain_words.read(row.cell(:wishes), on, order: terms.date_order, is_from_list: true)
+}
+
+// A row with a doubtful yes has agreed to nothing, and one that says yes in its own words to just
+// that. Any other has agreed to the list's terms, by the channels that it gives details for, and
+// apart from what it refuses.
 fn wishes_of(reading: Reading, terms: Terms, details: Details) -> Wishes {
   if reading.unclear.first() is some(clause) { fail Fault.unclear_wishes(clause) }
+  if not reading.doubtful.is_empty() { return refusals_and_limits(reading.wishes) }
   if not reading.wishes.granted.is_empty() { return reading.wishes }
 
   channels = terms.channels.filter(channel => details.destination(channel) is not none)

@@ -184,7 +184,7 @@ test "after any no and any commas, a yes changes nothing but to take away the ro
 }
 
 test "a yes is read once the refusal has ended, or if it comes first" {
-  for gap in [". ", "; ", "! ", "\n", " but ", ", but ", ", yes to "] {
+  for gap in [". ", "; ", "! ", "\n", " but ", ", yes to "] {
     expect wishes_in("No appeals{gap}news by email").granted == [news_by_email]
   }
 
