@@ -202,3 +202,28 @@ test "a refusal in a doubtful clause still counts" {
     expect Set.of(wishes.refused) == Set.of(wishes_in(refusals).refused)
   }
 }
+
+type Digits = List<u8> where it.size <= 12
+
+test "without headings, a number is a phone number, or a date, or else holds its row back" (
+  digits: Digits,
+  place: u8,
+) {
+  tail = digits.map(digit => "{digit % 10}").join("")
+  for (opening, count, may_be_phone) in [
+    ("0", 1, true), ("+44 ", 2, true), ("(0) ", 1, true), ("(+44) ", 2, true),
+    ("2", 1, false), ("(7) ", 1, false), ("2026-02-30 ", 8, false), ("20260101", 8, false),
+  ] {
+    number = "{opening}{tail}".trim()
+    var cells: List<Text> = ["Ann", "a@b.org"]
+    cells.insert(Int(place) % 3, number)
+    if place % 3 == 0 { _ = cells.remove(1) }
+    row = pasted.read(cells.join("\t")).rows[0]
+    is_phone = may_be_phone and count + digits.size >= 10
+    expect row.cell(:phone) == if is_phone { number } else { "" }
+    if not is_phone { expect read(row, dated, today) fails :extra_cells }
+  }
+
+  expect read(pasted.read("Ann,a@b.org,01.02.2026").rows[0], dated, today).statement.on
+    == date("2026-02-01")
+}
