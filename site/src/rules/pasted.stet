@@ -79,7 +79,7 @@ pub fn read(text: Str) -> Pasted fails csv.ParseError {
 // its blanks would otherwise be taken for yeses.
 fn find_headings(lines: [List<Text>]) -> Int? {
   for at, cells in lines {
-    if guess_columns(cells).any(column => column is some(:email | :phone)) { continue }
+    if cells.any(cell => may_be_a_detail(cell.trim())) { continue }
     columns = cells.filter_map(cell => column_headed(spelling.key(cell)))
     if columns.any(column => column.is_for_name() or column == :consent) { return at }
   }
@@ -87,18 +87,35 @@ fn find_headings(lines: [List<Text>]) -> Int? {
   none
 }
 
-// Without headings, the name comes first, and the other cells are known by their look.
+fn may_be_a_detail(cell: Str) -> Bool {
+  cell.has('@') or (person.is_phone_number(cell) and not is_date(cell))
+}
+
+// Without headings, the name comes first, and the other cells are known by their look. Any other
+// number may be a date, so it belongs to no column.
 fn guess_columns(cells: [Text]) -> List<Column?> {
   List.filled_by(cells.size, at => {
     cell = cells[at].trim()
     if cell.has('@') { return some(Column.email) }
-    if dates.read(cell, :day_first) is not none or dates.read(cell, :month_first) is not none {
-      return :date
-    }
-
-    if person.is_phone_number(cell) { return :phone }
-    if at == 0 { :name } else { none }
+    if is_date(cell) { return :date }
+    if is_surely_a_phone_number(cell) { return :phone }
+    if at == 0 and not is_number(cell) { :name } else { none }
   })
+}
+
+fn is_date(cell: Str) -> Bool {
+  dates.read(cell, :day_first) is not none or dates.read(cell, :month_first) is not none
+}
+
+fn is_surely_a_phone_number(cell: Str) -> Bool {
+  person.is_phone_number(cell)
+    and cell.bytes.count(byte => byte.is_digit()) >= 10
+    and cell.bytes.first_where(byte => byte is not '(' | ')' | ' ') is some('0' | '+')
+}
+
+fn is_number(cell: Str) -> Bool {
+  key = spelling.key(cell)
+  not key.is_empty() and key.bytes.all(byte => byte.is_digit() or byte == ' ')
 }
 
 fn row_of(number: Int, cells: [Text], columns: [Column?], has_headings: Bool) -> Row {

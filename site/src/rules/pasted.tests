@@ -81,6 +81,7 @@ test "someone's name is read the same from any columns, in any order" (
 
 test "someone's row isn't taken for the headings" {
   expect read("Ann, a@b.org, agreed\nBo, b@b.org").rows.map(row => cells(row)[0]) == ["Ann", "Bo"]
+  expect read("Ann, 7700 900123, agreed").rows.size == 1
 }
 
 type Locality = town | city | county | postcode | zip
