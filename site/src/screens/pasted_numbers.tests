@@ -22,3 +22,29 @@ test "without headings, a date isn't taken for a phone number" {
     expect tab.texts(css(".facts dd"))[1] == phone
   }
 }
+
+test "of a row's phone and mobile the mobile is kept, and either finds a supporter" {
+  is_swapped = each(false, true)
+  var lines = List<Text>()
+  for (start, phone, mobile) in [
+    ("Name,Email", "Phone", "Mobile"),
+    ("Aaron Abbs,aa@example.org", "01632 960200", "07700 900200"),
+    ("Bea Cole,bea@example.org", "01632 960202", "n/a"),
+    ("Edie Okafor,edie@example.org", "01632 960103", "07700 900201"),
+  ] {
+    lines.push(if is_swapped { "{start},{mobile},{phone}" } else { "{start},{phone},{mobile}" })
+  }
+
+  tab = open_tab("/")
+  preview_newsletter_list(tab, lines.join("\n"), signed_on: "2026-06-01")
+  expect outcomes(tab) == ["New supporter", "New supporter", "Needs your decision"]
+  expect notes(tab, 1)[1..] == ["The other number, 01632 960200, isn’t kept"]
+  expect notes(tab, 2).size == 1
+  expect tab.texts(css("tbody option"))[1..]
+    == ["Same as Edith Okafor (01632 960103 · The Old Forge, Fenny Cross, FC2 9LB)", "Someone new"]
+  tab.click("Import 2 rows")
+  for (person, phone) in [(26, "07700 900200"), (27, "01632 960202")] {
+    tab.visit("/supporters/{person}")
+    expect tab.texts(css(".facts dd"))[1] == phone
+  }
+}
