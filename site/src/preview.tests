@@ -120,3 +120,59 @@ test "a yes that's settled as the author of doubtful words is left out, and can 
   expect found.after.people[1].statements[2..].map(said => wording.wishes(said))
     == [["No to everything by phone"], ["Yes to events by post"]]
 }
+
+// Edith Okafor has the first of these numbers, and nobody has the next two.
+const phone_cells: List<Text> = ["+44 1632 960103", "01632 960200", "07700 900200", "n/a", ""]
+
+test "whatever is under Phone and Mobile, the better is kept and both are matched" {
+  (phone, mobile) = (each(0..phone_cells.size), each(0..phone_cells.size))
+  kept: Text = if mobile < 3 { phone_cells[mobile] } else { phone_cells[phone] }
+  is_ediths = phone == 0 or mobile == 0
+  for name in ["Edie Okafor", "Edith Okafor"] {
+    for (headings, cells) in [
+      ("Phone,Mobile", "{phone_cells[phone]},{phone_cells[mobile]}"),
+      ("Mobile,Tel", "{phone_cells[mobile]},{phone_cells[phone]}"),
+    ] {
+      [line] = lines("Name,Email,{headings}\n{name},e@b.org,{cells}") else { panic("one row") }
+      if min(phone, mobile) == 3 {
+        expect line.notes == ["That isn’t a phone number."]
+        continue
+      }
+
+      expect line.details == if kept.is_empty() { "e@b.org" } else { "e@b.org · {kept}" }
+      expect line.verdict == match (name == "Edith Okafor", is_ediths) {
+        (true, true) => :recorded
+        (false, false) => :added
+        else => :undecided
+      }
+
+      // A number that the book holds for them is kept, whichever column it's in.
+      is_dropped = max(phone, mobile) < 3
+        and phone != mobile
+        and not (phone == 0 and line.verdict == :recorded)
+      expect line.notes.filter(note => note.contains("isn’t kept"))
+        == if is_dropped { ["The other number, {phone_cells[phone]}, isn’t kept"] } else { [] }
+    }
+  }
+}
+
+test "a supporter's number is noticed even in a cell that isn't just a number" {
+  found = lines("""
+    Name,Email,Phone,Telephone,Mobile
+    Edie Okafor,edie@b.org,01632 960103 (home),,07700 900200
+    Edie Fox,fox@b.org,01632 960103,01632 960201,07700 900201
+    """)
+
+  expect found.map(line => line.doubt?.candidates) == [some([4]), some([4])]
+}
+
+test "a row that can't be read stops an older yes that has either of its numbers" {
+  numbers: List<Text> = ["01632 960999,07700 900001", "01632 960002,+44 1632 960999"]
+  found = lines("""
+    Name,Email,Phone,Mobile,Consent
+    Jo Kay,jo@b.org,{each(numbers)},Yes
+    Me,,{each("01632 960999,07700 900003", "01632 960004,01632 960999")},Nope
+    """)
+
+  expect found[0].notes == ["Its yes is left out, since row 2 may be a newer refusal from them."]
+}
