@@ -7,7 +7,7 @@ import ./rules/matching { Doubt }
 import ./rules/objections { Objection, objection_in }
 import ./rules/pasted
 import ./rules/permission { Channel, Permission }
-import ./rules/person { Details, Person, PersonId }
+import ./rules/person { Details, Person, PersonId, phone_key }
 import ./rules/signups { Fault, Signup, Terms }
 import ./rules/standing
 import ./wording
@@ -69,7 +69,7 @@ pub fn preview(
       name,
       details,
       verdict,
-      notes: notes + readable[position].notes,
+      notes: notes + phone_notes(signup, step.effect, after) + readable[position].notes,
       position,
       doubt: step.doubt,
     })
@@ -135,7 +135,7 @@ fn read_rows(rows: [pasted.Row], terms: Terms, today: Date) -> (List<Readable>, 
   }
 
   for edit found in all {
-    keys = matching.keys_of(found.signup.details)
+    keys = matching.keys_of_row(found.signup)
     objection = unread.first_where(
       other => other.may_outrank(found.signup.statement) and other.may_be_from(keys)
     ) else continue
@@ -171,7 +171,7 @@ fn undecided_objections(
   for position, step in steps {
     (:added(id) | :recorded(id)) = step.effect else continue
     signup = readable[position].signup
-    keys = matching.keys_of(signup.details)
+    keys = matching.keys_of_row(signup)
     for (objection, doubt) in held {
       may_be_theirs = doubt.candidates.has(id) or objection.may_be_from(keys)
       if may_be_theirs and objection.may_outrank(signup.statement) { numbers.add(objection.number) }
@@ -234,6 +234,13 @@ fn detail_notes(pasted: Details, was: Person, now: Person) -> List<Text> {
 
   if now.closure is not none { notes.push("Their record stays closed") }
   notes
+}
+
+fn phone_notes(signup: Signup, effect: Effect, after: Book) -> List<Text> {
+  held = if effect.person() is some(id) { after.people[id].details.phone } else { none }
+  signup.other_phones
+    .filter(number => not (held is some(phone) and phone_key(phone) == phone_key(number)))
+    .map(number => "The other number, {number}, isn’t kept")
 }
 
 fn doubtful_note(clause: Text) -> Text {

@@ -172,11 +172,13 @@ fn Pair.change_details(edit self, who: Int, card: Card, groups: Groups) {
 
 // The rows go in as text, so that reading them is compared too.
 fn Pair.paste(edit self, rows: [Row]) {
-  var text = "Name\tEmail\tPhone\tAddress\tDate\tConsent\tWishes"
+  var text = "Name\tEmail\tMobile\tAddress\tPhone\tDate\tConsent\tWishes"
   for at, row in rows {
     on = @model.today - row.days_ago
     consent = if row.wish == :nothing { "No" } else { "Yes" }
-    cells = cells_of(row.card, at % 2 == 1) + ["{day(on)}", consent, words_for(row.wish, on)]
+    landline = cells_of(Card { ..row.card, phone: row.landline }, at % 2 == 0)[2]
+    cells =
+      cells_of(row.card, at % 2 == 1) + [landline, "{day(on)}", consent, words_for(row.wish, on)]
     text.add("\n{cells.join("\t")}")
     if row.runs_on and row.wish is :no(_, _) { text.add(", everything by email or post") }
   }

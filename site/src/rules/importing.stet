@@ -90,7 +90,7 @@ pub fn run(
 
     spec before = book.people
     spec earlier = steps
-    wanted = keys_of(signup.details)
+    wanted = matching.keys_of_row(signup)
     found = matching.find(wanted, known, first_new)
     proof match_promises.keys_tell_the_truth(wanted, known, old book.people, before, steps, signups)
     effect = match settle(found, choices.get(at)) {

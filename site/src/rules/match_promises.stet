@@ -2,7 +2,7 @@
 // proofs. `was` has the people from before the import, and `now` has them after the `steps` so far.
 import ./import_promises { has_row_for, keeps_details }
 import ./importing { Choice, Effect, Step }
-import ./matching { Keys, are_keys_of }
+import ./matching { Keys, are_keys_of, are_keys_of_row }
 import ./names { Name }
 import ./person { Details, Person, PersonId, phone_key }
 import ./signups { Signup }
@@ -20,13 +20,13 @@ pub spec fn matches_safely(
   opaque
 
   every at, step in steps {
-    is_safe(step.effect, signups[at].details, choices.get(at), was, now, steps[..at], signups)
+    is_safe(step.effect, signups[at], choices.get(at), was, now, steps[..at], signups)
   }
 }
 
 spec fn is_safe(
   effect: Effect,
-  pasted: Details,
+  pasted: Signup,
   choice: Choice?,
   was: [Person],
   now: [Person],
@@ -42,20 +42,17 @@ spec fn is_safe(
 }
 
 // Its name is like nobody's before it, and it has no detail of anyone who was in the book.
-spec fn is_no_second_record(
-  pasted: Details,
-  added: PersonId,
-  was: [Person],
-  now: [Person],
-) -> Bool {
+spec fn is_no_second_record(pasted: Signup, added: PersonId, was: [Person], now: [Person]) -> Bool {
   0 <= added <= now.size
-    and (every id in 0..added { not Name(now[id].details.name).is_like(Name(pasted.name)) })
+    and (every id in 0..added {
+      not Name(now[id].details.name).is_like(Name(pasted.details.name))
+    })
     and every person in was { not has_a_like_detail(pasted, person.details) }
 }
 
 // It has their name, and a detail that they had in the book or gave in one of the earlier rows.
 spec fn is_surely_from(
-  pasted: Details,
+  pasted: Signup,
   id: PersonId,
   was: [Person],
   now: [Person],
@@ -63,30 +60,39 @@ spec fn is_surely_from(
   signups: [Signup],
 ) -> Bool {
   0 <= id < now.size
-    and Name(now[id].details.name).key == Name(pasted.name).key
+    and Name(now[id].details.name).key == Name(pasted.details.name).key
     and ((id < was.size and shares_a_detail(pasted, was[id].details))
       or has_row_for(id, earlier, signups, row => shares_a_detail(pasted, row.details)))
 }
 
-spec fn resembles_someone(pasted: Details, people: [Person]) -> Bool {
+spec fn resembles_someone(pasted: Signup, people: [Person]) -> Bool {
   any person in people {
-    Name(person.details.name).is_like(Name(pasted.name))
+    Name(person.details.name).is_like(Name(pasted.details.name))
       or has_a_like_detail(pasted, person.details)
   }
 }
 
-spec fn shares_a_detail(one: Details, other: Details) -> Bool {
+// A phone number counts whether or not it's the one that the row keeps.
+spec fn shares_a_detail(pasted: Signup, other: Details) -> Bool {
+  one = pasted.details
   (one.email is not none and one.email == other.email)
     or (one.phone is some(number)
       and other.phone is some(held)
       and phone_key(number) == phone_key(held))
+    or (other.phone is some(held) and is_among(held, pasted.other_phones))
     or (one.address is some(address) and other.address?.key == address.key)
 }
 
+spec fn is_among(held: Text, numbers: [Text]) -> Bool {
+  opaque
+
+  any number in numbers { phone_key(number) == phone_key(held) }
+}
+
 // This takes in an address that has its parts in another order.
-spec fn has_a_like_detail(one: Details, other: Details) -> Bool {
-  shares_a_detail(one, other)
-    or (one.address is some(address)
+spec fn has_a_like_detail(pasted: Signup, other: Details) -> Bool {
+  shares_a_detail(pasted, other)
+    or (pasted.details.address is some(address)
       and other.address is some(held)
       and address.parts_key() == held.parts_key())
 }
@@ -129,11 +135,11 @@ pub proof fn keys_tell_the_truth(
   signups: [Signup],
 ) {
   require steps.size < signups.size
-    and are_keys_of(wanted, signups[steps.size].details)
+    and are_keys_of_row(wanted, signups[steps.size])
     and is_index_of(known, now)
   require keeps_details(was, now) and only_gains_own_details(was, now, steps, signups)
 
-  spec pasted = signups[steps.size].details
+  spec pasted = signups[steps.size]
   claim if every id, keys in known { not matching.resembles(wanted, keys, id < was.size) } {
     is_no_second_record(pasted, now.size, was, now)
   }
@@ -144,7 +150,7 @@ pub proof fn keys_tell_the_truth(
 
   claim every id in 0..known.size {
     if matching.is_surely(id, wanted, known) {
-      is_surely_from(pasted, id, was, now, steps, signups)
+      is_surely_from(pasted, id, was, now, steps, signups) and resembles_someone(pasted, now)
     }
   }
 }
@@ -164,7 +170,7 @@ pub proof fn next_row_matches_safely(
   require keeps_details(before, now) and matches_safely(was, before, earlier, signups, choices)
   require is_safe(
     steps[earlier.size].effect,
-    signups[earlier.size].details,
+    signups[earlier.size],
     choices.get(earlier.size),
     was,
     before,
@@ -175,14 +181,6 @@ pub proof fn next_row_matches_safely(
   claim matches_safely(was, now, steps, signups, choices)
 
   prove every at in 0..=earlier.size {
-    is_safe(
-      steps[at].effect,
-      signups[at].details,
-      choices.get(at),
-      was,
-      before,
-      steps[..at],
-      signups,
-    )
+    is_safe(steps[at].effect, signups[at], choices.get(at), was, before, steps[..at], signups)
   }
 }

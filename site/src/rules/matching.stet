@@ -3,9 +3,19 @@
 import email { Email }
 import ./names { Name }
 import ./person { Details, PersonId, phone_key }
+import ./signups { Signup }
 
-// The parts of someone's details that are compared.
-pub data Keys { name: Name, email: Email?, phone: List<u8>?, address: Text?, address_parts: Text? }
+// The parts of someone's details that are compared. Only a row has `other_phones`.
+pub data Keys {
+  name: Name,
+  email: Email?,
+  phone: List<u8>?,
+  address: Text?,
+  address_parts: Text?,
+  other_phones: List<List<u8>> = [],
+}
+
+pub fn Keys.has_phone(self, key: List<u8>) -> Bool { @phone == key or @other_phones.has(key) }
 
 pub spec fn are_keys_of(keys: Keys, details: Details) -> Bool {
   keys.name == Name(details.name)
@@ -29,6 +39,19 @@ pub fn keys_of(details: Details) -> Keys {
     address: details.address?.key,
     address_parts: details.address?.parts_key(),
   }
+}
+
+pub spec fn are_keys_of_row(keys: Keys, row: Signup) -> Bool {
+  opaque
+
+  are_keys_of(keys, row.details)
+    and keys.other_phones == row.other_phones.map(number => phone_key(number))
+}
+
+pub fn keys_of_row(row: Signup) -> Keys {
+  claim are_keys_of_row(result, row)
+
+  Keys { ..keys_of(row.details), other_phones: row.other_phones.map(phone => phone_key(phone)) }
 }
 
 // `may_be_new` is false if one of the candidates has the row's email address.
@@ -79,7 +102,7 @@ pub fn find(wanted: Keys, known: [Keys], first_new: PersonId) -> Match {
 
     same_name = keys.name.key == wanted.name.key
     same_email = wanted.email is not none and keys.email == wanted.email
-    same_home = (wanted.phone is not none and keys.phone == wanted.phone)
+    same_home = (keys.phone is some(number) and wanted.has_phone(number))
       or (wanted.address is not none and keys.address == wanted.address)
     if same_name and same_email { return :certain(id) }
     if same_name and same_home { certain.push(id) }
@@ -103,7 +126,7 @@ spec fn shares_email(wanted: Keys, keys: Keys) -> Bool {
 }
 
 spec fn shares_home(wanted: Keys, keys: Keys) -> Bool {
-  (wanted.phone is not none and keys.phone == wanted.phone)
+  (keys.phone is some(number) and (wanted.phone == number or wanted.other_phones.has(number)))
     or (wanted.address is not none and keys.address == wanted.address)
 }
 

@@ -150,8 +150,16 @@ pub fn Model.owner_of(self, email: Few?) -> Int? {
 // What the officer says, if a row asks who it's from.
 pub type Answer = leave_out | someone_new | same_as(Few)
 
-// If it `runs_on`, a no is followed by a comma and a yes, which counts for nothing.
-pub data Row { card: Card, wish: Wish, runs_on: Bool, days_ago: Days, answer: Answer }
+// If it `runs_on`, a no is followed by a comma and a yes, which counts for nothing. The card's
+// phone is a mobile, and the `landline` is only kept if there's none.
+pub data Row {
+  card: Card,
+  landline: Few?,
+  wish: Wish,
+  runs_on: Bool,
+  days_ago: Days,
+  answer: Answer,
+}
 
 // A pause has to end after the day on which it was asked for.
 pub fn Row.is_readable(self) -> Bool { @wish != :pause(0) }
@@ -176,7 +184,8 @@ fn Model.whose(self, row: Row, first_new: Int) -> Int? {
   for who, member in @members {
     is_alike = member.card.name == row.card.name
     is_namesake = is_alike and member.card.has_title == row.card.has_title
-    is_at_home = (row.card.phone is not none and member.card.phone == row.card.phone)
+    is_at_home = (member.card.phone is not none
+        and [row.card.phone, row.landline].has(member.card.phone))
       or (row.card.home is not none and member.card.home == row.card.home)
     if is_namesake and email_owner == who { return who }
     if is_namesake and is_at_home { namesakes_at_home.push(who) }
@@ -201,5 +210,6 @@ fn Model.take_row(edit self, who: Int, row: Row) {
   member.said.push(said)
   if member.card.email is none and is_email_free { member.card.email = row.card.email }
   if member.card.phone is none { member.card.phone = row.card.phone }
+  if member.card.phone is none { member.card.phone = row.landline }
   if member.card.home is none { member.card.home = row.card.home }
 }

@@ -1,5 +1,5 @@
-// A row that isn't imported, or whose words are doubtful, may hold a refusal that isn't recorded. An
-// older yes in the same list mustn't get round it.
+// A row that isn't imported, or whose words are doubtful, may hold a refusal that isn't recorded.
+// An older yes in the same list mustn't get round it.
 import email { Email }
 import time { Date }
 import ./matching { Keys }
@@ -14,7 +14,7 @@ pub type Objection {
   pub readonly number: Int,
   name: Name,
   email: Email?,
-  phone: List<u8>?,
+  phones: List<List<u8>>,
   on: Date?,
 }
 
@@ -31,12 +31,12 @@ pub fn objection_in(row: Row, terms: Terms, today: Date) -> Objection? {
     or Wishes { ..reading.wishes, granted: [] } != Wishes {}
   if not may_object { return none }
 
-  phone = row.cell(:phone)
+  phones = ([Text(row.cell(:phone))] + row.other_phones).filter(phone => is_phone_number(phone))
   Objection {
     number: row.number,
     name: Name(row.cell(:name)),
     email: Email.read(row.cell(:email)),
-    phone: if is_phone_number(phone) { phone_key(phone) } else { none },
+    phones: phones.map(phone => phone_key(phone)),
     on,
   }
 }
@@ -45,7 +45,7 @@ pub fn objection_in(row: Row, terms: Terms, today: Date) -> Objection? {
 pub fn Objection.may_be_from(self, keys: Keys) -> Bool {
   @name.is_like(keys.name)
     or (@email is not none and @email == keys.email)
-    or (@phone is not none and @phone == keys.phone)
+    or @phones.any(phone => keys.has_phone(phone))
 }
 
 pub fn Objection.may_outrank(self, said: Statement) -> Bool {

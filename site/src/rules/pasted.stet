@@ -12,6 +12,7 @@ pub type Column =
   | surname
   | email
   | phone
+  | mobile
   | address
   | locality
   | date
@@ -23,8 +24,13 @@ fn Column.is_for_name(self) -> Bool { self is :name | :full_name | :first_name |
 // A column's cells are joined, as when there's one for the street and one for the town. The cell
 // for `:name` has the whole name, whichever columns it came from. A `:locality` is part of
 // `:address`, which is blank if there's no street, since a whole town would otherwise be one
-// household.
-pub data Row { number: Int, cells: Map<Column, Text>, has_extra_cells: Bool }
+// household. The cell for `:phone` has the number to keep, and any others are in `other_phones`.
+pub data Row {
+  number: Int,
+  cells: Map<Column, Text>,
+  has_extra_cells: Bool,
+  other_phones: List<Text> = [],
+}
 
 pub fn Row.cell(self, column: Column) -> Str { @cells.get(column) else "" }
 
@@ -36,7 +42,8 @@ table column_headed(heading: Str) -> Column? {
   "first name" or "forename"                 => :first_name
   "last name" or "surname"                   => :surname
   "email" or "e mail" or "email address"     => :email
-  "phone" or "phone number" or "telephone" or "tel" or "mobile" => :phone
+  "phone" or "phone number" or "telephone" or "tel" => :phone
+  "mobile"                                   => :mobile
   "address" or "address 1" or "address 2" or "street" => :address
   "address line 1" or "address line 2"       => :address
   "town" or "city" or "county" or "postcode" or "post code" or "zip" => :locality
@@ -140,7 +147,21 @@ fn row_of(number: Int, cells: [Text], columns: [Column?], has_headings: Bool) ->
 
   if not has_street { row.cells[:address] = "" }
   row.cells[:name] = whole_name(row)
+  choose_phone(edit row)
   row
+}
+
+// The mobile is kept, unless only the other is a phone number. Whatever else has digits in it may
+// still be a supporter's number.
+fn choose_phone(edit row: Row) {
+  (phone, mobile) = (spelling.tidy(row.cell(:phone)), spelling.tidy(row.cell(:mobile)))
+  keeps_mobile = phone.is_empty() or person.is_phone_number(mobile)
+  (kept, other) = if keeps_mobile { (mobile, phone) } else { (phone, mobile) }
+  row.cells[:phone] = kept
+  for number in other.split_text(", ") {
+    key = person.phone_key(number)
+    if not key.is_empty() and key != person.phone_key(kept) { row.other_phones.push(number) }
+  }
 }
 
 // "Name" is the whole name beside a column for the first name, and otherwise stands in for that.

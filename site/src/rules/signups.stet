@@ -18,8 +18,14 @@ pub data Terms {
   date_order: DateOrder = :day_first,
 }
 
-// `doubtful` has any clauses that are left for the officer to record by hand.
-pub data Signup { details: Details, statement: Statement, doubtful: List<Text> = [] }
+// `doubtful` has any clauses that are left for the officer to record by hand. `other_phones` aren't
+// kept, but may show whom it's from.
+pub data Signup {
+  details: Details,
+  statement: Statement,
+  doubtful: List<Text> = [],
+  other_phones: List<Text> = [],
+}
 
 // It's left with nothing to record if all that it said was a yes, and that has been withheld.
 pub fn Signup.is_empty(self) -> Bool { @statement.wishes == Wishes {} }
@@ -111,6 +117,7 @@ pub fn read(row: Row, terms: Terms, today: Date) -> Signup fails Fault {
     details,
     statement: Statement { on, source: :sign_up_list, reference, words: row.cell(:wishes), wishes },
     doubtful: reading.doubtful + reading.unclear,
+    other_phones: row.other_phones,
   }
 }
 

@@ -98,7 +98,7 @@ view ListCard() {
       value={edit @text}
     ></textarea>
     <small class="muted">
-      "Paste from a spreadsheet, or drop a CSV file. Headings can be Name, Email, Phone, Address, Postcode, Date, Consent and Wishes, which takes words such as “no appeals”."
+      "Paste from a spreadsheet, or drop a CSV file. Headings can be Name, Email, Phone, Mobile, Address, Postcode, Date, Consent and Wishes, which takes words such as “no appeals”."
     </small>
     <div class="row">
       <uploads.FileButton
