@@ -1,4 +1,5 @@
 import test_tabs { BrowserTab, css, open_tab, role }
+import ./helpers { included_in_issue_42 }
 
 with test_tabs
 
@@ -94,4 +95,51 @@ test "a form that was left open doesn't undo a move that another tab has saved" 
   first.type("Phone", "01632 960999")
   first.click("Save")
   expect first.texts(css(".facts dd"))[1..3] == ["01632 960999", "The Barn"]
+}
+
+const walter = "/supporters/16"
+
+fn begin_reopening() -> BrowserTab {
+  tab = open_tab(walter)
+  tab.click("Edit details")
+  tab.type("Phone", "01632 960999")
+  tab.type("Record", "Open")
+  tab.click("Save")
+  tab
+}
+
+test "reopening a record asks first, by name, and a yes does it" {
+  tab = begin_reopening()
+  expect tab.screen().contains("Walter Finch may then be contacted again")
+  tab.click("Reopen it")
+  expect tab.texts(css(".facts dd"))[1] == "01632 960999" and not tab.is_visible("Save")
+  at = included_in_issue_42(tab).find("Walter Finch") else panic("he's left out")
+  expect tab.texts(css("tbody .channel"))[at] == "Post"
+}
+
+test "declining to reopen a record saves nothing, and leaves the form as it was typed" {
+  tab = begin_reopening()
+  if each(false, true) { tab.press("escape") } else { tab.click("Keep it closed") }
+  expect tab.value("Phone") == "01632 960999"
+  other = open_tab(walter)
+  expect other.texts(css(".today span")) == ["Closed", "Has died"]
+  expect other.texts(css(".facts dd"))[1] == "None"
+}
+
+test "changing why a record is closed asks nothing" {
+  tab = open_tab(walter)
+  tab.click("Edit details")
+  tab.type("Record", "Closed: Gone away")
+  tab.click("Save")
+  expect tab.texts(css(".today span")) == ["Closed", "Gone away"]
+}
+
+test "a yes to reopening keeps what another tab saved during the question" {
+  (first, second) = (begin_reopening(), open_tab(walter))
+  second.click("Edit details")
+  second.type("Email", "walter@example.org")
+  second.click("Save")
+  first.click("Reopen it")
+  expect first.texts(css(".facts dd"))[..2] == ["walter@example.org", "01632 960999"]
+  expect second.texts(css(".today span")) == ["Reachable"]
 }

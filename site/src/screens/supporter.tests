@@ -1,4 +1,5 @@
 import test_tabs { css, open_tab, role }
+import ./helpers { included_in_issue_42 }
 
 with test_tabs
 
@@ -61,4 +62,19 @@ test "a page shows someone's own limits, and the mailings that they were left ou
     == "Left out. Contacted on 22 Oct 2026, so resting until 21 Jan 2027"
   tab.visit("/supporters/8")
   expect tab.texts(css(".facts dd")).last() == "Wants a letter of their own"
+}
+
+test "reinstating a statement asks first, by name, and only a yes does it" {
+  tab = open_tab("/supporters/19")
+  tab.click("Record a statement")
+  tab.type("In their words", "newsletters by email")
+  tab.click("Record it")
+  tab.click("Strike out the phone call of 1 Mar 2027")
+  tab.click(css("dialog .danger"))
+
+  tab.click("Reinstate the phone call of 1 Mar 2027")
+  expect tab.has_text(css("dialog"), "Peter Novak may then be contacted again")
+  answer = each("Cancel", "escape", "Reinstate it")
+  if answer == "escape" { tab.press(answer) } else { tab.click(answer) }
+  expect included_in_issue_42(tab).has("Peter Novak") == (answer == "Reinstate it")
 }
