@@ -46,9 +46,12 @@ claim before store.save(was, now) {
   }
 }
 
-// Striking out may lift a refusal, so it's only done after a yes to a question.
-claim before Book.set_struck_out(_, _, _, is_struck_out) {
-  if is_struck_out { dialog.confirm returned true }
+// Striking out, reinstating and reopening may each let someone be contacted again, so they're only
+// done after a yes to a question.
+claim before Book.set_struck_out(_, _, _, _) { dialog.confirm returned true }
+
+claim before Book.set_closure(_, _, closure) {
+  if closure is none { dialog.confirm returned true }
 }
 
 const config = site.Config { language: "en-GB" }
