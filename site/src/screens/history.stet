@@ -57,16 +57,23 @@ view Said(person: Person, position: Int, said: Statement) {
     skip if running
 
     (id, at) = (person.id, position)
-    if is_struck_out
-        and not await dialog.confirm(
-          "Strike out this statement?",
-          detail: "Do this only if it was entered by mistake. It stays in the history but stops counting, so an older answer may stand again. If they have changed their mind, record a new statement.",
-          accept: "Strike out",
-          is_destructive: true,
-        ) {
-      return
+    is_sure = if is_struck_out {
+      await dialog.confirm(
+        "Strike out this statement?",
+        detail: "Do this only if it was entered by mistake. It stays in the history but stops counting, so an older answer may stand again. If they have changed their mind, record a new statement.",
+        accept: "Strike out",
+        is_destructive: true,
+      )
+    } else {
+      await dialog.confirm(
+        "Reinstate this statement?",
+        detail: "It will count as it did before, and {person.details.name} may then be contacted again.",
+        accept: "Reinstate it",
+        is_destructive: true,
+      )
     }
 
+    if not is_sure { return }
     store.change(book => book.set_struck_out(id, at, is_struck_out)) catch error {
       toasts.show(wording.problem(error), kind: :error)
     }

@@ -1,5 +1,6 @@
 // Adding a supporter, or changing their details.
 import router
+import widgets/dialog
 import ../parts/form_dialog { FormDialog, merge }
 import ../parts/pickers { AddressField, GroupsField }
 import ../rules/book { Problem }
@@ -16,6 +17,16 @@ fn merge_details(opened: Details, typed: Details, saved: Details) -> Details {
     address: merge(opened.address, typed.address, saved.address),
     groups: merge(opened.groups, typed.groups, saved.groups),
   }
+}
+
+fn confirm_reopening(name: Str) -> Bool {
+  await dialog.confirm(
+    "Reopen this record?",
+    detail: "{name} may then be contacted again.",
+    accept: "Reopen it",
+    decline: "Keep it closed",
+    is_destructive: true,
+  )
 }
 
 // With no person, it adds one.
@@ -37,11 +48,12 @@ pub view PersonForm(person: read Person?, on.close) {
   fn save() {
     details = Details { ..Details.read(@name, @email, @phone, @address), groups: @groups }
     if person?.id is some(id) and @first_details is some(opened) {
+      // Correcting a phone number mustn't reopen a record that another tab has just closed.
+      (chosen, is_changed) = (@closure, @closure != @first_closure)
+      if is_changed and chosen is none and not await confirm_reopening(opened.name) { return }
       store.change(book => {
         book.update(id, merge_details(opened, details, book.people[id].details))
-
-        // Correcting a phone number mustn't reopen a record that another tab has just closed.
-        if @closure != @first_closure { book.set_closure(id, @closure) }
+        if is_changed { book.set_closure(id, chosen) }
       })
 
       on.close()
@@ -55,7 +67,7 @@ pub view PersonForm(person: read Person?, on.close) {
     accept="Save"
     problem={@problem}
     on.close={on.close()}
-    on.submit={save() catch error {
+    on.submit={await save() catch error {
       @problem = match error {
         DetailsProblem(what) => "{what}"
         Problem(what) => wording.problem(what)

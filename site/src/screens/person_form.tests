@@ -58,6 +58,7 @@ test "a record can be changed, closed and opened again" {
   tab.click("Edit details")
   tab.type("Record", "Open")
   tab.click("Save")
+  tab.click("Reopen it")
   expect tab.texts(css(".today span")) == ["Reachable"]
 }
 
@@ -112,7 +113,8 @@ test "reopening a record asks first, by name, and a yes does it" {
   tab = begin_reopening()
   expect tab.screen().contains("Walter Finch may then be contacted again")
   tab.click("Reopen it")
-  expect tab.texts(css(".facts dd"))[1] == "01632 960999" and not tab.is_visible("Save")
+  expect tab.texts(css(".facts dd"))[1] == "01632 960999"
+    and not tab.is_visible(role(:button, "Save"))
   at = included_in_issue_42(tab).find("Walter Finch") else panic("he's left out")
   expect tab.texts(css("tbody .channel"))[at] == "Post"
 }

@@ -52,6 +52,7 @@ test "a statement can be struck out, after a question, and reinstated after a re
   tab.reload()
   expect tab.texts(newsletter_by_post) == ["Yes 30 May 2025"]
   tab.click("Reinstate the phone call of 19 Jan 2027")
+  tab.click("Reinstate it")
   expect tab.texts(newsletter_by_post) == ["No 19 Jan 2027"]
 }
 
