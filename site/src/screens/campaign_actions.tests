@@ -139,3 +139,47 @@ test "a name can't run as a formula in a download" {
   mark_as_sent(tab)
   expect download(tab, "Email list")[1] == "'=SUM(A1)|arun@example.org"
 }
+
+fn edit_detail(tab: BrowserTab, person: Int, field: Str, text: Str) {
+  tab.visit("/supporters/{person}")
+  tab.click("Edit details")
+  tab.type(field, text)
+  tab.click("Save")
+}
+
+fn move_household(tab: BrowserTab, from: Str, to: Str) {
+  tab.visit("/households")
+  tab.click("Move {from}")
+  tab.type("New address", to)
+  tab.click("Save")
+}
+
+fn warnings(tab: BrowserTab) -> List<Text> {
+  tab.visit(issue_42)
+  tab.texts(css(".withdrawals"))
+}
+
+fn warning_for(names: Str) -> List<Text> {
+  [
+    "Don’t reuse this list. {names} couldn’t be sent the same thing today, or would need it sent to a different address or number.",
+  ]
+}
+
+fn downloads(tab: BrowserTab) -> List<List<Text>> {
+  ["Email list", "Post list", "Full record, with reasons"].map(item => download(tab, item))
+}
+
+test "a sent list says not to reuse it once someone has left the address that it went to" {
+  tab = open_tab(issue_42)
+  mark_as_sent(tab)
+  as_sent = downloads(tab)
+  expect warnings(tab) == []
+  edit_detail(tab, 3, "Address", "The Barn")
+  move_household(tab, "9 Glebe Close, Fenny Cross, FC2 4TU", "9 glebe close, fenny cross, FC24TU")
+  expect warnings(tab) == []
+  move_household(tab, "4 Mill Lane, Ashcombe, AS1 2DW", "2 New Road, Ashcombe, AS1 3AA")
+  expect warnings(tab) == warning_for("Margaret Hale")
+  edit_detail(tab, 23, "Email", "sutherland@example.org")
+  expect warnings(tab) == warning_for("Margaret Hale and Ben Sutherland")
+  expect downloads(tab) == as_sent
+}
