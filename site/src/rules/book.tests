@@ -1,4 +1,5 @@
 import ./helpers { date, details, news_by_email, newsletter, no, yes }
+import ./permission { Channel, all_permissions }
 
 const today = date("2026-06-01")
 
@@ -84,4 +85,28 @@ test "a shared email address is found, wherever it is and however it's spelled" 
 
   given = boxes.filter_map(pair => pair.0)
   expect (json.decode<Book>(backup).shared_email() is none) == (Set.of(given).size == given.size)
+}
+
+// Each has the detail as it was, another spelling of it, a different one and none.
+const emails: List<Text> = ["ann@example.org", "ANN@Example.org", "lee@example.org", ""]
+const phones: List<Text> = ["07700 900123", "+44 7700 900-123", "07700 900124", ""]
+const homes: List<Text> = ["4 Mill Lane, AS1 2DW", "4 MILL LANE as12dw", "5 Mill Lane, AS1 2DW", ""]
+
+test "a sent list is out of date exactly when the detail that it used is no longer theirs" {
+  channel = each(Channel.all)
+  var book = Book("Friends of the Wren")
+  ann = book.add(details("Ann", emails[0], phones[0], homes[0]))
+  book.record(ann, yes("2026-01-01", all_permissions), today)
+  _ = book.add_draft(newsletter([channel]))
+  book.send(1, first_list(book), today)
+
+  (email, phone, home) = (each(0..4), each(0..4), each(0..4))
+  book.update(ann, details("Ann Lee", emails[email], phones[phone], homes[home]))
+  used = match channel {
+    :email => email
+    :post => home
+    :text | :phone => phone
+  }
+
+  expect book.since_withdrawn(book.sent[0], today).size == if used >= 2 { 1 } else { 0 }
 }

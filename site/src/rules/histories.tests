@@ -130,6 +130,7 @@ data Pair {
   book: Book,
   model: Model = Model {},
   sent: List<Expected> = [],
+  sent_plans: List<Plan> = [],
   last_list: List<Row> = [],
 }
 
@@ -219,6 +220,7 @@ fn Pair.send(edit self, plan: Plan) {
   @book.send(id, list, today)
   @model.send(plan)
   @sent.push(expected)
+  @sent_plans.push(plan)
 }
 
 fn Pair.play(edit self, step: Step) {
@@ -336,6 +338,10 @@ fn Pair.compare(self, groups: Groups) {
   }
 
   expect @book.sent.map(mailing => read_back(mailing)) == @sent
+  for at, mailing in @book.sent {
+    expect @book.since_withdrawn(mailing, today).map(entry => entry.person)
+      == @model.stale(@sent_plans[at], @sent[at].list)
+  }
 }
 
 test "every list agrees with the model, and a sent one stays as it went" (

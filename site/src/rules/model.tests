@@ -137,6 +137,17 @@ pub fn Model.send(edit self, plan: Plan) {
   }
 }
 
+// Those on a sent list who wouldn't now get the same thing at the same place, rests aside.
+pub fn Model.stale(self, plan: Plan, list: [(Int, Fate)]) -> List<Int> {
+  rested = Model { ..self, contacts: [] }
+  list
+    .filter(((who, fate)) => {
+      same_way = Plan { ..plan, prefers_post: fate is :posted(_) }
+      fate != :left_out and rested.fate(who, same_way) != fate
+    })
+    .map(((who, _)) => who)
+}
+
 pub fn Model.move(edit self, from: Few, to: Few) {
   for edit member in @members {
     if member.card.home == from { member.card.home = to }

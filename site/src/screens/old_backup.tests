@@ -61,3 +61,9 @@ test "those whom a postcode's space kept apart are one household from now on" {
   // The book has been saved again since it was restored.
   expect_issue_42_as_it_went_out(tab)
 }
+
+test "an old mailing doesn't take a postcode's spelling for a move" {
+  tab = restored()
+  tab.visit("/campaigns/4")
+  expect tab.is_visible("Sent") and not tab.is_visible(css(".withdrawals"))
+}
