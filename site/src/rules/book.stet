@@ -262,8 +262,8 @@ pub fn Book.forecast(self, campaign: Campaign, today: Date) -> Mailing {
   Mailing { campaign, on, entries: @list_for(campaign, on) }
 }
 
-// The people on a sent list who couldn't be sent the same thing today, leaving aside how recently
-// they were contacted.
+// The people on a sent list who couldn't be sent the same thing at the same place today, leaving
+// aside how recently they were contacted.
 pub fn Book.since_withdrawn(self, mailing: Mailing, today: Date) -> List<Entry> {
   claim every entry in result { mailing.entries.has(entry) and entry.is_included() }
   claim every entry in mailing.entries {
@@ -271,7 +271,8 @@ pub fn Book.since_withdrawn(self, mailing: Mailing, today: Date) -> List<Entry> 
       result.has(entry)
         == (person.closure is not none
           or decision.is_paused(person, today)
-          or not decision.can_use(person, mailing.campaign, delivery.channel))
+          or not decision.can_use(person, mailing.campaign, delivery.channel)
+          or not person.details.is_reached_at(delivery.channel, delivery.to))
     }
   }
 
@@ -281,6 +282,7 @@ pub fn Book.since_withdrawn(self, mailing: Mailing, today: Date) -> List<Entry> 
     person = @people.get(entry.person) else return false
     same_again = Campaign { ..mailing.campaign, channels: [delivery.channel], groups: [] }
     decide(person, same_again, timing) is :excluded(_)
+      or not person.details.is_reached_at(delivery.channel, delivery.to)
   })
 }
 

@@ -43,6 +43,15 @@ pub fn Details.destination(self, channel: Channel) -> Text? {
 
 pub fn Details.lives_at(self, address: Address) -> Bool { @address?.key == address.key }
 
+// Whether a message by this channel would go to `destination`, however that's spelled.
+pub fn Details.is_reached_at(self, channel: Channel, destination: Str) -> Bool {
+  match channel {
+    :email => @email is not none and @email == Email.read(destination)
+    :post => Address.read(destination) is some(address) and @lives_at(address)
+    :text | :phone => @phone is some(number) and phone_key(number) == phone_key(destination)
+  }
+}
+
 pub type DetailsProblem = no_name | bad_email | bad_phone
 
 pub DetailsProblem is Shown {

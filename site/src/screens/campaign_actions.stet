@@ -100,7 +100,7 @@ pub view Withdrawals(mailing: Mailing) {
 
   if not @names.is_empty() {
     <p class="alert warning withdrawals">
-      "Don’t reuse this list. {wording.first_few(@names)} couldn’t be sent the same thing today."
+      "Don’t reuse this list. {wording.first_few(@names)} couldn’t be sent the same thing today, or would need it sent to a different address or number."
     </p>
   }
 }

@@ -26,7 +26,7 @@ test "a sent list stays as it was when someone later refuses, and says not to re
   tab.click("Save")
   tab.visit(issue_42)
   expect tab.texts(css("tbody td")) == rows
-  expect tab.is_visible("Don’t reuse this list. Arun Nair couldn’t be sent the same thing today.")
+  expect tab.texts(css(".withdrawals")) == warning_for("Arun Nair")
   expect not tab.is_visible("Mark as sent") and not tab.is_visible("Edit")
 }
 
