@@ -115,3 +115,25 @@ test "doubtful words stop the older yes of whoever their row is settled as, and 
   expect tab.texts(css(".timeline time"))[..2] == ["2 Feb 2027", "19 Jan 2027"]
   expect not included_in_issue_42(tab).has("Tom Hale")
 }
+
+fn import_and_strike_out(tab: BrowserTab, list: Str, person: Int) {
+  preview_newsletter_list(tab, list)
+  tab.click("Import 1 row")
+  tab.visit("/supporters/{person}")
+  tab.click("Strike out the sign-up list of 1 Feb 2027")
+  tab.click(css("dialog .danger"))
+}
+
+const struck_out =
+  "This statement is struck out, so it counts for nothing. It can be reinstated in their history."
+
+test "a row that repeats a struck-out statement says so, and counts for nothing" {
+  tab = open_tab("/")
+  list = "Name,Email,Date,Wishes\nMargaret Hale,m.hale@example.org,01/02/2027,no newsletters"
+  import_and_strike_out(tab, list, 0)
+  preview_newsletter_list(tab, list)
+  expect outcomes(tab) == ["Already imported"] and not tab.is_visible(css(".notes select"))
+  expect notes(tab, 1) == ["1 Feb 2027: No to newsletters", struck_out]
+  expect tab.is_disabled("Import 0 rows")
+  expect included_in_issue_42(tab).has("Margaret Hale")
+}
