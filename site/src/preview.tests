@@ -1,5 +1,6 @@
 import messages
 import ./rules/helpers { date }
+import ./rules/statement { Statement }
 import ./sample
 
 with Intl = messages.English {}
@@ -175,4 +176,24 @@ test "a row that can't be read stops an older yes that has either of its numbers
     """)
 
   expect found[0].notes == ["Its yes is left out, since row 2 may be a newer refusal from them."]
+}
+
+type Copies = List<Bool> where it.size <= 3
+
+// The same statement may also have been recorded by hand, so the book can hold several.
+test "a row is said to be struck out exactly when each statement that it repeats is" (
+  struck: Copies,
+  is_refusal: Bool,
+) {
+  terms = Terms { title: "", signed_on: today, topics: [:events], channels: [:email] }
+  consent = if is_refusal { "No" } else { "Yes" }
+  rows = pasted.read("Name,Email,Consent\nDev Kapoor,dev@example.org,{consent}").rows
+  said = signups.read(rows[0], terms, today).statement
+  var book = sample.book(today)
+  book.set_struck_out(14, 0, true)
+  for is_struck_out in struck { book.record(14, Statement { ..said, is_struck_out }, today) }
+  found = preview(book, rows, terms, Map(), today)
+  expect (found.after == book) == not struck.is_empty()
+  expect found.lines[0].notes.any(note => note.contains("struck out"))
+    == (not struck.is_empty() and not struck.has(false))
 }
