@@ -187,7 +187,16 @@ fn explain(effect: Effect, signup: Signup, before: Book, after: Book) -> (Verdic
   match effect {
     :held_back if signup.is_empty() => (:unreadable, [])
     :held_back => (:undecided, notes)
-    :already_recorded(_) => (:already_recorded, notes)
+    :already_recorded(id) => {
+      repeated = after.people[id].statements.filter(held => importing.is_repeat(held, said))
+      if repeated.all(held => held.is_struck_out) {
+        notes.push(
+          "This statement is struck out, so it counts for nothing. It can be reinstated in their history."
+        )
+      }
+
+      (:already_recorded, notes)
+    }
     :added(id) | :recorded(id) => {
       person = after.people[id]
       refusals = standing_refusals(signup, person)

@@ -185,7 +185,7 @@ fn update(edit book: Book, id: PersonId, signup: Signup, today: Date) -> Effect 
 }
 
 // One that has been struck out counts too, so that pasting a list again doesn't bring it back.
-fn is_repeat(said: Statement, pasted: Statement) -> Bool {
+pub fn is_repeat(said: Statement, pasted: Statement) -> Bool {
   said.on == pasted.on and said.source == pasted.source and said.wishes == pasted.wishes
 }
 
