@@ -137,3 +137,13 @@ test "a row that repeats a struck-out statement says so, and counts for nothing"
   expect tab.is_disabled("Import 0 rows")
   expect included_in_issue_42(tab).has("Margaret Hale")
 }
+
+test "a struck-out yes doesn't come back when the list's boxes are ticked in another order" {
+  tab = open_tab("/")
+  list = "Name;Email;Address;Date\nPeter Novak;novak@example.org;30 Station Road;01/02/2027"
+  import_and_strike_out(tab, list, 19)
+  tab.visit("/import")
+  tab.paste("The list", list)
+  for target in ["Post", "Email", "Newsletters", "Preview"] { tab.click(target) }
+  expect outcomes(tab) == ["Already imported"] and notes(tab, 1).has(struck_out)
+}
