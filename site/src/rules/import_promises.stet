@@ -183,8 +183,19 @@ pub spec fn has_each_row(people: [Person], steps: [Step], signups: [Signup]) -> 
   }
 }
 
+// The order in which their permissions are listed means nothing.
 pub spec fn says_the_same(one: Statement, other: Statement) -> Bool {
-  one.on == other.on and one.source == other.source and one.wishes == other.wishes
+  opaque
+
+  (asked, also) = (one.wishes, other.wishes)
+  one.on == other.on
+    and one.source == other.source
+    and (asked.quiet_until, asked.pace, asked.envelope)
+      == (also.quiet_until, also.pace, also.envelope)
+    and every permission: Permission {
+      asked.granted.has(permission) == also.granted.has(permission)
+        and asked.refused.has(permission) == also.refused.has(permission)
+    }
 }
 
 proof fn adding_only_loosens_by_newer(was: [Statement], now: [Statement]) {

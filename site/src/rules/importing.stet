@@ -186,6 +186,8 @@ fn update(edit book: Book, id: PersonId, signup: Signup, today: Date) -> Effect 
 
 // One that has been struck out counts too, so that pasting a list again doesn't bring it back.
 pub fn is_repeat(said: Statement, pasted: Statement) -> Bool {
+  claim result == says_the_same(said, pasted)
+
   said.on == pasted.on and said.source == pasted.source and said.wishes == pasted.wishes
 }
 
