@@ -188,7 +188,7 @@ fn update(edit book: Book, id: PersonId, signup: Signup, today: Date) -> Effect 
 pub fn is_repeat(said: Statement, pasted: Statement) -> Bool {
   claim result == says_the_same(said, pasted)
 
-  said.on == pasted.on and said.source == pasted.source and said.wishes == pasted.wishes
+  said.on == pasted.on and said.source == pasted.source and said.wishes.is_same_as(pasted.wishes)
 }
 
 // A list may be years old, so it never replaces a detail that the book has.

@@ -50,6 +50,19 @@ pub fn Wishes.answer_to(self, permission: Permission) -> Bool? {
   if @granted.has(permission) { true } else { none }
 }
 
+// Permissions are listed in the order in which they were said or ticked, which doesn't count.
+pub fn Wishes.is_same_as(self, other: Wishes) -> Bool {
+  @quiet_until == other.quiet_until
+    and @pace == other.pace
+    and @envelope == other.envelope
+    and have_same_items(@granted, other.granted)
+    and have_same_items(@refused, other.refused)
+}
+
+fn have_same_items(one: [Permission], other: [Permission]) -> Bool {
+  one.all(item => other.has(item)) and other.all(item => one.has(item))
+}
+
 pub data Statement is Json {
   on: Date,
   source: Source,
