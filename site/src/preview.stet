@@ -124,7 +124,7 @@ fn read_rows(rows: [pasted.Row], terms: Terms, today: Date) -> (List<Readable>, 
   var all = List<Readable>(), lines = List<Line>(), unread = List<Objection>()
   for row in rows {
     signup = signups.read(row, terms, today) catch fault {
-      lines.push(set_aside_line(row, [fault_note(fault)]))
+      lines.push(set_aside_line(row, [fault_note(fault, terms)]))
       if objection_in(row, terms, today) is some(objection) { unread.push(objection) }
       continue
     }
@@ -256,7 +256,7 @@ fn doubtful_note(clause: Text) -> Text {
   "“{clause}” is doubtful, so this row gives no yes. Record what they meant by hand."
 }
 
-fn fault_note(fault: Fault) -> Text {
+fn fault_note(fault: Fault, terms: Terms) -> Text {
   match fault {
     :extra_cells => "It has a cell that belongs to no column. Add headings, or put quotes round text that has commas."
     :bad_details(problem) => "{problem}"
@@ -266,6 +266,8 @@ fn fault_note(fault: Fault) -> Text {
     :no_consent =>
       "Its consent column doesn’t say yes or no. If they meant no, record that by hand."
     :unclear_wishes(clause) => "“{clause}” wasn’t understood. Record this one by hand."
+    :nothing_to_record if terms.topics.is_empty() or terms.channels.is_empty() =>
+      "A yes needs a topic and a channel. Go back and tick those that people signed up for."
     :nothing_to_record => "It has no details for the channels that were ticked."
   }
 }

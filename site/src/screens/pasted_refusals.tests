@@ -60,11 +60,20 @@ test "a No grants nothing, and outranks an older yes whichever row comes first" 
   expect tab.texts(css(".matrix tbody tr:nth-child(3) td")) == List.filled(4, "Not asked")
 }
 
-test "a No needs no ticks, and is then a no to everything" {
+test "a No needs no ticks, and is then a no to everything, but a yes still does" {
   tab = open_tab("/import")
-  tab.paste("The list", "Name,Email,Date,Consent\nMargaret Hale,m.hale@example.org,01/02/2027,0")
+  tab.paste(
+    "The list",
+    """
+      Name,Email,Date,Consent
+      Margaret Hale,m.hale@example.org,01/02/2027,0
+      Bea Cole,bea@example.org,01/02/2027,1
+      """,
+  )
   tab.click("Preview")
   expect notes(tab, 1) == ["1 Feb 2027: No to everything"]
+  expect notes(tab, 2)
+    == ["A yes needs a topic and a channel. Go back and tick those that people signed up for."]
 }
 
 test "a yes that follows a no and a comma is quoted, and its row gives no yes at all" {
