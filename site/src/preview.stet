@@ -265,6 +265,8 @@ fn fault_note(fault: Fault, terms: Terms) -> Text {
     :future_date(day) => "{locale.date(day)} is in the future."
     :no_consent =>
       "Its consent column doesn’t say yes or no. If they meant no, record that by hand."
+    :unclear_opt_out =>
+      "Its opt-out column doesn’t say yes or no. If they meant to opt out, record that by hand."
     :unclear_wishes(clause) => "“{clause}” wasn’t understood. Record this one by hand."
     :nothing_to_record if terms.topics.is_empty() or terms.channels.is_empty() =>
       "A yes needs a topic and a channel. Go back and tick those that people signed up for."

@@ -197,3 +197,11 @@ test "a row is said to be struck out exactly when each statement that it repeats
   expect found.lines[0].notes.any(note => note.contains("struck out"))
     == (not struck.is_empty() and not struck.has(false))
 }
+
+test "an opt-out that can't be recorded stops an older yes, and a no there doesn't" {
+  (email, mark) = each(("jo@b.org", "maybe"), ("mistyped", "Yes"), ("mistyped", "No"))
+  found =
+    lines("Name,Email,Date,Opt out\nJo Kay,jo@b.org,1/1/2027,\nJo Kay,{email},1/2/2027,{mark}")
+  expect found.map(line => line.verdict)
+    == [if mark == "No" { :added } else { :unreadable }, :unreadable]
+}

@@ -26,6 +26,7 @@ pub fn objection_in(row: Row, terms: Terms, today: Date) -> Objection? {
   mark = row.cell(:consent)
   may_object = row.has_extra_cells
     or not (mark.is_empty() or signups.is_tick(mark))
+    or signups.may_opt_out(row)
     or not reading.unclear.is_empty()
     or not reading.doubtful.is_empty()
     or Wishes { ..reading.wishes, granted: [] } != Wishes {}

@@ -18,6 +18,7 @@ pub type Column =
   | date
   | wishes
   | consent
+  | opt_out
 
 fn Column.is_for_name(self) -> Bool { self is :name | :full_name | :first_name | :surname }
 
@@ -25,11 +26,13 @@ fn Column.is_for_name(self) -> Bool { self is :name | :full_name | :first_name |
 // for `:name` has the whole name, whichever columns it came from. A `:locality` is part of
 // `:address`, which is blank if there's no street, since a whole town would otherwise be one
 // household. The cell for `:phone` has the number to keep, and any others are in `other_phones`.
+// The marks under `:opt_out` aren't joined, since each of several columns has its own answer.
 pub data Row {
   number: Int,
   cells: Map<Column, Text>,
   has_extra_cells: Bool,
   other_phones: List<Text> = [],
+  opt_out_marks: List<Text> = [],
 }
 
 pub fn Row.cell(self, column: Column) -> Str { @cells.get(column) else "" }
@@ -37,21 +40,23 @@ pub fn Row.cell(self, column: Column) -> Str { @cells.get(column) else "" }
 pub data Pasted { rows: List<Row>, ignored_columns: List<Text> }
 
 table column_headed(heading: Str) -> Column? {
-  "name"                                     => :name
-  "full name"                                => :full_name
-  "first name" or "forename"                 => :first_name
-  "last name" or "surname"                   => :surname
-  "email" or "e mail" or "email address"     => :email
+  "name"                                       => :name
+  "full name"                                  => :full_name
+  "first name" or "forename"                   => :first_name
+  "last name" or "surname"                     => :surname
+  "email" or "e mail" or "email address"       => :email
   "phone" or "phone number" or "telephone" or "tel" => :phone
-  "mobile"                                   => :mobile
+  "mobile"                                     => :mobile
   "address" or "address 1" or "address 2" or "street" => :address
-  "address line 1" or "address line 2"       => :address
+  "address line 1" or "address line 2"         => :address
   "town" or "city" or "county" or "postcode" or "post code" or "zip" => :locality
   "date" or "signed" or "signed on" or "signed up" or "timestamp" => :date
   "date signed" or "sign up date" or "signup date" or "consent date" => :date
-  "wishes" or "preferences" or "permissions" => :wishes
-  "consent" or "opt in" or "agreed"          => :consent
-  else                                       => none
+  "wishes" or "preferences" or "permissions"   => :wishes
+  "consent" or "opt in" or "agreed"            => :consent
+  "opt out" or "opted out" or "do not contact" => :opt_out
+  "unsubscribe" or "unsubscribed"              => :opt_out
+  else                                         => none
 }
 
 // Takes cells that are separated by tabs, commas or semicolons, with or without a row of headings.
@@ -89,6 +94,9 @@ fn find_headings(lines: [List<Text>]) -> Int? {
     if cells.any(cell => may_be_a_detail(cell.trim())) { continue }
     columns = cells.filter_map(cell => column_headed(spelling.key(cell)))
     if columns.any(column => column.is_for_name() or column == :consent) { return at }
+
+    // By itself, "unsubscribe" is more likely to be what someone said.
+    if columns.has(:opt_out) and columns.any(column => column != :opt_out) { return at }
   }
 
   none
@@ -131,7 +139,9 @@ fn row_of(number: Int, cells: [Text], columns: [Column?], has_headings: Bool) ->
   var has_street = false
   for at, cell in cells {
     if cell.is_blank() { continue }
-    if at < columns.size and columns[at] is some(column) {
+    if at < columns.size and columns[at] == :opt_out {
+      row.opt_out_marks.push(cell.trim())
+    } else if at < columns.size and columns[at] is some(column) {
       if column == :address and address.may_be_a_street(cell) { has_street = true }
       edit joined = row.cells.get_or_insert(if column == :locality { :address } else { column }, "")
       if not joined.is_empty() {

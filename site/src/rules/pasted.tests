@@ -96,3 +96,9 @@ test "a row has an address only if it has a street" (localities: List<Locality>)
     expect row.cell(:address) == if street == "The Barn" { whole } else { "" }
   }
 }
+
+test "a heading for opting out marks the headings, but only beside another" {
+  expect read("Unsubscribed,Email\nYes,a@b.org").rows.map(row => row.opt_out_marks) == [["Yes"]]
+  expect read("Ann Lee, unsubscribe\nBo, b@b.org").rows.map(row => cells(row)[0])
+    == ["Ann Lee", "Bo"]
+}

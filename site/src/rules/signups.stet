@@ -37,6 +37,7 @@ pub type Fault =
   | bad_date(Text)
   | future_date(Date)
   | no_consent
+  | unclear_opt_out
   | unclear_wishes(Text)
   | nothing_to_record
 
@@ -47,6 +48,12 @@ pub fn is_tick(mark: Str) -> Bool { ticks.has(mark.lower_ascii()) }
 const crosses: List<Text> = ["no", "n", "false", "0"]
 
 pub fn is_cross(mark: Str) -> Bool { crosses.has(mark.lower_ascii()) }
+
+pub fn says_no(row: Row) -> Bool {
+  is_cross(row.cell(:consent)) or row.opt_out_marks.any(mark => is_tick(mark))
+}
+
+pub fn may_opt_out(row: Row) -> Bool { row.opt_out_marks.any(mark => not is_cross(mark)) }
 
 // No ticked topic means every topic, and likewise for channels.
 spec fn asks_about(terms: Terms, permission: Permission) -> Bool {
@@ -71,9 +78,14 @@ pub fn read(row: Row, terms: Terms, today: Date) -> Signup fails Fault {
     result.doubtful.is_empty() or result.statement.wishes.granted.is_empty()
   }
 
-  // A no under Consent refuses all that the list asked about, and grants nothing. Only its cells,
-  // its details or its date can keep it from being read.
-  claim if is_cross(row.cell(:consent)) {
+  // Nor does one with anything but a no under Opt out.
+  claim if succeeds and any mark in row.opt_out_marks { not is_cross(mark) } {
+    result.statement.wishes.granted.is_empty()
+  }
+
+  // A no under Consent, or a yes under Opt out, refuses all that the list asked about, and grants
+  // nothing. Only its cells, its details or its date can keep it from being read.
+  claim if is_cross(row.cell(:consent)) or any mark in row.opt_out_marks { is_tick(mark) } {
     if succeeds {
       every permission: Permission {
         not result.statement.grants(permission)
@@ -94,8 +106,9 @@ pub fn read(row: Row, terms: Terms, today: Date) -> Signup fails Fault {
     fail Fault.bad_details(problem)
   }
 
-  if row.cells.get(:consent) is some(mark) and not is_tick(mark) and not is_cross(mark) {
-    fail Fault.no_consent
+  if not says_no(row) {
+    if row.cells.get(:consent) is some(mark) and not is_tick(mark) { fail Fault.no_consent }
+    if may_opt_out(row) { fail Fault.unclear_opt_out }
   }
 
   on = date_of(row, terms) else {
@@ -105,7 +118,7 @@ pub fn read(row: Row, terms: Terms, today: Date) -> Signup fails Fault {
 
   if on > today { fail Fault.future_date(on) }
   reading = read_words(row, terms, on)
-  wishes = if is_cross(row.cell(:consent)) {
+  wishes = if says_no(row) {
     refusal_of(terms, reading.wishes)
   } else {
     wishes_of(reading, terms, details)

@@ -227,3 +227,36 @@ test "without headings, a number is a phone number, or a date, or else holds its
   expect read(pasted.read("Ann,a@b.org,01.02.2026").rows[0], dated, today).statement.on
     == date("2026-02-01")
 }
+
+const opt_out_headings: List<Text> = [
+  "Opt out", "OPT-OUT", "Opted out", "Unsubscribe", "Unsubscribed", "Do not contact",
+]
+
+test "any yes under any heading for opting out is a No, whatever Consent says" {
+  heading = each(opt_out_headings)
+  refusal = Wishes { refused: [news_by_email, news_by_post] }
+  for mark in ["Yes", "y", " TRUE ", "1", "✓", "✔"] {
+    for consent in ["Yes", "No", "", "maybe"] {
+      list = pasted.read("Name,Email,Consent,{heading}\nAnn,a@b.org,{consent},{mark}")
+      expect list.ignored_columns.is_empty()
+      expect read(list.rows[0], dated, today).statement.wishes == refusal
+    }
+  }
+}
+
+test "each opt-out column has its own answer, and an unknown mark keeps out no plain No" {
+  marks: List<Text> = ["", "No", "Yes", "maybe"]
+  (consent, one, other) = (each(marks), each(marks), each(marks))
+  headings = "Name,Email,Unsubscribed,Consent,Do not contact"
+  row = pasted.read("{headings}\nAnn,a@b.org,{one},{consent},{other}").rows[0]
+  if consent == "No" or one == "Yes" or other == "Yes" {
+    expect read(row, dated, today).statement.wishes
+      == Wishes { refused: [news_by_email, news_by_post] }
+  } else if consent != "Yes" {
+    expect read(row, dated, today) fails :no_consent
+  } else if one == "maybe" or other == "maybe" {
+    expect read(row, dated, today) fails :unclear_opt_out
+  } else {
+    expect read(row, dated, today).statement.wishes == Wishes { granted: [news_by_email] }
+  }
+}

@@ -44,7 +44,7 @@ fn problem_with(list: pasted.Pasted, given: Terms) -> Text? {
   }
 
   needs_ticks =
-    list.rows.all(row => row.cell(:wishes).is_empty() and not signups.is_cross(row.cell(:consent)))
+    list.rows.all(row => row.cell(:wishes).is_empty() and not signups.says_no(row))
   if needs_ticks and (given.topics.is_empty() or given.channels.is_empty()) {
     return "Tick at least one topic and one channel that people signed up for."
   }
@@ -98,7 +98,7 @@ view ListCard() {
       value={edit @text}
     ></textarea>
     <small class="muted">
-      "Paste from a spreadsheet, or drop a CSV file. Headings can be Name, Email, Phone, Mobile, Address, Postcode, Date, Consent and Wishes, which takes words such as “no appeals”."
+      "Paste from a spreadsheet, or drop a CSV file. Headings can be Name, Email, Phone, Mobile, Address, Postcode, Date, Consent, Opt out and Wishes, which takes words such as “no appeals”."
     </small>
     <div class="row">
       <uploads.FileButton

@@ -156,3 +156,38 @@ test "a struck-out yes doesn't come back when the list's boxes are ticked in ano
   for target in ["Post", "Email", "Newsletters", "Preview"] { tab.click(target) }
   expect outcomes(tab) == ["Already imported"] and notes(tab, 1).has(struck_out)
 }
+
+test "a yes under Opt out is a No, a blank or a no changes nothing, and any other mark is unread" {
+  tab = open_tab("/")
+  preview_newsletter_list(tab, """
+    Name,Email,Date,Opt out
+    Peter Novak,novak@example.org,20/02/2027,Yes
+    Margaret Hale,m.hale@example.org,20/02/2027,TRUE
+    Aaron Abbs,aa@example.org,20/02/2027,
+    Bea Cole,bea@example.org,20/02/2027,No
+    Cal Dunn,cal@example.org,20/02/2027,maybe
+    """)
+
+  for row in [1, 2] {
+    expect notes(tab, row) == ["20 Feb 2027: No to newsletters by email or post"]
+  }
+
+  for row in [3, 4] {
+    expect notes(tab, row) == ["20 Feb 2027: Yes to newsletters by email"]
+  }
+
+  expect outcomes(tab)[2..] == ["New supporter", "New supporter", "Can’t be imported"]
+  expect not tab.is_visible(css(".alert"))
+  tab.click("Import 4 rows")
+  tab.visit("/supporters")
+  expect tab.is_visible("28 people in the book")
+  names = included_in_issue_42(tab)
+  expect names.size == 16 and not names.has("Peter Novak") and not names.has("Margaret Hale")
+}
+
+test "a list of opt-outs needs no ticks, and then refuses everything" {
+  tab = open_tab("/import")
+  tab.paste("The list", "Name,Email,Date,Unsubscribed\nDev Kapoor,dev@example.org,20/02/2027,y")
+  tab.click("Preview")
+  expect notes(tab, 1) == ["20 Feb 2027: No to everything"]
+}
