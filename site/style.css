@@ -66,3 +66,6 @@ dialog form { max-width: none }
   margin: 0;
   padding: 0;
 }
+
+/* On a phone, where a preview's row is a card, its notes have a line to themselves. */
+td:has(.notes) { flex-basis: 100% }

@@ -43,8 +43,7 @@ fn problem_with(list: pasted.Pasted, given: Terms) -> Text? {
     return "Give the day on which the list was signed, since its rows have no dates."
   }
 
-  needs_ticks =
-    list.rows.all(row => row.cell(:wishes).is_empty() and not signups.says_no(row))
+  needs_ticks = list.rows.all(row => row.cell(:wishes).is_empty() and not signups.says_no(row))
   if needs_ticks and (given.topics.is_empty() or given.channels.is_empty()) {
     return "Tick at least one topic and one channel that people signed up for."
   }

@@ -1,4 +1,4 @@
-import test_tabs { BrowserTab, css, open_tab, role }
+import test_tabs { BrowserTab, css, open_tab, role, wait }
 import ./helpers { outcomes }
 
 with test_tabs
@@ -93,4 +93,14 @@ test "a list needs rows, a date and terms, and going back keeps them" {
   expect tab.is_visible("27 people in the book")
   tab.click(role(:link, "Import"))
   expect tab.value("The list") == ""
+}
+
+test "a preview numbers its rows as its notes do, even after a search" {
+  tab = open_tab("/")
+  preview_example(tab)
+  expect tab.texts(css("tbody td:first-child")) == ["1", "2", "3", "4", "5", "6", "7"]
+  tab.type("Search", "Hale")
+  wait(1s)
+  expect tab.texts(css("tbody td:first-child")) == ["5"]
+  expect tab.is_visible("Who is T. Hale, in row 5?")
 }

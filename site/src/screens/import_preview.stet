@@ -18,6 +18,7 @@ pub Row is fields.Fields
 fn columns() -> List<data_table.Column> {
   verdicts = Verdict.all.map(verdict => FilterOption { value: verdict.name, label: verdict.label })
   [
+    data_table.column("number", "Row"),
     data_table.column("name", "Name", cell_class: "wrap"),
     data_table.column("verdict", "Outcome", options: verdicts, cell_class: "card-top"),
     data_table.column("notes", "What happens", cell_class: "wrap", has_data: false),
@@ -126,6 +127,7 @@ pub view ImportPreview(
     view cell(row, field) {
       line = @found.lines.get(row.number - 1) else return
       match field {
+        "number" => "{line.number}"
         "name" => <div>{line.name}<small class="below muted">{line.details}</small></div>
         "verdict" => <VerdictBadge verdict={line.verdict}/>
         else => <div class="notes">
