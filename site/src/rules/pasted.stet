@@ -59,12 +59,20 @@ table column_headed(heading: Str) -> Column? {
   else                                         => none
 }
 
-// Takes cells that are separated by tabs, commas or semicolons, with or without a row of headings.
-pub fn read(text: Str) -> Pasted fails csv.ParseError {
-  separator: csv.Separator = if text.has('\t') { '\t' } else { csv.guess_separator(text) }
+pub fn separator_in(text: Str) -> csv.Separator {
+  if text.has('\t') { '\t' } else { csv.guess_separator(text) }
+}
+
+// Gives the cells of each line that isn't blank.
+pub fn lines_of(text: Str, separator: csv.Separator) -> List<List<Text>> fails csv.ParseError {
   repaired =
     csv.repair(text, separator, csv.Leniency { quotes: :allow_bare, trim_around_quotes: true })
-  var lines = csv.rows(repaired, separator).filter(cells => cells.any(cell => not cell.is_blank()))
+  csv.rows(repaired, separator).filter(cells => cells.any(cell => not cell.is_blank()))
+}
+
+// Takes cells that are separated by tabs, commas or semicolons, with or without a row of headings.
+pub fn read(text: Str) -> Pasted fails csv.ParseError {
+  var lines = lines_of(text, separator_in(text))
   headings_at = find_headings(lines)
   headings: List<Text> = if headings_at is some(at) { lines.remove(at) } else { [] }
   headed = headings.map(heading => column_headed(spelling.key(heading)))

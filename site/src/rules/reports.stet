@@ -1,0 +1,61 @@
+// Reading the mailer's report, whose rows have an address and may have dates, in any columns.
+import csv
+import time { Date }
+import ./dates { DateOrder }
+import ./inbox { Inbox }
+import ./notices { Kind, Notice }
+import ./pasted
+import ./permission { Channel }
+
+// What the officer says about the report as a whole. `dated` is for rows that have no date.
+pub data Terms { kind: Kind, channel: Channel, dated: Date?, date_order: DateOrder = :day_first }
+
+pub data Report { headings: List<Text>, rows: List<List<Text>> }
+
+pub type Fault = no_address | several_addresses | no_date | future_date(Date)
+
+const other_separators: List<csv.Separator> = [',', ';']
+
+pub fn read(text: Str, channel: Channel) -> Report fails csv.ParseError {
+  var rows = pasted.lines_of(text, pasted.separator_in(text))
+
+  // With no headings to go by, the punctuation in a bounce's message can pass for the separator.
+  for separator in other_separators {
+    other = pasted.lines_of(text, separator) catch _ { continue }
+    if count_addressed(other, channel) > count_addressed(rows, channel) { rows = other }
+  }
+
+  has_headings = rows.first() is some(cells) and inboxes_in(cells, channel).is_empty()
+  headings: List<Text> = if has_headings { rows.remove(0) } else { [] }
+  Report { headings, rows }
+}
+
+fn count_addressed(rows: [List<Text>], channel: Channel) -> Int {
+  rows.count(cells => cells.any(cell => Inbox.read(channel, cell) is not none))
+}
+
+pub fn inboxes_in(cells: [Text], channel: Channel) -> List<Inbox> {
+  cells.filter_map(cell => Inbox.read(channel, cell))
+}
+
+pub fn read_row(cells: [Text], terms: Terms, today: Date) -> Notice fails Fault {
+  claim if succeeds {
+    result.kind == terms.kind and result.on <= today and not result.is_cleared
+  }
+
+  found = inboxes_in(cells, terms.channel)
+  inbox = found.first() else fail Fault.no_address
+  if found.any(other => other.key != inbox.key) { fail Fault.several_addresses }
+  on = date_in(cells, terms) else terms.dated else fail Fault.no_date
+  if on > today { fail Fault.future_date(on) }
+  Notice { kind: terms.kind, inbox, on }
+}
+
+// A mailer may also give the day on which they signed up. A number such as 0412 001 012 isn't a
+// date, though it could be read as one.
+fn date_in(cells: [Text], terms: Terms) -> Date? {
+  cells
+    .filter(cell => Inbox.read(terms.channel, cell) is none)
+    .filter_map(cell => dates.read(cell.trim(), terms.date_order))
+    .max_by(day => day)
+}
