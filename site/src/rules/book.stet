@@ -6,7 +6,10 @@ import time { Date }
 import ./address { Address }
 import ./campaign { Campaign, CampaignId, Entry, Mailing }
 import ./decision { RestDays, Timing, decide }
+import ./inbox { InboxKey }
 import ./letters
+import ./notices { Kind, Notice }
+import ./opt_outs { inboxes_of, owed }
 import ./past
 import ./permission { Permission }
 import ./person { Closure, Details, Person, PersonId }
@@ -20,6 +23,7 @@ pub type Book {
   pub readonly people: List<Person>,
   pub readonly drafts: List<Campaign>,
   pub readonly sent: List<Mailing>,
+  pub readonly notices: List<Notice> = [],
   next_campaign: CampaignId,
 }
   claim every at, person in @people { person.id == at }
@@ -30,8 +34,9 @@ pub type Book {
   // Only one method can strike out a refusal, and only one can reopen a record.
   claim every method except [set_struck_out] { past.keeps_strike_outs(old @people, @people) }
   claim every method except [set_closure] { past.keeps_closures(old @people, @people) }
-  // No other method can put words in someone's mouth, or a mailing in the past.
-  claim every method except [record] {
+  // No other method can put words in someone's mouth, or a mailing in the past. Three of these add
+  // only the opt-outs that are theirs, as their own claims say.
+  claim every method except [record, add, update, take_report] {
     every id, person in @people {
       person.statements.size == ((old @people).get(id)?.statements.size else 0)
     }
@@ -86,13 +91,15 @@ pub fn Book.add(edit self, take details: Details) -> PersonId {
   claim if fails {
     identical(self, old self)
   } else {
+    statements = owed([], inboxes_of(details), @notices)
     result == old @people.size
-      and identical(@people, old @people + [Person { id: result, details }])
+      and identical(@people, old @people + [Person { id: result, details, statements }])
   }
 
   id = @people.size
   @check_email_is_free(details, id)
-  @people.push(Person { id, details })
+  statements = owed([], inboxes_of(details), @notices)
+  @people.push(Person { id, details, statements })
   id
 }
 
@@ -101,11 +108,19 @@ pub fn Book.update(edit self, id: PersonId, take details: Details) {
   claim if fails {
     identical(self, old self)
   } else {
-    only_changes(old self, self, Person { ..old @people[id], details })
+    was = old @people[id]
+    @people[id].statements == was.statements + owed(was.statements, inboxes_of(details), @notices)
+      and only_changes(old self, self, Person {
+        ..was,
+        details,
+        statements: @people[id].statements,
+      })
   }
 
   @check_has(id)
   @check_email_is_free(details, id)
+  gained = owed(@people[id].statements, inboxes_of(details), @notices)
+  @people[id].statements.append(gained)
   @people[id].details = details
 }
 
@@ -162,6 +177,25 @@ pub fn Book.set_struck_out(edit self, id: PersonId, position: Int, is_struck_out
 
   @check_has(id)
   if edit @people[id].statements.get(position) is some(said) { said.is_struck_out = is_struck_out }
+}
+
+// Remembers each row that isn't a repeat, and gives the opt-outs among them to their people.
+pub fn Book.take_report(edit self, report: [Notice], today: Date) {
+  if report.any(notice => notice.on > today) { fail Problem.dated_in_future }
+  fresh = notices.unrepeated(report, @notices)
+  inboxes = opt_outs.inboxes_ever_used(@people, @sent)
+  for id, edit person in @people {
+    gained = owed(person.statements, inboxes[id], fresh)
+    person.statements.append(gained)
+  }
+
+  @notices.append(fresh)
+}
+
+pub fn Book.clear_notices(edit self, kind: Kind, key: InboxKey) {
+  for edit notice in @notices {
+    if notice.is_about(kind, key) { notice.is_cleared = true }
+  }
 }
 
 fn Book.check_has(self, id: PersonId) {

@@ -1,6 +1,8 @@
 // Short ways to write the values that the rules' tests need.
 import time { Date }
 import ./campaign { Campaign }
+import ./inbox { Inbox }
+import ./notices { Kind, Notice }
 import ./permission { Channel, Permission }
 import ./person { Details }
 import ./statement { Statement, Wishes }
@@ -23,4 +25,9 @@ pub fn details(name: Str, email: Str = "", phone: Str = "", address: Str = "") -
 
 pub fn newsletter(channels: List<Channel>, on: Str = "2026-06-01") -> Campaign {
   Campaign { id: 0, name: "Newsletter", topic: :newsletters, channels, planned_for: date(on) }
+}
+
+pub fn notice(kind: Kind, address: Str, on: Str) -> Notice {
+  inbox = Inbox.read(:email, address) else Inbox.read(:text, address) else panic("that's mistyped")
+  Notice { kind, inbox, on: date(on) }
 }

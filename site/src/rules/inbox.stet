@@ -1,7 +1,7 @@
 // Somewhere that the mailer sends to: an email address, or a number for texts.
 import email { Email }
 import ./permission { Channel }
-import ./person { is_phone_number, phone_key }
+import ./person { Details, is_phone_number, phone_key }
 import ./spelling
 
 // Two spellings of one inbox have the same key.
@@ -18,6 +18,10 @@ pub fn key_of(channel: Channel, destination: Str) -> InboxKey? {
     :text => :text(phone_key(destination))
     :post | :phone => none
   }
+}
+
+pub fn key_for(details: Details, channel: Channel) -> InboxKey? {
+  key_of(channel, try details.destination(channel))
 }
 
 // A shorter number may be a date, or the mailer's own reference.

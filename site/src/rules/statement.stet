@@ -10,6 +10,7 @@ pub table Source | label: Str {
   in_person      | "In person"
   web_form       | "Web form"
   sign_up_list   | "Sign-up list"
+  mailers_report | "Mailer's report"
 }
 
 // How often someone is willing to hear from the charity.
@@ -66,7 +67,7 @@ fn have_same_items(one: [Permission], other: [Permission]) -> Bool {
 pub data Statement is Json {
   on: Date,
   source: Source,
-  reference: Text = "",  // Which sign-up list it was.
+  reference: Text = "",  // Which sign-up list it was, or which address opted out.
   words: Text = "",
   wishes: Wishes,
   // A statement that was entered by mistake stays in the book, but counts for nothing.

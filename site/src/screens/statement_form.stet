@@ -95,7 +95,9 @@ pub view StatementForm(person: Person, on.close) {
       <label>
         "Source"
         <select value={edit @source}>
-          for source in Source.all { <option value={source.name}>{source.label}</option> }
+          for source in Source.all {
+            if source != :mailers_report { <option value={source.name}>{source.label}</option> }
+          }
         </select>
       </label>
     </div>
