@@ -66,6 +66,7 @@ pub fn reason(why: Reason) -> Text {
     :paused(until) => "Asked for nothing until {locale.date(until)}"
     :too_soon(last, gap_days) =>
       "Contacted on {locale.date(last)}, so resting until {days_after(last, gap_days)}"
+    :bounced(channel, on) => "{channel.label} bounced on {locale.date(on)}"
   }
 }
 

@@ -4,6 +4,7 @@ import email { Email }
 import json { Json }
 import time { Date }
 import ./address { Address }
+import ./bounces { Bounces, latest_bounces }
 import ./campaign { Campaign, CampaignId, Entry, Mailing }
 import ./decision { RestDays, Timing, decide }
 import ./inbox { InboxKey }
@@ -244,21 +245,32 @@ pub fn Book.update_draft(edit self, take campaign: Campaign) {
 
 pub fn Book.discard_draft(edit self, id: CampaignId) { @drafts.retain(draft => draft.id != id) }
 
+pub fn Book.bounces(self) -> Bounces { latest_bounces(@notices) }
+
 pub fn Book.list_for(self, campaign: Campaign, day: Date) -> List<Entry> {
   claim every person in @people {
     result.count(entry => entry.person == person.id)
       == if campaign.considers(person) { 1 } else { 0 }
   }
 
-  // Each decision takes account of this book's mailings, and of its rest between them.
+  // Each decision takes account of this book's mailings, its rest between them and its bounces.
   claim every entry in result {
     last_contact = recipients.last_contacts(@sent).get(entry.person)
     timing = Timing { day, last_contact, rest_days: @rest_days }
     0 <= entry.person < @people.size
-      and entry.outcome == decide(@people[entry.person], campaign, timing)
+      and entry.outcome == decide(@people[entry.person], campaign, timing, @bounces())
   }
 
-  build_list(@people, campaign, day, @sent, @rest_days)
+  // Nothing goes to an address that has bounced, until that's cleared.
+  claim every entry in result {
+    every notice in @notices {
+      if entry.outcome is :included(delivery) and notice.kind == :bounce and not notice.is_cleared {
+        inbox.key_of(delivery.channel, delivery.to) != notice.inbox.key
+      }
+    }
+  }
+
+  build_list(@people, campaign, day, @sent, @rest_days, @bounces())
 }
 
 // Fixes a draft's list for good. `reviewed` is the list that the officer was looking at, which is
@@ -305,17 +317,18 @@ pub fn Book.since_withdrawn(self, mailing: Mailing, today: Date) -> List<Entry> 
       result.has(entry)
         == (person.closure is not none
           or decision.is_paused(person, today)
-          or not decision.can_use(person, mailing.campaign, delivery.channel)
+          or not decision.can_use(person, mailing.campaign, delivery.channel, @bounces())
           or not person.details.is_reached_at(delivery.channel, delivery.to))
     }
   }
 
   timing = Timing { day: today, last_contact: none, rest_days: 0 }
+  bounces = @bounces()
   mailing.entries.filter(entry => {
     :included(delivery) = entry.outcome else return false
     person = @people.get(entry.person) else return false
     same_again = Campaign { ..mailing.campaign, channels: [delivery.channel], groups: [] }
-    decide(person, same_again, timing) is :excluded(_)
+    decide(person, same_again, timing, bounces) is :excluded(_)
       or not person.details.is_reached_at(delivery.channel, delivery.to)
   })
 }

@@ -48,6 +48,7 @@ pub type Reason =
   | no_details(Channel)
   | paused(until: Date)
   | too_soon(last_contact: Date, gap_days: Int)
+  | bounced(channel: Channel, on: Date)
 
 pub Reason is Json
 

@@ -11,7 +11,7 @@ fn ann(statements: List<Statement>) -> Person {
 }
 
 fn outcome(person: Person, channels: List<Channel>, timing: Timing = first_of_june) -> Outcome {
-  decide(person, newsletter(channels), timing)
+  decide(person, newsletter(channels), timing, Map())
 }
 
 fn contacted_on(day: Str) -> Timing { Timing { ..first_of_june, last_contact: date(day) } }

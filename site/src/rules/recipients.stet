@@ -1,5 +1,6 @@
 // Building a campaign's list, which has one entry for each person that it considers.
 import time { Date, days_between }
+import ./bounces { Bounces }
 import ./campaign { Campaign, Entry, Mailing }
 import ./decision { RestDays, Timing, decide }
 import ./person { Person, PersonId }
@@ -49,6 +50,7 @@ pub fn build_list(
   day: Date,
   sent: [Mailing],
   rest_days: RestDays,
+  bounces: Bounces,
 ) -> List<Entry> {
   proved require every at, person in people { person.id == at }
 
@@ -61,11 +63,12 @@ pub fn build_list(
   claim every entry in result {
     0 <= entry.person < people.size
       and entry.name == people[entry.person].details.name
-      and entry.outcome == decide(people[entry.person], campaign, Timing {
-        day,
-        last_contact: last_contacts(sent).get(entry.person),
-        rest_days,
-      })
+      and entry.outcome == decide(
+        people[entry.person],
+        campaign,
+        Timing { day, last_contact: last_contacts(sent).get(entry.person), rest_days },
+        bounces,
+      )
   }
 
   // A letter is for the household that the book has them in.
@@ -106,7 +109,7 @@ pub fn build_list(
 
     if not campaign.considers(person) { continue }
     timing = Timing { day, last_contact: contacts.get(person.id), rest_days }
-    outcome = decide(person, campaign, timing)
+    outcome = decide(person, campaign, timing, bounces)
     entries.push(Entry { person: person.id, name: person.details.name, outcome })
   }
 

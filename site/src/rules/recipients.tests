@@ -11,7 +11,11 @@ fn member_of(id: PersonId, groups: List<Text>) -> Person {
 
 fn mailing(on: Str, people: [Person], groups: List<Text>, earlier: [Mailing]) -> Mailing {
   campaign = Campaign { ..newsletter([:email]), groups }
-  Mailing { campaign, on: date(on), entries: build_list(people, campaign, date(on), earlier, 14) }
+  Mailing {
+    campaign,
+    on: date(on),
+    entries: build_list(people, campaign, date(on), earlier, 14, Map()),
+  }
 }
 
 test "someone in two of a campaign's groups is listed once, and someone in neither isn't" {

@@ -4,7 +4,9 @@ import icons { Icon }
 import locale
 import ../parts/marks { StatusBadge }
 import ../parts/matrix { Matrix }
+import ../rules/bounces { bounced_on }
 import ../rules/decision { Timing }
+import ../rules/inbox { mailer_channels }
 import ../rules/person { Person, PersonId }
 import ../rules/recipients { last_contacts }
 import ../rules/standing { Standing }
@@ -69,12 +71,18 @@ view Today(person: Person) {
     rest_days: store.book.rest_days,
   }
 
+  live bounces = store.book.bounces()
+
   <p class="today row">
-    <StatusBadge status={status.status(person, @timing)}/>
+    <StatusBadge status={status.status(person, @timing, @bounces)}/>
     if person.closure is some(closure) {
       <span>{closure.label}</span>
     } else if decision.reason_to_wait(person, @timing) is some(reason) {
       <span>{wording.reason(reason)}</span>
+    }
+    for channel in mailer_channels key channel {
+      on = bounced_on(@bounces, person.details, channel) else continue
+      <span class="badge danger">{wording.reason(:bounced(channel, on))}</span>
     }
   </p>
 }

@@ -20,19 +20,16 @@ data Row { id: PersonId, name: Text, groups: Text, details: Text, status: Status
 pub Row is fields.Fields
 
 fn rows_of(book: Book, today: Date) -> List<Row> {
-  contacts = last_contacts(book.sent)
+  (contacts, bounces) = (last_contacts(book.sent), book.bounces())
   book.people.map(person => {
     (details, last) = (person.details, contacts.get(person.id))
+    timing = Timing { day: today, last_contact: last, rest_days: book.rest_days }
     Row {
       id: person.id,
       name: details.name,
       groups: details.groups.join(", "),
       details: wording.contact_details(details),
-      status: status.status(person, Timing {
-        day: today,
-        last_contact: last,
-        rest_days: book.rest_days,
-      }),
+      status: status.status(person, timing, bounces),
       last,
     }
   })
