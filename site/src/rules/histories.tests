@@ -7,13 +7,15 @@ import ../exports
 import ./address { Address }
 import ./book { Book }
 import ./campaign { Campaign, Mailing }
-import ./helpers { date, details }
+import ./helpers { date, details, notice }
 import ./importing { Choice }
 import ./letters
-import ./model { Card, Days, Fate, Few, Groups, Member, Model, Plan, Row, Said, Wish }
+import ./model { Card, Days, Fate, Few, Groups, Member, Model, Plan, Row, Said, Spot, Wish }
+import ./notices { Kind }
 import ./pasted
 import ./permission { Channel, Permission, all_permissions }
 import ./person { Closure, Details }
+import ./reports
 import ./signups { Signup, Terms }
 import ./statement { Statement, Wishes }
 
@@ -21,6 +23,10 @@ import ./statement { Statement, Wishes }
 type Who = Int where 0 <= it <= 5
 
 type Rows = List<Row> where it.size <= 6
+
+// Each row has an address and how many weeks ago it was, of which there are few so that rows
+// repeat.
+type ReportRows = List<(Few, Few)> where it.size <= 4
 
 type Step =
   | say(Who, Wish, days_ago: Days)
@@ -30,6 +36,8 @@ type Step =
   | move(from: Few, to: Few)
   | paste(Rows)
   | paste_again
+  | report(Kind, by_text: Bool, ReportRows)
+  | clear(Kind, Spot)
   | set_rest(Days)
   | pass(Days)
   | send(Plan)
@@ -167,7 +175,7 @@ fn Pair.change_details(edit self, who: Int, card: Card, groups: Groups) {
   }
 
   @book.update(who, changed)
-  @model.members[who].card = card
+  @model.give_details(who, card)
   @model.members[who].groups = groups
 }
 
@@ -207,6 +215,25 @@ fn Pair.paste(edit self, rows: [Row]) {
   @last_list = rows
 }
 
+fn spelling_of(spot: Spot, is_odd: Bool) -> Text {
+  cells = cells_of(Card { name: 0, email: spot.number, phone: spot.number }, is_odd)
+  cells[if spot.is_phone { 2 } else { 1 }]
+}
+
+fn Pair.report(edit self, kind: Kind, by_text: Bool, rows: [(Few, Few)]) {
+  var text = "Signed up,Address,When"
+  for at, (number, weeks_ago) in rows {
+    (spot, on) = (Spot { is_phone: by_text, number }, @model.today - 7 * weeks_ago)
+    text.add("\n{day(0)},{spelling_of(spot, at % 2 == 0)},{day(on)} 09:30")
+    @model.report(kind == :bounce, spot, on)
+  }
+
+  today = day(@model.today)
+  terms = reports.Terms { kind, channel: if by_text { :text } else { :email }, dated: none }
+  lines = reports.read(text, terms.channel).rows
+  @book.take_report(lines.map(cells => reports.read_row(cells, terms, today)), today)
+}
+
 fn Pair.send(edit self, plan: Plan) {
   today = day(@model.today)
   expected = expected_of(@model, plan)
@@ -244,6 +271,11 @@ fn Pair.play(edit self, step: Step) {
     }
     :paste(rows) => @paste(rows)
     :paste_again => @paste(copy @last_list)
+    :report(kind, by_text, rows) => @report(kind, by_text, rows)
+    :clear(kind, spot) => {
+      @book.clear_notices(kind, notice(kind, spelling_of(spot, false), "2026-01-01").inbox.key)
+      @model.clear(kind == :bounce, spot)
+    }
     :set_rest(days) => (@book.rest_days, @model.rest_days) = (days, days)
     :pass(days) => @model.today += days
     :send(plan) => @send(plan)
@@ -352,5 +384,42 @@ test "every list agrees with the model, and a sent one stays as it went" (
   for step in steps {
     pair.play(step)
     pair.compare(groups)
+  }
+}
+
+// These are the steps that move addresses and opt-outs about, which a longer menu seldom combines.
+type AddressStep =
+  | report(Kind, by_text: Bool, (Few, Few))
+  | clear(Kind, Spot)
+  | change_details(Who, Card)
+  | sign_up(Card, days_ago: Days)
+  | strike_out(Who, nth_latest: Few)
+  | send
+
+test "opt-outs and bounces agree with the model, as addresses change hands" (
+  steps: List<AddressStep>,
+) {
+  var pair = willing_pair()
+  pair.play(:set_rest(0))
+  for step in steps {
+    pair.play(match step {
+      :report(kind, by_text, row) => :report(kind, by_text, [row])
+      :clear(kind, spot) => :clear(kind, spot)
+      :change_details(who, card) => :change_details(who, card, Groups {})
+      :sign_up(card, days_ago) => :paste([
+        Row {
+          card,
+          landline: none,
+          wish: :everything,
+          runs_on: false,
+          days_ago,
+          answer: :someone_new,
+        },
+      ])
+      :strike_out(who, nth_latest) => :strike_out(who, nth_latest, true)
+      :send => :send(Plan { is_appeal: false, prefers_post: false, groups: Groups {} })
+    })
+
+    pair.compare(Groups {})
   }
 }

@@ -33,7 +33,19 @@ pub data Member {
   said: List<Said> = [],
 }
 
-pub data Said { wish: Wish, day: Int, is_struck_out: Bool = false, is_from_list: Bool = false }
+// An opt-out is a `:nothing` that only covers its address's channel.
+pub data Said {
+  wish: Wish,
+  day: Int,
+  is_struck_out: Bool = false,
+  is_from_list: Bool = false,
+  opted_out_at: Spot? = none,
+}
+
+// The email address or the phone number that has this number.
+pub data Spot { is_phone: Bool, number: Few }
+
+data Reported { is_bounce: Bool, spot: Spot, day: Int }
 
 pub data Plan { is_appeal: Bool, prefers_post: Bool, groups: Groups }
 pub type Fate = emailed(email: Few) | posted(home: Few) | left_out
@@ -43,6 +55,9 @@ pub data Model {
   rest_days: Int = 14,
   members: List<Member> = [],
   contacts: List<(Int, Int)> = [],
+  emailed: List<(Int, Spot)> = [],
+  ever_reported: List<Reported> = [],
+  remembered: List<Reported> = [],
 }
 
 data Stance {
@@ -58,6 +73,7 @@ fn Member.stance(self, is_appeal: Bool, by_post: Bool) -> Stance {
   for said in @said
       .filter(said => not said.is_struck_out)
       .sorted_by(said => (said.day, caution(said.wish))) {
+    if said.opted_out_at is some(spot) and (spot.is_phone or by_post) { continue }
     match said.wish {
       :yes(appeal, post) => if (appeal, post) == (is_appeal, by_post) { stance.has_agreed = true }
       :no(appeal, post) => if (appeal, post) == (is_appeal, by_post) { stance.has_agreed = false }
@@ -93,7 +109,9 @@ fn Model.fate(self, who: Int, plan: Plan) -> Fate {
     }
 
     if by_post and member.card.home is some(home) { return :posted(home) }
-    if not by_post and member.card.email is some(email) { return :emailed(email) }
+    has_bounced =
+      @remembered.any(row => row.is_bounce and not row.spot.is_phone and member.has(row.spot))
+    if not by_post and not has_bounced and member.card.email is some(email) { return :emailed(email) }
   }
 
   :left_out
@@ -134,6 +152,39 @@ fn Model.share_a_letter(self, one: Int, other: Int) -> Bool {
 pub fn Model.send(edit self, plan: Plan) {
   for (who, fate) in @list(plan) {
     if fate != :left_out { @contacts.push((who, @today)) }
+    if fate is :emailed(number) { @emailed.push((who, Spot { is_phone: false, number })) }
+  }
+}
+
+fn Member.has(self, spot: Spot) -> Bool {
+  spot.number == if spot.is_phone { @card.phone } else { @card.email }
+}
+
+fn Member.opt_out(edit self, row: Reported) {
+  if row.is_bounce or @said.any(said => said.opted_out_at == row.spot and said.day == row.day) { return }
+  @said.push(Said { wish: :nothing, day: row.day, opted_out_at: row.spot })
+}
+
+pub fn Model.report(edit self, is_bounce: Bool, spot: Spot, day: Int) {
+  row = Reported { is_bounce, spot, day }
+  if @ever_reported.has(row) { return }
+  @ever_reported.push(row)
+  @remembered.push(row)
+  for who, edit member in @members {
+    if member.has(spot) or @emailed.has((who, spot)) { member.opt_out(row) }
+  }
+}
+
+pub fn Model.clear(edit self, is_bounce: Bool, spot: Spot) {
+  @remembered.retain(row => (row.is_bounce, row.spot) != (is_bounce, spot))
+}
+
+pub fn Model.give_details(edit self, who: Int, card: Card) {
+  edit member = @members[who]
+  before = copy member
+  member.card = card
+  for row in @remembered {
+    if member.has(row.spot) and not before.has(row.spot) { member.opt_out(row) }
   }
 }
 
@@ -213,14 +264,17 @@ fn Model.whose(self, row: Row, first_new: Int) -> Int? {
 }
 
 fn Model.take_row(edit self, who: Int, row: Row) {
-  if who == @members.size { @members.push(Member { card: row.card }) }
+  if who == @members.size {
+    @members.push(Member { card: Card { name: row.card.name, has_title: row.card.has_title } })
+  }
+
   said = Said { wish: row.wish, day: @today - row.days_ago, is_from_list: true }
-  is_email_free = @owner_of(row.card.email) is none
-  edit member = @members[who]
-  if member.said.any(other => Said { ..other, is_struck_out: false } == said) { return }
-  member.said.push(said)
-  if member.card.email is none and is_email_free { member.card.email = row.card.email }
-  if member.card.phone is none { member.card.phone = row.card.phone }
-  if member.card.phone is none { member.card.phone = row.landline }
-  if member.card.home is none { member.card.home = row.card.home }
+  if @members[who].said.any(other => Said { ..other, is_struck_out: false } == said) { return }
+  var card = copy @members[who].card
+  if card.email is none and @owner_of(row.card.email) is none { card.email = row.card.email }
+  if card.phone is none { card.phone = row.card.phone }
+  if card.phone is none { card.phone = row.landline }
+  if card.home is none { card.home = row.card.home }
+  @give_details(who, card)
+  @members[who].said.push(said)
 }
