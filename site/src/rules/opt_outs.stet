@@ -57,6 +57,16 @@ pub fn inboxes_ever_used(people: [Person], sent: [Mailing]) -> List<List<InboxKe
   found
 }
 
+// The same, the other way round.
+pub fn owners(people: [Person], sent: [Mailing]) -> Map<InboxKey, List<PersonId>> {
+  var found = Map<InboxKey, List<PersonId>>()
+  for id, keys in inboxes_ever_used(people, sent) {
+    for key in keys { found.get_or_insert(key, []).push(id) }
+  }
+
+  found
+}
+
 fn inbox_reached(entry: Entry) -> InboxKey? {
   :included(delivery) = entry.outcome else return none
   key_of(delivery.channel, delivery.to)
