@@ -67,5 +67,17 @@ dialog form { max-width: none }
   padding: 0;
 }
 
+/* A list or a report that's pasted, and its preview. */
+form.two-columns { max-width: none }
+form.two-columns label h2 { margin: 0 }
+.pasted { min-height: 21rem; max-height: 32rem; font: 0.85rem/1.6 ui-monospace, "Liberation Mono", monospace; white-space: pre }
+.summary dl { gap: 0.5rem 1.4rem; margin: 0 }
+.summary dd { margin: 0; font: bold 1.9rem/1.1 var(--font-heading) }
+.summary dt { color: var(--muted-foreground); font-size: 0.85rem }
+
+.notes { padding-block: 0.3rem }
+.notes p { margin: 0; font-size: 0.9rem }
+.notes p + p { color: var(--warning) }
+
 /* On a phone, where a preview's row is a card, its notes have a line to themselves. */
 td:has(.notes) { flex-basis: 100% }

@@ -11,6 +11,7 @@ import ./screens/campaigns
 import ./screens/import_list
 import ./screens/layout { Layout, NotFound }
 import ./screens/overview
+import ./screens/paste_report
 import ./screens/settings
 import ./screens/supporter
 import ./screens/supporters

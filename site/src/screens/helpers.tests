@@ -1,6 +1,6 @@
 // Steps that the tests of several screens take.
 import csv
-import test_tabs { BrowserTab, css }
+import test_tabs { BrowserTab, css, role }
 
 pub fn mark_as_sent(tab: BrowserTab) {
   tab.click("Mark as sent")
@@ -49,3 +49,55 @@ pub fn included_in_issue_42(tab: BrowserTab) -> List<Text> {
   tab.visit("/campaigns/4")
   tab.texts(css("tbody td:first-child"))
 }
+
+// Why someone is left out of a campaign, which is issue 42 unless another is given.
+pub fn reason_for(tab: BrowserTab, name: Str, campaign: Int = 4) -> Text? {
+  tab.visit("/campaigns/{campaign}?show=left_out")
+  at = try tab.texts(css("tbody td:first-child")).find(name)
+  tab.texts(css("tbody td:last-child"))[at]
+}
+
+pub fn channel_for(tab: BrowserTab, name: Str, campaign: Int = 4) -> Text? {
+  tab.visit("/campaigns/{campaign}")
+  at = try tab.texts(css("tbody td:first-child")).find(name)
+  tab.texts(css("tbody td:nth-child(2)"))[at]
+}
+
+pub fn change_detail(tab: BrowserTab, person: Int, field: Str, text: Str) {
+  tab.visit("/supporters/{person}")
+  tab.click("Edit details")
+  tab.type(role(:field, field), text)
+  tab.click("Save")
+}
+
+// The headings of the statements in someone's history, newest first.
+pub fn statements_of(tab: BrowserTab, person: Int) -> List<Text> {
+  tab.visit("/supporters/{person}")
+  tab.texts(css(".said b"))
+}
+
+pub fn preview_report(tab: BrowserTab, kind: Str, text: Str, dated: Str = "", by: Str = "Email") {
+  tab.visit("/opt-outs/report")
+  tab.paste("The report", text)
+  tab.type("It lists", kind)
+  tab.type("Sent by", by)
+  if not dated.is_empty() { tab.type("Report’s date", dated) }
+  tab.click("Preview")
+}
+
+pub fn record_report(tab: BrowserTab, kind: Str, text: Str, dated: Str = "", by: Str = "Email") {
+  preview_report(tab, kind, text, dated: dated, by: by)
+  tab.click(css(".summary .primary"))
+}
+
+pub const opt_out_report = """
+  Email Address,First Name,OPTIN_TIME,UNSUB_TIME
+  ARUN@example.org,Arun,2025-11-16 10:00:00,2027-02-20 09:14:02
+  dev@example.org,,2026-01-25 10:00:00,2027-02-21 18:30:00
+  ben@example.org,Ben,,2027-01-10 08:00:00
+  zoe@example.org,Zoe,,2027-02-22 12:00:00
+  fatima.example.org,Fatima,,2027-02-22 12:00:00
+  alice@example.org,Alice,,2027-03-02 12:00:00
+  """
+
+pub const bounce_report = "arun@example.org\nben@example.org\nm.hale@example.org"

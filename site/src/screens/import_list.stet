@@ -68,6 +68,7 @@ view ImportList() at "/import" in Layout {
       <h1>"Import a sign-up list"</h1>
       <p>"You’ll see a preview first. An older yes never overrides a newer no."</p>
     </hgroup>
+    <a class="button" href="/opt-outs/report">"Paste a mailer’s report"</a>
   </header>
   if @previewed is some(list) {
     <ImportPreview
