@@ -12,6 +12,7 @@ import ./screens/import_list
 import ./screens/layout { Layout, NotFound }
 import ./screens/overview
 import ./screens/paste_report
+import ./screens/reported
 import ./screens/settings
 import ./screens/supporter
 import ./screens/supporters

@@ -14,6 +14,7 @@ test "each link in the frame leads to its screen, and is then marked" {
     ("Households", "Households"),
     ("Campaigns", "Campaigns"),
     ("Import", "Import a sign-up list"),
+    ("Opt-outs", "Opt-outs and bounces"),
     ("Settings", "Settings"),
   ] {
     tab.click(role(:link, link))
@@ -24,7 +25,7 @@ test "each link in the frame leads to its screen, and is then marked" {
 
 const screens: List<Text> = [
   "/", "/supporters", "/supporters/15", "/households", "/campaigns", "/campaigns/4",
-  "/campaigns/4?show=letters", "/import", "/settings",
+  "/campaigns/4?show=letters", "/import", "/opt-outs", "/opt-outs/report", "/settings",
 ]
 
 test "every screen fits a phone" {

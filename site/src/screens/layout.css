@@ -9,3 +9,6 @@
   color: var(--muted-foreground);
   font-size: 0.9rem;
 }
+
+/* On a small phone, seven labels only just fit along the bottom. */
+@media (max-width: 400px) { nav a { font-size: 0.625rem } }

@@ -16,6 +16,7 @@ pub view Layout(children: view()) {
         <NavLink to="/households" icon={icons.house}>"Households"</NavLink>
         <NavLink to="/campaigns" icon={icons.send}>"Campaigns"</NavLink>
         <NavLink to="/import" icon={icons.clipboard_paste}>"Import"</NavLink>
+        <NavLink to="/opt-outs" icon={icons.mail_x}>"Opt-outs"</NavLink>
         <NavLink to="/settings" icon={icons.settings}>"Settings"</NavLink>
       </nav>
       <small class="muted wide-only">{store.book.charity}</small>

@@ -1,5 +1,6 @@
 // Pasting the mailer's report of opt-outs or bounces, and its preview.
 import fields
+import router
 import time { Date }
 import extra/data_table { DataTable, FilterOption }
 import widgets/toasts
@@ -143,7 +144,10 @@ view ReportPreview(report: Report, terms: Terms) {
     toasts.show(message, kind: :success)
 
     // Rows that weren't recorded stay in sight.
-    if not has_leftovers { start_over() }
+    if not has_leftovers {
+      start_over()
+      router.push("/opt-outs")
+    }
   }
 
   <div class="card row summary">
