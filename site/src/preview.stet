@@ -3,6 +3,7 @@ import locale
 import time { Date }
 import ./rules/book { Book }
 import ./rules/importing { Choice, Effect, Step }
+import ./rules/inbox { key_for }
 import ./rules/matching { Doubt }
 import ./rules/objections { Objection, objection_in }
 import ./rules/pasted
@@ -205,6 +206,10 @@ fn explain(effect: Effect, signup: Signup, before: Book, after: Book) -> (Verdic
         notes.extend(detail_notes(signup.details, was, person))
       }
 
+      notes.extend(
+        opt_out_notes(signup.details, before.people.get(id)?.statements.size else 0, person)
+      )
+
       if not refusals.is_empty() { return (:refusal_stands, notes) }
       (if effect is :added(_) { :added } else { :recorded }, notes)
     }
@@ -243,6 +248,19 @@ fn detail_notes(pasted: Details, was: Person, now: Person) -> List<Text> {
 
   if now.closure is not none { notes.push("Their record stays closed") }
   notes
+}
+
+// The opt-outs that come with an address in this row. They had `held` statements before the import.
+fn opt_out_notes(pasted: Details, held: Int, now: Person) -> List<Text> {
+  now.statements[held..]
+    .filter(
+      said => said.source == :mailers_report and said.wishes.refused.any(refused => {
+        key_for(pasted, refused.channel) == key_for(now.details, refused.channel)
+      })
+    )
+    .map(said => {
+      "Gets the opt-out of {locale.date(said.on)} for {said.reference}, a no to {wording.permissions(said.wishes.refused)}"
+    })
 }
 
 fn phone_notes(signup: Signup, effect: Effect, after: Book) -> List<Text> {

@@ -1,5 +1,5 @@
 import messages
-import ./rules/helpers { date }
+import ./rules/helpers { date, notice }
 import ./rules/statement { Statement }
 import ./sample
 
@@ -204,4 +204,20 @@ test "an opt-out that can't be recorded stops an older yes, and a no there doesn
     lines("Name,Email,Date,Opt out\nJo Kay,jo@b.org,1/1/2027,\nJo Kay,{email},1/2/2027,{mark}")
   expect found.map(line => line.verdict)
     == [if mark == "No" { :added } else { :unreadable }, :unreadable]
+}
+
+test "a row says which opt-outs come with its details, even by a channel that it doesn't mention" {
+  var book = sample.book(today)
+  reported: List<Text> = ["447700900999", "other@b.org", "dev@example.org"]
+  book.take_report(reported.map(address => notice(:opt_out, address, "2027-02-01")), today)
+  terms = Terms { title: "", signed_on: today, topics: [:events], channels: [:email] }
+  rows = pasted.read("""
+    Name,Email,Phone,Date
+    Dev Kapoor,dev@example.org,,1/3/2027
+    Dev Kapoor,dev@example.org,07700 900999,28/2/2027
+    Owen Pritchard,other@b.org,07700 900104
+    """).rows
+  expect preview(book, rows, terms, Map(), today).lines
+      .map(line => line.notes.filter(note => note.contains("opt-out")))
+    == [[], ["Gets the opt-out of Feb 1, 2027 for 447700900999, a no to everything by text"], []]
 }
