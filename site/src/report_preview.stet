@@ -40,15 +40,15 @@ pub fn preview(book: Book, rows: [List<Text>], terms: Terms, today: Date) -> Pre
   }
 
   owners = owners_in(book, terms.kind)
-  var earlier = Map.of(book.notices, notice => (identity(notice), repeat_note(notice)))
+  var earlier = Map.of(book.notices, notice => (notice.identity(), repeat_note(notice)))
   for (number, notice) in readable {
     address = notice.inbox.line
-    if earlier.get(identity(notice)) is some(note) {
+    if earlier.get(notice.identity()) is some(note) {
       lines.push(Line { number, address, verdict: :repeat, notes: [note] })
       continue
     }
 
-    earlier[identity(notice)] = "It repeats row {number}, so it changes nothing."
+    earlier[notice.identity()] = "It repeats row {number}, so it changes nothing."
     people = (owners.get(notice.inbox.key) else []).map(id => after.people[id])
     verdict: Verdict = if people.is_empty() { :unmatched } else { :matched }
     lines.push(Line { number, address, verdict, notes: effects(notice, people) })
@@ -57,8 +57,6 @@ pub fn preview(book: Book, rows: [List<Text>], terms: Terms, today: Date) -> Pre
   lines.sort_by(line => line.number)
   Preview { lines, fresh: after.notices[book.notices.size..] }
 }
-
-fn identity(notice: Notice) -> (Kind, InboxKey, Date) { (notice.kind, notice.inbox.key, notice.on) }
 
 fn repeat_note(notice: Notice) -> Text {
   since = if notice.is_cleared { " and then cleared" } else { "" }

@@ -22,6 +22,9 @@ pub fn Notice.repeats(self, other: Notice) -> Bool {
   @on == other.on and @is_about(other.kind, other.inbox.key)
 }
 
+// What `repeats` compares, as a key for a table.
+pub fn Notice.identity(self) -> (Kind, InboxKey, Date) { (@kind, @inbox.key, @on) }
+
 // The rows of a report that repeat nothing in the book, and no earlier row.
 pub fn unrepeated(report: [Notice], known: [Notice]) -> List<Notice> {
   claim every row in report { any other in known + result { row.repeats(other) } }

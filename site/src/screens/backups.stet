@@ -7,6 +7,7 @@ import uploads
 import widgets/dialog
 import widgets/toasts
 import ../rules/book { Book }
+import ../rules/notices { Kind }
 import ../sample
 import ../store { Saved }
 import ../wording
@@ -103,6 +104,13 @@ fn warning(next: Book) -> Text {
 
   if mailings > 0 {
     lost.push(mailings.with_noun("sent mailing", "sent mailings"))
+  }
+
+  remembered = Set.of(next.notices.filter(notice => not notice.is_cleared).map(notice => notice.identity()))
+  forgotten = store.book.notices.filter(notice => not notice.is_cleared and not remembered.has(notice.identity()))
+  for kind in Kind.all {
+    count = forgotten.count(notice => notice.kind == kind)
+    if count > 0 { lost.push(count.with_noun(kind.one, kind.many)) }
   }
 
   if lost.is_empty() { return "This replaces the whole book." }

@@ -1,7 +1,7 @@
 // old_backup.json was downloaded from the page's first version, and mustn't be made again. It's the
 // sample, with Jo Kay at "AB1 2CD" and Al Kay at "ab12cd", after issue 42 went to them separately.
 import test_tabs { BrowserTab, css, open_tab, role }
-import ./helpers { choose_backup, download }
+import ./helpers { change_detail, choose_backup, download, record_report, statements_of }
 
 with test_tabs
 
@@ -66,4 +66,13 @@ test "an old mailing doesn't take a postcode's spelling for a move" {
   tab = restored()
   tab.visit("/campaigns/4")
   expect tab.is_visible("Sent") and not tab.is_visible(css(".withdrawals"))
+}
+
+test "an old book has no opt-outs or bounces, and its mailings show whom one is from" {
+  tab = restored()
+  tab.visit("/opt-outs")
+  expect tab.is_visible("There are no opt-outs or bounces.")
+  change_detail(tab, 23, "Email", "sutherland@example.org")
+  record_report(tab, "Opt-outs", "ben@example.org", dated: "2027-03-01")
+  expect statements_of(tab, 23)[0] == "Mailer's report: ben@example.org"
 }

@@ -1,5 +1,5 @@
 import test_tabs { BrowserTab, css, open_tab, role }
-import ./helpers { choose_backup, mark_as_sent }
+import ./helpers { choose_backup, mark_as_sent, record_report }
 
 with test_tabs
 
@@ -118,7 +118,7 @@ test "a backup that would reopen someone's record says so" {
   expect tab.has_text(css("dialog"), "You’ll lose 1 closure of a record,")
 }
 
-type Loss = supporter | statement | strike_out | closure | mailing
+type Loss = supporter | statement | strike_out | closure | mailing | opt_out | bounce
 
 test "nothing is lost to a backup unmentioned, even if it was saved while the question was open" {
   set_time_limit(120s)
@@ -159,6 +159,14 @@ fn make_something_to_lose(tab: BrowserTab, loss: Loss) -> Text {
       tab.visit("/campaigns/4")
       mark_as_sent(tab)
       "sent mailing"
+    }
+    :opt_out => {
+      record_report(tab, "Opt-outs", "zoe@example.org", dated: "2027-02-20")
+      "opt-out"
+    }
+    :bounce => {
+      record_report(tab, "Bounces", "ben@example.org", dated: "2027-02-20")
+      "bounce"
     }
   }
 }
