@@ -4,6 +4,7 @@ import calls { CallError }
 import site
 import widgets/dialog
 import ./rules/book { Book, has_unique_emails }
+import ./rules/opt_outs { honours_opt_outs }
 import ./rules/past
 import ./screens/addresses
 import ./screens/campaign
@@ -28,6 +29,7 @@ claim before store.replace_with(next) { has_unique_emails(next.book.people) }
 claim before store.save(was, now) {
   past.keeps_mailings(was.sent, now.book.sent)
     and past.keeps_statements(was.people, now.book.people)
+    and past.keeps_notices(was.notices, now.book.notices)
 }
 
 // Nor can it strike out or reinstate a statement, or close or reopen a record, without naming it to
@@ -48,8 +50,25 @@ claim before store.save(was, now) {
   }
 }
 
-// Striking out, reinstating and reopening may each let someone be contacted again, so they're only
-// done after a yes to a question.
+// The same goes for clearing an opt-out or a bounce.
+claim before store.save(was, now) {
+  every at, notice in was.notices {
+    now.book.notices.get(at)?.is_cleared == notice.is_cleared
+      or Book.clear_notices(kind: notice.kind, key: notice.inbox.key) called
+  }
+}
+
+// Nor can it give someone an address without that address's opt-outs.
+claim before store.save(was, now) {
+  if honours_opt_outs(was.people, was.notices) {
+    honours_opt_outs(now.book.people, now.book.notices)
+  }
+}
+
+// Striking out, reinstating, reopening and clearing may each let someone be contacted again, so
+// they're only done after a yes to a question.
+claim before Book.clear_notices(_, _, _) { dialog.confirm returned true }
+
 claim before Book.set_struck_out(_, _, _, _) { dialog.confirm returned true }
 
 claim before Book.set_closure(_, _, closure) {

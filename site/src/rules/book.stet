@@ -10,7 +10,10 @@ import ./decision { RestDays, Timing, decide }
 import ./inbox { InboxKey }
 import ./letters
 import ./notices { Kind, Notice }
-import ./opt_outs { inboxes_of, owed }
+import ./opt_outs {
+  has_inbox, has_statement, honours_opt_outs, inboxes_of, is_remembered, owed, statement_of,
+  was_reached_at,
+}
 import ./past
 import ./permission { Permission }
 import ./person { Closure, Details, Person, PersonId }
@@ -43,6 +46,15 @@ pub type Book {
     }
   }
   claim every method except [send] { @sent.size == old @sent.size }
+  // What the mailer reported is never forgotten. Only one method adds to it, and only one clears
+  // it.
+  claim every method { past.keeps_notices(old @notices, @notices) }
+  claim every method except [take_report] { @notices.size == old @notices.size }
+  claim every method except [clear_notices] { past.keeps_clearances(old @notices, @notices) }
+  // Whoever has an address has its opt-outs, whichever of them reached the book first.
+  claim every method {
+    if honours_opt_outs(old @people, old @notices) { honours_opt_outs(@people, @notices) }
+  }
   // An email address is never given to a second supporter. As a claim on the value, this would be
   // tested for every pair of people each time that a book was loaded.
   claim every method {
@@ -180,8 +192,44 @@ pub fn Book.set_struck_out(edit self, id: PersonId, position: Int, is_struck_out
   if edit @people[id].statements.get(position) is some(said) { said.is_struck_out = is_struck_out }
 }
 
+spec fn is_for(row: Notice, person: Person, sent: [Mailing]) -> Bool {
+  is_remembered(row)
+    and (has_inbox(person.details, row.inbox.key) or was_reached_at(person.id, row.inbox.key, sent))
+}
+
 // Remembers each row that isn't a repeat, and gives the opt-outs among them to their people.
 pub fn Book.take_report(edit self, report: [Notice], today: Date) {
+  claim succeeds == every row in report { row.on <= today }
+  claim if fails { identical(self, old self) }
+  claim identical(self, Book { ..old self, people: @people, notices: @notices })
+  claim if succeeds {
+    @notices == old @notices + notices.unrepeated(report, old @notices)
+  }
+
+  // It adds nobody, and changes nobody's details.
+  claim @people.size == old @people.size and every id, was in old @people {
+    identical(@people[id], Person { ..was, statements: @people[id].statements })
+  }
+
+  // Each new opt-out goes to those who have its address or were reached there, and nothing else
+  // goes to anyone.
+  claim if succeeds {
+    every person in @people {
+      every row in notices.unrepeated(report, old @notices) {
+        if is_for(row, person, @sent) { has_statement(person.statements, row) }
+      }
+    }
+  }
+
+  claim every id, person in @people {
+    every said in person.statements {
+      (old @people)[id].statements.has(said)
+        or any row in notices.unrepeated(report, old @notices) {
+          is_for(row, person, @sent) and said == statement_of(row)
+        }
+    }
+  }
+
   if report.any(notice => notice.on > today) { fail Problem.dated_in_future }
   fresh = notices.unrepeated(report, @notices)
   inboxes = opt_outs.inboxes_ever_used(@people, @sent)
@@ -194,6 +242,11 @@ pub fn Book.take_report(edit self, report: [Notice], today: Date) {
 }
 
 pub fn Book.clear_notices(edit self, kind: Kind, key: InboxKey) {
+  claim identical(self, Book { ..old self, notices: @notices })
+  claim every at, was in old @notices {
+    @notices[at].is_cleared == (was.is_cleared or (was.kind == kind and was.inbox.key == key))
+  }
+
   for edit notice in @notices {
     if notice.is_about(kind, key) { notice.is_cleared = true }
   }
@@ -340,6 +393,44 @@ pub proof fn letters_name_only_those_who_agreed(book: Book, campaign: Campaign, 
       person = book.people[entry.person]
       person.closure is none
         and has_agreed(person.statements, Permission { topic: campaign.topic, channel: :post })
+    }
+  }
+}
+
+// Nothing goes to an address that has opted out, unless its owner has said yes on a later day, or
+// the officer has struck the opt-out from their history.
+pub proof fn no_older_yes_overrides_an_opt_out(book: Book, campaign: Campaign, day: Date) {
+  require honours_opt_outs(book.people, book.notices)
+
+  claim every entry in book.list_for(campaign, day) {
+    every notice in book.notices {
+      if entry.outcome is :included(delivery)
+          and is_remembered(notice)
+          and inbox.key_of(delivery.channel, delivery.to) == notice.inbox.key {
+        any said in book.people[entry.person].statements {
+          (said.grants(campaign.by(delivery.channel)) and said.on > notice.on)
+            or said == Statement { ..statement_of(notice), is_struck_out: true }
+        }
+      }
+    }
+  }
+
+  prove every entry in book.list_for(campaign, day) {
+    if entry.outcome is :included(delivery) {
+      person = book.people[entry.person]
+      has_agreed(person.statements, campaign.by(delivery.channel))
+        and if inbox.key_of(delivery.channel, delivery.to) is some(key) {
+          has_inbox(person.details, key)
+        }
+    }
+  }
+
+  prove every person in book.people {
+    every notice in book.notices {
+      if is_remembered(notice) and has_inbox(person.details, notice.inbox.key) {
+        person.statements.has(statement_of(notice))
+          or person.statements.has(Statement { ..statement_of(notice), is_struck_out: true })
+      }
     }
   }
 }

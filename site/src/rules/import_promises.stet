@@ -1,6 +1,8 @@
 // The terms in which importing.stet says what an import does. They're only used by proofs. `was` is
 // from before the import, and `now` is from after the `steps` so far.
 import ./importing { Step }
+import ./notices { Notice }
+import ./opt_outs { has_inbox, is_opt_out, is_remembered, statement_of }
 import ./permission { Permission }
 import ./person { Details, Person, PersonId }
 import ./signups { Signup }
@@ -72,13 +74,37 @@ spec fn is_newest_yes(yes: Statement, permission: Permission, statements: [State
   }
 }
 
-// Everyone has all the statements that they had, and any others are from the sign-ups.
+// Everyone has all the statements that they had, and any others are sign-ups or opt-outs.
 pub spec fn only_gains(was: [Person], now: [Person], signups: [Signup]) -> Bool {
   now.size >= was.size and every id, person in was {
     (every said in person.statements { now[id].statements.has(said) })
       and every said in now[id].statements {
-        person.statements.has(said) or any signup in signups { signup.statement == said }
+        person.statements.has(said)
+          or is_opt_out(said)
+          or any signup in signups { signup.statement == said }
       }
+  }
+}
+
+// An opt-out that someone gains is one that the book remembers for an address of theirs.
+pub spec fn only_gains_own_opt_outs(
+  was: [Person],
+  now: [Person],
+  signups: [Signup],
+  notices: [Notice],
+) -> Bool {
+  opaque
+
+  every id, person in now {
+    every said in person.statements {
+      (id < was.size and was[id].statements.has(said))
+        or (any signup in signups { signup.statement == said })
+        or any notice in notices {
+          said == statement_of(notice)
+            and is_remembered(notice)
+            and has_inbox(person.details, notice.inbox.key)
+        }
+    }
   }
 }
 
@@ -158,7 +184,8 @@ pub spec fn has_row_for(
   any at in 0..steps.size { steps[at].effect.person() == id and is_wanted(signups[at]) }
 }
 
-// Each of someone's statements is one that they had, or comes from a row that was taken for them.
+// Each of someone's statements is one that they had or an opt-out, or comes from a row that was
+// taken for them.
 pub spec fn only_gains_own_rows(
   was: [Person],
   now: [Person],
@@ -168,6 +195,7 @@ pub spec fn only_gains_own_rows(
   every id, person in now {
     every said in person.statements {
       (id < was.size and was[id].statements.has(said))
+        or is_opt_out(said)
         or has_row_for(id, steps, signups, row => row.statement == said)
     }
   }

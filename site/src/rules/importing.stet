@@ -2,11 +2,12 @@
 import time { Date }
 import ./book { Book, Problem, has_unique_emails, is_email_free }
 import ./import_promises {
-  has_each_row, heeds_the_book, heeds_the_list, keeps_details, only_gains, only_gains_own_rows,
-  says_the_same,
+  has_each_row, heeds_the_book, heeds_the_list, keeps_details, only_gains, only_gains_own_opt_outs,
+  only_gains_own_rows, says_the_same,
 }
 import ./match_promises { is_index_of, matches_safely, only_gains_own_details }
 import ./matching { Doubt, Keys, keys_of }
+import ./opt_outs { honours_opt_outs, inboxes_of, owed }
 import ./past
 import ./person { Details, Person, PersonId }
 import ./signups { Signup }
@@ -30,11 +31,17 @@ pub data Step { effect: Effect, doubt: Doubt? }
 spec fn only_adds(was: Book, now: Book) -> Bool {
   identical(now.sent, was.sent)
     and identical(now.drafts, was.drafts)
+    and identical(now.notices, was.notices)
     and now.rest_days == was.rest_days
     and past.keeps_statements(was.people, now.people)
     and past.keeps_strike_outs(was.people, now.people)
     and past.keeps_closures(was.people, now.people)
     and keeps_details(was.people, now.people)
+}
+
+// Whoever it gives an address gets that address's opt-outs.
+spec fn keeps_honouring(was: Book, now: Book) -> Bool {
+  if honours_opt_outs(was.people, was.notices) { honours_opt_outs(now.people, now.notices) }
 }
 
 // Gives a step for each sign-up. `choices` is keyed by a sign-up's position.
@@ -59,6 +66,11 @@ pub fn run(
     import_promises.gains_heed_the_book(old book.people, book.people, signups)
   }
 
+  claim keeps_honouring(old book, book)
+  claim if succeeds {
+    only_gains_own_opt_outs(old book.people, book.people, signups, book.notices)
+  }
+
   // These are about everyone, including those whom this list adds.
   claim if succeeds {
     only_gains_own_rows(old book.people, book.people, result, signups)
@@ -81,9 +93,10 @@ pub fn run(
   for at, signup in signups {
     invariant only_gains(old book.people, book.people, signups)
     invariant steps.size == at and is_index_of(known, book.people)
-    invariant only_adds(old book, book)
+    invariant only_adds(old book, book) and keeps_honouring(old book, book)
     invariant if has_unique_emails(old book.people) { has_unique_emails(book.people) }
     invariant only_gains_own_rows(old book.people, book.people, steps, signups)
+    invariant only_gains_own_opt_outs(old book.people, book.people, signups, book.notices)
     invariant has_each_row(book.people, steps, signups)
     invariant only_gains_own_details(old book.people, book.people, steps, signups)
     invariant matches_safely(old book.people, book.people, steps, signups, choices)
@@ -133,14 +146,15 @@ fn add(edit book: Book, signup: Signup, today: Date) -> Effect {
       and signup.statement.on <= today)
   claim if has_unique_emails(old book.people) { has_unique_emails(book.people) }
   claim only_gains(old book.people, book.people, [signup])
-  claim only_adds(old book, book)
+  claim only_adds(old book, book) and keeps_honouring(old book, book)
   claim every id, person in old book.people { identical(book.people[id], person) }
   claim if succeeds {
     id = old book.people.size
     result == :added(id)
       and book.people.size == id + 1
       and book.people[id].details == signup.details
-      and book.people[id].statements == [signup.statement]
+      and book.people[id].statements
+        == owed([], inboxes_of(signup.details), book.notices) + [signup.statement]
   }
 
   id = book.add(signup.details)
@@ -155,6 +169,7 @@ fn update(edit book: Book, id: PersonId, signup: Signup, today: Date) -> Effect 
 
   claim only_gains(old book.people, book.people, [signup])
   claim only_adds(old book, book) and book.people.size == old book.people.size
+  claim keeps_honouring(old book, book)
   claim every other, person in old book.people {
     other == id or identical(book.people[other], person)
   }
@@ -164,7 +179,8 @@ fn update(edit book: Book, id: PersonId, signup: Signup, today: Date) -> Effect 
     if any said in was { says_the_same(said, signup.statement) } {
       result == :already_recorded(id) and identical(book, old book)
     } else {
-      result == :recorded(id) and book.people[id].statements == was + [signup.statement]
+      gained = owed(was, inboxes_of(book.people[id].details), book.notices)
+      result == :recorded(id) and book.people[id].statements == was + gained + [signup.statement]
     }
   }
 

@@ -111,7 +111,9 @@ fn Model.fate(self, who: Int, plan: Plan) -> Fate {
     if by_post and member.card.home is some(home) { return :posted(home) }
     has_bounced =
       @remembered.any(row => row.is_bounce and not row.spot.is_phone and member.has(row.spot))
-    if not by_post and not has_bounced and member.card.email is some(email) { return :emailed(email) }
+    if not by_post and not has_bounced and member.card.email is some(email) {
+      return :emailed(email)
+    }
   }
 
   :left_out
@@ -161,7 +163,10 @@ fn Member.has(self, spot: Spot) -> Bool {
 }
 
 fn Member.opt_out(edit self, row: Reported) {
-  if row.is_bounce or @said.any(said => said.opted_out_at == row.spot and said.day == row.day) { return }
+  if row.is_bounce or @said.any(said => said.opted_out_at == row.spot and said.day == row.day) {
+    return
+  }
+
   @said.push(Said { wish: :nothing, day: row.day, opted_out_at: row.spot })
 }
 

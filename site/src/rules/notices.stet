@@ -3,9 +3,9 @@ import json { Json }
 import time { Date }
 import ./inbox { Inbox, InboxKey }
 
-pub table Kind | label: Str | one: Str | many: Str {
-  opt_out | "Opt-out" | "opt-out" | "opt-outs"
-  bounce | "Bounce" | "bounce" | "bounces"
+pub table Kind | label: Str | one: Str  | many: Str {
+  opt_out      | "Opt-out"  | "opt-out" | "opt-outs"
+  bounce       | "Bounce"   | "bounce"  | "bounces"
 }
 
 pub data Notice is Json {
@@ -16,7 +16,9 @@ pub data Notice is Json {
   is_cleared: Bool = false,
 }
 
-pub fn Notice.is_about(self, kind: Kind, key: InboxKey) -> Bool { @kind == kind and @inbox.key == key }
+pub fn Notice.is_about(self, kind: Kind, key: InboxKey) -> Bool {
+  @kind == kind and @inbox.key == key
+}
 
 pub fn Notice.repeats(self, other: Notice) -> Bool {
   @on == other.on and @is_about(other.kind, other.inbox.key)
@@ -27,7 +29,10 @@ pub fn Notice.identity(self) -> (Kind, InboxKey, Date) { (@kind, @inbox.key, @on
 
 // The rows of a report that repeat nothing in the book, and no earlier row.
 pub fn unrepeated(report: [Notice], known: [Notice]) -> List<Notice> {
-  claim every row in report { any other in known + result { row.repeats(other) } }
+  claim every row in report {
+    any other in known + result { row.repeats(other) }
+  }
+
   claim every at, row in result {
     report.has(row) and every other in known + result[..at] { not row.repeats(other) }
   }

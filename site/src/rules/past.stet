@@ -1,5 +1,6 @@
 // What a change to the book has to leave as it was. Each of these compares before with after.
 import ./campaign { Mailing }
+import ./notices { Notice }
 import ./person { Person }
 import ./statement { Statement }
 
@@ -28,4 +29,16 @@ pub spec fn keeps_strike_outs(was: [Person], now: [Person]) -> Bool {
 // No record is closed or reopened.
 pub spec fn keeps_closures(was: [Person], now: [Person]) -> Bool {
   now.size >= was.size and every id, person in was { now[id].closure == person.closure }
+}
+
+// No opt-out or bounce is forgotten or altered, though it may be cleared.
+pub spec fn keeps_notices(was: [Notice], now: [Notice]) -> Bool {
+  now.size >= was.size and every at, notice in was {
+    identical(notice, Notice { ..now[at], is_cleared: notice.is_cleared })
+  }
+}
+
+// Nor is one cleared, or brought back.
+pub spec fn keeps_clearances(was: [Notice], now: [Notice]) -> Bool {
+  now.size >= was.size and every at, notice in was { now[at].is_cleared == notice.is_cleared }
 }

@@ -85,6 +85,7 @@ pub fn build_list(
     if entry.outcome is :included(delivery) {
       person = people[entry.person]
       has_agreed(person.statements, campaign.by(delivery.channel))
+        and person.details.destination(delivery.channel) == delivery.to
         and person.closure is none
         and not decision.is_paused(person, day)
     }

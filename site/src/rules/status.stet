@@ -18,7 +18,10 @@ pub table Status | label: Str {
 
 pub fn status(person: Person, timing: Timing, bounces: Bounces) -> Status {
   if person.closure is not none { return :closed }
-  if not all_permissions.any(permission => is_usable(person, permission, bounces)) { return :unreachable }
+  if not all_permissions.any(permission => is_usable(person, permission, bounces)) {
+    return :unreachable
+  }
+
   match reason_to_wait(person, timing) {
     some(:paused(_)) => :paused
     some(_) => :resting

@@ -11,7 +11,7 @@ pub table Cause | label: Str {
   never_agreed  | "Never agreed"
   other_channel | "Wants another channel"
   no_details    | "Missing details"
-  bounced | "Email or text bounced"
+  bounced       | "Email or text bounced"
   closed        | "Record closed"
 }
 
@@ -22,7 +22,7 @@ pub table cause_of(reason: Reason) -> Cause {
   :never_agreed     => :never_agreed
   :other_channel(_) => :other_channel
   :no_details(_)    => :no_details
-  :bounced(_, _) => :bounced
+  :bounced(_, _)    => :bounced
   :closed(_)        => :closed
 }
 

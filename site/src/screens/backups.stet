@@ -106,8 +106,11 @@ fn warning(next: Book) -> Text {
     lost.push(mailings.with_noun("sent mailing", "sent mailings"))
   }
 
-  remembered = Set.of(next.notices.filter(notice => not notice.is_cleared).map(notice => notice.identity()))
-  forgotten = store.book.notices.filter(notice => not notice.is_cleared and not remembered.has(notice.identity()))
+  remembered =
+    Set.of(next.notices.filter(notice => not notice.is_cleared).map(notice => notice.identity()))
+  forgotten = store.book.notices.filter(
+    notice => not notice.is_cleared and not remembered.has(notice.identity())
+  )
   for kind in Kind.all {
     count = forgotten.count(notice => notice.kind == kind)
     if count > 0 { lost.push(count.with_noun(kind.one, kind.many)) }
