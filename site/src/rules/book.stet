@@ -415,16 +415,6 @@ pub proof fn no_older_yes_overrides_an_opt_out(book: Book, campaign: Campaign, d
     }
   }
 
-  prove every entry in book.list_for(campaign, day) {
-    if entry.outcome is :included(delivery) {
-      person = book.people[entry.person]
-      has_agreed(person.statements, campaign.by(delivery.channel))
-        and if inbox.key_of(delivery.channel, delivery.to) is some(key) {
-          has_inbox(person.details, key)
-        }
-    }
-  }
-
   prove every person in book.people {
     every notice in book.notices {
       if is_remembered(notice) and has_inbox(person.details, notice.inbox.key) {

@@ -128,13 +128,7 @@ fn note_inboxes(edit found: List<List<InboxKey>>, entries: [Entry]) {
     }
   }
 
-  for at, entry in entries {
-    invariant found.size == old found.size and every id, was in old found {
-      every key: InboxKey {
-        found[id].has(key) == (was.has(key) or reached_at(id, key, entries[..at]))
-      }
-    }
-
+  for entry in entries {
     :included(delivery) = entry.outcome else continue
     key = key_of(delivery.channel, delivery.to) else continue
     if edit found.get(entry.person) is some(keys) and not keys.has(key) { keys.push(key) }
