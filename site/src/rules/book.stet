@@ -211,8 +211,8 @@ pub fn Book.take_report(edit self, report: [Notice], today: Date) {
     identical(@people[id], Person { ..was, statements: @people[id].statements })
   }
 
-  // Each new opt-out goes to those who have its address or were reached there, and nothing else
-  // goes to anyone.
+  // Each new opt-out goes to those who have its address or were reached there, unless they
+  // have it already. Nothing else goes to anyone.
   claim if succeeds {
     every person in @people {
       every row in notices.unrepeated(report, old @notices) {
@@ -221,12 +221,13 @@ pub fn Book.take_report(edit self, report: [Notice], today: Date) {
     }
   }
 
-  claim every id, person in @people {
-    every said in person.statements {
-      (old @people)[id].statements.has(said)
-        or any row in notices.unrepeated(report, old @notices) {
-          is_for(row, person, @sent) and said == statement_of(row)
-        }
+  claim every id, was in old @people {
+    every at in was.statements.size..@people[id].statements.size {
+      any row in notices.unrepeated(report, old @notices) {
+        @people[id].statements[at] == statement_of(row)
+          and is_for(row, was, @sent)
+          and not has_statement(was.statements, row)
+      }
     }
   }
 
