@@ -106,6 +106,9 @@ pub fn run(
     wanted = matching.keys_of_row(signup)
     found = matching.find(wanted, known, first_new)
     proof match_promises.keys_tell_the_truth(wanted, known, old book.people, before, steps, signups)
+
+    // Only such a row can be held back. Saying so here spares the prover a long search.
+    prove found is :stranger or match_promises.resembles_someone(signup, before)
     effect = match settle(found, choices.get(at)) {
       some(:someone_new) => add(edit book, signup, today)
       some(:same_as(id)) if not signup.is_empty() => update(edit book, id, signup, today)

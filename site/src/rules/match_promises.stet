@@ -65,7 +65,7 @@ spec fn is_surely_from(
       or has_row_for(id, earlier, signups, row => shares_a_detail(pasted, row.details)))
 }
 
-spec fn resembles_someone(pasted: Signup, people: [Person]) -> Bool {
+pub spec fn resembles_someone(pasted: Signup, people: [Person]) -> Bool {
   any person in people {
     Name(person.details.name).is_like(Name(pasted.details.name))
       or has_a_like_detail(pasted, person.details)
