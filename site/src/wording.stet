@@ -82,6 +82,7 @@ pub fn problem(what: Problem) -> Text {
     :email_taken(owner) => "{owner} already has that email address."
     :dated_in_future => "A statement can’t be dated in the future."
     :no_such_person => "That supporter is no longer in this book."
+    :no_such_household => "Nobody lives at that address any more."
     :no_such_draft => "That campaign has already been sent or discarded."
     :not_due => "That campaign isn’t due yet."
     :list_changed => "The list changed while you were deciding. Please look it over again."

@@ -1,7 +1,8 @@
 // A postal address. The people who have the same one are a household.
 import ./spelling
 
-// Two spellings of one address have the same `key`.
+// Two spellings of one address have the same `key`. The book saves each household's "Addressed as"
+// line under it, so a change to how keys are made has to bring those along.
 pub type Address { pub readonly line: Text, pub readonly key: Text }
 
 // Returns none if the text has no letter or digit in it.

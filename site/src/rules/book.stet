@@ -4,6 +4,7 @@ import email { Email }
 import json { Json }
 import time { Date }
 import ./address { Address }
+import ./addressing { Line, Lines }
 import ./bounces { Bounces, latest_bounces }
 import ./campaign { Campaign, CampaignId, Entry, Mailing }
 import ./decision { RestDays, Timing, decide }
@@ -28,6 +29,7 @@ pub type Book {
   pub readonly drafts: List<Campaign>,
   pub readonly sent: List<Mailing>,
   pub readonly notices: List<Notice> = [],
+  pub readonly lines: Lines = Map(),
   next_campaign: CampaignId,
 }
   claim every at, person in @people { person.id == at }
@@ -88,6 +90,7 @@ pub type Problem =
   | email_taken(by: Text)
   | dated_in_future
   | no_such_person
+  | no_such_household
   | no_such_draft
   | not_due
   | list_changed
@@ -123,7 +126,7 @@ pub fn Book.update(edit self, id: PersonId, take details: Details) {
   } else {
     was = old @people[id]
     @people[id].statements == was.statements + owed(was.statements, inboxes_of(details), @notices)
-      and only_changes(old self, self, Person {
+      and only_changes(Book { ..old self, lines: @lines }, self, Person {
         ..was,
         details,
         statements: @people[id].statements,
@@ -134,7 +137,8 @@ pub fn Book.update(edit self, id: PersonId, take details: Details) {
   @check_email_is_free(details, id)
   gained = owed(@people[id].statements, inboxes_of(details), @notices)
   @people[id].statements.append(gained)
-  @people[id].details = details
+  left = replace(edit @people[id].details, details).address else return
+  if @lines.has(left.key) and not is_lived_at(left, @people) { @lines.swap_remove(left.key) }
 }
 
 pub fn Book.set_closure(edit self, id: PersonId, closure: Closure?) {
@@ -156,9 +160,27 @@ pub fn Book.move_household(edit self, from: Address, to: Address) {
     identical(@people[id].details, Details { ..was.details, address })
   }
 
+  if from.key != to.key and is_lived_at(from, @people) {
+    if @lines.swap_remove(from.key) is some(line) and not is_lived_at(to, @people) {
+      @lines[to.key] = line
+    } else {
+      @lines.swap_remove(to.key)
+    }
+  }
+
   for edit person in @people {
     if person.details.lives_at(from) { person.details.address = to }
   }
+}
+
+// With none, it removes the household's line.
+pub fn Book.set_line(edit self, address: Address, take line: Line?) {
+  if not is_lived_at(address, @people) { fail Problem.no_such_household }
+  if line is some(text) { @lines[address.key] = text } else { @lines.swap_remove(address.key) }
+}
+
+fn is_lived_at(address: Address, people: [Person]) -> Bool {
+  people.any(person => person.details.lives_at(address))
 }
 
 // A date in the future is refused, since a yes with that date would outrank every no until then.
