@@ -346,7 +346,7 @@ pub fn Book.list_for(self, campaign: Campaign, day: Date) -> List<Entry> {
     }
   }
 
-  build_list(@people, campaign, day, @sent, @rest_days, @bounces())
+  build_list(@people, campaign, day, @sent, @rest_days, @bounces(), @lines)
 }
 
 // Fixes a draft's list for good. `reviewed` is the list that the officer was looking at, which is

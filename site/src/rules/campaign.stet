@@ -1,6 +1,7 @@
 // A campaign is a plan to contact people. Once it's sent, it becomes a mailing with a fixed list.
 import json { Json }
 import time { Date }
+import ./addressing { Line }
 import ./permission { Channel, Permission, Topic }
 import ./person { Closure, Person, PersonId }
 import ./spelling
@@ -57,7 +58,13 @@ pub Outcome is Json
 
 // One line of a recipient list. It has its own copy of the name and the address, so that a sent
 // list doesn't follow later changes to the person.
-pub data Entry is Json { key person: PersonId, name: Text, outcome: Outcome }
+pub data Entry is Json {
+  key person: PersonId,
+  name: Text,
+  outcome: Outcome,
+  // The line that their household's letter carries in place of the names.
+  addressed_as: Line? = none,
+}
 
 pub fn Entry.is_included(self) -> Bool { @outcome is :included(_) }
 

@@ -120,6 +120,11 @@ fn delivery_by(channel: Channel, person: Person, campaign: Campaign) -> Delivery
   Delivery { channel, to, basis, envelope: standing.envelope(person.statements), household }
 }
 
+// Whether a letter about this campaign may be addressed to them, whichever channel they'd be given.
+pub fn could_be_written_to(person: Person, campaign: Campaign, timing: Timing) -> Bool {
+  person.closure is none and allows(person, campaign, :post) and reason_to_wait(person, timing) is none
+}
+
 // Why someone can't be sent anything at all on this day, whatever they have agreed to.
 pub fn reason_to_wait(person: Person, timing: Timing) -> Reason? {
   if standing.quiet_until(person.statements) is some(until) and timing.day < until {

@@ -5,6 +5,7 @@ import json
 import time { Date }
 import ../exports
 import ./address { Address }
+import ./addressing
 import ./book { Book }
 import ./campaign { Campaign, Mailing }
 import ./helpers { date, details, notice }
@@ -34,6 +35,7 @@ type Step =
   | close(Who, Closure?)
   | change_details(Who, Card, Groups)
   | move(from: Few, to: Few)
+  | set_line(home: Few, wording: Few?)
   | paste(Rows)
   | paste_again
   | report(Kind, by_text: Bool, ReportRows)
@@ -179,6 +181,18 @@ fn Pair.change_details(edit self, who: Int, card: Card, groups: Groups) {
   @model.members[who].groups = groups
 }
 
+fn Pair.set_line(edit self, home: Few, wording: Few?) {
+  text = wording.map(number => "HOUSEHOLD {number}")
+  line = addressing.read_line(" {text else ""} ")
+  if not @model.is_lived_in(home) {
+    expect @book.set_line(address(home, true), line) fails :no_such_household
+    return
+  }
+
+  @book.set_line(address(home, true), line)
+  @model.lines[home] = text
+}
+
 // The rows go in as text, so that reading them is compared too.
 fn Pair.paste(edit self, rows: [Row]) {
   var text = "Name\tEmail\tMobile\tAddress\tPhone\tDate\tConsent\tWishes"
@@ -269,6 +283,7 @@ fn Pair.play(edit self, step: Step) {
       @book.move_household(address(from, false), address(to, true))
       @model.move(from, to)
     }
+    :set_line(home, wording) => @set_line(home, wording)
     :paste(rows) => @paste(rows)
     :paste_again => @paste(copy @last_list)
     :report(kind, by_text, rows) => @report(kind, by_text, rows)
@@ -288,7 +303,8 @@ fn expected_of(model: Model, plan: Plan) -> Expected {
   var downloads = List<(Text, Fate)>()
   for named in envelopes {
     home = model.members[named[0]].card.home else panic("a letter has an address")
-    downloads.push((addressee(model, named), :posted(home)))
+    line = model.line_on_letter(named[0], plan) else addressee(model, named)
+    downloads.push((line, :posted(home)))
   }
 
   for (who, fate) in list {
@@ -369,6 +385,10 @@ fn Pair.compare(self, groups: Groups) {
       and person.statements.size == member.said.size
   }
 
+  for home in 0..=3 {
+    expect @book.lines.get(address(home, false).key) == @model.lines[home]
+  }
+
   expect @book.sent.map(mailing => read_back(mailing)) == @sent
   for at, mailing in @book.sent {
     expect @book.since_withdrawn(mailing, today).map(entry => entry.person)
@@ -421,5 +441,39 @@ test "opt-outs and bounces agree with the model, as addresses change hands" (
     })
 
     pair.compare(Groups {})
+  }
+}
+
+// These are the steps that decide where a line is, and whether a letter carries it.
+type HouseholdStep =
+  | set_line(home: Few, wording: Few?)
+  | move(from: Few, to: Few)
+  | move_alone(Who, home: Few?)
+  | say(Who, Wish)
+  | close(Who, Closure?)
+  | send(Plan)
+  | pass(Days)
+
+test "lines agree with the model, as people move and change their minds" (
+  steps: List<HouseholdStep>,
+  groups: Groups,
+) {
+  var pair = willing_pair()
+  for home in [0, 2] { pair.set_line(home, home) }
+  for step in steps {
+    pair.play(match step {
+      :set_line(home, wording) => :set_line(home, wording)
+      :move(from, to) => :move(from, to)
+      :move_alone(who, home) => {
+        member = pair.model.members[who % 3]
+        :change_details(who, Card { ..member.card, home }, member.groups)
+      }
+      :say(who, wish) => :say(who, wish, 0)
+      :close(who, closure) => :close(who, closure)
+      :send(plan) => :send(plan)
+      :pass(days) => :pass(days)
+    })
+
+    pair.compare(groups)
   }
 }

@@ -68,9 +68,10 @@ pub fn combine(entries: [Entry]) -> Map<EnvelopeKey, Letter> {
   letters
 }
 
-// The names as they're written on the envelope. Each is in full, since a shared surname can't be
-// picked out reliably.
+// What's written on the envelope: the household's line, or else the names. Each is in full, since a
+// shared surname can't be picked out reliably.
 pub fn Letter.addressee(self) -> Text {
+  if @named.first()?.addressed_as is some(line) { return line }
   names = @named.map(entry => entry.name)
   if names.size <= 2 { return names.join(" & ") }
   "{names[..names.size - 1].join(", ")} & {names[names.size - 1]}"

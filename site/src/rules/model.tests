@@ -58,6 +58,7 @@ pub data Model {
   emailed: List<(Int, Spot)> = [],
   ever_reported: List<Reported> = [],
   remembered: List<Reported> = [],
+  lines: List<Text?> = [none, none, none, none],  // There's a place for each home.
 }
 
 data Stance {
@@ -151,6 +152,27 @@ fn Model.share_a_letter(self, one: Int, other: Int) -> Bool {
     and [one, other].all(who => not @members[who].stance(false, true).wants_own_letter)
 }
 
+// The line on the letter that this member is on, if it doesn't have the names.
+pub fn Model.line_on_letter(self, who: Int, plan: Plan) -> Text? {
+  home = try @members[who].card.home
+  if @members[who].stance(false, true).wants_own_letter { return none }
+  for other, member in @members {
+    if member.card.home == home and @fate(other, Plan { ..plan, prefers_post: true }) != :posted(home) {
+      return none
+    }
+  }
+
+  @lines[home]
+}
+
+pub fn Model.is_lived_in(self, home: Int) -> Bool { @members.any(member => member.card.home == home) }
+
+fn Model.forget_empty_homes(edit self) {
+  for home in 0..=3 {
+    if not @is_lived_in(home) { @lines[home] = none }
+  }
+}
+
 pub fn Model.send(edit self, plan: Plan) {
   for (who, fate) in @list(plan) {
     if fate != :left_out { @contacts.push((who, @today)) }
@@ -191,6 +213,8 @@ pub fn Model.give_details(edit self, who: Int, card: Card) {
   for row in @remembered {
     if member.has(row.spot) and not before.has(row.spot) { member.opt_out(row) }
   }
+
+  @forget_empty_homes()
 }
 
 // Those on a sent list who wouldn't now get the same thing at the same place, rests aside.
@@ -205,9 +229,13 @@ pub fn Model.stale(self, plan: Plan, list: [(Int, Fate)]) -> List<Int> {
 }
 
 pub fn Model.move(edit self, from: Few, to: Few) {
+  if from == to or not @is_lived_in(from) { return }
+  @lines[to] = if @is_lived_in(to) { none } else { @lines[from] }
   for edit member in @members {
     if member.card.home == from { member.card.home = to }
   }
+
+  @forget_empty_homes()
 }
 
 pub fn Model.owner_of(self, email: Few?) -> Int? {

@@ -1,7 +1,8 @@
 // Building a campaign's list, which has one entry for each person that it considers.
 import time { Date, days_between }
+import ./addressing { Line, Lines }
 import ./bounces { Bounces }
-import ./campaign { Campaign, Entry, Mailing }
+import ./campaign { Campaign, Entry, Mailing, Outcome }
 import ./decision { RestDays, Timing, decide }
 import ./person { Person, PersonId }
 import ./standing { has_agreed }
@@ -51,6 +52,7 @@ pub fn build_list(
   sent: [Mailing],
   rest_days: RestDays,
   bounces: Bounces,
+  lines: Lines,
 ) -> List<Entry> {
   proved require every at, person in people { person.id == at }
 
@@ -101,6 +103,7 @@ pub fn build_list(
   }
 
   contacts = last_contacts(sent)
+  unfit = unfit_lines(lines, people, campaign, day, contacts, rest_days)
   var entries = List<Entry>()
   for at, person in people {
     invariant every other in people {
@@ -111,8 +114,37 @@ pub fn build_list(
     if not campaign.considers(person) { continue }
     timing = Timing { day, last_contact: contacts.get(person.id), rest_days }
     outcome = decide(person, campaign, timing, bounces)
-    entries.push(Entry { person: person.id, name: person.details.name, outcome })
+    addressed_as = line_for(outcome, lines, unfit)
+    entries.push(Entry { person: person.id, name: person.details.name, outcome, addressed_as })
   }
 
   entries
+}
+
+// A line may name anyone who lives there, whether or not the campaign considers them. So it's unfit
+// for a letter that one of them couldn't be sent. This gives the keys of those lines.
+fn unfit_lines(
+  lines: Lines,
+  people: [Person],
+  campaign: Campaign,
+  day: Date,
+  contacts: Map<PersonId, Date>,
+  rest_days: RestDays,
+) -> Set<Text> {
+  var unfit = Set<Text>()
+  for person in people {
+    address = person.details.address else continue
+    if not lines.has(address.key) { continue }
+    timing = Timing { day, last_contact: contacts.get(person.id), rest_days }
+    if not decision.could_be_written_to(person, campaign, timing) { unfit.add(address.key) }
+  }
+
+  unfit
+}
+
+fn line_for(outcome: Outcome, lines: Lines, unfit: Set<Text>) -> Line? {
+  :included(delivery) = outcome else return none
+  if delivery.channel != :post or delivery.envelope == :separate { return none }
+  key = delivery.household_key()
+  if unfit.has(key) { none } else { lines.get(key) }
 }

@@ -14,7 +14,7 @@ fn mailing(on: Str, people: [Person], groups: List<Text>, earlier: [Mailing]) ->
   Mailing {
     campaign,
     on: date(on),
-    entries: build_list(people, campaign, date(on), earlier, 14, Map()),
+    entries: build_list(people, campaign, date(on), earlier, 14, Map(), Map()),
   }
 }
 
