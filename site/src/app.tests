@@ -100,6 +100,7 @@ test "every form asks before it's left, until it's closed" {
     ["Supporters", "Tom Hale", "Edit details"],
     ["Supporters", "Tom Hale", "Record a statement"],
     ["Households", "Move 4 Mill Lane, Ashcombe, AS1 2DW"],
+    ["Households", "Add the line for 4 Mill Lane, Ashcombe, AS1 2DW"],
     ["Campaigns", "New campaign"],
     ["Campaigns", "Barn owl appeal", "Edit"],
   ]

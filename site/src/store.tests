@@ -38,6 +38,7 @@ test "nothing that was begun in one book is saved in the one that takes its plac
     ("/supporters/1", ["Edit details"], "Save"),
     ("/supporters/1", ["Record a statement", "Events by post: Not asked"], "Record it"),
     ("/supporters/1", ["Strike out the phone call of 19 Jan 2027"], "Strike out"),
+    ("/households", ["Add the line for 4 Mill Lane, Ashcombe, AS1 2DW"], "Save"),
     ("/campaigns/4", ["Edit"], "Save"),
     ("/campaigns/4", ["Discard"], "Discard it"),
     ("/campaigns/4", ["Mark as sent"], "Lock the list"),

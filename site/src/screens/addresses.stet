@@ -2,9 +2,11 @@
 import fields
 import extra/data_table { DataTable }
 import widgets/toasts
-import ../parts/form_dialog { FormDialog }
+import ../parts/form_dialog { FormDialog, merge }
 import ../parts/pickers { AddressField }
 import ../rules/address { Address }
+import ../rules/addressing { Line, TooLong, longest_line }
+import ../rules/book { Problem }
 import ../rules/households { Household }
 import ../rules/person { Person }
 import ../rules/standing
@@ -12,13 +14,23 @@ import ../store
 import ../wording
 import ./layout { Layout }
 
-data Row { position: Int, address: Text, names: Text, size: Int }
+data Row { position: Int, address: Text, names: Text, size: Int, line: Text }
 pub Row is fields.Fields
 
 fn names_in(home: Household) -> List<Text> { home.members.map(person => person.details.name) }
 
+fn line_of(home: Household) -> Line? { store.book.lines.get(home.address.key) }
+
+const changed_elsewhere = "This household was changed in another tab. Cancel, and look again."
+
+fn has_changed(home: Household) -> Bool {
+  living_there = store.book.people.filter(person => person.details.lives_at(home.address))
+  living_there.map(person => person.id) != home.members.map(person => person.id)
+}
+
 view Households() at "/households" in Layout {
   var moving: Household? = none
+  var naming: Household? = none
   live homes = households.households(store.book.people)
   live rows = List.filled_by(@homes.size, position => {
     home = @homes[position]
@@ -27,6 +39,7 @@ view Households() at "/households" in Layout {
       address: home.address.line,
       names: names_in(home).join(", "),
       size: home.members.size,
+      line: line_of(home) else "",
     }
   })
 
@@ -34,6 +47,7 @@ view Households() at "/households" in Layout {
     data_table.column("address", "Address", cell_class: "wrap"),
     data_table.column("names", "Who lives there", sortable: false, cell_class: "wrap"),
     data_table.column("size", "People"),
+    data_table.column("line", "Addressed as", cell_class: "wrap"),
     data_table.actions_column("Move", width: 90),
   ]
   live table = data_table.table(@rows, row => row.address, @columns, default_sort: "-size")
@@ -52,6 +66,17 @@ view Households() at "/households" in Layout {
         "names" => <div class="row">
           for person in home.members { <Member person={person}/> }
         </div>
+        "line" => <div class="addressed">
+          verb = if row.line.is_empty() { "Add" } else { "Change" }
+          if not row.line.is_empty() { <span>{row.line}</span> }
+          <button
+            class="small ghost"
+            aria-label="{verb} the line for {row.address}"
+            on.click={@naming = home}
+          >
+            {verb}
+          </button>
+        </div>
         "actions" => <button
           class="small"
           aria-label="Move {row.address}"
@@ -65,6 +90,9 @@ view Households() at "/households" in Layout {
   </DataTable>
   if @moving is some(home) {
     <MoveForm key={home.address.key} home={home} on.close={@moving = none}/>
+  }
+  if @naming is some(home) {
+    <LineForm key={home.address.key} home={home} on.close={@naming = none}/>
   }
 }
 
@@ -89,9 +117,8 @@ view MoveForm(home: Household, on.close) {
       return
     }
 
-    living_there = store.book.people.filter(person => person.details.lives_at(home.address))
-    if living_there.map(person => person.id) != home.members.map(person => person.id) {
-      @problem = "This household was changed in another tab. Cancel, and look again."
+    if has_changed(home) {
+      @problem = changed_elsewhere
       return
     }
 
@@ -111,5 +138,46 @@ view MoveForm(home: Household, on.close) {
       "This moves {wording.series(names_in(home))}. To move just one person, edit their details."
     </p>
     <AddressField label="New address" address={edit @line}/>
+  </FormDialog>
+}
+
+view LineForm(home: Household, on.close) {
+  var opened: Line? = line_of(home)
+  var typed: Text = line_of(home) else ""
+  var problem: Text? = none
+
+  fn save() {
+    if has_changed(home) {
+      @problem = changed_elsewhere
+      return
+    }
+
+    line = merge(@opened, addressing.read_line(@typed), line_of(home))
+    store.change(book => book.set_line(home.address, line))
+    on.close()
+  }
+
+  <FormDialog
+    title="Address a household’s letter"
+    accept="Save"
+    problem={@problem}
+    on.close={on.close()}
+    on.submit={save() catch error {
+      @problem = match error {
+        TooLong(long) =>
+          "A line can have at most {longest_line} characters, and this has {long.characters}."
+        Problem(what) => wording.problem(what)
+      }
+    }}
+  >
+    <p>"For {wording.series(names_in(home))}, at {home.address.line}."</p>
+    <label>
+      "Addressed as"
+      <input autofocus autocomplete="off" aria-label="Addressed as" value={edit @typed}/>
+      <small>"Such as “Mr and Mrs MacLeod”. Leave it blank to use their names."</small>
+    </label>
+    <p class="effect">
+      "A letter only carries this line if everyone who lives here could be sent it. If someone hasn’t agreed, is paused or resting, or has a closed record, it has the others’ names instead."
+    </p>
   </FormDialog>
 }

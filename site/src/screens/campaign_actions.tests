@@ -1,5 +1,5 @@
 import test_tabs { BrowserTab, css, open_blank_tab, open_tab, role, wait }
-import ./helpers { download, mark_as_sent, preview_old_list }
+import ./helpers { download, mark_as_sent, move_household, preview_old_list }
 
 with test_tabs
 
@@ -144,13 +144,6 @@ fn edit_detail(tab: BrowserTab, person: Int, field: Str, text: Str) {
   tab.visit("/supporters/{person}")
   tab.click("Edit details")
   tab.type(field, text)
-  tab.click("Save")
-}
-
-fn move_household(tab: BrowserTab, from: Str, to: Str) {
-  tab.visit("/households")
-  tab.click("Move {from}")
-  tab.type("New address", to)
   tab.click("Save")
 }
 

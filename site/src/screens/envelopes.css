@@ -11,7 +11,7 @@ li { margin: 0; break-inside: avoid }
   box-shadow: 0 1px 2px #0003, 0 6px 14px -8px #0005;
 }
 address { display: grid; font: 1rem/1.35 var(--font-heading); overflow-wrap: anywhere }
-address b { margin-bottom: 0.2rem; padding-inline-end: 2rem }
+address b { margin-bottom: 0.2rem; padding-inline-end: 2rem; white-space: pre-wrap }
 
 .stamp {
   position: absolute;

@@ -70,6 +70,30 @@ pub fn change_detail(tab: BrowserTab, person: Int, field: Str, text: Str) {
   tab.click("Save")
 }
 
+pub fn move_household(tab: BrowserTab, from: Str, to: Str) {
+  tab.visit("/households")
+  tab.click("Move {from}")
+  tab.type("New address", to)
+  tab.click("Save")
+}
+
+// Leaves the form open.
+pub fn type_line(tab: BrowserTab, address: Str, line: Str) {
+  tab.visit("/households")
+  tab.click(css("button[aria-label$=' the line for {address}']"))
+  tab.type(role(:field, "Addressed as"), line)
+}
+
+pub fn set_line(tab: BrowserTab, address: Str, line: Str) {
+  type_line(tab, address, line)
+  tab.click("Save")
+}
+
+pub fn lines_shown(tab: BrowserTab) -> List<Text> {
+  tab.visit("/households")
+  tab.texts(css(".addressed span"))
+}
+
 // The headings of the statements in someone's history, newest first.
 pub fn statements_of(tab: BrowserTab, person: Int) -> List<Text> {
   tab.visit("/supporters/{person}")

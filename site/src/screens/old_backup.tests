@@ -1,7 +1,9 @@
 // old_backup.json was downloaded from the page's first version, and mustn't be made again. It's the
 // sample, with Jo Kay at "AB1 2CD" and Al Kay at "ab12cd", after issue 42 went to them separately.
 import test_tabs { BrowserTab, css, open_tab, role }
-import ./helpers { change_detail, choose_backup, download, record_report, statements_of }
+import ./helpers {
+  change_detail, choose_backup, download, lines_shown, record_report, set_line, statements_of,
+}
 
 with test_tabs
 
@@ -75,4 +77,12 @@ test "an old book has no opt-outs or bounces, and its mailings show whom one is 
   change_detail(tab, 23, "Email", "sutherland@example.org")
   record_report(tab, "Opt-outs", "ben@example.org", dated: "2027-03-01")
   expect statements_of(tab, 23)[0] == "Mailer's report: ben@example.org"
+}
+
+test "an old book has no lines, and a new one doesn't reach its mailings" {
+  tab = restored()
+  expect lines_shown(tab).is_empty()
+  set_line(tab, "3 Church Walk, Little Hythe, LH6 3RP", "Mr and Mrs MacLeod")
+  expect lines_shown(tab) == ["Mr and Mrs MacLeod"]
+  expect_issue_42_as_it_went_out(tab)
 }
