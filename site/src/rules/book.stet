@@ -179,7 +179,7 @@ pub fn Book.set_line(edit self, address: Address, take line: Line?) {
   if line is some(text) { @lines[address.key] = text } else { @lines.swap_remove(address.key) }
 }
 
-fn is_lived_at(address: Address, people: [Person]) -> Bool {
+pub fn is_lived_at(address: Address, people: [Person]) -> Bool {
   people.any(person => person.details.lives_at(address))
 }
 

@@ -1,4 +1,5 @@
 // Combining a list's letters, so that a household gets one envelope.
+import ./addressing { Line }
 import ./campaign { Entry }
 import ./person { PersonId }
 
@@ -68,10 +69,12 @@ pub fn combine(entries: [Entry]) -> Map<EnvelopeKey, Letter> {
   letters
 }
 
+pub fn Letter.line(self) -> Line? { @named.first()?.addressed_as }
+
 // What's written on the envelope: the household's line, or else the names. Each is in full, since a
 // shared surname can't be picked out reliably.
 pub fn Letter.addressee(self) -> Text {
-  if @named.first()?.addressed_as is some(line) { return line }
+  if @line() is some(line) { return line }
   names = @named.map(entry => entry.name)
   if names.size <= 2 { return names.join(" & ") }
   "{names[..names.size - 1].join(", ")} & {names[names.size - 1]}"

@@ -153,6 +153,38 @@ test "a line isn't on a letter that someone at the address hasn't agreed to" {
   ]
 }
 
+fn left_off(tab: BrowserTab, campaign: Int) -> List<Text> {
+  tab.visit("/campaigns/{campaign}?show=letters")
+  tab.texts(css(".unnamed")).filter(note => note.contains("left off"))
+}
+
+test "a draft says which lines are left off, though not from someone's own letter" {
+  tab = with_two_lines()
+  set_line(tab, "7 Weir Cottages, Ashcombe, AS1 5HN", "All at number 7")
+  expect left_off(tab, issue_42)
+    == ["“All at number 7” is left off, as not everyone there could be sent this."]
+  expect left_off(tab, owl_appeal).size == 3
+  expect left_off(tab, issue_41).is_empty()
+}
+
+test "the form for a move says which lines would be lost" {
+  tab = with_two_lines()
+  tab.click("Move {church_walk}")
+  for (to, lost) in [
+    (old_forge, "“Mr and Mrs MacLeod” and “The Okafor family”"),
+    ("12 Alder Court, Wrenbury, WR4 2GX", "“Mr and Mrs MacLeod”"),
+  ] {
+    tab.type("New address", to)
+    expect tab.texts(css("dialog .warning"))
+      == ["People already live there, so {lost} won’t be kept."]
+  }
+
+  for to in ["The Barn", church_walk.upper_ascii()] {
+    tab.type("New address", to)
+    expect not tab.is_visible(css("dialog .warning"))
+  }
+}
+
 test "a form that's left as it was doesn't undo another tab's line" {
   tab = with_two_lines()
   type_line(tab, church_walk, "Mr and Mrs MacLeod")

@@ -6,7 +6,7 @@ import ../parts/form_dialog { FormDialog, merge }
 import ../parts/pickers { AddressField }
 import ../rules/address { Address }
 import ../rules/addressing { Line, TooLong, longest_line }
-import ../rules/book { Problem }
+import ../rules/book { Problem, is_lived_at }
 import ../rules/households { Household }
 import ../rules/person { Person }
 import ../rules/standing
@@ -107,9 +107,16 @@ view Member(person: Person) {
   </span>
 }
 
+// The lines that a move would remove, in quotes.
+fn lines_lost(home: Household, to: Address) -> List<Text> {
+  if to.key == home.address.key or not is_lived_at(to, store.book.people) { return [] }
+  [line_of(home), store.book.lines.get(to.key)].filter_map(line => line.map(text => "“{text}”"))
+}
+
 view MoveForm(home: Household, on.close) {
   var line = home.address.line
   var problem: Text? = none
+  live lost = if Address.read(@line) is some(to) { lines_lost(home, to) } else { [] }
 
   fn save() {
     to = Address.read(@line) else {
@@ -138,6 +145,9 @@ view MoveForm(home: Household, on.close) {
       "This moves {wording.series(names_in(home))}. To move just one person, edit their details."
     </p>
     <AddressField label="New address" address={edit @line}/>
+    if not @lost.is_empty() {
+      <p class="alert warning">"People already live there, so {wording.series(@lost)} won’t be kept."</p>
+    }
   </FormDialog>
 }
 

@@ -43,6 +43,7 @@ view CampaignPage(id: CampaignId, edit show: Part = :included) at "/campaigns/{i
           :letters => <Envelopes
             entries={mailing.entries}
             neighbours={if @sent is none { store.book.people } else { [] }}
+            lines={if @sent is none { store.book.lines } else { Map() }}
           />
         }
       </tabs.Panel>
