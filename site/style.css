@@ -79,5 +79,5 @@ form.two-columns label h2 { margin: 0 }
 .notes p { margin: 0; font-size: 0.9rem }
 .notes p + p { color: var(--warning) }
 
-/* On a phone, where a preview's row is a card, its notes have a line to themselves. */
-td:has(.notes) { flex-basis: 100% }
+/* On a phone, where a row is a card, a preview's notes and a household's line get its full width. */
+td:has(.notes, .addressed) { flex-basis: 100% }

@@ -70,7 +70,7 @@ view Households() at "/households" in Layout {
           verb = if row.line.is_empty() { "Add" } else { "Change" }
           if not row.line.is_empty() { <span>{row.line}</span> }
           <button
-            class="small ghost"
+            class="small"
             aria-label="{verb} the line for {row.address}"
             on.click={@naming = home}
           >

@@ -26,4 +26,4 @@ address b { margin-bottom: 0.2rem; padding-inline-end: 2rem; white-space: pre-wr
   outline-offset: -1.5px;
 }
 
-.unnamed { margin: 0.4rem 0 0; color: var(--muted-foreground); font-size: 0.85rem }
+.unnamed { margin: 0.4rem 0 0; color: var(--muted-foreground); font-size: 0.85rem; overflow-wrap: anywhere }
