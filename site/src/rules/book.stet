@@ -9,7 +9,7 @@ import ./bounces { Bounces, latest_bounces }
 import ./campaign { Campaign, CampaignId, Entry, Mailing }
 import ./decision { RestDays, Timing, decide }
 import ./inbox { InboxKey }
-import ./letters
+import ./letters { EnvelopeKey }
 import ./notices { Kind, Notice }
 import ./opt_outs {
   has_inbox, has_statement, honours_opt_outs, inboxes_of, is_remembered, owed, statement_of,
@@ -57,6 +57,12 @@ pub type Book {
   claim every method {
     if honours_opt_outs(old @people, old @notices) { honours_opt_outs(@people, @notices) }
   }
+  // Only these three touch a household's line, and none leaves one at an address where nobody
+  // lives.
+  claim every method except [set_line, update, move_household] { identical(@lines, old @lines) }
+  claim every method {
+    if has_no_stray_lines(old @lines, old @people) { has_no_stray_lines(@lines, @people) }
+  }
   // An email address is never given to a second supporter. As a claim on the value, this would be
   // tested for every pair of people each time that a book was loaded.
   claim every method {
@@ -75,6 +81,14 @@ pub spec fn has_unique_emails(people: [Person]) -> Bool {
 pub spec fn is_email_free(details: Details, id: PersonId, people: [Person]) -> Bool {
   details.email is none
     or every other, person in people { other == id or person.details.email != details.email }
+}
+
+spec fn has_resident(key: Text, people: [Person]) -> Bool {
+  any person in people { person.details.address?.key == key }
+}
+
+spec fn has_no_stray_lines(lines: Lines, people: [Person]) -> Bool {
+  every key, _ in lines { has_resident(key, people) }
 }
 
 // This person is as given, and everything else in the book is as it was.
@@ -133,6 +147,14 @@ pub fn Book.update(edit self, id: PersonId, take details: Details) {
       })
   }
 
+  // The only line that changes is that of a home that they were the last to leave, which goes.
+  claim if succeeds {
+    every key: Text {
+      is_emptied = old @people[id].details.address?.key == key and not has_resident(key, @people)
+      @lines.get(key) == if is_emptied { none } else { (old @lines).get(key) }
+    }
+  }
+
   @check_has(id)
   @check_email_is_free(details, id)
   gained = owed(@people[id].statements, inboxes_of(details), @notices)
@@ -160,6 +182,19 @@ pub fn Book.move_household(edit self, from: Address, to: Address) {
     identical(@people[id].details, Details { ..was.details, address })
   }
 
+  // Their line goes with them. If they join another household, neither line is kept.
+  spec is_a_move = from.key != to.key and has_resident(from.key, old @people)
+  claim every key: Text {
+    @lines.get(key)
+      == if not is_a_move or (key != from.key and key != to.key) {
+        (old @lines).get(key)
+      } else if key == to.key and not has_resident(to.key, old @people) {
+        (old @lines).get(from.key)
+      } else {
+        none
+      }
+  }
+
   if from.key != to.key and is_lived_at(from, @people) {
     if @lines.swap_remove(from.key) is some(line) and not is_lived_at(to, @people) {
       @lines[to.key] = line
@@ -175,6 +210,12 @@ pub fn Book.move_household(edit self, from: Address, to: Address) {
 
 // With none, it removes the household's line.
 pub fn Book.set_line(edit self, address: Address, take line: Line?) {
+  claim succeeds == has_resident(address.key, old @people)
+  claim identical(self, Book { ..old self, lines: @lines })
+  claim every key: Text {
+    @lines.get(key) == if succeeds and key == address.key { line } else { (old @lines).get(key) }
+  }
+
   if not is_lived_at(address, @people) { fail Problem.no_such_household }
   if line is some(text) { @lines[address.key] = text } else { @lines.swap_remove(address.key) }
 }
@@ -417,6 +458,37 @@ pub proof fn letters_name_only_those_who_agreed(book: Book, campaign: Campaign, 
       person.closure is none
         and has_agreed(person.statements, Permission { topic: campaign.topic, channel: :post })
     }
+  }
+}
+
+// A line may name anyone at its address, so each of them has agreed to the letter that carries it,
+// and isn't closed, paused or resting. Nobody's own letter has a line.
+pub proof fn lines_name_only_those_who_agreed(book: Book, campaign: Campaign, day: Date) {
+  claim every key, letter in letters.combine(book.list_for(campaign, day)) {
+    if letter.line() is some(line) {
+      key.owner is none and book.lines.get(key.address) == line and every person in book.people {
+        if person.details.address?.key == key.address {
+          last_contact = recipients.last_contacts(book.sent).get(person.id)
+          person.closure is none
+            and has_agreed(person.statements, Permission { topic: campaign.topic, channel: :post })
+            and not decision.is_paused(person, day)
+            and decision.has_rested(person, Timing { day, last_contact, rest_days: book.rest_days })
+        }
+      }
+    }
+  }
+}
+
+// Whatever the lines are, each person has the same name and outcome, and the same letters go out.
+pub proof fn lines_change_no_list(book: Book, lines: Lines, campaign: Campaign, day: Date) {
+  spec one = book.list_for(campaign, day)
+  spec other = Book { ..book, lines }.list_for(campaign, day)
+  claim every entry in one {
+    any same in other { same == Entry { ..entry, addressed_as: same.addressed_as } }
+  }
+
+  claim every key: EnvelopeKey {
+    letters.combine(one).has(key) == letters.combine(other).has(key)
   }
 }
 

@@ -122,7 +122,12 @@ fn delivery_by(channel: Channel, person: Person, campaign: Campaign) -> Delivery
 
 // Whether a letter about this campaign may be addressed to them, whichever channel they'd be given.
 pub fn could_be_written_to(person: Person, campaign: Campaign, timing: Timing) -> Bool {
-  person.closure is none and allows(person, campaign, :post) and reason_to_wait(person, timing) is none
+  claim result
+    == (is_available(person, timing) and has_agreed(person.statements, campaign.by(:post)))
+
+  person.closure is none
+    and allows(person, campaign, :post)
+    and reason_to_wait(person, timing) is none
 }
 
 // Why someone can't be sent anything at all on this day, whatever they have agreed to.

@@ -32,6 +32,7 @@ spec fn only_adds(was: Book, now: Book) -> Bool {
   identical(now.sent, was.sent)
     and identical(now.drafts, was.drafts)
     and identical(now.notices, was.notices)
+    and identical(now.lines, was.lines)
     and now.rest_days == was.rest_days
     and past.keeps_statements(was.people, now.people)
     and past.keeps_strike_outs(was.people, now.people)

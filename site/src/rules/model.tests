@@ -157,7 +157,8 @@ pub fn Model.line_on_letter(self, who: Int, plan: Plan) -> Text? {
   home = try @members[who].card.home
   if @members[who].stance(false, true).wants_own_letter { return none }
   for other, member in @members {
-    if member.card.home == home and @fate(other, Plan { ..plan, prefers_post: true }) != :posted(home) {
+    if member.card.home == home
+        and @fate(other, Plan { ..plan, prefers_post: true }) != :posted(home) {
       return none
     }
   }
@@ -165,7 +166,9 @@ pub fn Model.line_on_letter(self, who: Int, plan: Plan) -> Text? {
   @lines[home]
 }
 
-pub fn Model.is_lived_in(self, home: Int) -> Bool { @members.any(member => member.card.home == home) }
+pub fn Model.is_lived_in(self, home: Int) -> Bool {
+  @members.any(member => member.card.home == home)
+}
 
 fn Model.forget_empty_homes(edit self) {
   for home in 0..=3 {

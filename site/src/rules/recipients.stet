@@ -45,6 +45,22 @@ fn note_contacts(edit days: Map<PersonId, Date>, mailing: Mailing) {
   }
 }
 
+// Someone who lives at this address couldn't be sent the campaign's letter.
+spec fn has_bar(
+  key: Text,
+  people: [Person],
+  campaign: Campaign,
+  day: Date,
+  contacts: Map<PersonId, Date>,
+  rest_days: RestDays,
+) -> Bool {
+  any person in people {
+    timing = Timing { day, last_contact: contacts.get(person.id), rest_days }
+    person.details.address?.key == key
+      and not decision.could_be_written_to(person, campaign, timing)
+  }
+}
+
 pub fn build_list(
   people: [Person],
   campaign: Campaign,
@@ -79,6 +95,26 @@ pub fn build_list(
       person = people[entry.person]
       person.details.address?.key == delivery.household_key()
         and delivery.envelope == standing.envelope(person.statements)
+    }
+  }
+
+  // A shared letter has its household's line exactly when everyone there could be sent it. Nothing
+  // else has a line.
+  claim every entry in result {
+    if entry.outcome is :included(delivery)
+        and delivery.channel == :post
+        and delivery.envelope == :shared
+        and not has_bar(
+          delivery.household_key(),
+          people,
+          campaign,
+          day,
+          last_contacts(sent),
+          rest_days,
+        ) {
+      entry.addressed_as == lines.get(delivery.household_key())
+    } else {
+      entry.addressed_as is none
     }
   }
 
@@ -131,6 +167,10 @@ fn unfit_lines(
   contacts: Map<PersonId, Date>,
   rest_days: RestDays,
 ) -> Set<Text> {
+  claim every key, _ in lines {
+    result.has(key) == has_bar(key, people, campaign, day, contacts, rest_days)
+  }
+
   var unfit = Set<Text>()
   for person in people {
     address = person.details.address else continue

@@ -146,7 +146,9 @@ view MoveForm(home: Household, on.close) {
     </p>
     <AddressField label="New address" address={edit @line}/>
     if not @lost.is_empty() {
-      <p class="alert warning">"People already live there, so {wording.series(@lost)} won’t be kept."</p>
+      <p class="alert warning">
+        "People already live there, so {wording.series(@lost)} won’t be kept."
+      </p>
     }
   </FormDialog>
 }
