@@ -479,6 +479,19 @@ pub proof fn lines_name_only_those_who_agreed(book: Book, campaign: Campaign, da
   }
 }
 
+// A line is left off a household's letter for no other reason.
+pub proof fn letters_carry_their_lines(book: Book, campaign: Campaign, day: Date) {
+  spec contacts = recipients.last_contacts(book.sent)
+  claim every key, letter in letters.combine(book.list_for(campaign, day)) {
+    if key.owner is none
+        and not recipients.has_bar(
+          key.address, book.people, campaign, day, contacts, book.rest_days,
+        ) {
+      letter.line() == book.lines.get(key.address)
+    }
+  }
+}
+
 // Whatever the lines are, each person has the same name and outcome, and the same letters go out.
 pub proof fn lines_change_no_list(book: Book, lines: Lines, campaign: Campaign, day: Date) {
   spec one = book.list_for(campaign, day)

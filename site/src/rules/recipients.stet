@@ -46,7 +46,7 @@ fn note_contacts(edit days: Map<PersonId, Date>, mailing: Mailing) {
 }
 
 // Someone who lives at this address couldn't be sent the campaign's letter.
-spec fn has_bar(
+pub spec fn has_bar(
   key: Text,
   people: [Person],
   campaign: Campaign,
