@@ -88,6 +88,8 @@ spec fn has_resident(key: Text, people: [Person]) -> Bool {
 }
 
 spec fn has_no_stray_lines(lines: Lines, people: [Person]) -> Bool {
+  opaque
+
   every key, _ in lines { has_resident(key, people) }
 }
 

@@ -116,6 +116,12 @@ pub fn run(
       else => Effect.held_back
     }
 
+    // So does saying that a row only joins a record by the officer's choice or a sure match.
+    prove if effect is :recorded(id) | :already_recorded(id) {
+      choices.get(at) == :same_as(id)
+        or match_promises.is_surely_from(signup, id, old book.people, before, earlier, signups)
+    }
+
     if effect is :added(id) { known.push(keys_of(book.people[id].details)) }
     if effect is :recorded(id) { known[id] = keys_of(book.people[id].details) }
     steps.push(Step { effect, doubt: if found is :doubtful(doubt) { doubt } else { none } })

@@ -51,7 +51,7 @@ spec fn is_no_second_record(pasted: Signup, added: PersonId, was: [Person], now:
 }
 
 // It has their name, and a detail that they had in the book or gave in one of the earlier rows.
-spec fn is_surely_from(
+pub spec fn is_surely_from(
   pasted: Signup,
   id: PersonId,
   was: [Person],
