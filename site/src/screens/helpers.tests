@@ -40,6 +40,14 @@ pub fn preview_newsletter_list(tab: BrowserTab, text: Str, signed_on: Str = "") 
   for target in ["Newsletters", "Email", "Post", "Preview"] { tab.click(target) }
 }
 
+// Previews a list that was signed on 25 February 2027, for newsletters and appeals by email and post.
+pub fn preview_recent_list(tab: BrowserTab, text: Str) {
+  tab.visit("/import")
+  tab.paste("The list", text)
+  tab.type("Signed on", "2027-02-25")
+  for target in ["Newsletters", "Appeals", "Email", "Post", "Preview"] { tab.click(target) }
+}
+
 // What a preview says will happen to a row.
 pub fn notes(tab: BrowserTab, row: Int) -> List<Text> {
   tab.texts(css("tbody tr:nth-child({row}) .notes p"))

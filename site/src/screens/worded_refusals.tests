@@ -1,0 +1,58 @@
+// Refusals in people's own words, in a pasted list and in the statement form.
+import test_tabs { BrowserTab, css, open_tab }
+import ./helpers { channel_for, notes, outcomes, preview_recent_list }
+
+with test_tabs
+
+const dev = "Dev Kapoor,dev@example.org"
+const owl_appeal = 5
+
+fn previewed(person: Str, words: Str) -> BrowserTab {
+  tab = open_tab("/")
+  preview_recent_list(tab, "Name,Email,Wishes\n{person},\"{words}\"")
+  tab
+}
+
+// Leaves Margaret Hale's statement form open, and gives what it would record.
+fn filled_in(tab: BrowserTab, words: Str) -> List<Text> {
+  tab.visit("/supporters/0")
+  tab.click("Record a statement")
+  tab.type("In their words", words)
+  tab.texts(css(".effect"))
+}
+
+fn expect_handed_back(words: Str, clause: Str) -> BrowserTab {
+  tab = previewed(dev, words)
+  expect outcomes(tab) == ["Can’t be imported"] and tab.is_disabled("Import 0 rows")
+  expect notes(tab, 1) == ["“{clause}” wasn’t understood. Record this one by hand."]
+  expect channel_for(tab, "Dev Kapoor", campaign: owl_appeal) is none
+  tab
+}
+
+test "a refusal that doesn't say how its topic and its channel go together is handed back" {
+  set_time_limit(120s)
+  words = each(
+    "No appeals or phone calls",
+    "no appeals/calls",
+    "No emails or appeals",
+    "Please don't send me appeals or ring me",
+    "No appeals-newsletters by email",
+    "no news letter",
+  )
+
+  tab = expect_handed_back(words, words)
+  expect filled_in(tab, words).is_empty()
+  expect tab.texts(css(".unclear")) == ["Not understood: “{words}”. Reword it, or set it below."]
+}
+
+test "words that can only mean one thing are still read" {
+  (words, meaning) = each(
+    ("No appeals by post or phone", "No to appeals by post or phone."),
+    ("no calls about events", "No to events by phone."),
+    ("Don't call or text me", "No to everything by text or phone."),
+    ("no e-mail", "No to everything by email."),
+    ("Newsletters - by email", "Yes to newsletters by email."),
+  )
+
+  expect filled_in(open_tab("/"), words) == [meaning]
+}
