@@ -140,3 +140,75 @@ test "a yes after a no is read if it can't be the rest of a list" {
   expect marks("nothing until June, news and events by post") == ".y.. .... .y.. ...."
   expect marks("Stop all appeals but I'd like to get news by post") == ".y.. nnnn .... ...."
 }
+
+const joints: List<Text> = [" or ", " nor ", "/", " or any "]
+
+const topic_words: List<(Text, Topic)> = [
+  ("newsletters", :newsletters), ("news", :newsletters), ("appeals", :appeals),
+  ("fundraising appeals", :appeals), ("events", :events), ("volunteering", :volunteering),
+]
+
+const channel_words: List<(Text, Channel)> = [
+  ("e-mail", :email), ("post", :post), ("letters", :post), ("text messages", :text),
+  ("phone", :phone), ("phone calls", :phone),
+]
+
+type Picks = List<u8> where 1 <= it.size <= 3
+
+const links: List<Text> = [
+  " by ", " via ", " about ", " or ", " nor ", "/", " and ", " & ", " ", "-", ": ", " for ",
+  " or by ", " or about ", " by or ", " about by ",
+]
+
+// Whatever else is between a topic and a channel, the speaker may be refusing each of them whole.
+test "a refusal of topics and channels is narrowed to their pairs only by “by”, “via” or “about”" (
+  topic_picks: Picks,
+  channel_picks: Picks,
+  joint_pick: u8,
+) {
+  joint = joints[joint_pick % joints.size]
+  topics = topic_picks.map(pick => topic_words[pick % topic_words.size])
+  channels = channel_picks.map(pick => channel_words[pick % channel_words.size])
+  (what, how) = (topics.map(word => word.0).join(joint), channels.map(word => word.0).join(joint))
+  pairs = Set.of(pairings(topics.map(word => word.1), channels.map(word => word.1)))
+  for opening in ["No", "Please don't send me", "Stop"] {
+    for link in links {
+      for (sentence, is_clear) in [
+        ("{opening} {what}{link}{how}", link is " by " | " via "),
+        ("{opening} {how}{link}{what}", link == " about "),
+      ] {
+        reading = read(sentence, november)
+        expect reading.wishes.granted.is_empty() and reading.unclear.is_empty() == is_clear
+        expect Set.of(reading.wishes.refused) == if is_clear { pairs } else { Set() }
+      }
+    }
+  }
+}
+
+test "a refusal of anything, or of a channel, isn't narrowed to that channel" {
+  for joint in [" or ", " nor ", " and ", "/"] {
+    for sentence in ["Don't send anything{joint}ring me", "No calls{joint}anything"] {
+      expect read(sentence, november) == Reading { unclear: [sentence] }
+    }
+  }
+
+  for sentence in ["Nothing by text or phone", "Don't call or text me anything"] {
+    expect marks(sentence) == "..nn ..nn ..nn ..nn"
+  }
+}
+
+test "each refusal in a clause has to be clear" {
+  for joint in [" and ", "/", " "] {
+    expect marks("no appeals by post{joint}no calls about events") == ".... .n.. ...n ...."
+  }
+
+  for sentence in [
+    "no appeals by post and no calls or events",
+    "news/events by post and no appeals/calls",
+    "no appeals events by post",
+    "no appeals by post phone",
+    "no appeals by post or",
+  ] {
+    expect read(sentence, november) == Reading { unclear: [sentence] }
+  }
+}
