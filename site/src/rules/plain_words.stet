@@ -41,7 +41,7 @@ pub fn read(
       if pace.days >= (reading.wishes.pace else pace).days { reading.wishes.pace = pace }
     } else if vocabulary.envelope_in(plain) is some(envelope) {
       if reading.wishes.envelope != :separate { reading.wishes.envelope = envelope }
-    } else if answers_in(plain) is some(found) {
+    } else if answers_in(plain) is some(found) and has_clear_refusals(clause.text) {
       if is_from_list and clause.follows_a_no and found.any(answer => answer.is_yes) {
         reading.doubtful.push(clause.text)
         answers.extend(found.filter(answer => not answer.is_yes))
@@ -118,10 +118,19 @@ fn has_symbol(clause: Str) -> Bool {
   false
 }
 
-fn plain_form(clause: Str) -> Text {
+// The links, "by" and "about", only matter to the form of a refusal.
+fn plain_form(clause: Str, keeps_links: Bool = false) -> Text {
   var text = " {spelling.key(clause)} "
-  for (said, meant) in vocabulary.paraphrases { text = text.replace(" {said} ", " {meant} ") }
-  plain = text.words().list().filter(word => not vocabulary.fillers.has(word)).join(" ")
+  for (said, meant) in vocabulary.paraphrases {
+    // Two in a row share a space, so one pass would miss the second.
+    while text.contains(" {said} ") { text = text.replace(" {said} ", " {meant} ") }
+  }
+
+  plain = text.words()
+    .list()
+    .filter(word => not vocabulary.fillers.has(word))
+    .filter(word => keeps_links or vocabulary.meaning(word) is not some(:by | :about))
+    .join(" ")
   plain.strip_prefix("yes ") else plain
 }
 
@@ -196,6 +205,42 @@ fn answers_in_phrase(phrase: [Word]) -> List<Answer>? {
   }
 
   if answers.is_empty() { none } else { answers }
+}
+
+// "No appeals or calls" refuses much more than "no appeals by phone" does, so a refusal that has
+// both a topic and a channel has to say that they go together.
+fn has_clear_refusals(clause: Str) -> Bool {
+  words = words_in(plain_form(clause.replace("/", " or "), keeps_links: true)) else return false
+  refusals = words.split_where(word => word == :no)[1..]
+  for at, refusal in refusals {
+    leads_to_next = at < refusals.size - 1 and refusal.last() is some(:both | :either)
+    if not is_clear_refusal(if leads_to_next { refusal[..refusal.size - 1] } else { refusal }) {
+      return false
+    }
+  }
+
+  true
+}
+
+// It's given the words after the no.
+fn is_clear_refusal(words: [Word]) -> Bool {
+  if subjects(words).size < 2 { return true }
+
+  // "Don't email me anything" is only about email, but "no emails or anything" isn't.
+  if words.has(:everything) {
+    return words.split_where(word => word is :both | :either).any(part => subjects(part).size == 2)
+  }
+
+  [before, after] = words.split_where(word => word is :by | :about) else return false
+  (topics, channels) = if words.has(:by) { (before, after) } else { (after, before) }
+  is_list_of(:topics, topics) and is_list_of(:channels, channels)
+}
+
+// An item may have two words for one thing, as "phone calls" does.
+fn is_list_of(kind: Subject, words: [Word]) -> Bool {
+  words
+    .split_where(word => word == :either)
+    .all(item => subjects(item) == [kind] and item.all(word => word == item[0]))
 }
 
 type Subject = topics | channels

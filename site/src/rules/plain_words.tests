@@ -35,6 +35,7 @@ test "lists of topics and channels" {
   expect marks("Don’t call or text me") == "..nn ..nn ..nn ..nn"
   expect marks("‘news by post & appeals by text’") == ".y.. ..y. .... ...."
   expect marks("no appeals by phone") == ".... ...n .... ...."
+  expect marks("no news by e-mail/e-mail") == "n... .... .... ...."
   expect marks("Yes to events by text") == ".... .... ..y. ...."
 }
 

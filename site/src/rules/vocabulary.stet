@@ -2,7 +2,7 @@
 import ./permission { Channel, Topic }
 import ./statement { Envelope, Pace }
 
-pub type Word = topic(Topic) | everything | channel(Channel) | no | only | both | either
+pub type Word = topic(Topic) | everything | channel(Channel) | no | only | both | either | by | about
 
 pub table meaning(word: Str) -> Word? {
   "newsletter" or "newsletters" or "news" or "magazine" => :topic(:newsletters)
@@ -18,14 +18,16 @@ pub table meaning(word: Str) -> Word? {
   "only"                                       => :only
   "and"                                        => :both
   "or" or "nor"                                => :either
+  "by" or "via"                                => :by
+  "about"                                      => :about
   else                                         => none
 }
 
 // These can be dropped without changing what a clause asks for.
 pub const fillers: List<Text> = [
-  "a", "about", "all", "an", "any", "are", "at", "by", "do", "fine", "for", "happy", "i",
-  "id", "is", "like", "me", "messages", "more", "most", "my", "of", "ok", "please", "send",
-  "thanks", "the", "to", "us", "via", "want", "we", "would",
+  "a", "all", "an", "any", "are", "at", "do", "fine", "for", "happy", "i", "id", "is", "like",
+  "me", "messages", "more", "most", "my", "of", "ok", "please", "send", "thanks", "the", "to",
+  "us", "want", "we", "would",
 ]
 
 // Other ways of saying what the rest of the vocabulary can say.
