@@ -5,6 +5,7 @@ import ./helpers { channel_for, notes, outcomes, preview_recent_list }
 with test_tabs
 
 const dev = "Dev Kapoor,dev@example.org"
+const grace = "Grace Okafor,grace@example.org"
 const owl_appeal = 5
 
 fn previewed(person: Str, words: Str) -> BrowserTab {
@@ -55,4 +56,29 @@ test "words that can only mean one thing are still read" {
   )
 
   expect filled_in(open_tab("/"), words) == [meaning]
+}
+
+test "a dash after a no is a comma, so what follows is doubtful in a list" {
+  words = "No appeals - newsletters by email"
+  tab = previewed(grace, words)
+  expect notes(tab, 1) == [
+    "25 Feb 2027: No to appeals",
+    "“newsletters by email” is doubtful, so this row gives no yes. Record what they meant by hand.",
+  ]
+  tab.click("Import 1 row")
+  expect channel_for(tab, "Grace Okafor") == "Post"
+  expect channel_for(tab, "Grace Okafor", campaign: owl_appeal) is none
+  expect filled_in(tab, words) == ["Yes to newsletters by email. No to appeals."]
+}
+
+test "what follows that dash isn't taken for part of the refusal" {
+  (refusal, rest) = each(("No appeals", "post is fine"), ("no calls", "email is fine"))
+  _ = expect_handed_back("{refusal} - {rest}", rest)
+}
+
+test "a full stop ends a sentence without a space after it" {
+  words = "No appeals.Newsletters by email"
+  tab = previewed(grace, words)
+  expect notes(tab, 1) == ["25 Feb 2027: Yes to newsletters by email. No to appeals"]
+  expect filled_in(tab, words) == ["Yes to newsletters by email. No to appeals."]
 }
