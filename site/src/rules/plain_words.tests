@@ -213,3 +213,53 @@ test "each refusal in a clause has to be clear" {
     expect read(sentence, november) == Reading { unclear: [sentence] }
   }
 }
+
+const refusals: List<Text> = [
+  "No appeals", "no e-mail", "Don't call or text me", "Stop appeals by post", "Please pause",
+  "news by text and no events", "no calls about events",
+]
+
+const others: List<Text> = [
+  "Newsletters by email", "appeals by post", "everything by email", "events by text only",
+  "email is fine", "texts or emails about appeals", "monthly", "nothing until 1.6.2027",
+]
+
+const some_wishes = refusals + others
+
+fn picked(picks: [u8]) -> List<Text> { picks.map(pick => some_wishes[pick % some_wishes.size]) }
+
+test "after a no, wishes are read the same with dashes between them as with commas" (
+  refusal: u8,
+  picks: Picks,
+  is_from_list: Bool,
+) {
+  parts = [refusals[refusal % refusals.size]] + picked(picks)
+  expected = read(parts.join(", "), november, is_from_list: is_from_list)
+  for dash in [" - ", "- ", " -", " – ", " — ", "\u{a0}–\u{a0}", "\t-", " -- ", " -\n"] {
+    expect read(parts.join(dash), november, is_from_list: is_from_list) == expected
+  }
+}
+
+test "sentences are read the same with or without a space after each full stop" (
+  picks: Picks,
+  is_from_list: Bool,
+) {
+  expect read(picked(picks).join("."), november, is_from_list: is_from_list)
+    == read(picked(picks).join(". "), november, is_from_list: is_from_list)
+}
+
+test "a dash is no comma before a no, or once the refusal has ended" {
+  expect marks("Newsletters - by email - no appeals") == "y... nnnn .... ...."
+  for gap in [". ", "\n- ", " but ", ", yes to ", " - yes to "] {
+    expect marks("No appeals{gap}newsletters - by email") == "y... nnnn .... ...."
+  }
+
+  expect marks("nothing until June, newsletters - by email") == "y... .... .... ...."
+}
+
+test "a no that's cut off from what it refuses isn't read as a yes to that" {
+  for gap in [" - ", ", "] {
+    expect read("Please don't send{gap}appeals by post", november)
+      == Reading { unclear: ["Please don't send", "appeals by post"] }
+  }
+}
