@@ -15,8 +15,12 @@ pub data Reading { wishes: Wishes = Wishes {}, unclear: List<Text> = [], doubtfu
 // A yes or a no to some permissions. It's exact if it names both its topics and its channels.
 data Answer { is_yes: Bool, is_exact: Bool, permissions: List<Permission> }
 
-// A clause follows a no if only commas have come between them.
-data Clause { text: Text, follows_a_no: Bool }
+// The last no before a clause, if only commas have come between them. A bare one names nothing.
+type Lead = no_refusal | refusal | bare_no
+
+data Clause { text: Text, lead: Lead }
+
+fn Clause.follows_a_no(self) -> Bool { @lead != :no_refusal }
 
 // `on` is the day that it was said, from which "until spring" is counted. Of two limits of one
 // kind, the more cautious stands, as it does between two statements from one day. The officer
@@ -42,7 +46,7 @@ pub fn read(
     } else if vocabulary.envelope_in(plain) is some(envelope) {
       if reading.wishes.envelope != :separate { reading.wishes.envelope = envelope }
     } else if answers_in(plain) is some(found) and has_clear_refusals(clause.text) {
-      if is_from_list and clause.follows_a_no and found.any(answer => answer.is_yes) {
+      if is_from_list and clause.follows_a_no() and found.any(answer => answer.is_yes) {
         reading.doubtful.push(clause.text)
         answers.extend(found.filter(answer => not answer.is_yes))
       } else if may_be_refused(clause, found) {
@@ -65,21 +69,52 @@ pub fn read(
 }
 
 fn clauses(sentence: Str) -> List<Clause> {
-  var text = sentence.lines().map(line => line.trim()).join("\n").replace(",\n", ",")
-  for stop in [". ", "!", "\n"] { text = text.replace(stop, ";") }
-  var found = List<Clause>()
-  for run in text.replace("&", " and ").split(';') {
-    var follows_a_no = false
-    for part in run.split(',') {
-      for at, half in split_at_but(part.trim()) {
-        if at > 0 or spelling.key(half).starts_with("yes") { follows_a_no = false }
-        found.push(Clause { text: half, follows_a_no })
-        if says_no(half) { follows_a_no = true }
+  letters = "{sentence.lines().map(line => line.trim()).join("\n")};".char_list()
+  var found = List<Clause>(), text = "", lead = Lead.no_refusal
+  for at, letter in letters {
+    if gap_at(letters.get(at - 1), letter, letters.get(at + 1)) is some(gap) {
+      (halves, next) = clauses_between_gaps(unicode.trim(text.replace("&", " and ")), lead)
+      if gap != :dash or next != :no_refusal {
+        found.extend(halves)
+        (text, lead) = ("", if gap == :stop { :no_refusal } else { next })
+        continue
       }
     }
+
+    text.push_char(letter)
   }
 
   found
+}
+
+// A stop ends a refusal, and a comma doesn't. A dash is a comma after a no, and otherwise nothing.
+type Gap = stop | comma | dash
+
+fn gap_at(before: Char?, mark: Char, after: Char?) -> Gap? {
+  match mark {
+    ';' | '!' => :stop
+    ',' => :comma
+    '.' if after is some(next) and (next == ' ' or unicode.is_letter(next)) => :stop
+    '\n' => if before is some(',' | '-' | '–' | '—') { :comma } else { :stop }
+    '-' | '–' | '—' if is_space(before) or is_space(after) => :dash
+    else => none
+  }
+}
+
+fn is_space(letter: Char?) -> Bool { letter is some(' ' | '\t' | '\n' | '\u{a0}') }
+
+// Also gives the lead that they leave for the next clause.
+fn clauses_between_gaps(text: Str, take lead: Lead) -> (List<Clause>, Lead) {
+  var found = List<Clause>()
+  for at, half in split_at_but(text) {
+    if at > 0 or spelling.key(half).starts_with("yes") { lead = :no_refusal }
+    found.push(Clause { text: half, lead })
+    if says_no(half) {
+      lead = if words_in(plain_form(half)) is some([:no]) { :bare_no } else { :refusal }
+    }
+  }
+
+  (found, lead)
 }
 
 fn says_no(clause: Str) -> Bool {
@@ -89,9 +124,11 @@ fn says_no(clause: Str) -> Bool {
 }
 
 // In "no calls, texts or emails about appeals", the second clause would read as a yes by itself.
+// So would that of "please don't send - appeals by post".
 fn may_be_refused(clause: Clause, answers: [Answer]) -> Bool {
   yeses = answers.count(answer => answer.is_yes)
-  if not clause.follows_a_no or yeses == 0 { return false }
+  if not clause.follows_a_no() or yeses == 0 { return false }
+  if clause.lead == :bare_no { return true }
   words = words_in(plain_form(clause.text.replace("/", " or "))) else return true
   yeses > 1 or words is [:both | :either, ..] | [_, :both | :either, ..]
 }

@@ -2,7 +2,16 @@
 import ./permission { Channel, Topic }
 import ./statement { Envelope, Pace }
 
-pub type Word = topic(Topic) | everything | channel(Channel) | no | only | both | either | by | about
+pub type Word =
+  | topic(Topic)
+  | everything
+  | channel(Channel)
+  | no
+  | only
+  | both
+  | either
+  | by
+  | about
 
 pub table meaning(word: Str) -> Word? {
   "newsletter" or "newsletters" or "news" or "magazine" => :topic(:newsletters)

@@ -40,7 +40,8 @@ pub fn preview_newsletter_list(tab: BrowserTab, text: Str, signed_on: Str = "") 
   for target in ["Newsletters", "Email", "Post", "Preview"] { tab.click(target) }
 }
 
-// Previews a list that was signed on 25 February 2027, for newsletters and appeals by email and post.
+// Previews a list that was signed on 25 February 2027, for newsletters and appeals by email and
+// post.
 pub fn preview_recent_list(tab: BrowserTab, text: Str) {
   tab.visit("/import")
   tab.paste("The list", text)
