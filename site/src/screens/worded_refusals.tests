@@ -1,11 +1,12 @@
 // Refusals in people's own words, in a pasted list and in the statement form.
 import test_tabs { BrowserTab, css, open_tab }
-import ./helpers { channel_for, notes, outcomes, preview_recent_list }
+import ./helpers { channel_for, included_in_issue_42, notes, outcomes, preview_recent_list }
 
 with test_tabs
 
 const dev = "Dev Kapoor,dev@example.org"
 const grace = "Grace Okafor,grace@example.org"
+const peter = "Peter Novak,novak@example.org"
 const owl_appeal = 5
 
 fn previewed(person: Str, words: Str) -> BrowserTab {
@@ -81,4 +82,32 @@ test "a full stop ends a sentence without a space after it" {
   tab = previewed(grace, words)
   expect notes(tab, 1) == ["25 Feb 2027: Yes to newsletters by email. No to appeals"]
   expect filled_in(tab, words) == ["Yes to newsletters by email. No to appeals."]
+}
+
+test "a no beats the yes before it, and the list's ticks don't take its place" {
+  set_time_limit(120s)
+  (person, words, meaning) = each(
+    (peter, "Newsletters by email. Please pause", "No to everything"),
+    (peter, "Newsletters by email. Please do not contact me", "No to everything"),
+    (
+      dev,
+      "Newsletters and appeals by email. No more appeals please",
+      "Yes to newsletters by email. No to appeals",
+    ),
+    (dev, "Events by email. No events", "No to events"),
+  )
+
+  tab = previewed(person, words)
+  expect notes(tab, 1) == ["25 Feb 2027: {meaning}"]
+  tab.click("Import 1 row")
+  expect included_in_issue_42(tab).size == 15
+  expect channel_for(tab, "Dev Kapoor", campaign: owl_appeal) is none
+}
+
+test "so it does in the statement form" {
+  tab = open_tab("/")
+  expect filled_in(tab, "Newsletters by post. Please pause") == ["No to everything."]
+  tab.click("Record it")
+  names = included_in_issue_42(tab)
+  expect names.size == 14 and not names.has("Margaret Hale")
 }
