@@ -263,3 +263,40 @@ test "a no that's cut off from what it refuses isn't read as a yes to that" {
       == Reading { unclear: ["Please don't send", "appeals by post"] }
   }
 }
+
+const by_email_or_post = pairings(Topic.all, [:email, :post])
+
+// Each of these plainly refuses what's beside it, though not all of them are understood.
+const endings: List<(Text, List<Permission>)> = [
+  ("please pause", pairings(Topic.all, Channel.all)),
+  ("please do not contact me", pairings(Topic.all, Channel.all)),
+  ("please do not contact me again", pairings(Topic.all, Channel.all)),
+  ("no more appeals please", pairings([:appeals], Channel.all)),
+  ("no emails or letters", by_email_or_post),
+  ("text only", by_email_or_post),
+  ("no news by email", pairings([:newsletters], [:email])),
+  ("no appeals or emails", pairings([:appeals], Channel.all) + pairings(Topic.all, [:email])),
+  ("no more of your appeals", pairings([:appeals], Channel.all)),
+  ("no calls, texts or emails about news", pairings([:newsletters], [:email, :text, :phone])),
+  ("no events, appeals or news", pairings([:events, :appeals, :newsletters], Channel.all)),
+]
+
+test "words that end by refusing something never grant it" (picks: Picks, is_from_list: Bool) {
+  for gap in [". ", ".", ", ", "; ", "\n", " - ", " but ", " and "] {
+    for (ending, refused) in endings {
+      sentence = "{picked(picks).join(". ")}{gap}{ending}"
+      granted = read(sentence, november, is_from_list: is_from_list).wishes.granted
+      expect (sentence, granted.filter(permission => refused.has(permission))) == (sentence, [])
+    }
+  }
+}
+
+test "a no takes away only the earlier yeses that it may be about" {
+  expect marks("News and appeals by email. No appeals") == "y... nnnn .... ...."
+  expect marks("News by email. Nothing but events by post") == "nnnn nnnn nynn nnnn"
+  expect marks("Nothing but newsletters by email") == "ynnn nnnn nnnn nnnn"
+  for ending in ["no appeals or calls", "no raffles", "nothing else", "nothing until the fair"] {
+    expect read("Newsletters by email, {ending}", november)
+      == Reading { ..read("Newsletters by email", november), unclear: [ending] }
+  }
+}

@@ -260,3 +260,23 @@ test "each opt-out column has its own answer, and an unknown mark keeps out no p
     expect read(row, dated, today).statement.wishes == Wishes { granted: [news_by_email] }
   }
 }
+
+test "a row that says yes in its own words is granted nothing else, whatever it refuses" (
+  topics: List<Topic>,
+  channels: List<Channel>,
+  wanted: List<Permission>,
+  unwanted: List<(Topic?, Channel?)>,
+) {
+  if wanted.is_empty() { return }
+  var sentences = wanted.map(yes => "{yes.topic.name} by {yes.channel.name}"), left = copy wanted
+  for (topic, channel) in unwanted {
+    what = topic.map(named => "No {named.name}") else "Nothing"
+    sentences.push(if channel is some(way) { "{what} by {way.name}" } else { what })
+    left.retain(
+      yes => yes.topic != (topic else yes.topic) or yes.channel != (channel else yes.channel)
+    )
+  }
+
+  row = "Ann;a@b.org;4 Mill Lane;;{sentences.join(". ")}"
+  expect Set.of(signup(row, Terms { ..dated, topics, channels }).wishes.granted) == Set.of(left)
+}
