@@ -4,13 +4,19 @@
 import time { Date }
 import unicode
 import ./dates { DateOrder }
-import ./permission { Channel, Permission, Topic, pairings }
+import ./permission { Channel, Permission, Topic, all_permissions, pairings }
 import ./spelling
 import ./statement { Wishes }
 import ./vocabulary { Word }
 
-// `doubtful` has the clauses whose yes was left out of `wishes`, for following a no.
-pub data Reading { wishes: Wishes = Wishes {}, unclear: List<Text> = [], doubtful: List<Text> = [] }
+// `doubtful` has the clauses whose yes was left out of `wishes`, for following a no. It `says_yes`
+// if any other yes was read, even one that a no has beaten.
+pub data Reading {
+  wishes: Wishes = Wishes {},
+  unclear: List<Text> = [],
+  doubtful: List<Text> = [],
+  says_yes: Bool = false,
+}
 
 // A yes or a no to some permissions. It's exact if it names both its topics and its channels.
 data Answer { is_yes: Bool, is_exact: Bool, permissions: List<Permission> }
@@ -37,6 +43,7 @@ pub fn read(
     plain = plain_form(clause.text)
     if has_symbol(clause.text) {
       reading.unclear.push(clause.text)
+      withdraw_yeses(edit answers, possible_refusal(clause))
     } else if plain.is_empty() or plain == "yes" {
       continue
     } else if pause_in(plain, on, order) is some(until) {
@@ -48,24 +55,56 @@ pub fn read(
     } else if answers_in(plain) is some(found) and has_clear_refusals(clause.text) {
       if is_from_list and clause.follows_a_no() and found.any(answer => answer.is_yes) {
         reading.doubtful.push(clause.text)
-        answers.extend(found.filter(answer => not answer.is_yes))
+        withdraw_yeses(edit answers, possible_refusal(clause))
+        add_answers(edit answers, found.filter(answer => not answer.is_yes))
       } else if may_be_refused(clause, found) {
         reading.unclear.push(clause.text)
+        withdraw_yeses(edit answers, possible_refusal(clause))
       } else {
-        answers.extend(found)
+        add_answers(edit answers, found)
       }
     } else {
       reading.unclear.push(clause.text)
+      withdraw_yeses(edit answers, possible_refusal(clause))
     }
   }
 
-  // An exact answer outranks a sweeping one, as in "nothing but newsletters by email". Otherwise
-  // a no outranks a yes.
+  // Each yes that's left came after any no to it. It only stands if it's exact and the no is
+  // sweeping, as in "nothing but newsletters by email".
   for answer in answers.sorted_by(answer => (answer.is_exact, not answer.is_yes)) {
     for permission in answer.permissions { reading.wishes.answer(permission, answer.is_yes) }
   }
 
-  reading
+  Reading { ..reading, says_yes: answers.any(answer => answer.is_yes) }
+}
+
+// A no beats any yes that comes before it.
+fn add_answers(edit answers: List<Answer>, found: [Answer]) {
+  for answer in found {
+    if not answer.is_yes { withdraw_yeses(edit answers, answer.permissions) }
+    answers.push(answer)
+  }
+}
+
+fn withdraw_yeses(edit answers: List<Answer>, refused: [Permission]) {
+  for edit earlier in answers {
+    if earlier.is_yes { earlier.permissions.retain(permission => not refused.has(permission)) }
+  }
+}
+
+// What a clause that's set aside may be refusing. A form is still filled in from the other clauses,
+// and mustn't keep a yes to that.
+fn possible_refusal(clause: Clause) -> List<Permission> {
+  plain = plain_form(clause.text)
+  rest = plain.trim_prefix(pause_opening)
+  words = known_words(if rest.cut(' ').0 is "until" | "else" { rest } else { plain })
+  from = if clause.follows_a_no() { 0 } else { words.find(:no) else return [] }
+  named = words[from..]
+  all_permissions.filter(permission => {
+    named.has(:everything)
+      or named.has(:topic(permission.topic))
+      or named.has(:channel(permission.channel))
+  })
 }
 
 fn clauses(sentence: Str) -> List<Clause> {
@@ -117,10 +156,10 @@ fn clauses_between_gaps(text: Str, take lead: Lead) -> (List<Clause>, Lead) {
   (found, lead)
 }
 
+// The "nothing" of a pause isn't a no.
 fn says_no(clause: Str) -> Bool {
   plain = plain_form(clause)
-  is_pause = plain.starts_with(pause_opening) and words_in(plain) is none
-  not is_pause and plain.words().list().filter_map(vocabulary.meaning).has(:no)
+  (words_in(plain) else known_words(plain.trim_prefix(pause_opening))).has(:no)
 }
 
 // In "no calls, texts or emails about appeals", the second clause would read as a yes by itself.
@@ -185,9 +224,11 @@ fn pause_in(clause: Str, on: Date, order: DateOrder) -> Date? {
   }
 }
 
+fn known_words(clause: Str) -> List<Word> { clause.words().list().filter_map(vocabulary.meaning) }
+
 // Gives none if any of them is unknown.
 fn words_in(clause: Str) -> List<Word>? {
-  words = clause.words().list().filter_map(vocabulary.meaning)
+  words = known_words(clause)
   if words.size == clause.words().list().size { words } else { none }
 }
 

@@ -101,6 +101,7 @@ test "the rest of a refusal isn't read as a yes" {
     ("No calls, texts or emails about appeals", "texts or emails about appeals"),
     ("Please stop the appeals, news and events by post", "news and events by post"),
     ("No raffles,\ncalls or texts about appeals", "calls or texts about appeals"),
+    ("Nothing until June and no calls, texts or emails about news", "texts or emails about news"),
     ("No appeals. Nor calls about events", "Nor calls about events"),
     ("Everything by email and post but appeals by post", "appeals by post"),
     ("I get appeals by post, no more appeals please", "I get appeals by post"),
@@ -264,16 +265,13 @@ test "a no that's cut off from what it refuses isn't read as a yes to that" {
   }
 }
 
-const by_email_or_post = pairings(Topic.all, [:email, :post])
-
 // Each of these plainly refuses what's beside it, though not all of them are understood.
 const endings: List<(Text, List<Permission>)> = [
   ("please pause", pairings(Topic.all, Channel.all)),
   ("please do not contact me", pairings(Topic.all, Channel.all)),
   ("please do not contact me again", pairings(Topic.all, Channel.all)),
   ("no more appeals please", pairings([:appeals], Channel.all)),
-  ("no emails or letters", by_email_or_post),
-  ("text only", by_email_or_post),
+  ("no emails or letters", pairings(Topic.all, [:email, :post])),
   ("no news by email", pairings([:newsletters], [:email])),
   ("no appeals or emails", pairings([:appeals], Channel.all) + pairings(Topic.all, [:email])),
   ("no more of your appeals", pairings([:appeals], Channel.all)),
@@ -294,7 +292,9 @@ test "words that end by refusing something never grant it" (picks: Picks, is_fro
 test "a no takes away only the earlier yeses that it may be about" {
   expect marks("News and appeals by email. No appeals") == "y... nnnn .... ...."
   expect marks("News by email. Nothing but events by post") == "nnnn nnnn nynn nnnn"
+  expect marks("News by email or text. Text only") == "nnyn nn.n nn.n nn.n"
   expect marks("Nothing but newsletters by email") == "ynnn nnnn nnnn nnnn"
+  expect marks("News by email and text only") == "ynyn .... .... ...."
   for ending in ["no appeals or calls", "no raffles", "nothing else", "nothing until the fair"] {
     expect read("Newsletters by email, {ending}", november)
       == Reading { ..read("Newsletters by email", november), unclear: [ending] }

@@ -144,12 +144,12 @@ pub fn read_words(row: Row, terms: Terms, on: Date) -> Reading {
 }
 
 // A row with a doubtful yes has agreed to nothing, and one that says yes in its own words to just
-// that. Any other has agreed to the list's terms, by the channels that it gives details for, and
-// apart from what it refuses.
+// what its noes leave of that. Any other has agreed to the list's terms, by the channels that it
+// gives details for, and apart from what it refuses.
 fn wishes_of(reading: Reading, terms: Terms, details: Details) -> Wishes {
   if reading.unclear.first() is some(clause) { fail Fault.unclear_wishes(clause) }
   if not reading.doubtful.is_empty() { return refusals_and_limits(reading.wishes) }
-  if not reading.wishes.granted.is_empty() { return reading.wishes }
+  if reading.says_yes { return reading.wishes }
 
   channels = terms.channels.filter(channel => details.destination(channel) is not none)
   granted = pairings(terms.topics, channels).filter(offer => not reading.wishes.refused.has(offer))
