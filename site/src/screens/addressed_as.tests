@@ -8,7 +8,13 @@ import ./helpers {
 with test_tabs
 
 const church_walk = "3 Church Walk, Little Hythe, LH6 3RP"
+const glebe_close = "9 Glebe Close, Fenny Cross, FC2 4TU"
+const mill_lane = "4 Mill Lane, Ashcombe, AS1 2DW"
 const old_forge = "The Old Forge, Fenny Cross, FC2 9LB"
+const tom = 1
+const iain = 11
+const morag = 12
+const walter = 16
 const issue_41 = 2
 const issue_42 = 4
 const owl_appeal = 5
@@ -140,8 +146,8 @@ test "a backup holds the lines" {
 // to them.
 test "a line isn't on a letter that someone at the address hasn't agreed to" {
   tab = with_two_lines()
-  set_line(tab, "4 Mill Lane, Ashcombe, AS1 2DW", "Mr and Mrs Hale")
-  set_line(tab, "9 Glebe Close, Fenny Cross, FC2 4TU", "Mr and Mrs Finch")
+  set_line(tab, mill_lane, "Mr and Mrs Hale")
+  set_line(tab, glebe_close, "Mr and Mrs Finch")
   expect envelopes(tab, issue_42) == six_names
   expect envelopes(tab, owl_appeal) == [
     "Mr and Mrs Hale",
@@ -209,4 +215,51 @@ test "a list isn't locked with a line that changed while the question was open" 
   set_line(open_tab("/"), church_walk, "The MacLeods")
   tab.click("Lock the list")
   expect tab.has_text(css(".toast"), "The list changed while you were deciding.")
+}
+
+// Leaves the form open, and gives its warnings.
+fn type_address(tab: BrowserTab, person: Int, address: Str) -> List<Text> {
+  tab.visit("/supporters/{person}")
+  tab.click("Edit details")
+  tab.type(role(:field, "Address"), address)
+  tab.texts(css("dialog .warning"))
+}
+
+fn will_go(line: Str) -> List<Text> {
+  ["They’re leaving their household, so its line “{line}” will go."]
+}
+
+test "a line goes when someone's address is deleted, and their form says so first" {
+  tab = open_tab("/")
+  set_line(tab, glebe_close, "Walter and Joan Finch")
+  warnings = type_address(tab, walter, "")
+  tab.click("Save")
+  expect envelopes(tab, issue_42)[5] == "Joan Finch"
+  expect lines_shown(tab).is_empty() and warnings == will_go("Walter and Joan Finch")
+  set_line(tab, glebe_close, "Mrs J. Finch")
+  expect envelopes(tab, issue_42)[5] == "Mrs J. Finch"
+}
+
+test "a line goes when someone moves out, and doesn't go with them" {
+  tab = open_tab("/")
+  set_line(tab, mill_lane, "Mr and Mrs Hale")
+  warnings = type_address(tab, tom, "8 Far Field")
+  tab.click("Save")
+  expect envelopes(tab, issue_42)[0] == "Margaret Hale"
+  expect lines_shown(tab).is_empty() and warnings == will_go("Mr and Mrs Hale")
+}
+
+test "another spelling keeps a line, and a sent mailing keeps one that has gone" {
+  tab = open_tab("/")
+  set_line(tab, church_walk, "Mr and Mrs MacLeod")
+  expect type_address(tab, iain, church_walk.upper_ascii()).is_empty()
+  tab.click("Save")
+  expect lines_shown(tab) == ["Mr and Mrs MacLeod"]
+
+  tab.visit("/campaigns/{issue_42}")
+  mark_as_sent(tab)
+  change_detail(tab, morag, "Address", "")
+  expect lines_shown(tab).is_empty()
+  expect envelopes(tab, issue_42)[4] == "Mr and Mrs MacLeod"
+  expect download(tab, "Post list")[5].starts_with("Mr and Mrs MacLeod|")
 }
