@@ -63,6 +63,8 @@ pub type Book {
   claim every method {
     if has_no_stray_lines(old @lines, old @people) { has_no_stray_lines(@lines, @people) }
   }
+  // A line may name anyone who lived there, so it goes when any of them leaves.
+  claim every method { has_no_lines_left_behind(old @people, @people, @lines) }
   // An email address is never given to a second supporter. As a claim on the value, this would be
   // tested for every pair of people each time that a book was loaded.
   claim every method {
@@ -91,6 +93,14 @@ spec fn has_no_stray_lines(lines: Lines, people: [Person]) -> Bool {
   opaque
 
   every key, _ in lines { has_resident(key, people) }
+}
+
+spec fn has_no_lines_left_behind(was: [Person], now: [Person], lines: Lines) -> Bool {
+  every id, person in was {
+    if person.details.address is some(home) and now.get(id)?.details.address?.key != home.key {
+      not lines.has(home.key)
+    }
+  }
 }
 
 // This person is as given, and everything else in the book is as it was.

@@ -217,7 +217,7 @@ pub fn Model.give_details(edit self, who: Int, card: Card) {
     if member.has(row.spot) and not before.has(row.spot) { member.opt_out(row) }
   }
 
-  @forget_empty_homes()
+  if before.card.home is some(home) and card.home != home { @lines[home] = none }
 }
 
 // Those on a sent list who wouldn't now get the same thing at the same place, rests aside.
