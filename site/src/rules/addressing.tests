@@ -64,9 +64,8 @@ test "a line moves with its household, unless they join another" {
   expect lines_in(book) == expected
 }
 
-test "a line goes with the last person to leave, and doesn't come back" {
+test "a line goes with the first person to leave, and doesn't come back" {
   var book = street()
-  book.update(0, details("Ann", address: "The Barn"))
   book.update(1, details("Bo Lee", address: "4 Mill Lane."))
   expect lines_in(book) == both
   book.update(1, details("Bo", address: each("", "5 Mill Lane", "The Barn")))

@@ -159,11 +159,11 @@ pub fn Book.update(edit self, id: PersonId, take details: Details) {
       })
   }
 
-  // The only line that changes is that of a home that they were the last to leave, which goes.
+  // The only line that changes is that of a home that they leave, which goes.
   claim if succeeds {
     every key: Text {
-      is_emptied = old @people[id].details.address?.key == key and not has_resident(key, @people)
-      @lines.get(key) == if is_emptied { none } else { (old @lines).get(key) }
+      is_left = old @people[id].details.address?.key == key and details.address?.key != key
+      @lines.get(key) == if is_left { none } else { (old @lines).get(key) }
     }
   }
 
@@ -171,8 +171,11 @@ pub fn Book.update(edit self, id: PersonId, take details: Details) {
   @check_email_is_free(details, id)
   gained = owed(@people[id].statements, inboxes_of(details), @notices)
   @people[id].statements.append(gained)
-  left = replace(edit @people[id].details, details).address else return
-  if @lines.has(left.key) and not is_lived_at(left, @people) { @lines.swap_remove(left.key) }
+  if @people[id].details.home_left_for(details.address) is some(left) {
+    @lines.swap_remove(left.key)
+  }
+
+  @people[id].details = details
 }
 
 pub fn Book.set_closure(edit self, id: PersonId, closure: Closure?) {

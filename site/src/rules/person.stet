@@ -43,6 +43,11 @@ pub fn Details.destination(self, channel: Channel) -> Text? {
 
 pub fn Details.lives_at(self, address: Address) -> Bool { @address?.key == address.key }
 
+// The address that they would leave, if theirs became this one. Another spelling is no move.
+pub fn Details.home_left_for(self, address: Address?) -> Address? {
+  if @address?.key == address?.key { none } else { @address }
+}
+
 // Whether a message by this channel would go to `destination`, however that's spelled.
 pub fn Details.is_reached_at(self, channel: Channel, destination: Str) -> Bool {
   match channel {

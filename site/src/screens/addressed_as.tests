@@ -263,3 +263,16 @@ test "another spelling keeps a line, and a sent mailing keeps one that has gone"
   expect envelopes(tab, issue_42)[4] == "Mr and Mrs MacLeod"
   expect download(tab, "Post list")[5].starts_with("Mr and Mrs MacLeod|")
 }
+
+test "a form only warns of a line that saving it would remove, whatever another tab has done" {
+  tab = open_tab("/")
+  set_line(tab, church_walk, "Mr and Mrs MacLeod")
+  expect type_address(tab, tom, church_walk).is_empty()
+  expect type_address(tab, iain, church_walk).is_empty()
+  move_household(open_tab("/"), church_walk, "The Barn")
+  expect not tab.is_visible(css("dialog .warning"))
+  tab.type(role(:field, "Address"), church_walk.upper_ascii())
+  expect tab.texts(css("dialog .warning")) == will_go("Mr and Mrs MacLeod")
+  tab.click("Save")
+  expect lines_shown(tab).is_empty()
+}

@@ -3,6 +3,8 @@ import router
 import widgets/dialog
 import ../parts/form_dialog { FormDialog, merge }
 import ../parts/pickers { AddressField, GroupsField }
+import ../rules/address { Address }
+import ../rules/addressing { Line }
 import ../rules/book { Problem }
 import ../rules/person { Closure, Details, DetailsProblem, Person }
 import ../rules/spelling
@@ -17,6 +19,12 @@ fn merge_details(opened: Details, typed: Details, saved: Details) -> Details {
     address: merge(opened.address, typed.address, saved.address),
     groups: merge(opened.groups, typed.groups, saved.groups),
   }
+}
+
+// The household's line that saving this address would remove.
+fn line_lost(opened: Details, typed: Str, saved: Details) -> Line? {
+  left = try saved.home_left_for(merge(opened.address, Address.read(typed), saved.address))
+  store.book.lines.get(left.key)
 }
 
 fn confirm_reopening(name: Str) -> Bool {
@@ -85,6 +93,11 @@ pub view PersonForm(person: read Person?, on.close) {
       <label>"Phone" <input type="tel" autocomplete="off" value={edit @phone}/></label>
     </div>
     <AddressField label="Address" address={edit @address}/>
+    if person is some(saved)
+        and @first_details is some(opened)
+        and line_lost(opened, @address, saved.details) is some(line) {
+      <p class="alert warning">"They’re leaving their household, so its line “{line}” will go."</p>
+    }
     <GroupsField
       label="Groups"
       hint="Pick one, or type a new one. A campaign can be aimed at groups."
