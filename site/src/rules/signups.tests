@@ -280,3 +280,30 @@ test "a row that says yes in its own words is granted nothing else, whatever it 
   row = "Ann;a@b.org;4 Mill Lane;;{sentences.join(". ")}"
   expect Set.of(signup(row, Terms { ..dated, topics, channels }).wishes.granted) == Set.of(left)
 }
+
+const box_marks: List<Text> = ["", "Yes", "no", "x", "no appeals", "12"]
+
+// A blank in an unknown column may be a box that wasn't ticked.
+test "where there are no known headings, a column that's filled in anywhere keeps every row out" (
+  picks: List<u8>,
+  has_unknown_headings: Bool,
+  has_list_below: Bool,
+) {
+  marks = picks.map(pick => box_marks[pick % box_marks.size])
+  var lines = marks.map(mark => "Ann,a@b.org,{mark}")
+  if has_unknown_headings {
+    lines.insert(0, "Your name,Your email,Send me the newsletter")
+  }
+
+  if has_list_below { lines.push("Name,Email\nBo,b@b.org") }
+
+  var agreed = List<Text>()
+  for row in pasted.read(lines.join("\n")).rows {
+    found = read(row, dated, today) catch _ { continue }
+    agreed.push(found.details.name)
+  }
+
+  is_plain = not has_unknown_headings and marks.all(mark => mark.is_empty())
+  expect agreed.count(name => name == "Ann") == if is_plain { marks.size } else { 0 }
+  expect agreed.has("Bo") == has_list_below
+}
