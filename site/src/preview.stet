@@ -277,6 +277,7 @@ fn doubtful_note(clause: Text) -> Text {
 fn fault_note(fault: Fault, terms: Terms) -> Text {
   match fault {
     :extra_cells => "It has a cell that belongs to no column. Add headings, or put quotes round text that has commas."
+    :no_headings => "Another row has a cell that belongs to no column. Add headings."
     :bad_details(problem) => "{problem}"
     :no_date => "It has no date. Go back and give the day on which the list was signed."
     :bad_date(text) => "“{text}” can’t be read as a date."

@@ -27,10 +27,13 @@ fn Column.is_for_name(self) -> Bool { self is :name | :full_name | :first_name |
 // `:address`, which is blank if there's no street, since a whole town would otherwise be one
 // household. The cell for `:phone` has the number to keep, and any others are in `other_phones`.
 // The marks under `:opt_out` aren't joined, since each of several columns has its own answer.
+// A row `needs_headings` if it's under none, and any such row has a cell that belongs to no column.
+// Its own blank there may be a box that wasn't ticked.
 pub data Row {
   number: Int,
   cells: Map<Column, Text>,
   has_extra_cells: Bool,
+  needs_headings: Bool = false,
   other_phones: List<Text> = [],
   opt_out_marks: List<Text> = [],
 }
@@ -86,6 +89,11 @@ pub fn read(text: Str) -> Pasted fails csv.ParseError {
     }
 
     found.rows.push(row)
+  }
+
+  unheaded = headings_at else lines.size
+  if found.rows[..unheaded].any(row => row.has_extra_cells) {
+    for at in 0..unheaded { found.rows[at].needs_headings = true }
   }
 
   for at, heading in headings {

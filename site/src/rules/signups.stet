@@ -32,6 +32,7 @@ pub fn Signup.is_empty(self) -> Bool { @statement.wishes == Wishes {} }
 
 pub type Fault =
   | extra_cells
+  | no_headings
   | bad_details(DetailsProblem)
   | no_date
   | bad_date(Text)
@@ -83,6 +84,9 @@ pub fn read(row: Row, terms: Terms, today: Date) -> Signup fails Fault {
     result.statement.wishes.granted.is_empty()
   }
 
+  // Nor does one that needs headings.
+  claim if succeeds and row.needs_headings { result.statement.wishes.granted.is_empty() }
+
   // A no under Consent, or a yes under Opt out, refuses all that the list asked about, and grants
   // nothing. Only its cells, its details or its date can keep it from being read.
   claim if is_cross(row.cell(:consent)) or any mark in row.opt_out_marks { is_tick(mark) } {
@@ -107,6 +111,7 @@ pub fn read(row: Row, terms: Terms, today: Date) -> Signup fails Fault {
   }
 
   if not says_no(row) {
+    if row.needs_headings { fail Fault.no_headings }
     if row.cells.get(:consent) is some(mark) and not is_tick(mark) { fail Fault.no_consent }
     if may_opt_out(row) { fail Fault.unclear_opt_out }
   }

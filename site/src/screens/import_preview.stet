@@ -118,6 +118,11 @@ pub view ImportPreview(
       "First decide about {wording.first_few(undecided)}, who may have withdrawn a yes in this list."
     </p>
   }
+  if list.rows.all(row => row.needs_headings) {
+    <p class="alert danger" role="alert">
+      "Nothing can be imported, since a column isn’t understood and may say who agreed. Add a line of headings, such as “Name, Email, Consent”, in place of any that the list has."
+    </p>
+  }
   if not list.ignored_columns.is_empty() {
     <p class="alert warning">
       "These columns will be ignored: {wording.series(list.ignored_columns.map(name => "“{name}”"))}. Check that they don’t hold a refusal, or the date of signing."

@@ -6,15 +6,22 @@ with test_tabs
 
 test "without headings, a date isn't taken for a phone number" {
   tab = open_tab("/")
+  ivy = "Ivy Sandhu,ivy@example.org,07700 900300"
   rows = """
     Peter Novak,novak@example.org,20260101
     Peter Novak,novak@example.org,2026-02-30
-    Ivy Sandhu,ivy@example.org,07700 900300
+    {ivy}
     """
   preview_newsletter_list(tab, rows, signed_on: "2027-02-01")
-  expect outcomes(tab) == ["Can’t be imported", "Can’t be imported", "New supporter"]
-  for row in 1..=2 { expect notes(tab, row)[0].contains("Add headings") }
-  tab.click("Import 1 row")
+  expect outcomes(tab) == List<Text>.filled(3, "Can’t be imported")
+  for row in 1..=2 {
+    expect notes(tab, row)[0].starts_with("It has a cell that belongs to no")
+  }
+
+  for row in 1..=3 { expect notes(tab, row)[0].contains("Add headings") }
+  tab.click("Back")
+  tab.type("The list", ivy)
+  for target in ["Preview", "Import 1 row"] { tab.click(target) }
   names = included_in_issue_42(tab)
   expect names.has("Ivy Sandhu") and not names.has("Peter Novak")
   for (person, phone) in [(19, "None"), (26, "07700 900300")] {
