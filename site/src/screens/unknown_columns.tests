@@ -33,3 +33,18 @@ test "a list needs no headings if each of its cells is known by its look" {
   tab.click("Import 2 rows")
   expect included_in_issue_42(tab).size == 17
 }
+
+const can_be_ignored = "These columns can be ignored"
+
+test "an old yes isn't imported as a new one while its date's column is ignored" {
+  row = "Peter Novak,novak@example.org,01/01/2026"
+  tab = previewed("Name,Email,Date added\n{row}")
+  expect tab.has_text(css(".alert"), "“Date added”") and tab.is_disabled("Import 1 row")
+
+  tab.click("Back")
+  tab.type("The list", "Name,Email,Date\n{row}")
+  tab.click("Preview")
+  expect not tab.is_visible(can_be_ignored)
+  tab.click("Import 1 row")
+  expect not included_in_issue_42(tab).has("Peter Novak")
+}
