@@ -48,3 +48,55 @@ test "an old yes isn't imported as a new one while its date's column is ignored"
   tab.click("Import 1 row")
   expect not included_in_issue_42(tab).has("Peter Novak")
 }
+
+const favourite_birds = "Name,Email,Favourite bird\nAnn Lee,ann@example.org,Wren"
+
+test "whatever column is ignored, the list can be imported exactly while that's ticked" {
+  tab = previewed(
+    each(
+      favourite_birds,
+      "Firstname,Surname,Address\nAnn,Lee,1 Elm Road",
+      "Name,Email,Do not email\nAnn Lee,ann@example.org,",
+      "Name,,Email\nAnn Lee,x,ann@example.org",
+    )
+  )
+
+  expect tab.is_disabled("Import 1 row")
+  for is_ticked in [true, false, true] {
+    tab.click(can_be_ignored)
+    expect tab.is_disabled("Import 1 row") == not is_ticked
+  }
+
+  tab.click("Import 1 row")
+  expect included_in_issue_42(tab).size == 16
+}
+
+type Detour = go_back | look_elsewhere | retype | retype_and_undo | drop_a_file | start_over
+
+test "the tick lasts exactly as long as the pasted text is left alone" {
+  set_time_limit(120s)
+  (tab, detour) = (previewed(favourite_birds), each(Detour.all))
+  other = favourite_birds.replace("Wren", "Do not contact")
+  tab.click(can_be_ignored)
+  tab.click(if detour == :start_over { "Start over" } else { "Back" })
+  match detour {
+    :go_back => {}
+    :look_elsewhere => for link in ["Supporters", "Import"] { tab.click(role(:link, link)) }
+    :retype => tab.type("The list", other)
+    :retype_and_undo => for text in [other, favourite_birds] { tab.type("The list", text) }
+    :drop_a_file => {
+      tab.add_file("birds.csv", "text/csv", other.bytes)
+      tab.drop_files("The list", ["birds.csv"])
+    }
+    :start_over => {
+      tab.type("The list", favourite_birds)
+      tab.type("Signed on", "2027-02-25")
+      for target in ["Newsletters", "Email"] { tab.click(target) }
+    }
+  }
+
+  tab.click("Preview")
+  is_kept = detour is :go_back | :look_elsewhere
+  expect tab.is_disabled("Import 1 row") == not is_kept
+    and tab.is_checked(can_be_ignored) == is_kept
+}
