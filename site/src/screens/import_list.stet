@@ -19,7 +19,15 @@ var terms = blank_terms
 var previewed: pasted.Pasted? = none
 var choices = Map<Int, Choice>()
 var basis = Basis {}
+var may_ignore_columns = false
 var problem: Text? = none
+
+// The officer only vouched for the columns of the text as it was.
+task ask_again_about_columns {
+  restart on @text
+
+  @may_ignore_columns = false
+}
 
 fn start_over() {
   (@text, @terms, @previewed, @problem) = ("", blank_terms, none, none)
@@ -76,6 +84,7 @@ view ImportList() at "/import" in Layout {
       terms={@terms}
       choices={edit @choices}
       basis={edit @basis}
+      may_ignore_columns={edit @may_ignore_columns}
       on.back={@previewed = none}
       on.done={start_over()}
     />

@@ -88,8 +88,7 @@ test "a list needs rows, a date and terms, and going back keeps them" {
   tab.click("Back")
   expect tab.is_checked("Events") and tab.value("The list").contains("jo@example.org")
 
-  tab.click("Preview")
-  tab.click("Import 1 row")
+  for target in ["Preview", "These columns can be ignored", "Import 1 row"] { tab.click(target) }
   expect tab.is_visible("27 people in the book")
   tab.click(role(:link, "Import"))
   expect tab.value("The list") == ""

@@ -37,11 +37,13 @@ pub view ImportPreview(
   terms: Terms,
   edit choices: Map<Int, Choice>,
   edit basis: Basis,
+  edit may_ignore_columns: Bool,
   on.back,
   on.done,
 ) {
   live found = preview.preview(store.book, list.rows, terms, @choices, store.today)
   live ready = @found.lines.count(line => line.verdict.changes_book())
+  live needs_tick = not list.ignored_columns.is_empty() and not @may_ignore_columns
   live rows =
     @found.lines.map(line => Row { number: line.number, name: line.name, verdict: line.verdict })
   live table = data_table.table(@rows, row => "{row.number}", columns())
@@ -106,7 +108,7 @@ pub view ImportPreview(
     <button on.click={on.back()}>"Back"</button>
     <button
       class="primary"
-      disabled={@ready == 0 or not @found.must_decide.is_empty()}
+      disabled={@ready == 0 or @needs_tick or not @found.must_decide.is_empty()}
       on.click={import_rows()}
     >
       "Import {@ready.with_noun("row", "rows")}"
@@ -124,9 +126,14 @@ pub view ImportPreview(
     </p>
   }
   if not list.ignored_columns.is_empty() {
-    <p class="alert warning">
-      "These columns will be ignored: {wording.series(list.ignored_columns.map(name => "“{name}”"))}. Check that they don’t hold a refusal, or the date of signing."
-    </p>
+    <div class="alert warning ignored">
+      <p>
+        "These columns will be ignored: {wording.series(list.ignored_columns.map(name => "“{name}”"))}. Check that they don’t hold a refusal, or the date of signing. Nothing is imported until you tick this."
+      </p>
+      <label>
+        <input type="checkbox" checked={edit @may_ignore_columns}/>"These columns can be ignored"
+      </label>
+    </div>
   }
   <DataTable table={@table} label="Preview">
     view cell(row, field) {
