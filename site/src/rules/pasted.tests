@@ -144,3 +144,9 @@ test "each row comes back with its own cells, wherever ditto marks and quoted ce
     }
   }
 }
+
+test "the commas in quoted cells aren't taken for a list's separator" {
+  row = "Ann;\"1 Elm Road, Ashby\";\"no calls,\nno texts, thanks\""
+  expect read("Name;Address;Wishes\n{row}\n{row}").rows.map(found => Text(found.cell(:address)))
+    == ["1 Elm Road, Ashby", "1 Elm Road, Ashby"]
+}
