@@ -155,3 +155,22 @@ test "two tabs that preview one report record it once" {
     expect statements_of(first, person).count(heading => heading.starts_with("Mailer")) == 1
   }
 }
+
+test "a first line with an address that can't be read is a row, and not headings" {
+  tab = open_tab("/")
+  report = "Ben Sutherland <ben@example.org>\ndev@example.org"
+  preview_report(tab, "Opt-outs", report, dated: "2027-02-25")
+  expect outcomes(tab) == ["Can’t be recorded", "Supporter found"]
+  expect tab.texts(css("tbody td:nth-child(2)")) == report.lines().map(line => Text(line))
+  tab.click("Record 1 opt-out")
+  expect tab.is_visible("Recorded 1 of 2 rows.") and not included_in_issue_42(tab).has("Dev Kapoor")
+}
+
+test "an opt-out isn't recorded for just one of the addresses in its row" {
+  tab = open_tab("/")
+  report = "ben@example.org, arun@example.org; dev@example.org"
+  preview_report(tab, "Opt-outs", report, dated: "2027-02-25")
+  expect outcomes(tab) == ["Can’t be recorded"] and tab.is_disabled("Record 0 opt-outs")
+  expect notes(tab, 1) == ["It has more than one email address."]
+  for name in ["ben", "arun", "dev"] { expect tab.has_text(css("tbody"), "{name}@example.org") }
+}
