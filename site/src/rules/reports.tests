@@ -81,3 +81,36 @@ test "no text makes the reader panic" (text: Text, terms: Terms) {
     _ = read_row(cells, terms, today) catch _ { continue }
   }
 }
+
+// The second is in the first, and the third has it after an apostrophe.
+const owners: List<Text> = ["reuben@b.org", "ben@b.org", "o'ben@b.org"]
+
+const settings: List<(Text, Text)> = [
+  ("", ""), (" ", " "), ("Ben <", ">"), ("mailto:", ""), ("also ", "."), ("'", "'"), ("(", ")"),
+  ("b.org/stop?who=", "&list=2"), ("", " - moved"),
+]
+
+// Each mention has whose address it is, what's round it, and what comes before that.
+type Mentions = List<(u8, u8, u8)> where 1 <= it.size <= 3
+
+test "each line that has an address is a row, and no opt-out is recorded if it would leave one out" (
+  mentions: Mentions,
+  is_in_capitals: Bool,
+) {
+  var line = "", named = Set<Text>()
+  for (who, setting, gap) in mentions {
+    (address, (before, after)) = (owners[who % owners.size], settings[setting % settings.size])
+    spelled = if is_in_capitals and not line.is_empty() { address.upper_ascii() } else { address }
+    if not line.is_empty() { line.add([",", ";", " ", " / "][gap % 4]) }
+    line.add("{before}{spelled}{after}")
+    named.add(address)
+  }
+
+  for terms in [dated, texts] { expect read(line, terms.channel).rows.size == 1 }
+  cells = read(line, :email).rows[0]
+  if named.size > 1 {
+    expect read_row(cells, dated, today) fails _
+  } else if not inboxes_in(cells, :email).is_empty() {
+    expect named.has(read_row(cells, dated, today).inbox.line)
+  }
+}
