@@ -106,11 +106,13 @@ fn newer_yeses(notice: Notice, person: Person) -> List<Text> {
 
 fn unreadable_line(number: Int, cells: [Text], fault: Fault, channel: Channel) -> Line {
   found = reports.inboxes_in(cells, channel).map(inbox => inbox.line)
-  shown = if found.is_empty() { cells.filter(cell => not cell.is_blank()) } else { found }
+  shows_all = found.is_empty() or fault == :second_email
+  shown = if shows_all { cells.filter(cell => not cell.is_blank()) } else { found }
   note = match fault {
     :no_address if channel == :email => "None of its cells is an email address."
     :no_address => "None of its cells is a phone number of at least ten digits."
     :several_addresses => "It has more than one {channel.detail}."
+    :second_email => "It has more than one email address."
     :no_date => "It has no date. Go back and give the report’s."
     :future_date(day) => "{locale.date(day)} is in the future."
   }

@@ -1,6 +1,7 @@
 // Reading the mailer's report, whose rows have an address and may have dates, in any columns.
 import csv
 import time { Date }
+import unicode
 import ./dates { DateOrder }
 import ./inbox { Inbox }
 import ./notices { Kind, Notice }
@@ -12,7 +13,7 @@ pub data Terms { kind: Kind, channel: Channel, dated: Date?, date_order: DateOrd
 
 pub data Report { headings: List<Text>, rows: List<List<Text>> }
 
-pub type Fault = no_address | several_addresses | no_date | future_date(Date)
+pub type Fault = no_address | several_addresses | second_email | no_date | future_date(Date)
 
 const other_separators: List<csv.Separator> = [',', ';']
 
@@ -25,7 +26,9 @@ pub fn read(text: Str, channel: Channel) -> Report fails csv.ParseError {
     if count_addressed(other, channel) > count_addressed(rows, channel) { rows = other }
   }
 
-  has_headings = rows.first() is some(cells) and inboxes_in(cells, channel).is_empty()
+  has_headings = rows.first() is some(cells)
+    and inboxes_in(cells, channel).is_empty()
+    and not cells.any(cell => cell.has('@'))
   headings: List<Text> = if has_headings { rows.remove(0) } else { [] }
   Report { headings, rows }
 }
@@ -46,9 +49,35 @@ pub fn read_row(cells: [Text], terms: Terms, today: Date) -> Notice fails Fault 
   found = inboxes_in(cells, terms.channel)
   inbox = found.first() else fail Fault.no_address
   if found.any(other => other.key != inbox.key) { fail Fault.several_addresses }
+
+  // A bounce's message often names the server's own address, but a second opt-out would be lost.
+  if terms.kind == :opt_out and Set.of(cells.flat_map(emails_in)).size > 1 {
+    fail Fault.second_email
+  }
+
   on = date_in(cells, terms) else terms.dated else fail Fault.no_date
   if on > today { fail Fault.future_date(on) }
   Notice { kind: terms.kind, inbox, on }
+}
+
+// All that looks like an email address, in lower case, whatever is round it.
+fn emails_in(cell: Text) -> List<Text> {
+  if Inbox.read(:email, cell) is some(whole) { return [whole.line] }
+  parts = cell.split('@').list()
+  var found = List<Text>()
+  for at in 1..parts.size {
+    name = unicode.split_suffix_where(parts[at - 1], is_in_address).1.trim_chars(punctuation)
+    domain = unicode.split_prefix_where(parts[at], is_in_address).0.trim_chars(punctuation)
+    if not name.is_empty() and domain.has('.') { found.push("{name}@{domain}".lower_ascii()) }
+  }
+
+  found
+}
+
+const punctuation = ascii_set(".-'")
+
+fn is_in_address(letter: Char) -> Bool {
+  unicode.is_word_char(letter) or letter is '.' | '-' | '\'' | '_' | '+'
 }
 
 // A mailer may also give the day on which they signed up. A number such as 0412 001 012 isn't a

@@ -17,13 +17,17 @@ test "only a first line that has no address is headings" {
     expect read("{first}\r\nd@b.org", :email).rows.size == 2
   }
 
-  expect read("a@b.org\n07700 900123", :text).headings == ["a@b.org"]
+  expect read("a@b.org\n07700 900123", :text).rows == [["a@b.org"], ["07700 900123"]]
   expect read("", :email) == Report { headings: [], rows: [] }
 }
 
 test "a row needs exactly one address, in any cell, though it may be there twice" {
   expect row("Ann, 07700 900123, ANN@b.org") == "ann@b.org 2027-02-25"
-  expect row("ann@b.org,Ann@B.org,550 no reply from mx@b.org") == "ann@b.org 2027-02-25"
+  with_message = "ann@b.org,Ann@B.org,550 no reply from mx@b.org"
+  expect row(with_message, Terms { ..dated, kind: :bounce }) == "ann@b.org 2027-02-25"
+  expect row(with_message) fails :second_email
+  expect row("ann@b.org,@ann said so @ 9.30,ann@home") == "ann@b.org 2027-02-25"
+  expect row("07700 900123,ann@b.org,or josé@b.org", texts) fails :second_email
   expect row("ann.b.org,07700 900123") fails :no_address
   expect row("ann@b.org,bo@b.org") fails :several_addresses
 
