@@ -174,3 +174,22 @@ test "an opt-out isn't recorded for just one of the addresses in its row" {
   expect notes(tab, 1) == ["It has more than one email address."]
   for name in ["ben", "arun", "dev"] { expect tab.has_text(css("tbody"), "{name}@example.org") }
 }
+
+test "a row isn't dated by the day of joining because its later date can't be read" {
+  tab = open_tab("/")
+  preview_report(tab, "Opt-outs", "dev@example.org,01/05/2025,02/20/2027", dated: "2027-02-25")
+  expect outcomes(tab) == ["Can’t be recorded"]
+  expect notes(tab, 1)[0].starts_with("“02/20/2027” can’t be read as a date.")
+  tab.click("Back")
+  tab.type("Dates in the report", "Month first: 03/04 is 4 March")
+  for target in ["Preview", "Record 1 opt-out"] { tab.click(target) }
+  expect reason_for(tab, "Dev Kapoor") == "Said no on 20 Feb 2027 (mailer's report)"
+}
+
+test "a date with full stops is read, but a status code isn't one" {
+  tab = open_tab("/")
+  record_report(tab, "Opt-outs", "dev@example.org,01.05.2025,20.02.2027", dated: "2027-02-25")
+  expect reason_for(tab, "Dev Kapoor") == "Said no on 20 Feb 2027 (mailer's report)"
+  record_report(tab, "Bounces", "5.7.27,null mx,fatima@example.org", dated: "2027-02-25")
+  expect reason_for(tab, "Fatima Rahman") == "Email bounced on 25 Feb 2027"
+}
