@@ -118,3 +118,43 @@ test "each line that has an address is a row, and no opt-out is recorded if it w
     expect named.has(read_row(cells, dated, today).inbox.line)
   }
 }
+
+const times: List<Text> = ["", " 09:14", " 09:14:02.123", " 9:14 a.m.", " 09.14", " GMT"]
+
+test "a row has the day on which they left, or else is refused, however that's written with slashes" (
+  days_ago: u8,
+  written_as: DateOrder,
+  date_order: DateOrder,
+  is_year_short: Bool,
+) {
+  left = today.plus_days(-Int(days_ago)) else panic("that's in range")
+
+  // Nothing could tell that these are the wrong way round.
+  if written_as != date_order and left.day <= 12 { return }
+  parts = if written_as == :day_first { [left.day, left.month] } else { [left.month, left.day] }
+  year = if is_year_short { left.year % 100 } else { left.year }
+  for time in times {
+    for slash in ["/", " / "] {
+      cell = "{parts[0].zero_pad(2)}{slash}{parts[1]}{slash}{year}{time}"
+      for kind in Kind.all {
+        terms = Terms { ..dated, kind, date_order }
+        if written_as == date_order and time is not " 09.14" | " GMT" {
+          expect row("a@b.org,01/01/2020, {cell}", terms) == "a@b.org {left}"
+        } else {
+          expect row("a@b.org,01/01/2020, {cell}", terms) fails _
+        }
+      }
+    }
+  }
+}
+
+test "no status code changes a row's date" (codes: List<(u8, u8, u8)>, date_order: DateOrder) {
+  terms = Terms { ..dated, kind: :bounce, date_order }
+  for (class, subject, detail) in codes {
+    code = "{2 + class % 4}.{subject % 8}.{detail % 100}"
+    for cell in [code, "#{code}", "({code})", "{code} smtp: full"] {
+      expect row("{cell},a@b.org", terms) == "a@b.org 2027-02-25"
+      expect row("{cell},a@b.org,2.2.2001", terms) == "a@b.org 2001-02-02"
+    }
+  }
+}
