@@ -114,6 +114,8 @@ fn unreadable_line(number: Int, cells: [Text], fault: Fault, channel: Channel) -
     :several_addresses => "It has more than one {channel.detail}."
     :second_email => "It has more than one email address."
     :no_date => "It has no date. Go back and give the report’s."
+    :bad_date(text) =>
+      "“{text}” can’t be read as a date. Go back and check it, and whether the day comes first."
     :future_date(day) => "{locale.date(day)} is in the future."
   }
 

@@ -13,7 +13,7 @@ pub data Terms { kind: Kind, channel: Channel, dated: Date?, date_order: DateOrd
 
 pub data Report { headings: List<Text>, rows: List<List<Text>> }
 
-pub type Fault = no_address | several_addresses | second_email | no_date | future_date(Date)
+pub type Fault = no_address | several_addresses | second_email | no_date | bad_date(Text) | future_date(Date)
 
 const other_separators: List<csv.Separator> = [',', ';']
 
@@ -81,10 +81,18 @@ fn is_in_address(letter: Char) -> Bool {
 }
 
 // A mailer may also give the day on which they signed up. A number such as 0412 001 012 isn't a
-// date, though it could be read as one.
+// date, though it could be read as one. A date that can't be read may be the latest, so it isn't
+// passed over.
 fn date_in(cells: [Text], terms: Terms) -> Date? {
-  cells
-    .filter(cell => Inbox.read(terms.channel, cell) is none)
-    .filter_map(cell => dates.read(cell.trim(), terms.date_order))
-    .max_by(day => day)
+  var days = List<Date>()
+  for cell in cells.map(cell => unicode.trim(cell)) {
+    if Inbox.read(terms.channel, cell) is not none { continue }
+    if dates.read(cell, terms.date_order) is some(day) and not dates.may_be_a_code(cell) {
+      days.push(day)
+    } else if dates.begins_with_slashes(cell) {
+      fail Fault.bad_date(cell)
+    }
+  }
+
+  days.max()
 }
