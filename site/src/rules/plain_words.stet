@@ -97,9 +97,8 @@ fn withdraw_yeses(edit answers: List<Answer>, refused: [Permission]) {
 fn possible_refusal(clause: Clause) -> List<Permission> {
   plain = plain_form(clause.text)
   rest = plain.trim_prefix(pause_opening)
-  words = known_words(if rest.cut(' ').0 is "until" | "else" { rest } else { plain })
-  from = if clause.follows_a_no() { 0 } else { words.find(:no) else return [] }
-  named = words[from..]
+  named = known_words(if rest.cut(' ').0 is "until" | "else" { rest } else { plain })
+  if not clause.follows_a_no() and not named.has(:no) { return [] }
   all_permissions.filter(permission => {
     named.has(:everything)
       or named.has(:topic(permission.topic))

@@ -274,6 +274,7 @@ const endings: List<(Text, List<Permission>)> = [
   ("no emails or letters", pairings(Topic.all, [:email, :post])),
   ("no news by email", pairings([:newsletters], [:email])),
   ("no appeals or emails", pairings([:appeals], Channel.all) + pairings(Topic.all, [:email])),
+  ("appeals: no thanks", pairings([:appeals], Channel.all)),
   ("no more of your appeals", pairings([:appeals], Channel.all)),
   ("no calls, texts or emails about news", pairings([:newsletters], [:email, :text, :phone])),
   ("no events, appeals or news", pairings([:events, :appeals, :newsletters], Channel.all)),
