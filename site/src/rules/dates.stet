@@ -42,7 +42,9 @@ pub fn may_be_a_code(text: Str) -> Bool {
     and not spelling.key(day).words().list().any(word => word.size == 4 and is_number(word))
 }
 
-fn is_number(word: Str) -> Bool { not word.is_empty() and word.bytes.all(byte => byte.is_digit()) }
+fn is_number(word: Str) -> Bool {
+  not word.is_empty() and word.bytes.all(byte => byte.is_digit())
+}
 
 // Reads what follows "until": a season, a month, a day and a month, or a whole date. Without a
 // year, it's the first such day after `from`.

@@ -88,7 +88,9 @@ fn add_answers(edit answers: List<Answer>, found: [Answer]) {
 
 fn withdraw_yeses(edit answers: List<Answer>, refused: [Permission]) {
   for edit earlier in answers {
-    if earlier.is_yes { earlier.permissions.retain(permission => not refused.has(permission)) }
+    if earlier.is_yes {
+      earlier.permissions.retain(permission => not refused.has(permission))
+    }
   }
 }
 

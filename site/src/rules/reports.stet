@@ -13,7 +13,13 @@ pub data Terms { kind: Kind, channel: Channel, dated: Date?, date_order: DateOrd
 
 pub data Report { headings: List<Text>, rows: List<List<Text>> }
 
-pub type Fault = no_address | several_addresses | second_email | no_date | bad_date(Text) | future_date(Date)
+pub type Fault =
+  | no_address
+  | several_addresses
+  | second_email
+  | no_date
+  | bad_date(Text)
+  | future_date(Date)
 
 const other_separators: List<csv.Separator> = [',', ';']
 

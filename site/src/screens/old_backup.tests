@@ -86,3 +86,12 @@ test "an old book has no lines, and a new one doesn't reach its mailings" {
   expect lines_shown(tab) == ["Mr and Mrs MacLeod"]
   expect_issue_42_as_it_went_out(tab)
 }
+
+test "a statement stays as it was read, though its words would now be handed back" {
+  tab = open_tab("/")
+  choose_backup(tab, old_backup.replace("No more appeals please", "No appeals or phone calls"))
+  tab.click("Replace the book")
+  tab.visit("/supporters/14")
+  expect tab.texts(css("q"))[0] == "No appeals or phone calls"
+  expect tab.texts(css(".timeline p"))[..2] == ["Sent by email to dev@example.org", "No to appeals"]
+}
