@@ -68,9 +68,11 @@ test "a line goes with the first person to leave, and doesn't come back" {
   var book = street()
   book.update(1, details("Bo Lee", address: "4 Mill Lane."))
   expect lines_in(book) == both
-  book.update(1, details("Bo", address: each("", "5 Mill Lane", "The Barn")))
-  book.update(1, details("Bo", address: "4 Mill Lane"))
+  address = each("", "5 Mill Lane", "The Barn")
+  book.update(1, details("Bo", address: address))
   expect lines_in(book) == "Dr Fox at the barn"
+  book.update(1, details("Bo", address: "4 Mill Lane"))
+  expect lines_in(book) == if address == "The Barn" { "" } else { "Dr Fox at the barn" }
 }
 
 test "lines read back as they were saved" {
