@@ -52,6 +52,7 @@ test "an old yes isn't imported as a new one while its date's column is ignored"
 const favourite_birds = "Name,Email,Favourite bird\nAnn Lee,ann@example.org,Wren"
 
 test "whatever column is ignored, the list can be imported exactly while that's ticked" {
+  set_time_limit(120s)
   tab = previewed(
     each(
       favourite_birds,

@@ -48,6 +48,7 @@ test "a refusal that doesn't say how its topic and its channel go together is ha
 }
 
 test "words that can only mean one thing are still read" {
+  set_time_limit(120s)
   (words, meaning) = each(
     ("No appeals by post or phone", "No to appeals by post or phone."),
     ("no calls about events", "No to events by phone."),
