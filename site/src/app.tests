@@ -1,4 +1,5 @@
 import test_tabs { css, open_tab, role }
+import ./sample { alice, issue_42, margaret }
 
 with test_tabs
 
@@ -7,7 +8,7 @@ test "an unknown address offers a way back" {
 }
 
 test "each link in the frame leads to its screen, and is then marked" {
-  tab = open_tab("/supporters/15")
+  tab = open_tab("/supporters/{alice}")
   for (link, heading) in [
     ("Overview", "Wren Valley Wildlife Trust"),
     ("Supporters", "Supporters"),
@@ -24,8 +25,8 @@ test "each link in the frame leads to its screen, and is then marked" {
 }
 
 const screens: List<Text> = [
-  "/", "/supporters", "/supporters/15", "/households", "/campaigns", "/campaigns/4",
-  "/campaigns/4?show=letters", "/import", "/opt-outs", "/opt-outs/report", "/settings",
+  "/", "/supporters", "/supporters/{alice}", "/households", "/campaigns", "/campaigns/{issue_42}",
+  "/campaigns/{issue_42}?show=letters", "/import", "/opt-outs", "/opt-outs/report", "/settings",
 ]
 
 test "every screen fits a phone" {
@@ -40,7 +41,7 @@ test "every screen fits a phone" {
 
 test "clicking and typing at random breaks nothing" {
   set_time_limit(120s)
-  open_tab(each("/supporters/15", "/campaigns/4", "/import")).run_random_steps(40)
+  open_tab(each("/supporters/{alice}", "/campaigns/{issue_42}", "/import")).run_random_steps(40)
 }
 
 data Edit { field: Text, text: Text }
@@ -68,7 +69,7 @@ test "two tabs that change different details of a supporter keep both" {
     Edit { field: "Address", text: "The Barn" },
     Edit { field: "Record", text: "Closed: Gone away" },
   ]
-  edit_in_two_tabs("/supporters/0", "Edit details", each(edits), each(edits))
+  edit_in_two_tabs("/supporters/{margaret}", "Edit details", each(edits), each(edits))
 }
 
 test "two tabs that change different parts of a campaign keep both" {
@@ -78,7 +79,7 @@ test "two tabs that change different parts of a campaign keep both" {
     Edit { field: "Topic", text: "Events" },
     Edit { field: "Goes out on", text: "2027-04-01" },
   ]
-  edit_in_two_tabs("/campaigns/4", "Edit", each(edits), each(edits))
+  edit_in_two_tabs("/campaigns/{issue_42}", "Edit", each(edits), each(edits))
 }
 
 test "the second of two tabs to move a household is told that it has gone" {

@@ -1,7 +1,7 @@
 import messages
 import ./rules/helpers { date, notice }
 import ./rules/statement { Statement }
-import ./sample
+import ./sample { dev, edith, margaret, tom }
 
 with Intl = messages.English {}
 
@@ -58,7 +58,7 @@ test "a row at a supporter's address waits, whatever the order of its columns" (
     panic("there's one row")
   }
 
-  expect line.doubt?.candidates == if number == 4 { some([0, 1]) } else { none }
+  expect line.doubt?.candidates == if number == 4 { some([margaret, tom]) } else { none }
 }
 
 test "a row that can't be read only takes the yes from its own person's rows, up to its day" {
@@ -114,11 +114,11 @@ test "a yes that's settled as the author of doubtful words is left out, and can 
     Tom Hale;4 Mill Lane, Ashcombe, AS1 2DW;1/2/2027;no calls, letters about news
     T. Hale;4 Mill Lane, Ashcombe, AS1 2DW;2/2/2027;events by post
     """).rows
-  choices = Map.of([0, 2], position => (position, Choice.same_as(1)))
+  choices = Map.of([0, 2], position => (position, Choice.same_as(tom)))
   found = preview(sample.book(today), rows, terms, choices, today)
   expect found.lines.map(line => line.verdict) == [:unreadable, :recorded, :recorded]
-  expect found.lines[0].position == 0 and found.lines[0].doubt?.candidates == some([0, 1])
-  expect found.after.people[1].statements[2..].map(said => wording.wishes(said))
+  expect found.lines[0].position == 0 and found.lines[0].doubt?.candidates == some([margaret, tom])
+  expect found.after.people[tom].statements[2..].map(said => wording.wishes(said))
     == [["No to everything by phone"], ["Yes to events by post"]]
 }
 
@@ -164,7 +164,7 @@ test "a supporter's number is noticed even in a cell that isn't just a number" {
     Edie Fox,fox@b.org,01632 960103,01632 960201,07700 900201
     """)
 
-  expect found.map(line => line.doubt?.candidates) == [some([4]), some([4])]
+  expect found.map(line => line.doubt?.candidates) == [some([edith]), some([edith])]
 }
 
 test "a row that can't be read stops an older yes that has either of its numbers" {
@@ -190,8 +190,8 @@ test "a row is said to be struck out exactly when each statement that it repeats
   rows = pasted.read("Name,Email,Consent\nDev Kapoor,dev@example.org,{consent}").rows
   said = signups.read(rows[0], terms, today).statement
   var book = sample.book(today)
-  book.set_struck_out(14, 0, true)
-  for is_struck_out in struck { book.record(14, Statement { ..said, is_struck_out }, today) }
+  book.set_struck_out(dev, 0, true)
+  for is_struck_out in struck { book.record(dev, Statement { ..said, is_struck_out }, today) }
   found = preview(book, rows, terms, Map(), today)
   expect (found.after == book) == not struck.is_empty()
   expect found.lines[0].notes.any(note => note.contains("struck out"))

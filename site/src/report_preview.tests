@@ -1,6 +1,6 @@
 import messages
 import ./rules/helpers { date, details, notice }
-import ./sample
+import ./sample { arun, tom }
 
 with Intl = messages.English {}
 
@@ -43,8 +43,8 @@ test "a newer yes is only said to stand if no other row withdraws it" {
 
 test "an opt-out names who was sent a mailing at the address, and a bounce only who has it" {
   var book = sample.book(today)
-  book.update(3, details("Arun Nair"))
-  book.update(1, details("Tom Hale", "arun@example.org"))
+  book.update(arun, details("Arun Nair"))
+  book.update(tom, details("Tom Hale", "arun@example.org"))
   expect previewed(book, "arun@example.org").lines[0].notes == [
     "Feb 1, 2027: No to everything by email, for Tom Hale and Arun Nair",
     "Arun Nair no longer has this email address, but was sent a mailing there",

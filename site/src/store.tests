@@ -1,6 +1,7 @@
 import test_tabs { BrowserTab, css, open_tab }
 import ./rules/helpers { date }
 import ./screens/helpers as steps { choose_backup }
+import ./sample { issue_42, tom }
 
 with test_tabs
 
@@ -8,7 +9,7 @@ const newer_book = "\{ from a newer page"
 
 test "a question that was already open can't save the sample over a book that can't be read" {
   (ask, accept) = each(("Discard", "Discard it"), ("Mark as sent", "Lock the list"))
-  tab = open_tab("/campaigns/4")
+  tab = open_tab("/campaigns/{issue_42}")
   tab.click(ask)
   tab.store_file("books/current", newer_book.bytes)
   tab.click(accept)
@@ -24,24 +25,24 @@ fn restore_another_book(tab: BrowserTab) {
 }
 
 test "a form that was open while another tab restored a backup doesn't rename someone in it" {
-  (first, second) = (open_tab("/supporters/1"), open_tab("/"))
+  (first, second) = (open_tab("/supporters/{tom}"), open_tab("/"))
   first.click("Edit details")
   restore_another_book(second)
   if first.is_visible("Save") { first.click("Save") }
-  second.visit("/supporters/1")
+  second.visit("/supporters/{tom}")
   expect second.texts(css("h1")) == ["Tom Moss"]
 }
 
 test "nothing that was begun in one book is saved in the one that takes its place" {
   set_time_limit(120s)
   beginnings: List<(Text, List<Text>, Text)> = [
-    ("/supporters/1", ["Edit details"], "Save"),
-    ("/supporters/1", ["Record a statement", "Events by post: Not asked"], "Record it"),
-    ("/supporters/1", ["Strike out the phone call of 19 Jan 2027"], "Strike out"),
+    ("/supporters/{tom}", ["Edit details"], "Save"),
+    ("/supporters/{tom}", ["Record a statement", "Events by post: Not asked"], "Record it"),
+    ("/supporters/{tom}", ["Strike out the phone call of 19 Jan 2027"], "Strike out"),
     ("/households", ["Add the line for 4 Mill Lane, Ashcombe, AS1 2DW"], "Save"),
-    ("/campaigns/4", ["Edit"], "Save"),
-    ("/campaigns/4", ["Discard"], "Discard it"),
-    ("/campaigns/4", ["Mark as sent"], "Lock the list"),
+    ("/campaigns/{issue_42}", ["Edit"], "Save"),
+    ("/campaigns/{issue_42}", ["Discard"], "Discard it"),
+    ("/campaigns/{issue_42}", ["Mark as sent"], "Lock the list"),
     ("/import", ["Try an example", "Preview"], "Import 5 rows"),
   ]
 
@@ -57,7 +58,7 @@ test "nothing that was begun in one book is saved in the one that takes its plac
 }
 
 test "a tab says that the book was replaced, and can then work in the new one" {
-  tab = open_tab("/supporters/1")
+  tab = open_tab("/supporters/{tom}")
   restore_another_book(open_tab("/"))
   expect tab.texts(css("h1")) == ["The book was replaced in another tab"]
   for target in ["Open the new book", "Settings", "Save"] { tab.click(target) }

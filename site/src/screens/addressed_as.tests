@@ -1,23 +1,15 @@
 // A household's "Addressed as" line, from the Households screen to the envelope.
 import test_tabs { BrowserTab, css, open_tab, role }
+import ../sample {
+  church_walk, george, glebe_close, iain, issue_41, issue_42, mill_lane, morag, old_forge,
+  owl_appeal, tom, walter,
+}
 import ./helpers {
   change_detail, choose_backup, download, lines_shown, mark_as_sent, move_household, set_line,
   type_line,
 }
 
 with test_tabs
-
-const church_walk = "3 Church Walk, Little Hythe, LH6 3RP"
-const glebe_close = "9 Glebe Close, Fenny Cross, FC2 4TU"
-const mill_lane = "4 Mill Lane, Ashcombe, AS1 2DW"
-const old_forge = "The Old Forge, Fenny Cross, FC2 9LB"
-const tom = 1
-const iain = 11
-const morag = 12
-const walter = 16
-const issue_41 = 2
-const issue_42 = 4
-const owl_appeal = 5
 
 const six_names: List<Text> = [
   "Margaret Hale", "The Okafor family", "Hannah Weiss", "Jamal Carter", "Mr and Mrs MacLeod",
@@ -110,7 +102,7 @@ test "a line moves with its household, until they join another" {
 }
 
 test "someone who lives alone has a line until they ask for their own letter, or leave" {
-  (tab, george, pound_lane) = (open_tab("/"), 21, "2 Pound Lane, Ashcombe, AS1 3AB")
+  (tab, pound_lane) = (open_tab("/"), "2 Pound Lane, Ashcombe, AS1 3AB")
   change_detail(tab, george, "Address", pound_lane)
   set_line(tab, pound_lane, "The Rev. G. Ellery")
   expect_counts(tab, 16, 7)

@@ -1,8 +1,7 @@
 import test_tabs { css, open_tab }
+import ../sample { issue_41, mill_lane, owl_appeal }
 
 with test_tabs
-
-const mill_lane = "4 Mill Lane, Ashcombe, AS1 2DW"
 
 test "each address is listed once, the fullest first" {
   tab = open_tab("/households")
@@ -21,9 +20,9 @@ test "a move changes the letters of a draft, and not those that were sent" {
   tab.click("Save")
 
   first_envelope = css("li:first-child address > *")
-  tab.visit("/campaigns/5?show=letters")
+  tab.visit("/campaigns/{owl_appeal}?show=letters")
   expect tab.texts(first_envelope) == ["Margaret Hale & Tom Hale", "The Barn", "Wrenbury"]
-  tab.visit("/campaigns/2?show=letters")
+  tab.visit("/campaigns/{issue_41}?show=letters")
   expect tab.texts(first_envelope)
     == ["Margaret Hale & Tom Hale", "4 Mill Lane", "Ashcombe", "AS1 2DW"]
 }

@@ -1,17 +1,14 @@
 import test_tabs { BrowserTab, css, open_tab, role }
+import ../sample { hedge_laying, issue_41, issue_42, owl_appeal, unknown_id }
 
 with test_tabs
-
-const issue_41 = "/campaigns/2"
-const issue_42 = "/campaigns/4"
-const owl_appeal = "/campaigns/5"
 
 fn column(tab: BrowserTab, number: Int) -> List<Text> {
   tab.texts(css("tbody td:nth-child({number})"))
 }
 
 test "a draft sorts everyone it considers into channels and reasons" {
-  tab = open_tab(issue_42)
+  tab = open_tab("/campaigns/{issue_42}")
   expect tab.has_text(css(".stage"), "26 people considered for 1 Mar 2027.")
   expect tab.texts(css(".crowd h2")) == ["15 included", "11 left out"]
   expect tab.texts(css(".crowd h3")) == [
@@ -28,7 +25,7 @@ test "a draft sorts everyone it considers into channels and reasons" {
 }
 
 test "everyone who's left out has a reason" {
-  tab = open_tab(issue_42)
+  tab = open_tab("/campaigns/{issue_42}")
   tab.click(role(:tab, "Left out"))
   (names, reasons) = (column(tab, 1), column(tab, 3))
   expect List.filled_by(names.size, row => "{names[row]}: {reasons[row]}") == [
@@ -47,32 +44,32 @@ test "everyone who's left out has a reason" {
 }
 
 test "everyone who's included has a channel, a destination and the yes that allows it" {
-  tab = open_tab(issue_42)
+  tab = open_tab("/campaigns/{issue_42}")
   expect tab.texts(css("tbody tr:nth-child(2) td"))
     == ["Arun Nair", "Email", "arun@example.org", "Web form, 16 Nov 2025"]
-  tab.visit(owl_appeal)
+  tab.visit("/campaigns/{owl_appeal}")
   expect tab.texts(css("tbody tr:nth-child(1) td"))
     == ["Arun Nair", "Post", "18 Orchard Row, Wrenbury, WR4 7QT", "Web form, 16 Nov 2025"]
 }
 
 test "a later campaign is worked out for its own day, and only for its groups" {
-  tab = open_tab(owl_appeal)
+  tab = open_tab("/campaigns/{owl_appeal}")
   expect tab.texts(css("hgroup p")) == ["Appeals for Members and Donors, by post, or else email"]
   expect tab.has_text(css(".stage"), "22 people considered for 22 Mar 2027.")
   expect column(tab, 1).has("Priya Nair")
 }
 
 test "a sent list has the people who had agreed at the time" {
-  tab = open_tab(issue_41)
+  tab = open_tab("/campaigns/{issue_41}")
   expect column(tab, 1).has("Tom Hale")
   tab.click(role(:tab, "Left out"))
   expect column(tab, 3)[0] == "Contacted on 22 Oct 2026, so resting until 21 Jan 2027"
-  tab.visit("/campaigns/99")
+  tab.visit("/campaigns/{unknown_id}")
   expect tab.is_visible("There’s no such campaign")
 }
 
 test "a household's letter names only those who agreed to it" {
-  tab = open_tab(issue_42)
+  tab = open_tab("/campaigns/{issue_42}")
   tab.click(role(:tab, "Letters"))
   expect tab.texts(css(".envelope b")) == [
     "Margaret Hale",
@@ -93,16 +90,16 @@ test "a household's letter names only those who agreed to it" {
   ]
   expect tab.texts(css(".letter")) == ["MH", "EO SO GO", "HW", "JC", "IM MM", "JF"]
 
-  tab.visit("{owl_appeal}?show=letters")
+  tab.visit("/campaigns/{owl_appeal}?show=letters")
   expect tab.is_visible("Margaret Hale & Tom Hale")
     and tab.is_visible("Edith Okafor & Samuel Okafor")
   expect tab.is_visible("Not Priya Nair: gets it by email")
-  tab.visit("/campaigns/3?show=letters")
+  tab.visit("/campaigns/{hedge_laying}?show=letters")
   expect tab.is_visible("Nothing is going by post.")
 }
 
 test "the picture has one token for each person, under their channel or reason" {
-  tab = open_tab(issue_42)
+  tab = open_tab("/campaigns/{issue_42}")
   expect tab.texts(css(".by-email .tokens")) == ["AN DK AT FR BS LA"]
   expect tab.texts(css(".left-out .tokens"))
     == ["PN CB MC", "RM", "TH PN", "OP ND", "KM", "GE", "WF"]
@@ -120,7 +117,7 @@ test "a long list is cut short in the picture, which says by how many" {
   tab.paste("The list", "Name,Email,Address\n{rows.join("\n")}")
   tab.type("Signed on", "2027-02-01")
   for target in ["Newsletters", "Email", "Post", "Preview", "Import 70 rows"] { tab.click(target) }
-  tab.visit(issue_42)
+  tab.visit("/campaigns/{issue_42}")
   expect tab.texts(css(".included h3")) == ["Email: 46", "Post: 39, in 36 letters"]
 
   // It draws 40 people by email, and 20 letters, which name 23 people.

@@ -1,10 +1,8 @@
 import test_tabs { BrowserTab, css, open_blank_tab, open_tab, role, wait }
+import ../sample { arun, ben, glebe_close, issue_42, margaret, mill_lane, owl_appeal, second_added }
 import ./helpers { download, mark_as_sent, move_household, preview_old_list }
 
 with test_tabs
-
-const issue_42 = "/campaigns/4"
-const owl_appeal = "/campaigns/5"
 
 fn record(tab: BrowserTab, person: Int, words: Str) {
   tab.visit("/supporters/{person}")
@@ -14,26 +12,26 @@ fn record(tab: BrowserTab, person: Int, words: Str) {
 }
 
 test "a sent list stays as it was when someone later refuses, and says not to reuse it" {
-  tab = open_tab(issue_42)
+  tab = open_tab("/campaigns/{issue_42}")
   rows = tab.texts(css("tbody td"))
   mark_as_sent(tab)
   expect tab.texts(css(".stage .badge")) == ["Sent"] and not tab.is_visible(css(".withdrawals"))
 
-  record(tab, 3, "no email")
+  record(tab, arun, "no email")
   tab.click("Edit details")
   tab.type("Name", "Arun Nair-Lee")
   tab.type("Email", "lee@example.org")
   tab.click("Save")
-  tab.visit(issue_42)
+  tab.visit("/campaigns/{issue_42}")
   expect tab.texts(css("tbody td")) == rows
   expect tab.texts(css(".withdrawals")) == warning_for("Arun Nair")
   expect not tab.is_visible("Mark as sent") and not tab.is_visible("Edit")
 }
 
 test "those who were just contacted are left out of the next campaign until they have rested" {
-  tab = open_tab(issue_42)
+  tab = open_tab("/campaigns/{issue_42}")
   mark_as_sent(tab)
-  tab.visit(owl_appeal)
+  tab.visit("/campaigns/{owl_appeal}")
   expect tab.texts(css(".crowd h2")) == ["11 included", "11 left out"]
   expect not tab.is_visible("Mark as sent")
   tab.click("Bring forward to today")
@@ -42,9 +40,9 @@ test "those who were just contacted are left out of the next campaign until they
 }
 
 test "a refusal that's recorded in another tab stops a list that was about to be locked" {
-  tab = open_tab(issue_42)
+  tab = open_tab("/campaigns/{issue_42}")
   tab.click("Mark as sent")
-  record(open_tab("/"), 0, "no newsletters")
+  record(open_tab("/"), margaret, "no newsletters")
   tab.click("Lock the list")
   expect tab.has_text(css(".toast"), "The list changed")
   expect tab.texts(css(".stage .badge")) == ["Draft"]
@@ -52,7 +50,7 @@ test "a refusal that's recorded in another tab stops a list that was about to be
 }
 
 test "two tabs can't both send one campaign" {
-  (first, second) = (open_tab(issue_42), open_tab(issue_42))
+  (first, second) = (open_tab("/campaigns/{issue_42}"), open_tab("/campaigns/{issue_42}"))
   first.click("Mark as sent")
   mark_as_sent(second)
   first.click("Lock the list")
@@ -62,7 +60,7 @@ test "two tabs can't both send one campaign" {
 }
 
 test "the downloads have a row for each letter, each email and each person considered" {
-  tab = open_tab(issue_42)
+  tab = open_tab("/campaigns/{issue_42}")
   mark_as_sent(tab)
   post = download(tab, "Post list")
   expect post.size == 7 and post[1] == "Margaret Hale|4 Mill Lane, Ashcombe, AS1 2DW"
@@ -80,20 +78,20 @@ test "a letter to two spellings of a postcode is still one after a reload, and a
   tab = open_tab("/")
   preview_old_list(tab, ["Name,Address", "Jo Kay,1 Elm St AB1 2CD", "Al Kay,1 Elm St ab12cd"])
   tab.click("Import 2 rows")
-  tab.visit(issue_42)
+  tab.visit("/campaigns/{issue_42}")
   mark_as_sent(tab)
-  tab.visit("/supporters/27")
+  tab.visit("/supporters/{second_added}")
   tab.click("Edit details")
   tab.type("Address", "The Barn")
   tab.click("Save")
-  tab.visit(issue_42)
+  tab.visit("/campaigns/{issue_42}")
   tab.reload()
   expect tab.texts(css(".included h3")) == ["Email: 6", "Post: 11, in 7 letters"]
   expect download(tab, "Post list")[7..] == ["Jo Kay & Al Kay|1 Elm St AB1 2CD"]
 }
 
 test "putting post first moves those who allow both" {
-  tab = open_tab(issue_42)
+  tab = open_tab("/campaigns/{issue_42}")
   tab.click("Edit")
   tab.focus(css("dialog li:first-child button"))
   for key in ["space", "down", "space"] { tab.press(key) }
@@ -102,7 +100,7 @@ test "putting post first moves those who allow both" {
 }
 
 test "a draft with nobody on it can't be sent, and can be discarded" {
-  tab = open_tab(issue_42)
+  tab = open_tab("/campaigns/{issue_42}")
   tab.click("Edit")
   for channel in ["Email", "Post", "Phone"] { tab.click(role(:checkbox, channel)) }
   tab.click("Save")
@@ -115,14 +113,14 @@ test "a draft with nobody on it can't be sent, and can be discarded" {
 test "a page that's left open overnight moves on to the next day" {
   tab = open_blank_tab()
   tab.set_time_zone("Pacific/Auckland")  // It's ten at night there.
-  tab.visit(issue_42)
+  tab.visit("/campaigns/{issue_42}")
   expect tab.has_text(css(".stage"), "considered for 1 Mar 2027")
   wait(2h + 1m)
   expect tab.has_text(css(".stage"), "considered for 2 Mar 2027")
 }
 
 test "a draft whose day has passed is worked out for today, and can be sent" {
-  tab = open_tab(issue_42)
+  tab = open_tab("/campaigns/{issue_42}")
   tab.click("Edit")
   tab.type("Goes out on", "2027-01-01")
   tab.click("Save")
@@ -131,11 +129,11 @@ test "a draft whose day has passed is worked out for today, and can be sent" {
 }
 
 test "a name can't run as a formula in a download" {
-  tab = open_tab("/supporters/3")
+  tab = open_tab("/supporters/{arun}")
   tab.click("Edit details")
   tab.type("Name", "=SUM(A1)")
   tab.click("Save")
-  tab.visit(issue_42)
+  tab.visit("/campaigns/{issue_42}")
   mark_as_sent(tab)
   expect download(tab, "Email list")[1] == "'=SUM(A1)|arun@example.org"
 }
@@ -148,7 +146,7 @@ fn edit_detail(tab: BrowserTab, person: Int, field: Str, text: Str) {
 }
 
 fn warnings(tab: BrowserTab) -> List<Text> {
-  tab.visit(issue_42)
+  tab.visit("/campaigns/{issue_42}")
   tab.texts(css(".withdrawals"))
 }
 
@@ -163,16 +161,16 @@ fn downloads(tab: BrowserTab) -> List<List<Text>> {
 }
 
 test "a sent list says not to reuse it once someone has left the address that it went to" {
-  tab = open_tab(issue_42)
+  tab = open_tab("/campaigns/{issue_42}")
   mark_as_sent(tab)
   as_sent = downloads(tab)
   expect warnings(tab) == []
-  edit_detail(tab, 3, "Address", "The Barn")
-  move_household(tab, "9 Glebe Close, Fenny Cross, FC2 4TU", "9 glebe close, fenny cross, FC24TU")
+  edit_detail(tab, arun, "Address", "The Barn")
+  move_household(tab, glebe_close, "9 glebe close, fenny cross, FC24TU")
   expect warnings(tab) == []
-  move_household(tab, "4 Mill Lane, Ashcombe, AS1 2DW", "2 New Road, Ashcombe, AS1 3AA")
+  move_household(tab, mill_lane, "2 New Road, Ashcombe, AS1 3AA")
   expect warnings(tab) == warning_for("Margaret Hale")
-  edit_detail(tab, 23, "Email", "sutherland@example.org")
+  edit_detail(tab, ben, "Email", "sutherland@example.org")
   expect warnings(tab) == warning_for("Margaret Hale and Ben Sutherland")
   expect downloads(tab) == as_sent
 }

@@ -1,4 +1,5 @@
 import test_tabs { css, open_tab, role }
+import ../sample { new_campaign }
 
 with test_tabs
 
@@ -31,7 +32,7 @@ test "a new campaign says how many it would reach, and then opens" {
   tab.type("Goes out on", "2027-03-09")
   expect tab.is_visible("This would reach 5 of 5 people.")
   tab.click("Save")
-  expect tab.address() == "/campaigns/7"
+  expect tab.address() == "/campaigns/{new_campaign}"
   expect tab.texts(css(".included h3")) == ["Email: 3", "Text: 2"]
 }
 

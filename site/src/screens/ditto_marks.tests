@@ -1,5 +1,6 @@
 // Lists and reports that were typed up from paper, with a quotation mark for "the same again".
 import test_tabs { css, open_tab }
+import ../sample { first_added, second_added, third_added }
 import ./helpers {
   channel_for, included_in_issue_42, notes, outcomes, preview_recent_list, record_report,
 }
@@ -18,7 +19,7 @@ test "two ditto marks in a list keep the rows between them" {
   expect outcomes(tab) == List<Text>.filled(3, "New supporter")
   expect notes(tab, 2) == ["25 Feb 2027: No to newsletters and appeals by email or post"]
   tab.click("Import 3 rows")
-  for person in [27, 28] {
+  for person in [second_added, third_added] {
     tab.visit("/supporters/{person}")
     expect tab.texts(css(".facts dd"))[2] == "None"
   }
@@ -38,7 +39,7 @@ test "an address that's quoted over three lines is one cell" {
   tab = open_tab("/")
   preview_recent_list(tab, "Name,Address,Consent\nAnn Lee,\"1 Elm Road\nAshby\nAB1 2CD\",yes")
   tab.click("Import 1 row")
-  tab.visit("/supporters/26")
+  tab.visit("/supporters/{first_added}")
   expect tab.texts(css(".facts dd"))[2] == "1 Elm Road, Ashby, AB1 2CD"
 }
 

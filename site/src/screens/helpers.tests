@@ -1,6 +1,7 @@
 // Steps that the tests of several screens take.
 import csv
 import test_tabs { BrowserTab, css, role }
+import ../sample { issue_42 }
 
 pub fn mark_as_sent(tab: BrowserTab) {
   tab.click("Mark as sent")
@@ -55,18 +56,18 @@ pub fn notes(tab: BrowserTab, row: Int) -> List<Text> {
 }
 
 pub fn included_in_issue_42(tab: BrowserTab) -> List<Text> {
-  tab.visit("/campaigns/4")
+  tab.visit("/campaigns/{issue_42}")
   tab.texts(css("tbody td:first-child"))
 }
 
 // Why someone is left out of a campaign, which is issue 42 unless another is given.
-pub fn reason_for(tab: BrowserTab, name: Str, campaign: Int = 4) -> Text? {
+pub fn reason_for(tab: BrowserTab, name: Str, campaign: Int = issue_42) -> Text? {
   tab.visit("/campaigns/{campaign}?show=left_out")
   at = try tab.texts(css("tbody td:first-child")).find(name)
   tab.texts(css("tbody td:last-child"))[at]
 }
 
-pub fn channel_for(tab: BrowserTab, name: Str, campaign: Int = 4) -> Text? {
+pub fn channel_for(tab: BrowserTab, name: Str, campaign: Int = issue_42) -> Text? {
   tab.visit("/campaigns/{campaign}")
   at = try tab.texts(css("tbody td:first-child")).find(name)
   tab.texts(css("tbody td:nth-child(2)"))[at]

@@ -1,4 +1,5 @@
 import test_tabs { BrowserTab, css, open_tab, role, wait }
+import ../sample { issue_42, peter }
 import ./helpers { outcomes }
 
 with test_tabs
@@ -31,10 +32,10 @@ test "an imported yes is kept in the history, but a newer refusal still keeps th
   expect tab.is_visible("Imported 5 of 7 rows.")
   tab.click(role(:link, "Supporters"))
   expect tab.is_visible("28 people in the book")
-  tab.visit("/supporters/19")
+  tab.visit("/supporters/{peter}")
   expect tab.is_visible("Sign-up list: County show")
   expect tab.texts(css(".today span")) == ["No way to reach"]
-  tab.visit("/campaigns/4")
+  tab.visit("/campaigns/{issue_42}")
   names = tab.texts(css("tbody td:first-child"))
   expect names.has("Ivy Sandhu") and names.has("Kofi Mensah") and not names.has("Peter Novak")
 }

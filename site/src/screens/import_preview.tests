@@ -1,10 +1,9 @@
 // In the sample, Tom Hale said no to newsletters after each of these lists was signed.
 import test_tabs { BrowserTab, css, open_tab, role }
+import ../sample { dawn_chorus, first_added, issue_42, margaret, mill_lane, second_added }
 import ./helpers { outcomes, preview_old_list }
 
 with test_tabs
-
-const issue_42 = "/campaigns/4"
 
 const same_as_margaret =
   "Same as Margaret Hale (m.hale@example.org · 4 Mill Lane, Ashcombe, AS1 2DW)"
@@ -30,7 +29,7 @@ test "a row at a known address waits, though its postcode has no space" {
   expect outcomes(tab) == ["Refusal stands"]
   tab.click("Import 1 row")
   expect tab.is_visible("26 people in the book")
-  tab.visit(issue_42)
+  tab.visit("/campaigns/{issue_42}")
   expect tab.texts(css(".crowd h2")) == ["15 included", "11 left out"]
 }
 
@@ -39,7 +38,7 @@ test "a supporter is known without her postcode's space, and her address stays a
   expect outcomes(tab) == ["Already a supporter"] and offered(tab, 1).is_empty()
   expect tab.texts(css(".notes p")) == ["1 Jun 2026: Yes to newsletters by post"]
   tab.click("Import 1 row")
-  tab.visit("/supporters/0")
+  tab.visit("/supporters/{margaret}")
   expect tab.texts(css(".facts dd"))[2] == "4 Mill Lane, Ashcombe, AS1 2DW"
 }
 
@@ -54,7 +53,7 @@ test "other gaps keep addresses apart, and a neighbour with the same surname is 
   expect outcomes(tab) == List<Text>.filled(3, "New supporter")
   expect not tab.is_visible(css(".notes select"))
   tab.click("Import 3 rows")
-  tab.visit(issue_42)
+  tab.visit("/campaigns/{issue_42}")
   expect tab.texts(css(".included h3")) == ["Email: 6", "Post: 12, in 9 letters"]
 }
 
@@ -69,7 +68,7 @@ test "a list with the surname first finds a supporter, and makes one household o
   expect outcomes(tab) == ["Refusal stands", "New supporter", "New supporter"]
   expect not tab.is_visible(css(".notes select"))
   tab.click("Import 3 rows")
-  tab.visit("{issue_42}?show=letters")
+  tab.visit("/campaigns/{issue_42}?show=letters")
   expect tab.texts(css(".included h3")) == ["Email: 6", "Post: 11, in 7 letters"]
   expect tab.texts(css(".envelope b")).last() == "Jo Kay & Al Kay"
 
@@ -77,7 +76,7 @@ test "a list with the surname first finds a supporter, and makes one household o
   tab.click("Move 1 Elm Street, AB1 2CD")
   tab.type("New address", "The Barn")
   tab.click("Save")
-  for (person, housemate) in [(26, "Al Kay"), (27, "Jo Kay")] {
+  for (person, housemate) in [(first_added, "Al Kay"), (second_added, "Jo Kay")] {
     tab.visit("/supporters/{person}")
     expect tab.texts(css(".facts dd"))[2..4] == ["The Barn", housemate]
   }
@@ -92,7 +91,7 @@ test "a full name is used alone, and its parts when it's blank" {
 
   expect outcomes(tab) == ["New supporter", "New supporter"]
   tab.click("Import 2 rows")
-  for (person, name) in [(26, "Jo Kay"), (27, "Una Fox")] {
+  for (person, name) in [(first_added, "Jo Kay"), (second_added, "Una Fox")] {
     tab.visit("/supporters/{person}")
     expect tab.texts(css("h1")) == [name]
   }
@@ -164,7 +163,7 @@ test "strangers who gave only the same postcode don't share a letter" {
   tab.type("The list", "Name,Email,Postcode\nJo Kay,jo@b.org,AB1 2CD\nUna Fox,una@b.org,AB1 2CD")
   tab.type("Signed on", "2026-06-01")
   for target in ["Events", "Email", "Post", "Preview", "Import 2 rows"] { tab.click(target) }
-  tab.visit("/campaigns/6?show=letters")
+  tab.visit("/campaigns/{dawn_chorus}?show=letters")
   tab.click("Edit")
   tab.click(role(:checkbox, "Email"))
   tab.click("Save")
@@ -183,7 +182,7 @@ fn previewed_with_dates(rows: [Text]) -> BrowserTab {
 // Imports what it can, and gives the names on the next newsletter.
 fn import_and_mail(tab: BrowserTab) -> List<Text> {
   if not tab.is_disabled(css(".summary .primary")) { tab.click(css(".summary .primary")) }
-  tab.visit(issue_42)
+  tab.visit("/campaigns/{issue_42}")
   tab.texts(css("tbody td:first-child"))
 }
 
@@ -257,8 +256,7 @@ fn add_by_hand(tab: BrowserTab, name: Str) {
 test "an answer is asked again exactly when the book has changed under it" {
   set_time_limit(120s)
   (change, in_another_tab) = (each("Una Fox", "Sue Hale", "replace"), each(false, true))
-  mill_lane = `"4 Mill Lane, Ashcombe, AS1 2DW"`
-  tab = previewed(["Name,Address", "Sue Hale,{mill_lane}", "Thomas Hale,{mill_lane}"])
+  tab = previewed(["Name,Address", "Sue Hale,\"{mill_lane}\"", "Thomas Hale,\"{mill_lane}\""])
   tab.type("Who is Sue Hale, in row 1?", "Someone new")
   tab.type("Who is Thomas Hale, in row 2?", same_as_tom)
 

@@ -1,6 +1,7 @@
 // old_backup.json was downloaded from the page's first version, and mustn't be made again. It's the
 // sample, with Jo Kay at "AB1 2CD" and Al Kay at "ab12cd", after issue 42 went to them separately.
 import test_tabs { BrowserTab, css, open_tab, role }
+import ../sample { ben, church_walk, dev, issue_42 }
 import ./helpers {
   change_detail, choose_backup, download, lines_shown, record_report, set_line, statements_of,
 }
@@ -17,7 +18,7 @@ fn restored() -> BrowserTab {
 }
 
 fn expect_issue_42_as_it_went_out(tab: BrowserTab) {
-  tab.visit("/campaigns/4?show=letters")
+  tab.visit("/campaigns/{issue_42}?show=letters")
   expect tab.texts(css(".included h3")) == ["Email: 6", "Post: 11, in 8 letters"]
   expect tab.texts(css(".letter")) == ["MH", "EO SO GO", "HW", "JC", "IM MM", "JF", "JK", "AK"]
   expect tab.texts(css(".envelope b"))[6..] == ["Jo Kay", "Al Kay"]
@@ -66,7 +67,7 @@ test "those whom a postcode's space kept apart are one household from now on" {
 
 test "an old mailing doesn't take a postcode's spelling for a move" {
   tab = restored()
-  tab.visit("/campaigns/4")
+  tab.visit("/campaigns/{issue_42}")
   expect tab.is_visible("Sent") and not tab.is_visible(css(".withdrawals"))
 }
 
@@ -74,15 +75,15 @@ test "an old book has no opt-outs or bounces, and its mailings show whom one is 
   tab = restored()
   tab.visit("/opt-outs")
   expect tab.is_visible("There are no opt-outs or bounces.")
-  change_detail(tab, 23, "Email", "sutherland@example.org")
+  change_detail(tab, ben, "Email", "sutherland@example.org")
   record_report(tab, "Opt-outs", "ben@example.org", dated: "2027-03-01")
-  expect statements_of(tab, 23)[0] == "Mailer's report: ben@example.org"
+  expect statements_of(tab, ben)[0] == "Mailer's report: ben@example.org"
 }
 
 test "an old book has no lines, and a new one doesn't reach its mailings" {
   tab = restored()
   expect lines_shown(tab).is_empty()
-  set_line(tab, "3 Church Walk, Little Hythe, LH6 3RP", "Mr and Mrs MacLeod")
+  set_line(tab, church_walk, "Mr and Mrs MacLeod")
   expect lines_shown(tab) == ["Mr and Mrs MacLeod"]
   expect_issue_42_as_it_went_out(tab)
 }
@@ -91,7 +92,7 @@ test "a statement stays as it was read, though its words would now be handed bac
   tab = open_tab("/")
   choose_backup(tab, old_backup.replace("No more appeals please", "No appeals or phone calls"))
   tab.click("Replace the book")
-  tab.visit("/supporters/14")
+  tab.visit("/supporters/{dev}")
   expect tab.texts(css("q"))[0] == "No appeals or phone calls"
   expect tab.texts(css(".timeline p"))[..2] == ["Sent by email to dev@example.org", "No to appeals"]
 }

@@ -1,4 +1,5 @@
-import test_tabs { BrowserTab, css, open_tab, role }
+import test_tabs { BrowserTab, css, open_tab }
+import ../sample { alice }
 
 with test_tabs
 
@@ -32,7 +33,7 @@ test "a tile is filled by its share of all the supporters" {
 }
 
 test "a statement that's struck out isn't among the latest" {
-  tab = open_tab("/supporters/15")
+  tab = open_tab("/supporters/{alice}")
   tab.click("Strike out the phone call of 26 Feb 2027")
   tab.click(css("dialog .danger"))
   tab.click("Overview")

@@ -1,4 +1,5 @@
 import test_tabs { css, open_tab, role }
+import ../sample { arun, ben, chloe, dawn_chorus, dev, issue_42, margaret, niamh }
 import ./helpers {
   bounce_report, change_detail, channel_for, download, included_in_issue_42, mark_as_sent, notes,
   opt_out_report, outcomes, preview_newsletter_list, preview_report, reason_for, record_report,
@@ -6,13 +7,6 @@ import ./helpers {
 }
 
 with test_tabs
-
-const arun = 3
-const chloe = 13
-const dev = 14
-const niamh = 22
-const ben = 23
-const dawn_chorus = 6
 
 test "a report of opt-outs is previewed, recorded and then known as a repeat" {
   tab = open_tab("/")
@@ -57,7 +51,7 @@ test "an opt-out that's struck out isn't brought back by its report, or by its a
 }
 
 test "an opt-out finds who a mailing reached, and a bounce adds to the mailing's warning" {
-  tab = open_tab("/campaigns/4")
+  tab = open_tab("/campaigns/{issue_42}")
   mark_as_sent(tab)
   sheets: List<Text> = ["Email list", "Post list", "Full record, with reasons"]
   as_sent = sheets.map(sheet => download(tab, sheet))
@@ -68,16 +62,16 @@ test "an opt-out finds who a mailing reached, and a bounce adds to the mailing's
     == "Said no on 1 Mar 2027 (mailer's report)"
 
   record_report(tab, "Bounces", "fatima@example.org", dated: "2027-03-01")
-  tab.visit("/campaigns/4")
+  tab.visit("/campaigns/{issue_42}")
   expect tab.has_text(css(".withdrawals"), "list. Fatima Rahman and Ben Sutherland couldn’t")
   expect sheets.map(sheet => download(tab, sheet)) == as_sent
 }
 
 test "a bounce belongs to the address, whatever its owner says and however it comes back" {
   tab = open_tab("/")
-  before = [0, arun, ben].map(person => statements_of(tab, person))
+  before = [margaret, arun, ben].map(person => statements_of(tab, person))
   record_report(tab, "Bounces", bounce_report, dated: "2027-02-20")
-  expect [0, arun, ben].map(person => statements_of(tab, person)) == before
+  expect [margaret, arun, ben].map(person => statements_of(tab, person)) == before
   bounced = "Email bounced on 20 Feb 2027"
   expect tab.texts(css(".today span")) == ["No way to reach", bounced]
   expect channel_for(tab, "Arun Nair") == "Post" and channel_for(tab, "Margaret Hale") == "Post"

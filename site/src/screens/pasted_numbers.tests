@@ -1,5 +1,6 @@
 // Importing lists that have phone numbers in them, or things that look like them.
 import test_tabs { css, open_tab }
+import ../sample { first_added, peter, second_added }
 import ./helpers { included_in_issue_42, notes, outcomes, preview_newsletter_list }
 
 with test_tabs
@@ -24,7 +25,7 @@ test "without headings, a date isn't taken for a phone number" {
   for target in ["Preview", "Import 1 row"] { tab.click(target) }
   names = included_in_issue_42(tab)
   expect names.has("Ivy Sandhu") and not names.has("Peter Novak")
-  for (person, phone) in [(19, "None"), (26, "07700 900300")] {
+  for (person, phone) in [(peter, "None"), (first_added, "07700 900300")] {
     tab.visit("/supporters/{person}")
     expect tab.texts(css(".facts dd"))[1] == phone
   }
@@ -50,7 +51,7 @@ test "of a row's phone and mobile the mobile is kept, and either finds a support
   expect tab.texts(css("tbody option"))[1..]
     == ["Same as Edith Okafor (01632 960103 · The Old Forge, Fenny Cross, FC2 9LB)", "Someone new"]
   tab.click("Import 2 rows")
-  for (person, phone) in [(26, "07700 900200"), (27, "01632 960202")] {
+  for (person, phone) in [(first_added, "07700 900200"), (second_added, "01632 960202")] {
     tab.visit("/supporters/{person}")
     expect tab.texts(css(".facts dd"))[1] == phone
   }

@@ -1,12 +1,13 @@
 // Importing lists in which people say no.
 import test_tabs { BrowserTab, css, open_tab }
+import ../sample { arun, first_added, issue_42, margaret, mill_lane, owl_appeal, peter, tom }
 import ./helpers { included_in_issue_42, notes, outcomes, preview_newsletter_list }
 
 with test_tabs
 
 // Those whom a list's no of 1 February keeps off issue 42.
 fn refused_in_february(tab: BrowserTab) -> List<Text> {
-  tab.visit("/campaigns/4?show=left_out")
+  tab.visit("/campaigns/{issue_42}?show=left_out")
   reasons = tab.texts(css("tbody td:last-child"))
   var names = List<Text>()
   for at, name in tab.texts(css("tbody td:first-child")) {
@@ -35,7 +36,7 @@ test "a No under Consent is recorded, and an older list doesn't undo it" {
   expect tab.texts(css(".crowd h2")) == ["14 included", "13 left out"]
   expect names.has("Ben Sutherland") and names.has("Dev Kapoor")
   expect refused_in_february(tab) == ["Aaron Abbs", "Margaret Hale"]
-  tab.visit("/campaigns/5")
+  tab.visit("/campaigns/{owl_appeal}")
   expect tab.texts(css("tbody td:first-child")).has("Margaret Hale")
 
   preview_newsletter_list(tab, "Name,Email\nAaron Abbs,aa@example.org", signed_on: "2026-06-01")
@@ -55,7 +56,7 @@ test "a No grants nothing, and outranks an older yes whichever row comes first" 
   tab.click("Import 2 rows")
   expect tab.is_visible("27 people in the book")
   expect refused_in_february(tab) == ["Aaron Abbs"]
-  tab.visit("/supporters/26")
+  tab.visit("/supporters/{first_added}")
   expect tab.texts(css(".timeline time")) == ["1 Feb 2027", "1 Jan 2027"]
   expect tab.texts(css(".matrix tbody tr:nth-child(3) td")) == List.filled(4, "Not asked")
 }
@@ -99,7 +100,7 @@ test "a yes that follows a no and a comma is quoted, and its row gives no yes at
 }
 
 test "the statement form still reads such a yes, since its squares are checked" {
-  tab = open_tab("/supporters/3")
+  tab = open_tab("/supporters/{arun}")
   tab.click("Record a statement")
   tab.type("In their words", "Stop appeals by post, events by email")
   tab.click("Record it")
@@ -113,14 +114,14 @@ test "doubtful words stop the older yes of whoever their row is settled as, and 
     Tom Hale,"4 Mill Lane, Ashcombe, AS1 2DW",01/02/2027,
     T. Hale,"4 Mill Lane, Ashcombe, AS1 2DW",02/02/2027,"No calls, letters about newsletters"
     """)
-  (question, mill_lane) = ("Who is T. Hale, in row 2?", "4 Mill Lane, Ashcombe, AS1 2DW")
+  question = "Who is T. Hale, in row 2?"
   expect tab.is_disabled("Import 1 row")
   tab.type(question, "Same as Margaret Hale (m.hale@example.org · {mill_lane})")
   expect notes(tab, 1) == ["1 Feb 2027: Yes to newsletters by post"]
   tab.type(question, "Same as Tom Hale (07700 900101 · {mill_lane})")
   expect notes(tab, 1) == ["Its yes is left out, since row 2 may be a newer refusal from them."]
   tab.click("Import 1 row")
-  tab.visit("/supporters/1")
+  tab.visit("/supporters/{tom}")
   expect tab.texts(css(".timeline time"))[..2] == ["2 Feb 2027", "19 Jan 2027"]
   expect not included_in_issue_42(tab).has("Tom Hale")
 }
@@ -139,7 +140,7 @@ const struck_out =
 test "a row that repeats a struck-out statement says so, and counts for nothing" {
   tab = open_tab("/")
   list = "Name,Email,Date,Wishes\nMargaret Hale,m.hale@example.org,01/02/2027,no newsletters"
-  import_and_strike_out(tab, list, 0)
+  import_and_strike_out(tab, list, margaret)
   preview_newsletter_list(tab, list)
   expect outcomes(tab) == ["Already imported"] and not tab.is_visible(css(".notes select"))
   expect notes(tab, 1) == ["1 Feb 2027: No to newsletters", struck_out]
@@ -150,7 +151,7 @@ test "a row that repeats a struck-out statement says so, and counts for nothing"
 test "a struck-out yes doesn't come back when the list's boxes are ticked in another order" {
   tab = open_tab("/")
   list = "Name;Email;Address;Date\nPeter Novak;novak@example.org;30 Station Road;01/02/2027"
-  import_and_strike_out(tab, list, 19)
+  import_and_strike_out(tab, list, peter)
   tab.visit("/import")
   tab.paste("The list", list)
   for target in ["Post", "Email", "Newsletters", "Preview"] { tab.click(target) }

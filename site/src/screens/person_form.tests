@@ -1,4 +1,5 @@
 import test_tabs { BrowserTab, css, open_tab, role }
+import ../sample { first_added, margaret, walter }
 import ./helpers { included_in_issue_42 }
 
 with test_tabs
@@ -17,7 +18,7 @@ test "a new supporter joins a household and a group, and starts with no permissi
   tab.type("Groups", "donors")
   tab.press("enter")
   tab.click("Save")
-  expect tab.address() == "/supporters/26"
+  expect tab.address() == "/supporters/{first_added}"
   expect tab.texts(css(".facts dd"))[2..6]
     == ["4 Mill Lane, Ashcombe, AS1 2DW", "Margaret Hale", "Tom Hale", "Donors"]
   expect tab.texts(css(".today span")) == ["No way to reach"]
@@ -41,7 +42,7 @@ test "mistakes are explained, and what was typed stays" {
 }
 
 test "a record can be changed, closed and opened again" {
-  tab = open_tab("/supporters/0")
+  tab = open_tab("/supporters/{margaret}")
   tab.click("Edit details")
   tab.type("Phone", "01632 960999")
   tab.type("Record", "Closed: Gone away")
@@ -63,7 +64,7 @@ test "a record can be changed, closed and opened again" {
 }
 
 test "a form that was left open doesn't reopen a record that another tab has closed" {
-  (first, second) = (open_tab("/supporters/0"), open_tab("/supporters/0"))
+  (first, second) = (open_tab("/supporters/{margaret}"), open_tab("/supporters/{margaret}"))
   first.click("Edit details")
   second.click("Edit details")
   second.type("Record", "Closed: Has died")
@@ -88,7 +89,7 @@ test "an address is suggested from its postcode, whole or in part, with or witho
 }
 
 test "a form that was left open doesn't undo a move that another tab has saved" {
-  (first, second) = (open_tab("/supporters/0"), open_tab("/households"))
+  (first, second) = (open_tab("/supporters/{margaret}"), open_tab("/households"))
   first.click("Edit details")
   second.click("Move 4 Mill Lane, Ashcombe, AS1 2DW")
   second.type("New address", "The Barn")
@@ -98,10 +99,8 @@ test "a form that was left open doesn't undo a move that another tab has saved" 
   expect first.texts(css(".facts dd"))[1..3] == ["01632 960999", "The Barn"]
 }
 
-const walter = "/supporters/16"
-
 fn begin_reopening() -> BrowserTab {
-  tab = open_tab(walter)
+  tab = open_tab("/supporters/{walter}")
   tab.click("Edit details")
   tab.type("Phone", "01632 960999")
   tab.type("Record", "Open")
@@ -123,13 +122,13 @@ test "declining to reopen a record saves nothing, and leaves the form as it was 
   tab = begin_reopening()
   if each(false, true) { tab.press("escape") } else { tab.click("Keep it closed") }
   expect tab.value("Phone") == "01632 960999"
-  other = open_tab(walter)
+  other = open_tab("/supporters/{walter}")
   expect other.texts(css(".today span")) == ["Closed", "Has died"]
   expect other.texts(css(".facts dd"))[1] == "None"
 }
 
 test "changing why a record is closed asks nothing" {
-  tab = open_tab(walter)
+  tab = open_tab("/supporters/{walter}")
   tab.click("Edit details")
   tab.type("Record", "Closed: Gone away")
   tab.click("Save")
@@ -137,7 +136,7 @@ test "changing why a record is closed asks nothing" {
 }
 
 test "a yes to reopening keeps what another tab saved during the question" {
-  (first, second) = (begin_reopening(), open_tab(walter))
+  (first, second) = (begin_reopening(), open_tab("/supporters/{walter}"))
   second.click("Edit details")
   second.type("Email", "walter@example.org")
   second.click("Save")

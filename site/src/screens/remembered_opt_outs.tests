@@ -1,5 +1,6 @@
 // The mailer's report has an opt-out of 22 February for Zoe, who isn't in the book.
-import test_tabs { BrowserTab, css, open_tab, role }
+import test_tabs { css, open_tab, role }
+import ../sample { first_added }
 import ./helpers {
   included_in_issue_42, notes, opt_out_report, outcomes, preview_newsletter_list, record_report,
   statements_of,
@@ -7,7 +8,7 @@ import ./helpers {
 
 with test_tabs
 
-const zoe = 26
+const zoe = first_added
 const zoes_row = "Zoe Park,zoe@example.org"
 const zoes_opt_out = "Mailer's report: zoe@example.org"
 

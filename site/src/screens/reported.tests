@@ -1,4 +1,5 @@
 import test_tabs { BrowserTab, css, open_tab, wait }
+import ../sample { dev }
 import ./helpers {
   bounce_report, change_detail, choose_backup, included_in_issue_42, outcomes, preview_report,
   reason_for, record_report, statements_of,
@@ -30,7 +31,7 @@ test "each address's opt-outs and bounces are listed, with their dates and whose
     "zoe@example.org Opt-out Email 5 Feb 2027 Nobody Clear",
   ]
 
-  change_detail(tab, 14, "Email", "kapoor@example.org")
+  change_detail(tab, dev, "Email", "kapoor@example.org")
   tab.visit("/opt-outs")
   expect tab.texts(css("tbody td:nth-child(5)"))
     == ["Owen Pritchard", "Nobody", "Dev Kapoor (no longer has it)", "Nobody"]
@@ -54,7 +55,7 @@ test "clearing an address's opt-outs leaves its bounces, and the statements" {
   tab.click("Clear them")
   expect rows(tab).filter(row => row.contains("dev@"))
     == ["dev@example.org Bounce Email 10 Feb 2027 Dev Kapoor Clear"]
-  expect statements_of(tab, 14).count(heading => heading.starts_with("Mailer")) == 2
+  expect statements_of(tab, dev).count(heading => heading.starts_with("Mailer")) == 2
 }
 
 fn back_up_and_restore(tab: BrowserTab) {

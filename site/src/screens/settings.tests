@@ -1,4 +1,5 @@
 import test_tabs { BrowserTab, css, open_tab, role }
+import ../sample { arun, issue_42, margaret, tom }
 import ./helpers { choose_backup, mark_as_sent, record_report }
 
 with test_tabs
@@ -18,7 +19,7 @@ test "a shorter rest brings back those who were contacted six days ago" {
 
   tab.type("Days of rest between mailings", "6")
   tab.click("Save")
-  tab.visit("/campaigns/4")
+  tab.visit("/campaigns/{issue_42}")
   expect tab.texts(css(".crowd h2")) == ["18 included", "8 left out"]
 }
 
@@ -49,11 +50,11 @@ test "a backup brings the book back, and an older one says what it would lose" {
   choose_backup(tab, backup)
   tab.click("Replace the book")
 
-  tab.visit("/campaigns/4")
+  tab.visit("/campaigns/{issue_42}")
   expect tab.texts(css(".crowd h2")) == ["15 included", "11 left out"]
   tab.click("Mark as sent")
   tab.click("Lock the list")
-  for person in [0, 3] {
+  for person in [margaret, arun] {
     tab.visit("/supporters/{person}")
     tab.click("Record a statement")
     tab.type("In their words", "no appeals")
@@ -104,7 +105,7 @@ fn adopt_sample(tab: BrowserTab) -> Text {
 }
 
 fn close_record(tab: BrowserTab) {
-  tab.visit("/supporters/0")
+  tab.visit("/supporters/{margaret}")
   tab.click("Edit details")
   tab.type("Record", "Closed: Asked to leave")
   tab.click("Save")
@@ -126,7 +127,7 @@ test "nothing is lost to a backup unmentioned, even if it was saved while the qu
   tab = open_tab("/settings")
   backup = adopt_sample(tab)
   if is_meanwhile { choose_backup(tab, backup) }
-  words = make_something_to_lose(open_tab("/supporters/1"), loss)
+  words = make_something_to_lose(open_tab("/supporters/{tom}"), loss)
   if is_meanwhile { tab.click("Replace the book") } else { choose_backup(tab, backup) }
   expect tab.is_visible(css("dialog")) and tab.has_text(css("dialog"), "You’ll lose 1 {words},")
 }
@@ -156,7 +157,7 @@ fn make_something_to_lose(tab: BrowserTab, loss: Loss) -> Text {
       "closure of a record"
     }
     :mailing => {
-      tab.visit("/campaigns/4")
+      tab.visit("/campaigns/{issue_42}")
       mark_as_sent(tab)
       "sent mailing"
     }
@@ -185,6 +186,6 @@ test "a no to the second question keeps the book" {
   choose_backup(tab, adopt_sample(tab))
   close_record(open_tab("/"))
   for target in ["Replace the book", "Cancel"] { tab.click(target) }
-  tab.visit("/supporters/0")
+  tab.visit("/supporters/{margaret}")
   expect tab.texts(css(".today span")) == ["Closed", "Asked to leave"]
 }

@@ -1,13 +1,10 @@
-import test_tabs { BrowserTab, css, open_tab, role }
+import test_tabs { BrowserTab, css, open_tab }
+import ../sample { ben, rosa, tom }
 
 with test_tabs
 
-const ben = "/supporters/23"
-const tom = "/supporters/1"
-const rosa = "/supporters/10"
-
-fn begin(address: Str) -> BrowserTab {
-  tab = open_tab(address)
+fn begin(person: Int) -> BrowserTab {
+  tab = open_tab("/supporters/{person}")
   tab.click("Record a statement")
   tab
 }
@@ -108,5 +105,5 @@ test "going back by mistake doesn't lose what someone said" {
   for target in ["Tom Hale", "Record a statement"] { tab.click(target) }
   tab.type("In their words", "no appeals")
   tab.back()
-  expect tab.address() == tom and tab.value("In their words") == "no appeals"
+  expect tab.address() == "/supporters/{tom}" and tab.value("In their words") == "no appeals"
 }

@@ -1,12 +1,11 @@
-import test_tabs { css, open_tab, role }
+import test_tabs { css, open_tab }
+import ../sample { hannah, lucy, peter, priya, rosa, tom, unknown_id }
 import ./helpers { included_in_issue_42 }
 
 with test_tabs
 
-const tom = "/supporters/1"
-
 test "the grid shows the answer that stands, and when it was given" {
-  tab = open_tab(tom)
+  tab = open_tab("/supporters/{tom}")
   expect tab.texts(css(".matrix tbody tr:nth-child(1) td")) == List.filled(4, "No 19 Jan 2027")
   expect tab.texts(css(".matrix tbody tr:nth-child(2) td"))
     == ["Not asked", "Yes 19 Jan 2027", "Not asked", "Not asked"]
@@ -17,7 +16,7 @@ test "the grid shows the answer that stands, and when it was given" {
 }
 
 test "the history has statements and mailings, newest first" {
-  tab = open_tab(tom)
+  tab = open_tab("/supporters/{tom}")
   expect tab.texts(css(".timeline time"))
     == ["19 Jan 2027", "29 Dec 2026", "22 Oct 2026", "30 May 2025"]
   expect tab.texts(css(".timeline p")) == [
@@ -31,17 +30,17 @@ test "the history has statements and mailings, newest first" {
 }
 
 test "the heading says why someone can't be contacted today" {
-  tab = open_tab("/supporters/10")
+  tab = open_tab("/supporters/{rosa}")
   expect tab.texts(css(".today span")) == ["Paused", "Asked for nothing until 20 May 2027"]
-  tab.visit("/supporters/2")
+  tab.visit("/supporters/{priya}")
   expect tab.texts(css(".today span"))
     == ["Resting", "Contacted on 23 Feb 2027, so resting until 9 Mar 2027"]
-  tab.visit("/supporters/99")
+  tab.visit("/supporters/{unknown_id}")
   expect tab.is_visible("There’s no such supporter")
 }
 
 test "a statement can be struck out, after a question, and reinstated after a reload" {
-  tab = open_tab(tom)
+  tab = open_tab("/supporters/{tom}")
   newsletter_by_post = css(".matrix tbody tr:nth-child(1) .by-post")
   tab.click("Strike out the phone call of 19 Jan 2027")
   tab.click("Cancel")
@@ -57,16 +56,16 @@ test "a statement can be struck out, after a question, and reinstated after a re
 }
 
 test "a page shows someone's own limits, and the mailings that they were left out of" {
-  tab = open_tab("/supporters/24")
+  tab = open_tab("/supporters/{lucy}")
   expect tab.texts(css(".facts dd")).has("At most once a quarter")
   expect tab.texts(css(".timeline p"))[0]
     == "Left out. Contacted on 22 Oct 2026, so resting until 21 Jan 2027"
-  tab.visit("/supporters/8")
+  tab.visit("/supporters/{hannah}")
   expect tab.texts(css(".facts dd")).last() == "Wants a letter of their own"
 }
 
 test "reinstating a statement asks first, by name, and only a yes does it" {
-  tab = open_tab("/supporters/19")
+  tab = open_tab("/supporters/{peter}")
   tab.click("Record a statement")
   tab.type("In their words", "newsletters by email")
   tab.click("Record it")

@@ -1,30 +1,30 @@
 // Refusals in people's own words, in a pasted list and in the statement form.
 import test_tabs { BrowserTab, css, open_tab }
+import ../sample { margaret, owl_appeal }
 import ./helpers { channel_for, included_in_issue_42, notes, outcomes, preview_recent_list }
 
 with test_tabs
 
-const dev = "Dev Kapoor,dev@example.org"
-const grace = "Grace Okafor,grace@example.org"
-const peter = "Peter Novak,novak@example.org"
-const owl_appeal = 5
+const devs_cells = "Dev Kapoor,dev@example.org"
+const graces_cells = "Grace Okafor,grace@example.org"
+const peters_cells = "Peter Novak,novak@example.org"
 
-fn previewed(person: Str, words: Str) -> BrowserTab {
+fn previewed(cells: Str, words: Str) -> BrowserTab {
   tab = open_tab("/")
-  preview_recent_list(tab, "Name,Email,Wishes\n{person},\"{words}\"")
+  preview_recent_list(tab, "Name,Email,Wishes\n{cells},\"{words}\"")
   tab
 }
 
 // Leaves Margaret Hale's statement form open, and gives what it would record.
 fn filled_in(tab: BrowserTab, words: Str) -> List<Text> {
-  tab.visit("/supporters/0")
+  tab.visit("/supporters/{margaret}")
   tab.click("Record a statement")
   tab.type("In their words", words)
   tab.texts(css(".effect"))
 }
 
 fn expect_handed_back(words: Str, clause: Str) -> BrowserTab {
-  tab = previewed(dev, words)
+  tab = previewed(devs_cells, words)
   expect outcomes(tab) == ["Can’t be imported"] and tab.is_disabled("Import 0 rows")
   expect notes(tab, 1) == ["“{clause}” wasn’t understood. Record this one by hand."]
   expect channel_for(tab, "Dev Kapoor", campaign: owl_appeal) is none
@@ -62,7 +62,7 @@ test "words that can only mean one thing are still read" {
 
 test "a dash after a no is a comma, so what follows is doubtful in a list" {
   words = "No appeals - newsletters by email"
-  tab = previewed(grace, words)
+  tab = previewed(graces_cells, words)
   expect notes(tab, 1) == [
     "25 Feb 2027: No to appeals",
     "“newsletters by email” is doubtful, so this row gives no yes. Record what they meant by hand.",
@@ -80,32 +80,32 @@ test "what follows that dash isn't taken for part of the refusal" {
 
 test "a full stop ends a sentence without a space after it" {
   words = "No appeals.Newsletters by email"
-  tab = previewed(grace, words)
+  tab = previewed(graces_cells, words)
   expect notes(tab, 1) == ["25 Feb 2027: Yes to newsletters by email. No to appeals"]
   expect filled_in(tab, words) == ["Yes to newsletters by email. No to appeals."]
 }
 
 test "a no beats the yes before it, and the list's ticks don't take its place" {
   set_time_limit(120s)
-  (person, words, meaning) = each(
-    (peter, "Newsletters by email. Please pause", "No to everything"),
-    (peter, "Newsletters by email. Please do not contact me", "No to everything"),
+  (cells, words, meaning) = each(
+    (peters_cells, "Newsletters by email. Please pause", "No to everything"),
+    (peters_cells, "Newsletters by email. Please do not contact me", "No to everything"),
     (
-      dev,
+      devs_cells,
       "Newsletters and appeals by email. No more appeals please",
       "Yes to newsletters by email. No to appeals",
     ),
-    (dev, "Events by email. No events", "No to events"),
+    (devs_cells, "Events by email. No events", "No to events"),
   )
 
-  tab = previewed(person, words)
+  tab = previewed(cells, words)
   expect notes(tab, 1) == ["25 Feb 2027: {meaning}"]
   tab.click("Import 1 row")
   expect included_in_issue_42(tab).size == 15
   expect channel_for(tab, "Dev Kapoor", campaign: owl_appeal) is none
 }
 
-test "so it does in the statement form" {
+test "a no beats the yes before it in the statement form too" {
   tab = open_tab("/")
   expect filled_in(tab, "Newsletters by post. Please pause") == ["No to everything."]
   tab.click("Record it")
