@@ -1,5 +1,6 @@
 import test_tabs { BrowserTab, css, open_tab, role }
 import ../sample { hedge_laying, issue_41, issue_42, owl_appeal, unknown_id }
+import ./helpers { preview_list }
 
 with test_tabs
 
@@ -107,16 +108,16 @@ test "the picture has one token for each person, under their channel or reason" 
 
 test "a long list is cut short in the picture, which says by how many" {
   set_time_limit(120s)
-  tab = open_tab("/import")
+  tab = open_tab("/")
   rows = List.filled_by(70, n => if n < 40 {
     "Emailed {n},e{n}@example.org,"
   } else {
     "Posted {n},,{n} Long Road"
   })
 
-  tab.paste("The list", "Name,Email,Address\n{rows.join("\n")}")
-  tab.type("Signed on", "2027-02-01")
-  for target in ["Newsletters", "Email", "Post", "Preview", "Import 70 rows"] { tab.click(target) }
+  list = "Name,Email,Address\n{rows.join("\n")}"
+  preview_list(tab, list, ticks: "Newsletters, Email, Post", signed_on: "2027-02-01")
+  tab.click("Import 70 rows")
   tab.visit("/campaigns/{issue_42}")
   expect tab.texts(css(".included h3")) == ["Email: 46", "Post: 39, in 36 letters"]
 

@@ -1,6 +1,6 @@
 import test_tabs { BrowserTab, css, open_blank_tab, open_tab, role, wait }
 import ../sample { arun, ben, glebe_close, issue_42, margaret, mill_lane, owl_appeal, second_added }
-import ./helpers { download, mark_as_sent, move_household, preview_old_list }
+import ./helpers { download, mark_as_sent, move_household, preview_list }
 
 with test_tabs
 
@@ -76,7 +76,8 @@ test "the downloads have a row for each letter, each email and each person consi
 
 test "a letter to two spellings of a postcode is still one after a reload, and after one moves" {
   tab = open_tab("/")
-  preview_old_list(tab, ["Name,Address", "Jo Kay,1 Elm St AB1 2CD", "Al Kay,1 Elm St ab12cd"])
+  list = "Name,Address\nJo Kay,1 Elm St AB1 2CD\nAl Kay,1 Elm St ab12cd"
+  preview_list(tab, list, ticks: "Newsletters, Post", signed_on: "2026-06-01")
   tab.click("Import 2 rows")
   tab.visit("/campaigns/{issue_42}")
   mark_as_sent(tab)

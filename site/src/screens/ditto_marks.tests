@@ -1,9 +1,7 @@
 // Lists and reports that were typed up from paper, with a quotation mark for "the same again".
 import test_tabs { css, open_tab }
 import ../sample { first_added, second_added, third_added }
-import ./helpers {
-  channel_for, included_in_issue_42, notes, outcomes, preview_recent_list, record_report,
-}
+import ./helpers { channel_for, included_in_issue_42, notes, outcomes, preview_list, record_report }
 
 with test_tabs
 
@@ -14,8 +12,8 @@ test "two ditto marks in a list keep the rows between them" {
     Ann Lee,ann@example.org,1 Elm Road,yes
     Bob Lee,bob@example.org,",no
     Cy Lee,cy@example.org,",yes
-    """
-  preview_recent_list(tab, list.replace(",", each(",", "\t")))
+    """.replace(",", each(",", "\t"))
+  preview_list(tab, list, ticks: "Newsletters, Appeals, Email, Post", signed_on: "2027-02-25")
   expect outcomes(tab) == List<Text>.filled(3, "New supporter")
   expect notes(tab, 2) == ["25 Feb 2027: No to newsletters and appeals by email or post"]
   tab.click("Import 3 rows")
@@ -30,14 +28,16 @@ test "two ditto marks in a list keep the rows between them" {
 
 test "a ditto mark isn't a wish" {
   tab = open_tab("/")
-  preview_recent_list(tab, "Name,Email,Wishes\nAnn Lee,ann@example.org,{each("\"", "”")}")
+  list = "Name,Email,Wishes\nAnn Lee,ann@example.org,{each("\"", "”")}"
+  preview_list(tab, list, ticks: "Newsletters, Appeals, Email, Post", signed_on: "2027-02-25")
   expect notes(tab, 1) == ["“ditto” wasn’t understood. Record this one by hand."]
   expect tab.is_disabled("Import 0 rows")
 }
 
 test "an address that's quoted over three lines is one cell" {
   tab = open_tab("/")
-  preview_recent_list(tab, "Name,Address,Consent\nAnn Lee,\"1 Elm Road\nAshby\nAB1 2CD\",yes")
+  list = "Name,Address,Consent\nAnn Lee,\"1 Elm Road\nAshby\nAB1 2CD\",yes"
+  preview_list(tab, list, ticks: "Newsletters, Appeals, Email, Post", signed_on: "2027-02-25")
   tab.click("Import 1 row")
   tab.visit("/supporters/{first_added}")
   expect tab.texts(css(".facts dd"))[2] == "1 Elm Road, Ashby, AB1 2CD"

@@ -23,32 +23,19 @@ pub fn choose_backup(tab: BrowserTab, contents: [u8]) {
   tab.type(css("input[type=file]"), "backup.json")
 }
 
-// Previews a list that was signed on 1 June 2026, for newsletters by post.
-pub fn preview_old_list(tab: BrowserTab, lines: [Str]) {
-  tab.visit("/import")
-  tab.paste("The list", lines.join("\n"))
-  tab.type("Signed on", "2026-06-01")
-  for target in ["Newsletters", "Post", "Preview"] { tab.click(target) }
-}
-
-pub fn outcomes(tab: BrowserTab) -> List<Text> { tab.texts(css("tbody .badge")) }
-
-// Previews a list for newsletters by email and post.
-pub fn preview_newsletter_list(tab: BrowserTab, text: Str, signed_on: Str = "") {
+// `ticks` has the topics and channels to tick, in order, as in "Newsletters, Post".
+pub fn preview_list(tab: BrowserTab, text: Str, ticks: Str = "", signed_on: Str = "") {
   tab.visit("/import")
   tab.paste("The list", text)
   if not signed_on.is_empty() { tab.type("Signed on", signed_on) }
-  for target in ["Newsletters", "Email", "Post", "Preview"] { tab.click(target) }
+  for box in ticks.split_text(", ") {
+    if not box.is_empty() { tab.click(box) }
+  }
+
+  tab.click("Preview")
 }
 
-// Previews a list that was signed on 25 February 2027, for newsletters and appeals by email and
-// post.
-pub fn preview_recent_list(tab: BrowserTab, text: Str) {
-  tab.visit("/import")
-  tab.paste("The list", text)
-  tab.type("Signed on", "2027-02-25")
-  for target in ["Newsletters", "Appeals", "Email", "Post", "Preview"] { tab.click(target) }
-}
+pub fn outcomes(tab: BrowserTab) -> List<Text> { tab.texts(css("tbody .badge")) }
 
 // What a preview says will happen to a row.
 pub fn notes(tab: BrowserTab, row: Int) -> List<Text> {

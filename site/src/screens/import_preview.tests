@@ -1,7 +1,7 @@
 // In the sample, Tom Hale said no to newsletters after each of these lists was signed.
 import test_tabs { BrowserTab, css, open_tab, role }
 import ../sample { dawn_chorus, first_added, issue_42, margaret, mill_lane, second_added }
-import ./helpers { outcomes, preview_old_list }
+import ./helpers { included_in_issue_42, outcomes, preview_list }
 
 with test_tabs
 
@@ -10,19 +10,18 @@ const same_as_margaret =
 
 const same_as_tom = "Same as Tom Hale (07700 900101 · 4 Mill Lane, Ashcombe, AS1 2DW)"
 
-fn previewed(lines: [Str]) -> BrowserTab {
-  tab = open_tab("/")
-  preview_old_list(tab, lines)
-  tab
-}
-
 // The supporters that a row is offered as.
 fn offered(tab: BrowserTab, row: Int) -> List<Text> {
   tab.texts(css("tbody tr:nth-child({row}) option")).filter(text => text.starts_with("Same as"))
 }
 
 test "a row at a known address waits, though its postcode has no space" {
-  tab = previewed(["Name,Address,Postcode", `Thomas Hale,"4 Mill Lane, Ashcombe",AS12DW`])
+  tab = open_tab("/")
+  list = """
+    Name,Address,Postcode
+    Thomas Hale,"4 Mill Lane, Ashcombe",AS12DW
+    """
+  preview_list(tab, list, ticks: "Newsletters, Post", signed_on: "2026-06-01")
   expect outcomes(tab) == ["Needs your decision"]
   expect offered(tab, 1) == [same_as_margaret, same_as_tom]
   tab.type("Who is Thomas Hale, in row 1?", same_as_tom)
@@ -34,7 +33,12 @@ test "a row at a known address waits, though its postcode has no space" {
 }
 
 test "a supporter is known without her postcode's space, and her address stays as it was written" {
-  tab = previewed(["Name,Address", `Margaret Hale,"4 Mill Lane, Ashcombe, AS12DW"`])
+  tab = open_tab("/")
+  list = """
+    Name,Address
+    Margaret Hale,"4 Mill Lane, Ashcombe, AS12DW"
+    """
+  preview_list(tab, list, ticks: "Newsletters, Post", signed_on: "2026-06-01")
   expect outcomes(tab) == ["Already a supporter"] and offered(tab, 1).is_empty()
   expect tab.texts(css(".notes p")) == ["1 Jun 2026: Yes to newsletters by post"]
   tab.click("Import 1 row")
@@ -43,13 +47,14 @@ test "a supporter is known without her postcode's space, and her address stays a
 }
 
 test "other gaps keep addresses apart, and a neighbour with the same surname is new" {
-  tab = previewed([
-    "Name,Address",
-    `Ian Roe,"Flat 1, 23 High St, AB1 2CD"`,
-    `Una Fox,"Flat 12, 3 High St, AB12CD"`,
-    `Sue Hale,"6 Mill Lane, Ashcombe, AS1 2DW"`,
-  ])
-
+  tab = open_tab("/")
+  list = """
+    Name,Address
+    Ian Roe,"Flat 1, 23 High St, AB1 2CD"
+    Una Fox,"Flat 12, 3 High St, AB12CD"
+    Sue Hale,"6 Mill Lane, Ashcombe, AS1 2DW"
+    """
+  preview_list(tab, list, ticks: "Newsletters, Post", signed_on: "2026-06-01")
   expect outcomes(tab) == List<Text>.filled(3, "New supporter")
   expect not tab.is_visible(css(".notes select"))
   tab.click("Import 3 rows")
@@ -58,13 +63,14 @@ test "other gaps keep addresses apart, and a neighbour with the same surname is 
 }
 
 test "a list with the surname first finds a supporter, and makes one household of a couple" {
-  tab = previewed([
-    "Surname,First name,Address,Postcode",
-    `Hale,Tom,"4 Mill Lane, Ashcombe",AS1 2DW`,
-    "Kay,Jo,1 Elm Street,AB1 2CD",
-    "Kay,Al,1 Elm Street,ab12cd",
-  ])
-
+  tab = open_tab("/")
+  list = """
+    Surname,First name,Address,Postcode
+    Hale,Tom,"4 Mill Lane, Ashcombe",AS1 2DW
+    Kay,Jo,1 Elm Street,AB1 2CD
+    Kay,Al,1 Elm Street,ab12cd
+    """
+  preview_list(tab, list, ticks: "Newsletters, Post", signed_on: "2026-06-01")
   expect outcomes(tab) == ["Refusal stands", "New supporter", "New supporter"]
   expect not tab.is_visible(css(".notes select"))
   tab.click("Import 3 rows")
@@ -83,12 +89,13 @@ test "a list with the surname first finds a supporter, and makes one household o
 }
 
 test "a full name is used alone, and its parts when it's blank" {
-  tab = previewed([
-    "Full name,Last name,Forename,Address",
-    "Jo Kay,Kay,Jo,1 Elm Street",
-    ",Fox,Una,2 Elm Street",
-  ])
-
+  tab = open_tab("/")
+  list = """
+    Full name,Last name,Forename,Address
+    Jo Kay,Kay,Jo,1 Elm Street
+    ,Fox,Una,2 Elm Street
+    """
+  preview_list(tab, list, ticks: "Newsletters, Post", signed_on: "2026-06-01")
   expect outcomes(tab) == ["New supporter", "New supporter"]
   tab.click("Import 2 rows")
   for (person, name) in [(first_added, "Jo Kay"), (second_added, "Una Fox")] {
@@ -98,20 +105,23 @@ test "a full name is used alone, and its parts when it's blank" {
 }
 
 test "a name with a title, an initial or its words turned round waits for a decision" {
-  tab = previewed([
-    "Name,Address",
-    `Mr Tom Hale,"4 Mill Lane, Ashcombe"`,
-    `"HALE, Tom",8 Pond Road`,
-    "Tom J. Hale,9 Pond Road",
-  ])
-
+  tab = open_tab("/")
+  list = """
+    Name,Address
+    Mr Tom Hale,"4 Mill Lane, Ashcombe"
+    "HALE, Tom",8 Pond Road
+    Tom J. Hale,9 Pond Road
+    """
+  preview_list(tab, list, ticks: "Newsletters, Post", signed_on: "2026-06-01")
   expect outcomes(tab) == List<Text>.filled(3, "Needs your decision")
   for row in 1..=3 { expect offered(tab, row) == [same_as_tom] }
   expect tab.is_disabled("Import 0 rows")
 }
 
 test "a name like an earlier row's waits too, and can be settled as that person" {
-  tab = previewed(["Name,Address", "Jo Kay,1 Elm Street", "Mrs Jo Kay,1 Elm Street"])
+  tab = open_tab("/")
+  list = "Name,Address\nJo Kay,1 Elm Street\nMrs Jo Kay,1 Elm Street"
+  preview_list(tab, list, ticks: "Newsletters, Post", signed_on: "2026-06-01")
   expect outcomes(tab) == ["New supporter", "Needs your decision"]
   expect offered(tab, 2) == ["Same as Jo Kay (1 Elm Street)"]
   tab.type("Who is Mrs Jo Kay, in row 2?", "Same as Jo Kay (1 Elm Street)")
@@ -120,20 +130,26 @@ test "a name like an earlier row's waits too, and can be settled as that person"
 }
 
 test "a row at a known address waits, though its postcode's column comes first" {
-  tab = previewed(["Name,Postcode,Address", `Thomas Hale,AS1 2DW,"4 Mill Lane, Ashcombe"`])
+  tab = open_tab("/")
+  list = """
+    Name,Postcode,Address
+    Thomas Hale,AS1 2DW,"4 Mill Lane, Ashcombe"
+    """
+  preview_list(tab, list, ticks: "Newsletters, Post", signed_on: "2026-06-01")
   expect outcomes(tab) == ["Needs your decision"]
   expect offered(tab, 1) == [same_as_margaret, same_as_tom]
 }
 
-const three_jo_kays: List<Str> = [
-  "Name,Address",
-  `Jo Kay,"4 Mill Lane, Ashcombe, AS1 2DW"`,
-  "Jo Kay,1 Elm Street",
-  "Mrs Jo Kay,8 Pond Road",
-]
+const three_jo_kays = """
+  Name,Address
+  Jo Kay,"4 Mill Lane, Ashcombe, AS1 2DW"
+  Jo Kay,1 Elm Street
+  Mrs Jo Kay,8 Pond Road
+  """
 
 test "a row that was settled as an earlier row's person is asked again if that row changes" {
-  tab = previewed(three_jo_kays)
+  tab = open_tab("/")
+  preview_list(tab, three_jo_kays, ticks: "Newsletters, Post", signed_on: "2026-06-01")
   tab.type("Who is Mrs Jo Kay, in row 3?", "Same as Jo Kay (1 Elm Street)")
   tab.type("Who is Jo Kay, in row 1?", same_as_margaret)
   expect outcomes(tab) == ["Already a supporter", "New supporter", "Already imported"]
@@ -147,7 +163,8 @@ test "however an earlier answer changes, a later one means the same person or is
   set_time_limit(120s)
   (first, second) = (each(answers), each(answers))
   (row_1, row_3) = ("Who is Jo Kay, in row 1?", "Who is Mrs Jo Kay, in row 3?")
-  tab = previewed(three_jo_kays)
+  tab = open_tab("/")
+  preview_list(tab, three_jo_kays, ticks: "Newsletters, Post", signed_on: "2026-06-01")
   tab.type(row_1, first)
   meant = offered(tab, 3)[0]
   tab.type(row_3, meant)
@@ -159,10 +176,10 @@ test "however an earlier answer changes, a later one means the same person or is
 }
 
 test "strangers who gave only the same postcode don't share a letter" {
-  tab = open_tab("/import")
-  tab.type("The list", "Name,Email,Postcode\nJo Kay,jo@b.org,AB1 2CD\nUna Fox,una@b.org,AB1 2CD")
-  tab.type("Signed on", "2026-06-01")
-  for target in ["Events", "Email", "Post", "Preview", "Import 2 rows"] { tab.click(target) }
+  tab = open_tab("/")
+  list = "Name,Email,Postcode\nJo Kay,jo@b.org,AB1 2CD\nUna Fox,una@b.org,AB1 2CD"
+  preview_list(tab, list, ticks: "Events, Email, Post", signed_on: "2026-06-01")
+  tab.click("Import 2 rows")
   tab.visit("/campaigns/{dawn_chorus}?show=letters")
   tab.click("Edit")
   tab.click(role(:checkbox, "Email"))
@@ -171,28 +188,23 @@ test "strangers who gave only the same postcode don't share a letter" {
   expect tab.texts(css(".envelope b")).filter(names => names.contains("Jo Kay")) == []
 }
 
-// Previews a list for newsletters by email.
-fn previewed_with_dates(rows: [Text]) -> BrowserTab {
-  tab = open_tab("/import")
-  tab.paste("The list", "Name,Email,Phone,Date,Consent,Wishes\n{rows.join("\n")}")
-  for target in ["Newsletters", "Email", "Preview"] { tab.click(target) }
-  tab
-}
+const dated_headings = "Name,Email,Phone,Date,Consent,Wishes"
 
 // Imports what it can, and gives the names on the next newsletter.
 fn import_and_mail(tab: BrowserTab) -> List<Text> {
   if not tab.is_disabled(css(".summary .primary")) { tab.click(css(".summary .primary")) }
-  tab.visit("/campaigns/{issue_42}")
-  tab.texts(css("tbody td:first-child"))
+  included_in_issue_42(tab)
 }
 
 test "someone who said yes and later no on one list isn't mailed" {
-  tab = previewed_with_dates([
-    "Jo Kay,jo@b.org,,1/1/2027,Yes",
-    "Jo Kay,jo@b.org,,1/2/2027,No",
-    "Una Fox,una@b.org,,1/1/2027,Yes",
-  ])
-
+  tab = open_tab("/")
+  list = """
+    {dated_headings}
+    Jo Kay,jo@b.org,,1/1/2027,Yes
+    Jo Kay,jo@b.org,,1/2/2027,No
+    Una Fox,una@b.org,,1/1/2027,Yes
+    """
+  preview_list(tab, list, ticks: "Newsletters, Email")
   names = import_and_mail(tab)
   expect names.has("Una Fox") and not names.has("Jo Kay")
 }
@@ -219,16 +231,21 @@ test "however a newer refusal comes to be set aside, the older yes gets nobody m
   ]
 
   rows: List<Text> = ["{name},{email},07700 900999,1/1/2027,Yes,", each(refusals)]
-  names = import_and_mail(previewed_with_dates(each(rows, rows.reversed())))
+  tab = open_tab("/")
+  list = "{dated_headings}\n{each(rows, rows.reversed()).join("\n")}"
+  preview_list(tab, list, ticks: "Newsletters, Email")
+  names = import_and_mail(tab)
   expect names.has("Arun Nair") and not names.has(name)
 }
 
 test "a doubtful row that may withdraw a yes has to be decided before the import" {
-  tab = previewed_with_dates([
-    "Jo Kay,jo@b.org,,1/1/2027,Yes",
-    "Mrs Jo Kay,,,1/2/2027,Yes,no newsletters",
-  ])
-
+  tab = open_tab("/")
+  list = """
+    {dated_headings}
+    Jo Kay,jo@b.org,,1/1/2027,Yes
+    Mrs Jo Kay,,,1/2/2027,Yes,no newsletters
+    """
+  preview_list(tab, list, ticks: "Newsletters, Email")
   expect tab.has_text(role(:alert), "First decide about Mrs Jo Kay (row 2),")
   expect tab.is_disabled("Import 1 row")
   tab.type("Who is Mrs Jo Kay, in row 2?", "Same as Jo Kay (jo@b.org)")
@@ -238,7 +255,9 @@ test "a doubtful row that may withdraw a yes has to be decided before the import
 }
 
 test "an answer doesn't pass to a namesake when someone is added by hand meanwhile" {
-  tab = previewed(["Name,Address", "Jo Kay,1 Elm St", "Jo Kay,2 Oak St", "Mrs Jo Kay,8 Pond Road"])
+  tab = open_tab("/")
+  list = "Name,Address\nJo Kay,1 Elm St\nJo Kay,2 Oak St\nMrs Jo Kay,8 Pond Road"
+  preview_list(tab, list, ticks: "Newsletters, Post", signed_on: "2026-06-01")
   tab.type("Who is Jo Kay, in row 2?", "Someone new")
   tab.type("Who is Mrs Jo Kay, in row 3?", "Same as Jo Kay (2 Oak St)")
   add_by_hand(tab, "Una Fox")
@@ -256,7 +275,13 @@ fn add_by_hand(tab: BrowserTab, name: Str) {
 test "an answer is asked again exactly when the book has changed under it" {
   set_time_limit(120s)
   (change, in_another_tab) = (each("Una Fox", "Sue Hale", "replace"), each(false, true))
-  tab = previewed(["Name,Address", "Sue Hale,\"{mill_lane}\"", "Thomas Hale,\"{mill_lane}\""])
+  tab = open_tab("/")
+  list = """
+    Name,Address
+    Sue Hale,"{mill_lane}"
+    Thomas Hale,"{mill_lane}"
+    """
+  preview_list(tab, list, ticks: "Newsletters, Post", signed_on: "2026-06-01")
   tab.type("Who is Sue Hale, in row 1?", "Someone new")
   tab.type("Who is Thomas Hale, in row 2?", same_as_tom)
 

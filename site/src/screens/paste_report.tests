@@ -2,8 +2,7 @@ import test_tabs { css, open_tab, role }
 import ../sample { arun, ben, chloe, dawn_chorus, dev, issue_42, margaret, niamh }
 import ./helpers {
   bounce_report, change_detail, channel_for, download, included_in_issue_42, mark_as_sent, notes,
-  opt_out_report, outcomes, preview_newsletter_list, preview_report, reason_for, record_report,
-  statements_of,
+  opt_out_report, outcomes, preview_list, preview_report, reason_for, record_report, statements_of,
 }
 
 with test_tabs
@@ -90,7 +89,7 @@ test "a bounce belongs to the address, whatever its owner says and however it co
 
   change_detail(tab, arun, "Email", "")
   old_list = "Name;Address;Email\nArun Nair;18 Orchard Row, Wrenbury, WR4 7QT;arun@example.org"
-  preview_newsletter_list(tab, old_list, signed_on: "2026-06-01")
+  preview_list(tab, old_list, ticks: "Newsletters, Email, Post", signed_on: "2026-06-01")
   tab.click("Import 1 row")
   tab.visit("/supporters/{arun}")
   expect tab.texts(css(".facts dd"))[0] == "arun@example.org"

@@ -1,7 +1,7 @@
 // Importing lists that have phone numbers in them, or things that look like them.
 import test_tabs { css, open_tab }
 import ../sample { first_added, peter, second_added }
-import ./helpers { included_in_issue_42, notes, outcomes, preview_newsletter_list }
+import ./helpers { included_in_issue_42, notes, outcomes, preview_list }
 
 with test_tabs
 
@@ -13,7 +13,7 @@ test "without headings, a date isn't taken for a phone number" {
     Peter Novak,novak@example.org,2026-02-30
     {ivy}
     """
-  preview_newsletter_list(tab, rows, signed_on: "2027-02-01")
+  preview_list(tab, rows, ticks: "Newsletters, Email, Post", signed_on: "2027-02-01")
   expect outcomes(tab) == List<Text>.filled(3, "Can’t be imported")
   for row in 1..=2 {
     expect notes(tab, row)[0].starts_with("It has a cell that belongs to no")
@@ -44,7 +44,7 @@ test "of a row's phone and mobile the mobile is kept, and either finds a support
   }
 
   tab = open_tab("/")
-  preview_newsletter_list(tab, lines.join("\n"), signed_on: "2026-06-01")
+  preview_list(tab, lines.join("\n"), ticks: "Newsletters, Email, Post", signed_on: "2026-06-01")
   expect outcomes(tab) == ["New supporter", "New supporter", "Needs your decision"]
   expect notes(tab, 1)[1..] == ["The other number, 01632 960200, isn’t kept"]
   expect notes(tab, 2).size == 1

@@ -1,7 +1,7 @@
 // Importing lists in which people say no.
 import test_tabs { BrowserTab, css, open_tab }
 import ../sample { arun, first_added, issue_42, margaret, mill_lane, owl_appeal, peter, tom }
-import ./helpers { included_in_issue_42, notes, outcomes, preview_newsletter_list }
+import ./helpers { included_in_issue_42, notes, outcomes, preview_list }
 
 with test_tabs
 
@@ -19,13 +19,14 @@ fn refused_in_february(tab: BrowserTab) -> List<Text> {
 
 test "a No under Consent is recorded, and an older list doesn't undo it" {
   tab = open_tab("/")
-  preview_newsletter_list(tab, """
+  list = """
     Name,Email,Date,Consent
     Margaret Hale,m.hale@example.org,01/02/2027,No
     Ben Sutherland,ben@example.org,01/01/2027,FALSE
     Dev Kapoor,dev@example.org,01/02/2027,
     Aaron Abbs,aa@example.org,01/02/2027,n
-    """)
+    """
+  preview_list(tab, list, ticks: "Newsletters, Email, Post")
   expect outcomes(tab)
     == ["Already a supporter", "Already a supporter", "Can’t be imported", "New supporter"]
   expect notes(tab, 4) == ["1 Feb 2027: No to newsletters by email or post"]
@@ -39,7 +40,8 @@ test "a No under Consent is recorded, and an older list doesn't undo it" {
   tab.visit("/campaigns/{owl_appeal}")
   expect tab.texts(css("tbody td:first-child")).has("Margaret Hale")
 
-  preview_newsletter_list(tab, "Name,Email\nAaron Abbs,aa@example.org", signed_on: "2026-06-01")
+  older = "Name,Email\nAaron Abbs,aa@example.org"
+  preview_list(tab, older, ticks: "Newsletters, Email, Post", signed_on: "2026-06-01")
   expect outcomes(tab) == ["Refusal stands"]
   tab.click("Import 1 row")
   expect refused_in_february(tab) == ["Aaron Abbs", "Margaret Hale"]
@@ -52,7 +54,8 @@ test "a No grants nothing, and outranks an older yes whichever row comes first" 
   ]
   tab = open_tab("/")
   lines = each(rows, rows.reversed()).join("\n")
-  preview_newsletter_list(tab, "Name,Email,Date,Consent,Wishes\n{lines}")
+  list = "Name,Email,Date,Consent,Wishes\n{lines}"
+  preview_list(tab, list, ticks: "Newsletters, Email, Post")
   tab.click("Import 2 rows")
   expect tab.is_visible("27 people in the book")
   expect refused_in_february(tab) == ["Aaron Abbs"]
@@ -62,16 +65,13 @@ test "a No grants nothing, and outranks an older yes whichever row comes first" 
 }
 
 test "a No needs no ticks, and is then a no to everything, but a yes still does" {
-  tab = open_tab("/import")
-  tab.paste(
-    "The list",
+  tab = open_tab("/")
+  list = """
+    Name,Email,Date,Consent
+    Margaret Hale,m.hale@example.org,01/02/2027,0
+    Bea Cole,bea@example.org,01/02/2027,1
     """
-      Name,Email,Date,Consent
-      Margaret Hale,m.hale@example.org,01/02/2027,0
-      Bea Cole,bea@example.org,01/02/2027,1
-      """,
-  )
-  tab.click("Preview")
+  preview_list(tab, list)
   expect notes(tab, 1) == ["1 Feb 2027: No to everything"]
   expect notes(tab, 2)
     == ["A yes needs a topic and a channel. Go back and tick those that people signed up for."]
@@ -79,13 +79,14 @@ test "a No needs no ticks, and is then a no to everything, but a yes still does"
 
 test "a yes that follows a no and a comma is quoted, and its row gives no yes at all" {
   tab = open_tab("/")
-  preview_newsletter_list(tab, """
+  list = """
     Name,Email,Date,Wishes
     Arun Nair,arun@example.org,01/02/2027,"Stop appeals by post, events by email"
     Aaron Abbs,aa@example.org,01/01/2027,
     Aaron Abbs,aa@example.org,01/02/2027,"No calls, emails about newsletters"
     Bea Cole,bea@example.org,01/02/2027,No appeals. Newsletters by email
-    """)
+    """
+  preview_list(tab, list, ticks: "Newsletters, Email, Post")
   by_hand = "is doubtful, so this row gives no yes. Record what they meant by hand."
   expect notes(tab, 1) == ["1 Feb 2027: No to appeals by post", "“events by email” {by_hand}"]
   expect notes(tab, 2) == ["Its yes is left out, since row 3 may be a newer refusal from them."]
@@ -109,11 +110,12 @@ test "the statement form still reads such a yes, since its squares are checked" 
 
 test "doubtful words stop the older yes of whoever their row is settled as, and nobody else's" {
   tab = open_tab("/")
-  preview_newsletter_list(tab, """
+  list = """
     Name,Address,Date,Wishes
     Tom Hale,"4 Mill Lane, Ashcombe, AS1 2DW",01/02/2027,
     T. Hale,"4 Mill Lane, Ashcombe, AS1 2DW",02/02/2027,"No calls, letters about newsletters"
-    """)
+    """
+  preview_list(tab, list, ticks: "Newsletters, Email, Post")
   question = "Who is T. Hale, in row 2?"
   expect tab.is_disabled("Import 1 row")
   tab.type(question, "Same as Margaret Hale (m.hale@example.org · {mill_lane})")
@@ -126,8 +128,7 @@ test "doubtful words stop the older yes of whoever their row is settled as, and 
   expect not included_in_issue_42(tab).has("Tom Hale")
 }
 
-fn import_and_strike_out(tab: BrowserTab, list: Str, person: Int) {
-  preview_newsletter_list(tab, list)
+fn import_and_strike_out(tab: BrowserTab, person: Int) {
   tab.click("Import 1 row")
   tab.visit("/supporters/{person}")
   tab.click("Strike out the sign-up list of 1 Feb 2027")
@@ -140,8 +141,9 @@ const struck_out =
 test "a row that repeats a struck-out statement says so, and counts for nothing" {
   tab = open_tab("/")
   list = "Name,Email,Date,Wishes\nMargaret Hale,m.hale@example.org,01/02/2027,no newsletters"
-  import_and_strike_out(tab, list, margaret)
-  preview_newsletter_list(tab, list)
+  preview_list(tab, list, ticks: "Newsletters, Email, Post")
+  import_and_strike_out(tab, margaret)
+  preview_list(tab, list, ticks: "Newsletters, Email, Post")
   expect outcomes(tab) == ["Already imported"] and not tab.is_visible(css(".notes select"))
   expect notes(tab, 1) == ["1 Feb 2027: No to newsletters", struck_out]
   expect tab.is_disabled("Import 0 rows")
@@ -151,24 +153,23 @@ test "a row that repeats a struck-out statement says so, and counts for nothing"
 test "a struck-out yes doesn't come back when the list's boxes are ticked in another order" {
   tab = open_tab("/")
   list = "Name;Email;Address;Date\nPeter Novak;novak@example.org;30 Station Road;01/02/2027"
-  import_and_strike_out(tab, list, peter)
-  tab.visit("/import")
-  tab.paste("The list", list)
-  for target in ["Post", "Email", "Newsletters", "Preview"] { tab.click(target) }
+  preview_list(tab, list, ticks: "Newsletters, Email, Post")
+  import_and_strike_out(tab, peter)
+  preview_list(tab, list, ticks: "Post, Email, Newsletters")
   expect outcomes(tab) == ["Already imported"] and notes(tab, 1).has(struck_out)
 }
 
 test "a yes under Opt out is a No, a blank or a no changes nothing, and any other mark is unread" {
   tab = open_tab("/")
-  preview_newsletter_list(tab, """
+  list = """
     Name,Email,Date,Opt out
     Peter Novak,novak@example.org,20/02/2027,Yes
     Margaret Hale,m.hale@example.org,20/02/2027,TRUE
     Aaron Abbs,aa@example.org,20/02/2027,
     Bea Cole,bea@example.org,20/02/2027,No
     Cal Dunn,cal@example.org,20/02/2027,maybe
-    """)
-
+    """
+  preview_list(tab, list, ticks: "Newsletters, Email, Post")
   for row in [1, 2] {
     expect notes(tab, row) == ["20 Feb 2027: No to newsletters by email or post"]
   }
@@ -187,8 +188,7 @@ test "a yes under Opt out is a No, a blank or a no changes nothing, and any othe
 }
 
 test "a list of opt-outs needs no ticks, and then refuses everything" {
-  tab = open_tab("/import")
-  tab.paste("The list", "Name,Email,Date,Unsubscribed\nDev Kapoor,dev@example.org,20/02/2027,y")
-  tab.click("Preview")
+  tab = open_tab("/")
+  preview_list(tab, "Name,Email,Date,Unsubscribed\nDev Kapoor,dev@example.org,20/02/2027,y")
   expect notes(tab, 1) == ["20 Feb 2027: No to everything"]
 }

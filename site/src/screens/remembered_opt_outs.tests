@@ -2,8 +2,7 @@
 import test_tabs { css, open_tab, role }
 import ../sample { first_added }
 import ./helpers {
-  included_in_issue_42, notes, opt_out_report, outcomes, preview_newsletter_list, record_report,
-  statements_of,
+  included_in_issue_42, notes, opt_out_report, outcomes, preview_list, record_report, statements_of,
 }
 
 with test_tabs
@@ -15,7 +14,7 @@ const zoes_opt_out = "Mailer's report: zoe@example.org"
 test "a sign-up list's preview says that a remembered no stands" {
   tab = open_tab("/")
   record_report(tab, "Opt-outs", opt_out_report)
-  preview_newsletter_list(tab, zoes_row, signed_on: "2026-06-01")
+  preview_list(tab, zoes_row, ticks: "Newsletters, Email, Post", signed_on: "2026-06-01")
   expect outcomes(tab) == ["Refusal stands"]
   expect notes(tab, 1) == [
     "1 Jun 2026: Yes to newsletters by email",
@@ -29,7 +28,7 @@ test "only a later yes outranks an opt-out, whichever is pasted first" {
   (signed_on, is_report_first) = (each("2026-06-01", "2027-02-22", "2027-02-23"), each(true, false))
   tab = open_tab("/")
   if is_report_first { record_report(tab, "Opt-outs", opt_out_report) }
-  preview_newsletter_list(tab, zoes_row, signed_on: signed_on)
+  preview_list(tab, zoes_row, ticks: "Newsletters, Email, Post", signed_on: signed_on)
   tab.click("Import 1 row")
   if not is_report_first { record_report(tab, "Opt-outs", opt_out_report) }
   expect statements_of(tab, zoe).sorted() == [zoes_opt_out, "Sign-up list"]

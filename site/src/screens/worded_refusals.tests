@@ -1,7 +1,7 @@
 // Refusals in people's own words, in a pasted list and in the statement form.
 import test_tabs { BrowserTab, css, open_tab }
 import ../sample { margaret, owl_appeal }
-import ./helpers { channel_for, included_in_issue_42, notes, outcomes, preview_recent_list }
+import ./helpers { channel_for, included_in_issue_42, notes, outcomes, preview_list }
 
 with test_tabs
 
@@ -9,11 +9,7 @@ const devs_cells = "Dev Kapoor,dev@example.org"
 const graces_cells = "Grace Okafor,grace@example.org"
 const peters_cells = "Peter Novak,novak@example.org"
 
-fn previewed(cells: Str, words: Str) -> BrowserTab {
-  tab = open_tab("/")
-  preview_recent_list(tab, "Name,Email,Wishes\n{cells},\"{words}\"")
-  tab
-}
+fn list_of(cells: Str, words: Str) -> Text { "Name,Email,Wishes\n{cells},\"{words}\"" }
 
 // Leaves Margaret Hale's statement form open, and gives what it would record.
 fn filled_in(tab: BrowserTab, words: Str) -> List<Text> {
@@ -24,7 +20,8 @@ fn filled_in(tab: BrowserTab, words: Str) -> List<Text> {
 }
 
 fn expect_handed_back(words: Str, clause: Str) -> BrowserTab {
-  tab = previewed(devs_cells, words)
+  (tab, list) = (open_tab("/"), list_of(devs_cells, words))
+  preview_list(tab, list, ticks: "Newsletters, Appeals, Email, Post", signed_on: "2027-02-25")
   expect outcomes(tab) == ["Can’t be imported"] and tab.is_disabled("Import 0 rows")
   expect notes(tab, 1) == ["“{clause}” wasn’t understood. Record this one by hand."]
   expect channel_for(tab, "Dev Kapoor", campaign: owl_appeal) is none
@@ -62,7 +59,8 @@ test "words that can only mean one thing are still read" {
 
 test "a dash after a no is a comma, so what follows is doubtful in a list" {
   words = "No appeals - newsletters by email"
-  tab = previewed(graces_cells, words)
+  (tab, list) = (open_tab("/"), list_of(graces_cells, words))
+  preview_list(tab, list, ticks: "Newsletters, Appeals, Email, Post", signed_on: "2027-02-25")
   expect notes(tab, 1) == [
     "25 Feb 2027: No to appeals",
     "“newsletters by email” is doubtful, so this row gives no yes. Record what they meant by hand.",
@@ -80,7 +78,8 @@ test "what follows that dash isn't taken for part of the refusal" {
 
 test "a full stop ends a sentence without a space after it" {
   words = "No appeals.Newsletters by email"
-  tab = previewed(graces_cells, words)
+  (tab, list) = (open_tab("/"), list_of(graces_cells, words))
+  preview_list(tab, list, ticks: "Newsletters, Appeals, Email, Post", signed_on: "2027-02-25")
   expect notes(tab, 1) == ["25 Feb 2027: Yes to newsletters by email. No to appeals"]
   expect filled_in(tab, words) == ["Yes to newsletters by email. No to appeals."]
 }
@@ -98,7 +97,8 @@ test "a no beats the yes before it, and the list's ticks don't take its place" {
     (devs_cells, "Events by email. No events", "No to events"),
   )
 
-  tab = previewed(cells, words)
+  (tab, list) = (open_tab("/"), list_of(cells, words))
+  preview_list(tab, list, ticks: "Newsletters, Appeals, Email, Post", signed_on: "2027-02-25")
   expect notes(tab, 1) == ["25 Feb 2027: {meaning}"]
   tab.click("Import 1 row")
   expect included_in_issue_42(tab).size == 15
