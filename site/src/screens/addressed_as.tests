@@ -5,8 +5,8 @@ import ../sample {
   owl_appeal, tom, walter,
 }
 import ./helpers {
-  change_detail, choose_backup, download, lines_shown, mark_as_sent, move_household, set_line,
-  type_line,
+  change_detail, choose_backup, download, downloads, lines_shown, mark_as_sent, move_household,
+  record_statement, set_line, type_detail, type_line,
 }
 
 with test_tabs
@@ -48,10 +48,6 @@ test "lines are shown, and address a draft's letters but not a sent mailing's" {
   tab.visit("/campaigns/{issue_42}")
   expect tab.texts(css("tbody td:first-child")).filter(name => name.contains("MacLeod"))
     == ["Iain MacLeod", "Morag MacLeod"]
-}
-
-fn downloads(tab: BrowserTab) -> List<List<Text>> {
-  ["Post list", "Email list", "Full record, with reasons"].map(item => download(tab, item))
 }
 
 test "a sent mailing keeps the lines that it went with, and isn't out of date when they change" {
@@ -108,10 +104,7 @@ test "someone who lives alone has a line until they ask for their own letter, or
   expect_counts(tab, 16, 7)
   expect envelopes(tab, issue_42)[6] == "The Rev. G. Ellery"
 
-  tab.visit("/supporters/{george}")
-  tab.click("Record a statement")
-  tab.type("In their words", "a letter of my own")
-  tab.click("Record it")
+  record_statement(tab, george, "a letter of my own")
   expect envelopes(tab, issue_42)[6] == "George Ellery"
   expect lines_shown(tab) == ["The Rev. G. Ellery"]
 
@@ -211,9 +204,7 @@ test "a list isn't locked with a line that changed while the question was open" 
 
 // Leaves the form open, and gives its warnings.
 fn type_address(tab: BrowserTab, person: Int, address: Str) -> List<Text> {
-  tab.visit("/supporters/{person}")
-  tab.click("Edit details")
-  tab.type(role(:field, "Address"), address)
+  type_detail(tab, person, "Address", address)
   tab.texts(css("dialog .warning"))
 }
 

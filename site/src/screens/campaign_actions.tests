@@ -1,15 +1,10 @@
 import test_tabs { BrowserTab, css, open_blank_tab, open_tab, role, wait }
 import ../sample { arun, ben, glebe_close, issue_42, margaret, mill_lane, owl_appeal, second_added }
-import ./helpers { download, mark_as_sent, move_household, preview_list }
+import ./helpers {
+  change_detail, download, downloads, mark_as_sent, move_household, preview_list, record_statement,
+}
 
 with test_tabs
-
-fn record(tab: BrowserTab, person: Int, words: Str) {
-  tab.visit("/supporters/{person}")
-  tab.click("Record a statement")
-  tab.type("In their words", words)
-  tab.click("Record it")
-}
 
 test "a sent list stays as it was when someone later refuses, and says not to reuse it" {
   tab = open_tab("/campaigns/{issue_42}")
@@ -17,7 +12,7 @@ test "a sent list stays as it was when someone later refuses, and says not to re
   mark_as_sent(tab)
   expect tab.texts(css(".stage .badge")) == ["Sent"] and not tab.is_visible(css(".withdrawals"))
 
-  record(tab, arun, "no email")
+  record_statement(tab, arun, "no email")
   tab.click("Edit details")
   tab.type("Name", "Arun Nair-Lee")
   tab.type("Email", "lee@example.org")
@@ -42,7 +37,7 @@ test "those who were just contacted are left out of the next campaign until they
 test "a refusal that's recorded in another tab stops a list that was about to be locked" {
   tab = open_tab("/campaigns/{issue_42}")
   tab.click("Mark as sent")
-  record(open_tab("/"), margaret, "no newsletters")
+  record_statement(open_tab("/"), margaret, "no newsletters")
   tab.click("Lock the list")
   expect tab.has_text(css(".toast"), "The list changed")
   expect tab.texts(css(".stage .badge")) == ["Draft"]
@@ -81,10 +76,7 @@ test "a letter to two spellings of a postcode is still one after a reload, and a
   tab.click("Import 2 rows")
   tab.visit("/campaigns/{issue_42}")
   mark_as_sent(tab)
-  tab.visit("/supporters/{second_added}")
-  tab.click("Edit details")
-  tab.type("Address", "The Barn")
-  tab.click("Save")
+  change_detail(tab, second_added, "Address", "The Barn")
   tab.visit("/campaigns/{issue_42}")
   tab.reload()
   expect tab.texts(css(".included h3")) == ["Email: 6", "Post: 11, in 7 letters"]
@@ -130,20 +122,11 @@ test "a draft whose day has passed is worked out for today, and can be sent" {
 }
 
 test "a name can't run as a formula in a download" {
-  tab = open_tab("/supporters/{arun}")
-  tab.click("Edit details")
-  tab.type("Name", "=SUM(A1)")
-  tab.click("Save")
+  tab = open_tab("/")
+  change_detail(tab, arun, "Name", "=SUM(A1)")
   tab.visit("/campaigns/{issue_42}")
   mark_as_sent(tab)
   expect download(tab, "Email list")[1] == "'=SUM(A1)|arun@example.org"
-}
-
-fn edit_detail(tab: BrowserTab, person: Int, field: Str, text: Str) {
-  tab.visit("/supporters/{person}")
-  tab.click("Edit details")
-  tab.type(field, text)
-  tab.click("Save")
 }
 
 fn warnings(tab: BrowserTab) -> List<Text> {
@@ -157,21 +140,17 @@ fn warning_for(names: Str) -> List<Text> {
   ]
 }
 
-fn downloads(tab: BrowserTab) -> List<List<Text>> {
-  ["Email list", "Post list", "Full record, with reasons"].map(item => download(tab, item))
-}
-
 test "a sent list says not to reuse it once someone has left the address that it went to" {
   tab = open_tab("/campaigns/{issue_42}")
   mark_as_sent(tab)
   as_sent = downloads(tab)
   expect warnings(tab) == []
-  edit_detail(tab, arun, "Address", "The Barn")
+  change_detail(tab, arun, "Address", "The Barn")
   move_household(tab, glebe_close, "9 glebe close, fenny cross, FC24TU")
   expect warnings(tab) == []
   move_household(tab, mill_lane, "2 New Road, Ashcombe, AS1 3AA")
   expect warnings(tab) == warning_for("Margaret Hale")
-  edit_detail(tab, ben, "Email", "sutherland@example.org")
+  change_detail(tab, ben, "Email", "sutherland@example.org")
   expect warnings(tab) == warning_for("Margaret Hale and Ben Sutherland")
   expect downloads(tab) == as_sent
 }

@@ -16,6 +16,10 @@ pub fn download(tab: BrowserTab, item: Str) -> List<Text> {
   csv.rows(files[files.size - 1].text(), ',').map(cells => cells.join("|"))
 }
 
+pub fn downloads(tab: BrowserTab) -> List<List<Text>> {
+  ["Post list", "Email list", "Full record, with reasons"].map(item => download(tab, item))
+}
+
 pub fn choose_backup(tab: BrowserTab, contents: [u8]) {
   tab.visit("/settings")
   tab.click("Restore a backup")
@@ -60,10 +64,43 @@ pub fn channel_for(tab: BrowserTab, name: Str, campaign: Int = issue_42) -> Text
   tab.texts(css("tbody td:nth-child(2)"))[at]
 }
 
-pub fn change_detail(tab: BrowserTab, person: Int, field: Str, text: Str) {
+// Leaves the form open.
+pub fn type_statement(tab: BrowserTab, person: Int, words: Str) {
+  tab.visit("/supporters/{person}")
+  tab.click("Record a statement")
+  tab.type("In their words", words)
+}
+
+pub fn record_statement(tab: BrowserTab, person: Int, words: Str) {
+  type_statement(tab, person, words)
+  tab.click("Record it")
+}
+
+// `statement` is such as "the letter of 30 May 2025".
+pub fn strike_out(tab: BrowserTab, person: Int, statement: Str) {
+  tab.visit("/supporters/{person}")
+  tab.click("Strike out {statement}")
+  tab.click(css("dialog .danger"))
+}
+
+// It goes by the link, since a reload would lose a pasted list.
+pub fn add_by_hand(tab: BrowserTab, name: Str, email: Str = "") {
+  tab.click(role(:link, "Supporters"))
+  tab.click("Add a supporter")
+  tab.type(role(:field, "Name"), name)
+  if not email.is_empty() { tab.type(role(:field, "Email"), email) }
+  tab.click("Save")
+}
+
+// Leaves the form open.
+pub fn type_detail(tab: BrowserTab, person: Int, field: Str, text: Str) {
   tab.visit("/supporters/{person}")
   tab.click("Edit details")
   tab.type(role(:field, field), text)
+}
+
+pub fn change_detail(tab: BrowserTab, person: Int, field: Str, text: Str) {
+  type_detail(tab, person, field, text)
   tab.click("Save")
 }
 

@@ -1,7 +1,7 @@
 // In the sample, Tom Hale said no to newsletters after each of these lists was signed.
 import test_tabs { BrowserTab, css, open_tab, role }
 import ../sample { dawn_chorus, first_added, issue_42, margaret, mill_lane, second_added }
-import ./helpers { included_in_issue_42, outcomes, preview_list }
+import ./helpers { add_by_hand, included_in_issue_42, move_household, outcomes, preview_list }
 
 with test_tabs
 
@@ -78,10 +78,7 @@ test "a list with the surname first finds a supporter, and makes one household o
   expect tab.texts(css(".included h3")) == ["Email: 6", "Post: 11, in 7 letters"]
   expect tab.texts(css(".envelope b")).last() == "Jo Kay & Al Kay"
 
-  tab.visit("/households")
-  tab.click("Move 1 Elm Street, AB1 2CD")
-  tab.type("New address", "The Barn")
-  tab.click("Save")
+  move_household(tab, "1 Elm Street, AB1 2CD", "The Barn")
   for (person, housemate) in [(first_added, "Al Kay"), (second_added, "Jo Kay")] {
     tab.visit("/supporters/{person}")
     expect tab.texts(css(".facts dd"))[2..4] == ["The Barn", housemate]
@@ -263,13 +260,6 @@ test "an answer doesn't pass to a namesake when someone is added by hand meanwhi
   add_by_hand(tab, "Una Fox")
   tab.click(role(:link, "Import"))
   expect outcomes(tab)[2] == "Needs your decision"
-}
-
-fn add_by_hand(tab: BrowserTab, name: Str) {
-  tab.click(role(:link, "Supporters"))
-  tab.click("Add a supporter")
-  tab.type(role(:field, "Name"), name)
-  tab.click("Save")
 }
 
 test "an answer is asked again exactly when the book has changed under it" {

@@ -1,5 +1,6 @@
 import test_tabs { BrowserTab, css, open_tab }
 import ../sample { alice }
+import ./helpers { strike_out }
 
 with test_tabs
 
@@ -33,9 +34,8 @@ test "a tile is filled by its share of all the supporters" {
 }
 
 test "a statement that's struck out isn't among the latest" {
-  tab = open_tab("/supporters/{alice}")
-  tab.click("Strike out the phone call of 26 Feb 2027")
-  tab.click(css("dialog .danger"))
+  tab = open_tab("/")
+  strike_out(tab, alice, "the phone call of 26 Feb 2027")
   tab.click("Overview")
   expect tab.texts(css(".quotes a")) == ["Rosa Marín", "Dev Kapoor", "Ben Sutherland"]
 }

@@ -1,8 +1,9 @@
 import test_tabs { css, open_tab, role }
 import ../sample { arun, ben, chloe, dawn_chorus, dev, issue_42, margaret, niamh }
 import ./helpers {
-  bounce_report, change_detail, channel_for, download, included_in_issue_42, mark_as_sent, notes,
-  opt_out_report, outcomes, preview_list, preview_report, reason_for, record_report, statements_of,
+  bounce_report, change_detail, channel_for, downloads, included_in_issue_42, mark_as_sent, notes,
+  opt_out_report, outcomes, preview_list, preview_report, reason_for, record_report,
+  record_statement, statements_of, strike_out,
 }
 
 with test_tabs
@@ -37,9 +38,7 @@ test "a report of opt-outs is previewed, recorded and then known as a repeat" {
 test "an opt-out that's struck out isn't brought back by its report, or by its address" {
   tab = open_tab("/")
   record_report(tab, "Opt-outs", opt_out_report)
-  tab.visit("/supporters/{dev}")
-  tab.click("Strike out the mailer's report of 21 Feb 2027")
-  tab.click(css("dialog .danger"))
+  strike_out(tab, dev, "the mailer's report of 21 Feb 2027")
   expect included_in_issue_42(tab).has("Dev Kapoor")
 
   record_report(tab, "Opt-outs", "{opt_out_report}\nnew@example.org,,,2027-02-22")
@@ -52,8 +51,7 @@ test "an opt-out that's struck out isn't brought back by its report, or by its a
 test "an opt-out finds who a mailing reached, and a bounce adds to the mailing's warning" {
   tab = open_tab("/campaigns/{issue_42}")
   mark_as_sent(tab)
-  sheets: List<Text> = ["Email list", "Post list", "Full record, with reasons"]
-  as_sent = sheets.map(sheet => download(tab, sheet))
+  as_sent = downloads(tab)
   change_detail(tab, ben, "Email", "sutherland@example.org")
   record_report(tab, "Opt-outs", "ben@example.org", dated: "2027-03-01")
   expect statements_of(tab, ben)[0] == "Mailer's report: ben@example.org"
@@ -63,7 +61,7 @@ test "an opt-out finds who a mailing reached, and a bounce adds to the mailing's
   record_report(tab, "Bounces", "fatima@example.org", dated: "2027-03-01")
   tab.visit("/campaigns/{issue_42}")
   expect tab.has_text(css(".withdrawals"), "list. Fatima Rahman and Ben Sutherland couldn’t")
-  expect sheets.map(sheet => download(tab, sheet)) == as_sent
+  expect downloads(tab) == as_sent
 }
 
 test "a bounce belongs to the address, whatever its owner says and however it comes back" {
@@ -76,10 +74,7 @@ test "a bounce belongs to the address, whatever its owner says and however it co
   expect channel_for(tab, "Arun Nair") == "Post" and channel_for(tab, "Margaret Hale") == "Post"
   expect reason_for(tab, "Ben Sutherland") == bounced
 
-  tab.visit("/supporters/{ben}")
-  tab.click("Record a statement")
-  tab.type("In their words", "newsletters by email")
-  tab.click("Record it")
+  record_statement(tab, ben, "newsletters by email")
   expect reason_for(tab, "Ben Sutherland") == bounced
   change_detail(tab, ben, "Email", "sutherland@example.org")
   expect tab.texts(css(".today span")) == ["Reachable"]

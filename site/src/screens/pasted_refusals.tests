@@ -1,7 +1,9 @@
 // Importing lists in which people say no.
 import test_tabs { BrowserTab, css, open_tab }
 import ../sample { arun, first_added, issue_42, margaret, mill_lane, owl_appeal, peter, tom }
-import ./helpers { included_in_issue_42, notes, outcomes, preview_list }
+import ./helpers {
+  included_in_issue_42, notes, outcomes, preview_list, record_statement, strike_out,
+}
 
 with test_tabs
 
@@ -101,10 +103,8 @@ test "a yes that follows a no and a comma is quoted, and its row gives no yes at
 }
 
 test "the statement form still reads such a yes, since its squares are checked" {
-  tab = open_tab("/supporters/{arun}")
-  tab.click("Record a statement")
-  tab.type("In their words", "Stop appeals by post, events by email")
-  tab.click("Record it")
+  tab = open_tab("/")
+  record_statement(tab, arun, "Stop appeals by post, events by email")
   expect tab.texts(css(".timeline p"))[..2] == ["Yes to events by email", "No to appeals by post"]
 }
 
@@ -130,9 +130,7 @@ test "doubtful words stop the older yes of whoever their row is settled as, and 
 
 fn import_and_strike_out(tab: BrowserTab, person: Int) {
   tab.click("Import 1 row")
-  tab.visit("/supporters/{person}")
-  tab.click("Strike out the sign-up list of 1 Feb 2027")
-  tab.click(css("dialog .danger"))
+  strike_out(tab, person, "the sign-up list of 1 Feb 2027")
 }
 
 const struck_out =

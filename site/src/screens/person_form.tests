@@ -1,6 +1,6 @@
 import test_tabs { BrowserTab, css, open_tab, role }
 import ../sample { first_added, margaret, walter }
-import ./helpers { included_in_issue_42 }
+import ./helpers { change_detail, included_in_issue_42 }
 
 with test_tabs
 
@@ -128,10 +128,8 @@ test "declining to reopen a record saves nothing, and leaves the form as it was 
 }
 
 test "changing why a record is closed asks nothing" {
-  tab = open_tab("/supporters/{walter}")
-  tab.click("Edit details")
-  tab.type("Record", "Closed: Gone away")
-  tab.click("Save")
+  tab = open_tab("/")
+  change_detail(tab, walter, "Record", "Closed: Gone away")
   expect tab.texts(css(".today span")) == ["Closed", "Gone away"]
 }
 

@@ -1,8 +1,9 @@
 // The mailer's report has an opt-out of 22 February for Zoe, who isn't in the book.
-import test_tabs { css, open_tab, role }
+import test_tabs { css, open_tab }
 import ../sample { first_added }
 import ./helpers {
-  included_in_issue_42, notes, opt_out_report, outcomes, preview_list, record_report, statements_of,
+  add_by_hand, included_in_issue_42, notes, opt_out_report, outcomes, preview_list, record_report,
+  statements_of,
 }
 
 with test_tabs
@@ -45,10 +46,7 @@ test "someone who's added by hand gets the opt-out, unless it has been cleared" 
     }
   }
 
-  for target in ["Supporters", "Add a supporter"] { tab.click(target) }
-  tab.type(role(:field, "Name"), "Zoe Park")
-  tab.type(role(:field, "Email"), "zoe@example.org")
-  tab.click("Save")
+  add_by_hand(tab, "Zoe Park", email: "zoe@example.org")
   expect tab.texts(css("h1")) == ["Zoe Park"]
   expect tab.texts(css(".timeline time, .said b"))
     == if is_cleared { [] } else { ["22 Feb 2027", zoes_opt_out] }

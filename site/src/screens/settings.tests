@@ -1,6 +1,9 @@
 import test_tabs { BrowserTab, css, open_tab, role }
 import ../sample { arun, issue_42, margaret, tom }
-import ./helpers { choose_backup, mark_as_sent, record_report }
+import ./helpers {
+  add_by_hand, change_detail, choose_backup, mark_as_sent, record_report, record_statement,
+  strike_out,
+}
 
 with test_tabs
 
@@ -52,14 +55,8 @@ test "a backup brings the book back, and an older one says what it would lose" {
 
   tab.visit("/campaigns/{issue_42}")
   expect tab.texts(css(".crowd h2")) == ["15 included", "11 left out"]
-  tab.click("Mark as sent")
-  tab.click("Lock the list")
-  for person in [margaret, arun] {
-    tab.visit("/supporters/{person}")
-    tab.click("Record a statement")
-    tab.type("In their words", "no appeals")
-    tab.click("Record it")
-  }
+  mark_as_sent(tab)
+  for person in [margaret, arun] { record_statement(tab, person, "no appeals") }
 
   choose_backup(tab, backup)
   expect tab.has_text(css("dialog"), "You’ll lose 2 statements and 1 sent mailing,")
@@ -105,10 +102,7 @@ fn adopt_sample(tab: BrowserTab) -> Text {
 }
 
 fn close_record(tab: BrowserTab) {
-  tab.visit("/supporters/{margaret}")
-  tab.click("Edit details")
-  tab.type("Record", "Closed: Asked to leave")
-  tab.click("Save")
+  change_detail(tab, margaret, "Record", "Closed: Asked to leave")
 }
 
 test "a backup that would reopen someone's record says so" {
@@ -135,9 +129,7 @@ test "nothing is lost to a backup unmentioned, even if it was saved while the qu
 fn make_something_to_lose(tab: BrowserTab, loss: Loss) -> Text {
   match loss {
     :supporter => {
-      for target in ["Supporters", "Add a supporter"] { tab.click(target) }
-      tab.type(role(:field, "Name"), "Una Fox")
-      tab.click("Save")
+      add_by_hand(tab, "Una Fox")
       "supporter"
     }
     :statement => {
@@ -148,8 +140,7 @@ fn make_something_to_lose(tab: BrowserTab, loss: Loss) -> Text {
       "statement"
     }
     :strike_out => {
-      tab.click("Strike out the letter of 30 May 2025")
-      tab.click(css("dialog .danger"))
+      strike_out(tab, tom, "the letter of 30 May 2025")
       "statement"
     }
     :closure => {

@@ -1,6 +1,6 @@
 import test_tabs { css, open_tab }
 import ../sample { hannah, lucy, peter, priya, rosa, tom, unknown_id }
-import ./helpers { included_in_issue_42 }
+import ./helpers { included_in_issue_42, record_statement, strike_out }
 
 with test_tabs
 
@@ -65,12 +65,9 @@ test "a page shows someone's own limits, and the mailings that they were left ou
 }
 
 test "reinstating a statement asks first, by name, and only a yes does it" {
-  tab = open_tab("/supporters/{peter}")
-  tab.click("Record a statement")
-  tab.type("In their words", "newsletters by email")
-  tab.click("Record it")
-  tab.click("Strike out the phone call of 1 Mar 2027")
-  tab.click(css("dialog .danger"))
+  tab = open_tab("/")
+  record_statement(tab, peter, "newsletters by email")
+  strike_out(tab, peter, "the phone call of 1 Mar 2027")
 
   tab.click("Reinstate the phone call of 1 Mar 2027")
   expect tab.has_text(css("dialog"), "Peter Novak may then be contacted again")

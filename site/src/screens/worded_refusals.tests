@@ -1,7 +1,9 @@
 // Refusals in people's own words, in a pasted list and in the statement form.
 import test_tabs { BrowserTab, css, open_tab }
 import ../sample { margaret, owl_appeal }
-import ./helpers { channel_for, included_in_issue_42, notes, outcomes, preview_list }
+import ./helpers {
+  channel_for, included_in_issue_42, notes, outcomes, preview_list, type_statement,
+}
 
 with test_tabs
 
@@ -13,9 +15,7 @@ fn list_of(cells: Str, words: Str) -> Text { "Name,Email,Wishes\n{cells},\"{word
 
 // Leaves Margaret Hale's statement form open, and gives what it would record.
 fn filled_in(tab: BrowserTab, words: Str) -> List<Text> {
-  tab.visit("/supporters/{margaret}")
-  tab.click("Record a statement")
-  tab.type("In their words", words)
+  type_statement(tab, margaret, words)
   tab.texts(css(".effect"))
 }
 
