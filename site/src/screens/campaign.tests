@@ -124,3 +124,14 @@ test "a long list is cut short in the picture, which says by how many" {
   // It draws 40 people by email, and 20 letters, which name 23 people.
   expect tab.texts(css(".tokens > span")) == ["and 6 more", "and 16 more"]
 }
+
+test "a letter says why each housemate isn't on it" {
+  tab = open_tab("/campaigns/{owl_appeal}?show=letters")
+  expect tab.texts(css("li:nth-child(2) .envelope b, li:nth-child(2) .unnamed"))
+    == ["Arun Nair", "Not Priya Nair: gets it by email"]
+  expect tab.texts(css("li:nth-child(4) .envelope b, li:nth-child(4) .unnamed")) == [
+    "Jamal Carter",
+    "Not Owen Pritchard: outside this campaign’s groups",
+    "Not Hannah Weiss: never agreed",
+  ]
+}

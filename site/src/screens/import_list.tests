@@ -1,6 +1,6 @@
 import test_tabs { BrowserTab, css, open_tab, role, wait }
 import ../sample { issue_42, peter }
-import ./helpers { outcomes }
+import ./helpers { included_in_issue_42, notes, outcomes, preview_list }
 
 with test_tabs
 
@@ -103,4 +103,37 @@ test "a preview numbers its rows as its notes do, even after a search" {
   wait(1s)
   expect tab.texts(css("tbody td:first-child")) == ["5"]
   expect tab.is_visible("Who is T. Hale, in row 5?")
+}
+
+test "a row that can't be imported says why" {
+  tab = open_tab("/")
+  list = """
+    Name,Email,Phone,Consent,Opt out
+    Ann Lee,,07700 900300,yes,
+    Bo Ray,bo@example.org,,maybe,
+    Cy Poe,cy@example.org,,yes,maybe
+    """
+  preview_list(tab, list, ticks: "Newsletters, Appeals, Email, Post", signed_on: "2027-02-25")
+  expect outcomes(tab) == List<Text>.filled(3, "Can’t be imported")
+  expect [1, 2, 3].map(row => notes(tab, row)) == [
+    ["It has no details for the channels that were ticked."],
+    ["Its consent column doesn’t say yes or no. If they meant no, record that by hand."],
+    ["Its opt-out column doesn’t say yes or no. If they meant to opt out, record that by hand."],
+  ]
+}
+
+test "a list's dates are read month first if that's chosen" {
+  tab = open_tab("/")
+  list = "Name,Email,Date\nPeter Novak,novak@example.org,01/12/2026"
+  preview_list(tab, list, ticks: "Newsletters, Appeals, Email, Post", signed_on: "2027-02-25")
+  tab.click("Back")
+  tab.type("Dates in the list", "Month first: 03/04 is 4 March")
+  tab.click("Preview")
+  expect outcomes(tab) == ["Refusal stands"]
+  expect notes(tab, 1) == [
+    "12 Jan 2026: Yes to newsletters and appeals by email",
+    "Said no on 26 Nov 2026 (email), which stands for newsletters and appeals by email",
+  ]
+  tab.click("Import 1 row")
+  expect included_in_issue_42(tab).size == 15
 }

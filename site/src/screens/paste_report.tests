@@ -181,3 +181,26 @@ test "a date with full stops is read, but a status code isn't one" {
   record_report(tab, "Bounces", "5.7.27,null mx,fatima@example.org", dated: "2027-02-25")
   expect reason_for(tab, "Fatima Rahman") == "Email bounced on 25 Feb 2027"
 }
+
+test "the summary counts each outcome, and stays while a row couldn't be recorded" {
+  tab = open_tab("/")
+  report = "ben@example.org\nzoe@example.org\nBEN@example.org\nnobody"
+  preview_report(tab, "Opt-outs", report, dated: "2027-02-25")
+  expect tab.texts(css(".summary dl > div"))
+    == ["1 Supporter found", "1 Nobody has it", "1 Repeat", "1 Can’t be recorded"]
+  tab.click("Record 2 opt-outs")
+  expect tab.is_visible("Recorded 2 of 4 rows.")
+  expect tab.texts(css(".summary dl > div")) == ["3 Repeat", "1 Can’t be recorded"]
+  expect tab.is_disabled("Record 0 opt-outs")
+  for target in ["Start over", "Preview"] { tab.click(target) }
+  expect tab.is_visible("Paste a report first.")
+  names = included_in_issue_42(tab)
+  expect names.size == 14 and not names.has("Ben Sutherland")
+}
+
+test "a number in a report needs ten digits, but no 0 before them" {
+  tab = open_tab("/")
+  preview_report(tab, "Opt-outs", "7700900109\n700900109", dated: "2027-02-25", by: "Text")
+  expect notes(tab, 1) == ["25 Feb 2027: No to everything by text, for Mei Lin Chan"]
+  expect notes(tab, 2) == ["None of its cells is a phone number of at least ten digits."]
+}

@@ -1,5 +1,5 @@
 // Importing lists that have phone numbers in them, or things that look like them.
-import test_tabs { css, open_tab }
+import test_tabs { css, open_tab, role }
 import ../sample { first_added, peter, second_added }
 import ./helpers { included_in_issue_42, notes, outcomes, preview_list }
 
@@ -55,4 +55,21 @@ test "of a row's phone and mobile the mobile is kept, and either finds a support
     tab.visit("/supporters/{person}")
     expect tab.texts(css(".facts dd"))[1] == phone
   }
+}
+
+test "without headings, a number that doesn't begin with 0 or + belongs to no column" {
+  tab = open_tab("/")
+  list = "Ann Lee,ann@example.org,7700900300"
+  preview_list(tab, list, ticks: "Newsletters, Appeals, Email, Post", signed_on: "2027-02-25")
+  expect outcomes(tab) == ["Can’t be imported"]
+  expect tab.has_text(role(:alert), "Add a line of headings")
+}
+
+test "under Phone, seven digits are enough" {
+  tab = open_tab("/")
+  list = "Name,Email,Phone\nAnn Lee,ann@example.org,900 3001"
+  preview_list(tab, list, ticks: "Newsletters, Appeals, Email, Post", signed_on: "2027-02-25")
+  tab.click("Import 1 row")
+  tab.visit("/supporters/{first_added}")
+  expect tab.texts(css(".facts dd"))[1] == "900 3001"
 }

@@ -107,3 +107,22 @@ test "going back by mistake doesn't lose what someone said" {
   tab.back()
   expect tab.address() == "/supporters/{tom}" and tab.value("In their words") == "no appeals"
 }
+
+test "other words for topics, channels, pauses and limits are understood" {
+  tab = begin(ben)
+  for (words, effect) in [
+    (
+      "The magazine by SMS, invitations via telephone, nothing till autumn",
+      "Yes to newsletters by text; events by phone. Nothing until 1 Sept 2027.",
+    ),
+    ("Nothing for a year", "Nothing until 1 Mar 2028."),
+    ("nothing for a month", "Nothing until 1 Apr 2027."),
+    (
+      "Fundraising by post, separate letters, once a year",
+      "Yes to appeals by post. At most once a year. Wants a letter of their own.",
+    ),
+  ] {
+    tab.type("In their words", words)
+    expect tab.texts(css(".effect, .unclear")) == [effect]
+  }
+}

@@ -1,6 +1,6 @@
 // Importing lists that have columns which the page doesn't know.
 import test_tabs { css, open_tab, role }
-import ./helpers { included_in_issue_42, outcomes, preview_list }
+import ./helpers { included_in_issue_42, notes, outcomes, preview_list }
 
 with test_tabs
 
@@ -103,4 +103,15 @@ test "the tick lasts exactly as long as the pasted text is left alone" {
   is_kept = detour is :go_back | :look_elsewhere
   expect tab.is_disabled("Import 1 row") == not is_kept
     and tab.is_checked(can_be_ignored) == is_kept
+}
+
+test "a title above the headings keeps only itself out" {
+  tab = open_tab("/")
+  list = "Summer fair,stall 4\nName,Email\nAnn Lee,ann@example.org"
+  preview_list(tab, list, ticks: "Newsletters, Appeals, Email, Post", signed_on: "2027-02-25")
+  expect outcomes(tab) == ["Can’t be imported", "New supporter"]
+  expect notes(tab, 1)[0].starts_with("It has a cell that belongs to no column.")
+  expect not tab.is_visible(css(".alert"))
+  tab.click("Import 1 row")
+  expect included_in_issue_42(tab).size == 16
 }
