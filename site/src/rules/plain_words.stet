@@ -5,9 +5,10 @@ import time { Date }
 import unicode
 import ./dates { DateOrder }
 import ./permission { Channel, Permission, Topic, all_permissions, pairings }
+import ./phrasing { Phrasing }
 import ./spelling
 import ./statement { Wishes }
-import ./vocabulary { Word }
+import ./vocabulary { Word, known_words, words_in }
 
 // `doubtful` has the clauses whose yes was left out of `wishes`, for following a no. It `says_yes`
 // if any other yes was read, even one that a no has beaten.
@@ -24,7 +25,7 @@ data Answer { is_yes: Bool, is_exact: Bool, permissions: List<Permission> }
 // The last no before a clause, if only commas have come between them. A bare one names nothing.
 type Lead = no_refusal | refusal | bare_no
 
-data Clause { text: Text, lead: Lead }
+data Clause { phrasing: Phrasing, lead: Lead }
 
 fn Clause.follows_a_no(self) -> Bool { @lead != :no_refusal }
 
@@ -40,31 +41,31 @@ pub fn read(
 ) -> Reading {
   var reading = Reading {}, answers = List<Answer>()
   for clause in clauses(sentence) {
-    plain = plain_form(clause.text)
-    if has_symbol(clause.text) {
-      reading.unclear.push(clause.text)
+    (written, plain) = (clause.phrasing.written, clause.phrasing.plain)
+    if has_symbol(written) {
+      reading.unclear.push(written)
       withdraw_yeses(edit answers, possible_refusal(clause))
     } else if plain.is_empty() or plain == "yes" {
       continue
-    } else if pause_in(plain, on, order) is some(until) {
+    } else if pause_in(clause.phrasing, on, order) is some(until) {
       if until >= (reading.wishes.quiet_until else until) { reading.wishes.quiet_until = until }
     } else if vocabulary.pace_in(plain) is some(pace) {
       if pace.days >= (reading.wishes.pace else pace).days { reading.wishes.pace = pace }
     } else if vocabulary.envelope_in(plain) is some(envelope) {
       if reading.wishes.envelope != :separate { reading.wishes.envelope = envelope }
-    } else if answers_in(plain) is some(found) and has_clear_refusals(clause.text) {
+    } else if answers_in(plain) is some(found) and has_clear_refusals(clause.phrasing) {
       if is_from_list and clause.follows_a_no() and found.any(answer => answer.is_yes) {
-        reading.doubtful.push(clause.text)
+        reading.doubtful.push(written)
         withdraw_yeses(edit answers, possible_refusal(clause))
         add_answers(edit answers, found.filter(answer => not answer.is_yes))
       } else if may_be_refused(clause, found) {
-        reading.unclear.push(clause.text)
+        reading.unclear.push(written)
         withdraw_yeses(edit answers, possible_refusal(clause))
       } else {
         add_answers(edit answers, found)
       }
     } else {
-      reading.unclear.push(clause.text)
+      reading.unclear.push(written)
       withdraw_yeses(edit answers, possible_refusal(clause))
     }
   }
@@ -97,8 +98,8 @@ fn withdraw_yeses(edit answers: List<Answer>, refused: [Permission]) {
 // What a clause that's set aside may be refusing. A form is still filled in from the other clauses,
 // and mustn't keep a yes to that.
 fn possible_refusal(clause: Clause) -> List<Permission> {
-  plain = plain_form(clause.text)
-  rest = plain.trim_prefix(pause_opening)
+  plain = clause.phrasing.plain
+  rest = clause.phrasing.after_nothing() else plain
   named = known_words(if rest.cut(' ').0 is "until" | "else" { rest } else { plain })
   if not clause.follows_a_no() and not named.has(:no) { return [] }
   all_permissions.filter(permission => {
@@ -147,10 +148,10 @@ fn is_space(letter: Char?) -> Bool { letter is some(' ' | '\t' | '\n' | '\u{a0}'
 fn clauses_between_gaps(text: Str, take lead: Lead) -> (List<Clause>, Lead) {
   var found = List<Clause>()
   for at, half in split_at_but(text) {
-    if at > 0 or spelling.key(half).starts_with("yes") { lead = :no_refusal }
-    found.push(Clause { text: half, lead })
+    if at > 0 or spelling.key(half.written).starts_with("yes") { lead = :no_refusal }
+    found.push(Clause { phrasing: half, lead })
     if says_no(half) {
-      lead = if words_in(plain_form(half)) is some([:no]) { :bare_no } else { :refusal }
+      lead = if words_in(half.plain) is some([:no]) { :bare_no } else { :refusal }
     }
   }
 
@@ -158,9 +159,9 @@ fn clauses_between_gaps(text: Str, take lead: Lead) -> (List<Clause>, Lead) {
 }
 
 // The "nothing" of a pause isn't a no.
-fn says_no(clause: Str) -> Bool {
-  plain = plain_form(clause)
-  (words_in(plain) else known_words(plain.trim_prefix(pause_opening))).has(:no)
+fn says_no(phrasing: Phrasing) -> Bool {
+  plain = phrasing.plain
+  (words_in(plain) else known_words(phrasing.after_nothing() else plain)).has(:no)
 }
 
 // In "no calls, texts or emails about appeals", the second clause would read as a yes by itself.
@@ -169,19 +170,20 @@ fn may_be_refused(clause: Clause, answers: [Answer]) -> Bool {
   yeses = answers.count(answer => answer.is_yes)
   if not clause.follows_a_no() or yeses == 0 { return false }
   if clause.lead == :bare_no { return true }
-  words = words_in(plain_form(clause.text.replace("/", " or "))) else return true
-  yeses > 1 or words is [:both | :either, ..] | [_, :both | :either, ..]
+  words = (clause.phrasing.words else return true).filter(word => word is not :by | :about)
+  yeses > 1 or words[..min(2, words.size)].any(word => word is :both | :either | :slash)
 }
 
 // "Everything but appeals by post" stays whole, since its second half would read as a yes.
-fn split_at_but(text: Str) -> List<Text> {
-  (before, some(after)) = text.cut_text(" but ") else return [text]
-  words = spelling.key(before).words().map(word => Text(word))
+fn split_at_but(text: Str) -> List<Phrasing> {
+  (first, some(second)) = text.cut_text(" but ") else return [Phrasing(text)]
+  (before, after) = (Phrasing(first), Phrasing(second))
+  words = spelling.key(first).words().map(word => Text(word))
   sweeping = words.find_last_where(word => word is "everything" | "anything" | "all")
     else return [before, after]
-  ends_in_yes = answers_in(plain_form(after))?.any(answer => answer.is_yes) == true
+  ends_in_yes = answers_in(after.plain)?.any(answer => answer.is_yes) == true
   is_exception = sweeping == words.size - 1 or (ends_in_yes and not says_no(before))
-  if is_exception { [text] } else { [before, after] }
+  if is_exception { [Phrasing(text)] } else { [before, after] }
 }
 
 // A cross or a question mark may reverse the words beside it, so it isn't dropped as punctuation.
@@ -195,26 +197,8 @@ fn has_symbol(clause: Str) -> Bool {
   false
 }
 
-// The links, "by" and "about", only matter to the form of a refusal.
-fn plain_form(clause: Str, keeps_links: Bool = false) -> Text {
-  var text = " {spelling.key(clause)} "
-  for (said, meant) in vocabulary.paraphrases {
-    // Two in a row share a space, so one pass would miss the second.
-    while text.contains(" {said} ") { text = text.replace(" {said} ", " {meant} ") }
-  }
-
-  plain = text.words()
-    .list()
-    .filter(word => not vocabulary.fillers.has(word))
-    .filter(word => keeps_links or vocabulary.meaning(word) is not some(:by | :about))
-    .join(" ")
-  plain.strip_prefix("yes ") else plain
-}
-
-const pause_opening = "no anything "
-
-fn pause_in(clause: Str, on: Date, order: DateOrder) -> Date? {
-  words = (try clause.strip_prefix(pause_opening)).words().list()
+fn pause_in(phrasing: Phrasing, on: Date, order: DateOrder) -> Date? {
+  words = (try phrasing.after_nothing()).words().list()
   match words {
     ["until", ..] => dates.read_upcoming(words[1..], on, order: order)
     ["month"] => on.plus_months(1)
@@ -223,14 +207,6 @@ fn pause_in(clause: Str, on: Date, order: DateOrder) -> Date? {
     [count, "weeks"] => on.plus_days(7 * try vocabulary.number_in(count))
     else => none
   }
-}
-
-fn known_words(clause: Str) -> List<Word> { clause.words().list().filter_map(vocabulary.meaning) }
-
-// Gives none if any of them is unknown.
-fn words_in(clause: Str) -> List<Word>? {
-  words = known_words(clause)
-  if words.size == clause.words().list().size { words } else { none }
 }
 
 // A clause may hold several phrases, as in "newsletters by email and no appeals".
@@ -288,8 +264,9 @@ fn answers_in_phrase(phrase: [Word]) -> List<Answer>? {
 
 // "No appeals or calls" refuses much more than "no appeals by phone" does, so a refusal that has
 // both a topic and a channel has to say that they go together.
-fn has_clear_refusals(clause: Str) -> Bool {
-  words = words_in(plain_form(clause.replace("/", " or "), keeps_links: true)) else return false
+fn has_clear_refusals(phrasing: Phrasing) -> Bool {
+  words =
+    (phrasing.words else return false).map(word => if word == :slash { :either } else { word })
   refusals = words.split_where(word => word == :no)[1..]
   for at, refusal in refusals {
     leads_to_next = at < refusals.size - 1 and refusal.last() is some(:both | :either)

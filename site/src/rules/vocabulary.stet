@@ -12,6 +12,7 @@ pub type Word =
   | either
   | by
   | about
+  | slash
 
 pub table meaning(word: Str) -> Word? {
   "newsletter" or "newsletters" or "news" or "magazine" => :topic(:newsletters)
@@ -29,7 +30,17 @@ pub table meaning(word: Str) -> Word? {
   "or" or "nor"                                => :either
   "by" or "via"                                => :by
   "about"                                      => :about
+  "/"                                          => :slash
   else                                         => none
+}
+
+// Passes over any that are unknown.
+pub fn known_words(text: Str) -> List<Word> { text.words().list().filter_map(meaning) }
+
+// Gives none if any of them is unknown.
+pub fn words_in(text: Str) -> List<Word>? {
+  words = known_words(text)
+  if words.size == text.words().list().size { words } else { none }
 }
 
 // These can be dropped without changing what a clause asks for.
@@ -39,16 +50,21 @@ pub const fillers: List<Text> = [
   "us", "want", "we", "would",
 ]
 
-// Other ways of saying what the rest of the vocabulary can say.
+// Each way of saying "nothing" becomes this. By itself it's a no to everything, and before a date or
+// a length of time it's a pause.
+pub const nothing = "no anything"
+
+// Other ways of saying what the rest of the vocabulary can say. They're applied in this order, which
+// matters: "do not contact" needs "dont" first, and "but nothing" mustn't lose its "but".
 pub const paraphrases: List<(Text, Text)> = [
   ("e mail", "email"),
   ("no more than", "at most"),
   ("do not", "dont"),
   ("but no", "no"),
-  ("dont contact", "nothing"),
-  ("no contact", "nothing"),
-  ("pause", "nothing"),
-  ("nothing", "no anything"),
+  ("dont contact", nothing),
+  ("no contact", nothing),
+  ("pause", nothing),
+  ("nothing", nothing),
   ("till", "until"),
   ("to get", "want"),  // "I get appeals by post" isn't a wish for them.
 ]
