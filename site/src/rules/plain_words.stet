@@ -3,12 +3,13 @@
 // unclear.
 import time { Date }
 import unicode
+import ./answers { Answer, answers_in, has_a_yes }
 import ./dates { DateOrder }
-import ./permission { Channel, Permission, Topic, all_permissions, pairings }
+import ./permission { Permission, all_permissions }
 import ./phrasing { Phrasing }
 import ./spelling
 import ./statement { Wishes }
-import ./vocabulary { Word, known_words, words_in }
+import ./vocabulary { known_words, words_in }
 
 // `doubtful` has the clauses whose yes was left out of `wishes`, for following a no. It `says_yes`
 // if any other yes was read, even one that a no has beaten.
@@ -18,9 +19,6 @@ pub data Reading {
   doubtful: List<Text> = [],
   says_yes: Bool = false,
 }
-
-// A yes or a no to some permissions. It's exact if it names both its topics and its channels.
-data Answer { is_yes: Bool, is_exact: Bool, permissions: List<Permission> }
 
 // The last no before a clause, if only commas have come between them. A bare one names nothing.
 type Lead = no_refusal | refusal | bare_no
@@ -53,7 +51,7 @@ pub fn read(
       if pace.days >= (reading.wishes.pace else pace).days { reading.wishes.pace = pace }
     } else if vocabulary.envelope_in(plain) is some(envelope) {
       if reading.wishes.envelope != :separate { reading.wishes.envelope = envelope }
-    } else if answers_in(plain) is some(found) and has_clear_refusals(clause.phrasing) {
+    } else if answers_in(clause.phrasing) is some(found) {
       if is_from_list and clause.follows_a_no() and found.any(answer => answer.is_yes) {
         reading.doubtful.push(written)
         withdraw_yeses(edit answers, possible_refusal(clause))
@@ -181,8 +179,7 @@ fn split_at_but(text: Str) -> List<Phrasing> {
   words = spelling.key(first).words().map(word => Text(word))
   sweeping = words.find_last_where(word => word is "everything" | "anything" | "all")
     else return [before, after]
-  ends_in_yes = answers_in(after.plain)?.any(answer => answer.is_yes) == true
-  is_exception = sweeping == words.size - 1 or (ends_in_yes and not says_no(before))
+  is_exception = sweeping == words.size - 1 or (has_a_yes(after) and not says_no(before))
   if is_exception { [Phrasing(text)] } else { [before, after] }
 }
 
@@ -207,114 +204,4 @@ fn pause_in(phrasing: Phrasing, on: Date, order: DateOrder) -> Date? {
     [count, "weeks"] => on.plus_days(7 * try vocabulary.number_in(count))
     else => none
   }
-}
-
-// A clause may hold several phrases, as in "newsletters by email and no appeals".
-fn answers_in(clause: Str) -> List<Answer>? {
-  words = try words_in(clause)
-  var answers = List<Answer>(), start = 0
-  for end in 1..=words.size {
-    if end < words.size and not begins_phrase(words[end], words[start..end]) { continue }
-    answers.extend(try answers_in_phrase(words[start..end]))
-    start = end
-  }
-
-  answers
-}
-
-// After a no, it's unclear whether "and" carries the no along, so only another no begins a phrase.
-fn begins_phrase(word: Word, before: [Word]) -> Bool {
-  if word == :no { return true }
-  found = subjects(before)
-  before[0] != :no and before.last() == :both and found.size == 2 and subject(word) == found[0]
-}
-
-fn answers_in_phrase(phrase: [Word]) -> List<Answer>? {
-  words = if phrase.last() == :both { phrase[..phrase.size - 1] } else { phrase }
-  topics = Topic.all.filter(topic => words.has(:topic(topic)))
-  channels = Channel.all.filter(channel => words.has(:channel(channel)))
-  is_exact = not topics.is_empty() and not channels.is_empty()
-  about: [Topic] = if topics.is_empty() { Topic.all } else { topics }
-  found = subjects(words)
-  if found.is_empty() or found.size > 2 { return none }
-  if words.has(:everything) and not topics.is_empty() { return none }
-
-  if words[0] == :no {
-    if words.has(:only) or (is_exact and words.has(:both)) { return none }
-    ways: [Channel] = if channels.is_empty() { Channel.all } else { channels }
-    return [Answer { is_yes: false, is_exact, permissions: pairings(about, ways) }]
-  }
-
-  // "Nor calls about events" and "events or newsletters by post" are likely to carry on from a no.
-  if words[0] == :either { return none }
-  if words.find(:either) is some(at) and subjects(words[at..]).first() == :topics { return none }
-  var answers = List<Answer>()
-  if found.size == 2 {
-    answers.push(Answer { is_yes: true, is_exact, permissions: pairings(about, channels) })
-  }
-
-  if words.has(:only) {
-    if words.find(:only) != words.size - 1 or found.last() != :channels { return none }
-    others = Channel.all.filter(channel => not channels.has(channel))
-    answers.push(Answer { is_yes: false, is_exact: false, permissions: pairings(about, others) })
-  }
-
-  if answers.is_empty() { none } else { answers }
-}
-
-// "No appeals or calls" refuses much more than "no appeals by phone" does, so a refusal that has
-// both a topic and a channel has to say that they go together.
-fn has_clear_refusals(phrasing: Phrasing) -> Bool {
-  words =
-    (phrasing.words else return false).map(word => if word == :slash { :either } else { word })
-  refusals = words.split_where(word => word == :no)[1..]
-  for at, refusal in refusals {
-    leads_to_next = at < refusals.size - 1 and refusal.last() is some(:both | :either)
-    if not is_clear_refusal(if leads_to_next { refusal[..refusal.size - 1] } else { refusal }) {
-      return false
-    }
-  }
-
-  true
-}
-
-// It's given the words after the no.
-fn is_clear_refusal(words: [Word]) -> Bool {
-  if subjects(words).size < 2 { return true }
-
-  // "Don't email me anything" is only about email, but "no emails or anything" isn't.
-  if words.has(:everything) {
-    return words.split_where(word => word is :both | :either).any(part => subjects(part).size == 2)
-  }
-
-  [before, after] = words.split_where(word => word is :by | :about) else return false
-  (topics, channels) = if words.has(:by) { (before, after) } else { (after, before) }
-  is_list_of(:topics, topics) and is_list_of(:channels, channels)
-}
-
-// An item may have two words for one thing, as "phone calls" does.
-fn is_list_of(kind: Subject, words: [Word]) -> Bool {
-  words
-    .split_where(word => word == :either)
-    .all(item => subjects(item) == [kind] and item.all(word => word == item[0]))
-}
-
-type Subject = topics | channels
-
-fn subject(word: Word) -> Subject? {
-  match word {
-    :topic(_) | :everything => :topics
-    :channel(_) => :channels
-    else => none
-  }
-}
-
-// What the words are about, in order. "News and events by post" is about topics and then channels.
-fn subjects(words: [Word]) -> List<Subject> {
-  var found = List<Subject>()
-  for next in words.filter_map(subject) {
-    if found.last() != next { found.push(next) }
-  }
-
-  found
 }

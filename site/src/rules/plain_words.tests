@@ -1,4 +1,5 @@
 import ./helpers { date }
+import ./permission { Channel, Topic, pairings }
 
 const november = date("2026-11-10")
 
@@ -197,6 +198,11 @@ test "a refusal of anything, or of a channel, isn't narrowed to that channel" {
   for sentence in ["Nothing by text or phone", "Don't call or text me anything"] {
     expect marks(sentence) == "..nn ..nn ..nn ..nn"
   }
+}
+
+test "an exception after “but” stays whole, even if it ends in a refusal that's loose" {
+  sentence = "Everything by email but news by post and no appeals or calls"
+  expect read(sentence, november) == Reading { unclear: [sentence] }
 }
 
 test "each refusal in a clause has to be clear" {
