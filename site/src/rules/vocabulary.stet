@@ -1,4 +1,4 @@
-// The words that plain_words.stet knows. They're in lower case, with no apostrophes.
+// The words that a statement is read in. They're in lower case, with no apostrophes.
 import ./permission { Channel, Topic }
 import ./statement { Envelope, Pace }
 
