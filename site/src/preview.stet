@@ -1,11 +1,12 @@
-// What importing a list would do, row by row. Nothing here changes the saved book.
+// Puts into words what importing a list would do, row by row. rules/import_plan.stet decides that.
 import locale
 import time { Date }
 import ./rules/book { Book }
-import ./rules/importing { Choice, Effect, Step }
+import ./rules/import_plan
+import ./rules/importing { Choice, Effect }
 import ./rules/inbox { key_for }
 import ./rules/matching { Doubt }
-import ./rules/objections { Objection, objection_in }
+import ./rules/objections { ReadRow }
 import ./rules/pasted
 import ./rules/permission { Channel, Permission }
 import ./rules/person { Details, Person, PersonId, phone_key }
@@ -45,9 +46,6 @@ pub data Preview {
   must_decide: List<Int>,
 }
 
-// It has an `objection` if its words are doubtful.
-data Readable { row: pasted.Row, signup: Signup, notes: List<Text>, objection: Objection? }
-
 pub fn preview(
   book: Book,
   rows: [pasted.Row],
@@ -55,131 +53,37 @@ pub fn preview(
   choices: Map<Int, Choice>,
   today: Date,
 ) -> Preview {
-  (read, set_aside) = read_rows(rows, terms, today)
-  var readable = read, lines = set_aside
-  (after, steps) = try_import(book, edit readable, choices, today)
-  list = readable.map(found => found.signup)
+  plan = import_plan.plan(book, rows, terms, choices, today)
+  var lines = plan.unreadable.map(((row, fault)) => set_aside_line(row, [fault_note(fault, terms)]))
+  for found in plan.emptied {
+    lines.push(set_aside_line(found.row, missing_yes_notes(found)))
+  }
+
   var added_by = Map<PersonId, Int>()
-  for position, step in steps {
+  for position, step in plan.steps {
     if step.effect is :added(id) { added_by[id] = position }
-    signup = list[position]
-    (verdict, notes) = explain(step.effect, signup, book, after)
-    (name, details) = (signup.details.name, wording.contact_details(signup.details))
+    found = plan.tried[position]
+    signup = found.signup
+    (verdict, notes) = explain(step.effect, signup, book, plan.after)
     lines.push(Line {
-      number: readable[position].row.number,
-      name,
-      details,
+      number: found.row.number,
+      name: signup.details.name,
+      details: wording.contact_details(signup.details),
       verdict,
-      notes: notes + phone_notes(signup, step.effect, after) + readable[position].notes,
+      notes: notes + phone_notes(signup, step.effect, plan.after) + missing_yes_notes(found),
       position,
       doubt: step.doubt,
     })
   }
 
   lines.sort_by(line => line.number)
-  must_decide = undecided_objections(readable, steps, terms, today)
-  Preview { lines, signups: list, after, added_by, must_decide }
-}
-
-// Only the import can tell whom the officer's answers make a row from. If that gives doubtful words
-// and an older yes to one person, it's tried again without the yes.
-fn try_import(
-  book: Book,
-  edit readable: List<Readable>,
-  choices: Map<Int, Choice>,
-  today: Date,
-) -> (Book, List<Step>) {
-  loop {
-    var after = copy book
-    steps = importing.run(edit after, readable.map(found => found.signup), choices, today) catch _ {
-      panic("the book refused a row that had been checked")
-    }
-
-    if not withhold_by_person(edit readable, steps) { return (after, steps) }
+  Preview {
+    lines,
+    signups: plan.signups(),
+    added_by,
+    must_decide: plan.must_decide,
+    after: take plan.after,
   }
-}
-
-// Returns whether any row lost its yes.
-fn withhold_by_person(edit readable: List<Readable>, steps: [Step]) -> Bool {
-  var objections = Map<PersonId, List<Objection>>(), has_withheld = false
-  for position, step in steps {
-    if step.effect.person() is some(id) and readable[position].objection is some(objection) {
-      objections.get_or_insert(id, []).push(objection)
-    }
-  }
-
-  for position, step in steps {
-    theirs = objections.get(step.effect.person() else continue) else continue
-    edit found = readable[position]
-    objection = theirs.first_where(other => other.may_outrank(found.signup.statement)) else continue
-    found.withhold_yes(objection)
-    has_withheld = true
-  }
-
-  has_withheld
-}
-
-// Gives the rows that can be imported, and a line for each that can't. A row loses its yes if one
-// of those may withdraw it, or if another row's doubtful words may, but keeps its own refusals.
-fn read_rows(rows: [pasted.Row], terms: Terms, today: Date) -> (List<Readable>, List<Line>) {
-  var all = List<Readable>(), lines = List<Line>(), unread = List<Objection>()
-  for row in rows {
-    signup = signups.read(row, terms, today) catch fault {
-      lines.push(set_aside_line(row, [fault_note(fault, terms)]))
-      if objection_in(row, terms, today) is some(objection) { unread.push(objection) }
-      continue
-    }
-
-    objection = if signup.doubtful.is_empty() { none } else { objection_in(row, terms, today) }
-    if objection is some(doubted) { unread.push(doubted) }
-    all.push(Readable { row, signup, notes: signup.doubtful.map(doubtful_note), objection })
-  }
-
-  for edit found in all {
-    keys = matching.keys_of_row(found.signup)
-    objection = unread.first_where(
-      other => other.may_outrank(found.signup.statement) and other.may_be_from(keys)
-    ) else continue
-
-    found.withhold_yes(objection)
-    if found.signup.is_empty() { lines.push(set_aside_line(found.row, found.notes)) }
-  }
-
-  all.retain(found => not found.signup.is_empty())
-  (all, lines)
-}
-
-fn Readable.withhold_yes(edit self, objection: Objection) {
-  @notes.push("Its yes is left out, since row {objection.number} may be a newer refusal from them.")
-  @signup.statement.wishes.granted.clear()
-}
-
-// The rows that are held back, and may withdraw a yes that would be imported without them.
-fn undecided_objections(
-  readable: [Readable],
-  steps: [Step],
-  terms: Terms,
-  today: Date,
-) -> List<Int> {
-  var held = List<(Objection, Doubt)>()
-  for position, step in steps {
-    if step.effect != :held_back { continue }
-    objection = objection_in(readable[position].row, terms, today) else continue
-    held.push((objection, step.doubt else panic("only a doubtful row is held back")))
-  }
-
-  var numbers = Set<Int>()
-  for position, step in steps {
-    (:added(id) | :recorded(id)) = step.effect else continue
-    signup = readable[position].signup
-    keys = matching.keys_of_row(signup)
-    for (objection, doubt) in held {
-      may_be_theirs = doubt.candidates.has(id) or objection.may_be_from(keys)
-      if may_be_theirs and objection.may_outrank(signup.statement) { numbers.add(objection.number) }
-    }
-  }
-
-  numbers.keys().sorted()
 }
 
 fn explain(effect: Effect, signup: Signup, before: Book, after: Book) -> (Verdict, List<Text>) {
@@ -270,8 +174,16 @@ fn phone_notes(signup: Signup, effect: Effect, after: Book) -> List<Text> {
     .map(number => "The other number, {number}, isn’t kept")
 }
 
-fn doubtful_note(clause: Text) -> Text {
-  "“{clause}” is doubtful, so this row gives no yes. Record what they meant by hand."
+fn missing_yes_notes(found: ReadRow) -> List<Text> {
+  var notes = found.signup.doubtful.map(clause => {
+    "“{clause}” is doubtful, so this row gives no yes. Record what they meant by hand."
+  })
+
+  if found.outranked_by is some(number) {
+    notes.push("Its yes is left out, since row {number} may be a newer refusal from them.")
+  }
+
+  notes
 }
 
 fn fault_note(fault: Fault, terms: Terms) -> Text {
