@@ -7,7 +7,7 @@ import ./rules/importing { Choice, Effect }
 import ./rules/inbox { key_for }
 import ./rules/matching { Doubt }
 import ./rules/objections { ReadRow }
-import ./rules/pasted
+import ./rules/list_rows
 import ./rules/permission { Channel, Permission }
 import ./rules/person { Details, Person, PersonId, phone_key }
 import ./rules/signups { Fault, Signup, Terms }
@@ -48,7 +48,7 @@ pub data Preview {
 
 pub fn preview(
   book: Book,
-  rows: [pasted.Row],
+  rows: [list_rows.Row],
   terms: Terms,
   choices: Map<Int, Choice>,
   today: Date,
@@ -205,12 +205,6 @@ fn fault_note(fault: Fault, terms: Terms) -> Text {
   }
 }
 
-fn set_aside_line(row: pasted.Row, notes: [Text]) -> Line {
-  Line {
-    number: row.number,
-    name: row.cell(:name),
-    details: row.cell(:email),
-    verdict: :unreadable,
-    notes,
-  }
+fn set_aside_line(row: list_rows.Row, notes: [Text]) -> Line {
+  Line { number: row.number, name: row.name, details: row.email, verdict: :unreadable, notes }
 }

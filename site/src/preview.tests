@@ -15,7 +15,7 @@ fn lines(text: Str) -> List<Line> {
     channels: [:email],
   }
 
-  preview(sample.book(today), pasted.read(text).rows, terms, Map(), today).lines
+  preview(sample.book(today), list_rows.read(text).rows, terms, Map(), today).lines
 }
 
 test "rows keep their order, whether or not they can be read" {
@@ -108,7 +108,7 @@ test "a No is matched like any other row, so it isn't a housemate's" {
 
 test "a yes that's settled as the author of doubtful words is left out, and can be settled again" {
   terms = Terms { title: "", signed_on: none, topics: [:newsletters], channels: [:post] }
-  rows = pasted.read("""
+  rows = list_rows.read("""
     Name;Address;Date;Wishes
     T. Hale;4 Mill Lane, Ashcombe, AS1 2DW;1/2/2027;
     Tom Hale;4 Mill Lane, Ashcombe, AS1 2DW;1/2/2027;no calls, letters about news
@@ -187,7 +187,7 @@ test "a row is said to be struck out exactly when each statement that it repeats
 ) {
   terms = Terms { title: "", signed_on: today, topics: [:events], channels: [:email] }
   consent = if is_refusal { "No" } else { "Yes" }
-  rows = pasted.read("Name,Email,Consent\nDev Kapoor,dev@example.org,{consent}").rows
+  rows = list_rows.read("Name,Email,Consent\nDev Kapoor,dev@example.org,{consent}").rows
   said = signups.read(rows[0], terms, today).statement
   var book = sample.book(today)
   book.set_struck_out(dev, 0, true)
@@ -211,7 +211,7 @@ test "a row says which opt-outs come with its details, even by a channel that it
   reported: List<Text> = ["447700900999", "other@b.org", "dev@example.org"]
   book.take_report(reported.map(address => notice(:opt_out, address, "2027-02-01")), today)
   terms = Terms { title: "", signed_on: today, topics: [:events], channels: [:email] }
-  rows = pasted.read("""
+  rows = list_rows.read("""
     Name,Email,Phone,Date
     Dev Kapoor,dev@example.org,,1/3/2027
     Dev Kapoor,dev@example.org,07700 900999,28/2/2027

@@ -74,9 +74,9 @@ fn yes_in(phrase: [Word]) -> List<Answer>? {
   if answers.is_empty() { none } else { answers }
 }
 
-// It's given the words after a no, and is all that judges their shape. "No appeals or calls" refuses
-// much more than "no appeals by phone" does, so a refusal that has both a topic and a channel is
-// loose unless it says that they go together.
+// It's given the words after a no, and is all that judges their shape. "No appeals or calls"
+// refuses much more than "no appeals by phone" does, so a refusal that has both a topic and a
+// channel is loose unless it says that they go together.
 fn refusal_in(phrase: [Word], leads_to_next: Bool) -> Answer? {
   scope = try scope_of(phrase)
   if phrase.has(:only) or (scope.is_exact and phrase[..phrase.size - 1].has(:both)) { return none }

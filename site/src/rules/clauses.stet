@@ -77,4 +77,3 @@ fn split_at_but(text: Str) -> List<Phrasing> {
   is_exception = sweeping == words.size - 1 or (has_a_yes(after) and not says_no(before))
   if is_exception { [Phrasing(text)] } else { [before, after] }
 }
-

@@ -13,7 +13,7 @@ import ./importing { Choice }
 import ./letters
 import ./model { Card, Days, Fate, Few, Groups, Member, Model, Plan, Row, Said, Spot, Wish }
 import ./notices { Kind }
-import ./pasted
+import ./list_rows
 import ./permission { Channel, Permission, all_permissions }
 import ./person { Closure, Details }
 import ./reports
@@ -209,7 +209,7 @@ fn Pair.paste(edit self, rows: [Row]) {
   today = day(@model.today)
   terms = Terms { title: "Fair", signed_on: today, topics: [], channels: [] }
   var list = List<Signup>(), choices = Map<Int, Choice>()
-  for at, line in pasted.read(text).rows {
+  for at, line in list_rows.read(text).rows {
     if not rows[at].is_readable() {
       expect signups.read(line, terms, today) fails :unclear_wishes(_)
       continue

@@ -3,14 +3,14 @@ import time { Date }
 import ./book { Book }
 import ./importing { Choice, Step }
 import ./objections { Objection, ReadRow, objection_in }
-import ./pasted { Row }
+import ./list_rows { Row }
 import ./signups { Fault, Signup, Terms }
 
 // Each row is in just one of the first three lists.
 pub data Plan {
   unreadable: List<(Row, Fault)>,
   emptied: List<ReadRow>,  // Each has lost its yes, and said nothing else.
-  tried: List<ReadRow>,  // `steps` and the officer's choices go by position in this.
+  tried: List<ReadRow>,    // `steps` and the officer's choices go by position in this.
   steps: List<Step>,
   after: Book,
   must_decide: List<Int>,  // Nothing may be imported while this has a row's number in it.

@@ -1,5 +1,5 @@
-// What one clause asks for. It doesn't guess: a clause that has an unknown word in it, or that could
-// mean two things, is unclear.
+// What one clause asks for. It doesn't guess: a clause that has an unknown word in it, or that
+// could mean two things, is unclear.
 import time { Date }
 import unicode
 import ./answers { Answer, answers_in }
@@ -20,8 +20,8 @@ pub type Meaning =
   | doubtful(refusals: List<Answer>)
   | unclear
 
-// The officer checks what a form reads, but not what a list does, so there any yes that follows a no
-// is doubtful.
+// The officer checks what a form reads, but not what a list does, so there any yes that follows a
+// no is doubtful.
 pub fn meaning_of(clause: Clause, on: Date, order: DateOrder, is_from_list: Bool) -> Meaning {
   phrasing = clause.phrasing
   if has_symbol(phrasing.written) { return :unclear }
@@ -45,8 +45,8 @@ fn may_continue_refusal(clause: Clause) -> Bool {
   words[..min(2, words.size)].any(word => word is :both | :either | :slash)
 }
 
-// What a clause that's doubtful or unclear may be refusing. A form is still filled in from the other clauses,
-// and mustn't keep a yes to that.
+// What a clause that's doubtful or unclear may be refusing. A form is still filled in from the
+// other clauses, and mustn't keep a yes to that.
 pub fn possible_refusal(clause: Clause) -> List<Permission> {
   plain = clause.phrasing.plain
   rest = clause.phrasing.after_nothing() else plain

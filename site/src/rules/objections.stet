@@ -5,26 +5,20 @@ import time { Date }
 import ./importing { Step }
 import ./matching { Doubt, Keys }
 import ./names { Name }
-import ./pasted { Row }
+import ./list_rows { Row }
 import ./person { PersonId, is_phone_number, phone_key }
 import ./signups { Signup, Terms }
 import ./statement { Statement, Wishes }
 
 // All that can be made out of such a row.
-pub type Objection {
-  number: Int,
-  name: Name,
-  email: Email?,
-  phones: List<List<u8>>,
-  on: Date?,
-}
+pub type Objection { number: Int, name: Name, email: Email?, phones: List<List<u8>>, on: Date? }
 
 // Gives none if the row plainly asks for nothing but a yes. A blank consent is only silence.
 pub fn objection_in(row: Row, terms: Terms, today: Date) -> Objection? {
   // With a cell too many, its date and its words may be in any column.
   on = if row.has_extra_cells { none } else { signups.date_of(row, terms) }
   reading = signups.read_words(row, terms, on else today)
-  mark = row.cell(:consent)
+  mark = row.consent else ""
   may_object = row.has_extra_cells
     or not (mark.is_empty() or signups.is_tick(mark))
     or signups.may_opt_out(row)
@@ -33,11 +27,11 @@ pub fn objection_in(row: Row, terms: Terms, today: Date) -> Objection? {
     or Wishes { ..reading.wishes, granted: [] } != Wishes {}
   if not may_object { return none }
 
-  phones = ([Text(row.cell(:phone))] + row.other_phones).filter(phone => is_phone_number(phone))
+  phones = ([row.phone] + row.other_phones).filter(phone => is_phone_number(phone))
   Objection {
     number: row.number,
-    name: Name(row.cell(:name)),
-    email: Email.read(row.cell(:email)),
+    name: Name(row.name),
+    email: Email.read(row.email),
     phones: phones.map(phone => phone_key(phone)),
     on,
   }
@@ -102,12 +96,7 @@ pub fn withhold_by_person(edit rows: List<ReadRow>, steps: [Step]) -> Bool {
 }
 
 // The numbers of the held-back rows that may withdraw a yes that would be imported without them.
-pub fn undecided(
-  rows: [ReadRow],
-  steps: [Step],
-  terms: Terms,
-  today: Date,
-) -> List<Int> {
+pub fn undecided(rows: [ReadRow], steps: [Step], terms: Terms, today: Date) -> List<Int> {
   var held = List<(Objection, Doubt)>()
   for position, step in steps {
     if step.effect != :held_back { continue }

@@ -1,7 +1,7 @@
 // Turning a pasted row into a person and a dated statement. A row that's in any doubt is held back.
 import time { Date }
 import ./dates { DateOrder }
-import ./pasted { Row }
+import ./list_rows { Row }
 import ./permission { Channel, Permission, Topic, pairings }
 import ./person { Details, DetailsProblem }
 import ./plain_words { Reading }
@@ -51,7 +51,7 @@ const crosses: List<Text> = ["no", "n", "false", "0"]
 pub fn is_cross(mark: Str) -> Bool { crosses.has(mark.lower_ascii()) }
 
 pub fn says_no(row: Row) -> Bool {
-  is_cross(row.cell(:consent)) or row.opt_out_marks.any(mark => is_tick(mark))
+  is_cross(row.consent else "") or row.opt_out_marks.any(mark => is_tick(mark))
 }
 
 pub fn may_opt_out(row: Row) -> Bool { row.opt_out_marks.any(mark => not is_cross(mark)) }
@@ -66,7 +66,7 @@ pub fn read(row: Row, terms: Terms, today: Date) -> Signup fails Fault {
   // A sign-up has its row's date, or else the list's. It's never today's by default, nor in the
   // future.
   claim if succeeds {
-    written = row.cell(:date)
+    written = row.date
     result.statement.on <= today
       and result.statement.on
         == if written.is_empty() { terms.signed_on } else { dates.read(written, terms.date_order) }
@@ -89,7 +89,7 @@ pub fn read(row: Row, terms: Terms, today: Date) -> Signup fails Fault {
 
   // A no under Consent, or a yes under Opt out, refuses all that the list asked about, and grants
   // nothing. Only its cells, its details or its date can keep it from being read.
-  claim if is_cross(row.cell(:consent)) or any mark in row.opt_out_marks { is_tick(mark) } {
+  claim if is_cross(row.consent else "") or any mark in row.opt_out_marks { is_tick(mark) } {
     if succeeds {
       every permission: Permission {
         not result.statement.grants(permission)
@@ -101,24 +101,19 @@ pub fn read(row: Row, terms: Terms, today: Date) -> Signup fails Fault {
   }
 
   if row.has_extra_cells { fail Fault.extra_cells }
-  details = Details.read(
-    row.cell(:name),
-    row.cell(:email),
-    row.cell(:phone),
-    row.cell(:address),
-  ) catch problem {
+  details = Details.read(row.name, row.email, row.phone, row.address) catch problem {
     fail Fault.bad_details(problem)
   }
 
   if not says_no(row) {
     if row.needs_headings { fail Fault.no_headings }
-    if row.cells.get(:consent) is some(mark) and not is_tick(mark) { fail Fault.no_consent }
+    if row.consent is some(mark) and not is_tick(mark) { fail Fault.no_consent }
     if may_opt_out(row) { fail Fault.unclear_opt_out }
   }
 
   on = date_of(row, terms) else {
-    if row.cell(:date).is_empty() { fail Fault.no_date }
-    fail Fault.bad_date(row.cell(:date))
+    if row.date.is_empty() { fail Fault.no_date }
+    fail Fault.bad_date(row.date)
   }
 
   if on > today { fail Fault.future_date(on) }
@@ -133,19 +128,19 @@ pub fn read(row: Row, terms: Terms, today: Date) -> Signup fails Fault {
   reference = spelling.tidy(terms.title)
   Signup {
     details,
-    statement: Statement { on, source: :sign_up_list, reference, words: row.cell(:wishes), wishes },
+    statement: Statement { on, source: :sign_up_list, reference, words: row.wishes, wishes },
     doubtful: reading.doubtful + reading.unclear,
     other_phones: row.other_phones,
   }
 }
 
 pub fn date_of(row: Row, terms: Terms) -> Date? {
-  written = row.cell(:date)
+  written = row.date
   if written.is_empty() { terms.signed_on } else { dates.read(written, terms.date_order) }
 }
 
 pub fn read_words(row: Row, terms: Terms, on: Date) -> Reading {
-  plain_words.read(row.cell(:wishes), on, order: terms.date_order, is_from_list: true)
+  plain_words.read(row.wishes, on, order: terms.date_order, is_from_list: true)
 }
 
 // A row with a doubtful yes has agreed to nothing, and one that says yes in its own words to just

@@ -13,7 +13,7 @@ const undated = Terms {
 const dated = Terms { ..undated, signed_on: date("2026-05-01") }
 
 fn signup(line: Str, terms: Terms = dated) -> Statement {
-  read(pasted.read("Name;Email;Address;Date;Wishes\n{line}").rows[0], terms, today).statement
+  read(list_rows.read("Name;Email;Address;Date;Wishes\n{line}").rows[0], terms, today).statement
 }
 
 test "a row agrees only to the channels that it gives details for" {
@@ -34,7 +34,7 @@ test "a row's own date comes before the list's, and one with neither is held bac
 }
 
 test "a row with two dates is held back, since the later may only be when it was typed up" {
-  list = pasted.read("Name,Email,Timestamp,Date signed\nAnn,a@b.org,2026-05-01 10:00,2020-01-01")
+  list = list_rows.read("Name,Email,Timestamp,Date signed\nAnn,a@b.org,2026-05-01 10:00,2020-01-01")
   expect read(list.rows[0], dated, today) fails Fault.bad_date(_)
 }
 
@@ -46,7 +46,7 @@ test "a row's own words narrow or replace the list's terms" {
 }
 
 test "where there's a consent column, a blank or an unknown mark in it isn't read" {
-  rows = pasted.read("Name,Email,Consent\nAnn,a@b.org,Yes\nBo,b@b.org,nope\nCy,c@b.org").rows
+  rows = list_rows.read("Name,Email,Consent\nAnn,a@b.org,Yes\nBo,b@b.org,nope\nCy,c@b.org").rows
   expect read(rows[0], dated, today).details.name == "Ann"
   for row in rows[1..] { expect read(row, dated, today) fails Fault.no_consent }
 }
@@ -85,7 +85,7 @@ test "no limit in a row is read as looser than it was written" (
 }
 
 test "a blank consent isn't a yes, though the name's heading is unknown" {
-  rows = pasted.read("Your name,Email,Consent\nAnn,a@b.org,Yes\nBo,b@b.org,").rows
+  rows = list_rows.read("Your name,Email,Consent\nAnn,a@b.org,Yes\nBo,b@b.org,").rows
   expect read(rows[rows.size - 1], dated, today) fails _
 }
 
@@ -101,9 +101,9 @@ test "only those who ticked the consent column are read, whatever is above or be
   }
 
   var agreed = List<Text>(), expected = List<Text>()
-  for row in pasted.read(lines.join("\n")).rows {
+  for row in list_rows.read(lines.join("\n")).rows {
     _ = read(row, dated, today) catch _ { continue }
-    agreed.push(row.cell(:email))
+    agreed.push(row.email)
   }
 
   for at, is_ticked in ticked {
@@ -121,7 +121,7 @@ test "a no under Consent refuses what was ticked and what its words refuse, and 
   for mark in ["no", "No", "NO", "n", "N", "false", "FALSE", " False ", "0"] {
     for words in ["", "everything by post", "events by email. No calls", "no calls, ask my wife"] {
       line = "Ann\t{if has_email { "a@b.org" } else { "" }}\t{mark}\t{words}"
-      row = pasted.read("Name\tEmail\tConsent\tWishes\n{line}").rows[0]
+      row = list_rows.read("Name\tEmail\tConsent\tWishes\n{line}").rows[0]
       wishes = read(row, Terms { ..dated, topics, channels }, today).statement.wishes
       expect wishes.granted.is_empty()
       for permission in all_permissions {
@@ -135,7 +135,7 @@ test "a no under Consent refuses what was ticked and what its words refuse, and 
 }
 
 test "beside a no under Consent, words can set a limit but can't lift one" {
-  rows = pasted.read("""
+  rows = list_rows.read("""
     Name;Consent;Wishes
     Ann;No;nothing until July, monthly, my own letter
     Ann;No;as often as usual, a joint letter
@@ -218,13 +218,13 @@ test "without headings, a number is a phone number, or a date, or else holds its
     var cells: List<Text> = ["Ann", "a@b.org"]
     cells.insert(Int(place) % 3, number)
     if place % 3 == 0 { _ = cells.remove(1) }
-    row = pasted.read(cells.join("\t")).rows[0]
+    row = list_rows.read(cells.join("\t")).rows[0]
     is_phone = may_be_phone and count + digits.size >= 10
-    expect row.cell(:phone) == if is_phone { number } else { "" }
+    expect row.phone == if is_phone { number } else { "" }
     if not is_phone { expect read(row, dated, today) fails :extra_cells }
   }
 
-  expect read(pasted.read("Ann,a@b.org,01.02.2026").rows[0], dated, today).statement.on
+  expect read(list_rows.read("Ann,a@b.org,01.02.2026").rows[0], dated, today).statement.on
     == date("2026-02-01")
 }
 
@@ -237,7 +237,7 @@ test "any yes under any heading for opting out is a No, whatever Consent says" {
   refusal = Wishes { refused: [news_by_email, news_by_post] }
   for mark in ["Yes", "y", " TRUE ", "1", "✓", "✔"] {
     for consent in ["Yes", "No", "", "maybe"] {
-      list = pasted.read("Name,Email,Consent,{heading}\nAnn,a@b.org,{consent},{mark}")
+      list = list_rows.read("Name,Email,Consent,{heading}\nAnn,a@b.org,{consent},{mark}")
       expect list.ignored_columns.is_empty()
       expect read(list.rows[0], dated, today).statement.wishes == refusal
     }
@@ -248,7 +248,7 @@ test "each opt-out column has its own answer, and an unknown mark keeps out no p
   marks: List<Text> = ["", "No", "Yes", "maybe"]
   (consent, one, other) = (each(marks), each(marks), each(marks))
   headings = "Name,Email,Unsubscribed,Consent,Do not contact"
-  row = pasted.read("{headings}\nAnn,a@b.org,{one},{consent},{other}").rows[0]
+  row = list_rows.read("{headings}\nAnn,a@b.org,{one},{consent},{other}").rows[0]
   if consent == "No" or one == "Yes" or other == "Yes" {
     expect read(row, dated, today).statement.wishes
       == Wishes { refused: [news_by_email, news_by_post] }
@@ -298,7 +298,7 @@ test "where there are no known headings, a column that's filled in anywhere keep
   if has_list_below { lines.push("Name,Email\nBo,b@b.org") }
 
   var agreed = List<Text>()
-  for row in pasted.read(lines.join("\n")).rows {
+  for row in list_rows.read(lines.join("\n")).rows {
     found = read(row, dated, today) catch _ { continue }
     agreed.push(found.details.name)
   }

@@ -16,22 +16,22 @@ pub type Word =
 
 pub table meaning(word: Str) -> Word? {
   "newsletter" or "newsletters" or "news" or "magazine" => :topic(:newsletters)
-  "appeal" or "appeals" or "fundraising"       => :topic(:appeals)
-  "event" or "events" or "invitations"         => :topic(:events)
-  "volunteering" or "volunteer"                => :topic(:volunteering)
-  "everything" or "anything"                   => :everything
-  "email" or "emails"                          => :channel(:email)
-  "post" or "letter" or "letters"              => :channel(:post)
-  "text" or "texts" or "sms"                   => :channel(:text)
+  "appeal" or "appeals" or "fundraising" => :topic(:appeals)
+  "event" or "events" or "invitations"   => :topic(:events)
+  "volunteering" or "volunteer"          => :topic(:volunteering)
+  "everything" or "anything"             => :everything
+  "email" or "emails"                    => :channel(:email)
+  "post" or "letter" or "letters"        => :channel(:post)
+  "text" or "texts" or "sms"             => :channel(:text)
   "phone" or "telephone" or "call" or "calls" or "ring" => :channel(:phone)
   "no" or "not" or "dont" or "never" or "stop" => :no
-  "only"                                       => :only
-  "and"                                        => :both
-  "or" or "nor"                                => :either
-  "by" or "via"                                => :by
-  "about"                                      => :about
-  "/"                                          => :slash
-  else                                         => none
+  "only"                                 => :only
+  "and"                                  => :both
+  "or" or "nor"                          => :either
+  "by" or "via"                          => :by
+  "about"                                => :about
+  "/"                                    => :slash
+  else                                   => none
 }
 
 // Passes over any that are unknown.
@@ -50,12 +50,12 @@ pub const fillers: List<Text> = [
   "us", "want", "we", "would",
 ]
 
-// Each way of saying "nothing" becomes this. By itself it's a no to everything, and before a date or
-// a length of time it's a pause.
+// Each way of saying "nothing" becomes this. By itself it's a no to everything, and before a date
+// or a length of time it's a pause.
 pub const nothing = "no anything"
 
-// Other ways of saying what the rest of the vocabulary can say. They're applied in this order, which
-// matters: "do not contact" needs "dont" first, and "but nothing" mustn't lose its "but".
+// Other ways of saying what the rest of the vocabulary can say. They're applied in this order,
+// which matters: "do not contact" needs "dont" first, and "but nothing" mustn't lose its "but".
 pub const paraphrases: List<(Text, Text)> = [
   ("e mail", "email"),
   ("no more than", "at most"),

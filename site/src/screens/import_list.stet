@@ -3,7 +3,7 @@ import icons { Icon }
 import uploads
 import ../rules/dates { DateOrder }
 import ../rules/importing { Choice }
-import ../rules/pasted
+import ../rules/list_rows { PastedList }
 import ../rules/permission { Channel, Topic }
 import ../rules/signups { Terms }
 import ../sample
@@ -16,7 +16,7 @@ const blank_terms = Terms { title: "", signed_on: none, topics: [], channels: []
 // These outlast the screen, so that the officer can look someone up and come back.
 var text = ""
 var terms = blank_terms
-var previewed: pasted.Pasted? = none
+var previewed: PastedList? = none
 var choices = Map<Int, Choice>()
 var basis = Basis {}
 var may_ignore_columns = false
@@ -34,7 +34,7 @@ fn start_over() {
 }
 
 fn show_preview() {
-  list = pasted.read(@text) catch error {
+  list = list_rows.read(@text) catch error {
     @problem = "The list can’t be read: {error}."
     return
   }
@@ -45,13 +45,13 @@ fn show_preview() {
   Window.scroll_into_view("import-heading")
 }
 
-fn problem_with(list: pasted.Pasted, given: Terms) -> Text? {
+fn problem_with(list: PastedList, given: Terms) -> Text? {
   if list.rows.is_empty() { return "Paste a list first." }
-  if given.signed_on is none and list.rows.all(row => row.cell(:date).is_empty()) {
+  if given.signed_on is none and list.rows.all(row => row.date.is_empty()) {
     return "Give the day on which the list was signed, since its rows have no dates."
   }
 
-  needs_ticks = list.rows.all(row => row.cell(:wishes).is_empty() and not signups.says_no(row))
+  needs_ticks = list.rows.all(row => row.wishes.is_empty() and not signups.says_no(row))
   if needs_ticks and (given.topics.is_empty() or given.channels.is_empty()) {
     return "Tick at least one topic and one channel that people signed up for."
   }

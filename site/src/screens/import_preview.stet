@@ -6,7 +6,7 @@ import widgets/toasts
 import ../preview { Line, Verdict }
 import ../rules/importing { Choice }
 import ../rules/matching { Doubt }
-import ../rules/pasted { Pasted }
+import ../rules/list_rows { PastedList }
 import ../rules/person { Person }
 import ../rules/signups { Terms }
 import ../store
@@ -33,7 +33,7 @@ fn current_basis() -> Basis {
 }
 
 pub view ImportPreview(
-  list: Pasted,
+  list: PastedList,
   terms: Terms,
   edit choices: Map<Int, Choice>,
   edit basis: Basis,
