@@ -32,17 +32,17 @@ pub fn read(text: Str, order: DateOrder) -> Date? {
 // Whether it begins with three numbers that are joined by slashes, and so is meant as a date.
 pub fn begins_with_slashes(text: Str) -> Bool {
   [first, second, rest] = text.split_n('/', 3).map(part => part.trim()) else return false
-  is_number(first) and is_number(second) and is_number(rest.first_bytes(1))
+  is_all_digits(first) and is_all_digits(second) and is_all_digits(rest.first_bytes(1))
 }
 
 // With full stops and no four-digit year, it may be a mail server's status code, such as 5.7.27.
 pub fn may_be_a_code(text: Str) -> Bool {
   day = without_time(text)
   day.count(".") >= 2
-    and not spelling.key(day).words().list().any(word => word.size == 4 and is_number(word))
+    and not spelling.key(day).words().list().any(word => word.size == 4 and is_all_digits(word))
 }
 
-fn is_number(word: Str) -> Bool {
+fn is_all_digits(word: Str) -> Bool {
   not word.is_empty() and word.bytes.all(byte => byte.is_digit())
 }
 

@@ -1,7 +1,7 @@
 // Somewhere that the mailer sends to: an email address, or a number for texts.
 import email { Email }
 import ./permission { Channel }
-import ./person { Details, is_phone_number, phone_key }
+import ./person { Details, is_full_phone_number, phone_key }
 import ./spelling
 
 // Two spellings of one inbox have the same key.
@@ -24,12 +24,11 @@ pub fn key_for(details: Details, channel: Channel) -> InboxKey? {
   key_of(channel, try details.destination(channel))
 }
 
-// A shorter number may be a date, or the mailer's own reference.
 pub fn Inbox.read(channel: Channel, text: Str) -> Inbox? {
   var line = spelling.tidy(text)
   if channel == :email {
     line = "{try Email.read(line)}"
-  } else if not is_phone_number(line) or line.bytes.count(byte => byte.is_digit()) < 10 {
+  } else if not is_full_phone_number(line) {
     return none
   }
 

@@ -119,7 +119,7 @@ fn guess_columns(cells: [Text]) -> List<Column?> {
     if cell.has('@') { return some(Column.email) }
     if is_date(cell) { return :date }
     if is_surely_a_phone_number(cell) { return :phone }
-    if at == 0 and not is_number(cell) { :name } else { none }
+    if at == 0 and not is_digits_and_punctuation(cell) { :name } else { none }
   })
 }
 
@@ -128,12 +128,11 @@ fn is_date(cell: Str) -> Bool {
 }
 
 fn is_surely_a_phone_number(cell: Str) -> Bool {
-  person.is_phone_number(cell)
-    and cell.bytes.count(byte => byte.is_digit()) >= 10
+  person.is_full_phone_number(cell)
     and cell.bytes.first_where(byte => byte is not '(' | ')' | ' ') is some('0' | '+')
 }
 
-fn is_number(cell: Str) -> Bool {
+fn is_digits_and_punctuation(cell: Str) -> Bool {
   key = spelling.key(cell)
   not key.is_empty() and key.bytes.all(byte => byte.is_digit() or byte == ' ')
 }

@@ -87,9 +87,16 @@ pub fn Details.read(name: Str, email: Str, phone: Str, address: Str) -> Details 
 }
 
 pub fn is_phone_number(text: Str) -> Bool {
-  7 <= text.bytes.count(byte => byte.is_digit()) <= 15
+  7 <= count_digits(text) <= 15
     and text.bytes.all(byte => byte.is_digit() or byte is ' ' | '+' | '-' | '.' | '(' | ')')
 }
+
+// Where nothing says that a cell is a phone number, a shorter one may be a date or a reference.
+pub fn is_full_phone_number(text: Str) -> Bool {
+  is_phone_number(text) and count_digits(text) >= 10
+}
+
+fn count_digits(text: Str) -> Int { text.bytes.count(byte => byte.is_digit()) }
 
 // A number's last nine digits, which are the same with or without a country's code.
 pub fn phone_key(phone: Str) -> List<u8> {
