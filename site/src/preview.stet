@@ -46,6 +46,10 @@ pub data Preview {
   must_decide: List<Int>,
 }
 
+pub fn Preview.count(self, verdict: Verdict) -> Int {
+  @lines.count(line => line.verdict == verdict)
+}
+
 pub fn preview(
   book: Book,
   rows: [list_rows.Row],

@@ -23,6 +23,10 @@ pub data Line { number: Int, address: Text, verdict: Verdict, notes: List<Text> 
 // `fresh` has what the rows would add to the book.
 pub data Preview { lines: List<Line>, fresh: List<Notice> }
 
+pub fn Preview.count(self, verdict: Verdict) -> Int {
+  @lines.count(line => line.verdict == verdict)
+}
+
 pub fn preview(book: Book, rows: [List<Text>], terms: Terms, today: Date) -> Preview {
   var lines = List<Line>(), readable = List<(Int, Notice)>()
   for at, cells in rows {

@@ -1,7 +1,7 @@
 // Pasting a sign-up list, and saying what it asked people to agree to.
 import icons { Icon }
 import uploads
-import ../rules/dates { DateOrder }
+import ../parts/pasting { DateOrderField }
 import ../rules/importing { Choice }
 import ../rules/list_rows { PastedList }
 import ../rules/permission { Channel, Topic }
@@ -149,12 +149,7 @@ view TermsCard() {
         }
       </fieldset>
     </div>
-    <label>
-      "Dates in the list"
-      <select value={edit @terms.date_order}>
-        for order in DateOrder.all { <option value={order.name}>{order.label}</option> }
-      </select>
-    </label>
+    <DateOrderField label="Dates in the list" order={edit @terms.date_order}/>
     if @problem is some(message) { <p class="alert danger" role="alert">{message}</p> }
     <button class="primary">"Preview"</button>
   </div>

@@ -137,3 +137,11 @@ test "a list's dates are read month first if that's chosen" {
   tab.click("Import 1 row")
   expect included_in_issue_42(tab).size == 15
 }
+
+test "a preview can be narrowed to one outcome" {
+  tab = open_tab("/")
+  preview_example(tab)
+  tab.click("Filter by Outcome")
+  tab.click(css("label", text: "Refusal stands 2"))
+  expect tab.texts(css("tbody td:first-child")) == ["2", "4"]
+}

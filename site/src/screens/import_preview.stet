@@ -1,8 +1,9 @@
 // The preview of a pasted list, where doubtful rows are settled before anything is saved.
 import fields
 import router
-import extra/data_table { DataTable, FilterOption }
+import extra/data_table { DataTable }
 import widgets/toasts
+import ../parts/pasting { Notes, SummaryBar, outcome_column }
 import ../preview { Line, Verdict }
 import ../rules/importing { Choice }
 import ../rules/matching { Doubt }
@@ -16,11 +17,10 @@ data Row { number: Int, name: Text, verdict: Verdict }
 pub Row is fields.Fields
 
 fn columns() -> List<data_table.Column> {
-  verdicts = Verdict.all.map(verdict => FilterOption { value: verdict.name, label: verdict.label })
   [
     data_table.column("number", "Row"),
     data_table.column("name", "Name", cell_class: "wrap"),
-    data_table.column("verdict", "Outcome", options: verdicts, cell_class: "card-top"),
+    outcome_column(Verdict.all.map(verdict => (verdict.name, verdict.label))),
     data_table.column("notes", "What happens", cell_class: "wrap", has_data: false),
   ]
 }
@@ -95,17 +95,11 @@ pub view ImportPreview(
     }
   }
 
-  <div class="card row summary">
-    <dl class="row">
-      for verdict in Verdict.all {
-        count = @found.lines.count(line => line.verdict == verdict)
-        if count > 0 {
-          <div><dd>{count.with_commas()}</dd><dt>{verdict.label}</dt></div>
-        }
-      }
-    </dl>
-    <button class="ghost end" on.click={on.done()}>"Start over"</button>
-    <button on.click={on.back()}>"Back"</button>
+  <SummaryBar
+    counts={Verdict.all.map(verdict => (verdict.label, @found.count(verdict)))}
+    on.start_over={on.done()}
+    on.back={on.back()}
+  >
     <button
       class="primary"
       disabled={@ready == 0 or @needs_tick or not @found.must_decide.is_empty()}
@@ -113,7 +107,7 @@ pub view ImportPreview(
     >
       "Import {@ready.with_noun("row", "rows")}"
     </button>
-  </div>
+  </SummaryBar>
   if not @found.must_decide.is_empty() {
     undecided = @found.must_decide.map(number => "{@found.lines[number - 1].name} (row {number})")
     <p class="alert danger" role="alert">
@@ -142,8 +136,7 @@ pub view ImportPreview(
         "number" => "{line.number}"
         "name" => <div>{line.name}<small class="below muted">{line.details}</small></div>
         "verdict" => <VerdictBadge verdict={line.verdict}/>
-        else => <div class="notes">
-          for i, note in line.notes key i { <p>{note}</p> }
+        else => <Notes notes={line.notes}>
           if line.doubt is some(doubt) and line.position is some(position) {
             <WhoIsIt
               label="Who is {line.name}, in row {line.number}?"
@@ -153,7 +146,7 @@ pub view ImportPreview(
               on.choose={choose(position, value)}
             />
           }
-        </div>
+        </Notes>
       }
     }
   </DataTable>

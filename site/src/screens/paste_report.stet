@@ -2,8 +2,9 @@
 import fields
 import router
 import time { Date }
-import extra/data_table { DataTable, FilterOption }
+import extra/data_table { DataTable }
 import widgets/toasts
+import ../parts/pasting { DateOrderField, Notes, SummaryBar, outcome_column }
 import ../report_preview { Verdict }
 import ../rules/dates { DateOrder }
 import ../rules/inbox { mailer_channels }
@@ -101,12 +102,7 @@ view TermsCard() {
       <input type="date" aria-label="Report’s date" value={edit @dated}/>
       <small>"For rows that have no date of their own."</small>
     </label>
-    <label>
-      "Dates in the report"
-      <select value={edit @date_order}>
-        for order in DateOrder.all { <option value={order.name}>{order.label}</option> }
-      </select>
-    </label>
+    <DateOrderField label="Dates in the report" order={edit @date_order}/>
     if @problem is some(message) { <p class="alert danger" role="alert">{message}</p> }
     <button class="primary">"Preview"</button>
   </div>
@@ -116,11 +112,10 @@ data Row { number: Int, address: Text, verdict: Verdict, notes: Text }
 pub Row is fields.Fields
 
 fn columns() -> List<data_table.Column> {
-  verdicts = Verdict.all.map(verdict => FilterOption { value: verdict.name, label: verdict.label })
   [
     data_table.column("number", "Row"),
     data_table.column("address", "Address", cell_class: "wrap"),
-    data_table.column("verdict", "Outcome", options: verdicts, cell_class: "card-top"),
+    outcome_column(Verdict.all.map(verdict => (verdict.name, verdict.label))),
     data_table.column("notes", "What happens", sortable: false, cell_class: "wrap"),
   ]
 }
@@ -150,17 +145,11 @@ view ReportPreview(report: Report, terms: Terms) {
     }
   }
 
-  <div class="card row summary">
-    <dl class="row">
-      for verdict in Verdict.all {
-        count = @found.lines.count(line => line.verdict == verdict)
-        if count > 0 {
-          <div><dd>{count.with_commas()}</dd><dt>{verdict.label}</dt></div>
-        }
-      }
-    </dl>
-    <button class="ghost end" on.click={start_over()}>"Start over"</button>
-    <button on.click={@previewed = none}>"Back"</button>
+  <SummaryBar
+    counts={Verdict.all.map(verdict => (verdict.label, @found.count(verdict)))}
+    on.start_over={start_over()}
+    on.back={@previewed = none}
+  >
     <button
       class="primary"
       disabled={@found.fresh.is_empty()}
@@ -168,7 +157,7 @@ view ReportPreview(report: Report, terms: Terms) {
     >
       "Record {@found.fresh.size.with_noun(terms.kind.one, terms.kind.many)}"
     </button>
-  </div>
+  </SummaryBar>
   if not report.headings.is_empty() {
     <p class="muted headings">
       "The first line has no {terms.channel.detail}, so it’s taken for headings: “{report.headings.join(", ")}”."
@@ -187,9 +176,7 @@ view ReportPreview(report: Report, terms: Terms) {
         >
           {line.verdict.label}
         </span>
-        else => <div class="notes">
-          for i, note in line.notes key i { <p>{note}</p> }
-        </div>
+        else => <Notes notes={line.notes}/>
       }
     }
   </DataTable>
