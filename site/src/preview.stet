@@ -8,7 +8,7 @@ import ./rules/inbox { key_for }
 import ./rules/matching { Doubt }
 import ./rules/objections { ReadRow }
 import ./rules/list_rows
-import ./rules/permission { Channel, Permission }
+import ./rules/permission { Channel }
 import ./rules/person { Details, Person, PersonId, phone_key }
 import ./rules/signups { Fault, Signup, Terms }
 import ./rules/standing
@@ -108,8 +108,11 @@ fn explain(effect: Effect, signup: Signup, before: Book, after: Book) -> (Verdic
     }
     :added(id) | :recorded(id) => {
       person = after.people[id]
-      refusals = standing_refusals(signup, person)
-      notes.extend(refusals)
+      refusals = standing.standing_against(person.statements, said.wishes.granted, is_yes: true)
+      for evidence, permissions in refusals {
+        notes.push("Said no on {wording.what_stands(evidence, permissions)}")
+      }
+
       if before.people.get(id) is some(was) {
         notes.extend(detail_notes(signup.details, was, person))
       }
@@ -122,20 +125,6 @@ fn explain(effect: Effect, signup: Signup, before: Book, after: Book) -> (Verdic
       (if effect is :added(_) { :added } else { :recorded }, notes)
     }
   }
-}
-
-// A note for each refusal that outranks a yes in the sign-up.
-fn standing_refusals(signup: Signup, person: Person) -> List<Text> {
-  var refused = Map<standing.Evidence, List<Permission>>()
-  for permission in signup.statement.wishes.granted {
-    if standing.standing(person.statements, permission) is :refused(evidence) {
-      refused.get_or_insert(evidence, []).push(permission)
-    }
-  }
-
-  refused.map((evidence, permissions) => {
-    "Said no on {wording.evidence(evidence)}, which stands for {wording.permissions(permissions)}"
-  })
 }
 
 fn detail_notes(pasted: Details, was: Person, now: Person) -> List<Text> {

@@ -5,10 +5,10 @@ import ./rules/book { Book }
 import ./rules/inbox { InboxKey, key_for }
 import ./rules/notices { Kind, Notice }
 import ./rules/opt_outs
-import ./rules/permission { Channel, Permission }
+import ./rules/permission { Channel }
 import ./rules/person { Person, PersonId }
 import ./rules/reports { Fault, Terms }
-import ./rules/standing { Evidence }
+import ./rules/standing
 import ./wording
 
 pub table Verdict | label: Str {
@@ -89,23 +89,14 @@ fn effects(notice: Notice, people: [Person]) -> List<Text> {
       )
     }
 
-    notes.extend(newer_yeses(notice, person))
-  }
-
-  notes
-}
-
-fn newer_yeses(notice: Notice, person: Person) -> List<Text> {
-  var granted = Map<Evidence, List<Permission>>()
-  for permission in opt_outs.statement_of(notice).wishes.refused {
-    if standing.standing(person.statements, permission) is :granted(evidence) {
-      granted.get_or_insert(evidence, []).push(permission)
+    refused = opt_outs.statement_of(notice).wishes.refused
+    yeses = standing.standing_against(person.statements, refused, is_yes: false)
+    for evidence, permissions in yeses {
+      notes.push("{person.details.name} said yes on {wording.what_stands(evidence, permissions)}")
     }
   }
 
-  granted.map((evidence, permissions) => {
-    "{person.details.name} said yes on {wording.evidence(evidence)}, which stands for {wording.permissions(permissions)}"
-  })
+  notes
 }
 
 fn unreadable_line(number: Int, cells: [Text], fault: Fault, channel: Channel) -> Line {

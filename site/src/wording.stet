@@ -73,6 +73,11 @@ pub fn reason(why: Reason) -> Text {
 // Such as "4 Mar 2026 (phone call)".
 pub fn evidence(of: Evidence) -> Text { "{locale.date(of.on)} ({of.source.label.lower_ascii()})" }
 
+// Such as "4 Mar 2026 (phone call), which stands for appeals by post".
+pub fn what_stands(said: Evidence, stands_for: [Permission]) -> Text {
+  "{evidence(said)}, which stands for {permissions(stands_for)}"
+}
+
 fn days_after(day: Date, days: Int) -> Text {
   if day.plus_days(days) is some(later) { locale.date(later) } else { "further notice" }
 }

@@ -126,3 +126,19 @@ pub fn overruled(said: Statement, statements: [Statement]) -> List<Permission> {
     :unasked => false
   })
 }
+
+// Those of these permissions on which the other answer stands, by the evidence for that.
+pub fn standing_against(
+  statements: [Statement],
+  permissions: [Permission],
+  is_yes: Bool,
+) -> Map<Evidence, List<Permission>> {
+  var found = Map<Evidence, List<Permission>>()
+  for permission in permissions {
+    (:refused(evidence), true) | (:granted(evidence), false) =
+      (standing(statements, permission), is_yes) else continue
+    found.get_or_insert(evidence, []).push(permission)
+  }
+
+  found
+}

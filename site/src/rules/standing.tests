@@ -46,3 +46,15 @@ test "of two wishes from the same day, the more cautious stands" (is_reversed: B
   expect quiet_until(statements) == date("2026-04-01")
   expect pace(statements) == :quarterly and envelope(statements) == :separate
 }
+
+test "what stands against a yes is a no, and against a no a yes" {
+  both = [news_by_email, news_by_post]
+  statements = [yes("2026-01-01", both), no("2026-02-01", [news_by_post])]
+  for (is_yes, on, permission) in [
+    (true, "2026-02-01", news_by_post),
+    (false, "2026-01-01", news_by_email),
+  ] {
+    found = standing_against(statements, both, is_yes)
+    expect found.keys() == [by_letter(on)] and found.values() == [[permission]]
+  }
+}
