@@ -9,6 +9,6 @@ limits site
   only site/src/screens/person_form, site/src/sample may use site/src/rules/book.Book.set_closure
   only site/src/screens/history may use site/src/rules/book.Book.set_struck_out
   // An opt-out or a bounce is only cleared on the screen that lists them.
-  only site/src/screens/reported may use site/src/rules/book.Book.clear_notices
+  only site/src/screens/opt_outs_and_bounces may use site/src/rules/book.Book.clear_notices
 
 ui site/

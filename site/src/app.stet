@@ -6,14 +6,14 @@ import widgets/dialog
 import ./rules/book { Book, has_unique_emails }
 import ./rules/opt_outs { honours_opt_outs }
 import ./rules/past
-import ./screens/addresses
 import ./screens/campaign
 import ./screens/campaigns
+import ./screens/households
 import ./screens/import_list
 import ./screens/layout { Layout, NotFound }
+import ./screens/opt_outs_and_bounces
 import ./screens/overview
 import ./screens/paste_report
-import ./screens/reported
 import ./screens/settings
 import ./screens/supporter
 import ./screens/supporters

@@ -5,9 +5,9 @@ import ./rules/book { Book }
 import ./rules/import_plan
 import ./rules/importing { Choice, Effect }
 import ./rules/inbox { key_for }
+import ./rules/list_rows
 import ./rules/matching { Doubt }
 import ./rules/objections { ReadRow }
-import ./rules/list_rows
 import ./rules/permission { Channel }
 import ./rules/person { Details, Person, PersonId, phone_key }
 import ./rules/signups { Fault, Signup, Terms }
@@ -26,7 +26,7 @@ pub table Verdict  | label: Str {
 pub fn Verdict.changes_book(self) -> Bool { self is :added | :recorded | :refusal_stands }
 
 // `position` is the row's place among those that could be read, by which a choice is keyed.
-pub data Line {
+pub data RowPreview {
   number: Int,
   name: Text,
   details: Text,
@@ -39,16 +39,14 @@ pub data Line {
 // `added_by` has the position of the row that adds each new person. Nothing may be imported while
 // `must_decide` has a row's number in it.
 pub data Preview {
-  lines: List<Line>,
+  rows: List<RowPreview>,
   signups: List<Signup>,
   after: Book,
   added_by: Map<PersonId, Int>,
   must_decide: List<Int>,
 }
 
-pub fn Preview.count(self, verdict: Verdict) -> Int {
-  @lines.count(line => line.verdict == verdict)
-}
+pub fn Preview.count(self, verdict: Verdict) -> Int { @rows.count(row => row.verdict == verdict) }
 
 pub fn preview(
   book: Book,
@@ -58,9 +56,10 @@ pub fn preview(
   today: Date,
 ) -> Preview {
   plan = import_plan.plan(book, rows, terms, choices, today)
-  var lines = plan.unreadable.map(((row, fault)) => set_aside_line(row, [fault_note(fault, terms)]))
+  var previews =
+    plan.unreadable.map(((row, fault)) => set_aside_row(row, [fault_note(fault, terms)]))
   for found in plan.emptied {
-    lines.push(set_aside_line(found.row, missing_yes_notes(found)))
+    previews.push(set_aside_row(found.row, missing_yes_notes(found)))
   }
 
   var added_by = Map<PersonId, Int>()
@@ -69,7 +68,7 @@ pub fn preview(
     found = plan.tried[position]
     signup = found.signup
     (verdict, notes) = explain(step.effect, signup, book, plan.after)
-    lines.push(Line {
+    previews.push(RowPreview {
       number: found.row.number,
       name: signup.details.name,
       details: wording.contact_details(signup.details),
@@ -80,9 +79,9 @@ pub fn preview(
     })
   }
 
-  lines.sort_by(line => line.number)
+  previews.sort_by(row => row.number)
   Preview {
-    lines,
+    rows: previews,
     signups: plan.signups(),
     added_by,
     must_decide: plan.must_decide,
@@ -198,6 +197,6 @@ fn fault_note(fault: Fault, terms: Terms) -> Text {
   }
 }
 
-fn set_aside_line(row: list_rows.Row, notes: [Text]) -> Line {
-  Line { number: row.number, name: row.name, details: row.email, verdict: :unreadable, notes }
+fn set_aside_row(row: list_rows.Row, notes: [Text]) -> RowPreview {
+  RowPreview { number: row.number, name: row.name, details: row.email, verdict: :unreadable, notes }
 }

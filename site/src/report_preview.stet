@@ -18,20 +18,18 @@ pub table Verdict | label: Str {
   unreadable      | "Can’t be recorded"
 }
 
-pub data Line { number: Int, address: Text, verdict: Verdict, notes: List<Text> }
+pub data RowPreview { number: Int, address: Text, verdict: Verdict, notes: List<Text> }
 
 // `fresh` has what the rows would add to the book.
-pub data Preview { lines: List<Line>, fresh: List<Notice> }
+pub data Preview { rows: List<RowPreview>, fresh: List<Notice> }
 
-pub fn Preview.count(self, verdict: Verdict) -> Int {
-  @lines.count(line => line.verdict == verdict)
-}
+pub fn Preview.count(self, verdict: Verdict) -> Int { @rows.count(row => row.verdict == verdict) }
 
 pub fn preview(book: Book, rows: [List<Text>], terms: Terms, today: Date) -> Preview {
-  var lines = List<Line>(), readable = List<(Int, Notice)>()
+  var previews = List<RowPreview>(), readable = List<(Int, Notice)>()
   for at, cells in rows {
     notice = reports.read_row(cells, terms, today) catch fault {
-      lines.push(unreadable_line(at + 1, cells, fault, terms.channel))
+      previews.push(unreadable_row(at + 1, cells, fault, terms.channel))
       continue
     }
 
@@ -48,18 +46,18 @@ pub fn preview(book: Book, rows: [List<Text>], terms: Terms, today: Date) -> Pre
   for (number, notice) in readable {
     address = notice.inbox.line
     if earlier.get(notice.identity()) is some(note) {
-      lines.push(Line { number, address, verdict: :repeat, notes: [note] })
+      previews.push(RowPreview { number, address, verdict: :repeat, notes: [note] })
       continue
     }
 
     earlier[notice.identity()] = "It repeats row {number}, so it changes nothing."
     people = (owners.get(notice.inbox.key) else []).map(id => after.people[id])
     verdict: Verdict = if people.is_empty() { :unmatched } else { :matched }
-    lines.push(Line { number, address, verdict, notes: effects(notice, people) })
+    previews.push(RowPreview { number, address, verdict, notes: effects(notice, people) })
   }
 
-  lines.sort_by(line => line.number)
-  Preview { lines, fresh: after.notices[book.notices.size..] }
+  previews.sort_by(row => row.number)
+  Preview { rows: previews, fresh: after.notices[book.notices.size..] }
 }
 
 fn repeat_note(notice: Notice) -> Text {
@@ -99,7 +97,7 @@ fn effects(notice: Notice, people: [Person]) -> List<Text> {
   notes
 }
 
-fn unreadable_line(number: Int, cells: [Text], fault: Fault, channel: Channel) -> Line {
+fn unreadable_row(number: Int, cells: [Text], fault: Fault, channel: Channel) -> RowPreview {
   found = reports.inboxes_in(cells, channel).map(inbox => inbox.line)
   shows_all = found.is_empty() or fault == :second_email
   shown = if shows_all { cells.filter(cell => not cell.is_blank()) } else { found }
@@ -114,5 +112,5 @@ fn unreadable_line(number: Int, cells: [Text], fault: Fault, channel: Channel) -
     :future_date(day) => "{locale.date(day)} is in the future."
   }
 
-  Line { number, address: shown.join(", "), verdict: :unreadable, notes: [note] }
+  RowPreview { number, address: shown.join(", "), verdict: :unreadable, notes: [note] }
 }

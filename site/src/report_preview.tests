@@ -21,7 +21,7 @@ test "each row keeps its number, and says why it changes nothing" {
     book,
     "Email\nzoe.b.org,,Zoe\nzoe@b.org\n\nA@b.org\nc@b.org\nZOE@b.org\na@b.org,c@b.org",
   )
-  expect found.lines.map(line => "{line.number} {line.address}: {line.notes.join("|")}") == [
+  expect found.rows.map(row => "{row.number} {row.address}: {row.notes.join("|")}") == [
     "1 zoe.b.org, Zoe: None of its cells is an email address.",
     "2 zoe@b.org: Feb 1, 2027: No to everything by email, for anyone who’s given this email address",
     "3 a@b.org: This opt-out of Feb 1, 2027 was recorded before, so it changes nothing.",
@@ -34,23 +34,23 @@ test "each row keeps its number, and says why it changes nothing" {
 
 test "a newer yes is only said to stand if no other row withdraws it" {
   book = sample.book(today)
-  expect previewed(book, "ben@example.org").lines[0].notes == [
+  expect previewed(book, "ben@example.org").rows[0].notes == [
     "Feb 1, 2027: No to everything by email, for Ben Sutherland",
     "Ben Sutherland said yes on Feb 3, 2027 (web form), which stands for newsletters and events by email",
   ]
-  expect previewed(book, "ben@example.org,\nben@example.org,3/2/2027").lines[0].notes.size == 1
+  expect previewed(book, "ben@example.org,\nben@example.org,3/2/2027").rows[0].notes.size == 1
 }
 
 test "an opt-out names who was sent a mailing at the address, and a bounce only who has it" {
   var book = sample.book(today)
   book.update(arun, details("Arun Nair"))
   book.update(tom, details("Tom Hale", "arun@example.org"))
-  expect previewed(book, "arun@example.org").lines[0].notes == [
+  expect previewed(book, "arun@example.org").rows[0].notes == [
     "Feb 1, 2027: No to everything by email, for Tom Hale and Arun Nair",
     "Arun Nair no longer has this email address, but was sent a mailing there",
   ]
   expect previewed(book, "arun@example.org", Terms {
     ..opt_outs_by_email,
     kind: :bounce,
-  }).lines[0].notes == ["Feb 1, 2027: Bounced, so no email will be sent here for Tom Hale"]
+  }).rows[0].notes == ["Feb 1, 2027: Bounced, so no email will be sent here for Tom Hale"]
 }

@@ -1,7 +1,7 @@
 import test_tabs { BrowserTab, css, open_tab }
 import ./rules/helpers { date }
-import ./screens/helpers as steps { choose_backup }
 import ./sample { issue_42, tom }
+import ./screens/helpers as steps { choose_backup }
 
 with test_tabs
 

@@ -2,6 +2,7 @@
 import text_search
 import widgets/combobox { Combobox, MultiSelect, Option }
 import ../rules/address { Address }
+import ../rules/groups { group_names, respell_groups }
 import ../rules/households
 import ../rules/spelling
 import ../store
@@ -39,7 +40,7 @@ pub view AddressField(label: Str, edit address: Text) {
 
 pub view GroupsField(label: Str, hint: Str, allows_new: Bool, edit groups: List<Text>) {
   var search = ""
-  live known = households.group_names(store.book.people)
+  live known = group_names(store.book.people)
 
   <div class="field">
     <label for="groups">{label}</label>
@@ -49,7 +50,7 @@ pub view GroupsField(label: Str, hint: Str, allows_new: Bool, edit groups: List<
       options={@known.filter(name => text_search.contains(name, @search)).map(option)}
       allows_custom={allows_new}
       on.search={@search = value}
-      on.change={@groups = households.respell_groups(value.map(chosen => chosen.value), @known)}
+      on.change={@groups = respell_groups(value.map(chosen => chosen.value), @known)}
     />
     <small class="muted">{hint}</small>
   </div>

@@ -4,10 +4,10 @@ import email { Email }
 import json { Json }
 import time { Date }
 import ./address { Address }
-import ./addressing { Line, Lines }
 import ./bounces { Bounces, latest_bounces }
 import ./campaign { Campaign, CampaignId, Entry, Mailing }
 import ./decision { RestDays, Timing, decide }
+import ./household_lines { Line, Lines }
 import ./inbox { InboxKey }
 import ./letters { EnvelopeKey }
 import ./notices { Kind, Notice }

@@ -1,7 +1,7 @@
 // A campaign is a plan to contact people. Once it's sent, it becomes a mailing with a fixed list.
 import json { Json }
 import time { Date }
-import ./addressing { Line }
+import ./household_lines { Line }
 import ./permission { Channel, Permission, Topic }
 import ./person { Closure, Person, PersonId }
 import ./spelling

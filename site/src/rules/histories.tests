@@ -5,15 +5,15 @@ import json
 import time { Date }
 import ../exports
 import ./address { Address }
-import ./addressing
 import ./book { Book }
 import ./campaign { Campaign, Mailing }
 import ./helpers { date, details, notice }
+import ./household_lines
 import ./importing { Choice }
 import ./letters
+import ./list_rows
 import ./model { Card, Days, Fate, Few, Groups, Member, Model, Plan, Row, Said, Spot, Wish }
 import ./notices { Kind }
-import ./list_rows
 import ./permission { Channel, Permission, all_permissions }
 import ./person { Closure, Details }
 import ./reports
@@ -183,7 +183,7 @@ fn Pair.change_details(edit self, who: Int, card: Card, groups: Groups) {
 
 fn Pair.set_line(edit self, home: Few, wording: Few?) {
   text = wording.map(number => "HOUSEHOLD {number}")
-  line = addressing.read_line(" {text else ""} ")
+  line = household_lines.read_line(" {text else ""} ")
   if not @model.is_lived_in(home) {
     expect @book.set_line(address(home, true), line) fails :no_such_household
     return

@@ -5,6 +5,7 @@ import ./helpers { date, details, news_by_post, newsletter, yes }
 import ./importing
 import ./letters
 import ./signups { Signup }
+import ./spelling
 
 const today = date("2026-06-01")
 

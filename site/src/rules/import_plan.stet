@@ -2,8 +2,8 @@
 import time { Date }
 import ./book { Book }
 import ./importing { Choice, Step }
-import ./objections { Objection, ReadRow, objection_in }
 import ./list_rows { Row }
+import ./objections { Objection, ReadRow, objection_in }
 import ./signups { Fault, Signup, Terms }
 
 // Each row is in just one of the first three lists.

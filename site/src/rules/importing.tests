@@ -1,7 +1,7 @@
 import ./helpers { newsletter, date, details, news_by_email, news_by_post, no, said, yes }
-import ./statement { Wishes }
 import ./permission { Permission }
 import ./standing
+import ./statement { Wishes }
 
 const today = date("2026-06-01")
 

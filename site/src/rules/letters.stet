@@ -1,6 +1,6 @@
 // Combining a list's letters, so that a household gets one envelope.
-import ./addressing { Line }
 import ./campaign { Entry }
+import ./household_lines { Line }
 import ./person { PersonId }
 
 // The people who have the same key go in one envelope. `owner` is someone who wants their own.

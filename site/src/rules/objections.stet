@@ -3,9 +3,9 @@
 import email { Email }
 import time { Date }
 import ./importing { Step }
+import ./list_rows { Row }
 import ./matching { Doubt, Keys }
 import ./names { Name }
-import ./list_rows { Row }
 import ./person { PersonId, is_phone_number, phone_key }
 import ./signups { Signup, Terms }
 import ./statement { Statement, Wishes }

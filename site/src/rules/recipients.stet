@@ -1,9 +1,9 @@
 // Building a campaign's list, which has one entry for each person that it considers.
 import time { Date, days_between }
-import ./addressing { Line, Lines }
 import ./bounces { Bounces }
 import ./campaign { Campaign, Entry, Mailing, Outcome }
 import ./decision { RestDays, Timing, decide }
+import ./household_lines { Line, Lines }
 import ./person { Person, PersonId }
 import ./standing { has_agreed }
 

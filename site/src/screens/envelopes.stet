@@ -1,7 +1,7 @@
 // A list's letters, drawn as they will be addressed.
 import icons { Icon }
-import ../rules/addressing { Lines }
 import ../rules/campaign { Entry }
+import ../rules/household_lines { Lines }
 import ../rules/households
 import ../rules/letters { EnvelopeKey, Letter }
 import ../rules/person { Person }

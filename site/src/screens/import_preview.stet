@@ -4,10 +4,10 @@ import router
 import extra/data_table { DataTable }
 import widgets/toasts
 import ../parts/pasting { Notes, SummaryBar, outcome_column }
-import ../preview { Line, Verdict }
+import ../preview { Verdict }
 import ../rules/importing { Choice }
-import ../rules/matching { Doubt }
 import ../rules/list_rows { PastedList }
+import ../rules/matching { Doubt }
 import ../rules/person { Person }
 import ../rules/signups { Terms }
 import ../store
@@ -42,23 +42,23 @@ pub view ImportPreview(
   on.done,
 ) {
   live found = preview.preview(store.book, list.rows, terms, @choices, store.today)
-  live ready = @found.lines.count(line => line.verdict.changes_book())
+  live ready = @found.rows.count(shown => shown.verdict.changes_book())
   live needs_tick = not list.ignored_columns.is_empty() and not @may_ignore_columns
   live rows =
-    @found.lines.map(line => Row { number: line.number, name: line.name, verdict: line.verdict })
+    @found.rows.map(shown => Row { number: shown.number, name: shown.name, verdict: shown.verdict })
   live table = data_table.table(@rows, row => "{row.number}", columns())
 
   // The officer may add someone by hand, or restore a backup, and then come back to the list.
   task forget_stale_choices {
     restart on current_basis()
 
-    (was, now, lines) = (copy @basis, current_basis(), copy @found.lines)
-    for line in lines {
-      position = line.position else continue
+    (was, now, previews) = (copy @basis, current_basis(), copy @found.rows)
+    for shown in previews {
+      position = shown.position else continue
       choice = @choices.get(position) else continue
       is_stale = match choice {
         :same_as(id) => id >= was.people and now.people != was.people
-        :someone_new => line.doubt?.candidates.any(id => was.people <= id < now.people) == true
+        :someone_new => shown.doubt?.candidates.any(id => was.people <= id < now.people) == true
       }
 
       if is_stale or now.edition != was.edition { _ = @choices.swap_remove(position) }
@@ -82,7 +82,7 @@ pub view ImportPreview(
 
   fn import_rows() {
     message = "Imported {@ready.with_commas()} of {list.rows.size.with_noun("row", "rows")}."
-    has_leftovers = @found.lines.any(line => line.verdict is :undecided | :unreadable)
+    has_leftovers = @found.rows.any(shown => shown.verdict is :undecided | :unreadable)
     _ = store.change(book => importing.run(edit book, @found.signups, @choices, store.today))
     toasts.show(message, kind: :success)
 
@@ -109,7 +109,7 @@ pub view ImportPreview(
     </button>
   </SummaryBar>
   if not @found.must_decide.is_empty() {
-    undecided = @found.must_decide.map(number => "{@found.lines[number - 1].name} (row {number})")
+    undecided = @found.must_decide.map(number => "{@found.rows[number - 1].name} (row {number})")
     <p class="alert danger" role="alert">
       "First decide about {wording.first_few(undecided)}, who may have withdrawn a yes in this list."
     </p>
@@ -131,15 +131,15 @@ pub view ImportPreview(
   }
   <DataTable table={@table} label="Preview">
     view cell(row, field) {
-      line = @found.lines.get(row.number - 1) else return
+      shown = @found.rows.get(row.number - 1) else return
       match field {
-        "number" => "{line.number}"
-        "name" => <div>{line.name}<small class="below muted">{line.details}</small></div>
-        "verdict" => <VerdictBadge verdict={line.verdict}/>
-        else => <Notes notes={line.notes}>
-          if line.doubt is some(doubt) and line.position is some(position) {
+        "number" => "{shown.number}"
+        "name" => <div>{shown.name}<small class="below muted">{shown.details}</small></div>
+        "verdict" => <VerdictBadge verdict={shown.verdict}/>
+        else => <Notes notes={shown.notes}>
+          if shown.doubt is some(doubt) and shown.position is some(position) {
             <WhoIsIt
-              label="Who is {line.name}, in row {line.number}?"
+              label="Who is {shown.name}, in row {shown.number}?"
               doubt={doubt}
               people={@found.after.people}
               choice={@choices.get(position)}

@@ -31,14 +31,14 @@ view Overview() at "/" in Layout {
     </div>
   } else {
     <div class="halves">
-      <Inbox/>
+      <WhoSaidWhat/>
       <Reach/>
     </div>
     <div class="stack drafts"><h2>"Coming up"</h2><Drafts/></div>
   }
 }
 
-view Inbox() {
+view WhoSaidWhat() {
   var search = ""
   var speaker: PersonId? = none
   live matches = store.book.people

@@ -122,11 +122,11 @@ fn columns() -> List<data_table.Column> {
 
 view ReportPreview(report: Report, terms: Terms) {
   live found = report_preview.preview(store.book, report.rows, terms, store.today)
-  live rows = @found.lines.map(line => Row {
-    number: line.number,
-    address: line.address,
-    verdict: line.verdict,
-    notes: line.notes.join(" "),
+  live rows = @found.rows.map(shown => Row {
+    number: shown.number,
+    address: shown.address,
+    verdict: shown.verdict,
+    notes: shown.notes.join(" "),
   })
 
   live table = data_table.table(@rows, row => "{row.number}", columns())
@@ -134,7 +134,7 @@ view ReportPreview(report: Report, terms: Terms) {
   fn record() {
     message =
       "Recorded {@found.fresh.size.with_commas()} of {report.rows.size.with_noun("row", "rows")}."
-    has_leftovers = @found.lines.any(line => line.verdict == :unreadable)
+    has_leftovers = @found.rows.any(shown => shown.verdict == :unreadable)
     store.change(book => book.take_report(@found.fresh, store.today))
     toasts.show(message, kind: :success)
 
@@ -165,18 +165,18 @@ view ReportPreview(report: Report, terms: Terms) {
   }
   <DataTable table={@table} label="Preview">
     view cell(row, field) {
-      line = @found.lines.get(row.number - 1) else return
+      shown = @found.rows.get(row.number - 1) else return
       match field {
-        "number" => "{line.number}"
-        "address" => "{line.address}"
+        "number" => "{shown.number}"
+        "address" => "{shown.address}"
         "verdict" => <span
           class="badge"
-          class.success={line.verdict == :matched}
-          class.danger={line.verdict == :unreadable}
+          class.success={shown.verdict == :matched}
+          class.danger={shown.verdict == :unreadable}
         >
-          {line.verdict.label}
+          {shown.verdict.label}
         </span>
-        else => <Notes notes={line.notes}/>
+        else => <Notes notes={shown.notes}/>
       }
     }
   </DataTable>

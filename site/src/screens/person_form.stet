@@ -4,8 +4,8 @@ import widgets/dialog
 import ../parts/form_dialog { FormDialog, merge }
 import ../parts/pickers { AddressField, GroupsField }
 import ../rules/address { Address }
-import ../rules/addressing { Line }
 import ../rules/book { Problem }
+import ../rules/household_lines { Line }
 import ../rules/person { Closure, Details, DetailsProblem, Person }
 import ../rules/spelling
 import ../store

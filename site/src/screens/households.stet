@@ -1,12 +1,12 @@
-// The addresses in the book, and who lives at each.
+// The households in the book: who lives in each, how its letter is addressed, and moving it.
 import fields
 import extra/data_table { DataTable }
 import widgets/toasts
 import ../parts/form_dialog { FormDialog, merge }
 import ../parts/pickers { AddressField }
 import ../rules/address { Address }
-import ../rules/addressing { Line, TooLong, longest_line }
 import ../rules/book { Problem, is_lived_at }
+import ../rules/household_lines { Line, TooLong, longest_line }
 import ../rules/households { Household }
 import ../rules/person { Person }
 import ../rules/standing
@@ -114,12 +114,12 @@ fn lines_lost(home: Household, to: Address) -> List<Text> {
 }
 
 view MoveForm(home: Household, on.close) {
-  var line = home.address.line
+  var typed = home.address.line
   var problem: Text? = none
-  live lost = if Address.read(@line) is some(to) { lines_lost(home, to) } else { [] }
+  live lost = if Address.read(@typed) is some(to) { lines_lost(home, to) } else { [] }
 
   fn save() {
-    to = Address.read(@line) else {
+    to = Address.read(@typed) else {
       @problem = "Give the new address."
       return
     }
@@ -144,7 +144,7 @@ view MoveForm(home: Household, on.close) {
     <p>
       "This moves {wording.series(names_in(home))}. To move just one person, edit their details."
     </p>
-    <AddressField label="New address" address={edit @line}/>
+    <AddressField label="New address" address={edit @typed}/>
     if not @lost.is_empty() {
       <p class="alert warning">
         "People already live there, so {wording.series(@lost)} won’t be kept."
@@ -164,7 +164,7 @@ view LineForm(home: Household, on.close) {
       return
     }
 
-    line = merge(@opened, addressing.read_line(@typed), line_of(home))
+    line = merge(@opened, household_lines.read_line(@typed), line_of(home))
     store.change(book => book.set_line(home.address, line))
     on.close()
   }

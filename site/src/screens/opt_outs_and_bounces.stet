@@ -100,7 +100,7 @@ fn columns() -> List<data_table.Column> {
   ]
 }
 
-view Reported() at "/opt-outs" in Layout {
+view OptOutsAndBounces() at "/opt-outs" in Layout {
   live cases = cases_in(store.book)
   live rows =
     List.filled_by(@cases.size, position => row_of(position, @cases[position], store.book))
