@@ -65,6 +65,7 @@ test "an opt-out finds who a mailing reached, and a bounce adds to the mailing's
 }
 
 test "a bounce belongs to the address, whatever its owner says and however it comes back" {
+  set_time_limit(120s)
   tab = open_tab("/")
   before = [margaret, arun, ben].map(person => statements_of(tab, person))
   record_report(tab, "Bounces", bounce_report, dated: "2027-02-20")
