@@ -226,7 +226,9 @@ pub spec fn says_the_same(one: Statement, other: Statement) -> Bool {
     }
 }
 
-proof fn adding_only_loosens_by_newer(was: [Statement], now: [Statement]) {
+// Adding statements, by import or by hand, never lifts a refusal or a limit that's as new as they
+// are, or newer.
+pub proof fn adding_only_loosens_by_newer(was: [Statement], now: [Statement]) {
   require every said in was { now.has(said) }
 
   claim only_newer_loosens(was, now)

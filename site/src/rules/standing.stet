@@ -47,17 +47,6 @@ fn latest(statements: [Statement], is_relevant: fn(Statement) -> Bool) -> Eviden
   Evidence { on: said.on, source: said.source }
 }
 
-// Adding a statement never lifts a refusal that's as new as it, or newer.
-pub proof fn older_yes_changes_nothing(
-  statements: [Statement],
-  refusal: Statement,
-  added: Statement,
-  permission: Permission,
-) {
-  require statements.has(refusal) and refusal.refuses(permission) and added.on <= refusal.on
-  claim if has_agreed(statements + [added], permission) { has_agreed(statements, permission) }
-}
-
 // The first day after their pause, if they have ever asked for one.
 pub fn quiet_until(statements: [Statement]) -> Date? {
   claim if result is some(day) {
