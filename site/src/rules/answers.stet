@@ -14,7 +14,7 @@ pub data Answer {
 
 // Gives none unless all of the clause is understood, and can only mean one thing.
 pub fn answers_in(phrasing: Phrasing) -> List<Answer>? {
-  answers = try read_phrases(try phrasing.words)
+  answers = try read_phrases(try phrasing.words())
   if answers.any(answer => answer.is_loose) { none } else { answers }
 }
 

@@ -51,7 +51,10 @@ fn is_space(letter: Char?) -> Bool { letter is some(' ' | '\t' | '\n' | '\u{a0}'
 fn clauses_between_gaps(text: Str, take lead: Lead) -> (List<Clause>, Lead) {
   var found = List<Clause>()
   for at, half in split_at_but(text) {
-    if at > 0 or spelling.key(half.written).starts_with("yes") { lead = :no_refusal }
+    if lead != :no_refusal and (at > 0 or spelling.key(half.written).starts_with("yes")) {
+      lead = :no_refusal
+    }
+
     found.push(Clause { phrasing: half, lead })
     if says_no(half) {
       lead = if words_in(half.plain) is some([:no]) { :bare_no } else { :refusal }

@@ -41,7 +41,7 @@ pub fn meaning_of(clause: Clause, on: Date, order: DateOrder, is_from_list: Bool
 // So would that of "please don't send - appeals by post".
 fn may_continue_refusal(clause: Clause) -> Bool {
   if clause.lead == :bare_no { return true }
-  words = (clause.phrasing.words else return true).filter(word => word is not :by | :about)
+  words = (clause.phrasing.words() else return true).filter(word => word is not :by | :about)
   words[..min(2, words.size)].any(word => word is :both | :either | :slash)
 }
 

@@ -6,16 +6,22 @@ pub type Phrasing {
   pub readonly written: Text,
   // It's paraphrased, and has no fillers, links or slashes, as in "no appeals post".
   pub readonly plain: Text,
-  // These keep the links and slashes. They're none if any word is unknown.
-  pub readonly words: List<Word>?,
+  // The same, with its links.
+  terms: Text,
 }
 
 pub fn Phrasing.new(take written: Text) -> Phrasing {
-  terms = terms_in(written.split('/').map(part => spelling.key(part)).join(" / "))
+  terms = terms_in(spelling.key(written))
+  Phrasing { written, plain: without_yes(without_links(terms)), terms }
+}
 
-  // A paraphrase may span a slash, so those are taken out first.
-  plain = without_links(if written.has('/') { terms_in(spelling.key(written)) } else { terms })
-  Phrasing { plain: without_yes(plain), words: vocabulary.words_in(without_yes(terms)), written }
+// These keep the links and the slashes. Gives none if any word is unknown.
+pub fn Phrasing.words(self) -> List<Word>? {
+  if not @written.has('/') { return vocabulary.words_in(without_yes(@terms)) }
+
+  // A paraphrase in `terms` may have spanned a slash, so it's made again with those in place.
+  slashed = @written.split('/').map(part => spelling.key(part)).join(" / ")
+  vocabulary.words_in(without_yes(terms_in(slashed)))
 }
 
 // What follows an opening "nothing", "pause" or "don't contact", such as "until spring".
@@ -39,8 +45,8 @@ fn without_links(terms: Str) -> Text {
 fn without_yes(text: Str) -> Str { text.trim_prefix("yes ") }
 
 expect Phrasing("Yes to news/events by e-mail, please").plain == "news events email"
-expect Phrasing("No calls/texts about it").words is none
-expect Phrasing("Stop by/only").words == some([:no, :by, :slash, :only])
+expect Phrasing("No calls/texts about it").words() is none
+expect Phrasing("Stop by/only").words() == some([:no, :by, :slash, :only])
 
 test "each way of saying nothing opens a pause" {
   opening = each("Nothing", "Please pause", "No contact", "Don't contact me", "Do not contact us")

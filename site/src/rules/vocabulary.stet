@@ -39,8 +39,9 @@ pub fn known_words(text: Str) -> List<Word> { text.words().list().filter_map(mea
 
 // Gives none if any of them is unknown.
 pub fn words_in(text: Str) -> List<Word>? {
-  words = known_words(text)
-  if words.size == text.words().list().size { words } else { none }
+  var words = List<Word>()
+  for word in text.words() { words.push(try meaning(word)) }
+  words
 }
 
 // These can be dropped without changing what a clause asks for.
